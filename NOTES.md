@@ -1,0 +1,21 @@
+# Notes
+
+## Open questions
+- **Are two dimensions enough?** SPEC.md speaks of a map, so a position is an x and a y on a flat plane, and a reading's error is the same in every direction. There's no altitude, and callers project latitude and longitude themselves.
+- **Must repeated surprises agree with each other?** SPEC.md doesn't say, so they needn't. Three unrelated leaps in a row restart a track at the third, and three good readings bring it back.
+- **Should a reading that arrives out of order still be used?** It's rejected as late, since using it would mean rewriting estimates that callers have already seen.
+
+## Rules that must always hold
+1. The bank accepts and rejects exactly the readings that a plain filter would, given them one at a time.
+2. A reading outside the gate never pulls my estimate, unless it restarts the track and I'm told so.
+3. Removing one object never disturbs another, and nor does adding one or sending it readings.
+4. A removed object's id never finds or moves the object that takes its place.
+5. An object that really has jumped is found again: enough surprises in a row restart its track, and fewer never do.
+6. No reading, however broken, turns an estimate into NaN or infinity.
+7. A smoothed history never blends the two sides of a restart.
+
+## Other rules
+- Restarting keeps nothing of the old estimate: the track begins at that reading, at rest, as a new one does.
+- Only a reading outside the gate counts as a surprise, and only an accepted reading clears the count. Gaps, and readings that are late, early or invalid, do neither.
+- A reading exactly on the gate is inside it.
+- Two readings with the same time both count, as if from two sensors. A caller whose link repeats messages has to drop the copies.
