@@ -1,0 +1,39 @@
+// What callers give the bank: its settings, and readings of their objects.
+
+// These limits are far beyond any physical use. They're here so that the filter's largest product,
+// which has eight such factors, can't overflow an F64.
+pub const max_magnitude = 1e15
+pub const min_scale = 1e-15
+
+// Seconds on whichever clock the caller uses.
+pub type Time = F64 where -max_magnitude <= it <= max_magnitude
+pub type Scale = F64 where min_scale <= it <= max_magnitude
+pub type Count = Int where it >= 1
+
+// The defaults suit road vehicles whose positions are in meters.
+pub data Settings {
+  // How much velocity typically changes in one second, along each axis. A larger value follows
+  // turns more closely, and smooths less.
+  velocity_drift: Scale = 2.0,
+  // How fast an object might be going when its track starts. One that's more than `gate` times as
+  // fast keeps restarting.
+  start_speed: Scale = 30.0,
+  // How many standard deviations a reading may lie from the prediction. At 4, about one honest
+  // reading in 3,000 is outside.
+  gate: Scale = 4.0,
+  // The track restarts at this many readings in a row outside the gate.
+  surprises_to_restart: Count = 3,
+}
+
+// Names one object. Use it only with the bank that it came from.
+pub type TrackId { internal slot: Size, internal serial: Count }
+
+// Readings come from outside, so they may hold any numbers, and the bank rejects the bad ones.
+pub data Reading {
+  track: TrackId,
+  time: F64,
+  x: F64,
+  y: F64,
+  // The standard deviation of the reading's error, along each axis.
+  accuracy: F64,
+}
