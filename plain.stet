@@ -1,0 +1,94 @@
+// The plain filter that the bank has to match: one reading at a time, with ordinary branches.
+//
+// Only claims, tests and the benchmark use it. It shares the package's types but none of its
+// functions, so that one slip can't change both.
+
+import ./filter { Filter }
+import ./inputs { Reading, Settings, Time }
+import ./kalman { State }
+import ./report { Verdict }
+
+pub fn step(filter: Filter, reading: Reading, now: Time, settings: Settings) -> (Filter, Verdict) {
+  if reading.track.serial != filter.serial { return (filter, :unknown_track) }
+  if not is_valid(reading) { return (filter, :invalid) }
+  if reading.time > now { return (filter, :early) }
+  if not filter.is_started { return (started(filter, reading, settings), :started) }
+  if reading.time < filter.state.time { return (filter, :late) }
+
+  if not is_outside_gate(filter.state, reading, settings) {
+    state = corrected(predicted(filter.state, reading.time, settings), reading)
+    return (Filter { ..filter, surprises: 0, state }, :corrected)
+  }
+
+  if filter.surprises < settings.surprises_to_restart - 1 {
+    return (Filter { ..filter, surprises: filter.surprises + 1 }, :outlier)
+  }
+
+  (started(filter, reading, settings), :restarted)
+}
+
+fn is_valid(reading: Reading) -> Bool {
+  reading.time.abs() <= 1e15
+    and reading.x.abs() <= 1e15
+    and reading.y.abs() <= 1e15
+    and 1e-15 <= reading.accuracy <= 1e15
+}
+
+fn started(filter: Filter, reading: Reading, settings: Settings) -> Filter {
+  state = State {
+    time: reading.time,
+    x: reading.x,
+    y: reading.y,
+    vx: 0.0,
+    vy: 0.0,
+    position_variance: reading.accuracy * reading.accuracy,
+    slope: 0.0,
+    residual_variance: settings.start_speed * settings.start_speed,
+  }
+
+  Filter { serial: filter.serial, is_started: true, surprises: 0, state }
+}
+
+pub fn is_outside_gate(state: State, reading: Reading, settings: Settings) -> Bool {
+  expected = predicted(state, reading.time, settings)
+  miss_x = reading.x - expected.x
+  miss_y = reading.y - expected.y
+  variance = expected.position_variance + reading.accuracy * reading.accuracy
+  not miss_x * miss_x + miss_y * miss_y <= settings.gate * settings.gate * variance
+}
+
+fn predicted(state: State, time: F64, settings: Settings) -> State {
+  dt = time - state.time
+  noise = settings.velocity_drift * settings.velocity_drift * dt
+  position = state.position_variance
+  cross = state.slope * position
+  velocity = state.residual_variance + state.slope * cross
+
+  variance = position + dt * (2.0 * cross + dt * (velocity + noise * (1.0 / 3.0)))
+  determinant = position * state.residual_variance
+    + noise * (position + dt * (cross + dt * (velocity * (1.0 / 3.0) + noise * (1.0 / 12.0))))
+
+  State {
+    time,
+    x: state.x + state.vx * dt,
+    y: state.y + state.vy * dt,
+    vx: state.vx,
+    vy: state.vy,
+    position_variance: variance,
+    slope: (cross + dt * (velocity + noise * 0.5)) * (1.0 / variance),
+    residual_variance: determinant * (1.0 / variance),
+  }
+}
+
+fn corrected(prediction: State, reading: Reading) -> State {
+  noise = reading.accuracy * reading.accuracy
+  gain = prediction.position_variance / (prediction.position_variance + noise)
+
+  var state = prediction
+  state.x += gain * (reading.x - prediction.x)
+  state.y += gain * (reading.y - prediction.y)
+  state.vx += prediction.slope * (gain * (reading.x - prediction.x))
+  state.vy += prediction.slope * (gain * (reading.y - prediction.y))
+  state.position_variance = gain * noise
+  state
+}
