@@ -26,6 +26,14 @@ inline fn is_valid(reading: Reading) -> Bool {
     & (reading.accuracy <= max_magnitude)
 }
 
+// A verdict's position in Verdict.all. A Verdict itself is one byte, and a loop that mixes those
+// with F64s isn't vectorized.
+pub type Code = Int where 0 <= it < 8
+
+pub inline fn code_of(verdict: Verdict) -> Code { Int(verdict) }
+
+pub inline fn verdict_of(code: Code) -> Verdict { Verdict.all[code] }
+
 pub inline fn step(
   filter: Filter,
   reading: Reading,
@@ -34,29 +42,56 @@ pub inline fn step(
 ) -> (Filter, Verdict) {
   tested claim same as plain.step
 
+  (next, code) = lane_step(filter, reading, now, settings)
+  (next, verdict_of(code))
+}
+
+pub inline fn lane_step(
+  filter: Filter,
+  reading: Reading,
+  now: Time,
+  settings: Settings,
+) -> (Filter, Code) {
   prediction = filter.state.predicted(reading.time, settings)
   is_in_gate = prediction.is_in_gate(reading, settings)
-  is_last_straw = filter.surprises >= settings.surprises_to_restart - 1
+  is_last_surprise = filter.surprises >= settings.surprises_to_restart - 1
 
   // Each line overrules those above it.
-  var verdict: Verdict = if is_last_straw { :restarted } else { :outlier }
-  if is_in_gate { verdict = :corrected }
-  if reading.time < filter.state.time { verdict = :late }
-  if not filter.is_started { verdict = :started }
-  if reading.time > now { verdict = :early }
-  if not is_valid(reading) { verdict = :invalid }
-  if reading.track.serial != filter.serial { verdict = :unknown_track }
+  var code = if is_last_surprise { code_of(:restarted) } else { code_of(:outlier) }
+  if is_in_gate { code = code_of(:corrected) }
+  if reading.time < filter.state.time { code = code_of(:late) }
+  if not filter.is_started { code = code_of(:started) }
+  if reading.time > now { code = code_of(:early) }
+  if not is_valid(reading) { code = code_of(:invalid) }
+  if reading.track.serial != filter.serial { code = code_of(:unknown_track) }
 
-  corrected = prediction.corrected(reading)
-  fresh = kalman.start(reading, settings)
-  corrects = verdict == :corrected
-  starts = (verdict == :started) | (verdict == :restarted)
-  next = Filter {
-    serial: filter.serial,
-    is_started: filter.is_started | starts,
-    surprises: if corrects | starts { 0 } else { filter.surprises + Int(verdict == :outlier) },
-    state: if corrects { corrected } else if starts { fresh } else { filter.state },
+  corrects = code == code_of(:corrected)
+  starts = (code == code_of(:started)) | (code == code_of(:restarted))
+  state = choose_state(corrects, prediction.corrected(reading), kalman.start(reading, settings))
+  accepted = Filter { serial: filter.serial, is_started: true, surprises: 0, state }
+  rejected = Filter { ..filter, surprises: filter.surprises + Int(code == code_of(:outlier)) }
+  (choose(corrects | starts, accepted, rejected), code)
+}
+
+// An `if` between whole records is a branch, but one between numbers is a vector blend.
+pub inline fn choose(condition: Bool, yes: Filter, no: Filter) -> Filter {
+  Filter {
+    serial: if condition { yes.serial } else { no.serial },
+    is_started: if condition { yes.is_started } else { no.is_started },
+    surprises: if condition { yes.surprises } else { no.surprises },
+    state: choose_state(condition, yes.state, no.state),
   }
+}
 
-  (next, verdict)
+inline fn choose_state(condition: Bool, yes: State, no: State) -> State {
+  State {
+    time: if condition { yes.time } else { no.time },
+    x: if condition { yes.x } else { no.x },
+    y: if condition { yes.y } else { no.y },
+    vx: if condition { yes.vx } else { no.vx },
+    vy: if condition { yes.vy } else { no.vy },
+    position_variance: if condition { yes.position_variance } else { no.position_variance },
+    slope: if condition { yes.slope } else { no.slope },
+    residual_variance: if condition { yes.residual_variance } else { no.residual_variance },
+  }
 }
