@@ -28,6 +28,8 @@ pub data Settings {
 // Names one object. Use it only with the bank that it came from.
 pub type TrackId { internal slot: Size, internal serial: Count }
 
+pub TrackId is Equal
+
 // Readings come from outside, so they may hold any numbers, and the bank rejects the bad ones.
 pub data Reading {
   track: TrackId,

@@ -19,3 +19,22 @@ pub table Verdict | is_accepted: Bool {
   // Its track has been removed.
   unknown_track   | false
 }
+
+// Has a verdict for each reading of a batch. Its lists hold positions in that batch, in order.
+pub data Report { verdicts: List<Verdict> }
+
+pub fn Report.accepted(self) -> List<Size> { @positions_where(verdict => verdict.is_accepted) }
+
+pub fn Report.rejected(self) -> List<Size> { @positions_where(verdict => not verdict.is_accepted) }
+
+// The readings that restarted their tracks. These count as accepted too.
+pub fn Report.restarted(self) -> List<Size> { @positions_where(verdict => verdict == :restarted) }
+
+fn Report.positions_where(self, matches: fn(Verdict) -> Bool) -> List<Size> {
+  var positions = List<Size>()
+  for position, verdict in @verdicts {
+    if matches(verdict) { positions.push(position) }
+  }
+
+  positions
+}

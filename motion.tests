@@ -1,0 +1,110 @@
+import random
+import ./plain
+
+fn reading_at(track: TrackId, time: F64, x: F64) -> Reading {
+  Reading { track, time, x, y: 0.0, accuracy: 1.0 }
+}
+
+test "a report lists the accepted, rejected and restarting readings" {
+  var bank = Bank.new(Settings { surprises_to_restart: 2 })
+  van = bank.add()
+  bus = bank.add()
+  outcome = bank.update(3.0, [
+    reading_at(van, 0.0, 0.0),
+    reading_at(van, 1.0, 9000.0),
+    reading_at(bus, 1.0, 50.0),
+    reading_at(van, 2.0, 9000.0),
+    reading_at(bus, 0.5, 50.0),
+    reading_at(bus, 3.0, 60.0),
+  ])
+
+  expect outcome.verdicts == [:started, :outlier, :started, :restarted, :late, :corrected]
+  expect outcome.accepted() == [0, 2, 3, 5]
+  expect outcome.rejected() == [1, 4]
+  expect outcome.restarted() == [3]
+}
+
+test "an empty bank or batch is fine" {
+  var bank = Bank.new(), other = Bank.new()
+  expect bank.update(0.0, []).verdicts.is_empty()
+  stranger = other.add()
+  expect bank.update(0.0, [reading_at(stranger, 0.0, 0.0)]).verdicts == [:unknown_track]
+  expect not bank.remove(stranger)
+}
+
+test "a removed id doesn't reach the track that takes its slot" {
+  var bank = Bank.new()
+  van = bank.add()
+  _ = bank.update(0.0, [reading_at(van, 0.0, 5.0)])
+  expect bank.remove(van)
+  bus = bank.add()
+  expect bus.slot == van.slot and bus != van
+
+  readings = [reading_at(van, 1.0, 5.0), reading_at(bus, 1.0, 900.0), reading_at(van, 1.0, 900.0)]
+  expect bank.update(1.0, readings).verdicts == [:unknown_track, :started, :unknown_track]
+  expect not bank.has(van) and not bank.remove(van)
+  expect bank.has(bus) and bank.size == 1
+}
+
+test "a steady turnover of tracks needs no more memory" {
+  var bank = Bank.new()
+  for _ in 0..100 { expect bank.remove(bank.add()) }
+  expect bank.blocks.size == 1
+}
+
+// A reading that's usually honest, and otherwise leaps, is badly dated or is broken.
+fn any_reading(edit rng: random.Rng, track: TrackId, now: F64) -> Reading {
+  time = now - 0.01 * rng.float()
+  x = 100.0 * F64(track.serial) + 3.0 * time + 2.0 * rng.normal()
+  honest = Reading { track, time, x, y: 2.0 * rng.normal(), accuracy: 0.5 + rng.float() }
+  match rng.below(20) {
+    0..=3 => Reading { ..honest, y: 1e4 * rng.normal() }
+    4 => Reading { ..honest, time: now + 3.0 * rng.normal() }
+    5 => Reading { ..honest, x: F64.nan() }
+    6 => Reading { ..honest, accuracy: rng.normal() }
+    else => honest
+  }
+}
+
+// Takes random steps in a bank and in a Map of plain filters, and returns the verdicts it met.
+fn compare_with_plain_filters(seed: Int, settings: Settings, steps: Size) -> Set<Verdict> {
+  var rng = random.new(seed), bank = Bank.new(settings), model = Map<TrackId, Filter>()
+  var ids = List<TrackId>(), seen = Set<Verdict>()
+  for step in 0..steps {
+    for _ in 0..rng.between(1, 3) {
+      track = bank.add()
+      expect not ids.has(track)
+      ids.push(track)
+      model[track] = Filter { serial: track.serial }
+    }
+
+    leaving = ids[rng.below(ids.size)]
+    expect bank.remove(leaving) == (model.swap_remove(leaving) is not none)
+
+    now = F64(step)
+    count = rng.below(if rng.chance(0.3) { 4 } else { 4 * ids.size })
+    readings = List.filled_by(count, _ => any_reading(edit rng, ids[rng.below(ids.size)], now))
+    var expected = List<Verdict>()
+    for reading in readings {
+      (next, verdict) = plain.step(model.get(reading.track) else Filter {}, reading, now, settings)
+      if model.has(reading.track) { model[reading.track] = next }
+      expected.push(verdict)
+    }
+
+    expect bank.update(now, readings).verdicts == expected
+    expect bank.size == model.size
+    for track in ids { expect bank.filter_of(track) == model.get(track) }
+    seen.extend(expected)
+  }
+
+  seen
+}
+
+test "verdicts and states are the plain filter's exactly" (seed: u32, patience: u8) {
+  settings = Settings { gate: 2.5, surprises_to_restart: 1 + patience % 4 }
+  _ = compare_with_plain_filters(seed, settings, 20)
+}
+
+test "a long comparison with the plain filter meets every verdict" {
+  expect compare_with_plain_filters(1, Settings {}, 150) == Set.of(Verdict.all)
+}
