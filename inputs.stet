@@ -7,6 +7,7 @@ pub const min_scale = 1e-15
 
 // Seconds on whichever clock the caller uses.
 pub type Time = F64 where -max_magnitude <= it <= max_magnitude
+pub type Seconds = F64 where 0.0 <= it <= max_magnitude
 pub type Scale = F64 where min_scale <= it <= max_magnitude
 pub type Count = Int where it >= 1
 

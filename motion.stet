@@ -7,16 +7,20 @@ pub module
 
 import ./batch
 import ./block { Block, Inbox, lanes }
+import ./estimate
 import ./filter { Filter }
 import ./inputs
+import ./kalman { State }
 import ./report
 
 pub type Count = inputs.Count
 pub type Reading = inputs.Reading
 pub type Scale = inputs.Scale
+pub type Seconds = inputs.Seconds
 pub type Settings = inputs.Settings
 pub type Time = inputs.Time
 pub type TrackId = inputs.TrackId
+pub type Estimate = estimate.Estimate
 pub type Report = report.Report
 pub type Verdict = report.Verdict
 
@@ -25,6 +29,8 @@ pub type Bank {
   pub readonly settings: Settings,
   // The number of tracks.
   pub readonly size: Size = 0,
+  // As given to the last update.
+  pub readonly now: Time = 0.0,
   blocks: List<Block> = [],
   // These are only in use during an update. Keeping them lets a small batch skip most of a big
   // bank.
@@ -73,5 +79,39 @@ fn Bank.filter_of(self, track: TrackId) -> Filter? {
 // Applies a batch of readings, as if one at a time in the order given. A track may have any number
 // of them. `now` should come from your own clock, since it's what shows a timestamp to be wrong.
 pub fn Bank.update(edit self, now: Time, readings: [Reading]) -> Report {
+  @now = now
   Report { verdicts: batch.run(edit @blocks, edit @inboxes, readings, now, @settings) }
+}
+
+// Where the object is as of the last update. It's none if the track has been removed, or hasn't
+// had a valid reading yet.
+pub fn Bank.estimate(self, track: TrackId) -> Estimate? { @forecast(track, 0.0) }
+
+// Where the object will be this many seconds after the last update, if it keeps its velocity.
+pub fn Bank.forecast(self, track: TrackId, ahead: Seconds) -> Estimate? {
+  state = try @state_of(track)
+
+  // The state is only ahead of `now` if the caller's clock has been set back.
+  estimate.of_state(state.predicted(max(@now, state.time) + ahead, @settings))
+}
+
+// The time of the track's last accepted reading, which shows how long it has been coasting.
+pub fn Bank.last_seen(self, track: TrackId) -> F64? { @state_of(track)?.time }
+
+fn Bank.state_of(self, track: TrackId) -> State? {
+  found = try @filter_of(track)
+  if found.is_started { found.state } else { none }
+}
+
+// All the tracks, in no particular order.
+pub fn Bank.tracks(self) -> List<TrackId> {
+  var tracks = List<TrackId>()
+  for at, block in @blocks {
+    for lane in 0..lanes {
+      serial = block.get(lane).serial
+      if serial != 0 { tracks.push(TrackId { slot: at * lanes + lane, serial }) }
+    }
+  }
+
+  tracks
 }

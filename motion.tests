@@ -92,7 +92,7 @@ fn compare_with_plain_filters(seed: Int, settings: Settings, steps: Size) -> Set
     }
 
     expect bank.update(now, readings).verdicts == expected
-    expect bank.size == model.size
+    expect bank.size == model.size and Set.of(bank.tracks()) == Set.of(model.keys())
     for track in ids { expect bank.filter_of(track) == model.get(track) }
     seen.extend(expected)
   }
@@ -107,4 +107,68 @@ test "verdicts and states are the plain filter's exactly" (seed: u32, patience: 
 
 test "a long comparison with the plain filter meets every verdict" {
   expect compare_with_plain_filters(1, Settings {}, 150) == Set.of(Verdict.all)
+}
+
+fn Bank.current(self, track: TrackId) -> Estimate { @estimate(track) else panic("no estimate") }
+
+// Returns a bank whose one track has moved along x at 10 a second, until time 20.
+fn cruising() -> (Bank, TrackId) {
+  var bank = Bank.new()
+  van = bank.add()
+  _ = bank.update(20.0, List.filled_by(21, i => reading_at(van, F64(i), 10.0 * F64(i))))
+  (bank, van)
+}
+
+test "there's no estimate before the first reading or after removal" {
+  var bank = Bank.new()
+  van = bank.add()
+  expect bank.has(van) and bank.estimate(van) is none and bank.last_seen(van) is none
+  _ = bank.update(4.0, [reading_at(van, 4.0, 7.0)])
+  expect bank.estimate(van) == Estimate {
+    time: 4.0,
+    x: 7.0,
+    y: 0.0,
+    vx: 0.0,
+    vy: 0.0,
+    position_error: 1.0,
+    velocity_error: 30.0,
+  }
+
+  expect bank.remove(van)
+  expect bank.estimate(van) is none and bank.forecast(van, 1.0) is none
+}
+
+test "a track coasts through a gap, just as it was forecast to" {
+  (start, van) = cruising()
+  ahead = start.forecast(van, 5.0) else panic("no forecast")
+  expect ahead.time == 25.0 and ahead.distance_to(250.0, 0.0) < 0.01
+  expect ahead.position_error > 10.0 * start.current(van).position_error
+
+  var bank = copy start
+  for now in 21..=25 { _ = bank.update(F64(now), []) }
+  expect bank.estimate(van) == ahead and bank.last_seen(van) == 20.0
+}
+
+test "a reading dated far in the future doesn't block the ones after it" {
+  (start, van) = cruising()
+  var bank = copy start
+  readings = [reading_at(van, 4e9, 210.0), reading_at(van, 21.0, 210.0)]
+  expect bank.update(21.0, readings).verdicts == [:early, :corrected]
+}
+
+test "setting the clock back doesn't run a filter backward" {
+  (start, van) = cruising()
+  var bank = copy start
+  expect bank.update(5.0, [reading_at(van, 5.0, 200.0)]).verdicts == [:late]
+  expect bank.estimate(van) == start.estimate(van)
+}
+
+test "a leap leaves the estimate where no reading at all would" (seed: u32) {
+  var rng = random.new(seed)
+  (start, van) = cruising()
+  var leaped = copy start, quiet = copy start
+  leap = reading_at(van, 20.0 + rng.float(), 230.0 + 10.0.pow(14.0 * rng.float()))
+  expect leaped.update(21.0, [leap]).rejected() == [0]
+  _ = quiet.update(21.0, [])
+  expect leaped.estimate(van) == quiet.estimate(van)
 }
