@@ -95,6 +95,16 @@ pub fn Belief.corrected(self, reading: Reading) -> Belief {
   Belief { time: @time, mean: @mean.plus(gain.times(innovation)), covariance }
 }
 
+// One backward step of the Rauch-Tung-Striebel smoother.
+pub fn Belief.smoothed(self, later: Belief, settings: Settings) -> Belief {
+  prediction = @predicted(later.time, settings)
+  motion = motion_over(later.time - @time)
+  gain = @covariance.times(motion.transposed()).times(prediction.covariance.inverse())
+  change = gain.times(later.covariance.minus(prediction.covariance)).times(gain.transposed())
+  mean = @mean.plus(gain.times(later.mean.minus(prediction.mean)))
+  Belief { time: @time, mean, covariance: @covariance.plus(change) }
+}
+
 // Whether these are its x, y, vx and vy, and then its variances of position and of velocity.
 pub fn Belief.matches(self, numbers: [F64; 6]) -> Bool {
   expected = @mean.rows.map(row => row[0]) + [@covariance.rows[0][0], @covariance.rows[3][3]]
