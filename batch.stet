@@ -10,16 +10,18 @@ import ./block { Block, Inbox, lanes }
 import ./filter
 import ./inputs { Reading, Settings, Time }
 import ./report { Verdict }
+import ./trail { Trail }
 
 // There's an inbox for each block, and they're all empty before and after.
 pub simd fn run(
   edit blocks: [Block],
   edit inboxes: [Inbox],
+  edit trails: [Trail],
   readings: [Reading],
   now: Time,
   settings: Settings,
 ) -> List<Verdict> {
-  require inboxes.size == blocks.size
+  require inboxes.size == blocks.size, trails.size == blocks.size * lanes
 
   simd.enable_gathers()
   var verdicts = List.filled(readings.size, Verdict.unknown_track), waiting = List<Size>()
@@ -31,14 +33,30 @@ pub simd fn run(
     if inboxes[at].mask == 0 {
       waiting.push(at)
     } else if inboxes[at].has(lane) {
-      flush(edit blocks[at], edit inboxes[at], edit verdicts, readings, now, settings)
+      flush(
+        edit blocks[at],
+        edit inboxes[at],
+        edit trails[at * lanes..(at + 1) * lanes],
+        edit verdicts,
+        readings,
+        now,
+        settings,
+      )
     }
 
     inboxes[at].put(lane, position)
   }
 
   for at in waiting {
-    flush(edit blocks[at], edit inboxes[at], edit verdicts, readings, now, settings)
+    flush(
+      edit blocks[at],
+      edit inboxes[at],
+      edit trails[at * lanes..(at + 1) * lanes],
+      edit verdicts,
+      readings,
+      now,
+      settings,
+    )
   }
 
   verdicts
@@ -47,6 +65,7 @@ pub simd fn run(
 inline fn flush(
   edit block: Block,
   edit inbox: Inbox,
+  edit trails: [Trail],
   edit verdicts: [Verdict],
   readings: [Reading],
   now: Time,
@@ -57,7 +76,11 @@ inline fn flush(
   while left != 0 {
     lane = masks.first_set_bit(left)
     left = masks.clear_first_set_bit(left)
-    verdicts[inbox.positions[lane]] = filter.verdict_of(codes[lane])
+    verdict = filter.verdict_of(codes[lane])
+    verdicts[inbox.positions[lane]] = verdict
+    if settings.history_size > 0 and verdict.is_accepted {
+      trails[lane].record(block.get(lane).state, verdict != :corrected, settings.history_size)
+    }
   }
 
   inbox = Inbox {}

@@ -12,6 +12,7 @@ import ./filter { Filter }
 import ./inputs
 import ./kalman { State }
 import ./report
+import ./trail { Trail }
 
 pub type Count = inputs.Count
 pub type Reading = inputs.Reading
@@ -21,6 +22,7 @@ pub type Settings = inputs.Settings
 pub type Time = inputs.Time
 pub type TrackId = inputs.TrackId
 pub type Estimate = estimate.Estimate
+pub type HistoryPoint = trail.HistoryPoint
 pub type Report = report.Report
 pub type Verdict = report.Verdict
 
@@ -32,6 +34,8 @@ pub type Bank {
   // As given to the last update.
   pub readonly now: Time = 0.0,
   blocks: List<Block> = [],
+  // One for each slot.
+  trails: List<Trail> = [],
   // These are only in use during an update. Keeping them lets a small batch skip most of a big
   // bank.
   inboxes: List<Inbox> = [],
@@ -56,6 +60,7 @@ fn Bank.add_block(edit self) -> Size {
   first = @blocks.size * lanes
   @blocks.push(Block.new())
   @inboxes.push(Inbox {})
+  @trails.grow_by(lanes, Trail.new())
   for slot in reverse first + 1..first + lanes { @vacant_slots.push(slot) }
   first
 }
@@ -64,6 +69,7 @@ fn Bank.add_block(edit self) -> Size {
 pub fn Bank.remove(edit self, track: TrackId) -> Bool {
   if not @has(track) { return false }
   @blocks[track.slot / lanes].set(track.slot % lanes, Filter {})
+  @trails[track.slot] = Trail.new()
   @vacant_slots.push(track.slot)
   @size -= 1
   true
@@ -80,7 +86,9 @@ fn Bank.filter_of(self, track: TrackId) -> Filter? {
 // of them. `now` should come from your own clock, since it's what shows a timestamp to be wrong.
 pub fn Bank.update(edit self, now: Time, readings: [Reading]) -> Report {
   @now = now
-  Report { verdicts: batch.run(edit @blocks, edit @inboxes, readings, now, @settings) }
+  Report {
+    verdicts: batch.run(edit @blocks, edit @inboxes, edit @trails, readings, now, @settings),
+  }
 }
 
 // Where the object is as of the last update. It's none if the track has been removed, or hasn't
@@ -101,6 +109,18 @@ pub fn Bank.last_seen(self, track: TrackId) -> F64? { @state_of(track)?.time }
 fn Bank.state_of(self, track: TrackId) -> State? {
   found = try @filter_of(track)
   if found.is_started { found.state } else { none }
+}
+
+// An estimate for each of the track's last accepted readings, oldest first. Each uses the readings
+// after it as well as those before, so it's better than the estimate that was given at the time.
+pub fn Bank.history(self, track: TrackId) -> List<HistoryPoint>? {
+  if @has(track) { @trails[track.slot].history(@settings) } else { none }
+}
+
+// The same for any time since the history's first point, such as the middle of a gap. Past the last
+// point, or the last one before a restart, it's a forecast from that point.
+pub fn Bank.smoothed_at(self, track: TrackId, time: Time) -> Estimate? {
+  if @has(track) { @trails[track.slot].smoothed_at(time, @settings) } else { none }
 }
 
 // All the tracks, in no particular order.

@@ -1,0 +1,84 @@
+import motion { Bank, Estimate, HistoryPoint, Reading, Settings, TrackId }
+
+// A bank with one track, whose readings are these times and values of x.
+type Run { bank: Bank, track: TrackId }
+
+fn run(points: [(F64, F64)], settings: Settings = Settings {}) -> Run {
+  var bank = Bank.new(settings)
+  track = bank.add()
+  for (time, x) in points {
+    _ = bank.update(time, [Reading { track, time, x, y: 0.0, accuracy: 1.0 }])
+  }
+
+  Run { bank, track }
+}
+
+fn Run.history(self) -> List<HistoryPoint> { @bank.history(@track) else panic("no track") }
+
+fn Run.at(self, time: F64) -> Estimate { @bank.smoothed_at(@track, time) else panic("too old") }
+
+// Moves at 10 a second with a little jitter, and has a reading each second.
+fn drive(from: Int, count: Size, offset: F64 = 0.0) -> List<(F64, F64)> {
+  List.filled_by(
+    count,
+    i => (F64(from + i), offset + 10.0 * F64(from + i) + F64(i * i % 3 - 1) / 2.0),
+  )
+}
+
+test "a short history is the end of a long one" {
+  size = each(0, 1, 2, 5)
+  count = each(0..12)
+  whole = run(drive(0, count), Settings { history_size: 1 << 40 }).history()
+  expect whole.size == count
+  expect run(drive(0, count), Settings { history_size: size }).history() == whole.last_items(size)
+}
+
+test "a history ends at the current estimate, and its start has learned the velocity" {
+  trip = run(drive(0, 10))
+  points = trip.history()
+  expect points.map(point => point.is_start) == List.filled_by(10, i => i == 0)
+  expect points[9].estimate.distance_to(trip.at(9.0).x, 0.0) < 1e-9
+  expect points[9].estimate.x == trip.bank.estimate(trip.track)?.x
+  expect (points[0].estimate.vx - 10.0).abs() < 1.0
+}
+
+test "a rejected reading leaves no mark on the history" {
+  with_leap = drive(0, 5) + [(4.5, 1e6)] + drive(5, 5)
+  expect run(with_leap).history() == run(drive(0, 5) + drive(5, 5)).history()
+}
+
+test "the two sides of a restart are smoothed as if they were separate tracks" {
+  before = drive(0, 8)
+  after = drive(10, 8, offset: 1e5)
+  trip = run(before + drive(8, 2, offset: 1e5) + after)
+  expect trip.history() == run(before).history() + run(after).history()
+  expect trip.at(9.9) == run(before).at(9.9) and trip.at(10.0) == run(after).at(10.0)
+}
+
+test "a gap is bridged from both ends" {
+  // The object stops during the gap, so coasting alone would overshoot to 190.
+  trip = run(drive(0, 10) + List.filled_by(10, i => (F64(20 + i), 145.0)))
+  expect trip.history().count(point => point.is_start) == 1
+  expect (trip.at(19.0).x - 145.0).abs() < 2.0
+  expect trip.at(14.5).position_error > 3.0 * trip.at(5.0).position_error
+  for point in trip.history() {
+    for nudge in [0.0, 1e-9] {
+      near = trip.at(point.estimate.time + nudge)
+      expect near.distance_to(point.estimate.x, 0.0) < 1e-6
+      expect (near.position_error - point.estimate.position_error).abs() < 1e-6
+    }
+  }
+}
+
+test "nothing is known from before the history's first point" {
+  trip = run(drive(0, 10), Settings { history_size: 4 })
+  expect trip.bank.smoothed_at(trip.track, 5.9) is none and trip.at(6.0).time == 6.0
+}
+
+test "a new track doesn't inherit the history of a removed one" {
+  var trip = run(drive(0, 10))
+  expect trip.bank.remove(trip.track)
+  newcomer = trip.bank.add()
+  expect trip.bank.history(trip.track) is none and trip.bank.smoothed_at(trip.track, 5.0) is none
+  expect trip.bank.history(newcomer)?.size == 0
+}
