@@ -1,4 +1,4 @@
-import motion { Bank, Estimate, HistoryPoint, Reading, Settings, TrackId }
+import ./motion { Bank, Estimate, HistoryPoint, Reading, Settings, TrackId }
 
 // A bank with one track, whose readings are these times and values of x.
 type Run { bank: Bank, track: TrackId }
