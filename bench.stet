@@ -1,0 +1,93 @@
+// Times the bank beside plain filters on simulated fleets, and panics if their verdicts ever
+// differ. It's beside the package's files so that it can import plain.stet.
+
+import random
+import ./filter { Filter }
+import ./motion { Bank, Reading, Settings, TrackId, Verdict }
+import ./plain
+import ./trail { Trail }
+
+// `share` is the chance that a track has a reading in a batch.
+data Load { tracks: Size, share: F64, is_shuffled: Bool, history_size: Size }
+
+// A list of plain filters, which keeps the same history as the bank does.
+type PlainBank { settings: Settings, filters: List<Filter>, trails: List<Trail> }
+
+fn PlainBank.update(edit self, now: F64, readings: [Reading]) -> List<Verdict> {
+  readings.map(reading => {
+    slot = reading.track.slot
+    (next, verdict) = plain.step(@filters[slot], reading, now, @settings)
+    @filters[slot] = next
+    if @settings.history_size > 0 and verdict.is_accepted {
+      @trails[slot].record(next.state, verdict != :corrected, @settings.history_size)
+    }
+
+    verdict
+  })
+}
+
+fn batch_at(edit rng: random.Rng, load: Load, tracks: [TrackId], now: F64) -> List<Reading> {
+  var readings = List<Reading>()
+  for track in tracks {
+    if not rng.chance(load.share) { continue }
+    leap = if rng.chance(0.02) { 1e4 } else { 0.0 }
+    x = 10.0 * now + rng.normal() + leap
+    readings.push(Reading { track, time: now, x, y: rng.normal(), accuracy: 1.0 })
+  }
+
+  if load.is_shuffled { rng.shuffle(edit readings) }
+  readings
+}
+
+// The median, since a shared machine stalls now and then.
+fn typical(take nanoseconds: List<F64>) -> Text {
+  nanoseconds.sort_by(time => time)
+  nanoseconds[nanoseconds.size / 2].to_fixed(1).pad_start(9)
+}
+
+fn measure(load: Load, batches: Size) -> Text {
+  settings = Settings { history_size: load.history_size }
+  var rng = random.new(1), bank = Bank.new(settings)
+  tracks = List.filled_by(load.tracks, _ => bank.add())
+  var plain_bank = PlainBank {
+    settings,
+    filters: tracks.map(track => Filter { serial: track.serial }),
+    trails: List.filled(tracks.size, Trail.new()),
+  }
+
+  var plain_times = List<F64>(), bank_times = List<F64>()
+  for second in 0..batches {
+    readings = batch_at(edit rng, load, tracks, F64(second))
+    start = Clock.monotonic()
+    expected = plain_bank.update(F64(second), readings)
+    middle = Clock.monotonic()
+    report = bank.update(F64(second), readings)
+    end = Clock.monotonic()
+
+    if report.verdicts != expected { panic("the verdicts differ in batch {second}") }
+    plain_times.push((middle - start).float_seconds() * 1e9 / F64(readings.size))
+    bank_times.push((end - middle).float_seconds() * 1e9 / F64(readings.size))
+  }
+
+  typical(plain_times) + typical(bank_times)
+}
+
+fn main() {
+  is_quick = Env.args().any(arg => arg == "--quick")
+  Console.print("Nanoseconds a reading")
+  Console.print("  tracks reporting    order history    plain     bank")
+  for tracks in [2_000, 10_000, 100_000] {
+    for (share, is_shuffled) in [(0.9, false), (0.9, true), (0.1, true)] {
+      for history_size in [0, 32] {
+        order = if is_shuffled { "random" } else { "by id" }
+        cells = [tracks.text(), "{(100.0 * share).round()}%", order, history_size.text()]
+        label = cells[0].pad_start(8)
+          + cells[1].pad_start(10)
+          + cells[2].pad_start(9)
+          + cells[3].pad_start(8)
+        batches = if is_quick { 40 } else if tracks > 10_000 { 100 } else { 800 }
+        Console.print(label + measure(Load { tracks, share, is_shuffled, history_size }, batches))
+      }
+    }
+  }
+}

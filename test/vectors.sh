@@ -1,0 +1,12 @@
+#!/bin/sh
+# The tests run vector code a lane at a time. This runs the real instructions, at each width, on
+# fleets of up to 100,000 tracks. The benchmark panics if a verdict isn't the plain filter's.
+set -e
+folder=$(mktemp -d)
+trap 'rm -rf "$folder"' EXIT
+
+for width in "" --no-avx512; do
+  stet build bench.stet $width -o "$folder/bench"
+  "$folder/bench" --quick > "$folder/times"
+  test "$(wc -l < "$folder/times")" -eq 20
+done
