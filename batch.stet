@@ -12,6 +12,9 @@ import ./inputs { Reading, Settings, Time }
 import ./report { Verdict }
 import ./trail { Trail }
 
+// How many blocks ahead to start loading memory.
+const lookahead = 2
+
 // There's an inbox for each block, and they're all empty before and after.
 pub simd fn run(
   edit blocks: [Block],
@@ -47,7 +50,12 @@ pub simd fn run(
     inboxes[at].put(lane, position)
   }
 
-  for at in waiting {
+  for i, at in waiting {
+    if waiting.get(i + lookahead) is some(soon) {
+      blocks.prefetch(soon)
+      if settings.history_size > 0 { prefetch_trails(trails[soon * lanes..], inboxes[soon].mask) }
+    }
+
     flush(
       edit blocks[at],
       edit inboxes[at],
@@ -84,4 +92,13 @@ inline fn flush(
   }
 
   inbox = Inbox {}
+}
+
+// Each trail is a separate list, so without this nearly every entry would wait for a cache miss.
+inline fn prefetch_trails(trails: [Trail], mask: u64) {
+  var left = mask
+  while left != 0 {
+    trails[masks.first_set_bit(left)].prefetch()
+    left = masks.clear_first_set_bit(left)
+  }
 }

@@ -85,24 +85,24 @@ pub inline fn Block.step(
   now: Time,
   settings: Settings,
 ) -> [Code; lanes] {
+  require every lane in 0..lanes { inbox.positions[lane] < readings.size }
+
   var serials: [Count; lanes] = [1; lanes]
   var times = [0.0; lanes]
   var xs = [0.0; lanes]
   var ys = [0.0; lanes]
   var accuracies = [0.0; lanes]
   for lane in 0..lanes {
-    reading = readings[inbox.positions[lane]]
-    serials[lane] = reading.track.serial
-    times[lane] = reading.time
-    xs[lane] = reading.x
-    ys[lane] = reading.y
-    accuracies[lane] = reading.accuracy
+    at = inbox.positions[lane]
+    serials[lane] = readings[at].track.serial
+    times[lane] = readings[at].time
+    xs[lane] = readings[at].x
+    ys[lane] = readings[at].y
+    accuracies[lane] = readings[at].accuracy
   }
 
   var codes: [Code; lanes] = [0; lanes]
   for lane in 0..lanes {
-    before = @get(lane)
-
     // The slot has already done its job of choosing this lane.
     reading = Reading {
       track: TrackId { slot: 0, serial: serials[lane] },
@@ -112,8 +112,8 @@ pub inline fn Block.step(
       accuracy: accuracies[lane],
     }
 
-    (after, code) = filter.lane_step(before, reading, now, settings)
-    @set(lane, filter.choose(inbox.has(lane), after, before))
+    (after, code) = filter.lane_step(@get(lane), inbox.has(lane), reading, now, settings)
+    @set(lane, after)
     codes[lane] = code
   }
 

@@ -42,48 +42,56 @@ pub inline fn step(
 ) -> (Filter, Verdict) {
   tested claim same as plain.step
 
-  (next, code) = lane_step(filter, reading, now, settings)
+  (next, code) = lane_step(filter, true, reading, now, settings)
   (next, verdict_of(code))
 }
 
+// Without `has_reading`, it ignores the reading and returns the filter as it was.
 pub inline fn lane_step(
   filter: Filter,
+  has_reading: Bool,
   reading: Reading,
   now: Time,
   settings: Settings,
 ) -> (Filter, Code) {
   prediction = filter.state.predicted(reading.time, settings)
+  is_known = has_reading & (reading.track.serial == filter.serial)
+  is_early = reading.time > now
+  is_late = reading.time < filter.state.time
   is_in_gate = prediction.is_in_gate(reading, settings)
   is_last_surprise = filter.surprises >= settings.surprises_to_restart - 1
+
+  is_usable = is_known & is_valid(reading) & (not is_early)
+  is_gated = is_usable & filter.is_started & (not is_late)
+  corrects = is_gated & is_in_gate
+  is_surprise = is_gated & (not is_in_gate)
+  starts = (is_usable & (not filter.is_started)) | (is_surprise & is_last_surprise)
+
+  uncorrected = choose(starts, kalman.start(reading, settings), filter.state)
+  next = Filter {
+    serial: filter.serial,
+    is_started: filter.is_started | starts,
+    surprises: if corrects | starts {
+      0
+    } else {
+      filter.surprises + Int(is_surprise & (not is_last_surprise))
+    },
+    state: choose(corrects, prediction.corrected(reading), uncorrected),
+  }
 
   // Each line overrules those above it.
   var code = if is_last_surprise { code_of(:restarted) } else { code_of(:outlier) }
   if is_in_gate { code = code_of(:corrected) }
-  if reading.time < filter.state.time { code = code_of(:late) }
+  if is_late { code = code_of(:late) }
   if not filter.is_started { code = code_of(:started) }
-  if reading.time > now { code = code_of(:early) }
+  if is_early { code = code_of(:early) }
   if not is_valid(reading) { code = code_of(:invalid) }
-  if reading.track.serial != filter.serial { code = code_of(:unknown_track) }
-
-  corrects = code == code_of(:corrected)
-  starts = (code == code_of(:started)) | (code == code_of(:restarted))
-  state = choose_state(corrects, prediction.corrected(reading), kalman.start(reading, settings))
-  accepted = Filter { serial: filter.serial, is_started: true, surprises: 0, state }
-  rejected = Filter { ..filter, surprises: filter.surprises + Int(code == code_of(:outlier)) }
-  (choose(corrects | starts, accepted, rejected), code)
+  if not is_known { code = code_of(:unknown_track) }
+  (next, code)
 }
 
 // An `if` between whole records is a branch, but one between numbers is a vector blend.
-pub inline fn choose(condition: Bool, yes: Filter, no: Filter) -> Filter {
-  Filter {
-    serial: if condition { yes.serial } else { no.serial },
-    is_started: if condition { yes.is_started } else { no.is_started },
-    surprises: if condition { yes.surprises } else { no.surprises },
-    state: choose_state(condition, yes.state, no.state),
-  }
-}
-
-inline fn choose_state(condition: Bool, yes: State, no: State) -> State {
+inline fn choose(condition: Bool, yes: State, no: State) -> State {
   State {
     time: if condition { yes.time } else { no.time },
     x: if condition { yes.x } else { no.x },

@@ -27,6 +27,9 @@ pub inline fn Trail.record(edit self, state: State, is_start: Bool, capacity: Si
   @next = if @next + 1 == capacity { 0 } else { @next + 1 }
 }
 
+// Starts to load the memory that `record` will write.
+pub inline fn Trail.prefetch(self) { @entries.prefetch(@next) }
+
 fn Trail.oldest_first(self) -> List<Entry> { @entries[@next..] + @entries[..@next] }
 
 // Improves each entry with the ones after it, as far as the next restart.
