@@ -4,6 +4,7 @@
 import ./filter { Code, Filter }
 import ./inputs { Count, Reading, Settings, Time, TrackId }
 import ./kalman { State }
+import ./plain
 
 pub const lanes = 8
 
@@ -87,6 +88,17 @@ pub inline fn Block.step(
 ) -> [Code; lanes] {
   require every lane in 0..lanes { inbox.positions[lane] < readings.size }
 
+  claim every lane in 0..lanes {
+    if inbox.has(lane) {
+      identical(
+        (@get(lane), filter.verdict_of(result[lane])),
+        plain.step((old self).get(lane), readings[inbox.positions[lane]], now, settings),
+      )
+    } else {
+      identical(@get(lane), (old self).get(lane))
+    }
+  }
+
   var serials: [Count; lanes] = [1; lanes]
   var times = [0.0; lanes]
   var xs = [0.0; lanes]
@@ -112,7 +124,7 @@ pub inline fn Block.step(
       accuracy: accuracies[lane],
     }
 
-    (after, code) = filter.lane_step(@get(lane), inbox.has(lane), reading, now, settings)
+    (after, code) = filter.step(@get(lane), inbox.has(lane), reading, now, settings)
     @set(lane, after)
     codes[lane] = code
   }

@@ -1,5 +1,4 @@
 import random
-import ./plain
 
 test "each lane follows its own plain filter, and a masked lane stays as it was" (
   seed: u32,

@@ -34,26 +34,20 @@ pub inline fn code_of(verdict: Verdict) -> Code { Int(verdict) }
 
 pub inline fn verdict_of(code: Code) -> Verdict { Verdict.all[code] }
 
-pub inline fn step(
-  filter: Filter,
-  reading: Reading,
-  now: Time,
-  settings: Settings,
-) -> (Filter, Verdict) {
-  tested claim same as plain.step
-
-  (next, code) = lane_step(filter, true, reading, now, settings)
-  (next, verdict_of(code))
-}
-
 // Without `has_reading`, it ignores the reading and returns the filter as it was.
-pub inline fn lane_step(
+pub inline fn step(
   filter: Filter,
   has_reading: Bool,
   reading: Reading,
   now: Time,
   settings: Settings,
 ) -> (Filter, Code) {
+  claim if has_reading {
+    identical((result.0, verdict_of(result.1)), plain.step(filter, reading, now, settings))
+  } else {
+    identical(result.0, filter)
+  }
+
   prediction = filter.state.predicted(reading.time, settings)
   is_known = has_reading & (reading.track.serial == filter.serial)
   is_early = reading.time > now

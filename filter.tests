@@ -4,8 +4,13 @@ fn reading_at(time: F64, x: F64) -> Reading {
   Reading { track: TrackId { slot: 0, serial: 1 }, time, x, y: 0.0, accuracy: 1.0 }
 }
 
+fn judge(filter: Filter, reading: Reading, settings: Settings = Settings {}) -> (Filter, Verdict) {
+  (next, code) = step(filter, true, reading, 100.0, settings)
+  (next, verdict_of(code))
+}
+
 fn Filter.offer(edit self, reading: Reading, settings: Settings = Settings {}) -> Verdict {
-  (next, verdict) = step(self, reading, 100.0, settings)
+  (next, verdict) = judge(self, reading, settings)
   self = next
   verdict
 }
@@ -46,8 +51,8 @@ test "a good reading clears the count of surprises" {
 }
 
 test "the gate widens during a gap" {
-  expect step(settled(), reading_at(10.0, 200.0), 100.0, Settings {}).1 == :outlier
-  expect step(settled(), reading_at(40.0, 200.0), 100.0, Settings {}).1 == :corrected
+  expect judge(settled(), reading_at(10.0, 200.0)).1 == :outlier
+  expect judge(settled(), reading_at(40.0, 200.0)).1 == :corrected
 }
 
 test "an unusable reading changes nothing, even the count of surprises" {
@@ -66,9 +71,9 @@ test "an unusable reading changes nothing, even the count of surprises" {
   )
 
   filter = Filter { ..settled(), surprises: 2 }
-  expect step(filter, reading, 100.0, Settings {}) == (filter, verdict)
+  expect judge(filter, reading) == (filter, verdict)
 }
 
 test "a reading may be as old as the last one, and as new as now" {
-  expect step(settled(), reading_at(each(9.0, 100.0), 0.0), 100.0, Settings {}).1 == :corrected
+  expect judge(settled(), reading_at(each(9.0, 100.0), 0.0)).1 == :corrected
 }

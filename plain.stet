@@ -9,6 +9,35 @@ import ./kalman { State }
 import ./report { Verdict }
 
 pub fn step(filter: Filter, reading: Reading, now: Time, settings: Settings) -> (Filter, Verdict) {
+  spec next = result.0
+  spec verdict = result.1
+  spec is_surprise = reading.track.serial == filter.serial
+    and filter.is_started
+    and is_valid(reading)
+    and not (reading.time < filter.state.time or reading.time > now)
+    and is_outside_gate(filter.state, reading, settings)
+
+  // A rejected reading doesn't move the estimate.
+  claim if not verdict.is_accepted {
+    identical(next, Filter { ..filter, surprises: next.surprises })
+  }
+
+  // Nor does a reading outside the gate, unless it's reported as a restart.
+  claim if filter.is_started and is_outside_gate(filter.state, reading, settings) {
+    verdict == :restarted or identical(next.state, filter.state)
+  }
+
+  // The count is of surprises since the last accepted reading, and the limit's surprise restarts.
+  claim next.surprises == if verdict.is_accepted { 0 } else { filter.surprises + Int(is_surprise) }
+  claim (verdict == :restarted)
+    == (is_surprise and filter.surprises + 1 >= settings.surprises_to_restart)
+
+  claim if verdict == :restarted {
+    identical((next.state.x, next.state.y), (reading.x, reading.y))
+  }
+
+  claim never panics
+
   if reading.track.serial != filter.serial { return (filter, :unknown_track) }
   if not is_valid(reading) { return (filter, :invalid) }
   if reading.time > now { return (filter, :early) }
