@@ -36,9 +36,20 @@ pub data Inbox {
   positions: [Size; lanes] = [0; lanes],
 }
 
-pub inline fn Inbox.has(self, lane: Lane) -> Bool { ((@mask >> lane) & 1) != 0 }
+pub inline fn Inbox.has(self, lane: Lane) -> Bool {
+  claim result == has_bit(@mask, lane)
+
+  ((@mask >> lane) & 1) == 1
+}
 
 pub inline fn Inbox.put(edit self, lane: Lane, position: Size) {
+  claim every k in 0..64 { has_bit(@mask, k) == (has_bit(old @mask, k) or k == lane) }
+  claim @mask != 0
+  claim every k in 0..lanes {
+    @positions[k] == if k == lane { position } else { old @positions[k] }
+  }
+
+  proof set_bit_if(@mask, lane, true)
   @mask |= u64(1) << lane
   @positions[lane] = position
 }
@@ -86,7 +97,7 @@ pub inline fn Block.step(
   now: Time,
   settings: Settings,
 ) -> [Code; lanes] {
-  require every lane in 0..lanes { inbox.positions[lane] < readings.size }
+  proved require every lane in 0..lanes { inbox.positions[lane] < readings.size }
 
   claim every lane in 0..lanes {
     if inbox.has(lane) {
@@ -130,4 +141,9 @@ pub inline fn Block.step(
   }
 
   codes
+}
+
+// The filter in a slot. Those past the last block are vacant.
+pub spec fn filter_in(blocks: [Block], slot: Size) -> Filter {
+  if slot / lanes < blocks.size { blocks[slot / lanes].get(slot % lanes) } else { Filter {} }
 }

@@ -43,6 +43,8 @@ pub type Bank {
   // No two tracks ever get the same serial, so an old id can't match its slot's next track.
   last_serial: Size = 0,
 }
+  claim @inboxes.size == @blocks.size and @trails.size == @blocks.size * lanes
+  claim every inbox in @inboxes { inbox == Inbox {} }
 
 pub fn Bank.new(settings: Settings = Settings {}) -> Bank { Bank { settings } }
 

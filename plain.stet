@@ -36,6 +36,7 @@ pub fn step(filter: Filter, reading: Reading, now: Time, settings: Settings) -> 
     identical((next.state.x, next.state.y), (reading.x, reading.y))
   }
 
+  claim next.serial == filter.serial
   claim never panics
 
   if reading.track.serial != filter.serial { return (filter, :unknown_track) }
@@ -54,6 +55,30 @@ pub fn step(filter: Filter, reading: Reading, now: Time, settings: Settings) -> 
   }
 
   (started(filter, reading, settings), :restarted)
+}
+
+// A batch, as plain filters take it: one reading at a time, in order.
+pub spec data Replay { readings: [Reading], now: Time, settings: Settings }
+
+// The filter in a slot that began as `first`, after this many of the batch's readings. Readings for
+// other slots play no part.
+pub spec fn Replay.filter_after(self, count: Int, slot: Int, first: Filter) -> Filter {
+  require 0 <= count <= @readings.size
+  decreases count
+  claim result.serial == first.serial
+
+  if count == 0 { return first }
+  before = @filter_after(count - 1, slot, first)
+  reading = @readings[count - 1]
+  if reading.track.slot == slot { step(before, reading, @now, @settings).0 } else { before }
+}
+
+// The verdict on one of the readings, whose slot began as `first`.
+pub spec fn Replay.verdict(self, position: Int, first: Filter) -> Verdict {
+  require 0 <= position < @readings.size
+
+  reading = @readings[position]
+  step(@filter_after(position, reading.track.slot, first), reading, @now, @settings).1
 }
 
 fn is_valid(reading: Reading) -> Bool {
