@@ -6,11 +6,12 @@
 pub module
 
 import ./batch
-import ./block { Block, Inbox, lanes }
+import ./block { Block, Inbox, filter_in, lanes }
 import ./estimate
 import ./filter { Filter }
 import ./inputs
 import ./kalman { State }
+import ./plain { Replay }
 import ./report
 import ./trail { Trail }
 
@@ -45,11 +46,21 @@ pub type Bank {
 }
   claim @inboxes.size == @blocks.size and @trails.size == @blocks.size * lanes
   claim every inbox in @inboxes { inbox == Inbox {} }
+  claim every slot in 0..@trails.size { filter_in(@blocks, slot).serial <= @last_serial }
+  // No slot is handed out while a track is in it.
+  claim every slot in @vacant_slots { slot < @trails.size and filter_in(@blocks, slot).serial == 0 }
+  claim every i in 0..@vacant_slots.size {
+    every j in 0..i { @vacant_slots[i] != @vacant_slots[j] }
+  }
 
 pub fn Bank.new(settings: Settings = Settings {}) -> Bank { Bank { settings } }
 
 // Adds a track, which starts at its first valid reading.
 pub fn Bank.add(edit self) -> TrackId {
+  claim @has(result) and @estimate(result) is none
+  claim result.serial == @last_serial and @last_serial > old @last_serial
+  claim every other: TrackId { other == result or @is_undisturbed(other, old self) }
+
   slot = @vacant_slots.pop() else { @add_block() }
   @last_serial += 1
   @blocks[slot / lanes].set(slot % lanes, Filter { serial: @last_serial })
@@ -59,6 +70,10 @@ pub fn Bank.add(edit self) -> TrackId {
 
 // Returns the new block's first slot, and lists the others as vacant.
 fn Bank.add_block(edit self) -> Size {
+  claim result < @trails.size and filter_in(@blocks, result).serial == 0
+  claim every slot in @vacant_slots { slot != result }
+  claim every track: TrackId { @is_undisturbed(track, old self) }
+
   first = @blocks.size * lanes
   @blocks.push(Block.new())
   @inboxes.push(Inbox {})
@@ -69,6 +84,10 @@ fn Bank.add_block(edit self) -> Size {
 
 // Forgets a track. Returns false if it had already been removed.
 pub fn Bank.remove(edit self, track: TrackId) -> Bool {
+  claim result == (old self).has(track) and not @has(track)
+  claim @last_serial == old @last_serial
+  claim every other: TrackId { other == track or @is_undisturbed(other, old self) }
+
   if not @has(track) { return false }
   @blocks[track.slot / lanes].set(track.slot % lanes, Filter {})
   @trails[track.slot] = Trail.new()
@@ -87,6 +106,25 @@ fn Bank.filter_of(self, track: TrackId) -> Filter? {
 // Applies a batch of readings, as if one at a time in the order given. A track may have any number
 // of them. `now` should come from your own clock, since it's what shows a timestamp to be wrong.
 pub fn Bank.update(edit self, now: Time, readings: [Reading]) -> Report {
+  spec replay = Replay { readings, now, settings: old @settings }
+
+  // Every verdict and every filter is what plain filters give, taking one reading at a time.
+  claim result.verdicts.size == readings.size
+  claim every position, reading in readings {
+    result.verdicts[position]
+      == replay.verdict(position, filter_in(old @blocks, reading.track.slot))
+  }
+
+  claim every track: TrackId {
+    if (old self).filter_of(track) is some(first) {
+      identical(@filter_of(track), some(replay.filter_after(readings.size, track.slot, first)))
+    } else {
+      not @has(track)
+    }
+  }
+
+  claim @now == now and @last_serial == old @last_serial
+
   @now = now
   Report {
     verdicts: batch.run(edit @blocks, edit @inboxes, edit @trails, readings, now, @settings),
@@ -136,4 +174,18 @@ pub fn Bank.tracks(self) -> List<TrackId> {
   }
 
   tracks
+}
+
+// A track's filter and trail are as they were in an earlier bank, and so is all else that its
+// estimates and history are made from.
+internal spec fn Bank.is_undisturbed(self, track: TrackId, earlier: Bank) -> Bool {
+  identical(
+    (@settings, @now, @filter_of(track)),
+    (earlier.settings, earlier.now, earlier.filter_of(track)),
+  ) and (not @has(track) or identical(@trails[track.slot], earlier.trails[track.slot]))
+}
+
+// The id was handed out and then removed.
+internal spec fn Bank.has_retired(self, track: TrackId) -> Bool {
+  track.serial <= @last_serial and not @has(track)
 }

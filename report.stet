@@ -23,16 +23,43 @@ pub table Verdict | is_accepted: Bool {
 // Has a verdict for each reading of a batch. Its lists hold positions in that batch, in order.
 pub data Report { verdicts: List<Verdict> }
 
-pub fn Report.accepted(self) -> List<Size> { @positions_where(verdict => verdict.is_accepted) }
+pub fn Report.accepted(self) -> List<Size> {
+  claim every i: Size {
+    result.has(i) == (i < @verdicts.size and @verdicts[i] is :corrected | :started | :restarted)
+  }
 
-pub fn Report.rejected(self) -> List<Size> { @positions_where(verdict => not verdict.is_accepted) }
+  @positions_where(verdict => verdict.is_accepted)
+}
+
+pub fn Report.rejected(self) -> List<Size> {
+  claim every i: Size {
+    result.has(i) == (i < @verdicts.size and not @verdicts[i].is_accepted)
+  }
+
+  @positions_where(verdict => not verdict.is_accepted)
+}
 
 // The readings that restarted their tracks. These count as accepted too.
-pub fn Report.restarted(self) -> List<Size> { @positions_where(verdict => verdict == :restarted) }
+pub fn Report.restarted(self) -> List<Size> {
+  claim every i: Size {
+    result.has(i) == (i < @verdicts.size and @verdicts[i] == :restarted)
+  }
 
-fn Report.positions_where(self, matches: fn(Verdict) -> Bool) -> List<Size> {
+  @positions_where(verdict => verdict == :restarted)
+}
+
+fn Report.positions_where(self, matches: pure fn(Verdict) -> Bool) -> List<Size> {
+  claim every i: Size {
+    result.has(i) == (i < @verdicts.size and matches(@verdicts[i]))
+  }
+
+  claim every k in 1..result.size { result[k - 1] < result[k] }
+
   var positions = List<Size>()
   for position, verdict in @verdicts {
+    invariant every i: Size { positions.has(i) == (i < position and matches(@verdicts[i])) }
+    invariant every earlier in positions { earlier < position }
+
     if matches(verdict) { positions.push(position) }
   }
 
