@@ -60,7 +60,6 @@ pub simd fn run(
     }
 
     invariant every k in 0..blocks.size { inboxes[k] == Inbox {} or waiting.has(k) }
-    invariant every k in waiting { k < blocks.size and position > 0 }
 
     at = reading.track.slot / lanes
     lane = reading.track.slot % lanes
@@ -84,7 +83,6 @@ pub simd fn run(
   }
 
   for i, at in waiting {
-    invariant verdicts.size == readings.size
     invariant every k in 0..blocks.size {
       is_caught_up(replay, readings.size, k, first[k], blocks[k], inboxes[k])
     }

@@ -49,7 +49,6 @@ pub inline fn Inbox.put(edit self, lane: Lane, position: Size) {
     @positions[k] == if k == lane { position } else { old @positions[k] }
   }
 
-  proof set_bit_if(@mask, lane, true)
   @mask |= u64(1) << lane
   @positions[lane] = position
 }

@@ -5,6 +5,7 @@ import ./motion { Bank, Reading, Report, Seconds, Time, TrackId }
 
 pub fn remove_a_neighbor(edit bank: Bank, neighbor: TrackId, track: TrackId, ahead: Seconds) {
   require neighbor != track
+  claim not bank.has(neighbor)
   claim identical(bank.estimate(track), (old bank).estimate(track))
   claim identical(bank.forecast(track, ahead), (old bank).forecast(track, ahead))
   claim identical(bank.history(track), (old bank).history(track))

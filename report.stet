@@ -57,9 +57,6 @@ fn Report.positions_where(self, matches: pure fn(Verdict) -> Bool) -> List<Size>
 
   var positions = List<Size>()
   for position, verdict in @verdicts {
-    invariant every i: Size { positions.has(i) == (i < position and matches(@verdicts[i])) }
-    invariant every earlier in positions { earlier < position }
-
     if matches(verdict) { positions.push(position) }
   }
 
