@@ -19,3 +19,5 @@
 - Only a reading outside the gate counts as a surprise, and only an accepted reading clears the count. Gaps, and readings that are late, early or invalid, do neither.
 - A reading exactly on the gate is inside it.
 - Two readings with the same time both count, as if from two sensors. A caller whose link repeats messages has to drop the copies.
+- If the caller's `now` is set back, a track that has seen later readings stays at its last one, and rejects older ones as late until the clock catches up.
+- A history keeps its points from before a restart, and has none for the surprises that led to it.

@@ -47,6 +47,7 @@ pub simd fn run(
     )
   }
 
+  // Without this, loading the lanes' readings makes the whole step about a third slower on AVX-512.
   simd.enable_gathers()
   var verdicts = List.filled(readings.size, Verdict.unknown_track), waiting = List<Size>()
   for position, reading in readings {
