@@ -1,30 +1,12 @@
-// Times the bank beside plain filters on simulated fleets, and panics if their verdicts ever
-// differ. It's beside the package's files so that it can import plain.stet.
+// Times the bank beside plain filters on simulated fleets, and panics if their answers ever
+// differ. It's beside the package's files so that it can import plain_bank.stet.
 
 import random
-import ./filter { Filter }
-import ./motion { Bank, Reading, Settings, TrackId, Verdict }
-import ./plain
-import ./trail { Trail }
+import ./motion { Bank, Reading, Settings, TrackId }
+import ./plain_bank { PlainBank }
 
 // `share` is the chance that a track has a reading in a batch.
 data Load { tracks: Size, share: F64, is_shuffled: Bool, history_size: Size }
-
-// A list of plain filters, which keeps the same history as the bank does.
-type PlainBank { settings: Settings, filters: List<Filter>, trails: List<Trail> }
-
-fn PlainBank.update(edit self, now: F64, readings: [Reading]) -> List<Verdict> {
-  readings.map(reading => {
-    slot = reading.track.slot
-    (next, verdict) = plain.step(@filters[slot], reading, now, @settings)
-    @filters[slot] = next
-    if @settings.history_size > 0 and verdict.is_accepted {
-      @trails[slot].record(next.state, verdict != :corrected, @settings.history_size)
-    }
-
-    verdict
-  })
-}
 
 fn batch_at(edit rng: random.Rng, load: Load, tracks: [TrackId], now: F64) -> List<Reading> {
   var readings = List<Reading>()
@@ -49,22 +31,25 @@ fn measure(load: Load, batches: Size) -> Text {
   settings = Settings { history_size: load.history_size }
   var rng = random.new(1), bank = Bank.new(settings)
   tracks = List.filled_by(load.tracks, _ => bank.add())
-  var plain_bank = PlainBank {
-    settings,
-    filters: tracks.map(track => Filter { serial: track.serial }),
-    trails: List.filled(tracks.size, Trail.new()),
-  }
+  var model = PlainBank.new(settings)
+  for track in tracks { model.add(track) }
 
   var plain_times = List<F64>(), bank_times = List<F64>()
   for second in 0..batches {
     readings = batch_at(edit rng, load, tracks, F64(second))
     start = Clock.monotonic()
-    expected = plain_bank.update(F64(second), readings)
+    expected = model.update(F64(second), readings)
     middle = Clock.monotonic()
     report = bank.update(F64(second), readings)
     end = Clock.monotonic()
 
     if report.verdicts != expected { panic("the verdicts differ in batch {second}") }
+    for _ in 0..20 {
+      track = tracks[rng.below(tracks.size)]
+      time = F64(second) - 40.0 * rng.float()
+      if not model.agrees_with(bank, track, time) { panic("a track differs in batch {second}") }
+    }
+
     plain_times.push((middle - start).float_seconds() * 1e9 / F64(readings.size))
     bank_times.push((end - middle).float_seconds() * 1e9 / F64(readings.size))
   }

@@ -111,7 +111,7 @@ pub fn is_outside_gate(state: State, reading: Reading, settings: Settings) -> Bo
   not miss_x * miss_x + miss_y * miss_y <= settings.gate * settings.gate * variance
 }
 
-fn predicted(state: State, time: F64, settings: Settings) -> State {
+pub fn predicted(state: State, time: F64, settings: Settings) -> State {
   dt = time - state.time
   noise = settings.velocity_drift * settings.velocity_drift * dt
   position = state.position_variance

@@ -1,6 +1,6 @@
 #!/bin/sh
 # The tests run vector code a lane at a time. This runs the real instructions, at each width, on
-# fleets of up to 100,000 tracks. The benchmark panics if a verdict isn't the plain filter's.
+# fleets of up to 100,000 tracks. The benchmark panics if an answer isn't the plain bank's.
 set -e
 folder=$(mktemp -d)
 trap 'rm -rf "$folder"' EXIT

@@ -1,0 +1,104 @@
+// A whole bank written the plain way, with a filter and a list of past states for each track.
+//
+// Only tests and the benchmark use it, to see that the real bank gives the very same answers.
+
+import arrays
+import ./filter { Filter }
+import ./kalman { State }
+import ./motion { Bank, Estimate, HistoryPoint, Reading, Settings, Time, TrackId, Verdict }
+import ./plain
+import ./plain_smoother
+
+data Entry { state: State, is_start: Bool }
+
+type Track { filter: Filter = Filter {}, past: Deque<Entry> = Deque() }
+
+// It takes its ids from a real bank, and keeps each track at the id's slot.
+pub type PlainBank { settings: Settings, now: Time = 0.0, tracks: List<Track> = [] }
+
+pub fn PlainBank.new(settings: Settings) -> PlainBank { PlainBank { settings } }
+
+pub fn PlainBank.add(edit self, track: TrackId) {
+  @tracks.grow_to(track.slot + 1, Track {})
+  @tracks[track.slot] = Track { filter: Filter { serial: track.serial } }
+}
+
+fn PlainBank.has(self, track: TrackId) -> Bool { @tracks[track.slot].filter.serial == track.serial }
+
+pub fn PlainBank.remove(edit self, track: TrackId) {
+  if @has(track) { @tracks[track.slot] = Track {} }
+}
+
+pub fn PlainBank.update(edit self, now: Time, readings: [Reading]) -> List<Verdict> {
+  @now = now
+  readings.map(reading => {
+    edit track = @tracks[reading.track.slot]
+    (next, verdict) = plain.step(track.filter, reading, now, @settings)
+    track.filter = next
+    if verdict.is_accepted and @settings.history_size > 0 {
+      if track.past.size == @settings.history_size { _ = track.past.pop_front() }
+      track.past.push_back(Entry { state: next.state, is_start: verdict != :corrected })
+    }
+
+    verdict
+  })
+}
+
+fn estimate_of(state: State) -> Estimate {
+  State { time, x, y, vx, vy, position_variance, slope, residual_variance } = state
+  velocity_error = (residual_variance + slope * (slope * position_variance)).sqrt()
+  Estimate { time, x, y, vx, vy, position_error: position_variance.sqrt(), velocity_error }
+}
+
+fn PlainBank.forecast(self, track: TrackId, ahead: F64) -> Estimate? {
+  filter = @tracks[track.slot].filter
+  if not @has(track) or not filter.is_started { return none }
+  estimate_of(plain.predicted(filter.state, max(@now, filter.state.time) + ahead, @settings))
+}
+
+// Improves each entry with the ones after it, as far as the next restart.
+fn smooth(edit entries: [Entry], settings: Settings) {
+  for i in reverse 1..entries.size {
+    if entries[i].is_start { continue }
+    entries[i - 1].state = plain_smoother.smoothed(entries[i - 1].state, entries[i].state, settings)
+  }
+}
+
+fn PlainBank.history(self, track: TrackId) -> List<HistoryPoint>? {
+  if not @has(track) { return none }
+  var entries = @tracks[track.slot].past.map(entry => entry)
+  smooth(edit entries, @settings)
+  entries.map(entry => HistoryPoint {
+    estimate: estimate_of(entry.state),
+    is_start: entry.is_start,
+  })
+}
+
+fn PlainBank.smoothed_at(self, track: TrackId, time: F64) -> Estimate? {
+  if not @has(track) { return none }
+  var entries = @tracks[track.slot].past.map(entry => entry)
+  last_before = try entries.find_last_where(entry => entry.state.time <= time)
+
+  // Treat that time as one more entry, which had no reading.
+  entries[last_before].state = plain.predicted(entries[last_before].state, time, @settings)
+  smooth(edit entries[last_before..], @settings)
+  estimate_of(entries[last_before].state)
+}
+
+fn bits_of(estimate: Estimate?) -> [u64; 7]? {
+  Estimate { time, x, y, vx, vy, position_error, velocity_error } = try estimate
+  arrays.map([time, x, y, vx, vy, position_error, velocity_error], number => number.bits())
+}
+
+fn bits_of_history(history: List<HistoryPoint>?) -> List<([u64; 7]?, Bool)>? {
+  history.map(points => points.map(point => (bits_of(point.estimate), point.is_start)))
+}
+
+// Whether the bank says the same of a track, to the last bit, now and as of another time.
+pub fn PlainBank.agrees_with(self, bank: Bank, track: TrackId, time: Time) -> Bool {
+  bank.has(track) == @has(track)
+    and bits_of(bank.estimate(track)) == bits_of(@forecast(track, 0.0))
+    and bits_of(bank.forecast(track, time.abs())) == bits_of(@forecast(track, time.abs()))
+    and bits_of_history(bank.history(track)) == bits_of_history(@history(track))
+    and bits_of(bank.smoothed_at(track, time)) == bits_of(@smoothed_at(track, time))
+}

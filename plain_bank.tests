@@ -1,0 +1,105 @@
+import random
+
+// A real bank and a plain one that are given the same calls. `ids` includes the removed ones.
+type Pair { bank: Bank, model: PlainBank, ids: List<TrackId> = [] }
+
+fn Pair.new(settings: Settings) -> Pair {
+  Pair { bank: Bank.new(settings), model: PlainBank.new(settings) }
+}
+
+fn Pair.add(edit self) {
+  track = @bank.add()
+  @model.add(track)
+  @ids.push(track)
+}
+
+fn Pair.remove(edit self, track: TrackId) {
+  _ = @bank.remove(track)
+  @model.remove(track)
+}
+
+fn Pair.update(edit self, now: Time, readings: [Reading]) {
+  expect @bank.update(now, readings).verdicts == @model.update(now, readings)
+}
+
+fn Pair.compare(self, track: TrackId, time: Time) { expect @model.agrees_with(@bank, track, time) }
+
+// Half of the times are whole seconds, so some are ties. A fifth of the readings leap.
+fn any_reading(edit rng: random.Rng, track: TrackId, now: F64) -> Reading {
+  time = if rng.chance(0.5) { now } else { now - rng.float() }
+  y = if rng.chance(0.2) { 1e4 * rng.normal() } else { rng.normal() }
+  x = if rng.chance(0.02) { F64.nan() } else { 9.0 * time + rng.normal() }
+  Reading { track, time, x, y, accuracy: 1.0 + rng.float() }
+}
+
+test "a changing fleet gets the plain bank's answers" (seed: u32, history_size: u8) {
+  var rng = random.new(seed)
+  var pair =
+    Pair.new(Settings { history_size: history_size % 50, surprises_to_restart: rng.between(1, 3) })
+
+  for _ in 0..rng.between(1, 24) { pair.add() }
+  for second in 0..25 {
+    now = F64(second)
+    if rng.chance(0.2) { pair.remove(pair.ids[rng.below(pair.ids.size)]) }
+    if rng.chance(0.2) { pair.add() }
+    readings = List.filled_by(
+      rng.below(4 * pair.ids.size),
+      _ => any_reading(edit rng, pair.ids[rng.below(pair.ids.size)], now),
+    )
+
+    pair.update(now, readings)
+    pair.compare(pair.ids[rng.below(pair.ids.size)], now + 1.0 - 20.0 * rng.float())
+  }
+
+  for track in pair.ids { pair.compare(track, 20.0) }
+}
+
+test "a history of any size is the plain bank's after every reading" {
+  history_size = each(0, 1, 2, 3, 6, 7, 8, 27, 28, 31, 32, 33, 37, 38, 41, 90, 1 << 56)
+  var rng = random.new(history_size)
+  var pair = Pair.new(Settings { history_size, surprises_to_restart: 1 + history_size % 2 })
+  pair.add()
+  for second in 0..130 {
+    pair.compare(pair.ids[0], F64(second - rng.below(min(history_size, second) + 3)))
+    pair.update(F64(second), [any_reading(edit rng, pair.ids[0], F64(second))])
+  }
+}
+
+fn any_scale(edit rng: random.Rng) -> F64 {
+  [1e-15, 1e15, 1.0, 10.0.pow(29.0 * rng.float() - 14.5)][rng.below(4)]
+}
+
+fn any_number(edit rng: random.Rng) -> F64 {
+  size = if rng.chance(0.3) {
+    [0.0, 0.0, 5e-324, 1e-200][rng.below(4)]
+  } else {
+    any_scale(edit rng)
+  }
+
+  if rng.chance(0.5) { size } else { -size }
+}
+
+test "extreme settings and readings get the plain bank's answers" (seed: u32) {
+  var rng = random.new(seed)
+  for _ in 0..5 {
+    var pair = Pair.new(Settings {
+      velocity_drift: any_scale(edit rng),
+      start_speed: any_scale(edit rng),
+      gate: any_scale(edit rng),
+    })
+
+    pair.add()
+    track = pair.ids[0]
+    var times = List.filled_by(rng.below(50), _ => any_number(edit rng))
+    times.sort_by(time => time)
+    pair.update(1e15, times.map(time => Reading {
+      track,
+      time,
+      x: if rng.chance(0.5) { 0.0 } else { any_number(edit rng) },
+      y: if rng.chance(0.5) { 0.0 } else { -0.0 },
+      accuracy: any_scale(edit rng),
+    }))
+
+    for _ in 0..3 { pair.compare(track, any_number(edit rng)) }
+  }
+}
