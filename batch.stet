@@ -1,186 +1,147 @@
-// Runs a batch of readings through the blocks, with the result of taking them one at a time.
+// Runs a batch of readings through the filters, with the result of taking them one at a time.
 //
-// Each reading waits in its block's inbox, and a block is stepped once for all that it has
-// collected. If a second reading comes for a lane, the block is stepped first, which keeps each
-// track's readings in order. Blocks that get no readings aren't touched.
+// It takes the readings in windows of 64. SIMD lanes deal with the usual kind, which is a track's
+// first in the window, and corrects it. They leave every other reading's track as it was, and those
+// readings are then applied singly, in order.
 
+import hint
 import masks
-
-part proofs/batch
-
-import cpu/simd
-import ./block { Block, Inbox, filter_in, lanes }
+import cpu/simd512
 import ./filter
-import ./inputs { Reading, Settings, Time }
-import ./plain { Replay }
+import ./filters { Filters, busy, spare }
+import ./inputs { Reading, Settings, Time, TrackId }
+import ./kalman { State }
 import ./report { Verdict }
+import ./rows { StateRows, lanes }
 import ./trail { Trail }
 
-// How many blocks ahead to start loading memory.
-const lookahead = 2
+// One u64 has a bit for each reading of a window.
+const window_size = 64
 
-// There's an inbox for each block, and they're all empty before and after.
-pub simd fn run(
-  edit blocks: [Block],
-  edit inboxes: [Inbox],
+// A window's readings, with a column for each field. A masked lane has the spare slot.
+type Window {
+  slot: [Size; window_size] = [0; window_size],
+  time: [F64; window_size] = [0.0; window_size],
+  x: [F64; window_size] = [0.0; window_size],
+  y: [F64; window_size] = [0.0; window_size],
+  accuracy: [F64; window_size] = [0.0; window_size],
+}
+
+pub fn run(
+  edit store: Filters,
   edit trails: [Trail],
   readings: [Reading],
   now: Time,
   settings: Settings,
 ) -> List<Verdict> {
-  require inboxes.size == blocks.size, trails.size == blocks.size * lanes
-  proved require every inbox in inboxes { inbox == Inbox {} }
-
-  spec first = old blocks
-  spec replay = Replay { readings, now, settings }
-
-  claim every inbox in inboxes { inbox == Inbox {} }
-  claim result.size == readings.size
-  claim every position, reading in readings {
-    result[position] == replay.verdict(position, filter_in(first, reading.track.slot))
-  }
-
-  claim every slot: Size {
-    identical(
-      filter_in(blocks, slot),
-      replay.filter_after(readings.size, slot, filter_in(first, slot)),
-    )
-  }
-
-  // Without this, loading the lanes' readings makes the whole step about a third slower on AVX-512.
-  simd.enable_gathers()
-  var verdicts = List.filled(readings.size, Verdict.unknown_track), waiting = List<Size>()
-  for position, reading in readings {
-    invariant verdicts.size == readings.size
-    invariant every k in 0..blocks.size {
-      is_caught_up(replay, position, k, first[k], blocks[k], inboxes[k])
+  var verdicts = List.filled(readings.size, Verdict.corrected), window = Window {}
+  for start in 0..readings.size by window_size {
+    piece = readings[start..].first_items(window_size)
+    window.fill(piece, store.states, store.serials, edit store.marks)
+    if settings.history_size > 0 {
+      for slot in window.slot { trails[slot].prefetch() }
     }
 
-    invariant every j in 0..readings.size {
-      is_judged(replay, position, j, first, inboxes, verdicts[j])
+    corrected = window.step(piece.size, edit store.states, now, settings)
+    window.finish(piece.size, corrected, edit store.marks)
+    if settings.history_size > 0 {
+      for i in 0..piece.size {
+        if ((corrected >> i) & 1) == 0 { continue }
+        trails[window.slot[i]].record(store.states[window.slot[i]], false, settings.history_size)
+      }
     }
 
-    invariant every k in 0..blocks.size { inboxes[k] == Inbox {} or waiting.has(k) }
-
-    at = reading.track.slot / lanes
-    lane = reading.track.slot % lanes
-    if at >= blocks.size { continue }
-
-    if inboxes[at].mask == 0 {
-      waiting.push(at)
-    } else if inboxes[at].has(lane) {
-      flush(
-        edit blocks[at],
-        edit inboxes[at],
-        edit trails[at * lanes..(at + 1) * lanes],
-        edit verdicts,
-        readings,
-        now,
-        settings,
-      )
+    var left = ~corrected & (u64.max_value() >> (window_size - piece.size))
+    while left != 0 {
+      at = start + masks.first_set_bit(left)
+      left = masks.clear_first_set_bit(left)
+      verdicts[at] = apply(edit store, edit trails, readings[at], now, settings)
     }
-
-    inboxes[at].put(lane, position)
-  }
-
-  for i, at in waiting {
-    invariant every k in 0..blocks.size {
-      is_caught_up(replay, readings.size, k, first[k], blocks[k], inboxes[k])
-    }
-
-    invariant every j in 0..readings.size {
-      is_judged(replay, readings.size, j, first, inboxes, verdicts[j])
-    }
-
-    invariant every k in 0..blocks.size { inboxes[k] == Inbox {} or waiting[i..].has(k) }
-
-    if waiting.get(i + lookahead) is some(soon) {
-      blocks.prefetch(soon)
-      if settings.history_size > 0 { prefetch_trails(trails[soon * lanes..], inboxes[soon].mask) }
-    }
-
-    flush(
-      edit blocks[at],
-      edit inboxes[at],
-      edit trails[at * lanes..(at + 1) * lanes],
-      edit verdicts,
-      readings,
-      now,
-      settings,
-    )
   }
 
   verdicts
 }
 
-inline fn flush(
-  edit block: Block,
-  edit inbox: Inbox,
+// Applies any one reading.
+inline fn apply(
+  edit store: Filters,
   edit trails: [Trail],
-  edit verdicts: [Verdict],
-  readings: [Reading],
+  reading: Reading,
   now: Time,
   settings: Settings,
-) {
-  proved require verdicts.size == readings.size, readings.size > 0, is_sound(inbox, readings)
-
-  spec before = old block
-  spec queued = old inbox
-
-  claim inbox == Inbox {}
-  claim every lane in 0..lanes {
-    identical(
-      block.get(lane),
-      if has_bit(queued.mask, lane) {
-        plain.step(before.get(lane), readings[queued.positions[lane]], now, settings).0
-      } else {
-        before.get(lane)
-      },
-    )
+) -> Verdict {
+  if not store.has(reading.track) { return :unknown_track }
+  slot = reading.track.slot
+  (next, verdict) = filter.step(store.get(slot), reading, now, settings)
+  store.set(slot, next)
+  if settings.history_size > 0 and verdict.is_accepted {
+    trails[slot].record(next.state, verdict != :corrected, settings.history_size)
   }
 
-  claim every j, reading in readings {
-    verdicts[j]
-      == if is_queued(queued, reading, j) {
-        plain.step(before.get(reading.track.slot % lanes), reading, now, settings).1
-      } else {
-        (old verdicts)[j]
-      }
-  }
-
-  codes = block.step(inbox, readings, now, settings)
-  var left = inbox.mask
-  while left != 0 {
-    invariant every k in 0..64 {
-      if has_bit(left, k) { has_bit(inbox.mask, k) }
-    }
-
-    invariant every j, reading in readings {
-      verdicts[j]
-        == if is_queued(inbox, reading, j) and not has_bit(left, reading.track.slot % lanes) {
-          filter.verdict_of(codes[reading.track.slot % lanes])
-        } else {
-          (old verdicts)[j]
-        }
-    }
-
-    lane = masks.first_set_bit(left)
-    left = masks.clear_first_set_bit(left)
-    verdict = filter.verdict_of(codes[lane])
-    verdicts[inbox.positions[lane]] = verdict
-    if settings.history_size > 0 and verdict.is_accepted {
-      trails[lane].record(block.get(lane).state, verdict != :corrected, settings.history_size)
-    }
-  }
-
-  inbox = Inbox {}
+  verdict
 }
 
-// Each trail is a separate list, so without this nearly every entry would wait for a cache miss.
-inline fn prefetch_trails(trails: [Trail], mask: u64) {
-  var left = mask
-  while left != 0 {
-    trails[masks.first_set_bit(left)].prefetch()
-    left = masks.clear_first_set_bit(left)
+// Gives a lane to each reading that's the window's first for a started track, and masks the rest.
+fn Window.fill(edit self, readings: [Reading], states: [State], serials: [Int], edit marks: [u16]) {
+  require readings.size <= window_size, marks.size == serials.size
+
+  hint.no_inline()
+
+  for i, reading in readings {
+    TrackId { slot, serial } = reading.track
+    states.prefetch(slot)
+    if slot < serials.size and serials[slot] == serial and (marks[slot] & busy) == 0 {
+      marks[slot] |= busy
+      @slot[i] = slot
+    } else {
+      @slot[i] = spare
+    }
+
+    @time[i] = reading.time
+    @x[i] = reading.x
+    @y[i] = reading.y
+    @accuracy[i] = reading.accuracy
+  }
+
+  for i in readings.size..readings.size.round_up(lanes) { @slot[i] = spare }
+}
+
+// Predicts and corrects eight tracks at a time. Returns a bit for each reading that it used.
+simd fn Window.step(self, count: Size, edit states: [State], now: Time, settings: Settings) -> u64 {
+  require count <= window_size
+
+  simd512.enable()
+  var corrected: u64 = 0
+  for group in 0..(count + lanes - 1) / lanes {
+    at = group * lanes
+    before = StateRows.load(lane => states[@slot[at + lane]])
+    var after = StateRows.new(), mask: u8 = 0
+    for lane in 0..lanes {
+      reading = Reading {
+        track: TrackId { slot: 0, serial: 1 },
+        time: @time[at + lane],
+        x: @x[at + lane],
+        y: @y[at + lane],
+        accuracy: @accuracy[at + lane],
+      }
+
+      (next, is_corrected) = filter.try_to_correct(before.get(lane), reading, now, settings)
+      after.set(lane, next)
+      mask |= if is_corrected { u8(1) << lane } else { 0 }
+    }
+
+    after.store((lane, state) => { states[@slot[at + lane]] = state })
+    corrected |= u64(mask) << at
+  }
+
+  corrected
+}
+
+// A corrected track is no longer busy, and has no surprises.
+fn Window.finish(self, count: Size, corrected: u64, edit marks: [u16]) {
+  require count <= window_size
+
+  for i in 0..count {
+    marks[if ((corrected >> i) & 1) == 1 { @slot[i] } else { spare }] = 0
   }
 }

@@ -5,8 +5,7 @@ fn reading_at(time: F64, x: F64) -> Reading {
 }
 
 fn judge(filter: Filter, reading: Reading, settings: Settings = Settings {}) -> (Filter, Verdict) {
-  (next, code) = step(filter, true, reading, 100.0, settings)
-  (next, verdict_of(code))
+  step(filter, reading, 100.0, settings)
 }
 
 fn Filter.offer(edit self, reading: Reading, settings: Settings = Settings {}) -> Verdict {

@@ -6,13 +6,13 @@
 pub module
 
 import ./batch
-import ./block { Block, Inbox, filter_in, lanes }
 import ./estimate
 import ./filter { Filter }
 import ./inputs
 import ./kalman { State }
 import ./plain { Replay }
 import ./report
+import ./filters { Filters, spare }
 import ./trail { Trail }
 
 pub type Count = inputs.Count
@@ -27,28 +27,24 @@ pub type HistoryPoint = trail.HistoryPoint
 pub type Report = report.Report
 pub type Verdict = report.Verdict
 
-// A track keeps one slot for life. Slot n is lane n % 8 of block n / 8.
+// A track keeps one slot for life. The first slot is a spare, which no track gets.
 pub type Bank {
   pub readonly settings: Settings,
   // The number of tracks.
   pub readonly size: Size = 0,
   // As given to the last update.
   pub readonly now: Time = 0.0,
-  blocks: List<Block> = [],
+  filters: Filters = Filters {},
   // One for each slot.
-  trails: List<Trail> = [],
-  // These are only in use during an update. Keeping them lets a small batch skip most of a big
-  // bank.
-  inboxes: List<Inbox> = [],
+  trails: List<Trail> = [Trail.new()],
   vacant_slots: List<Size> = [],
   // No two tracks ever get the same serial, so an old id can't match its slot's next track.
   last_serial: Size = 0,
 }
-  claim @inboxes.size == @blocks.size and @trails.size == @blocks.size * lanes
-  claim every inbox in @inboxes { inbox == Inbox {} }
-  claim every slot in 0..@trails.size { filter_in(@blocks, slot).serial <= @last_serial }
+  claim @filters.is_at_rest() and @trails.size == @filters.serials.size
+  claim every serial in @filters.serials { serial.abs() <= @last_serial }
   // No slot is handed out while a track is in it.
-  claim every slot in @vacant_slots { slot < @trails.size and filter_in(@blocks, slot).serial == 0 }
+  claim every slot in @vacant_slots { spare < slot < @trails.size and @filters.serials[slot] == 0 }
   claim every i in 0..@vacant_slots.size {
     every j in 0..i { @vacant_slots[i] != @vacant_slots[j] }
   }
@@ -61,25 +57,20 @@ pub fn Bank.add(edit self) -> TrackId {
   claim result.serial == @last_serial and @last_serial > old @last_serial
   claim every other: TrackId { other == result or @is_undisturbed(other, old self) }
 
-  slot = @vacant_slots.pop() else { @add_block() }
+  slot = @vacant_slots.pop() else { @add_slot() }
   @last_serial += 1
-  @blocks[slot / lanes].set(slot % lanes, Filter { serial: @last_serial })
+  @filters.set(slot, Filter { serial: @last_serial })
   @size += 1
   TrackId { slot, serial: @last_serial }
 }
 
-// Returns the new block's first slot, and lists the others as vacant.
-fn Bank.add_block(edit self) -> Size {
-  claim result < @trails.size and filter_in(@blocks, result).serial == 0
+fn Bank.add_slot(edit self) -> Size {
+  claim spare < result < @trails.size and @filters.serials[result] == 0
   claim every slot in @vacant_slots { slot != result }
   claim every track: TrackId { @is_undisturbed(track, old self) }
 
-  first = @blocks.size * lanes
-  @blocks.push(Block.new())
-  @inboxes.push(Inbox {})
-  @trails.grow_by(lanes, Trail.new())
-  for slot in reverse first + 1..first + lanes { @vacant_slots.push(slot) }
-  first
+  @trails.push(Trail.new())
+  @filters.add_slot()
 }
 
 // Forgets a track. Returns false if it had already been removed.
@@ -89,18 +80,17 @@ pub fn Bank.remove(edit self, track: TrackId) -> Bool {
   claim every other: TrackId { other == track or @is_undisturbed(other, old self) }
 
   if not @has(track) { return false }
-  @blocks[track.slot / lanes].set(track.slot % lanes, Filter {})
+  @filters.set(track.slot, Filter {})
   @trails[track.slot] = Trail.new()
   @vacant_slots.push(track.slot)
   @size -= 1
   true
 }
 
-pub fn Bank.has(self, track: TrackId) -> Bool { @filter_of(track) is not none }
+pub fn Bank.has(self, track: TrackId) -> Bool { @filters.has(track) }
 
 fn Bank.filter_of(self, track: TrackId) -> Filter? {
-  found = (try @blocks.get(track.slot / lanes)).get(track.slot % lanes)
-  if found.serial == track.serial { found } else { none }
+  if @has(track) { @filters.get(track.slot) } else { none }
 }
 
 // Applies a batch of readings, as if one at a time in the order given. A track may have any number
@@ -109,13 +99,12 @@ pub fn Bank.update(edit self, now: Time, readings: [Reading]) -> Report {
   spec replay = Replay { readings, now, settings: old @settings }
 
   // Every verdict and every filter is what plain filters give, taking one reading at a time.
-  claim result.verdicts.size == readings.size
-  claim every position, reading in readings {
-    result.verdicts[position]
-      == replay.verdict(position, filter_in(old @blocks, reading.track.slot))
+  tested claim result.verdicts.size == readings.size
+  tested claim every position, reading in readings {
+    result.verdicts[position] == replay.verdict(position, (old @filters).at(reading.track.slot))
   }
 
-  claim every track: TrackId {
+  tested claim every track: TrackId {
     if (old self).filter_of(track) is some(first) {
       identical(@filter_of(track), some(replay.filter_after(readings.size, track.slot, first)))
     } else {
@@ -126,9 +115,7 @@ pub fn Bank.update(edit self, now: Time, readings: [Reading]) -> Report {
   claim @now == now and @last_serial == old @last_serial
 
   @now = now
-  Report {
-    verdicts: batch.run(edit @blocks, edit @inboxes, edit @trails, readings, now, @settings),
-  }
+  Report { verdicts: batch.run(edit @filters, edit @trails, readings, now, @settings) }
 }
 
 // Where the object is as of the last update. It's none if the track has been removed, or hasn't
@@ -147,8 +134,7 @@ pub fn Bank.forecast(self, track: TrackId, ahead: Seconds) -> Estimate? {
 pub fn Bank.last_seen(self, track: TrackId) -> F64? { @state_of(track)?.time }
 
 fn Bank.state_of(self, track: TrackId) -> State? {
-  found = try @filter_of(track)
-  if found.is_started { found.state } else { none }
+  if @filters.has_started(track) { @filters.states[track.slot] } else { none }
 }
 
 // An estimate for each of the track's last accepted readings, oldest first. Each uses the readings
@@ -166,11 +152,8 @@ pub fn Bank.smoothed_at(self, track: TrackId, time: Time) -> Estimate? {
 // All the tracks, in no particular order.
 pub fn Bank.tracks(self) -> List<TrackId> {
   var tracks = List<TrackId>()
-  for at, block in @blocks {
-    for lane in 0..lanes {
-      serial = block.get(lane).serial
-      if serial != 0 { tracks.push(TrackId { slot: at * lanes + lane, serial }) }
-    }
+  for slot, serial in @filters.serials {
+    if serial != 0 { tracks.push(TrackId { slot, serial: serial.abs() }) }
   }
 
   tracks

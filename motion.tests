@@ -49,7 +49,7 @@ test "a removed id doesn't reach the track that takes its slot" {
 test "a steady turnover of tracks needs no more memory" {
   var bank = Bank.new()
   for _ in 0..100 { expect bank.remove(bank.add()) }
-  expect bank.blocks.size == 1
+  expect bank.filters.states.size == 2  // One is the spare.
 }
 
 // A reading that's usually honest, and otherwise leaps, is badly dated or is broken.
