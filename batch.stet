@@ -3,60 +3,80 @@
 // It takes the readings in windows of 64. SIMD lanes deal with the usual kind, which is a track's
 // first in the window, and corrects it. They leave every other reading's track as it was, and those
 // readings are then applied singly, in order.
+//
+// Most of the time goes to waiting for memory, so each stage prefetches for a later one. The
+// prefetches are spread among the stages, since a burst of them stalls the processor.
 
 import hint
-import masks
+import masks { Lane64 }
 import cpu/simd512
 import ./filter
-import ./filters { Filters, busy, spare }
-import ./inputs { Reading, Settings, Time, TrackId }
+import ./filters { Filters, spare }
+import ./inputs { Reading, Settings, Time }
 import ./kalman { State }
+import ./marks { Mark, cursor_of }
 import ./report { Verdict }
 import ./rows { StateRows, lanes }
-import ./trail { Trail }
+import ./trails { Note, Trails }
 
 // One u64 has a bit for each reading of a window.
 const window_size = 64
 
-// A window's readings, with a column for each field. A masked lane has the spare slot.
+// A window's readings, with a column for each field.
 type Window {
+  // How many groups of lanes are in use.
+  groups: Int where 0 <= it <= window_size / lanes = 0,
+  // A masked lane has the spare slot.
   slot: [Size; window_size] = [0; window_size],
   time: [F64; window_size] = [0.0; window_size],
   x: [F64; window_size] = [0.0; window_size],
   y: [F64; window_size] = [0.0; window_size],
   accuracy: [F64; window_size] = [0.0; window_size],
+  // The track's mark and state from before the reading.
+  mark: [Int; window_size] = [0; window_size],
+  state: [State; window_size] = [State {}; window_size],
+  // Where the reading's note goes, and which readings need a note or a checkpoint if accepted.
+  place: [Int; window_size] = [0; window_size],
+  needs_note: u64 = 0,
+  needs_checkpoint: u64 = 0,
 }
 
 pub fn run(
   edit store: Filters,
-  edit trails: [Trail],
+  edit log: Trails,
   readings: [Reading],
   now: Time,
   settings: Settings,
 ) -> List<Verdict> {
+  if readings.size < lanes {
+    return readings.map(reading => apply(edit store, edit log, reading, now, settings))
+  }
+
+  run_in_windows(edit store, edit log, readings, now, settings)
+}
+
+fn run_in_windows(
+  edit store: Filters,
+  edit log: Trails,
+  readings: [Reading],
+  now: Time,
+  settings: Settings,
+) -> List<Verdict> {
+  hint.no_inline()
   var verdicts = List.filled(readings.size, Verdict.corrected), window = Window {}
   for start in 0..readings.size by window_size {
     piece = readings[start..].first_items(window_size)
-    window.fill(piece, store.states, store.serials, edit store.marks)
-    if settings.history_size > 0 {
-      for slot in window.slot { trails[slot].prefetch() }
+    window.fill(piece, edit store, log.successors)
+    if log.ring_size > 0 { window.plan_notes(log.ring_size) }
+    corrected = window.step(edit store.states, log.notes, now, settings)
+    if log.ring_size > 0 {
+      window.record(corrected, edit log, readings[start + piece.size..])
     }
 
-    corrected = window.step(piece.size, edit store.states, now, settings)
-    window.finish(piece.size, corrected, edit store.marks)
-    if settings.history_size > 0 {
-      for i in 0..piece.size {
-        if ((corrected >> i) & 1) == 0 { continue }
-        trails[window.slot[i]].record(store.states[window.slot[i]], false, settings.history_size)
-      }
-    }
-
-    var left = ~corrected & (u64.max_value() >> (window_size - piece.size))
-    while left != 0 {
-      at = start + masks.first_set_bit(left)
-      left = masks.clear_first_set_bit(left)
-      verdicts[at] = apply(edit store, edit trails, readings[at], now, settings)
-    }
+    each_bit(~corrected & (u64.max_value() >> (window_size - piece.size)), i => {
+      store.marks[window.slot[i]] = Mark(window.mark[i])
+      verdicts[start + i] = apply(edit store, edit log, piece[i], now, settings)
+    })
   }
 
   verdicts
@@ -65,35 +85,46 @@ pub fn run(
 // Applies any one reading.
 inline fn apply(
   edit store: Filters,
-  edit trails: [Trail],
+  edit log: Trails,
   reading: Reading,
   now: Time,
   settings: Settings,
 ) -> Verdict {
   if not store.has(reading.track) { return :unknown_track }
   slot = reading.track.slot
-  (next, verdict) = filter.step(store.get(slot), reading, now, settings)
-  store.set(slot, next)
-  if settings.history_size > 0 and verdict.is_accepted {
-    trails[slot].record(next.state, verdict != :corrected, settings.history_size)
+  before = store.get(slot)
+  (next, verdict) = filter.step(before, reading, now, settings)
+  var cursor = store.cursor(slot)
+  if log.ring_size > 0 and verdict.is_accepted {
+    cursor = log.record(slot, cursor, before.state, reading, verdict != :corrected)
   }
 
+  store.set(slot, next, cursor)
   verdict
 }
 
 // Gives a lane to each reading that's the window's first for a started track, and masks the rest.
-fn Window.fill(edit self, readings: [Reading], states: [State], serials: [Int], edit marks: [u16]) {
-  require readings.size <= window_size, marks.size == serials.size
+// Such a track gets the mark that it will have if it's corrected, which has to be undone if not.
+fn Window.fill(edit self, readings: [Reading], edit store: Filters, successors: [u8; 256]) {
+  require readings.size <= window_size, store.marks.size == store.serials.size
 
   hint.no_inline()
-
+  stamp = marks.next_stamp(store.stamp)
+  store.stamp = stamp
+  states = store.states[..]
+  serials = store.serials[..]
+  edit all_marks = store.marks[..]
   for i, reading in readings {
-    TrackId { slot, serial } = reading.track
+    slot = reading.track.slot
     states.prefetch(slot)
-    if slot < serials.size and serials[slot] == serial and (marks[slot] & busy) == 0 {
-      marks[slot] |= busy
+    is_started = slot < serials.size and serials[slot] == reading.track.serial
+    if is_started and not marks.has_stamp(all_marks[slot], stamp) {
+      mark = all_marks[slot]
+      all_marks[slot] = stamp | Mark(successors[cursor_of(mark)])
       @slot[i] = slot
+      @mark[i] = mark
     } else {
+      hint.cold_path()
       @slot[i] = spare
     }
 
@@ -103,28 +134,61 @@ fn Window.fill(edit self, readings: [Reading], states: [State], serials: [Int], 
     @accuracy[i] = reading.accuracy
   }
 
-  for i in readings.size..readings.size.round_up(lanes) { @slot[i] = spare }
+  @groups = readings.size.ceil_div(lanes)
+  @slot[readings.size..@groups * lanes].fill(spare)
+}
+
+simd fn Window.plan_notes(edit self, ring_size: trails.RingSize) {
+  simd512.enable()
+  var needs_note: u64 = 0, needs_checkpoint: u64 = 0
+  for group in 0..@groups {
+    at = group * lanes
+    var places = [0; lanes], notes: u8 = 0, checkpoints: u8 = 0
+    for lane in 0..lanes {
+      cursor = cursor_of(@mark[at + lane])
+      place = trails.next_note(@slot[at + lane], cursor, ring_size)
+
+      // The others all prefetch the same place, which then stays in the cache.
+      places[lane] = if trails.needs_note(cursor) { place } else { 0 }
+      notes |= if trails.needs_note(cursor) { u8(1) << lane } else { 0 }
+    }
+
+    for lane in 0..lanes {
+      checkpoints |= if trails.needs_checkpoint(cursor_of(@mark[at + lane])) {
+        u8(1) << lane
+      } else {
+        0
+      }
+    }
+
+    for lane in 0..lanes { @place[at + lane] = places[lane] }
+    needs_note |= u64(notes) << at
+    needs_checkpoint |= u64(checkpoints) << at
+  }
+
+  @needs_note = needs_note
+  @needs_checkpoint = needs_checkpoint
 }
 
 // Predicts and corrects eight tracks at a time. Returns a bit for each reading that it used.
-simd fn Window.step(self, count: Size, edit states: [State], now: Time, settings: Settings) -> u64 {
-  require count <= window_size
-
+simd fn Window.step(
+  edit self,
+  edit states: [State],
+  notes: [Note],
+  now: Time,
+  settings: Settings,
+) -> u64 {
   simd512.enable()
   var corrected: u64 = 0
-  for group in 0..(count + lanes - 1) / lanes {
+  for group in 0..@groups {
     at = group * lanes
+    for lane in 0..lanes { notes.prefetch(@place[at + lane]) }
     before = StateRows.load(lane => states[@slot[at + lane]])
+    for lane in 0..lanes { @state[at + lane] = states[@slot[at + lane]] }
+
     var after = StateRows.new(), mask: u8 = 0
     for lane in 0..lanes {
-      reading = Reading {
-        track: TrackId { slot: 0, serial: 1 },
-        time: @time[at + lane],
-        x: @x[at + lane],
-        y: @y[at + lane],
-        accuracy: @accuracy[at + lane],
-      }
-
+      reading = @note(at + lane).reading()
       (next, is_corrected) = filter.try_to_correct(before.get(lane), reading, now, settings)
       after.set(lane, next)
       mask |= if is_corrected { u8(1) << lane } else { 0 }
@@ -137,11 +201,32 @@ simd fn Window.step(self, count: Size, edit states: [State], now: Time, settings
   corrected
 }
 
-// A corrected track is no longer busy, and has no surprises.
-fn Window.finish(self, count: Size, corrected: u64, edit marks: [u16]) {
-  require count <= window_size
+inline fn Window.note(self, i: Lane64) -> Note {
+  Note { time: @time[i], x: @x[i], y: @y[i], accuracy: @accuracy[i] }
+}
 
-  for i in 0..count {
-    marks[if ((corrected >> i) & 1) == 1 { @slot[i] } else { spare }] = 0
+// Adds the corrected readings to their trails. `upcoming` are the batch's later readings.
+simd fn Window.record(self, corrected: u64, edit log: Trails, upcoming: [Reading]) {
+  simd512.enable()
+  checkpoints = corrected & @needs_checkpoint
+  each_bit(checkpoints, i => log.prefetch_checkpoint(@place[i]))
+  if log.has_archives() {
+    each_bit(checkpoints, i => log.make_room(@slot[i], cursor_of(@mark[i])))
+  }
+
+  edit notes = log.notes[..]
+  each_bit(corrected & @needs_note, i => {
+    upcoming.prefetch(i)
+    notes[@place[i]] = @note(i)
+  })
+
+  each_bit(checkpoints, i => log.write_checkpoint(@place[i], cursor_of(@mark[i]), @state[i]))
+}
+
+inline fn each_bit(mask: u64, visit: fn(Lane64)) {
+  var left = mask
+  while left != 0 {
+    visit(masks.first_set_bit(left))
+    left = masks.clear_first_set_bit(left)
   }
 }

@@ -1,4 +1,5 @@
 import random
+import ./inputs { TrackId }
 import ./plain
 
 test "each lane follows its own plain filter, and a masked lane's stays as it was" (
@@ -9,7 +10,11 @@ test "each lane follows its own plain filter, and a masked lane's stays as it wa
   tracks = List.filled_by(lanes, lane => TrackId { slot: store.add_slot(), serial: lane + 1 })
   for track in tracks {
     state = State { position_variance: 1.0, residual_variance: 4.0 }
-    store.set(track.slot, filter.Filter { serial: track.serial, is_started: true, state })
+    store.set(
+      track.slot,
+      filter.Filter { serial: track.serial, is_started: true, state },
+      trails.empty,
+    )
   }
 
   for time, mask in masks {
@@ -27,13 +32,45 @@ test "each lane follows its own plain filter, and a masked lane's stays as it wa
     })
 
     before = tracks.map(track => store.get(track.slot))
-    store.marks.fill(0)
-    window.fill(readings, store.states, store.serials, edit store.marks)
-    corrected = window.step(lanes, edit store.states, 20.0, Settings {})
+    window.fill(readings, edit store, Trails.new(0).successors)
+    corrected = window.step(edit store.states, [], 20.0, Settings {})
     for lane, track in tracks {
       (next, verdict) = plain.step(before[lane], readings[lane], 20.0, Settings {})
       expect (((corrected >> lane) & 1) == 1) == (verdict == :corrected)
       expect store.states[track.slot] == next.state
     }
+  }
+}
+
+test "a stamp that comes around again changes no answer" {
+  settings = Settings {}
+  var store = Filters {}, log = Trails.new(32), expected = List<filter.Filter>()
+  log.add_slot()
+  tracks = List.filled_by(2 * lanes, i => TrackId { slot: store.add_slot(), serial: i + 1 })
+  for track in tracks {
+    log.add_slot()
+    expected.push(filter.Filter { serial: track.serial })
+    store.set(track.slot, filter.Filter { serial: track.serial }, trails.empty)
+  }
+
+  for second in 0..6 {
+    // Every window gets the same stamp, which is the one after the wrap.
+    store.stamp = 0xffff_fe00
+    readings = (tracks + tracks).map(track => Reading {
+      track,
+      time: F64(second),
+      x: 0.0,
+      y: 1.0,
+      accuracy: 1.0,
+    })
+
+    verdicts = run(edit store, edit log, readings, 9.0, settings)
+    for i, reading in readings {
+      (next, verdict) = plain.step(expected[i % tracks.size], reading, 9.0, settings)
+      expected[i % tracks.size] = next
+      expect verdicts[i] == verdict
+    }
+
+    expect tracks.map(track => store.get(track.slot)) == expected
   }
 }

@@ -3,15 +3,11 @@
 import ./filter { Filter }
 import ./inputs { TrackId }
 import ./kalman { State }
+import ./marks { Mark, surprised }
+import ./trails { Cursor }
 
 // This slot never has a track. A masked lane reads and writes it in place of a real one.
 pub const spare = 0
-
-// The track's count of surprises isn't 0.
-pub const surprised: u16 = 1
-
-// The track has a reading in the window that's being worked on.
-pub const busy: u16 = 2
 
 // Each list has an item for each slot.
 pub data Filters {
@@ -19,9 +15,11 @@ pub data Filters {
   states: List<State> = [State { time: F64.infinity(), position_variance: 1.0 }],
   // The track's serial, which is negated until it has started. It's 0 where there's no track.
   serials: List<Int> = [0],
-  marks: List<u16> = [0],
+  marks: List<Mark> = [0],
   // Only meaningful where the mark says `surprised`, so that clearing one needn't touch this list.
   surprises: List<Int> = [0],
+  // The last window's.
+  stamp: Mark = 0,
 }
 
 pub fn Filters.add_slot(edit self) -> Size {
@@ -49,10 +47,12 @@ pub inline fn Filters.get(self, slot: Size) -> Filter {
   }
 }
 
-pub inline fn Filters.set(edit self, slot: Size, value: Filter) {
+pub inline fn Filters.cursor(self, slot: Size) -> Cursor { marks.cursor_of(@marks[slot]) }
+
+pub inline fn Filters.set(edit self, slot: Size, value: Filter, cursor: Cursor) {
   @states[slot] = value.state
   @serials[slot] = if value.is_started { value.serial } else { -value.serial }
-  @marks[slot] = if value.surprises == 0 { 0 } else { surprised }
+  @marks[slot] = Mark(cursor) | if value.surprises == 0 { 0 } else { surprised }
   if value.surprises != 0 { @surprises[slot] = value.surprises }
 }
 
@@ -61,8 +61,8 @@ pub spec fn Filters.at(self, slot: Size) -> Filter {
   if slot < @serials.size { @get(slot) } else { Filter {} }
 }
 
-// What holds between batches.
-pub spec fn Filters.is_at_rest(self) -> Bool {
+// The lists agree in size, and the spare is vacant.
+pub spec fn Filters.is_sound(self) -> Bool {
   size = @serials.size
   @states.size == size
     and @marks.size == size
@@ -70,5 +70,4 @@ pub spec fn Filters.is_at_rest(self) -> Bool {
     and size > spare
     and @serials[spare] == 0
     and @states[spare].time == F64.infinity()
-    and every mark in @marks { (mark & busy) == 0 }
 }

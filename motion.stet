@@ -13,7 +13,8 @@ import ./kalman { State }
 import ./plain { Replay }
 import ./report
 import ./filters { Filters, spare }
-import ./trail { Trail }
+import ./history
+import ./trails { Trail, Trails }
 
 pub type Count = inputs.Count
 pub type Reading = inputs.Reading
@@ -23,7 +24,7 @@ pub type Settings = inputs.Settings
 pub type Time = inputs.Time
 pub type TrackId = inputs.TrackId
 pub type Estimate = estimate.Estimate
-pub type HistoryPoint = trail.HistoryPoint
+pub type HistoryPoint = history.HistoryPoint
 pub type Report = report.Report
 pub type Verdict = report.Verdict
 
@@ -35,21 +36,26 @@ pub type Bank {
   // As given to the last update.
   pub readonly now: Time = 0.0,
   filters: Filters = Filters {},
-  // One for each slot.
-  trails: List<Trail> = [Trail.new()],
+  trails: Trails,
   vacant_slots: List<Size> = [],
   // No two tracks ever get the same serial, so an old id can't match its slot's next track.
   last_serial: Size = 0,
 }
-  claim @filters.is_at_rest() and @trails.size == @filters.serials.size
+  claim @filters.is_sound()
   claim every serial in @filters.serials { serial.abs() <= @last_serial }
   // No slot is handed out while a track is in it.
-  claim every slot in @vacant_slots { spare < slot < @trails.size and @filters.serials[slot] == 0 }
+  claim every slot in @vacant_slots {
+    spare < slot < @filters.serials.size and @filters.serials[slot] == 0
+  }
   claim every i in 0..@vacant_slots.size {
     every j in 0..i { @vacant_slots[i] != @vacant_slots[j] }
   }
 
-pub fn Bank.new(settings: Settings = Settings {}) -> Bank { Bank { settings } }
+pub fn Bank.new(settings: Settings = Settings {}) -> Bank {
+  var log = Trails.new(settings.history_size)
+  log.add_slot()  // For the spare.
+  Bank { settings, trails: log }
+}
 
 // Adds a track, which starts at its first valid reading.
 pub fn Bank.add(edit self) -> TrackId {
@@ -59,17 +65,17 @@ pub fn Bank.add(edit self) -> TrackId {
 
   slot = @vacant_slots.pop() else { @add_slot() }
   @last_serial += 1
-  @filters.set(slot, Filter { serial: @last_serial })
+  @filters.set(slot, Filter { serial: @last_serial }, trails.empty)
   @size += 1
   TrackId { slot, serial: @last_serial }
 }
 
 fn Bank.add_slot(edit self) -> Size {
-  claim spare < result < @trails.size and @filters.serials[result] == 0
+  claim spare < result < @filters.serials.size and @filters.serials[result] == 0
   claim every slot in @vacant_slots { slot != result }
   claim every track: TrackId { @is_undisturbed(track, old self) }
 
-  @trails.push(Trail.new())
+  @trails.add_slot()
   @filters.add_slot()
 }
 
@@ -80,8 +86,8 @@ pub fn Bank.remove(edit self, track: TrackId) -> Bool {
   claim every other: TrackId { other == track or @is_undisturbed(other, old self) }
 
   if not @has(track) { return false }
-  @filters.set(track.slot, Filter {})
-  @trails[track.slot] = Trail.new()
+  @filters.set(track.slot, Filter {}, trails.empty)
+  @trails.vacate(track.slot)
   @vacant_slots.push(track.slot)
   @size -= 1
   true
@@ -140,13 +146,17 @@ fn Bank.state_of(self, track: TrackId) -> State? {
 // An estimate for each of the track's last accepted readings, oldest first. Each uses the readings
 // after it as well as those before, so it's better than the estimate that was given at the time.
 pub fn Bank.history(self, track: TrackId) -> List<HistoryPoint>? {
-  if @has(track) { @trails[track.slot].history(@settings) } else { none }
+  if @has(track) { history.points(@trail_in(track.slot), @settings) } else { none }
 }
 
 // The same for any time since the history's first point, such as the middle of a gap. Past the last
 // point, or the last one before a restart, it's a forecast from that point.
 pub fn Bank.smoothed_at(self, track: TrackId, time: Time) -> Estimate? {
-  if @has(track) { @trails[track.slot].smoothed_at(time, @settings) } else { none }
+  if @has(track) { history.smoothed_at(@trail_in(track.slot), time, @settings) } else { none }
+}
+
+inline fn Bank.trail_in(self, slot: Size) -> Trail {
+  @trails.of(slot, @filters.cursor(slot), @filters.states[slot])
 }
 
 // All the tracks, in no particular order.
@@ -165,7 +175,7 @@ internal spec fn Bank.is_undisturbed(self, track: TrackId, earlier: Bank) -> Boo
   identical(
     (@settings, @now, @filter_of(track)),
     (earlier.settings, earlier.now, earlier.filter_of(track)),
-  ) and (not @has(track) or identical(@trails[track.slot], earlier.trails[track.slot]))
+  ) and (not @has(track) or identical(@history(track), earlier.history(track)))
 }
 
 // The id was handed out and then removed.

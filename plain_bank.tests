@@ -55,13 +55,15 @@ test "a changing fleet gets the plain bank's answers" (seed: u32, history_size: 
 }
 
 test "a history of any size is the plain bank's after every reading" {
+  // A crowd's readings go through the lanes, and a lone track's don't.
+  crowd = each(1, 9)
   history_size = each(0, 1, 2, 3, 6, 7, 8, 27, 28, 31, 32, 33, 37, 38, 41, 90, 1 << 56)
   var rng = random.new(history_size)
   var pair = Pair.new(Settings { history_size, surprises_to_restart: 1 + history_size % 2 })
-  pair.add()
+  for _ in 0..crowd { pair.add() }
   for second in 0..130 {
     pair.compare(pair.ids[0], F64(second - rng.below(min(history_size, second) + 3)))
-    pair.update(F64(second), [any_reading(edit rng, pair.ids[0], F64(second))])
+    pair.update(F64(second), pair.ids.map(id => any_reading(edit rng, id, F64(second))))
   }
 }
 

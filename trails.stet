@@ -1,0 +1,202 @@
+// What each track remembers of its accepted readings, from which its history is worked out.
+//
+// A state takes 64 bytes and a reading 32, and writing them is most of an update's cost. So a trail
+// is made of segments, each of which stands for five points. It has the first point's state, as a
+// checkpoint, and a note of the reading that led to each of the other four.
+//
+// A checkpoint isn't written until the reading after it, since until then it's the filter's own
+// state. That's what lets a ring of seven segments always cover the last 32 points.
+
+import ./inputs { Reading, TrackId }
+import ./kalman { State }
+
+pub const notes_per_segment = 4
+pub const points_per_segment = notes_per_segment + 1
+
+// A longer history keeps its older segments in an archive, which only grows as they come.
+const max_ring_size = 7
+
+pub type RingSize = Int where 0 <= it <= max_ring_size
+
+// An accuracy is always positive, so a negative one here marks a start.
+pub data Note { time: F64 = 0.0, x: F64 = 0.0, y: F64 = 0.0, accuracy: F64 = 0.0 }
+
+// The arithmetic takes a Reading, but doesn't look at its track.
+pub inline fn Note.reading(self) -> Reading {
+  Reading { track: TrackId { slot: 0, serial: 1 }, time: @time, x: @x, y: @y, accuracy: @accuracy }
+}
+
+// In the same way, a checkpoint's position_variance is negated to mark a start.
+pub data Segment { checkpoint: State = State {}, notes: [Note; notes_per_segment] = [Note {}; 4] }
+
+// A track's place in its ring. The low bits say where its next note goes, and the rest are flags.
+pub type Cursor = Int where 0 <= it < 256
+
+const note_bits = 31
+
+// The segment is complete, so the next reading leads to a checkpoint, and needs no note.
+const between_segments = 32
+
+// The ring has been filled at least once.
+const wrapped = 64
+
+// The checkpoint that's still to be written is a start.
+const at_start = 128
+
+pub const empty: Cursor = between_segments
+
+// All the rings are in two big lists, which the runtime can then put in huge pages.
+pub type Trails {
+  pub readonly history_size: Size,
+  // How many segments each slot has. It's 0 if there's no history.
+  pub readonly ring_size: RingSize,
+  // How many an archive may have. If it's 0, there are no archives.
+  archive_size: Size,
+  // The cursor that comes after each one, when the point isn't a start.
+  pub readonly successors: [u8; 256],
+  checkpoints: List<State> = [],
+  pub notes: List<Note> = [],
+  archives: List<Deque<Segment>> = [],
+}
+
+pub fn Trails.new(history_size: Size) -> Trails {
+  // The worst time is when a segment has just been overwritten, and has only two points.
+  needed = if history_size == 0 { 0 } else { 1 + (history_size + 2) / points_per_segment }
+  ring_size = min(needed, max_ring_size)
+  var successors = [u8(0); 256]
+  for cursor in 0..256 { successors[cursor] = u8(successor(cursor, ring_size)) }
+  Trails { history_size, ring_size, successors, archive_size: needed - ring_size }
+}
+
+pub inline fn Trails.has_archives(self) -> Bool { @archive_size > 0 }
+
+pub fn Trails.add_slot(edit self) {
+  @checkpoints.grow_by(@ring_size, State {})
+  @notes.grow_by(@ring_size * notes_per_segment, Note {})
+  if @has_archives() { @archives.push(Deque()) }
+}
+
+// The ring needn't be cleared, since the next track's cursor will say that it's empty.
+pub fn Trails.vacate(edit self, slot: Size) {
+  if @has_archives() { @archives[slot] = Deque() }
+}
+
+pub inline fn needs_note(cursor: Cursor) -> Bool { (cursor & between_segments) == 0 }
+
+pub inline fn needs_checkpoint(cursor: Cursor) -> Bool { (cursor & (between_segments | 3)) == 0 }
+
+// Where a slot's next note goes in `notes`.
+pub inline fn next_note(slot: Size, cursor: Cursor, ring_size: RingSize) -> Int {
+  slot * ring_size * notes_per_segment + (cursor & note_bits)
+}
+
+fn successor(cursor: Cursor, ring_size: RingSize) -> Cursor {
+  kept = cursor & (note_bits | wrapped)
+  if not needs_note(cursor) { return kept }
+  note = (cursor & note_bits) + 1
+  moved = if note >= ring_size * notes_per_segment { wrapped } else { kept + 1 }
+  if note % notes_per_segment == 0 { moved | between_segments } else { moved }
+}
+
+// Saves the segment that a checkpoint and its notes are about to overwrite.
+pub fn Trails.make_room(edit self, slot: Size, cursor: Cursor) {
+  require @has_archives()
+
+  if (cursor & wrapped) == 0 { return }
+  oldest = @ring_segment(next_note(slot, cursor, @ring_size) / notes_per_segment)
+  if @archives[slot].size == @archive_size { _ = @archives[slot].pop_front() }
+  @archives[slot].push_back(oldest)
+}
+
+inline fn Trails.ring_segment(self, at: Size) -> Segment {
+  notes = @notes.chunk(at, notes_per_segment)
+  Segment { checkpoint: @checkpoints[at], notes: [notes[0], notes[1], notes[2], notes[3]] }
+}
+
+// Here and below, `place` is that of the segment's first note.
+pub inline fn Trails.prefetch_checkpoint(self, place: Size) {
+  @checkpoints.prefetch(place / notes_per_segment)
+}
+
+pub inline fn Trails.write_checkpoint(edit self, place: Size, cursor: Cursor, state: State) {
+  edit checkpoint = @checkpoints[place / notes_per_segment]
+  checkpoint = state
+  if (cursor & at_start) != 0 { checkpoint.position_variance = -state.position_variance }
+}
+
+// Adds the point that an accepted reading led to from the state `before`. Returns the new cursor.
+pub inline fn Trails.record(
+  edit self,
+  slot: Size,
+  cursor: Cursor,
+  before: State,
+  reading: Reading,
+  is_start: Bool,
+) -> Cursor {
+  next = Int(@successors[cursor])
+  if not needs_note(cursor) {
+    return if is_start { next | at_start } else { next }
+  }
+
+  place = next_note(slot, cursor, @ring_size)
+  if needs_checkpoint(cursor) {
+    if @has_archives() { @make_room(slot, cursor) }
+    @write_checkpoint(place, cursor, before)
+  }
+
+  Reading { time, x, y, accuracy, .. } = reading
+  @notes[place] = Note { time, x, y, accuracy: if is_start { -accuracy } else { accuracy } }
+  next
+}
+
+// One track's trail, for reading.
+pub type Trail {
+  trails: read Trails,
+  slot: Size,
+  cursor: Cursor,
+  // The filter's own state, which is the last point's.
+  latest: State,
+}
+
+pub inline fn Trails.of(self, slot: Size, cursor: Cursor, latest: State) -> Trail {
+  Trail { trails: self, slot, cursor, latest }
+}
+
+// How many points the newest segment has.
+pub inline fn Trail.newest_size(self) -> Int {
+  if needs_note(@cursor) { 1 + (@cursor & 3) } else { points_per_segment }
+}
+
+// How many points the history has.
+pub inline fn Trail.size(self) -> Size {
+  if @trails.history_size == 0 { return 0 }
+  archived = if @trails.has_archives() { @trails.archives[@slot].size } else { 0 }
+  complete = if (@cursor & wrapped) == 0 {
+    (@cursor & note_bits) / notes_per_segment
+  } else {
+    @trails.ring_size - Int((@cursor & 3) != 0)
+  }
+
+  partial = if needs_note(@cursor) { @newest_size() } else { 0 }
+  min((archived + complete) * points_per_segment + partial, @trails.history_size)
+}
+
+// The segment that's this many before the newest. Notes past the last point mean nothing.
+pub inline fn Trail.segment(self, age: Size) -> Segment {
+  is_newest_unwritten = needs_checkpoint(@cursor)
+  if is_newest_unwritten and age == 0 {
+    var checkpoint = @latest
+    if (@cursor & at_start) != 0 { checkpoint.position_variance = -@latest.position_variance }
+    return Segment { checkpoint }
+  }
+
+  ring_size = @trails.ring_size
+  back = age - Int(is_newest_unwritten)
+  if back >= ring_size {
+    archive = @trails.archives[@slot]
+    return archive[archive.size - 1 - (back - ring_size)]
+  }
+
+  at = ((@cursor & note_bits) + 3) / notes_per_segment - 1 - back
+  @trails.ring_segment(@slot * ring_size + if at < 0 { at + ring_size } else { at })
+}
