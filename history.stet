@@ -1,10 +1,16 @@
 // Works out a track's smoothed history from its trail.
+//
+// Running the filter again from a checkpoint gives exactly the states that it had. Each SIMD lane
+// does that for one segment, and the smoother then walks back through the results.
 
+import hint
+import cpu/simd512
 import ./estimate { Estimate }
 import ./inputs { Settings }
 import ./kalman { State }
-import ./smoother
-import ./trails { Trail, points_per_segment }
+import ./rows { Lane, Row, StateRows, lanes }
+import ./smoother { Link }
+import ./trails { Note, Trail, notes_per_segment, points_per_segment }
 
 pub data HistoryPoint {
   estimate: Estimate,
@@ -12,56 +18,188 @@ pub data HistoryPoint {
   is_start: Bool,
 }
 
-data Entry { state: State, is_start: Bool }
+// The points of eight segments. Lane 0 has the newest segment, and each step is one point later.
+type Stretch {
+  // The segments as they were stored: the checkpoints, and then the notes in pairs.
+  loaded: [[Row; lanes]; 3] = [[[0.0; 8]; lanes]; 3],
+  states: [StateRows; points_per_segment] = [StateRows.new(); points_per_segment],
+  // Each point's link to the next.
+  links: [[Row; 8]; points_per_segment] = [[[0.0; lanes]; 8]; points_per_segment],
+  // A number is negative for a point that's a start.
+  signs: [Row; points_per_segment] = [[0.0; lanes]; points_per_segment],
+}
 
-// Runs the filter again from each checkpoint, which gives exactly the states that it had.
-fn oldest_first(trail: Trail, settings: Settings) -> List<Entry> {
-  if trail.size() == 0 { return [] }
-  var entries = List<Entry>()
-  for age in reverse 0..(trail.size() - trail.newest_size() + 9) / points_per_segment {
-    segment = trail.segment(age)
-    variance = segment.checkpoint.position_variance
-    var state = State { ..segment.checkpoint, position_variance: variance.abs() }
-    entries.push(Entry { state, is_start: variance < 0.0 })
-    for note in segment.notes.first_items(if age == 0 { trail.newest_size() - 1 } else { 4 }) {
-      reading = note.reading()
-      state = if note.accuracy < 0.0 {
-        kalman.start(reading, settings)
-      } else {
-        state.predicted(note.time, settings).corrected(reading)
-      }
+inline fn Stretch.link(self, step: Size, lane: Lane) -> Link {
+  Link {
+    position_by_position: @links[step][0][lane],
+    position_by_velocity: @links[step][1][lane],
+    velocity_by_position: @links[step][2][lane],
+    velocity_by_velocity: @links[step][3][lane],
+    own_position: @links[step][4][lane],
+    own_velocity: @links[step][5][lane],
+    drift_in_both: @links[step][6][lane],
+    drift_in_velocity: @links[step][7][lane],
+  }
+}
 
-      entries.push(Entry { state, is_start: note.accuracy < 0.0 })
+inline fn Stretch.put_link(edit self, step: Size, lane: Lane, link: Link) {
+  @links[step][0][lane] = link.position_by_position
+  @links[step][1][lane] = link.position_by_velocity
+  @links[step][2][lane] = link.velocity_by_position
+  @links[step][3][lane] = link.velocity_by_velocity
+  @links[step][4][lane] = link.own_position
+  @links[step][5][lane] = link.own_velocity
+  @links[step][6][lane] = link.drift_in_both
+  @links[step][7][lane] = link.drift_in_velocity
+}
+
+inline fn two_notes(a: Note, b: Note) -> Row {
+  [a.time, a.x, a.y, a.accuracy, b.time, b.x, b.y, b.accuracy]
+}
+
+// Works out `count` segments, starting with the one that's `age` before the newest. `end` is the
+// time of the point that follows them. Lanes and steps that have no point get numbers that mean
+// nothing.
+simd fn Stretch.replay(
+  edit self,
+  trail: Trail,
+  age: Size,
+  count: Size,
+  end: F64,
+  settings: Settings,
+) {
+  require count <= lanes
+
+  simd512.enable()
+  for lane in 0..count {
+    trail.with_segment(age + lane, (checkpoint, notes) => {
+      @loaded[0][lane] = rows.row_of(checkpoint)
+      @loaded[1][lane] = two_notes(notes[0], notes[1])
+      @loaded[2][lane] = two_notes(notes[2], notes[3])
+    })
+  }
+
+  checkpoints = StateRows { fields: rows.transposed(@loaded[0]) }
+  for lane in 0..lanes {
+    checkpoint = checkpoints.get(lane)
+    @signs[0][lane] = checkpoint.position_variance
+    @states[0].set(lane, State {
+      ..checkpoint,
+      position_variance: checkpoint.position_variance.abs(),
+    })
+  }
+
+  // A segment's last point is followed by the checkpoint in the lane before.
+  var ends = [0.0; lanes]
+  for lane in 0..lanes {
+    ends[lane] = checkpoints.get((lane + lanes - 1) % lanes).time
+  }
+
+  for lane in 0..lanes {
+    ends[lane] = if lane == 0 { end } else { ends[lane] }
+  }
+
+  notes = [rows.transposed(@loaded[1]), rows.transposed(@loaded[2])]
+  for step in 0..notes_per_segment {
+    for lane in 0..lanes {
+      reading = Note {
+        time: notes[step / 2][step % 2 * 4][lane],
+        x: notes[step / 2][step % 2 * 4 + 1][lane],
+        y: notes[step / 2][step % 2 * 4 + 2][lane],
+        accuracy: notes[step / 2][step % 2 * 4 + 3][lane],
+      }.reading()
+
+      state = @states[step].get(lane)
+      prediction = state.predicted(reading.time, settings)
+      fresh = kalman.start(reading, settings)
+      next = rows.choose(reading.accuracy < 0.0, fresh, prediction.corrected(reading))
+      @states[step + 1].set(lane, next)
+      @put_link(step, lane, smoother.link(state, prediction, settings))
+      @signs[step + 1][lane] = reading.accuracy
     }
   }
 
-  entries.remove_range(0, entries.size - trail.size())
-  entries
-}
-
-// Improves each entry with the ones after it, as far as the next restart.
-fn smooth(edit entries: [Entry], settings: Settings) {
-  for i in reverse 1..entries.size {
-    if entries[i].is_start { continue }
-    entries[i - 1].state = smoother.smoothed(entries[i - 1].state, entries[i].state, settings)
+  for lane in 0..lanes {
+    state = @states[notes_per_segment].get(lane)
+    prediction = state.predicted(ends[lane], settings)
+    @put_link(notes_per_segment, lane, smoother.link(state, prediction, settings))
   }
 }
 
-pub fn points(trail: Trail, settings: Settings) -> List<HistoryPoint> {
-  var entries = oldest_first(trail, settings)
-  smooth(edit entries, settings)
-  entries.map(entry => HistoryPoint {
-    estimate: estimate.of_state(entry.state),
-    is_start: entry.is_start,
-  })
+// Where a walk back through a trail stopped.
+data Stop {
+  // The filter's state at the point that wasn't visited.
+  state: State,
+  // The next point's smoothed state, unless there's none or it's a start.
+  later: State?,
 }
 
-pub fn smoothed_at(trail: Trail, time: F64, settings: Settings) -> Estimate? {
-  var entries = oldest_first(trail, settings)
-  last_before = try entries.find_last_where(entry => entry.state.time <= time)
+// Smooths and visits each point that's after `until`, from the newest back. `visit` is given the
+// point's position, its smoothed state, and whether it's a start.
+inline fn walk_back(
+  trail: Trail,
+  until: F64?,
+  settings: Settings,
+  visit: fn(Size, State, Bool),
+) -> Stop? {
+  var stretch = Stretch {}, left = trail.size(), age: Size = 0, size = trail.newest_size()
+  var later = State {}, is_linked = false
+  while left > 0 {
+    count = min(lanes, 1 + max(left - size, 0).ceil_div(points_per_segment))
+    stretch.replay(trail, age, count, later.time, settings)
+    for lane in 0..count {
+      for step in reverse max(size - left, 0)..size {
+        if until is some(time) and stretch.states[step].get(lane).time <= time {
+          return Stop {
+            state: stretch.states[step].get(lane),
+            later: if is_linked { later } else { none },
+          }
+        }
 
-  // Treat that time as one more entry, which had no reading.
-  entries[last_before].state = entries[last_before].state.predicted(time, settings)
-  smooth(edit entries[last_before..], settings)
-  estimate.of_state(entries[last_before].state)
+        if is_linked {
+          later = stretch.link(step, lane).follow(stretch.states[step].get(lane), later)
+        } else {
+          hint.cold_path()
+          later = stretch.states[step].get(lane)
+        }
+
+        is_linked = not stretch.signs[step][lane] < 0.0
+        left -= 1
+        visit(left, later, not is_linked)
+      }
+
+      size = points_per_segment
+    }
+
+    age += lanes
+  }
+
+  none
+}
+
+pub simd fn points(trail: Trail, settings: Settings) -> List<HistoryPoint> {
+  simd512.enable()
+  trail.prefetch()
+  var found = List.filled(trail.size(), HistoryPoint {
+    estimate: estimate.of_state(State {}),
+    is_start: false,
+  })
+
+  _ = walk_back(trail, none, settings, (position, smoothed, is_start) => {
+    found[position] = HistoryPoint { estimate: estimate.of_state(smoothed), is_start }
+  })
+
+  found
+}
+
+pub simd fn smoothed_at(trail: Trail, time: F64, settings: Settings) -> Estimate? {
+  simd512.enable()
+  trail.prefetch()
+  stop = try walk_back(trail, time, settings, (_, _, _) => {})
+
+  // Treat that time as one more point, which had no reading.
+  state = stop.state.predicted(time, settings)
+  estimate.of_state(
+    if stop.later is some(later) { smoother.smoothed(state, later, settings) } else { state }
+  )
 }

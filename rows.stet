@@ -10,11 +10,11 @@ pub type Lane = Int where 0 <= it < lanes
 pub type Row = [F64; lanes]
 
 // Eight states side by side, with a row for each field.
-pub type StateRows { fields: [Row; 8] }
+pub data StateRows { fields: [Row; 8] }
 
 pub inline fn StateRows.new() -> StateRows { StateRows { fields: [[0.0; lanes]; 8] } }
 
-inline fn transposed(rows: [Row; lanes]) -> [Row; lanes] {
+pub inline fn transposed(rows: [Row; lanes]) -> [Row; lanes] {
   var columns = [[0.0; lanes]; lanes]
   for i in 0..lanes {
     for k in 0..lanes { columns[i][k] = rows[k][i] }
@@ -23,14 +23,15 @@ inline fn transposed(rows: [Row; lanes]) -> [Row; lanes] {
   columns
 }
 
+pub inline fn row_of(state: State) -> Row {
+  State { time, x, y, vx, vy, position_variance, slope, residual_variance } = state
+  [time, x, y, vx, vy, position_variance, slope, residual_variance]
+}
+
 // A State is one vector, so this takes eight loads and some shuffles. Gathers are far slower.
 pub inline fn StateRows.load(state_for: fn(Lane) -> State) -> StateRows {
   var states = [[0.0; 8]; lanes]
-  for lane in 0..lanes {
-    State { time, x, y, vx, vy, position_variance, slope, residual_variance } = state_for(lane)
-    states[lane] = [time, x, y, vx, vy, position_variance, slope, residual_variance]
-  }
-
+  for lane in 0..lanes { states[lane] = row_of(state_for(lane)) }
   StateRows { fields: transposed(states) }
 }
 

@@ -37,3 +37,13 @@ test "the first state gets the velocity that the second reading revealed" {
   // That's the variance of a slope through two points.
   expect (state.velocity_variance() - 2.0 * 1.5 * 1.5 / 100.0).abs() < 1e-9
 }
+
+test "a third is rounded just as a division would round it" (seed: u32) {
+  var rng = random.new(seed)
+  for _ in 0..200 {
+    // Few digits, or nearly all ones, are the likeliest to round differently.
+    digits = [rng.float(), F64(rng.below(64)) / 64.0, 1.0 - F64(rng.below(9)) * F64.epsilon()]
+    x = (1.0 + digits[rng.below(3)]) * 2.0.powi(rng.between(-1015, 1000))
+    expect third(x) == x / 3.0 and third(-x) == -x / 3.0
+  }
+}

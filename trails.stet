@@ -181,22 +181,33 @@ pub inline fn Trail.size(self) -> Size {
   min((archived + complete) * points_per_segment + partial, @trails.history_size)
 }
 
-// The segment that's this many before the newest. Notes past the last point mean nothing.
-pub inline fn Trail.segment(self, age: Size) -> Segment {
-  is_newest_unwritten = needs_checkpoint(@cursor)
-  if is_newest_unwritten and age == 0 {
-    var checkpoint = @latest
-    if (@cursor & at_start) != 0 { checkpoint.position_variance = -@latest.position_variance }
-    return Segment { checkpoint }
+// Starts to load the whole ring.
+pub inline fn Trail.prefetch(self) {
+  first = @slot * @trails.ring_size
+  for at in first..first + @trails.ring_size {
+    @trails.checkpoints.prefetch(at)
+    @trails.notes.prefetch(at * notes_per_segment)
+    @trails.notes.prefetch(at * notes_per_segment + 2)
   }
+}
 
+// Lends the segment that's this many before the newest. Notes past the last point mean nothing.
+pub inline fn Trail.with_segment(self, age: Size, visit: fn(State, [Note])) {
   ring_size = @trails.ring_size
-  back = age - Int(is_newest_unwritten)
+  back = age - Int(needs_checkpoint(@cursor))
   if back >= ring_size {
     archive = @trails.archives[@slot]
-    return archive[archive.size - 1 - (back - ring_size)]
+    segment = archive[archive.size - 1 - (back - ring_size)]
+    return visit(segment.checkpoint, segment.notes)
   }
 
-  at = ((@cursor & note_bits) + 3) / notes_per_segment - 1 - back
-  @trails.ring_segment(@slot * ring_size + if at < 0 { at + ring_size } else { at })
+  if back < 0 {
+    var checkpoint = @latest
+    if (@cursor & at_start) != 0 { checkpoint.position_variance = -@latest.position_variance }
+    return visit(checkpoint, @trails.notes.chunk(0, notes_per_segment))
+  }
+
+  turn = ((@cursor & note_bits) + 3) / notes_per_segment - 1 - back
+  at = @slot * ring_size + if turn < 0 { turn + ring_size } else { turn }
+  visit(@trails.checkpoints[at], @trails.notes.chunk(at, notes_per_segment))
 }
