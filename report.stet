@@ -1,5 +1,8 @@
 // What the bank did with each reading.
 
+import masks
+import cpu/simd512
+
 pub table Verdict | is_accepted: Bool {
   // It was inside the gate, and was blended into the estimate.
   corrected       | true
@@ -28,7 +31,7 @@ pub fn Report.accepted(self) -> List<Size> {
     result.has(i) == (i < @verdicts.size and @verdicts[i] is :corrected | :started | :restarted)
   }
 
-  @positions_where(verdict => verdict.is_accepted)
+  @positions_where(verdict => comes_before_outlier(verdict))
 }
 
 pub fn Report.rejected(self) -> List<Size> {
@@ -36,7 +39,7 @@ pub fn Report.rejected(self) -> List<Size> {
     result.has(i) == (i < @verdicts.size and not @verdicts[i].is_accepted)
   }
 
-  @positions_where(verdict => not verdict.is_accepted)
+  @positions_where(verdict => not comes_before_outlier(verdict))
 }
 
 // The readings that restarted their tracks. These count as accepted too.
@@ -48,17 +51,67 @@ pub fn Report.restarted(self) -> List<Size> {
   @positions_where(verdict => verdict == :restarted)
 }
 
-fn Report.positions_where(self, matches: pure fn(Verdict) -> Bool) -> List<Size> {
-  claim every i: Size {
+// The same as `is_accepted`, which is a lookup that wouldn't be vectorized.
+inline fn comes_before_outlier(verdict: Verdict) -> Bool {
+  claim result == verdict.is_accepted
+
+  u8(Int(verdict)) < u8(Int(Verdict.outlier))
+}
+
+simd fn Report.positions_where(self, matches: pure fn(Verdict) -> Bool) -> List<Size> {
+  tested claim every i: Size {
     result.has(i) == (i < @verdicts.size and matches(@verdicts[i]))
   }
 
-  claim every k in 1..result.size { result[k - 1] < result[k] }
+  tested claim every k in 1..result.size { result[k - 1] < result[k] }
 
+  simd512.enable()
+  verdicts = @verdicts[..]
+  whole = verdicts.size / 64 * 64
   var positions = List<Size>()
-  for position, verdict in @verdicts {
-    if matches(verdict) { positions.push(position) }
+  positions.reserve_exact(verdicts.count(matches) + 8)
+  for at in 0..whole by 64 {
+    push_set_bits(edit positions, masks.bitmask_x64(k => matches(verdicts[at + k])), at)
+  }
+
+  for position in whole..verdicts.size {
+    if matches(verdicts[position]) { positions.push(position) }
   }
 
   positions
 }
+
+// Pushes `start` plus the position of each bit that's set.
+inline fn push_set_bits(edit positions: List<Size>, mask: u64, start: Size) {
+  if mask.count_ones() < 16 {
+    var left = mask
+    while left != 0 {
+      positions.push(start + masks.first_set_bit(left))
+      left = masks.clear_first_set_bit(left)
+    }
+
+    return
+  }
+
+  // Write a whole vector for each byte, and then drop what's too many.
+  for at in 0..8 {
+    byte = Int((mask >> (8 * at)) & 255)
+    var row: [Size; 8] = [0; 8]
+    for k in 0..8 { row[k] = start + 8 * at + Int(set_bits[byte][k]) }
+    size = positions.size
+    positions.extend(row)
+    positions.truncate(size + Int(u8(byte).count_ones()))
+  }
+}
+
+// For each byte, the positions of the bits that are set, and then zeros.
+const set_bits: List<[u8; 8]> = List.filled_by(256, byte => {
+  var found = [u8(0); 8], count = 0
+  for bit in 0..8 {
+    if ((byte >> bit) & 1) == 0 { continue }
+    found[count] = u8(bit)
+    count += 1
+  }
+
+  found
+})
