@@ -17,7 +17,7 @@ import ./kalman { State }
 import ./marks { Mark, cursor_of }
 import ./report { Verdict }
 import ./rows { StateRows, lanes }
-import ./trails { Note, Trails }
+import ./trails { Note, Segment, Trails, note_at }
 
 // One u64 has a bit for each reading of a window.
 const window_size = 64
@@ -35,8 +35,9 @@ type Window {
   // The track's mark and state from before the reading.
   mark: [Int; window_size] = [0; window_size],
   state: [State; window_size] = [State {}; window_size],
-  // Where the reading's note goes, and which readings need a note or a checkpoint if accepted.
-  place: [Int; window_size] = [0; window_size],
+  // Which segment the reading's note goes in, and which readings need a note or a checkpoint if
+  // accepted.
+  segment: [Int; window_size] = [0; window_size],
   needs_note: u64 = 0,
   needs_checkpoint: u64 = 0,
 }
@@ -68,7 +69,7 @@ fn run_in_windows(
     piece = readings[start..].first_items(window_size)
     window.fill(piece, edit store, log.successors)
     if log.ring_size > 0 { window.plan_notes(log.ring_size) }
-    corrected = window.step(edit store.states, log.notes, now, settings)
+    corrected = window.step(edit store.states, log.segments, now, settings)
     if log.ring_size > 0 {
       window.record(corrected, edit log, readings[start + piece.size..])
     }
@@ -146,7 +147,7 @@ simd fn Window.plan_notes(edit self, ring_size: trails.RingSize) {
     var places = [0; lanes], notes: u8 = 0, checkpoints: u8 = 0
     for lane in 0..lanes {
       cursor = cursor_of(@mark[at + lane])
-      place = trails.next_note(@slot[at + lane], cursor, ring_size)
+      place = trails.segment_at(@slot[at + lane], cursor, ring_size)
 
       // The others all prefetch the same place, which then stays in the cache.
       places[lane] = if trails.needs_note(cursor) { place } else { 0 }
@@ -161,7 +162,7 @@ simd fn Window.plan_notes(edit self, ring_size: trails.RingSize) {
       }
     }
 
-    for lane in 0..lanes { @place[at + lane] = places[lane] }
+    for lane in 0..lanes { @segment[at + lane] = places[lane] }
     needs_note |= u64(notes) << at
     needs_checkpoint |= u64(checkpoints) << at
   }
@@ -174,7 +175,7 @@ simd fn Window.plan_notes(edit self, ring_size: trails.RingSize) {
 simd fn Window.step(
   edit self,
   edit states: [State],
-  notes: [Note],
+  segments: [Segment],
   now: Time,
   settings: Settings,
 ) -> u64 {
@@ -182,7 +183,12 @@ simd fn Window.step(
   var corrected: u64 = 0
   for group in 0..@groups {
     at = group * lanes
-    for lane in 0..lanes { notes.prefetch(@place[at + lane]) }
+    if not segments.is_empty() {
+      for i in at..at + lanes {
+        segments[@segment[i]].notes.prefetch(note_at(cursor_of(@mark[i])))
+      }
+    }
+
     before = StateRows.load(lane => states[@slot[at + lane]])
     for lane in 0..lanes { @state[at + lane] = states[@slot[at + lane]] }
 
@@ -209,18 +215,18 @@ inline fn Window.note(self, i: Lane64) -> Note {
 simd fn Window.record(self, corrected: u64, edit log: Trails, upcoming: [Reading]) {
   simd512.enable()
   checkpoints = corrected & @needs_checkpoint
-  each_bit(checkpoints, i => log.prefetch_checkpoint(@place[i]))
   if log.has_archives() {
     each_bit(checkpoints, i => log.make_room(@slot[i], cursor_of(@mark[i])))
   }
 
-  edit notes = log.notes[..]
+  edit segments = log.segments[..]
+  each_bit(checkpoints, i => segments[@segment[i]].prefetch_checkpoint())
   each_bit(corrected & @needs_note, i => {
     upcoming.prefetch(i)
-    notes[@place[i]] = @note(i)
+    segments[@segment[i]].notes[note_at(cursor_of(@mark[i]))] = @note(i)
   })
 
-  each_bit(checkpoints, i => log.write_checkpoint(@place[i], cursor_of(@mark[i]), @state[i]))
+  each_bit(checkpoints, i => segments[@segment[i]].set_checkpoint(@state[i], cursor_of(@mark[i])))
 }
 
 inline fn each_bit(mask: u64, visit: fn(Lane64)) {

@@ -72,10 +72,10 @@ simd fn Stretch.replay(
 
   simd512.enable()
   for lane in 0..count {
-    trail.with_segment(age + lane, (checkpoint, notes) => {
-      @loaded[0][lane] = rows.row_of(checkpoint)
-      @loaded[1][lane] = two_notes(notes[0], notes[1])
-      @loaded[2][lane] = two_notes(notes[2], notes[3])
+    trail.with_segment(age + lane, segment => {
+      @loaded[0][lane] = rows.row_of(segment.checkpoint)
+      @loaded[1][lane] = two_notes(segment.notes[0], segment.notes[1])
+      @loaded[2][lane] = two_notes(segment.notes[2], segment.notes[3])
     })
   }
 

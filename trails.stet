@@ -45,7 +45,7 @@ const at_start = 128
 
 pub const empty: Cursor = between_segments
 
-// All the rings are in two big lists, which the runtime can then put in huge pages.
+// All the rings are in one big list, which the runtime can then put in huge pages.
 pub type Trails {
   pub readonly history_size: Size,
   // How many segments each slot has. It's 0 if there's no history.
@@ -54,8 +54,7 @@ pub type Trails {
   archive_size: Size,
   // The cursor that comes after each one, when the point isn't a start.
   pub readonly successors: [u8; 256],
-  checkpoints: List<State> = [],
-  pub notes: List<Note> = [],
+  pub segments: List<Segment> = [],
   archives: List<Deque<Segment>> = [],
 }
 
@@ -71,8 +70,7 @@ pub fn Trails.new(history_size: Size) -> Trails {
 pub inline fn Trails.has_archives(self) -> Bool { @archive_size > 0 }
 
 pub fn Trails.add_slot(edit self) {
-  @checkpoints.grow_by(@ring_size, State {})
-  @notes.grow_by(@ring_size * notes_per_segment, Note {})
+  @segments.grow_by(@ring_size, Segment {})
   if @has_archives() { @archives.push(Deque()) }
 }
 
@@ -85,10 +83,13 @@ pub inline fn needs_note(cursor: Cursor) -> Bool { (cursor & between_segments) =
 
 pub inline fn needs_checkpoint(cursor: Cursor) -> Bool { (cursor & (between_segments | 3)) == 0 }
 
-// Where a slot's next note goes in `notes`.
-pub inline fn next_note(slot: Size, cursor: Cursor, ring_size: RingSize) -> Int {
-  slot * ring_size * notes_per_segment + (cursor & note_bits)
+// Which of the `segments` a slot's next note goes in.
+pub inline fn segment_at(slot: Size, cursor: Cursor, ring_size: RingSize) -> Int {
+  slot * ring_size + (cursor & note_bits) / notes_per_segment
 }
+
+// Which of that segment's notes it is.
+pub inline fn note_at(cursor: Cursor) -> Int { cursor & (notes_per_segment - 1) }
 
 fn successor(cursor: Cursor, ring_size: RingSize) -> Cursor {
   kept = cursor & (note_bits | wrapped)
@@ -103,25 +104,16 @@ pub fn Trails.make_room(edit self, slot: Size, cursor: Cursor) {
   require @has_archives()
 
   if (cursor & wrapped) == 0 { return }
-  oldest = @ring_segment(next_note(slot, cursor, @ring_size) / notes_per_segment)
   if @archives[slot].size == @archive_size { _ = @archives[slot].pop_front() }
-  @archives[slot].push_back(oldest)
+  @archives[slot].push_back(@segments[segment_at(slot, cursor, @ring_size)])
 }
 
-inline fn Trails.ring_segment(self, at: Size) -> Segment {
-  notes = @notes.chunk(at, notes_per_segment)
-  Segment { checkpoint: @checkpoints[at], notes: [notes[0], notes[1], notes[2], notes[3]] }
-}
+// The checkpoint is just before the notes. Loading the whole segment instead is slower.
+pub inline fn Segment.prefetch_checkpoint(self) { @notes.prefetch(-1) }
 
-// Here and below, `place` is that of the segment's first note.
-pub inline fn Trails.prefetch_checkpoint(self, place: Size) {
-  @checkpoints.prefetch(place / notes_per_segment)
-}
-
-pub inline fn Trails.write_checkpoint(edit self, place: Size, cursor: Cursor, state: State) {
-  edit checkpoint = @checkpoints[place / notes_per_segment]
-  checkpoint = state
-  if (cursor & at_start) != 0 { checkpoint.position_variance = -state.position_variance }
+pub inline fn Segment.set_checkpoint(edit self, state: State, cursor: Cursor) {
+  @checkpoint = state
+  if (cursor & at_start) != 0 { @checkpoint.position_variance = -state.position_variance }
 }
 
 // Adds the point that an accepted reading led to from the state `before`. Returns the new cursor.
@@ -138,14 +130,17 @@ pub inline fn Trails.record(
     return if is_start { next | at_start } else { next }
   }
 
-  place = next_note(slot, cursor, @ring_size)
-  if needs_checkpoint(cursor) {
-    if @has_archives() { @make_room(slot, cursor) }
-    @write_checkpoint(place, cursor, before)
+  if needs_checkpoint(cursor) and @has_archives() { @make_room(slot, cursor) }
+  edit segment = @segments[segment_at(slot, cursor, @ring_size)]
+  if needs_checkpoint(cursor) { segment.set_checkpoint(before, cursor) }
+  Reading { time, x, y, accuracy, .. } = reading
+  segment.notes[note_at(cursor)] = Note {
+    time,
+    x,
+    y,
+    accuracy: if is_start { -accuracy } else { accuracy },
   }
 
-  Reading { time, x, y, accuracy, .. } = reading
-  @notes[place] = Note { time, x, y, accuracy: if is_start { -accuracy } else { accuracy } }
   next
 }
 
@@ -184,30 +179,22 @@ pub inline fn Trail.size(self) -> Size {
 // Starts to load the whole ring.
 pub inline fn Trail.prefetch(self) {
   first = @slot * @trails.ring_size
-  for at in first..first + @trails.ring_size {
-    @trails.checkpoints.prefetch(at)
-    @trails.notes.prefetch(at * notes_per_segment)
-    @trails.notes.prefetch(at * notes_per_segment + 2)
-  }
+  for at in first..first + @trails.ring_size { @trails.segments.prefetch(at) }
 }
 
 // Lends the segment that's this many before the newest. Notes past the last point mean nothing.
-pub inline fn Trail.with_segment(self, age: Size, visit: fn(State, [Note])) {
+pub inline fn Trail.with_segment(self, age: Size, visit: fn(Segment)) {
   ring_size = @trails.ring_size
   back = age - Int(needs_checkpoint(@cursor))
-  if back >= ring_size {
-    archive = @trails.archives[@slot]
-    segment = archive[archive.size - 1 - (back - ring_size)]
-    return visit(segment.checkpoint, segment.notes)
-  }
-
   if back < 0 {
-    var checkpoint = @latest
-    if (@cursor & at_start) != 0 { checkpoint.position_variance = -@latest.position_variance }
-    return visit(checkpoint, @trails.notes.chunk(0, notes_per_segment))
+    var unwritten = Segment {}
+    unwritten.set_checkpoint(@latest, @cursor)
+    visit(unwritten)
+  } else if back < ring_size {
+    turn = ((@cursor & note_bits) + 3) / notes_per_segment - 1 - back
+    visit(@trails.segments[@slot * ring_size + if turn < 0 { turn + ring_size } else { turn }])
+  } else {
+    archive = @trails.archives[@slot]
+    visit(archive[archive.size - 1 - (back - ring_size)])
   }
-
-  turn = ((@cursor & note_bits) + 3) / notes_per_segment - 1 - back
-  at = @slot * ring_size + if turn < 0 { turn + ring_size } else { turn }
-  visit(@trails.checkpoints[at], @trails.notes.chunk(at, notes_per_segment))
 }
