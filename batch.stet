@@ -11,7 +11,7 @@ import hint
 import masks { Lane64 }
 import cpu/simd512
 import ./filter
-import ./filters { Filters, spare }
+import ./filters { Filters, Tag, spare }
 import ./inputs { Reading, Settings, Time }
 import ./kalman { State }
 import ./marks { Mark, cursor_of }
@@ -49,6 +49,7 @@ pub fn run(
   now: Time,
   settings: Settings,
 ) -> List<Verdict> {
+  // So few readings aren't worth setting up a window for.
   if readings.size < lanes {
     return readings.map(reading => apply(edit store, edit log, reading, now, settings))
   }
@@ -71,11 +72,12 @@ fn run_in_windows(
     if log.ring_size > 0 { window.plan_notes(log.ring_size) }
     corrected = window.step(edit store.states, log.segments, now, settings)
     if log.ring_size > 0 {
-      window.record(corrected, edit log, readings[start + piece.size..])
+      window.record(corrected, edit log, readings[start + piece.size..], store.tags)
     }
 
     each_bit(~corrected & (u64.max_value() >> (window_size - piece.size)), i => {
-      store.marks[window.slot[i]] = Mark(window.mark[i])
+      // Undo the mark that `fill` gave its track in advance.
+      store.tags[window.slot[i]].mark = Mark(window.mark[i])
       verdicts[start + i] = apply(edit store, edit log, piece[i], now, settings)
     })
   }
@@ -107,21 +109,20 @@ inline fn apply(
 // Gives a lane to each reading that's the window's first for a started track, and masks the rest.
 // Such a track gets the mark that it will have if it's corrected, which has to be undone if not.
 fn Window.fill(edit self, readings: [Reading], edit store: Filters, successors: [u8; 256]) {
-  require readings.size <= window_size, store.marks.size == store.serials.size
+  require readings.size <= window_size
 
   hint.no_inline()
   stamp = marks.next_stamp(store.stamp)
   store.stamp = stamp
   states = store.states[..]
-  serials = store.serials[..]
-  edit all_marks = store.marks[..]
+  edit tags = store.tags[..]
   for i, reading in readings {
     slot = reading.track.slot
     states.prefetch(slot)
-    is_started = slot < serials.size and serials[slot] == reading.track.serial
-    if is_started and not marks.has_stamp(all_marks[slot], stamp) {
-      mark = all_marks[slot]
-      all_marks[slot] = stamp | Mark(successors[cursor_of(mark)])
+    is_started = slot < tags.size and tags[slot].serial == reading.track.serial
+    if is_started and not marks.has_stamp(tags[slot].mark, stamp) {
+      mark = tags[slot].mark
+      tags[slot].mark = stamp | Mark(successors[cursor_of(mark)])
       @slot[i] = slot
       @mark[i] = mark
     } else {
@@ -144,13 +145,13 @@ simd fn Window.plan_notes(edit self, ring_size: trails.RingSize) {
   var needs_note: u64 = 0, needs_checkpoint: u64 = 0
   for group in 0..@groups {
     at = group * lanes
-    var places = [0; lanes], notes: u8 = 0, checkpoints: u8 = 0
+    var segments = [0; lanes], notes: u8 = 0, checkpoints: u8 = 0
     for lane in 0..lanes {
       cursor = cursor_of(@mark[at + lane])
-      place = trails.segment_at(@slot[at + lane], cursor, ring_size)
+      segment = trails.segment_at(@slot[at + lane], cursor, ring_size)
 
-      // The others all prefetch the same place, which then stays in the cache.
-      places[lane] = if trails.needs_note(cursor) { place } else { 0 }
+      // The others all prefetch the same segment, which then stays in the cache.
+      segments[lane] = if trails.needs_note(cursor) { segment } else { 0 }
       notes |= if trails.needs_note(cursor) { u8(1) << lane } else { 0 }
     }
 
@@ -162,7 +163,7 @@ simd fn Window.plan_notes(edit self, ring_size: trails.RingSize) {
       }
     }
 
-    for lane in 0..lanes { @segment[at + lane] = places[lane] }
+    for lane in 0..lanes { @segment[at + lane] = segments[lane] }
     needs_note |= u64(notes) << at
     needs_checkpoint |= u64(checkpoints) << at
   }
@@ -183,12 +184,7 @@ simd fn Window.step(
   var corrected: u64 = 0
   for group in 0..@groups {
     at = group * lanes
-    if not segments.is_empty() {
-      for i in at..at + lanes {
-        segments[@segment[i]].notes.prefetch(note_at(cursor_of(@mark[i])))
-      }
-    }
-
+    if not segments.is_empty() { @prefetch_trails(at, segments) }
     before = StateRows.load(lane => states[@slot[at + lane]])
     for lane in 0..lanes { @state[at + lane] = states[@slot[at + lane]] }
 
@@ -207,12 +203,21 @@ simd fn Window.step(
   corrected
 }
 
+// For the group of lanes that begins at `at`.
+inline fn Window.prefetch_trails(self, at: Lane64, segments: [Segment]) {
+  checkpoints = @needs_checkpoint & (u64(0xff) << at)
+  each_bit(checkpoints, i => segments[@segment[i]].prefetch_checkpoint())
+  for i in at..at + lanes {
+    segments[@segment[i]].notes.prefetch(note_at(cursor_of(@mark[i])))
+  }
+}
+
 inline fn Window.note(self, i: Lane64) -> Note {
   Note { time: @time[i], x: @x[i], y: @y[i], accuracy: @accuracy[i] }
 }
 
-// Adds the corrected readings to their trails. `upcoming` are the batch's later readings.
-simd fn Window.record(self, corrected: u64, edit log: Trails, upcoming: [Reading]) {
+// Adds the corrected readings to their trails. `upcoming` and `tags` are only for prefetching.
+simd fn Window.record(self, corrected: u64, edit log: Trails, upcoming: [Reading], tags: [Tag]) {
   simd512.enable()
   checkpoints = corrected & @needs_checkpoint
   if log.has_archives() {
@@ -220,9 +225,8 @@ simd fn Window.record(self, corrected: u64, edit log: Trails, upcoming: [Reading
   }
 
   edit segments = log.segments[..]
-  each_bit(checkpoints, i => segments[@segment[i]].prefetch_checkpoint())
   each_bit(corrected & @needs_note, i => {
-    upcoming.prefetch(i)
+    if i < upcoming.size { tags.prefetch(upcoming[i].track.slot) }
     segments[@segment[i]].notes[note_at(cursor_of(@mark[i]))] = @note(i)
   })
 

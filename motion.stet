@@ -42,10 +42,10 @@ pub type Bank {
   last_serial: Size = 0,
 }
   claim @filters.is_sound()
-  claim every serial in @filters.serials { serial.abs() <= @last_serial }
+  claim every tag in @filters.tags { tag.serial.abs() <= @last_serial }
   // No slot is handed out while a track is in it.
   claim every slot in @vacant_slots {
-    spare < slot < @filters.serials.size and @filters.serials[slot] == 0
+    spare < slot < @filters.tags.size and @filters.tags[slot].serial == 0
   }
   claim every i in 0..@vacant_slots.size {
     every j in 0..i { @vacant_slots[i] != @vacant_slots[j] }
@@ -71,7 +71,7 @@ pub fn Bank.add(edit self) -> TrackId {
 }
 
 fn Bank.add_slot(edit self) -> Size {
-  claim spare < result < @filters.serials.size and @filters.serials[result] == 0
+  claim spare < result < @filters.tags.size and @filters.tags[result].serial == 0
   claim every slot in @vacant_slots { slot != result }
   claim every track: TrackId { @is_undisturbed(track, old self) }
 
@@ -162,8 +162,8 @@ inline fn Bank.trail_in(self, slot: Size) -> Trail {
 // All the tracks, in no particular order.
 pub fn Bank.tracks(self) -> List<TrackId> {
   var tracks = List<TrackId>()
-  for slot, serial in @filters.serials {
-    if serial != 0 { tracks.push(TrackId { slot, serial: serial.abs() }) }
+  for slot, tag in @filters.tags {
+    if tag.serial != 0 { tracks.push(TrackId { slot, serial: tag.serial.abs() }) }
   }
 
   tracks
