@@ -68,7 +68,7 @@ fn run_in_windows(
   var verdicts = List.filled(readings.size, Verdict.corrected), window = Window {}
   for start in 0..readings.size by window_size {
     piece = readings[start..].first_items(window_size)
-    window.fill(piece, edit store, log.successors)
+    window.fill(piece, edit store, trails.successors[log.ring_size])
     if log.ring_size > 0 { window.plan_notes(log.ring_size) }
     corrected = window.step(edit store.states, log.segments, now, settings)
     if log.ring_size > 0 {

@@ -142,6 +142,7 @@ inline fn walk_back(
   settings: Settings,
   visit: fn(Size, State, Bool),
 ) -> Stop? {
+  if trail.size() == 0 { return none }
   var stretch = Stretch {}, left = trail.size(), age: Size = 0, size = trail.newest_size()
   var later = State {}, is_linked = false
   while left > 0 {

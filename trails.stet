@@ -52,8 +52,6 @@ pub type Trails {
   pub readonly ring_size: RingSize,
   // How many an archive may have. If it's 0, there are no archives.
   archive_size: Size,
-  // The cursor that comes after each one, when the point isn't a start.
-  pub readonly successors: [u8; 256],
   pub segments: List<Segment> = [],
   archives: List<Deque<Segment>> = [],
 }
@@ -62,9 +60,7 @@ pub fn Trails.new(history_size: Size) -> Trails {
   // The worst time is when a segment has just been overwritten, and has only two points.
   needed = if history_size == 0 { 0 } else { 1 + (history_size + 2) / points_per_segment }
   ring_size = min(needed, max_ring_size)
-  var successors = [u8(0); 256]
-  for cursor in 0..256 { successors[cursor] = u8(successor(cursor, ring_size)) }
-  Trails { history_size, ring_size, successors, archive_size: needed - ring_size }
+  Trails { history_size, ring_size, archive_size: needed - ring_size }
 }
 
 pub inline fn Trails.has_archives(self) -> Bool { @archive_size > 0 }
@@ -90,6 +86,13 @@ pub inline fn segment_at(slot: Size, cursor: Cursor, ring_size: RingSize) -> Int
 
 // Which of that segment's notes it is.
 pub inline fn note_at(cursor: Cursor) -> Int { cursor & (notes_per_segment - 1) }
+
+// For each size of ring, the cursor that comes after each one, when the point isn't a start.
+pub const successors: List<[u8; 256]> = List.filled_by(max_ring_size + 1, ring_size => {
+  var row = [u8(0); 256]
+  for cursor in 0..256 { row[cursor] = u8(successor(cursor, ring_size)) }
+  row
+})
 
 fn successor(cursor: Cursor, ring_size: RingSize) -> Cursor {
   kept = cursor & (note_bits | wrapped)
@@ -125,7 +128,7 @@ pub inline fn Trails.record(
   reading: Reading,
   is_start: Bool,
 ) -> Cursor {
-  next = Int(@successors[cursor])
+  next = Int(successors[@ring_size][cursor])
   if not needs_note(cursor) {
     return if is_start { next | at_start } else { next }
   }
