@@ -7,7 +7,6 @@
 // Most of the time goes to waiting for memory, so each stage prefetches for a later one. The
 // prefetches are spread among the stages, since a burst of them stalls the processor.
 
-import hint
 import masks { Lane64 }
 import cpu/simd512
 import ./filter
@@ -49,9 +48,19 @@ pub fn run(
   now: Time,
   settings: Settings,
 ) -> List<Verdict> {
+  claim result.size == readings.size
+  claim store.has_same_tracks(old store)
+
   // So few readings aren't worth setting up a window for.
   if readings.size < lanes {
-    return readings.map(reading => apply(edit store, edit log, reading, now, settings))
+    var verdicts = List<Verdict>()
+    for reading in readings {
+      invariant store.has_same_tracks(old store)
+
+      verdicts.push(apply(edit store, edit log, reading, now, settings))
+    }
+
+    return verdicts
   }
 
   run_in_windows(edit store, edit log, readings, now, settings)
@@ -64,9 +73,13 @@ fn run_in_windows(
   now: Time,
   settings: Settings,
 ) -> List<Verdict> {
-  hint.no_inline()
+  claim result.size == readings.size
+  claim store.has_same_tracks(old store)
+
   var verdicts = List.filled(readings.size, Verdict.corrected), window = Window {}
   for start in 0..readings.size by window_size {
+    invariant store.has_same_tracks(old store)
+
     piece = readings[start..].first_items(window_size)
     window.fill(piece, edit store, trails.successors[log.ring_size])
     if log.ring_size > 0 { window.plan_notes(log.ring_size) }
@@ -75,11 +88,17 @@ fn run_in_windows(
       window.record(corrected, edit log, readings[start + piece.size..], store.tags)
     }
 
-    each_bit(~corrected & (u64.max_value() >> (window_size - piece.size)), i => {
+    var left = ~corrected & (u64.max_value() >> (window_size - piece.size))
+    while left != 0 {
+      invariant store.has_same_tracks(old store)
+
+      i = masks.first_set_bit(left)
+      left = masks.clear_first_set_bit(left)
+
       // Undo the mark that `fill` gave its track in advance.
       store.tags[window.slot[i]].mark = Mark(window.mark[i])
       verdicts[start + i] = apply(edit store, edit log, piece[i], now, settings)
-    })
+    }
   }
 
   verdicts
@@ -93,6 +112,8 @@ inline fn apply(
   now: Time,
   settings: Settings,
 ) -> Verdict {
+  claim store.has_same_tracks(old store)
+
   if not store.has(reading.track) { return :unknown_track }
   slot = reading.track.slot
   before = store.get(slot)
@@ -110,8 +131,8 @@ inline fn apply(
 // Such a track gets the mark that it will have if it's corrected, which has to be undone if not.
 fn Window.fill(edit self, readings: [Reading], edit store: Filters, successors: [u8; 256]) {
   require readings.size <= window_size
+  claim store.has_same_tracks(old store)
 
-  hint.no_inline()
   stamp = marks.next_stamp(store.stamp)
   store.stamp = stamp
   states = store.states[..]
@@ -126,7 +147,6 @@ fn Window.fill(edit self, readings: [Reading], edit store: Filters, successors: 
       @slot[i] = slot
       @mark[i] = mark
     } else {
-      hint.cold_path()
       @slot[i] = spare
     }
 

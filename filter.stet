@@ -63,6 +63,12 @@ pub inline fn try_to_correct(
   now: Time,
   settings: Settings,
 ) -> (State, Bool) {
+  spec filter = Filter { serial: reading.track.serial, is_started: true, state }
+  spec expected = plain.step(filter, reading, now, settings)
+
+  claim result.1 == (expected.1 == :corrected)
+  claim identical(result.0, if result.1 { expected.0.state } else { state })
+
   prediction = state.predicted(reading.time, settings)
   corrects = is_valid(reading)
     & (reading.time <= now)

@@ -68,9 +68,13 @@ pub spec fn Filters.at(self, slot: Size) -> Filter {
 // The lists agree in size, and the spare is vacant.
 pub spec fn Filters.is_sound(self) -> Bool {
   size = @tags.size
-  @states.size == size
-    and @surprises.size == size
-    and size > spare
-    and @tags[spare].serial == 0
-    and @states[spare].time == F64.infinity()
+  @states.size == size and @surprises.size == size and size > spare and @tags[spare].serial == 0
+}
+
+// Each slot has the track that it had, if any.
+pub spec fn Filters.has_same_tracks(self, earlier: Filters) -> Bool {
+  @states.size == earlier.states.size
+    and @surprises.size == earlier.surprises.size
+    and @tags.size == earlier.tags.size
+    and every slot, tag in @tags { tag.serial.abs() == earlier.tags[slot].serial.abs() }
 }

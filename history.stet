@@ -3,7 +3,6 @@
 // Running the filter again from a checkpoint gives exactly the states that it had. Each SIMD lane
 // does that for one segment, and the smoother then walks back through the results.
 
-import hint
 import cpu/simd512
 import ./estimate { Estimate }
 import ./inputs { Settings }
@@ -143,10 +142,11 @@ inline fn walk_back(
   visit: fn(Size, State, Bool),
 ) -> Stop? {
   if trail.size() == 0 { return none }
-  var stretch = Stretch {}, left = trail.size(), age: Size = 0, size = trail.newest_size()
+  var stretch = Stretch {}, left = trail.size(), size = trail.newest_size()
   var later = State {}, is_linked = false
-  while left > 0 {
-    count = min(lanes, 1 + max(left - size, 0).ceil_div(points_per_segment))
+  segments = 1 + max(left - size, 0).ceil_div(points_per_segment)
+  for age in 0..segments by lanes {
+    count = min(lanes, segments - age)
     stretch.replay(trail, age, count, later.time, settings)
     for lane in 0..count {
       for step in reverse max(size - left, 0)..size {
@@ -160,7 +160,6 @@ inline fn walk_back(
         if is_linked {
           later = stretch.link(step, lane).follow(stretch.states[step].get(lane), later)
         } else {
-          hint.cold_path()
           later = stretch.states[step].get(lane)
         }
 
@@ -171,8 +170,6 @@ inline fn walk_back(
 
       size = points_per_segment
     }
-
-    age += lanes
   }
 
   none

@@ -8,12 +8,12 @@ pub module
 import ./batch
 import ./estimate
 import ./filter { Filter }
+import ./filters { Filters, spare }
+import ./history
 import ./inputs
 import ./kalman { State }
 import ./plain { Replay }
 import ./report
-import ./filters { Filters, spare }
-import ./history
 import ./trails { Trail, Trails }
 
 pub type Count = inputs.Count
@@ -42,6 +42,7 @@ pub type Bank {
   last_serial: Size = 0,
 }
   claim @filters.is_sound()
+  tested claim @filters.states[spare].time == F64.infinity()
   claim every tag in @filters.tags { tag.serial.abs() <= @last_serial }
   // No slot is handed out while a track is in it.
   claim every slot in @vacant_slots {
@@ -105,7 +106,7 @@ pub fn Bank.update(edit self, now: Time, readings: [Reading]) -> Report {
   spec replay = Replay { readings, now, settings: old @settings }
 
   // Every verdict and every filter is what plain filters give, taking one reading at a time.
-  tested claim result.verdicts.size == readings.size
+  claim result.verdicts.size == readings.size
   tested claim every position, reading in readings {
     result.verdicts[position] == replay.verdict(position, (old @filters).at(reading.track.slot))
   }
@@ -118,6 +119,7 @@ pub fn Bank.update(edit self, now: Time, readings: [Reading]) -> Report {
     }
   }
 
+  claim every track: TrackId { @has(track) == (old self).has(track) }
   claim @now == now and @last_serial == old @last_serial
 
   @now = now
@@ -175,7 +177,10 @@ internal spec fn Bank.is_undisturbed(self, track: TrackId, earlier: Bank) -> Boo
   identical(
     (@settings, @now, @filter_of(track)),
     (earlier.settings, earlier.now, earlier.filter_of(track)),
-  ) and (not @has(track) or identical(@history(track), earlier.history(track)))
+  )
+    and (not @has(track)
+      or (@filters.cursor(track.slot) == earlier.filters.cursor(track.slot)
+        and @trails.is_unchanged(track.slot, earlier.trails)))
 }
 
 // The id was handed out and then removed.

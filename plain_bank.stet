@@ -2,7 +2,6 @@
 //
 // Only tests and the benchmark use it, to see that the real bank gives the very same answers.
 
-import arrays
 import ./filter { Filter }
 import ./kalman { State }
 import ./motion { Bank, Estimate, HistoryPoint, Reading, Settings, Time, TrackId, Verdict }
@@ -85,12 +84,12 @@ fn PlainBank.smoothed_at(self, track: TrackId, time: F64) -> Estimate? {
   estimate_of(entries[last_before].state)
 }
 
-fn bits_of(estimate: Estimate?) -> [u64; 7]? {
+fn bits_of(estimate: Estimate?) -> List<u64>? {
   Estimate { time, x, y, vx, vy, position_error, velocity_error } = try estimate
-  arrays.map([time, x, y, vx, vy, position_error, velocity_error], number => number.bits())
+  [time, x, y, vx, vy, position_error, velocity_error].map(number => number.bits())
 }
 
-fn bits_of_history(history: List<HistoryPoint>?) -> List<([u64; 7]?, Bool)>? {
+fn bits_of_history(history: List<HistoryPoint>?) -> List<(List<u64>?, Bool)>? {
   history.map(points => points.map(point => (bits_of(point.estimate), point.is_start)))
 }
 

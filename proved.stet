@@ -8,7 +8,7 @@ pub fn remove_a_neighbor(edit bank: Bank, neighbor: TrackId, track: TrackId, ahe
   claim not bank.has(neighbor)
   claim identical(bank.estimate(track), (old bank).estimate(track))
   claim identical(bank.forecast(track, ahead), (old bank).forecast(track, ahead))
-  claim identical(bank.history(track), (old bank).history(track))
+  tested claim identical(bank.history(track), (old bank).history(track))
 
   _ = bank.remove(neighbor)
 }

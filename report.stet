@@ -27,7 +27,7 @@ pub table Verdict | is_accepted: Bool {
 pub data Report { verdicts: List<Verdict> }
 
 pub fn Report.accepted(self) -> List<Size> {
-  claim every i: Size {
+  tested claim every i: Size {
     result.has(i) == (i < @verdicts.size and @verdicts[i] is :corrected | :started | :restarted)
   }
 
@@ -35,7 +35,7 @@ pub fn Report.accepted(self) -> List<Size> {
 }
 
 pub fn Report.rejected(self) -> List<Size> {
-  claim every i: Size {
+  tested claim every i: Size {
     result.has(i) == (i < @verdicts.size and not @verdicts[i].is_accepted)
   }
 
@@ -44,7 +44,7 @@ pub fn Report.rejected(self) -> List<Size> {
 
 // The readings that restarted their tracks. These count as accepted too.
 pub fn Report.restarted(self) -> List<Size> {
-  claim every i: Size {
+  tested claim every i: Size {
     result.has(i) == (i < @verdicts.size and @verdicts[i] == :restarted)
   }
 

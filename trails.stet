@@ -201,3 +201,13 @@ pub inline fn Trail.with_segment(self, age: Size, visit: fn(Segment)) {
     visit(archive[archive.size - 1 - (back - ring_size)])
   }
 }
+
+// All the rings are as they were, and so is this slot's archive.
+pub spec fn Trails.is_unchanged(self, slot: Size, earlier: Trails) -> Bool {
+  (@history_size, @ring_size, @archive_size)
+      == (earlier.history_size, earlier.ring_size, earlier.archive_size)
+    and earlier.segments.size <= @segments.size
+    and (every at, segment in earlier.segments { identical(@segments[at], segment) })
+    and (slot >= earlier.archives.size
+      or (slot < @archives.size and identical(@archives[slot], earlier.archives[slot])))
+}

@@ -1,0 +1,12 @@
+#!/bin/sh
+# Runs four minutes of the full fleet on real vector instructions, at each width. The expected
+# summary is what the package printed before it was tuned.
+set -e
+folder=$(mktemp -d)
+trap 'rm -rf "$folder"' EXIT
+
+for width in "" --no-avx512; do
+  stet build fleet/main.stet $width -o "$folder/fleet"
+  test "$("$folder/fleet" 20000 240)" = \
+    "21571254277 861875666 5312 480238953808.4363 72400034603.3599"
+done
