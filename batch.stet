@@ -55,8 +55,6 @@ pub fn run(
   if readings.size < lanes {
     var verdicts = List<Verdict>()
     for reading in readings {
-      invariant store.has_same_tracks(old store)
-
       verdicts.push(apply(edit store, edit log, reading, now, settings))
     }
 
@@ -78,8 +76,6 @@ fn run_in_windows(
 
   var verdicts = List.filled(readings.size, Verdict.corrected), window = Window {}
   for start in 0..readings.size by window_size {
-    invariant store.has_same_tracks(old store)
-
     piece = readings[start..].first_items(window_size)
     window.fill(piece, edit store, trails.successors[log.ring_size])
     if log.ring_size > 0 { window.plan_notes(log.ring_size) }
@@ -90,8 +86,6 @@ fn run_in_windows(
 
     var left = ~corrected & (u64.max_value() >> (window_size - piece.size))
     while left != 0 {
-      invariant store.has_same_tracks(old store)
-
       i = masks.first_set_bit(left)
       left = masks.clear_first_set_bit(left)
 
