@@ -60,33 +60,46 @@ The default settings suit road vehicles, in meters.
 | `start_speed` | 30 | How fast a new object might be going. |
 | `gate` | 4 | How many standard deviations a reading may lie from the prediction. |
 | `surprises_to_restart` | 3 | How many readings in a row outside the gate restart a track. |
-| `history_size` | 32 | How many accepted readings a history holds, at 72 bytes each. 0 keeps none. |
+| `history_size` | 32 | How many accepted readings a history holds, at about 42 bytes each. Room for the first 32 is taken when a track is added. 0 keeps none. |
 
 No reading causes a panic. Your own settings and times have ranged types (see inputs.stet), and one that's out of range does, so check a number from outside with `motion.Scale.of` or `motion.Time.of`.
 
 ## What's proved
-- For any batch, the verdicts, the accepted, rejected and restarted lists, and each track's filter are exactly what the plain filter in plain.stet gives, taking one reading at a time. No track's filter depends on another's readings.
-- In that filter, and so in the bank, a rejected reading leaves the filter's position, velocity and uncertainty as they were. So does any reading outside a started track's gate, unless it's reported as a restart.
-- A track restarts exactly when its surprises since the last accepted reading reach the limit, and restarts at that reading's position.
+- One reading does to its track's filter exactly what it does in the plain filter in plain.stet, and gets the same verdict. A SIMD lane's step corrects just when the plain filter does, to the same state, and otherwise changes nothing.
+- In that filter, a rejected reading leaves the position, velocity and uncertainty as they were. So does any reading outside a started track's gate, unless it's reported as a restart.
+- In that filter, a track restarts exactly when its surprises since the last accepted reading reach the limit, and restarts at that reading's position.
 - Adding or removing an object leaves every other's filter and stored history as they were.
 - A removed id finds nothing, whatever is added, removed or updated later.
 
 ## What's only tested
+- That a whole batch gives the verdicts and filters that the plain filter would, one reading at a time, and so that no track's filter depends on another's readings. The steps are proved, but not the code that hands readings to them and stores their results.
+- That the accepted, rejected and restarted lists match the verdicts.
 - That the formulas, including the gate's, are a Kalman filter and a Rauch-Tung-Striebel smoother. They're compared with textbook matrices, and their stated errors with simulated motion.
-- Turning a filter into estimates and forecasts.
-- Recording the history, including that it ignores rejected readings and other tracks' readings, and never blends across a restart.
+- Estimates, forecasts and histories, which are compared bit for bit with those of the plain bank in plain_bank.stet.
+- That a history ignores rejected readings, other tracks' readings and their removal, and never blends across a restart.
 - That extreme settings and readings cause no panic, and leave the estimates finite. Some indexes inside the package are checked at run time.
 
 ## Speed
-`stet build bench.stet -o tmp/bench && tmp/bench` times `update` beside plain filters. These are nanoseconds a reading for 10,000 tracks, on one core of a shared Xeon.
+These times are for one core of a shared Xeon with AVX-512. With AVX2, a batch takes 5 to 30% longer.
+
+`stet build fleet/main.stet -o tmp/fleet && tmp/fleet` follows 20,000 vehicles for an hour, with the default settings. The package's calls take about 5.2 s, and the program peaks at 32 MB.
+
+| Each second of the hour | Takes |
+|-|-:|
+| 18,000 shuffled readings, in one batch or in ten | 0.61 ms |
+| The accepted, rejected and restarted lists | 0.03 ms |
+| 20,000 estimates and 20,000 forecasts | 0.27 ms |
+| 200 histories, and a smoothed estimate within each | 0.51 ms |
+
+`stet build bench.stet -o tmp/bench && tmp/bench` times `update` beside the plain bank. These are nanoseconds a reading for 10,000 tracks.
 
 | Tracks with a reading | History | Plain | Bank, AVX-512 | Bank, AVX2 |
 |-|-|-:|-:|-:|
-| 90%, in the order they were added | 32 | 90 | 37 | 41 |
-| 90%, shuffled | 32 | 92 | 45 | 50 |
-| 90%, shuffled | 0 | 28 | 15 | 22 |
-| 90%, in the order they were added | 0 | 15 | 12 | 17 |
-| 10%, shuffled | 32 | 107 | 88 | 155 |
-| 10%, shuffled | 0 | 25 | 50 | 75 |
+| 90%, in the order they were added | 32 | 108 | 29 | 34 |
+| 90%, shuffled | 32 | 149 | 36 | 37 |
+| 10%, shuffled | 32 | 142 | 32 | 36 |
+| 90%, in the order they were added | 0 | 13 | 10 | 12 |
+| 90%, shuffled | 0 | 28 | 13 | 15 |
+| 10%, shuffled | 0 | 23 | 12 | 16 |
 
-A million tracks with full histories take about 2.8 GB, and 0.1 s a batch. Most of the time goes to memory, and most of the gain with a history comes from prefetching it. A sparse batch leaves lanes idle and can be slower than plain filters, so gather readings into large batches where you can.
+Most of a batch's time goes to writing histories, so set `history_size` to 0 if you don't read them. One of more than 32 readings about doubles a batch's time. A million tracks take about 1.5 GB, and 0.05 s a batch.

@@ -24,7 +24,7 @@ pub data Settings {
   gate: Scale = 4.0,
   // The track restarts at this many readings in a row outside the gate.
   surprises_to_restart: Count = 3,
-  // How many accepted readings each track's history holds. Each takes 72 bytes, and 0 keeps none.
+  // How many accepted readings each track's history holds, at about 42 bytes each. 0 keeps none.
   history_size: Size = 32,
 }
 
