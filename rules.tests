@@ -59,7 +59,9 @@ test "a textbook filter accepts and rejects the same readings" (seed: u32) {
 
 test "the gate's edge is the plain filter's, to the last bit" (seed: u32) {
   var rng = random.new(seed), bank = Bank.new(), truth = Truth {}
-  tracks = List.filled_by(2, _ => bank.add())
+
+  // Eight readings go through the lanes, and two don't.
+  tracks = List.filled_by(each(2, 8), _ => bank.add())
   var filter = Filter { serial: 1 }
   for second in 0..6 {
     truth.advance_one_second(edit rng, 2.0)
@@ -79,9 +81,15 @@ test "the gate's edge is the plain filter's, to the last bit" (seed: u32) {
     if verdict == :corrected { inside = x } else { outside = x }
   }
 
-  readings = [Reading { ..probe, x: inside }, Reading { ..probe, track: tracks[1], x: outside }]
-  verdicts = bank.update(9.0, readings).verdicts
-  expect verdicts[0] == :corrected and verdicts[1] != :corrected
+  readings = List.filled_by(tracks.size, i => Reading {
+    ..probe,
+    track: tracks[i],
+    x: [inside, outside][i % 2],
+  })
+
+  for i, verdict in bank.update(9.0, readings).verdicts {
+    expect (verdict == :corrected) == (i % 2 == 0)
+  }
 }
 
 test "a track among neighbors that come, go and misbehave is the same as one alone" (seed: u32) {
@@ -127,30 +135,40 @@ fn is_sound(estimate: Estimate) -> Bool {
 }
 
 test "estimates stay finite under the most extreme settings and readings" (seed: u32) {
+  // A crowd's readings go through the lanes, and a lone track's don't.
+  (crowd, rounds) = each((1, 10), (9, 2))
   var rng = random.new(seed)
-  for _ in 0..10 {
+  for _ in 0..rounds {
     var bank = Bank.new(Settings {
       velocity_drift: any_scale(edit rng),
       start_speed: any_scale(edit rng),
       gate: any_scale(edit rng),
     })
 
-    track = bank.add()
-    var times = List.filled_by(20, _ => any_number(edit rng))
-    times.sort_by(time => time)
-    for time in times {
-      x = if rng.chance(0.5) { 0.0 } else { any_number(edit rng) }
-      accuracy = if rng.chance(0.8) { any_scale(edit rng) } else { any_number(edit rng) }
-      _ = bank.update(1e15, [Reading { track, time, x, y: 0.0, accuracy }])
-      for ahead in [0.0, 1e15] {
-        if bank.forecast(track, ahead) is some(estimate) { expect is_sound(estimate) }
+    tracks = List.filled_by(crowd, _ => bank.add())
+    times = tracks.map(_ => List.filled_by(20, _ => any_number(edit rng)).sorted_by(time => time))
+    for batch in 0..20 {
+      _ = bank.update(1e15, List.filled_by(crowd, i => Reading {
+        track: tracks[i],
+        time: times[i][batch],
+        x: if rng.chance(0.5) { 0.0 } else { any_number(edit rng) },
+        y: 0.0,
+        accuracy: if rng.chance(0.8) { any_scale(edit rng) } else { any_number(edit rng) },
+      }))
+
+      for track in tracks {
+        for ahead in [0.0, 1e15] {
+          if bank.forecast(track, ahead) is some(estimate) { expect is_sound(estimate) }
+        }
       }
     }
 
-    for point in bank.history(track) else [] {
-      expect is_sound(point.estimate)
-      later = min(point.estimate.time + any_scale(edit rng), 1e15)
-      expect bank.smoothed_at(track, later) is some(estimate) and is_sound(estimate)
+    for track in tracks {
+      for point in bank.history(track) else [] {
+        expect is_sound(point.estimate)
+        later = min(point.estimate.time + any_scale(edit rng), 1e15)
+        expect bank.smoothed_at(track, later) is some(estimate) and is_sound(estimate)
+      }
     }
   }
 }
