@@ -1,0 +1,13 @@
+#!/bin/sh
+# Runs long histories, extreme settings and extreme readings on real vector instructions, at each
+# width. The program panics if an answer isn't the plain bank's, or isn't finite. What it prints
+# shows that its histories grew long, and that the extreme fleets met all eight verdicts.
+set -e
+folder=$(mktemp -d)
+trap 'rm -rf "$folder"' EXIT
+
+for width in "" --no-avx512; do
+  stet build stress.stet $width -o "$folder/stress"
+  "$folder/stress" > "$folder/seen"
+  printf 'ordinary: 5 verdicts, 182 points\nextreme: 8 verdicts, 172 points\n' | diff - "$folder/seen"
+done
