@@ -8,7 +8,7 @@ import ./rows
 
 pub data Filter {
   // Matches the serial of the track's id. It's 0, which no id has, where there's no track.
-  serial: Int = 0,
+  serial: Size = 0,
   is_started: Bool = false,
   // Readings outside the gate since the last accepted one.
   surprises: Int = 0,

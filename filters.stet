@@ -9,10 +9,12 @@ import ./trails { Cursor }
 // This slot never has a track. A masked lane reads and writes it in place of a real one.
 pub const spare = 0
 
+type SignedSerial = Int where -(1 << 56) <= it <= 1 << 56
+
 // What has to be looked at before a reading can have a lane.
 pub data Tag {
   // The track's serial, which is negated until it has started. It's 0 where there's no track.
-  serial: Int = 0,
+  serial: SignedSerial = 0,
   mark: Mark = 0,
 }
 
@@ -43,6 +45,8 @@ pub inline fn Filters.has_started(self, track: TrackId) -> Bool {
 }
 
 pub inline fn Filters.get(self, slot: Size) -> Filter {
+  claim if @is_sound() and spare < slot { identical(result, @at(slot)) }
+
   Filter {
     serial: @tags[slot].serial.abs(),
     is_started: @tags[slot].serial > 0,
@@ -60,15 +64,27 @@ pub inline fn Filters.set(edit self, slot: Size, value: Filter, cursor: Cursor) 
   if value.surprises != 0 { @surprises[slot] = value.surprises }
 }
 
-// The filter in a slot. Those past the last are vacant.
-pub spec fn Filters.at(self, slot: Size) -> Filter {
-  if slot < @tags.size { @get(slot) } else { Filter {} }
+// The filter in a slot. The spare and those past the last are vacant.
+pub spec fn Filters.at(self, slot: Int) -> Filter {
+  if not (spare < slot < min(@tags.size, min(@states.size, @surprises.size))) { return Filter {} }
+  Tag { serial, mark } = @tags[slot]
+  Filter {
+    serial: serial.abs(),
+    is_started: serial > 0,
+    surprises: if (mark & surprised) == 0 { 0 } else { @surprises[slot] },
+    state: @states[slot],
+  }
 }
 
-// The lists agree in size, and the spare is vacant.
+// The lists agree in size, and the spare is vacant and takes no reading.
 pub spec fn Filters.is_sound(self) -> Bool {
   size = @tags.size
-  @states.size == size and @surprises.size == size and size > spare and @tags[spare].serial == 0
+  @states.size == size
+    and @surprises.size == size
+    and size > spare
+    and @tags[spare].serial == 0
+    and @states[spare].time == F64.infinity()
+    and marks.is_stamp(@stamp)
 }
 
 // Each slot has the track that it had, if any.

@@ -28,8 +28,10 @@ pub data Settings {
   history_size: Size = 32,
 }
 
+type Serial = Size where it >= 1
+
 // Names one object. Use it only with the bank that it came from.
-pub type TrackId { internal slot: Size, internal serial: Count }
+pub type TrackId { internal slot: Size, internal serial: Serial }
 
 pub TrackId is Equal
 

@@ -14,7 +14,22 @@ pub inline fn cursor_of(mark: Int) -> Cursor { mark & 0xff }
 // A stamp says which window last gave the track a lane. This is the gap between two of them.
 const stamp_step: Mark = 0x200
 
+pub spec fn is_stamp(stamp: Mark) -> Bool { stamp % stamp_step == 0 }
+
 // Stamps are meant to wrap. An old one that happens to match only keeps a reading out of the lanes.
-pub inline fn next_stamp(stamp: Mark) -> Mark { stamp +% stamp_step }
+pub inline fn next_stamp(stamp: Mark) -> Mark {
+  claim if is_stamp(stamp) { is_stamp(result) }
+
+  stamp +% stamp_step
+}
+
+// The mark of a track that has no surprises.
+pub inline fn stamped(stamp: Mark, cursor: u8) -> Mark {
+  claim if is_stamp(stamp) {
+    has_stamp(result, stamp) and cursor_of(result) == cursor and (result & surprised) == 0
+  }
+
+  stamp | Mark(cursor)
+}
 
 pub inline fn has_stamp(mark: Mark, stamp: Mark) -> Bool { (mark ^ stamp) < stamp_step }

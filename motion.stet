@@ -42,7 +42,6 @@ pub type Bank {
   last_serial: Size = 0,
 }
   claim @filters.is_sound()
-  tested claim @filters.states[spare].time == F64.infinity()
   claim every tag in @filters.tags { tag.serial.abs() <= @last_serial }
   // No slot is handed out while a track is in it.
   claim every slot in @vacant_slots {

@@ -15,6 +15,10 @@ pub data StateRows { fields: [Row; 8] }
 pub inline fn StateRows.new() -> StateRows { StateRows { fields: [[0.0; lanes]; 8] } }
 
 pub inline fn transposed(rows: [Row; lanes]) -> [Row; lanes] {
+  claim every i in 0..lanes {
+    every k in 0..lanes { identical(result[i][k], rows[k][i]) }
+  }
+
   var columns = [[0.0; lanes]; lanes]
   for i in 0..lanes {
     for k in 0..lanes { columns[i][k] = rows[k][i] }
@@ -30,6 +34,8 @@ pub inline fn row_of(state: State) -> Row {
 
 // A State is one vector, so this takes eight loads and some shuffles. Gathers are far slower.
 pub inline fn StateRows.load(state_for: fn(Lane) -> State) -> StateRows {
+  claim every lane in 0..lanes { identical(result.get(lane), state_for(lane)) }
+
   var states = [[0.0; 8]; lanes]
   for lane in 0..lanes { states[lane] = row_of(state_for(lane)) }
   StateRows { fields: transposed(states) }
@@ -56,6 +62,11 @@ inline fn state_from(number: fn(Lane) -> F64) -> State {
 pub inline fn StateRows.get(self, lane: Lane) -> State { state_from(field => @fields[field][lane]) }
 
 pub inline fn StateRows.set(edit self, lane: Lane, state: State) {
+  claim identical(@get(lane), state)
+  claim every other in 0..lanes {
+    other == lane or identical(@get(other), (old self).get(other))
+  }
+
   @fields[0][lane] = state.time
   @fields[1][lane] = state.x
   @fields[2][lane] = state.y
