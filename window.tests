@@ -1,0 +1,42 @@
+import random
+import ./inputs { TrackId }
+
+test "each lane follows its own plain filter, and a masked lane's stays as it was" (
+  seed: u32,
+  masks: [u8; 12],
+) {
+  var rng = random.new(seed), store = Filters {}, window = Window {}
+  tracks = List.filled_by(lanes, lane => TrackId { slot: store.add_slot(), serial: lane + 1 })
+  for track in tracks {
+    state = State { position_variance: 1.0, residual_variance: 4.0 }
+    store.set(
+      track.slot,
+      filter.Filter { serial: track.serial, is_started: true, state },
+      trails.empty,
+    )
+  }
+
+  for time, mask in masks {
+    // The masked lanes have readings too, which would be accepted if their ids weren't stale.
+    readings = List.filled_by(lanes, lane => Reading {
+      track: if ((mask >> lane) & 1) == 1 {
+        tracks[lane]
+      } else {
+        TrackId { ..tracks[lane], serial: 99 }
+      },
+      time: F64(time),
+      x: rng.normal() + if rng.chance(0.3) { 1e4 } else { 0.0 },
+      y: rng.normal(),
+      accuracy: 1.0,
+    })
+
+    before = tracks.map(track => store.get(track.slot))
+    window.fill(readings, edit store, trails.successors[0])
+    corrected = window.step(edit store.states, [], 20.0, Settings {})
+    for lane, track in tracks {
+      (next, verdict) = plain.step(before[lane], readings[lane], 20.0, Settings {})
+      expect (((corrected >> lane) & 1) == 1) == (verdict == :corrected)
+      expect store.states[track.slot] == next.state
+    }
+  }
+}
