@@ -106,11 +106,11 @@ pub fn Bank.update(edit self, now: Time, readings: [Reading]) -> Report {
 
   // Every verdict and every filter is what plain filters give, taking one reading at a time.
   claim result.verdicts.size == readings.size
-  tested claim every position, reading in readings {
+  claim every position, reading in readings {
     result.verdicts[position] == replay.verdict(position, (old @filters).at(reading.track.slot))
   }
 
-  tested claim every track: TrackId {
+  claim every track: TrackId {
     if (old self).filter_of(track) is some(first) {
       identical(@filter_of(track), some(replay.filter_after(readings.size, track.slot, first)))
     } else {

@@ -57,21 +57,7 @@ pub inline fn Window.run_lanes(
   proved require store.is_sound()
   claim store.is_sound() and store.has_same_tracks(old store)
   claim every i in readings.size..window_size { not has_bit(result, i) }
-  claim every i, reading in readings {
-    if not has_bit(result, i) {
-      (old store).has_started(reading.track)
-        and is_first(readings, i)
-        and identical(
-          plain.step((old store).at(reading.track.slot), reading, now, settings),
-          (store.at(reading.track.slot), :corrected),
-        )
-    }
-  }
-
-  claim every slot in 0..store.tags.size {
-    (any i, reading in readings { not has_bit(result, i) and reading.track.slot == slot })
-      or identical(store.at(slot), (old store).at(slot))
-  }
+  claim has_run_lanes(readings, now, settings, result, store, old store)
 
   @fill(readings, edit store, trails.successors[log.ring_size])
   if log.ring_size > 0 { @plan_notes(log.ring_size) }
@@ -100,6 +86,31 @@ pub inline fn Window.run_lanes(
   }
 
   left
+}
+
+// Each reading that isn't `left` was its track's first, and has corrected it as the plain filter
+// would. No other track has changed.
+pub spec fn has_run_lanes(
+  readings: [Reading],
+  now: Time,
+  settings: Settings,
+  left: u64,
+  store: Filters,
+  before: Filters,
+) -> Bool {
+  (every i, reading in readings {
+    slot = reading.track.slot
+    has_bit(left, i)
+      or (is_first(readings, i)
+        and identical(
+          (store.at(slot), :corrected),
+          plain.step(before.at(slot), reading, now, settings),
+        ))
+  })
+    and every slot: Size {
+      (any i, reading in readings { not has_bit(left, i) and reading.track.slot == slot })
+        or identical(store.at(slot), before.at(slot))
+    }
 }
 
 // Has a bit for each of the first `count` readings that wasn't corrected.
