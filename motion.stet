@@ -41,7 +41,7 @@ pub type Bank {
   // No two tracks ever get the same serial, so an old id can't match its slot's next track.
   last_serial: Size = 0,
 }
-  claim @filters.is_sound()
+  claim @filters.is_sound() and @trails.has_slots(@filters.tags.size)
   claim every tag in @filters.tags { tag.serial.abs() <= @last_serial }
   // No slot is handed out while a track is in it.
   claim every slot in @vacant_slots {

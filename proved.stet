@@ -8,7 +8,10 @@ pub fn remove_a_neighbor(edit bank: Bank, neighbor: TrackId, track: TrackId, ahe
   claim not bank.has(neighbor)
   claim identical(bank.estimate(track), (old bank).estimate(track))
   claim identical(bank.forecast(track, ahead), (old bank).forecast(track, ahead))
-  tested claim identical(bank.history(track), (old bank).history(track))
+  claim identical(bank.history(track), (old bank).history(track))
+  claim every time: Time {
+    identical(bank.smoothed_at(track, time), (old bank).smoothed_at(track, time))
+  }
 
   _ = bank.remove(neighbor)
 }

@@ -66,6 +66,12 @@ pub fn Trails.new(history_size: Size) -> Trails {
 pub inline fn Trails.has_archives(self) -> Bool { @archive_size > 0 }
 
 pub fn Trails.add_slot(edit self) {
+  claim every count: Size {
+    if (old self).has_slots(count) {
+      @has_slots(count + 1) and every slot in 0..count { @is_unchanged(slot, old self) }
+    }
+  }
+
   @segments.grow_by(@ring_size, Segment {})
   if @has_archives() { @archives.push(Deque()) }
 }
@@ -147,17 +153,37 @@ pub inline fn Trails.record(
   next
 }
 
-// One track's trail, for reading.
+// One track's trail, for reading. It borrows nothing of any other track's.
 pub type Trail {
-  trails: read Trails,
-  slot: Size,
+  history_size: Size,
+  ring: [Segment],
+  archive: read Deque<Segment>?,
   cursor: Cursor,
   // The filter's own state, which is the last point's.
   latest: State,
 }
 
 pub inline fn Trails.of(self, slot: Size, cursor: Cursor, latest: State) -> Trail {
-  Trail { trails: self, slot, cursor, latest }
+  claim identical(result, @at(slot, cursor, latest))
+
+  ring = @segments[slot * @ring_size..(slot + 1) * @ring_size]
+  Trail { history_size: @history_size, ring, archive: @archives.get(slot), cursor, latest }
+}
+
+// The same for claims, which may ask about a slot that isn't there.
+pub spec fn Trails.at(self, slot: Size, cursor: Cursor, latest: State) -> Trail {
+  Trail {
+    history_size: @history_size,
+    ring: @ring_of(slot),
+    archive: @archives.get(slot),
+    cursor,
+    latest,
+  }
+}
+
+spec fn Trails.ring_of(self, slot: Size) -> [Segment] {
+  end = (slot + 1) * @ring_size
+  if end <= @segments.size { @segments[slot * @ring_size..end] } else { [] }
 }
 
 // How many points the newest segment has.
@@ -167,47 +193,48 @@ pub inline fn Trail.newest_size(self) -> Int {
 
 // How many points the history has.
 pub inline fn Trail.size(self) -> Size {
-  if @trails.history_size == 0 { return 0 }
-  archived = if @trails.has_archives() { @trails.archives[@slot].size } else { 0 }
+  if @history_size == 0 { return 0 }
+  archived = @archive?.size else 0
   complete = if (@cursor & wrapped) == 0 {
     (@cursor & note_bits) / notes_per_segment
   } else {
-    @trails.ring_size - Int((@cursor & 3) != 0)
+    @ring.size - Int((@cursor & 3) != 0)
   }
 
   partial = if needs_note(@cursor) { @newest_size() } else { 0 }
-  min((archived + complete) * points_per_segment + partial, @trails.history_size)
+  min((archived + complete) * points_per_segment + partial, @history_size)
 }
 
 // Starts to load the whole ring.
 pub inline fn Trail.prefetch(self) {
-  first = @slot * @trails.ring_size
-  for at in first..first + @trails.ring_size { @trails.segments.prefetch(at) }
+  for turn in 0..@ring.size { @ring.prefetch(turn) }
 }
 
 // Lends the segment that's this many before the newest. Notes past the last point mean nothing.
 pub inline fn Trail.with_segment(self, age: Size, visit: fn(Segment)) {
-  ring_size = @trails.ring_size
   back = age - Int(needs_checkpoint(@cursor))
   if back < 0 {
     var unwritten = Segment {}
     unwritten.set_checkpoint(@latest, @cursor)
     visit(unwritten)
-  } else if back < ring_size {
+  } else if back < @ring.size {
     turn = ((@cursor & note_bits) + 3) / notes_per_segment - 1 - back
-    visit(@trails.segments[@slot * ring_size + if turn < 0 { turn + ring_size } else { turn }])
+    visit(@ring[if turn < 0 { turn + @ring.size } else { turn }])
   } else {
-    archive = @trails.archives[@slot]
-    visit(archive[archive.size - 1 - (back - ring_size)])
+    archive = @archive else never
+    visit(archive[archive.size - 1 - (back - @ring.size)])
   }
 }
 
-// All the rings are as they were, and so is this slot's archive.
+// There's a ring for each of this many slots, and an archive if the history needs one.
+pub spec fn Trails.has_slots(self, count: Int) -> Bool {
+  @segments.size == count * @ring_size and @archives.size == if @has_archives() { count } else { 0 }
+}
+
+// The slot's ring and archive are as they were.
 pub spec fn Trails.is_unchanged(self, slot: Size, earlier: Trails) -> Bool {
-  (@history_size, @ring_size, @archive_size)
-      == (earlier.history_size, earlier.ring_size, earlier.archive_size)
-    and earlier.segments.size <= @segments.size
-    and (every at, segment in earlier.segments { identical(@segments[at], segment) })
-    and (slot >= earlier.archives.size
-      or (slot < @archives.size and identical(@archives[slot], earlier.archives[slot])))
+  identical(
+    (@history_size, @ring_of(slot), @archives.get(slot)),
+    (earlier.history_size, earlier.ring_of(slot), earlier.archives.get(slot)),
+  )
 }
