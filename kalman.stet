@@ -21,6 +21,14 @@ pub data State {
   residual_variance: F64 = 0.0,
 }
 
+// No part of the covariance is negative, and the position's variance isn't even -0. A trail relies
+// on that when it uses the sign to mark a start.
+pub spec fn State.has_no_negative_variance(self) -> Bool {
+  identical(@position_variance.abs(), @position_variance)
+    and not @slope < 0.0
+    and not @residual_variance < 0.0
+}
+
 // The state of a track that begins at this reading.
 pub inline fn start(reading: Reading, settings: Settings) -> State {
   State {

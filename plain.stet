@@ -36,6 +36,9 @@ pub fn step(filter: Filter, reading: Reading, now: Time, settings: Settings) -> 
     identical((next.state.x, next.state.y), (reading.x, reading.y))
   }
 
+  // However extreme the reading, rounding never makes a variance negative.
+  claim if filter.state.has_no_negative_variance() { next.state.has_no_negative_variance() }
+
   claim next.serial == filter.serial
   claim never panics
 
@@ -112,6 +115,10 @@ pub fn is_outside_gate(state: State, reading: Reading, settings: Settings) -> Bo
 }
 
 pub fn predicted(state: State, time: F64, settings: Settings) -> State {
+  claim if state.has_no_negative_variance() and not time < state.time {
+    result.has_no_negative_variance()
+  }
+
   dt = time - state.time
   noise = settings.velocity_drift * settings.velocity_drift * dt
   position = state.position_variance
@@ -135,6 +142,8 @@ pub fn predicted(state: State, time: F64, settings: Settings) -> State {
 }
 
 fn corrected(prediction: State, reading: Reading) -> State {
+  claim if prediction.has_no_negative_variance() { result.has_no_negative_variance() }
+
   noise = reading.accuracy * reading.accuracy
   gain = prediction.position_variance / (prediction.position_variance + noise)
 
