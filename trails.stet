@@ -7,7 +7,9 @@
 // A checkpoint isn't written until the reading after it, since until then it's the filter's own
 // state. That's what lets a ring of seven segments always cover the last 32 points.
 
-import ./inputs { Reading, TrackId }
+part trail_points, proofs/trails
+
+import ./inputs { Reading, Settings, TrackId }
 import ./kalman { State }
 
 pub const notes_per_segment = 4
@@ -55,12 +57,20 @@ pub type Trails {
   pub segments: List<Segment> = [],
   archives: List<Deque<Segment>> = [],
 }
+  claim @ring_size == min(segments_needed(@history_size), max_ring_size)
+  claim @archive_size == segments_needed(@history_size) - @ring_size
 
 pub fn Trails.new(history_size: Size) -> Trails {
-  // The worst time is when a segment has just been overwritten, and has only two points.
-  needed = if history_size == 0 { 0 } else { 1 + (history_size + 2) / points_per_segment }
+  claim result.history_size == history_size and result.has_slots(0)
+
+  needed = segments_needed(history_size)
   ring_size = min(needed, max_ring_size)
   Trails { history_size, ring_size, archive_size: needed - ring_size }
+}
+
+// The worst time is when a segment has just been overwritten, and has only two points.
+fn segments_needed(history_size: Size) -> Size {
+  if history_size == 0 { 0 } else { 1 + (history_size + 2) / points_per_segment }
 }
 
 pub inline fn Trails.has_archives(self) -> Bool { @archive_size > 0 }
@@ -93,14 +103,20 @@ pub inline fn segment_at(slot: Size, cursor: Cursor, ring_size: RingSize) -> Int
 // Which of that segment's notes it is.
 pub inline fn note_at(cursor: Cursor) -> Int { cursor & (notes_per_segment - 1) }
 
+// The build checks this, and the proofs rely on it.
+type Successors = List<[u8; 256]>
+  where it.size == max_ring_size + 1 and every ring_size in 0..=max_ring_size {
+    every cursor in 0..256 { it[ring_size][cursor] == successor(cursor, ring_size) }
+  }
+
 // For each size of ring, the cursor that comes after each one, when the point isn't a start.
-pub const successors: List<[u8; 256]> = List.filled_by(max_ring_size + 1, ring_size => {
+pub const successors: Successors = List.filled_by(max_ring_size + 1, ring_size => {
   var row = [u8(0); 256]
   for cursor in 0..256 { row[cursor] = u8(successor(cursor, ring_size)) }
   row
 })
 
-fn successor(cursor: Cursor, ring_size: RingSize) -> Cursor {
+pub fn successor(cursor: Cursor, ring_size: RingSize) -> Cursor {
   kept = cursor & (note_bits | wrapped)
   if not needs_note(cursor) { return kept }
   note = (cursor & note_bits) + 1
@@ -193,6 +209,8 @@ pub inline fn Trail.newest_size(self) -> Int {
 
 // How many points the history has.
 pub inline fn Trail.size(self) -> Size {
+  claim if @is_well_formed() { result == @count() }
+
   if @history_size == 0 { return 0 }
   archived = @archive?.size else 0
   complete = if (@cursor & wrapped) == 0 {
