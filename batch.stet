@@ -12,6 +12,7 @@ import ./inputs { Reading, Settings, Time }
 import ./plain { Replay }
 import ./report { Verdict }
 import ./rows { lanes }
+import ./snapshot { Snapshot, Track, points_after }
 import ./trails { Trails }
 import ./window { Window, is_first, is_rest_of, window_size }
 
@@ -23,18 +24,22 @@ pub fn run(
   settings: Settings,
 ) -> List<Verdict> {
   spec replay = Replay { readings, now, settings }
+  spec first = Snapshot.of(old store, old log)
 
-  proved require store.is_sound()
+  proved require first.is_sound(settings)
   claim result.size == readings.size
-    and has_applied(replay, readings.size, result, store, old store)
+    and has_applied(replay, readings.size, result, Snapshot.of(store, log), first)
 
   // So few readings aren't worth setting up a window for.
   if readings.size < lanes {
     var verdicts = List<Verdict>()
     for done, reading in readings {
-      invariant verdicts.size == done and has_applied(replay, done, verdicts, store, old store)
+      invariant verdicts.size == done
+        and has_applied(replay, done, verdicts, Snapshot.of(store, log), first)
 
+      spec before = Snapshot.of(store, log)
       verdicts.push(apply(edit store, edit log, reading, now, settings))
+      proof apply_next(replay, done, verdicts[done], Snapshot.of(store, log), before, first)
     }
 
     return verdicts
@@ -51,20 +56,21 @@ fn run_in_windows(
   settings: Settings,
 ) -> List<Verdict> {
   spec replay = Replay { readings, now, settings }
+  spec first = Snapshot.of(old store, old log)
 
-  proved require store.is_sound()
+  proved require first.is_sound(settings)
   claim result.size == readings.size
-    and has_applied(replay, readings.size, result, store, old store)
+    and has_applied(replay, readings.size, result, Snapshot.of(store, log), first)
 
   var verdicts = List.filled(readings.size, Verdict.corrected), window = Window.new()
   var start: Size = 0
   while start < readings.size {
     invariant start <= readings.size and verdicts.size == readings.size
-    invariant has_applied(replay, start, verdicts, store, old store)
+    invariant has_applied(replay, start, verdicts, Snapshot.of(store, log), first)
     invariant every position in start..readings.size { verdicts[position] == :corrected }
 
     end = min(start + window_size, readings.size)
-    spec (before, earlier) = (store, verdicts)
+    spec (before, earlier) = (Snapshot.of(store, log), verdicts)
     run_window(
       edit window,
       readings[start..end],
@@ -75,7 +81,16 @@ fn run_in_windows(
       now,
       settings,
     )
-    proof windows_join(replay, start, end, earlier, verdicts, old store, before, store)
+    proof windows_join(
+      replay,
+      start,
+      end,
+      earlier,
+      verdicts,
+      first,
+      before,
+      Snapshot.of(store, log),
+    )
     start = end
   }
 
@@ -94,33 +109,34 @@ inline fn run_window(
   settings: Settings,
 ) {
   spec replay = Replay { readings, now, settings }
+  spec first = Snapshot.of(old store, old log)
 
   require 1 <= readings.size <= window_size and verdicts.size == readings.size
-  proved require store.is_sound() and every verdict in verdicts { verdict == :corrected }
-  claim has_applied(replay, readings.size, verdicts, store, old store)
+  proved require first.is_sound(settings) and every verdict in verdicts { verdict == :corrected }
+  claim has_applied(replay, readings.size, verdicts, Snapshot.of(store, log), first)
 
   var left = window.run_lanes(readings, upcoming, edit store, edit log, now, settings)
   spec singles = left
   spec var from = 0
-  proof lanes_go_first(replay, singles, store, old store)
+  proof lanes_go_first(replay, singles, Snapshot.of(store, log), first)
   while left != 0 {
     invariant 0 <= from <= readings.size and is_rest_of(left, singles, from)
-    invariant store.is_sound() and store.has_same_tracks(old store)
-    invariant is_under_way(replay, singles, from, store, old store)
+    invariant Snapshot.of(store, log).is_sound(settings) and store.has_same_tracks(old store)
+    invariant is_under_way(replay, singles, from, Snapshot.of(store, log), first)
     invariant every i, verdict in verdicts {
-      verdict == if has_bit(left, i) { :corrected } else { verdict_on(replay, i, old store) }
+      verdict == if has_bit(left, i) { :corrected } else { verdict_on(replay, i, first) }
     }
 
     i = masks.first_set_bit(left)
     left = masks.clear_first_set_bit(left)
-    proof skip_lanes(replay, singles, from, i, store, old store)
-    spec before = store
+    proof skip_lanes(replay, singles, from, i, Snapshot.of(store, log), first)
+    spec before = Snapshot.of(store, log)
     verdicts[i] = apply(edit store, edit log, readings[i], now, settings)
-    proof apply_single(replay, singles, i, verdicts[i], store, before, old store)
+    proof apply_single(replay, singles, i, verdicts[i], Snapshot.of(store, log), before, first)
     spec from = i + 1
   }
 
-  proof skip_lanes(replay, singles, from, readings.size, store, old store)
+  proof skip_lanes(replay, singles, from, readings.size, Snapshot.of(store, log), first)
 }
 
 // Applies any one reading.
@@ -131,9 +147,11 @@ inline fn apply(
   now: Time,
   settings: Settings,
 ) -> Verdict {
-  proved require store.is_sound()
-  claim store.is_sound() and store.has_same_tracks(old store)
-  claim is_one_step(reading, now, settings, result, store, old store)
+  spec earlier = Snapshot.of(old store, old log)
+
+  proved require earlier.is_sound(settings)
+  claim Snapshot.of(store, log).is_sound(settings) and store.has_same_tracks(old store)
+  claim is_one_step(reading, now, settings, result, Snapshot.of(store, log), earlier)
 
   if not store.has(reading.track) { return :unknown_track }
   slot = reading.track.slot
@@ -145,30 +163,41 @@ inline fn apply(
   }
 
   store.set(slot, next, cursor)
+  spec after = Snapshot.of(store, log)
+  prove identical(store.at(slot), next)
+  prove every other: Size {
+    other == slot or identical(after.at(other), earlier.at(other))
+  }
+
+  prove verdict.is_accepted or identical(after.at(slot).trail, earlier.at(slot).trail)
+  proof if verdict.is_accepted {
+    after.at(slot).reading_is_recorded(earlier.at(slot), reading, verdict, now, settings)
+  }
+
   verdict
 }
 
 // The first `count` readings have got the plain filter's verdicts, and every slot has the filter
-// that they lead to from its first.
+// and the trail that they lead to from its first.
 pub spec fn has_applied(
   replay: Replay,
   count: Int,
   verdicts: [Verdict],
-  store: Filters,
-  first: Filters,
+  after: Snapshot,
+  first: Snapshot,
 ) -> Bool {
   require 0 <= count <= replay.readings.size and count <= verdicts.size
 
-  store.is_sound()
-    and store.has_same_tracks(first)
+  after.is_sound(replay.settings)
+    and after.filters.has_same_tracks(first.filters)
     and (every position in 0..count { verdicts[position] == verdict_on(replay, position, first) })
     and every slot: Size {
-      identical(store.at(slot), replay.filter_after(count, slot, first.at(slot)))
+      after.at(slot).has_reached(replay, count, slot, first.at(slot))
     }
 }
 
-spec fn verdict_on(replay: Replay, position: Int, first: Filters) -> Verdict {
+spec fn verdict_on(replay: Replay, position: Int, first: Snapshot) -> Verdict {
   require 0 <= position < replay.readings.size
 
-  replay.verdict(position, first.at(replay.readings[position].track.slot))
+  replay.verdict(position, first.filters.at(replay.readings[position].track.slot))
 }

@@ -14,6 +14,7 @@ import ./inputs
 import ./kalman { State }
 import ./plain { Replay }
 import ./report
+import ./snapshot { Snapshot }
 import ./trails { Trail, Trails }
 
 pub type Count = inputs.Count
@@ -41,11 +42,13 @@ pub type Bank {
   // No two tracks ever get the same serial, so an old id can't match its slot's next track.
   last_serial: Size = 0,
 }
-  claim @filters.is_sound() and @trails.has_slots(@filters.tags.size)
+  claim @snapshot().is_sound(@settings)
   claim every tag in @filters.tags { tag.serial.abs() <= @last_serial }
   // No slot is handed out while a track is in it.
   claim every slot in @vacant_slots {
-    spare < slot < @filters.tags.size and @filters.tags[slot].serial == 0
+    spare < slot < @filters.tags.size
+      and @filters.tags[slot].serial == 0
+      and @trails.is_vacant(slot)
   }
   claim every i in 0..@vacant_slots.size {
     every j in 0..i { @vacant_slots[i] != @vacant_slots[j] }
@@ -72,7 +75,7 @@ pub fn Bank.add(edit self) -> TrackId {
 
 fn Bank.add_slot(edit self) -> Size {
   claim spare < result < @filters.tags.size and @filters.tags[result].serial == 0
-  claim every slot in @vacant_slots { slot != result }
+  claim @trails.is_vacant(result) and every slot in @vacant_slots { slot != result }
   claim every track: TrackId { @is_undisturbed(track, old self) }
 
   @trails.add_slot()
@@ -116,6 +119,11 @@ pub fn Bank.update(edit self, now: Time, readings: [Reading]) -> Report {
     } else {
       not @has(track)
     }
+  }
+
+  // Each trail gains a point for each of its own accepted readings, and is otherwise untouched.
+  claim every slot: Size {
+    @snapshot().at(slot).has_reached(replay, readings.size, slot, (old self).snapshot().at(slot))
   }
 
   claim every track: TrackId { @has(track) == (old self).has(track) }
@@ -170,16 +178,14 @@ pub fn Bank.tracks(self) -> List<TrackId> {
   tracks
 }
 
+internal spec fn Bank.snapshot(self) -> Snapshot { Snapshot.of(@filters, @trails) }
+
 // A track's filter and trail are as they were in an earlier bank, and so is all else that its
 // estimates and history are made from.
 internal spec fn Bank.is_undisturbed(self, track: TrackId, earlier: Bank) -> Bool {
-  identical(
-    (@settings, @now, @filter_of(track)),
-    (earlier.settings, earlier.now, earlier.filter_of(track)),
-  )
+  identical((@settings, @now, @has(track)), (earlier.settings, earlier.now, earlier.has(track)))
     and (not @has(track)
-      or (@filters.cursor(track.slot) == earlier.filters.cursor(track.slot)
-        and @trails.is_unchanged(track.slot, earlier.trails)))
+      or identical(@snapshot().at(track.slot), earlier.snapshot().at(track.slot)))
 }
 
 // The id was handed out and then removed.

@@ -59,6 +59,7 @@ pub type Trails {
 }
   claim @ring_size == min(segments_needed(@history_size), max_ring_size)
   claim @archive_size == segments_needed(@history_size) - @ring_size
+  claim @archive_size > 0 or @archives.is_empty()
 
 pub fn Trails.new(history_size: Size) -> Trails {
   claim result.history_size == history_size and result.has_slots(0)
@@ -78,7 +79,9 @@ pub inline fn Trails.has_archives(self) -> Bool { @archive_size > 0 }
 pub fn Trails.add_slot(edit self) {
   claim every count: Size {
     if (old self).has_slots(count) {
-      @has_slots(count + 1) and every slot in 0..count { @is_unchanged(slot, old self) }
+      @has_slots(count + 1)
+        and @is_vacant(count)
+        and every slot in 0..count { @is_unchanged(slot, old self) }
     }
   }
 
@@ -88,6 +91,9 @@ pub fn Trails.add_slot(edit self) {
 
 // The ring needn't be cleared, since the next track's cursor will say that it's empty.
 pub fn Trails.vacate(edit self, slot: Size) {
+  claim @has_same_shape(old self) and @is_vacant(slot)
+  claim every other: Size { other == slot or @is_unchanged(other, old self) }
+
   if @has_archives() { @archives[slot] = Deque() }
 }
 
@@ -127,6 +133,10 @@ pub fn successor(cursor: Cursor, ring_size: RingSize) -> Cursor {
 // Saves the segment that a checkpoint and its notes are about to overwrite.
 pub fn Trails.make_room(edit self, slot: Size, cursor: Cursor) {
   require @has_archives()
+  proved require @has_ring(slot) and is_in_ring(cursor, @ring_size) and needs_checkpoint(cursor)
+  claim @has_same_shape(old self) and identical(@segments, old @segments)
+  claim @has_made_room(slot, cursor, old self)
+  claim every other: Size { other == slot or @has_same_archive(other, old self) }
 
   if (cursor & wrapped) == 0 { return }
   if @archives[slot].size == @archive_size { _ = @archives[slot].pop_front() }
@@ -150,6 +160,13 @@ pub inline fn Trails.record(
   reading: Reading,
   is_start: Bool,
 ) -> Cursor {
+  proved require @has_ring(slot) and is_in_ring(cursor, @ring_size)
+  claim @has_same_shape(old self)
+  claim result == cursor_after(cursor, @ring_size, is_start)
+  claim @has_written(slot, cursor, before, note_of(reading, is_start), old self)
+  claim every other: Size { other == slot or @is_unchanged(other, old self) }
+
+  proof unfold cursor_after(cursor, @ring_size, is_start)
   next = Int(successors[@ring_size][cursor])
   if not needs_note(cursor) {
     return if is_start { next | at_start } else { next }
@@ -176,7 +193,7 @@ pub type Trail {
   archive: read Deque<Segment>?,
   cursor: Cursor,
   // The filter's own state, which is the last point's.
-  latest: State,
+  pub readonly latest: State,
 }
 
 pub inline fn Trails.of(self, slot: Size, cursor: Cursor, latest: State) -> Trail {
@@ -197,9 +214,14 @@ pub spec fn Trails.at(self, slot: Size, cursor: Cursor, latest: State) -> Trail 
   }
 }
 
-spec fn Trails.ring_of(self, slot: Size) -> [Segment] {
+pub spec fn Trails.ring_of(self, slot: Size) -> [Segment] {
   end = (slot + 1) * @ring_size
   if end <= @segments.size { @segments[slot * @ring_size..end] } else { [] }
+}
+
+// The trail of a slot that no track can have.
+pub spec fn no_trail() -> Trail {
+  Trail { history_size: 0, ring: [], archive: none, cursor: empty, latest: State {} }
 }
 
 // How many points the newest segment has.
@@ -251,8 +273,44 @@ pub spec fn Trails.has_slots(self, count: Int) -> Bool {
 
 // The slot's ring and archive are as they were.
 pub spec fn Trails.is_unchanged(self, slot: Size, earlier: Trails) -> Bool {
+  identical((@history_size, @ring_of(slot)), (earlier.history_size, earlier.ring_of(slot)))
+    and @has_same_archive(slot, earlier)
+}
+
+pub spec fn Trails.has_same_archive(self, slot: Size, earlier: Trails) -> Bool {
+  identical(@archives.get(slot), earlier.archives.get(slot))
+}
+
+pub spec fn Trails.has_ring(self, slot: Size) -> Bool {
+  (slot + 1) * @ring_size <= @segments.size and (slot < @archives.size) == @has_archives()
+}
+
+pub spec fn Trails.has_same_shape(self, earlier: Trails) -> Bool {
+  (@history_size, @segments.size, @archives.size)
+    == (earlier.history_size, earlier.segments.size, earlier.archives.size)
+}
+
+// The slot's archive has the segment that a checkpoint at this cursor will overwrite.
+pub spec fn Trails.has_made_room(self, slot: Size, cursor: Cursor, earlier: Trails) -> Bool {
   identical(
-    (@history_size, @ring_of(slot), @archives.get(slot)),
-    (earlier.history_size, earlier.ring_of(slot), earlier.archives.get(slot)),
+    @at(slot, cursor, State {}).archived(),
+    earlier.at(slot, cursor, State {}).archived_after(),
   )
+}
+
+// The slot's ring and archive have had the writes for one reading.
+pub spec fn Trails.has_written(
+  self,
+  slot: Size,
+  cursor: Cursor,
+  before: State,
+  note: Note,
+  earlier: Trails,
+) -> Bool {
+  @at(slot, cursor, before).has_written(earlier.at(slot, cursor, before), note)
+}
+
+// The slot has nothing in an archive, so a new track can have it.
+pub spec fn Trails.is_vacant(self, slot: Size) -> Bool {
+  @at(slot, empty, State {}).archived().is_empty()
 }

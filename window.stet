@@ -14,8 +14,9 @@ import ./inputs { Reading, Settings, Time }
 import ./kalman { State }
 import ./marks { Mark, cursor_of }
 import ./plain
-import ./rows { StateRows, lanes }
-import ./trails { Note, Segment, Trails, note_at }
+import ./rows { Lane, StateRows, lanes }
+import ./snapshot { Snapshot }
+import ./trails { Cursor, Note, Segment, Trails, note_at }
 
 // One u64 has a bit for each reading of a window.
 pub const window_size = 64
@@ -53,36 +54,48 @@ pub inline fn Window.run_lanes(
   now: Time,
   settings: Settings,
 ) -> u64 {
+  spec before = Snapshot.of(old store, old log)
+
   require 1 <= readings.size <= window_size
-  proved require store.is_sound()
-  claim store.is_sound() and store.has_same_tracks(old store)
+  proved require before.is_sound(settings)
+  claim Snapshot.of(store, log).is_sound(settings) and store.has_same_tracks(old store)
   claim every i in readings.size..window_size { not has_bit(result, i) }
-  claim has_run_lanes(readings, now, settings, result, store, old store)
+  claim has_run_lanes(readings, now, settings, result, Snapshot.of(store, log), before)
 
   @fill(readings, edit store, trails.successors[log.ring_size])
   if log.ring_size > 0 { @plan_notes(log.ring_size) }
   corrected = @step(edit store.states, log.segments, now, settings)
-  if log.ring_size > 0 { @record(corrected, edit log, upcoming, store.tags) }
-  prove every i in 0..@groups * lanes {
-    if has_bit(corrected, i) { @slot[i] != spare }
+  prove every i in 0..window_size {
+    if has_bit(corrected, i) {
+      i < readings.size and @slot[i] != spare and before.at(@slot[i]).trail.is_sound(settings)
+    }
   }
 
+  if log.ring_size > 0 { @record(corrected, edit log, upcoming, store.tags) }
   left = others(corrected, readings.size)
   @undo_marks(left, edit store.tags)
 
+  spec after = Snapshot.of(store, log)
+  prove after.has_same_shape(before)
   prove every i, reading in readings {
-    if @slot[i] != spare {
-      if has_bit(corrected, i) {
-        identical(
-          plain.step((old store).at(@slot[i]), reading, now, settings),
-          (store.at(@slot[i]), :corrected),
-        )
-      } else {
-        identical(store.at(@slot[i]), (old store).at(@slot[i]))
-      }
+    if has_bit(corrected, i) {
+      after.at(@slot[i]).trail.is_sound(settings)
+        and after.at(@slot[i]).has_taken(before.at(@slot[i]), reading, :corrected, now, settings)
     }
   } by {
-    @outcome_is_plain(i, (old store).at(@slot[i]), reading, now, settings)
+    @lane_is_one_step(i, reading, after, before, now, settings)
+  }
+
+  prove every slot: Size {
+    if not (any i in 0..readings.size { has_bit(corrected, i) and @slot[i] == slot }) {
+      identical(after.at(slot), before.at(slot))
+    }
+  } by {
+    prove log.is_unchanged(slot, old log)
+    if spare < slot < store.tags.size {
+      prove store.tags[slot] == (old store).tags[slot]
+      prove identical(store.states[slot], (old store).states[slot])
+    }
   }
 
   left
@@ -95,21 +108,18 @@ pub spec fn has_run_lanes(
   now: Time,
   settings: Settings,
   left: u64,
-  store: Filters,
-  before: Filters,
+  after: Snapshot,
+  before: Snapshot,
 ) -> Bool {
   (every i, reading in readings {
     slot = reading.track.slot
     has_bit(left, i)
       or (is_first(readings, i)
-        and identical(
-          (store.at(slot), :corrected),
-          plain.step(before.at(slot), reading, now, settings),
-        ))
+        and after.at(slot).has_taken(before.at(slot), reading, :corrected, now, settings))
   })
     and every slot: Size {
       (any i, reading in readings { not has_bit(left, i) and reading.track.slot == slot })
-        or identical(store.at(slot), before.at(slot))
+        or identical(after.at(slot), before.at(slot))
     }
 }
 
@@ -150,7 +160,7 @@ inline fn Window.undo_marks(self, mask: u64, edit tags: [Tag]) {
   var left = mask
   spec var from = 0
   while left != 0 {
-    invariant 0 <= from <= window_size and is_rest_of(left, mask, from)
+    invariant is_rest_of(left, mask, from)
     invariant every slot, tag in tags { tag.serial == (old tags)[slot].serial }
     invariant every i in 0..@groups * lanes {
       @slot[i] == spare
@@ -171,7 +181,8 @@ inline fn Window.undo_marks(self, mask: u64, edit tags: [Tag]) {
 
 // `left` has the bits of `mask` from this one on.
 pub spec fn is_rest_of(left: u64, mask: u64, from: Int) -> Bool {
-  every i in 0..window_size { has_bit(left, i) == (i >= from and has_bit(mask, i)) }
+  0 <= from <= window_size
+    and every i in 0..window_size { has_bit(left, i) == (i >= from and has_bit(mask, i)) }
 }
 
 // Gives a lane to each reading that's the window's first for a started track, and masks the rest.
@@ -219,35 +230,68 @@ fn Window.fill(edit self, readings: [Reading], edit store: Filters, successors: 
 }
 
 simd fn Window.plan_notes(edit self, ring_size: trails.RingSize) {
+  claim @is_planned(@groups * lanes, @needs_note, @needs_checkpoint, ring_size)
+
   simd512.enable()
   var needs_note: u64 = 0, needs_checkpoint: u64 = 0
   for group in 0..@groups {
+    invariant @is_planned(group * lanes, needs_note, needs_checkpoint, ring_size)
+
     at = group * lanes
     var segments = [0; lanes], notes: u8 = 0, checkpoints: u8 = 0
     for lane in 0..lanes {
-      cursor = cursor_of(@mark[at + lane])
+      invariant every k in 0..lanes {
+        has_bit(notes, k) == (k < lane and trails.needs_note(@cursor(at + k)))
+      }
+
+      invariant every k in 0..lane { segments[k] == @planned_segment(at + k, ring_size) }
+
+      cursor = @cursor(at + lane)
       segment = trails.segment_at(@slot[at + lane], cursor, ring_size)
 
       // The others all prefetch the same segment, which then stays in the cache.
       segments[lane] = if trails.needs_note(cursor) { segment } else { 0 }
-      notes |= if trails.needs_note(cursor) { u8(1) << lane } else { 0 }
+      notes = with_lane(notes, lane, trails.needs_note(cursor))
     }
 
     for lane in 0..lanes {
-      checkpoints |= if trails.needs_checkpoint(cursor_of(@mark[at + lane])) {
-        u8(1) << lane
-      } else {
-        0
+      invariant every k in 0..lanes {
+        has_bit(checkpoints, k) == (k < lane and trails.needs_checkpoint(@cursor(at + k)))
       }
+
+      checkpoints = with_lane(checkpoints, lane, trails.needs_checkpoint(@cursor(at + lane)))
     }
 
-    for lane in 0..lanes { @segment[at + lane] = segments[lane] }
-    needs_note |= u64(notes) << at
-    needs_checkpoint |= u64(checkpoints) << at
+    for lane in 0..lanes {
+      invariant every i in 0..at + lane { @segment[i] == @planned_segment(i, ring_size) }
+
+      @segment[at + lane] = segments[lane]
+    }
+
+    needs_note = with_group(needs_note, at, notes)
+    needs_checkpoint = with_group(needs_checkpoint, at, checkpoints)
   }
 
   @needs_note = needs_note
   @needs_checkpoint = needs_checkpoint
+}
+
+// Sets a lane's bit in its group's mask, if the condition holds.
+inline fn with_lane(mask: u8, lane: Lane, condition: Bool) -> u8 {
+  claim every k in 0..lanes {
+    has_bit(result, k) == (has_bit(mask, k) or (condition and k == lane))
+  }
+
+  mask | if condition { u8(1) << lane } else { 0 }
+}
+
+// Sets a group's bits in the window's mask.
+inline fn with_group(mask: u64, at: GroupStart, bits: u8) -> u64 {
+  claim every i in 0..window_size {
+    has_bit(result, i) == (has_bit(mask, i) or (at <= i < at + lanes and has_bit(bits, i - at)))
+  }
+
+  mask | (u64(bits) << at)
 }
 
 // Predicts and corrects eight tracks at a time. Returns a bit for each reading that it used.
@@ -283,11 +327,7 @@ simd fn Window.step(
 
     (after, mask) = @try_group(at, before, now, settings)
     @put_group(at, after, edit states)
-    prove every i in 0..64 {
-      has_bit(corrected | (u64(mask) << at), i) == (has_bit(corrected, i) or has_bit(mask, i - at))
-    }
-
-    corrected |= u64(mask) << at
+    corrected = with_group(corrected, at, mask)
   }
 
   corrected
@@ -324,12 +364,7 @@ inline fn Window.try_group(
     reading = @note(at + lane).reading()
     (next, is_corrected) = filter.try_to_correct(before.get(lane), reading, now, settings)
     after.set(lane, next)
-    prove every k in 0..lanes {
-      has_bit(mask | if is_corrected { u8(1) << lane } else { 0 }, k)
-        == (has_bit(mask, k) or (is_corrected and k == lane))
-    }
-
-    mask |= if is_corrected { u8(1) << lane } else { 0 }
+    mask = with_lane(mask, lane, is_corrected)
   }
 
   (after, mask)
@@ -355,30 +390,100 @@ inline fn Window.put_group(self, at: GroupStart, after: StateRows, edit states: 
 inline fn Window.prefetch_trails(self, at: Lane64, segments: [Segment]) {
   checkpoints = @needs_checkpoint & (u64(0xff) << at)
   each_bit(checkpoints, i => segments[@segment[i]].prefetch_checkpoint())
-  for i in at..at + lanes {
-    segments[@segment[i]].notes.prefetch(note_at(cursor_of(@mark[i])))
-  }
+  for i in at..at + lanes { segments[@segment[i]].notes.prefetch(note_at(@cursor(i))) }
 }
 
 inline fn Window.note(self, i: Lane64) -> Note {
   Note { time: @time[i], x: @x[i], y: @y[i], accuracy: @accuracy[i] }
 }
 
+// Where the lane's trail had got to before its reading.
+inline fn Window.cursor(self, i: Lane64) -> Cursor { cursor_of(@mark[i]) }
+
 // Adds the corrected readings to their trails. `upcoming` and `tags` are only for prefetching.
 simd fn Window.record(self, corrected: u64, edit log: Trails, upcoming: [Reading], tags: [Tag]) {
+  proved require @is_planned(@groups * lanes, @needs_note, @needs_checkpoint, log.ring_size)
+  proved require @has_own_rings(corrected, log)
+  claim log.has_same_shape(old log) and @has_recorded(corrected, log, old log)
+
   simd512.enable()
+  notes = corrected & @needs_note
   checkpoints = corrected & @needs_checkpoint
-  if log.has_archives() {
-    each_bit(checkpoints, i => log.make_room(@slot[i], cursor_of(@mark[i])))
+  prove every i in 0..window_size {
+    has_bit(notes, i) == (has_bit(corrected, i) and trails.needs_note(@cursor(i)))
+      and has_bit(checkpoints, i) == (has_bit(corrected, i) and trails.needs_checkpoint(@cursor(i)))
   }
 
-  edit segments = log.segments[..]
-  each_bit(corrected & @needs_note, i => {
-    if i < upcoming.size { tags.prefetch(upcoming[i].track.slot) }
-    segments[@segment[i]].notes[note_at(cursor_of(@mark[i]))] = @note(i)
-  })
+  proof @segments_are_apart(corrected, notes, log)
+  if log.has_archives() { @make_room(checkpoints, edit log) }
+  @write_notes(notes, edit log.segments, upcoming, tags)
+  spec noted = log.segments
+  @write_checkpoints(checkpoints, edit log.segments)
+  proof @passes_combine(notes, checkpoints, log.segments, noted, (old log).segments)
+  proof @writes_are_recorded(corrected, notes, log, old log)
+}
 
-  each_bit(checkpoints, i => segments[@segment[i]].set_checkpoint(@state[i], cursor_of(@mark[i])))
+inline fn Window.make_room(self, mask: u64, edit log: Trails) {
+  require log.has_archives()
+  proved require @has_own_rings(mask, log)
+  proved require every i in 0..window_size {
+    if has_bit(mask, i) { trails.needs_checkpoint(@cursor(i)) }
+  }
+
+  claim @has_made_room(mask, window_size, log, old log)
+
+  var left = mask
+  spec var from = 0
+  while left != 0 {
+    invariant is_rest_of(left, mask, from) and @has_made_room(mask, from, log, old log)
+
+    i = masks.first_set_bit(left)
+    left = masks.clear_first_set_bit(left)
+    prove log.has_same_archive(@slot[i], old log)
+    log.make_room(@slot[i], @cursor(i))
+    spec from = i + 1
+  }
+}
+
+inline fn Window.write_notes(
+  self,
+  mask: u64,
+  edit segments: [Segment],
+  upcoming: [Reading],
+  tags: [Tag],
+) {
+  proved require @has_own_segments(mask, segments.size)
+  claim @has_written(mask, window_size, :notes, segments, old segments)
+
+  var left = mask
+  spec var from = 0
+  while left != 0 {
+    invariant is_rest_of(left, mask, from)
+      and @has_written(mask, from, :notes, segments, old segments)
+
+    i = masks.first_set_bit(left)
+    left = masks.clear_first_set_bit(left)
+    if i < upcoming.size { tags.prefetch(upcoming[i].track.slot) }
+    segments[@segment[i]].notes[note_at(@cursor(i))] = @note(i)
+    spec from = i + 1
+  }
+}
+
+inline fn Window.write_checkpoints(self, mask: u64, edit segments: [Segment]) {
+  proved require @has_own_segments(mask, segments.size)
+  claim @has_written(mask, window_size, :checkpoints, segments, old segments)
+
+  var left = mask
+  spec var from = 0
+  while left != 0 {
+    invariant is_rest_of(left, mask, from)
+      and @has_written(mask, from, :checkpoints, segments, old segments)
+
+    i = masks.first_set_bit(left)
+    left = masks.clear_first_set_bit(left)
+    segments[@segment[i]].set_checkpoint(@state[i], @cursor(i))
+    spec from = i + 1
+  }
 }
 
 inline fn each_bit(mask: u64, visit: fn(Lane64)) {

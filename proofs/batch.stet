@@ -5,25 +5,25 @@
 
 part of batch
 
-// The reading has done to its slot what the plain filter does, and nothing to any other.
+// The reading's slot has taken it, and no other slot has changed.
 spec fn is_one_step(
   reading: Reading,
   now: Time,
   settings: Settings,
   verdict: Verdict,
-  store: Filters,
-  before: Filters,
+  after: Snapshot,
+  before: Snapshot,
 ) -> Bool {
   own = reading.track.slot
-  identical((store.at(own), verdict), plain.step(before.at(own), reading, now, settings))
-    and every slot: Size { slot == own or identical(store.at(slot), before.at(slot)) }
+  after.at(own).has_taken(before.at(own), reading, verdict, now, settings)
+    and every slot: Size { slot == own or identical(after.at(slot), before.at(slot)) }
 }
 
 // Each reading that isn't one of the `singles` is the first for a track that the bank has.
-spec fn are_lanes_first(replay: Replay, singles: u64, first: Filters) -> Bool {
+spec fn are_lanes_first(replay: Replay, singles: u64, first: Snapshot) -> Bool {
   every i, reading in replay.readings {
     has_bit(singles, i)
-      or (first.at(reading.track.slot).serial == reading.track.serial
+      or (first.filters.at(reading.track.slot).serial == reading.track.serial
         and is_first(replay.readings, i))
   }
 }
@@ -53,16 +53,13 @@ spec fn is_under_way(
   replay: Replay,
   singles: u64,
   from: Int,
-  store: Filters,
-  first: Filters,
+  after: Snapshot,
+  first: Snapshot,
 ) -> Bool {
   require 0 <= from <= replay.readings.size
 
   are_lanes_first(replay, singles, first) and every slot: Size {
-    identical(
-      store.at(slot),
-      replay.filter_after(progress(replay, singles, from, slot), slot, first.at(slot)),
-    )
+    after.at(slot).has_reached(replay, progress(replay, singles, from, slot), slot, first.at(slot))
   }
 }
 
@@ -75,27 +72,75 @@ proof fn others_change_nothing(replay: Replay, from: Int, to: Int, slot: Int, fi
 
   decreases to
   claim identical(replay.filter_after(to, slot, first), replay.filter_after(from, slot, first))
+  claim identical(points_after(replay, to, slot, first), points_after(replay, from, slot, first))
 
   if from < to { others_change_nothing(replay, from, to - 1, slot, first) }
 }
 
-proof fn lanes_go_first(replay: Replay, singles: u64, store: Filters, first: Filters) {
+// A track that has got as far as one of its readings, and takes it, gets one further.
+proof fn takes_next(
+  replay: Replay,
+  i: Int,
+  verdict: Verdict,
+  after: Track,
+  before: Track,
+  first: Track,
+) {
+  spec slot = replay.readings[i].track.slot
+
+  require 0 <= i < replay.readings.size and before.has_reached(replay, i, slot, first)
+  require after.has_taken(before, replay.readings[i], verdict, replay.now, replay.settings)
+
+  claim after.has_reached(replay, i + 1, slot, first) and verdict == replay.verdict(i, first.filter)
+
+  earlier = points_after(replay, i, slot, first.filter)
+  added = snapshot.points_of(after.filter, verdict)
+  after.trail.extensions_join(before.trail, first.trail, earlier, added, replay.settings)
+}
+
+// The same for every slot, in a batch that has no lanes.
+proof fn apply_next(
+  replay: Replay,
+  i: Int,
+  verdict: Verdict,
+  after: Snapshot,
+  before: Snapshot,
+  first: Snapshot,
+) {
+  require 0 <= i < replay.readings.size
+  require every slot: Size { before.at(slot).has_reached(replay, i, slot, first.at(slot)) }
+  require is_one_step(replay.readings[i], replay.now, replay.settings, verdict, after, before)
+  claim every slot: Size {
+    after.at(slot).has_reached(replay, i + 1, slot, first.at(slot))
+  }
+
+  claim verdict == verdict_on(replay, i, first)
+
+  own = replay.readings[i].track.slot
+  takes_next(replay, i, verdict, after.at(own), before.at(own), first.at(own))
+}
+
+proof fn lanes_go_first(replay: Replay, singles: u64, after: Snapshot, first: Snapshot) {
   spec readings = replay.readings
 
-  require window.has_run_lanes(readings, replay.now, replay.settings, singles, store, first)
+  require window.has_run_lanes(readings, replay.now, replay.settings, singles, after, first)
 
-  claim is_under_way(replay, singles, 0, store, first)
+  claim is_under_way(replay, singles, 0, after, first)
   claim every i in 0..readings.size {
     has_bit(singles, i) or verdict_on(replay, i, first) == :corrected
   }
 
+  prove are_lanes_first(replay, singles, first)
   prove every i, reading in readings {
     slot = reading.track.slot
     if not has_bit(singles, i) {
-      identical(replay.filter_after(i, slot, first.at(slot)), first.at(slot))
+      after.at(slot).has_reached(replay, i + 1, slot, first.at(slot))
+        and verdict_on(replay, i, first) == :corrected
     }
   } by {
-    others_change_nothing(replay, 0, i, reading.track.slot, first.at(reading.track.slot))
+    slot = reading.track.slot
+    others_change_nothing(replay, 0, i, slot, first.at(slot).filter)
+    takes_next(replay, i, :corrected, after.at(slot), first.at(slot), first.at(slot))
   }
 }
 
@@ -105,26 +150,23 @@ proof fn skip_lanes(
   singles: u64,
   from: Int,
   to: Int,
-  store: Filters,
-  first: Filters,
+  after: Snapshot,
+  first: Snapshot,
 ) {
   require 0 <= from <= to <= replay.readings.size
-    and is_under_way(replay, singles, from, store, first)
+    and is_under_way(replay, singles, from, after, first)
   require every i in from..to { not has_bit(singles, i) }
-  claim is_under_way(replay, singles, to, store, first)
+  claim is_under_way(replay, singles, to, after, first)
 
   prove every slot: Size {
-    identical(
-      store.at(slot),
-      replay.filter_after(progress(replay, singles, to, slot), slot, first.at(slot)),
-    )
+    after.at(slot).has_reached(replay, progress(replay, singles, to, slot), slot, first.at(slot))
   } by {
     others_change_nothing(
       replay,
       progress(replay, singles, from, slot),
       progress(replay, singles, to, slot),
       slot,
-      first.at(slot),
+      first.at(slot).filter,
     )
   }
 }
@@ -135,33 +177,80 @@ proof fn apply_single(
   singles: u64,
   i: Int,
   verdict: Verdict,
-  store: Filters,
-  before: Filters,
-  first: Filters,
+  after: Snapshot,
+  before: Snapshot,
+  first: Snapshot,
 ) {
   require 0 <= i < replay.readings.size and has_bit(singles, i)
   require is_under_way(replay, singles, i, before, first)
-  require is_one_step(replay.readings[i], replay.now, replay.settings, verdict, store, before)
-  claim is_under_way(replay, singles, i + 1, store, first)
+  require is_one_step(replay.readings[i], replay.now, replay.settings, verdict, after, before)
+  claim is_under_way(replay, singles, i + 1, after, first)
   claim verdict == verdict_on(replay, i, first)
 
   track = replay.readings[i].track
-  prove progress(replay, singles, i, track.slot) == i or first.at(track.slot).serial != track.serial
+  if progress(replay, singles, i, track.slot) == i {
+    takes_next(
+      replay,
+      i,
+      verdict,
+      after.at(track.slot),
+      before.at(track.slot),
+      first.at(track.slot),
+    )
+  } else {
+    prove first.at(track.slot).filter.serial != track.serial
+    prove verdict == :unknown_track and identical(after.at(track.slot), before.at(track.slot))
+  }
+
+  prove after.at(track.slot).has_reached(
+    replay,
+    progress(replay, singles, i + 1, track.slot),
+    track.slot,
+    first.at(track.slot),
+  )
 }
 
 // Replaying a window from where the batch has got to is the same as carrying on with the batch.
 proof fn replays_join(replay: Replay, start: Int, end: Int, count: Int, slot: Int, first: Filter) {
   spec piece = Replay { ..replay, readings: replay.readings[start..end] }
+  spec middle = replay.filter_after(start, slot, first)
 
   require 0 <= start <= end <= replay.readings.size and 0 <= count <= end - start
   decreases count
 
   claim identical(
-    piece.filter_after(count, slot, replay.filter_after(start, slot, first)),
+    piece.filter_after(count, slot, middle),
     replay.filter_after(start + count, slot, first),
+  )
+  claim identical(
+    points_after(replay, start, slot, first) + points_after(piece, count, slot, middle),
+    points_after(replay, start + count, slot, first),
   )
 
   if count > 0 { replays_join(replay, start, end, count - 1, slot, first) }
+}
+
+proof fn tracks_join(
+  replay: Replay,
+  start: Int,
+  end: Int,
+  slot: Int,
+  after: Track,
+  before: Track,
+  first: Track,
+) {
+  spec piece = Replay { ..replay, readings: replay.readings[start..end] }
+
+  require 0 <= start <= end <= replay.readings.size
+  require before.has_reached(replay, start, slot, first)
+    and after.has_reached(piece, end - start, slot, before)
+
+  claim after.has_reached(replay, end, slot, first)
+
+  replays_join(replay, start, end, end - start, slot, first.filter)
+  earlier = points_after(replay, start, slot, first.filter)
+  added = points_after(piece, end - start, slot, before.filter)
+  after.trail.extensions_join(before.trail, first.trail, earlier, added, replay.settings)
 }
 
 proof fn windows_join(
@@ -170,9 +259,9 @@ proof fn windows_join(
   end: Int,
   earlier: [Verdict],
   verdicts: [Verdict],
-  first: Filters,
-  before: Filters,
-  store: Filters,
+  first: Snapshot,
+  before: Snapshot,
+  after: Snapshot,
 ) {
   spec piece = Replay { ..replay, readings: replay.readings[start..end] }
 
@@ -181,21 +270,22 @@ proof fn windows_join(
     and earlier.size == verdicts.size
   require has_applied(replay, start, earlier, before, first)
   require every position in 0..start { verdicts[position] == earlier[position] }
-  require has_applied(piece, end - start, verdicts[start..end], store, before)
+  require has_applied(piece, end - start, verdicts[start..end], after, before)
 
-  claim has_applied(replay, end, verdicts, store, first)
+  claim has_applied(replay, end, verdicts, after, first)
 
   prove every slot: Size {
-    identical(store.at(slot), replay.filter_after(end, slot, first.at(slot)))
+    after.at(slot).has_reached(replay, end, slot, first.at(slot))
   } by {
-    replays_join(replay, start, end, end - start, slot, first.at(slot))
+    tracks_join(replay, start, end, slot, after.at(slot), before.at(slot), first.at(slot))
   }
 
   prove every position in start..end {
     verdicts[position] == verdict_on(replay, position, first)
   } by {
     slot = replay.readings[position].track.slot
-    replays_join(replay, start, end, position - start, slot, first.at(slot))
+    prove before.at(slot).has_reached(replay, start, slot, first.at(slot))
+    replays_join(replay, start, end, position - start, slot, first.at(slot).filter)
     prove verdicts[start..end][position - start] == verdict_on(piece, position - start, before)
   }
 }

@@ -5,18 +5,26 @@ part of trails
 pub spec fn cursor_after(cursor: Cursor, ring_size: RingSize, is_start: Bool) -> Cursor {
   opaque
 
+  claim is_start or result == successor(cursor, ring_size)
+
   successor(cursor, ring_size) | if is_start and not needs_note(cursor) { at_start } else { 0 }
 }
 
 // What a segment becomes when a reading is recorded at this cursor.
 pub spec fn Segment.after(self, cursor: Cursor, before: State, note: Note) -> Segment {
-  var segment = self
-  if needs_note(cursor) { segment.notes[note_at(cursor)] = note }
-  if needs_checkpoint(cursor) {
-    segment.checkpoint = checkpoint_of(before, (cursor & at_start) != 0)
-  }
+  if not needs_note(cursor) { return self }
+  noted = @with_note(note, cursor)
+  if needs_checkpoint(cursor) { noted.with_checkpoint(before, cursor) } else { noted }
+}
 
+pub spec fn Segment.with_note(self, note: Note, cursor: Cursor) -> Segment {
+  var segment = self
+  segment.notes[note_at(cursor)] = note
   segment
+}
+
+pub spec fn Segment.with_checkpoint(self, state: State, cursor: Cursor) -> Segment {
+  Segment { ..self, checkpoint: checkpoint_of(state, (cursor & at_start) != 0) }
 }
 
 // What an archive holds once the ring has made room at this cursor.
@@ -44,13 +52,19 @@ spec fn Trail.has_written(self, earlier: Trail, note: Note) -> Bool {
     and identical(@archived(), earlier.archived_after())
 }
 
-// Those writes, and the move of the cursor, add the note's point.
+// The trail has had those writes, and its cursor has moved on.
+pub spec fn Trail.has_recorded(self, earlier: Trail, note: Note, is_start: Bool) -> Bool {
+  earlier.ring.size <= max_ring_size
+    and @has_written(earlier, note)
+    and (earlier.ring.is_empty()
+      or @cursor == cursor_after(earlier.cursor, earlier.ring.size, is_start))
+}
+
+// That adds the note's point.
 pub proof fn Trail.point_is_added(self, earlier: Trail, note: Note, settings: Settings) {
   spec point = note.point(earlier.latest, settings)
 
-  require earlier.is_sound(settings) and @has_written(earlier, note)
-  require earlier.ring.is_empty()
-    or @cursor == cursor_after(earlier.cursor, earlier.ring.size, point.is_start)
+  require earlier.is_sound(settings) and @has_recorded(earlier, note, point.is_start)
   require identical(@latest, point.state) and @latest.has_no_negative_variance()
   require not point.is_start or @latest.position_variance > 0.0
 
@@ -71,9 +85,8 @@ pub proof fn Trail.point_is_added(self, earlier: Trail, note: Note, settings: Se
 
 spec fn Trail.follows(self, earlier: Trail, note: Note, is_start: Bool) -> Bool {
   earlier.is_well_formed()
-    and 0 < earlier.ring.size <= max_ring_size
-    and @has_written(earlier, note)
-    and @cursor == cursor_after(earlier.cursor, earlier.ring.size, is_start)
+    and not earlier.ring.is_empty()
+    and @has_recorded(earlier, note, is_start)
 }
 
 proof fn Trail.count_goes_up(self, earlier: Trail, note: Note, is_start: Bool) {

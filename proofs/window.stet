@@ -63,33 +63,10 @@ spec fn Window.outcome(
 ) -> (State, Bool) {
   opaque
 
-  claim if state.time == F64.infinity() { identical(result, (state, false)) }
+  claim result.1 or identical(result.0, state)
+  claim if state.time == F64.infinity() { not result.1 }
 
   filter.try_to_correct(state, @note(i).reading(), now, settings)
-}
-
-proof fn Window.outcome_is_plain(
-  self,
-  i: Lane64,
-  before: Filter,
-  reading: Reading,
-  now: Time,
-  settings: Settings,
-) {
-  spec outcome = @outcome(i, before.state, now, settings)
-  claim if before.is_started
-      and before.serial == reading.track.serial
-      and @has_reading(i, reading)
-      and outcome.1 {
-    identical(
-      plain.step(before, reading, now, settings),
-      (Filter { ..before, surprises: 0, state: outcome.0 }, :corrected),
-    )
-  }
-
-  claim outcome.1 or identical(outcome.0, before.state)
-
-  unfold @outcome(i, before.state, now, settings)
 }
 
 // The first `count` lanes have taken their readings, and nothing else has changed.
@@ -117,4 +94,227 @@ spec fn Window.has_stepped(
     and every slot in 0..states.size {
       @has_slot(0, count, slot) or identical(states[slot], earlier[slot])
     }
+}
+
+spec fn Window.planned_segment(self, i: Lane64, ring_size: trails.RingSize) -> Int {
+  if trails.needs_note(@cursor(i)) { trails.segment_at(@slot[i], @cursor(i), ring_size) } else { 0 }
+}
+
+// The first `count` lanes have their segments, and their bits in the two masks.
+spec fn Window.is_planned(
+  self,
+  count: Int,
+  notes: u64,
+  checkpoints: u64,
+  ring_size: trails.RingSize,
+) -> Bool {
+  require 0 <= count <= window_size
+
+  (every i in 0..count { @segment[i] == @planned_segment(i, ring_size) })
+    and every i in 0..window_size {
+      has_bit(notes, i) == (i < count and trails.needs_note(@cursor(i)))
+        and has_bit(checkpoints, i) == (i < count and trails.needs_checkpoint(@cursor(i)))
+    }
+}
+
+// Each lane in the mask has its cursor in a ring that no other has.
+spec fn Window.has_own_rings(self, mask: u64, log: Trails) -> Bool {
+  every i in 0..window_size {
+    if has_bit(mask, i) {
+      i < @groups * lanes
+        and log.has_ring(@slot[i])
+        and trails.is_in_ring(@cursor(i), log.ring_size)
+        and every j in 0..i { not has_bit(mask, j) or @slot[j] != @slot[i] }
+    }
+  }
+}
+
+// Each lane in the mask has one of this many segments, which no other has.
+spec fn Window.has_own_segments(self, mask: u64, segments: Int) -> Bool {
+  every i in 0..window_size {
+    if has_bit(mask, i) {
+      0 <= @segment[i] < segments
+        and every j in 0..i { not has_bit(mask, j) or @segment[j] != @segment[i] }
+    }
+  }
+}
+
+// The mask's lanes before `count` have archived what they'll overwrite, and nothing else has
+// changed.
+spec fn Window.has_made_room(self, mask: u64, count: Int, log: Trails, earlier: Trails) -> Bool {
+  require 0 <= count <= window_size
+
+  log.has_same_shape(earlier)
+    and identical(log.segments, earlier.segments)
+    and (every i in 0..count {
+      if has_bit(mask, i) { log.has_made_room(@slot[i], @cursor(i), earlier) }
+    })
+    and every slot: Size {
+      (any i in 0..count { has_bit(mask, i) and @slot[i] == slot })
+        or log.has_same_archive(slot, earlier)
+    }
+}
+
+spec type Part = notes | checkpoints | both
+
+// The mask's lanes before `count` have written one part of their segments, and nothing else.
+spec fn Window.has_written(
+  self,
+  mask: u64,
+  count: Int,
+  written: Part,
+  segments: [Segment],
+  earlier: [Segment],
+) -> Bool {
+  require 0 <= count <= window_size
+
+  segments.size == earlier.size
+    and (every i in 0..count {
+      at = @segment[i]
+      if has_bit(mask, i) {
+        0 <= at < segments.size and identical(segments[at], @with_part(i, written, earlier[at]))
+      }
+    })
+    and every at, segment in segments {
+      (any i in 0..count { has_bit(mask, i) and @segment[i] == at })
+        or identical(segment, earlier[at])
+    }
+}
+
+spec fn Window.with_part(self, i: Lane64, written: Part, earlier: Segment) -> Segment {
+  match written {
+    :notes => earlier.with_note(@note(i), @cursor(i))
+    :checkpoints => earlier.with_checkpoint(@state[i], @cursor(i))
+    :both => earlier.after(@cursor(i), @state[i], @note(i))
+  }
+}
+
+// Each corrected lane's trail has had the writes for its reading, and no other trail has changed.
+spec fn Window.has_recorded(self, corrected: u64, log: Trails, earlier: Trails) -> Bool {
+  (every i in 0..window_size {
+    if has_bit(corrected, i) {
+      log.has_written(@slot[i], @cursor(i), @state[i], @note(i), earlier)
+    }
+  })
+    and every slot: Size {
+      (any i in 0..window_size { has_bit(corrected, i) and @slot[i] == slot })
+        or log.is_unchanged(slot, earlier)
+    }
+}
+
+// A lane's segment is in its own slot's ring, and so in no other's.
+proof fn Window.segments_are_apart(self, corrected: u64, notes: u64, log: Trails) {
+  require @has_own_rings(corrected, log) and @has_planned_notes(corrected, notes, log.ring_size)
+  claim @has_own_segments(notes, log.segments.size)
+
+  prove every i in 0..window_size {
+    every j in 0..i {
+      if has_bit(notes, i) and has_bit(notes, j) { @segment[i] != @segment[j] }
+    }
+  } by {
+    cases log.ring_size
+  }
+}
+
+spec fn Window.has_planned_notes(
+  self,
+  corrected: u64,
+  notes: u64,
+  ring_size: trails.RingSize,
+) -> Bool {
+  every i in 0..window_size {
+    has_bit(notes, i) == (has_bit(corrected, i) and trails.needs_note(@cursor(i)))
+      and (not has_bit(notes, i)
+        or @segment[i] == trails.segment_at(@slot[i], @cursor(i), ring_size))
+  }
+}
+
+// The two passes together do to a lane's segment what recording one reading does.
+proof fn Window.passes_combine(
+  self,
+  notes: u64,
+  checkpoints: u64,
+  segments: [Segment],
+  noted: [Segment],
+  earlier: [Segment],
+) {
+  require @has_own_segments(notes, earlier.size)
+  require every i in 0..window_size {
+    has_bit(checkpoints, i) == (has_bit(notes, i) and trails.needs_checkpoint(@cursor(i)))
+      and (not has_bit(notes, i) or trails.needs_note(@cursor(i)))
+  }
+
+  require @has_written(notes, window_size, :notes, noted, earlier)
+  require @has_written(checkpoints, window_size, :checkpoints, segments, noted)
+  claim @has_written(notes, window_size, :both, segments, earlier)
+
+  prove every i in 0..window_size {
+    if has_bit(notes, i) and not has_bit(checkpoints, i) {
+      not any j in 0..window_size { has_bit(checkpoints, j) and @segment[j] == @segment[i] }
+    }
+  }
+}
+
+proof fn Window.writes_are_recorded(
+  self,
+  corrected: u64,
+  notes: u64,
+  log: Trails,
+  earlier: Trails,
+) {
+  require @has_own_rings(corrected, earlier)
+    and @has_planned_notes(corrected, notes, earlier.ring_size)
+  require log.has_same_shape(earlier)
+    and @has_written(notes, window_size, :both, log.segments, earlier.segments)
+  require every i in 0..window_size {
+    if has_bit(corrected, i) { log.has_made_room(@slot[i], @cursor(i), earlier) }
+  }
+
+  require every slot: Size {
+    (any i in 0..window_size { has_bit(corrected, i) and @slot[i] == slot })
+      or log.has_same_archive(slot, earlier)
+  }
+
+  claim @has_recorded(corrected, log, earlier)
+}
+
+// What the stages do to a corrected lane's state, mark and trail adds up to one plain step.
+proof fn Window.lane_is_one_step(
+  self,
+  i: Lane64,
+  reading: Reading,
+  after: Snapshot,
+  before: Snapshot,
+  now: Time,
+  settings: Settings,
+) {
+  spec slot = @slot[i]
+  spec ring_size = before.trails.ring_size
+
+  require before.is_sound(settings) and after.has_same_shape(before)
+  require spare < slot < before.filters.tags.size and @has_reading(i, reading)
+  require before.filters.tags[slot].serial == reading.track.serial
+    and after.filters.tags[slot].serial == reading.track.serial
+  require @mark[i] == before.filters.tags[slot].mark
+    and identical(@state[i], before.filters.states[slot])
+  require after.filters.tags[slot].mark
+    == marks.stamped(after.filters.stamp, trails.successors[ring_size][@cursor(i)])
+  require identical((after.filters.states[slot], true), @outcome(i, @state[i], now, settings))
+  require ring_size == 0
+    or after.trails.has_written(slot, @cursor(i), @state[i], @note(i), before.trails)
+
+  claim after.at(slot).trail.is_sound(settings)
+  claim after.at(slot).has_taken(before.at(slot), reading, :corrected, now, settings)
+
+  prove identical(
+    (after.filters.at(slot), :corrected),
+    plain.step(before.filters.at(slot), reading, now, settings),
+  ) by {
+    unfold @outcome(i, @state[i], now, settings)
+  }
+
+  prove cursor_of(after.filters.tags[slot].mark)
+    == trails.cursor_after(@cursor(i), ring_size, false)
+  prove after.at(slot).trail.has_recorded(before.at(slot).trail, @note(i), false)
+  after.at(slot).reading_is_recorded(before.at(slot), reading, :corrected, now, settings)
 }

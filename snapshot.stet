@@ -1,0 +1,123 @@
+// What a bank holds at one moment, a slot at a time. Only claims use it, so that they needn't say
+// how a track is spread over the bank's lists.
+
+import ./filter { Filter }
+import ./filters { Filters, spare }
+import ./inputs { Reading, Settings, Time }
+import ./marks
+import ./plain { Replay }
+import ./report { Verdict }
+import ./trails { Point, Trail, Trails }
+
+pub spec data Snapshot { filters: Filters, trails: Trails }
+
+pub spec fn Snapshot.of(filters: Filters, trails: Trails) -> Snapshot {
+  Snapshot { filters, trails }
+}
+
+// All that a slot's estimates and history are made from.
+pub spec data Track { filter: Filter, trail: Trail }
+
+// The spare and the slots past the last are vacant.
+pub spec fn Snapshot.at(self, slot: Size) -> Track {
+  filter = @filters.at(slot)
+  if not (spare < slot < @filters.tags.size) { return Track { filter, trail: trails.no_trail() } }
+  Track { filter, trail: @trails.at(slot, marks.cursor_of(@filters.tags[slot].mark), filter.state) }
+}
+
+pub spec fn Snapshot.is_sound(self, settings: Settings) -> Bool {
+  @filters.is_sound()
+    and @trails.has_slots(@filters.tags.size)
+    and @trails.history_size == settings.history_size
+    and every slot: Size { @at(slot).trail.is_sound(settings) }
+}
+
+pub spec fn Snapshot.has_same_shape(self, earlier: Snapshot) -> Bool {
+  @filters.is_sound()
+    and @filters.has_same_tracks(earlier.filters)
+    and @trails.has_same_shape(earlier.trails)
+}
+
+// The track has taken one reading as the plain filter does, and if that accepted it, its trail has
+// one more point.
+pub spec fn Track.has_taken(
+  self,
+  before: Track,
+  reading: Reading,
+  verdict: Verdict,
+  now: Time,
+  settings: Settings,
+) -> Bool {
+  identical((@filter, verdict), plain.step(before.filter, reading, now, settings))
+    and @trail.extends(before.trail, points_of(@filter, verdict), settings)
+}
+
+// The same for the first `count` readings of a batch, of which only the slot's own play a part.
+pub spec fn Track.has_reached(self, replay: Replay, count: Int, slot: Int, first: Track) -> Bool {
+  require 0 <= count <= replay.readings.size
+
+  identical(@filter, replay.filter_after(count, slot, first.filter))
+    and @trail.extends(
+      first.trail,
+      points_after(replay, count, slot, first.filter),
+      replay.settings,
+    )
+}
+
+// What those readings add to the slot's history.
+pub spec fn points_after(replay: Replay, count: Int, slot: Int, first: Filter) -> [Point] {
+  require 0 <= count <= replay.readings.size
+  decreases count
+  claim if first.serial == 0 { result.is_empty() }
+
+  if count == 0 { return [] }
+  before = points_after(replay, count - 1, slot, first)
+  if replay.readings[count - 1].track.slot != slot { return before }
+  before + points_of(replay.filter_after(count, slot, first), replay.verdict(count - 1, first))
+}
+
+// What a reading adds to a history, given the filter and the verdict that it led to.
+pub spec fn points_of(filter: Filter, verdict: Verdict) -> [Point] {
+  if verdict.is_accepted {
+    [Point { state: filter.state, is_start: verdict != :corrected }]
+  } else {
+    []
+  }
+}
+
+// Replaying an accepted reading's note gives just the state that the filter got from the reading.
+pub proof fn Track.reading_is_recorded(
+  self,
+  before: Track,
+  reading: Reading,
+  verdict: Verdict,
+  now: Time,
+  settings: Settings,
+) {
+  spec is_start = verdict != :corrected
+  spec note = trails.note_of(reading, is_start)
+
+  require identical((@filter, verdict), plain.step(before.filter, reading, now, settings))
+    and verdict.is_accepted
+  require identical((@trail.latest, before.trail.latest), (@filter.state, before.filter.state))
+  require before.trail.is_sound(settings) and @trail.has_recorded(before.trail, note, is_start)
+
+  claim @trail.is_sound(settings) and @has_taken(before, reading, verdict, now, settings)
+
+  prove reading.accuracy > 0.0 and (note.accuracy < 0.0) == is_start
+  sign_is_squared_away(reading.accuracy)
+  prove identical(note.point(before.filter.state, settings), Point {
+    state: @filter.state,
+    is_start,
+  }) by {
+    unfold note.point(before.filter.state, settings)
+  }
+
+  prove not is_start or @filter.state.position_variance > 0.0
+  @trail.point_is_added(before.trail, note, settings)
+}
+
+proof fn sign_is_squared_away(x: F64) {
+  require x > 0.0
+  claim identical((-x) * (-x), x * x)
+}
