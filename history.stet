@@ -3,13 +3,15 @@
 // Running the filter again from a checkpoint gives exactly the states that it had. Each SIMD lane
 // does that for one segment, and the smoother then walks back through the results.
 
+part proofs/history
+
 import cpu/simd512
 import ./estimate { Estimate }
 import ./inputs { Settings }
 import ./kalman { State }
 import ./rows { Lane, Row, StateRows, lanes }
 import ./smoother { Link }
-import ./trails { Note, Trail, notes_per_segment, points_per_segment }
+import ./trails { Note, Segment, Trail, notes_per_segment, points_per_segment }
 
 pub data HistoryPoint {
   estimate: Estimate,
@@ -28,7 +30,9 @@ type Stretch {
   signs: [Row; points_per_segment] = [[0.0; lanes]; points_per_segment],
 }
 
-inline fn Stretch.link(self, step: Size, lane: Lane) -> Link {
+type Step = Int where 0 <= it < points_per_segment
+
+inline fn Stretch.link(self, step: Step, lane: Lane) -> Link {
   Link {
     position_by_position: @links[step][0][lane],
     position_by_velocity: @links[step][1][lane],
@@ -41,7 +45,13 @@ inline fn Stretch.link(self, step: Size, lane: Lane) -> Link {
   }
 }
 
-inline fn Stretch.put_link(edit self, step: Size, lane: Lane, link: Link) {
+inline fn Stretch.put_link(edit self, step: Step, lane: Lane, link: Link) {
+  claim every s in 0..points_per_segment {
+    every k in 0..lanes {
+      identical(@link(s, k), if (s, k) == (step, lane) { link } else { (old self).link(s, k) })
+    }
+  }
+
   @links[step][0][lane] = link.position_by_position
   @links[step][1][lane] = link.position_by_velocity
   @links[step][2][lane] = link.velocity_by_position
@@ -68,18 +78,53 @@ simd fn Stretch.replay(
   settings: Settings,
 ) {
   require count <= lanes
+  claim every lane in 0..count { identical(@segment(lane), trail.segment(age + lane)) }
+  claim @has_points(points_per_segment, settings)
+    and @has_links(notes_per_segment, settings)
+    and @has_last_links(end, settings)
 
   simd512.enable()
   for lane in 0..count {
+    invariant every k in 0..lane { identical(@segment(k), trail.segment(age + k)) }
+
     trail.with_segment(age + lane, segment => {
-      @loaded[0][lane] = rows.row_of(segment.checkpoint)
-      @loaded[1][lane] = two_notes(segment.notes[0], segment.notes[1])
-      @loaded[2][lane] = two_notes(segment.notes[2], segment.notes[3])
+      prove identical(segment, trail.segment(age + lane)) by { unfold trail.segment(age + lane) }
+      @load(lane, segment)
     })
   }
 
+  ends = @begin(end)
+  notes = [rows.transposed(@loaded[1]), rows.transposed(@loaded[2])]
+  for step in 0..notes_per_segment {
+    invariant @has_points(step + 1, settings) and @has_links(step, settings)
+    invariant every lane in 0..lanes { identical(ends[lane], @time_after(lane, end)) }
+
+    @advance(step, notes, settings)
+  }
+
+  @finish(ends, settings)
+}
+
+inline fn Stretch.load(edit self, lane: Lane, segment: Segment) {
+  claim every k in 0..lanes {
+    identical(@segment(k), if k == lane { segment } else { (old self).segment(k) })
+  }
+
+  @loaded[0][lane] = rows.row_of(segment.checkpoint)
+  @loaded[1][lane] = two_notes(segment.notes[0], segment.notes[1])
+  @loaded[2][lane] = two_notes(segment.notes[2], segment.notes[3])
+}
+
+// Sets each lane's first point, and returns the time of the point that follows its last.
+inline fn Stretch.begin(edit self, end: F64) -> Row {
+  claim every lane in 0..lanes { @has_checkpoint(lane) }
+  claim every lane in 0..lanes { identical(result[lane], @time_after(lane, end)) }
+
   checkpoints = StateRows { fields: rows.transposed(@loaded[0]) }
+  prove every lane in 0..lanes { identical(checkpoints.get(lane), @segment(lane).checkpoint) }
   for lane in 0..lanes {
+    invariant every k in 0..lane { @has_checkpoint(k) }
+
     checkpoint = checkpoints.get(lane)
     @signs[0][lane] = checkpoint.position_variance
     @states[0].set(lane, State {
@@ -91,34 +136,79 @@ simd fn Stretch.replay(
   // A segment's last point is followed by the checkpoint in the lane before.
   var ends = [0.0; lanes]
   for lane in 0..lanes {
+    invariant every k in 1..lane { identical(ends[k], checkpoints.get(k - 1).time) }
+
     ends[lane] = checkpoints.get((lane + lanes - 1) % lanes).time
   }
 
   for lane in 0..lanes {
+    invariant every k in 1..lanes { identical(ends[k], checkpoints.get(k - 1).time) }
+    invariant lane == 0 or identical(ends[0], end)
+
     ends[lane] = if lane == 0 { end } else { ends[lane] }
   }
 
-  notes = [rows.transposed(@loaded[1]), rows.transposed(@loaded[2])]
-  for step in 0..notes_per_segment {
-    for lane in 0..lanes {
-      reading = Note {
-        time: notes[step / 2][step % 2 * 4][lane],
-        x: notes[step / 2][step % 2 * 4 + 1][lane],
-        y: notes[step / 2][step % 2 * 4 + 2][lane],
-        accuracy: notes[step / 2][step % 2 * 4 + 3][lane],
-      }.reading()
+  ends
+}
 
-      state = @states[step].get(lane)
-      prediction = state.predicted(reading.time, settings)
-      fresh = kalman.start(reading, settings)
-      next = rows.choose(reading.accuracy < 0.0, fresh, prediction.corrected(reading))
-      @states[step + 1].set(lane, next)
-      @put_link(step, lane, smoother.link(state, prediction, settings))
-      @signs[step + 1][lane] = reading.accuracy
-    }
+// Follows one note in each lane, which gives a point and the link to it.
+inline fn Stretch.advance(edit self, step: Step, notes: [[Row; lanes]; 2], settings: Settings) {
+  require step < notes_per_segment
+  proved require every lane in 0..lanes {
+    identical(note_in(notes, step, lane), @segment(lane).notes[step])
   }
 
+  proved require @has_points(step + 1, settings) and @has_links(step, settings)
+  claim @has_points(step + 2, settings) and @has_links(step + 1, settings)
+
   for lane in 0..lanes {
+    invariant @has_points(step + 1, settings) and @has_links(step, settings)
+    invariant every k in 0..lane {
+      @has_point(step + 1, k, settings)
+        and @has_link(step, k, @segment(k).notes[step].time, settings)
+    }
+
+    reading = note_in(notes, step, lane).reading()
+    state = @states[step].get(lane)
+    prediction = state.predicted(reading.time, settings)
+    fresh = kalman.start(reading, settings)
+    next = rows.choose(reading.accuracy < 0.0, fresh, prediction.corrected(reading))
+    prove identical(
+      trails.Point { state: next, is_start: reading.accuracy < 0.0 },
+      @segment(lane).point(step + 1, settings),
+    ) by {
+      unfold note_in(notes, step, lane).point(state, settings)
+    }
+
+    @states[step + 1].set(lane, next)
+    @put_link(step, lane, smoother.link(state, prediction, settings))
+    @signs[step + 1][lane] = reading.accuracy
+  }
+}
+
+// `notes` has a row for each field of each note.
+inline fn note_in(notes: [[Row; lanes]; 2], step: Step, lane: Lane) -> Note {
+  require step < notes_per_segment
+
+  Note {
+    time: notes[step / 2][step % 2 * 4][lane],
+    x: notes[step / 2][step % 2 * 4 + 1][lane],
+    y: notes[step / 2][step % 2 * 4 + 2][lane],
+    accuracy: notes[step / 2][step % 2 * 4 + 3][lane],
+  }
+}
+
+// Links each lane's last point to the one that follows its segment.
+inline fn Stretch.finish(edit self, ends: Row, settings: Settings) {
+  proved require @has_points(points_per_segment, settings)
+    and @has_links(notes_per_segment, settings)
+  claim @has_links(notes_per_segment, settings)
+  claim every lane in 0..lanes { @has_link(notes_per_segment, lane, ends[lane], settings) }
+
+  for lane in 0..lanes {
+    invariant @has_links(notes_per_segment, settings)
+    invariant every k in 0..lane { @has_link(notes_per_segment, k, ends[k], settings) }
+
     state = @states[notes_per_segment].get(lane)
     prediction = state.predicted(ends[lane], settings)
     @put_link(notes_per_segment, lane, smoother.link(state, prediction, settings))
