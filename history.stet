@@ -19,6 +19,38 @@ pub data HistoryPoint {
   is_start: Bool,
 }
 
+// The smoothed state at the point that's this many before a trail's newest. Nothing is blended in
+// from the far side of a start.
+pub spec fn smoothed(trail: Trail, back: Int, settings: Settings) -> State {
+  decreases back
+  claim identical(result.time, trail.point(back, settings).state.time)
+
+  state = trail.point(back, settings).state
+  if back <= 0 or trail.point(back - 1, settings).is_start { return state }
+  smoother.smoothed(state, smoothed(trail, back - 1, settings), settings)
+}
+
+pub spec fn history_point(trail: Trail, back: Int, settings: Settings) -> HistoryPoint {
+  HistoryPoint {
+    estimate: estimate.of_state(smoothed(trail, back, settings)),
+    is_start: trail.point(back, settings).is_start,
+  }
+}
+
+// The estimate for a time, from the newest point that isn't after it, looking from `back` on. If
+// the next point is a start, or there's none, it's just a forecast.
+pub spec fn estimate_at(trail: Trail, time: F64, back: Int, settings: Settings) -> Estimate? {
+  decreases trail.count() - back
+
+  if back >= trail.count() { return none }
+  point = trail.point(back, settings)
+  if not point.state.time <= time { return estimate_at(trail, time, back + 1, settings) }
+
+  state = point.state.predicted(time, settings)
+  if back <= 0 or trail.point(back - 1, settings).is_start { return estimate.of_state(state) }
+  estimate.of_state(smoother.smoothed(state, smoothed(trail, back - 1, settings), settings))
+}
+
 // The points of eight segments. Lane 0 has the newest segment, and each step is one point later.
 type Stretch {
   // The segments as they were stored: the checkpoints, and then the notes in pairs.
@@ -223,24 +255,50 @@ data Stop {
   later: State?,
 }
 
-// Smooths and visits each point that's after `until`, from the newest back. `visit` is given the
-// point's position, its smoothed state, and whether it's a start.
+// Smooths each point that's after `until`, from the newest back. With no `until`, it smooths them
+// all, and puts each in its place in `found`.
 inline fn walk_back(
   trail: Trail,
   until: F64?,
   settings: Settings,
-  visit: fn(Size, State, Bool),
+  edit found: [HistoryPoint],
 ) -> Stop? {
+  proved require trail.is_well_formed() and (until is not none or found.size == trail.count())
+  claim if result is some(stop) {
+    any back in 0..trail.count() {
+      stops_at(trail, back, until, settings) and identical(stop, stop_at(trail, back, settings))
+    }
+  } else {
+    has_passed(trail, trail.count(), until, found, settings)
+  }
+
   if trail.size() == 0 { return none }
   var stretch = Stretch {}, left = trail.size(), size = trail.newest_size()
   var later = State {}, is_linked = false
   segments = 1 + max(left - size, 0).ceil_div(points_per_segment)
-  for age in 0..segments by lanes {
+  var age: Size = 0
+  while age < segments {
+    invariant age <= segments and is_before(trail, age, left, size)
+    invariant has_passed(trail, trail.count() - left, until, found, settings)
+    invariant carries(trail, trail.count() - left, later, is_linked, settings)
+
     count = min(lanes, segments - age)
     stretch.replay(trail, age, count, later.time, settings)
+    proof stretch.replay_gives_points(trail, age, count, later.time, settings)
     for lane in 0..count {
+      invariant is_before(trail, age + lane, left, size)
+      invariant has_passed(trail, trail.count() - left, until, found, settings)
+      invariant carries(trail, trail.count() - left, later, is_linked, settings)
+
       for step in reverse max(size - left, 0)..size {
+        invariant left >= 0 and trail.count() - left == back_of(trail, age + lane, step - 1)
+        invariant has_passed(trail, trail.count() - left, until, found, settings)
+        invariant carries(trail, trail.count() - left, later, is_linked, settings)
+
+        spec back = trail.count() - left
+        prove stretch.stands_for(step, lane, trail, back, settings)
         if until is some(time) and stretch.states[step].get(lane).time <= time {
+          prove stops_at(trail, back, until, settings)
           return Stop {
             state: stretch.states[step].get(lane),
             later: if is_linked { later } else { none },
@@ -253,19 +311,30 @@ inline fn walk_back(
           later = stretch.states[step].get(lane)
         }
 
+        prove identical(later, smoothed(trail, back, settings))
         is_linked = not stretch.signs[step][lane] < 0.0
         left -= 1
-        visit(left, later, not is_linked)
+        if until is none {
+          found[left] = HistoryPoint { estimate: estimate.of_state(later), is_start: not is_linked }
+        }
       }
 
       size = points_per_segment
     }
+
+    age += count
   }
 
   none
 }
 
 pub simd fn points(trail: Trail, settings: Settings) -> List<HistoryPoint> {
+  proved require trail.is_well_formed()
+  claim result.size == trail.count()
+  claim every back in 0..result.size {
+    identical(result[result.size - 1 - back], history_point(trail, back, settings))
+  }
+
   simd512.enable()
   trail.prefetch()
   var found = List.filled(trail.size(), HistoryPoint {
@@ -273,17 +342,19 @@ pub simd fn points(trail: Trail, settings: Settings) -> List<HistoryPoint> {
     is_start: false,
   })
 
-  _ = walk_back(trail, none, settings, (position, smoothed, is_start) => {
-    found[position] = HistoryPoint { estimate: estimate.of_state(smoothed), is_start }
-  })
-
+  _ = walk_back(trail, none, settings, edit found)
   found
 }
 
 pub simd fn smoothed_at(trail: Trail, time: F64, settings: Settings) -> Estimate? {
+  proved require trail.is_well_formed()
+  claim identical(result, estimate_at(trail, time, 0, settings))
+
+  proof estimate_is_at_stop(trail, time, 0, settings)
   simd512.enable()
   trail.prefetch()
-  stop = try walk_back(trail, time, settings, (_, _, _) => {})
+  var unused: [HistoryPoint; 0] = []
+  stop = try walk_back(trail, time, settings, edit unused)
 
   // Treat that time as one more point, which had no reading.
   state = stop.state.predicted(time, settings)

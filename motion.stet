@@ -155,12 +155,29 @@ fn Bank.state_of(self, track: TrackId) -> State? {
 // An estimate for each of the track's last accepted readings, oldest first. Each uses the readings
 // after it as well as those before, so it's better than the estimate that was given at the time.
 pub fn Bank.history(self, track: TrackId) -> List<HistoryPoint>? {
+  spec trail = @snapshot().at(track.slot).trail
+
+  // It has each point that the trail stands for, smoothed by the ones after it as far as a start.
+  claim (result is not none) == @has(track)
+  claim if result is some(points) {
+    points.size == trail.count() and every back in 0..points.size {
+      identical(points[points.size - 1 - back], history.history_point(trail, back, @settings))
+    }
+  }
+
   if @has(track) { history.points(@trail_in(track.slot), @settings) } else { none }
 }
 
 // The same for any time since the history's first point, such as the middle of a gap. Past the last
 // point, or the last one before a restart, it's a forecast from that point.
 pub fn Bank.smoothed_at(self, track: TrackId, time: Time) -> Estimate? {
+  spec trail = @snapshot().at(track.slot).trail
+
+  claim identical(
+    result,
+    if @has(track) { history.estimate_at(trail, time, 0, @settings) } else { none },
+  )
+
   if @has(track) { history.smoothed_at(@trail_in(track.slot), time, @settings) } else { none }
 }
 

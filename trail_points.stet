@@ -64,6 +64,8 @@ pub spec fn Segment.point(self, step: Int, settings: Settings) -> Point {
 pub spec fn Note.point(self, before: State, settings: Settings) -> Point {
   opaque
 
+  claim identical(result.state.time, @time)
+
   if @accuracy < 0.0 {
     return Point { state: kalman.start(@reading(), settings), is_start: true }
   }

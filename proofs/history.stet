@@ -1,4 +1,4 @@
-// What a Stretch holds at each stage of a replay.
+// What a Stretch holds at each stage of a replay, and how far a walk back through a trail has got.
 
 part of history
 
@@ -60,5 +60,114 @@ spec fn Stretch.time_after(self, lane: Lane, end: F64) -> F64 {
 spec fn Stretch.has_last_links(self, end: F64, settings: Settings) -> Bool {
   every lane in 0..lanes {
     @has_link(notes_per_segment, lane, @time_after(lane, end), settings)
+  }
+}
+
+// How many points before the newest this step of a segment is.
+spec fn back_of(trail: Trail, age: Int, step: Int) -> Int {
+  points_per_segment * age + trail.newest_size() - 1 - step
+}
+
+// This step of a lane has one of the trail's points, and its link to the next if there is one.
+spec fn Stretch.stands_for(
+  self,
+  step: Step,
+  lane: Lane,
+  trail: Trail,
+  back: Int,
+  settings: Settings,
+) -> Bool {
+  point = trail.point(back, settings)
+  prediction = point.state.predicted(trail.point(back - 1, settings).state.time, settings)
+  identical(@states[step].get(lane), point.state)
+    and (@signs[step][lane] < 0.0) == point.is_start
+    and (back == 0
+      or identical(@link(step, lane), smoother.link(point.state, prediction, settings)))
+}
+
+proof fn Stretch.replay_gives_points(
+  self,
+  trail: Trail,
+  age: Size,
+  count: Size,
+  end: F64,
+  settings: Settings,
+) {
+  require count <= lanes
+    and every lane in 0..count { identical(@segment(lane), trail.segment(age + lane)) }
+  require @has_points(points_per_segment, settings) and @has_links(notes_per_segment, settings)
+  require @has_last_links(end, settings)
+  require age == 0 or identical(end, trail.point(back_of(trail, age - 1, 0), settings).state.time)
+  claim every lane in 0..count {
+    every step in 0..points_per_segment {
+      back = back_of(trail, age + lane, step)
+      back < 0 or @stands_for(step, lane, trail, back, settings)
+    }
+  } by {
+    unfold trail.point(back_of(trail, age + lane, step), settings)
+    unfold trail.point(back_of(trail, age + lane, step) - 1, settings)
+  }
+}
+
+// The walk is about to enter this segment, which has `size` points, and has `left` to go in all.
+spec fn is_before(trail: Trail, age: Int, left: Int, size: Int) -> Bool {
+  size == (if age == 0 { trail.newest_size() } else { points_per_segment })
+    and left == max(0, trail.count() - back_of(trail, age, size - 1))
+}
+
+// The newest `count` points are all after `until`, or else are in their places in `found`.
+spec fn has_passed(
+  trail: Trail,
+  count: Int,
+  until: F64?,
+  found: [HistoryPoint],
+  settings: Settings,
+) -> Bool {
+  if until is some(time) {
+    return every back in 0..count { not trail.point(back, settings).state.time <= time }
+  }
+
+  count <= found.size and every back in 0..count {
+    identical(found[found.size - 1 - back], history_point(trail, back, settings))
+  }
+}
+
+// What the walk knows of the last of those points.
+spec fn carries(
+  trail: Trail,
+  count: Int,
+  later: State,
+  is_linked: Bool,
+  settings: Settings,
+) -> Bool {
+  if count == 0 { return not is_linked }
+  identical(later, smoothed(trail, count - 1, settings))
+    and is_linked == not trail.point(count - 1, settings).is_start
+}
+
+// This is the newest point that isn't after `until`.
+spec fn stops_at(trail: Trail, back: Int, until: F64?, settings: Settings) -> Bool {
+  until is some(time)
+    and trail.point(back, settings).state.time <= time
+    and every newer in 0..back { not trail.point(newer, settings).state.time <= time }
+}
+
+proof fn estimate_is_at_stop(trail: Trail, time: F64, from: Int, settings: Settings) {
+  require 0 <= from <= trail.count()
+  decreases trail.count() - from
+  claim every back in from..=trail.count() {
+    if every newer in from..back { not trail.point(newer, settings).state.time <= time } {
+      identical(estimate_at(trail, time, from, settings), estimate_at(trail, time, back, settings))
+    }
+  }
+
+  if from < trail.count() { estimate_is_at_stop(trail, time, from + 1, settings) }
+}
+
+spec fn stop_at(trail: Trail, back: Int, settings: Settings) -> Stop {
+  is_linked = back > 0 and not trail.point(back - 1, settings).is_start
+  Stop {
+    state: trail.point(back, settings).state,
+    later: if is_linked { smoothed(trail, back - 1, settings) } else { none },
   }
 }
