@@ -94,3 +94,5 @@ pub spec fn Filters.has_same_tracks(self, earlier: Filters) -> Bool {
     and @tags.size == earlier.tags.size
     and every slot, tag in @tags { tag.serial.abs() == earlier.tags[slot].serial.abs() }
 }
+
+pub spec fn Filters.track_count(self) -> Int { @tags.count(tag => tag.serial != 0) }

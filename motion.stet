@@ -44,6 +44,7 @@ pub type Bank {
 }
   claim @snapshot().is_sound(@settings)
   claim every tag in @filters.tags { tag.serial.abs() <= @last_serial }
+  claim @size == @filters.track_count()
   // No slot is handed out while a track is in it.
   claim every slot in @vacant_slots {
     spare < slot < @filters.tags.size
@@ -62,7 +63,8 @@ pub fn Bank.new(settings: Settings = Settings {}) -> Bank {
 
 // Adds a track, which starts at its first valid reading.
 pub fn Bank.add(edit self) -> TrackId {
-  claim @has(result) and @estimate(result) is none
+  claim @has(result) and not (old self).has(result) and @size == old @size + 1
+  claim @estimate(result) is none and @history(result)?.size == 0
   claim result.serial == @last_serial and @last_serial > old @last_serial
   claim every other: TrackId { other == result or @is_undisturbed(other, old self) }
 
@@ -85,7 +87,7 @@ fn Bank.add_slot(edit self) -> Size {
 // Forgets a track. Returns false if it had already been removed.
 pub fn Bank.remove(edit self, track: TrackId) -> Bool {
   claim result == (old self).has(track) and not @has(track)
-  claim @last_serial == old @last_serial
+  claim @size == old @size - Int(result) and @last_serial == old @last_serial
   claim every other: TrackId { other == track or @is_undisturbed(other, old self) }
 
   if not @has(track) { return false }
@@ -127,7 +129,7 @@ pub fn Bank.update(edit self, now: Time, readings: [Reading]) -> Report {
   }
 
   claim every track: TrackId { @has(track) == (old self).has(track) }
-  claim @now == now and @last_serial == old @last_serial
+  claim identical((@now, @settings), (now, old @settings)) and @last_serial == old @last_serial
 
   @now = now
   Report { verdicts: batch.run(edit @filters, edit @trails, readings, now, @settings) }
@@ -139,6 +141,18 @@ pub fn Bank.estimate(self, track: TrackId) -> Estimate? { @forecast(track, 0.0) 
 
 // Where the object will be this many seconds after the last update, if it keeps its velocity.
 pub fn Bank.forecast(self, track: TrackId, ahead: Seconds) -> Estimate? {
+  // It's the plain filter's prediction.
+  claim identical(
+    result,
+    if @filter_of(track) is some(found) and found.is_started {
+      estimate.of_state(
+        plain.predicted(found.state, max(@now, found.state.time) + ahead, @settings)
+      )
+    } else {
+      none
+    },
+  )
+
   state = try @state_of(track)
 
   // The state is only ahead of `now` if the caller's clock has been set back.
@@ -187,8 +201,21 @@ inline fn Bank.trail_in(self, slot: Size) -> Trail {
 
 // All the tracks, in no particular order.
 pub fn Bank.tracks(self) -> List<TrackId> {
+  // It has each track once and nothing else, so `size` counts them.
+  claim result.size == @size
+  claim every track: TrackId { result.has(track) == @has(track) }
+  claim every i in 0..result.size {
+    every j in 0..i { result[j] != result[i] }
+  }
+
   var tracks = List<TrackId>()
   for slot, tag in @filters.tags {
+    invariant tracks.size == @filters.tags[..slot].count(earlier => earlier.serial != 0)
+    invariant every track: TrackId { tracks.has(track) == (track.slot < slot and @has(track)) }
+    invariant every i in 0..tracks.size {
+      every j in 0..i { tracks[j] != tracks[i] }
+    }
+
     if tag.serial != 0 { tracks.push(TrackId { slot, serial: tag.serial.abs() }) }
   }
 
