@@ -232,6 +232,13 @@ internal spec fn Bank.is_undisturbed(self, track: TrackId, earlier: Bank) -> Boo
       or identical(@snapshot().at(track.slot), earlier.snapshot().at(track.slot)))
 }
 
+// The reading's track has started, and the reading is outside the plain filter's gate.
+internal spec fn Bank.is_outside_gate(self, reading: Reading) -> Bool {
+  @filter_of(reading.track) is some(found)
+    and found.is_started
+    and plain.is_outside_gate(found.state, reading, @settings)
+}
+
 // The id was handed out and then removed.
 internal spec fn Bank.has_retired(self, track: TrackId) -> Bool {
   track.serial <= @last_serial and not @has(track)

@@ -1,7 +1,39 @@
 // Laws about a bank, in terms of the calls that its users make. This file is only here for its
 // proofs, and the package's users can't import it.
 
-import ./motion { Bank, Reading, Report, Seconds, Time, TrackId }
+part proofs/laws
+
+import ./filter { Filter }
+import ./history
+import ./motion { Bank, Estimate, HistoryPoint, Reading, Report, Seconds, Settings, Time, TrackId }
+import ./plain { Replay }
+import ./snapshot { points_after }
+import ./trails { Point, Trail }
+
+// A caller's questions about one track, which may be any, and all the answers that a bank gives.
+pub data Question { track: TrackId, ahead: Seconds, time: Time }
+
+pub data Answers {
+  estimate: Estimate?,
+  forecast: Estimate?,
+  last_seen: F64?,
+  history: List<HistoryPoint>?,
+  smoothed: Estimate?,
+}
+
+pub fn answers(bank: Bank, question: Question) -> Answers {
+  Question { track, ahead, time } = question
+  Answers {
+    estimate: bank.estimate(track),
+    forecast: bank.forecast(track, ahead),
+    last_seen: bank.last_seen(track),
+    history: bank.history(track),
+    smoothed: bank.smoothed_at(track, time),
+  }
+}
+
+// A batch's report, and the bank that there would have been without some of its readings.
+pub data Comparison { report: Report, without: Bank }
 
 pub fn remove_a_neighbor(edit bank: Bank, neighbor: TrackId, track: TrackId, ahead: Seconds) {
   require neighbor != track
@@ -14,6 +46,87 @@ pub fn remove_a_neighbor(edit bank: Bank, neighbor: TrackId, track: TrackId, ahe
   }
 
   _ = bank.remove(neighbor)
+}
+
+pub fn add_a_neighbor(edit bank: Bank, question: Question) {
+  claim if (old bank).has(question.track) {
+    identical(answers(bank, question), answers(old bank, question))
+  }
+
+  _ = bank.add()
+}
+
+// Applies a batch, and compares that with leaving out its last reading.
+pub fn compare_last_reading(
+  edit bank: Bank,
+  now: Time,
+  readings: [Reading],
+  question: Question,
+) -> Comparison {
+  spec last = readings.size - 1
+
+  require not readings.is_empty()
+
+  // A reading outside the gate is rejected, unless it's reported as a restart.
+  claim if result.without.is_outside_gate(readings[last]) {
+    result.report.rejected().has(last) or result.report.restarted().has(last)
+  }
+
+  // A rejected reading changes no estimate, forecast or history, of any track.
+  claim if result.report.rejected().has(last) {
+    identical(answers(bank, question), answers(result.without, question))
+  }
+
+  spec first = bank.snapshot()
+  spec whole = Replay { readings, now, settings: bank.settings }
+  spec start = Replay { ..whole, readings: readings[..last] }
+  var without = copy bank
+  _ = without.update(now, readings[..readings.size - 1])
+  report = bank.update(now, readings)
+
+  proof {
+    own = readings[last].track.slot
+    later_readings_wait(whole, start, last, own, first.at(own).filter)
+    prove if without.is_outside_gate(readings[last]) {
+      report.verdicts[last] == :restarted or not report.verdicts[last].is_accepted
+    }
+
+    slot = question.track.slot
+    later_readings_wait(whole, start, last, slot, first.at(slot).filter)
+    if not report.verdicts[last].is_accepted {
+      added = points_after(start, last, slot, first.at(slot).filter)
+      same_points_same_answers(bank, without, first.at(slot).trail, added, question)
+    }
+  }
+
+  Comparison { report, without }
+}
+
+// Applies a batch, and returns the bank that just one track's own readings would have left.
+pub fn compare_own_readings(
+  edit bank: Bank,
+  now: Time,
+  readings: [Reading],
+  question: Question,
+) -> Bank {
+  // No other track's readings make any difference to it.
+  claim identical(answers(bank, question), answers(result, question))
+
+  spec first = bank.snapshot().at(question.track.slot)
+  spec replay = Replay { readings, now, settings: bank.settings }
+  var alone = copy bank
+  _ = alone.update(now, readings.filter(reading => reading.track == question.track))
+  _ = bank.update(now, readings)
+
+  proof if (old bank).has(question.track) {
+    only_own_readings_count(replay, readings.size, question.track, first.filter)
+    added = points_after(replay, readings.size, question.track.slot, first.filter)
+    same_points_same_answers(bank, alone, first.trail, added, question)
+  } else {
+    prove not bank.has(question.track) and not alone.has(question.track)
+  }
+
+  alone
 }
 
 pub type Change = add | remove(TrackId) | update(Time, List<Reading>)

@@ -16,3 +16,35 @@ test "removing any neighbor leaves a history alone, in the ring or in an archive
   remove_a_neighbor(edit bank, tracks[each(0, 2)], tracks[1], 5.0)
   expect bank.history(tracks[1]) == before
 }
+
+// A reading for each track, which moves along x at 10 a second.
+fn readings_at(tracks: [TrackId], time: F64) -> List<Reading> {
+  tracks.map(track => Reading { track, time, x: 10.0 * time, y: 0.0, accuracy: 1.0 })
+}
+
+// Nine tracks, which is enough for the lanes, that have been followed until time 39.
+fn cruising(settings: Settings) -> (Bank, List<TrackId>) {
+  var bank = Bank.new(settings)
+  tracks = List.filled_by(9, _ => bank.add())
+  for second in 0..40 {
+    _ = bank.update(F64(second), readings_at(tracks, F64(second)))
+  }
+
+  (bank, tracks)
+}
+
+test "a batch's last reading changes the answers just when it's accepted" {
+  (y, surprises_to_restart, verdict) = each(
+    (1.0, 3, motion.Verdict.corrected),
+    (900.0, 3, motion.Verdict.outlier),
+    (900.0, 1, motion.Verdict.restarted),
+  )
+
+  (start, tracks) = cruising(Settings { surprises_to_restart })
+  var bank = copy start, readings = readings_at(tracks, 40.0)
+  readings[8].y = y
+  question = Question { track: tracks[8], ahead: 5.0, time: 39.5 }
+  Comparison { report, without } = compare_last_reading(edit bank, 40.0, readings, question)
+  expect report.verdicts[8] == verdict
+  expect (answers(bank, question) != answers(without, question)) == verdict.is_accepted
+}

@@ -1,0 +1,114 @@
+// The steps from what `update` claims of filters and trails to what a caller reads.
+
+part of proved
+
+// The first readings of a batch don't depend on what comes after them.
+proof fn later_readings_wait(whole: Replay, start: Replay, count: Int, slot: Int, first: Filter) {
+  require 0 <= count <= start.readings.size <= whole.readings.size
+  require identical((whole.now, whole.settings), (start.now, start.settings))
+  require every i, reading in start.readings { identical(whole.readings[i], reading) }
+  decreases count
+  claim identical(whole.filter_after(count, slot, first), start.filter_after(count, slot, first))
+  claim identical(points_after(whole, count, slot, first), points_after(start, count, slot, first))
+
+  if count > 0 { later_readings_wait(whole, start, count - 1, slot, first) }
+}
+
+proof fn only_own_readings_count(replay: Replay, count: Int, track: TrackId, first: Filter) {
+  spec own = Replay {
+    ..replay,
+    readings: replay.readings[..count].filter(reading => reading.track == track),
+  }
+
+  require 0 <= count <= replay.readings.size and first.serial == track.serial
+  decreases count
+
+  claim identical(
+    replay.filter_after(count, track.slot, first),
+    own.filter_after(own.readings.size, track.slot, first),
+  )
+  claim identical(
+    points_after(replay, count, track.slot, first),
+    points_after(own, own.readings.size, track.slot, first),
+  )
+
+  if count == 0 { return }
+  only_own_readings_count(replay, count - 1, track, first)
+  reading = replay.readings[count - 1]
+  fewer = Replay {
+    ..replay,
+    readings: replay.readings[..count - 1].filter(each => each.track == track),
+  }
+
+  prove identical(
+    own.readings,
+    if reading.track == track { fewer.readings + [reading] } else { fewer.readings },
+  )
+  later_readings_wait(own, fewer, fewer.readings.size, track.slot, first)
+}
+
+// Two trails stand for the same points, though their rings may be laid out differently.
+spec fn have_same_points(a: Trail, b: Trail, settings: Settings) -> Bool {
+  a.count() == b.count()
+    and every back in 0..a.count() { identical(a.point(back, settings), b.point(back, settings)) }
+}
+
+proof fn same_points_smooth_alike(a: Trail, b: Trail, count: Int, settings: Settings) {
+  require have_same_points(a, b, settings) and 0 <= count <= a.count()
+  decreases count
+  claim every back in 0..count {
+    identical(history.smoothed(a, back, settings), history.smoothed(b, back, settings))
+  }
+
+  if count > 0 { same_points_smooth_alike(a, b, count - 1, settings) }
+}
+
+proof fn same_points_estimate_alike(a: Trail, b: Trail, time: F64, back: Int, settings: Settings) {
+  require have_same_points(a, b, settings) and 0 <= back <= a.count()
+  decreases a.count() - back
+  claim identical(
+    history.estimate_at(a, time, back, settings),
+    history.estimate_at(b, time, back, settings),
+  )
+
+  same_points_smooth_alike(a, b, a.count(), settings)
+  if back < a.count() { same_points_estimate_alike(a, b, time, back + 1, settings) }
+}
+
+// The count of surprises is all that may differ, and no answer shows it.
+proof fn same_points_same_answers(
+  a: Bank,
+  b: Bank,
+  first: Trail,
+  added: [Point],
+  question: Question,
+) {
+  spec (in_a, in_b) = (a.snapshot().at(question.track.slot), b.snapshot().at(question.track.slot))
+
+  require identical((a.settings, a.now), (b.settings, b.now))
+  require identical(in_a.filter, Filter { ..in_b.filter, surprises: in_a.filter.surprises })
+  require in_a.trail.extends(first, added, a.settings)
+    and in_b.trail.extends(first, added, a.settings)
+
+  claim identical(answers(a, question), answers(b, question))
+
+  prove have_same_points(in_a.trail, in_b.trail, a.settings) by {
+    unfold in_a.trail.extends(first, added, a.settings)
+    unfold in_b.trail.extends(first, added, a.settings)
+  }
+
+  same_points_smooth_alike(in_a.trail, in_b.trail, in_a.trail.count(), a.settings)
+  same_points_estimate_alike(in_a.trail, in_b.trail, question.time, 0, a.settings)
+  prove a.has(question.track) == b.has(question.track)
+  prove if a.history(question.track) is some(xs) and b.history(question.track) is some(ys) {
+    every position in 0..xs.size {
+      identical(xs[position], history.history_point(in_a.trail, xs.size - 1 - position, a.settings))
+        and identical(
+          ys[position],
+          history.history_point(in_b.trail, xs.size - 1 - position, a.settings),
+        )
+    }
+  }
+
+  prove identical(a.history(question.track), b.history(question.track))
+}
