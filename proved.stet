@@ -5,7 +5,9 @@ part proofs/laws
 
 import ./filter { Filter }
 import ./history
-import ./motion { Bank, Estimate, HistoryPoint, Reading, Report, Seconds, Settings, Time, TrackId }
+import ./motion {
+  Bank, Estimate, HistoryPoint, Reading, Report, Seconds, Settings, Time, TrackId, Verdict,
+}
 import ./plain { Replay }
 import ./snapshot { points_after }
 import ./trails { Point, Trail }
@@ -77,6 +79,14 @@ pub fn compare_last_reading(
     identical(answers(bank, question), answers(result.without, question))
   }
 
+  // An accepted one ends its track's history, and is marked just if it began the track anew.
+  claim if result.report.accepted().has(last) and (old bank).settings.history_size > 0 {
+    bank.history(readings[last].track) is some(points)
+      and points.last() is some(point)
+      and identical(point.estimate.time, readings[last].time)
+      and point.is_start == (result.report.verdicts[last] is :started | :restarted)
+  }
+
   spec first = bank.snapshot()
   spec whole = Replay { readings, now, settings: bank.settings }
   spec start = Replay { ..whole, readings: readings[..last] }
@@ -90,6 +100,13 @@ pub fn compare_last_reading(
     prove if without.is_outside_gate(readings[last]) {
       report.verdicts[last] == :restarted or not report.verdicts[last].is_accepted
     }
+
+    newest = bank.snapshot().at(own).trail
+    unfold newest.extends(
+      first.at(own).trail,
+      points_after(whole, readings.size, own, first.at(own).filter),
+      bank.settings,
+    )
 
     slot = question.track.slot
     later_readings_wait(whole, start, last, slot, first.at(slot).filter)
@@ -127,6 +144,51 @@ pub fn compare_own_readings(
   }
 
   alone
+}
+
+// Applies a batch whose first reading may restart its track.
+pub fn carry_on_after_a_restart(edit bank: Bank, now: Time, readings: [Reading]) -> Report {
+  spec track = readings[0].track
+
+  require not readings.is_empty()
+
+  // If it does, nothing from then on is blended into the points from before. Each is just as it
+  // was, until the history has no room for it.
+  claim if result.verdicts[0] == :restarted
+      and (old bank).history(track) is some(before)
+      and bank.history(track) is some(after) {
+    added = accepted_count(readings, result.verdicts, track, readings.size)
+    after.size == min(before.size + added, bank.settings.history_size)
+      and every back in added..after.size {
+        identical(after[after.size - 1 - back], before[before.size - 1 - (back - added)])
+      }
+  }
+
+  spec first = bank.snapshot().at(track.slot)
+  spec replay = Replay { readings, now, settings: bank.settings }
+  report = bank.update(now, readings)
+
+  proof if report.verdicts[0] == :restarted {
+    trail = bank.snapshot().at(track.slot).trail
+    points = points_after(replay, readings.size, track.slot, first.filter)
+    restart_comes_first(replay, report.verdicts, readings.size, first.filter)
+    unfold trail.extends(first.trail, points, bank.settings)
+    older_points_are_kept(trail, first.trail, points, trail.count(), bank.settings)
+  }
+
+  report
+}
+
+// How many of a batch's first `count` readings were the track's, and were accepted.
+spec fn accepted_count(
+  readings: [Reading],
+  verdicts: [Verdict],
+  track: TrackId,
+  count: Int,
+) -> Int {
+  require 0 <= count <= min(readings.size, verdicts.size)
+
+  range_list(0, count).count(i => readings[i].track == track and verdicts[i].is_accepted)
 }
 
 pub type Change = add | remove(TrackId) | update(Time, List<Reading>)

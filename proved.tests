@@ -48,3 +48,18 @@ test "a batch's last reading changes the answers just when it's accepted" {
   expect report.verdicts[8] == verdict
   expect (answers(bank, question) != answers(without, question)) == verdict.is_accepted
 }
+
+test "a restart is marked, and leaves the points before it as they were" {
+  (start, tracks) = cruising(Settings { surprises_to_restart: 1, history_size: each(8, 41) })
+  var bank = copy start
+  leaps = (readings_at(tracks, 40.0) + readings_at(tracks, 41.0)).map(reading => Reading {
+    ..reading,
+    y: 900.0,
+  })
+
+  expect carry_on_after_a_restart(edit bank, 41.0, leaps).verdicts[0] == :restarted
+
+  (before, after) = (start.history(tracks[0]) else [], bank.history(tracks[0]) else [])
+  expect after.last_items(2).map(point => point.is_start) == [true, false]
+  expect after[..after.size - 2] == before.last_items(bank.settings.history_size - 2)
+}

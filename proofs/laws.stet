@@ -112,3 +112,50 @@ proof fn same_points_same_answers(
 
   prove identical(a.history(question.track), b.history(question.track))
 }
+
+// Each accepted reading adds one point, so the first that a batch adds is its restart's.
+proof fn restart_comes_first(replay: Replay, verdicts: [Verdict], count: Int, first: Filter) {
+  spec track = replay.readings[0].track
+  spec points = points_after(replay, count, track.slot, first)
+
+  require 1 <= count <= replay.readings.size and verdicts.size == replay.readings.size
+  require every i, reading in replay.readings {
+    reading.track.slot != track.slot or verdicts[i] == replay.verdict(i, first)
+  }
+
+  require verdicts[0] == :restarted
+  decreases count
+
+  claim points.size == accepted_count(replay.readings, verdicts, track, count)
+  claim points.size > 0 and points[0].is_start
+
+  if count > 1 { restart_comes_first(replay, verdicts, count - 1, first) }
+}
+
+// Smoothing stops at the start, so what's behind it is smoothed as it was before.
+proof fn older_points_are_kept(
+  trail: Trail,
+  earlier: Trail,
+  added: [Point],
+  count: Int,
+  settings: Settings,
+) {
+  require trail.extends(earlier, added, settings) and added.size > 0 and added[0].is_start
+  require 0 <= count <= trail.count()
+  decreases count
+  claim every back in added.size..count {
+    identical(
+      history.history_point(trail, back, settings),
+      history.history_point(earlier, back - added.size, settings),
+    )
+      and identical(
+        history.smoothed(trail, back, settings),
+        history.smoothed(earlier, back - added.size, settings),
+      )
+  }
+
+  unfold trail.extends(earlier, added, settings)
+  if count > 0 {
+    older_points_are_kept(trail, earlier, added, count - 1, settings)
+  }
+}
