@@ -65,6 +65,7 @@ fn run_in_windows(
   var verdicts = List.filled(readings.size, Verdict.corrected), window = Window.new()
   var start: Size = 0
   while start < readings.size {
+    invariant window.has_cursors_in(log.ring_size)
     invariant start <= readings.size and verdicts.size == readings.size
     invariant has_applied(replay, start, verdicts, Snapshot.of(store, log), first)
     invariant every position in start..readings.size { verdicts[position] == :corrected }
@@ -113,6 +114,8 @@ inline fn run_window(
 
   require 1 <= readings.size <= window_size and verdicts.size == readings.size
   proved require first.is_sound(settings) and every verdict in verdicts { verdict == :corrected }
+  proved require window.has_cursors_in(log.ring_size)
+  claim window.has_cursors_in(log.ring_size)
   claim has_applied(replay, readings.size, verdicts, Snapshot.of(store, log), first)
 
   var left = window.run_lanes(readings, upcoming, edit store, edit log, now, settings)

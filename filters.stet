@@ -27,9 +27,11 @@ pub data Filters {
   surprises: List<Int> = [0],
   // The last window's.
   stamp: Mark = 0,
-}
+} where states.size == tags.size and surprises.size == tags.size
 
 pub fn Filters.add_slot(edit self) -> Size {
+  claim result == old @tags.size and @tags.size == result + 1
+
   @states.push(State {})
   @tags.push(Tag {})
   @surprises.push(0)
@@ -45,7 +47,8 @@ pub inline fn Filters.has_started(self, track: TrackId) -> Bool {
 }
 
 pub inline fn Filters.get(self, slot: Size) -> Filter {
-  claim if @is_sound() and spare < slot { identical(result, @at(slot)) }
+  require slot < @tags.size
+  claim if spare < slot { identical(result, @at(slot)) }
 
   Filter {
     serial: @tags[slot].serial.abs(),
@@ -55,9 +58,15 @@ pub inline fn Filters.get(self, slot: Size) -> Filter {
   }
 }
 
-pub inline fn Filters.cursor(self, slot: Size) -> Cursor { marks.cursor_of(@tags[slot].mark) }
+pub inline fn Filters.cursor(self, slot: Size) -> Cursor {
+  require slot < @tags.size
+
+  marks.cursor_of(@tags[slot].mark)
+}
 
 pub inline fn Filters.set(edit self, slot: Size, value: Filter, cursor: Cursor) {
+  require slot < @tags.size
+
   @states[slot] = value.state
   @tags[slot].serial = if value.is_started { value.serial } else { -value.serial }
   @tags[slot].mark = Mark(cursor) | if value.surprises == 0 { 0 } else { surprised }
@@ -66,7 +75,7 @@ pub inline fn Filters.set(edit self, slot: Size, value: Filter, cursor: Cursor) 
 
 // The filter in a slot. The spare and those past the last are vacant.
 pub spec fn Filters.at(self, slot: Int) -> Filter {
-  if not (spare < slot < min(@tags.size, min(@states.size, @surprises.size))) { return Filter {} }
+  if not (spare < slot < @tags.size) { return Filter {} }
   Tag { serial, mark } = @tags[slot]
   Filter {
     serial: serial.abs(),
@@ -76,12 +85,9 @@ pub spec fn Filters.at(self, slot: Int) -> Filter {
   }
 }
 
-// The lists agree in size, and the spare is vacant and takes no reading.
+// The spare is vacant and takes no reading, and a stamp leaves a mark's other bits alone.
 pub spec fn Filters.is_sound(self) -> Bool {
-  size = @tags.size
-  @states.size == size
-    and @surprises.size == size
-    and size > spare
+  @tags.size > spare
     and @tags[spare].serial == 0
     and @states[spare].time == F64.infinity()
     and marks.is_stamp(@stamp)
@@ -89,9 +95,7 @@ pub spec fn Filters.is_sound(self) -> Bool {
 
 // Each slot has the track that it had, if any.
 pub spec fn Filters.has_same_tracks(self, earlier: Filters) -> Bool {
-  @states.size == earlier.states.size
-    and @surprises.size == earlier.surprises.size
-    and @tags.size == earlier.tags.size
+  @tags.size == earlier.tags.size
     and every slot, tag in @tags { tag.serial.abs() == earlier.tags[slot].serial.abs() }
 }
 

@@ -110,6 +110,9 @@ simd fn Stretch.replay(
   settings: Settings,
 ) {
   require count <= lanes
+  proved require trail.is_well_formed()
+    and trail.count() > 0
+    and age + count <= trail.segment_count()
   claim every lane in 0..count { identical(@segment(lane), trail.segment(age + lane)) }
   claim @has_points(points_per_segment, settings)
     and @has_links(notes_per_segment, settings)

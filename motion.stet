@@ -5,6 +5,9 @@
 
 pub module
 
+// Every index and conversion in the package has to be proved safe.
+must only panic explicitly
+
 import ./batch
 import ./estimate
 import ./filter { Filter }
@@ -196,6 +199,8 @@ pub fn Bank.smoothed_at(self, track: TrackId, time: Time) -> Estimate? {
 }
 
 inline fn Bank.trail_in(self, slot: Size) -> Trail {
+  require slot < @filters.tags.size
+
   @trails.of(slot, @filters.cursor(slot), @filters.states[slot])
 }
 

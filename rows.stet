@@ -34,8 +34,6 @@ pub inline fn row_of(state: State) -> Row {
 
 // A State is one vector, so this takes eight loads and some shuffles. Gathers are far slower.
 pub inline fn StateRows.load(state_for: fn(Lane) -> State) -> StateRows {
-  claim every lane in 0..lanes { identical(result.get(lane), state_for(lane)) }
-
   var states = [[0.0; 8]; lanes]
   for lane in 0..lanes { states[lane] = row_of(state_for(lane)) }
   StateRows { fields: transposed(states) }

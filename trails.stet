@@ -91,6 +91,7 @@ pub fn Trails.add_slot(edit self) {
 
 // The ring needn't be cleared, since the next track's cursor will say that it's empty.
 pub fn Trails.vacate(edit self, slot: Size) {
+  proved require @has_ring(slot)
   claim @has_same_shape(old self) and @is_vacant(slot)
   claim every other: Size { other == slot or @is_unchanged(other, old self) }
 
@@ -197,6 +198,7 @@ pub type Trail {
 }
 
 pub inline fn Trails.of(self, slot: Size, cursor: Cursor, latest: State) -> Trail {
+  proved require @has_ring(slot)
   claim identical(result, @at(slot, cursor, latest))
 
   ring = @segments[slot * @ring_size..(slot + 1) * @ring_size]
@@ -231,7 +233,8 @@ pub inline fn Trail.newest_size(self) -> Int {
 
 // How many points the history has.
 pub inline fn Trail.size(self) -> Size {
-  claim if @is_well_formed() { result == @count() }
+  proved require @is_well_formed()
+  claim result == @count()
 
   if @history_size == 0 { return 0 }
   archived = @archive?.size else 0
@@ -252,6 +255,8 @@ pub inline fn Trail.prefetch(self) {
 
 // Lends the segment that's this many before the newest. Notes past the last point mean nothing.
 pub inline fn Trail.with_segment(self, age: Size, visit: fn(Segment)) {
+  proved require @is_well_formed() and @count() > 0 and age < @segment_count()
+
   back = age - Int(needs_checkpoint(@cursor))
   if back < 0 {
     var unwritten = Segment {}

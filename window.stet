@@ -21,6 +21,9 @@ import ./trails { Cursor, Note, Segment, Trails, note_at }
 // One u64 has a bit for each reading of a window.
 pub const window_size = 64
 
+// A Mark that's as wide as a lane.
+type WideMark = Int where 0 <= it < 1 << 32
+
 // A window's readings, with a column for each field.
 pub type Window {
   // How many groups of lanes are in use.
@@ -32,7 +35,7 @@ pub type Window {
   y: [F64; window_size] = [0.0; window_size],
   accuracy: [F64; window_size] = [0.0; window_size],
   // The track's mark and state from before the reading.
-  mark: [Int; window_size] = [0; window_size],
+  mark: [WideMark; window_size] = [0; window_size],
   state: [State; window_size] = [State {}; window_size],
   // Which segment the reading's note goes in, and which readings need a note or a checkpoint if
   // accepted.
@@ -41,7 +44,11 @@ pub type Window {
   needs_checkpoint: u64 = 0,
 }
 
-pub inline fn Window.new() -> Window { Window {} }
+pub inline fn Window.new() -> Window {
+  claim every ring_size: trails.RingSize { result.has_cursors_in(ring_size) }
+
+  Window {}
+}
 
 // Applies the readings that lanes can deal with, and returns a bit for each one that's left.
 // `upcoming` is only for prefetching.
@@ -57,13 +64,20 @@ pub inline fn Window.run_lanes(
   spec before = Snapshot.of(old store, old log)
 
   require 1 <= readings.size <= window_size
-  proved require before.is_sound(settings)
+  proved require before.is_sound(settings) and @has_cursors_in(log.ring_size)
+  claim @has_cursors_in(log.ring_size)
   claim Snapshot.of(store, log).is_sound(settings) and store.has_same_tracks(old store)
   claim every i in readings.size..window_size { not has_bit(result, i) }
   claim has_run_lanes(readings, now, settings, result, Snapshot.of(store, log), before)
 
   @fill(readings, edit store, trails.successors[log.ring_size])
+  prove every i in 0..readings.size {
+    @slot[i] == spare or before.at(@slot[i]).trail.is_sound(settings)
+  }
+
+  prove @has_cursors_in(log.ring_size)
   if log.ring_size > 0 { @plan_notes(log.ring_size) }
+  prove log.segments.is_empty() or @can_prefetch(log.segments.size) by { cases log.ring_size }
   corrected = @step(edit store.states, log.segments, now, settings)
   prove every i in 0..window_size {
     if has_bit(corrected, i) {
@@ -192,6 +206,10 @@ fn Window.fill(edit self, readings: [Reading], edit store: Filters, successors: 
   proved require store.is_sound()
   claim store.is_sound()
     and identical(store, Filters { ..old store, tags: store.tags, stamp: store.stamp })
+  claim every i in 0..window_size {
+    @mark[i] == (old self).mark[i] or (i < readings.size and @slot[i] != spare)
+  }
+
   claim @groups == readings.size.ceil_div(lanes) and @has_own_slots(store.tags.size)
   claim every i in readings.size..@groups * lanes { @slot[i] == spare }
   claim @is_filled(readings.size, readings, store.tags, (old store).tags, store.stamp, successors)
@@ -202,6 +220,10 @@ fn Window.fill(edit self, readings: [Reading], edit store: Filters, successors: 
   edit tags = store.tags[..]
   for i, reading in readings {
     invariant @is_filled(i, readings, tags, (old store).tags, stamp, successors)
+    invariant every j in 0..window_size {
+      @mark[j] == (old self).mark[j] or (j < i and @slot[j] != spare)
+    }
+
     invariant every j in 0..i {
       earlier = readings[j].track
       if (old store).has_started(earlier) { marks.has_stamp(tags[earlier.slot].mark, stamp) }
@@ -305,6 +327,7 @@ simd fn Window.step(
   proved require @has_own_slots(states.size)
     and states.size > spare
     and states[spare].time == F64.infinity()
+  proved require segments.is_empty() or @can_prefetch(segments.size)
   claim identical(self, Window { ..old self, state: @state })
   claim @has_stepped(@groups * lanes, result, states, old states, now, settings)
 
@@ -317,7 +340,7 @@ simd fn Window.step(
     at = group * lanes
     if not segments.is_empty() { @prefetch_trails(at, segments) }
     prove every i in at..at + lanes { identical(states[@slot[i]], (old states)[@slot[i]]) }
-    before = StateRows.load(lane => states[@slot[at + lane]])
+    before = @get_group(at, states)
     for lane in 0..lanes {
       invariant identical(self, Window { ..old self, state: @state })
       invariant every i in 0..at + lane { identical(@state[i], (old states)[@slot[i]]) }
@@ -335,6 +358,13 @@ simd fn Window.step(
 
 // Where a group of lanes begins.
 type GroupStart = Int where 0 <= it <= window_size - lanes
+
+inline fn Window.get_group(self, at: GroupStart, states: [State]) -> StateRows {
+  proved require every i in at..at + lanes { @slot[i] < states.size }
+  claim every i in at..at + lanes { identical(result.get(i - at), states[@slot[i]]) }
+
+  StateRows.load(lane => states[@slot[at + lane]])
+}
 
 // Returns each lane's next state, and a bit for each that was corrected.
 inline fn Window.try_group(
@@ -387,9 +417,17 @@ inline fn Window.put_group(self, at: GroupStart, after: StateRows, edit states: 
 }
 
 // For the group of lanes that begins at `at`.
-inline fn Window.prefetch_trails(self, at: Lane64, segments: [Segment]) {
-  checkpoints = @needs_checkpoint & (u64(0xff) << at)
-  each_bit(checkpoints, i => segments[@segment[i]].prefetch_checkpoint())
+inline fn Window.prefetch_trails(self, at: GroupStart, segments: [Segment]) {
+  proved require at + lanes <= @groups * lanes and @can_prefetch(segments.size)
+
+  var left = @needs_checkpoint & (u64(0xff) << at)
+  while left != 0 {
+    invariant every i in 0..window_size { not has_bit(left, i) or has_bit(@needs_checkpoint, i) }
+
+    segments[@segment[masks.first_set_bit(left)]].prefetch_checkpoint()
+    left = masks.clear_first_set_bit(left)
+  }
+
   for i in at..at + lanes { segments[@segment[i]].notes.prefetch(note_at(@cursor(i))) }
 }
 
@@ -483,13 +521,5 @@ inline fn Window.write_checkpoints(self, mask: u64, edit segments: [Segment]) {
     left = masks.clear_first_set_bit(left)
     segments[@segment[i]].set_checkpoint(@state[i], @cursor(i))
     spec from = i + 1
-  }
-}
-
-inline fn each_bit(mask: u64, visit: fn(Lane64)) {
-  var left = mask
-  while left != 0 {
-    visit(masks.first_set_bit(left))
-    left = masks.clear_first_set_bit(left)
   }
 }

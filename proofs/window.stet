@@ -117,6 +117,18 @@ spec fn Window.is_planned(
     }
 }
 
+// A masked lane keeps the mark from an earlier window, which has to be one that it can prefetch
+// for.
+pub spec fn Window.has_cursors_in(self, ring_size: trails.RingSize) -> Bool {
+  ring_size == 0 or every i in 0..window_size { trails.is_in_ring(@cursor(i), ring_size) }
+}
+
+// Every lane that's in use has one of this many segments.
+spec fn Window.can_prefetch(self, segments: Int) -> Bool {
+  (every i in 0..@groups * lanes { 0 <= @segment[i] < segments })
+    and every i in @groups * lanes..window_size { not has_bit(@needs_checkpoint, i) }
+}
+
 // Each lane in the mask has its cursor in a ring that no other has.
 spec fn Window.has_own_rings(self, mask: u64, log: Trails) -> Bool {
   every i in 0..window_size {
