@@ -65,8 +65,6 @@ fn run_in_windows(
   var verdicts = List.filled(readings.size, Verdict.corrected), window = Window.new()
   var start: Size = 0
   while start < readings.size {
-    invariant window.has_cursors_in(log.ring_size)
-    invariant start <= readings.size and verdicts.size == readings.size
     invariant has_applied(replay, start, verdicts, Snapshot.of(store, log), first)
     invariant every position in start..readings.size { verdicts[position] == :corrected }
 
@@ -125,6 +123,8 @@ inline fn run_window(
   while left != 0 {
     invariant 0 <= from <= readings.size and is_rest_of(left, singles, from)
     invariant Snapshot.of(store, log).is_sound(settings) and store.has_same_tracks(old store)
+
+    // Each slot has taken the readings before `from`, and its lane's if that comes later.
     invariant is_under_way(replay, singles, from, Snapshot.of(store, log), first)
     invariant every i, verdict in verdicts {
       verdict == if has_bit(left, i) { :corrected } else { verdict_on(replay, i, first) }

@@ -120,22 +120,15 @@ simd fn Stretch.replay(
 
   simd512.enable()
   for lane in 0..count {
-    invariant every k in 0..lane { identical(@segment(k), trail.segment(age + k)) }
-
     trail.with_segment(age + lane, segment => {
-      prove identical(segment, trail.segment(age + lane)) by { unfold trail.segment(age + lane) }
+      prove identical(segment, trail.segment(age + lane))
       @load(lane, segment)
     })
   }
 
   ends = @begin(end)
   notes = [rows.transposed(@loaded[1]), rows.transposed(@loaded[2])]
-  for step in 0..notes_per_segment {
-    invariant @has_points(step + 1, settings) and @has_links(step, settings)
-    invariant every lane in 0..lanes { identical(ends[lane], @time_after(lane, end)) }
-
-    @advance(step, notes, settings)
-  }
+  for step in 0..notes_per_segment { @advance(step, notes, settings) }
 
   @finish(ends, settings)
 }
@@ -156,7 +149,6 @@ inline fn Stretch.begin(edit self, end: F64) -> Row {
   claim every lane in 0..lanes { identical(result[lane], @time_after(lane, end)) }
 
   checkpoints = StateRows { fields: rows.transposed(@loaded[0]) }
-  prove every lane in 0..lanes { identical(checkpoints.get(lane), @segment(lane).checkpoint) }
   for lane in 0..lanes {
     invariant every k in 0..lane { @has_checkpoint(k) }
 
@@ -241,7 +233,6 @@ inline fn Stretch.finish(edit self, ends: Row, settings: Settings) {
   claim every lane in 0..lanes { @has_link(notes_per_segment, lane, ends[lane], settings) }
 
   for lane in 0..lanes {
-    invariant @has_links(notes_per_segment, settings)
     invariant every k in 0..lane { @has_link(notes_per_segment, k, ends[k], settings) }
 
     state = @states[notes_per_segment].get(lane)
@@ -282,6 +273,8 @@ inline fn walk_back(
   var age: Size = 0
   while age < segments {
     invariant age <= segments and is_before(trail, age, left, size)
+
+    // The newer points are done, and `later` is the last of them.
     invariant has_passed(trail, trail.count() - left, until, found, settings)
     invariant carries(trail, trail.count() - left, later, is_linked, settings)
 
@@ -295,7 +288,6 @@ inline fn walk_back(
 
       for step in reverse max(size - left, 0)..size {
         invariant left >= 0 and trail.count() - left == back_of(trail, age + lane, step - 1)
-        invariant has_passed(trail, trail.count() - left, until, found, settings)
         invariant carries(trail, trail.count() - left, later, is_linked, settings)
 
         spec back = trail.count() - left

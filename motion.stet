@@ -217,9 +217,6 @@ pub fn Bank.tracks(self) -> List<TrackId> {
   for slot, tag in @filters.tags {
     invariant tracks.size == @filters.tags[..slot].count(earlier => earlier.serial != 0)
     invariant every track: TrackId { tracks.has(track) == (track.slot < slot and @has(track)) }
-    invariant every i in 0..tracks.size {
-      every j in 0..i { tracks[j] != tracks[i] }
-    }
 
     if tag.serial != 0 { tracks.push(TrackId { slot, serial: tag.serial.abs() }) }
   }

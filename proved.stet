@@ -172,7 +172,6 @@ pub fn carry_on_after_a_restart(edit bank: Bank, now: Time, readings: [Reading])
     trail = bank.snapshot().at(track.slot).trail
     points = points_after(replay, readings.size, track.slot, first.filter)
     restart_comes_first(replay, report.verdicts, readings.size, first.filter)
-    unfold trail.extends(first.trail, points, bank.settings)
     older_points_are_kept(trail, first.trail, points, trail.count(), bank.settings)
   }
 

@@ -81,7 +81,6 @@ simd fn Report.positions_where(self, matches: pure fn(Verdict) -> Bool) -> List<
   var positions = List<Size>()
   positions.reserve_exact(verdicts.count(matches) + 8)
   for block in 0..verdicts.size / 64 {
-    invariant is_ascending(positions) and every position in positions { position < 64 * block }
     invariant every i: Size {
       positions.has(i) == (i < 64 * block and matches(verdicts[i]))
     }
@@ -91,7 +90,6 @@ simd fn Report.positions_where(self, matches: pure fn(Verdict) -> Bool) -> List<
   }
 
   for position in whole..verdicts.size {
-    invariant is_ascending(positions) and every listed in positions { listed < position }
     invariant every i: Size { positions.has(i) == (i < position and matches(verdicts[i])) }
 
     if matches(verdicts[position]) { positions.push(position) }

@@ -109,9 +109,7 @@ pub proof fn Track.reading_is_recorded(
   prove identical(note.point(before.filter.state, settings), Point {
     state: @filter.state,
     is_start,
-  }) by {
-    unfold note.point(before.filter.state, settings)
-  }
+  })
 
   prove not is_start or @filter.state.position_variance > 0.0
   @trail.point_is_added(before.trail, note, settings)

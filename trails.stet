@@ -167,7 +167,6 @@ pub inline fn Trails.record(
   claim @has_written(slot, cursor, before, note_of(reading, is_start), old self)
   claim every other: Size { other == slot or @is_unchanged(other, old self) }
 
-  proof unfold cursor_after(cursor, @ring_size, is_start)
   next = Int(successors[@ring_size][cursor])
   if not needs_note(cursor) {
     return if is_start { next | at_start } else { next }

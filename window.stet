@@ -71,13 +71,8 @@ pub inline fn Window.run_lanes(
   claim has_run_lanes(readings, now, settings, result, Snapshot.of(store, log), before)
 
   @fill(readings, edit store, trails.successors[log.ring_size])
-  prove every i in 0..readings.size {
-    @slot[i] == spare or before.at(@slot[i]).trail.is_sound(settings)
-  }
-
   prove @has_cursors_in(log.ring_size)
   if log.ring_size > 0 { @plan_notes(log.ring_size) }
-  prove log.segments.is_empty() or @can_prefetch(log.segments.size) by { cases log.ring_size }
   corrected = @step(edit store.states, log.segments, now, settings)
   prove every i in 0..window_size {
     if has_bit(corrected, i) {
@@ -105,9 +100,7 @@ pub inline fn Window.run_lanes(
       identical(after.at(slot), before.at(slot))
     }
   } by {
-    prove log.is_unchanged(slot, old log)
     if spare < slot < store.tags.size {
-      prove store.tags[slot] == (old store).tags[slot]
       prove identical(store.states[slot], (old store).states[slot])
     }
   }
@@ -175,15 +168,10 @@ inline fn Window.undo_marks(self, mask: u64, edit tags: [Tag]) {
   spec var from = 0
   while left != 0 {
     invariant is_rest_of(left, mask, from)
-    invariant every slot, tag in tags { tag.serial == (old tags)[slot].serial }
     invariant every i in 0..@groups * lanes {
       @slot[i] == spare
         or tags[@slot[i]].mark
           == if i < from and has_bit(mask, i) { @mark[i] } else { (old tags)[@slot[i]].mark }
-    }
-
-    invariant every slot, tag in tags {
-      @has_slot(0, @groups * lanes, slot) or tag == (old tags)[slot]
     }
 
     i = masks.first_set_bit(left)
@@ -220,9 +208,6 @@ fn Window.fill(edit self, readings: [Reading], edit store: Filters, successors: 
   edit tags = store.tags[..]
   for i, reading in readings {
     invariant @is_filled(i, readings, tags, (old store).tags, stamp, successors)
-    invariant every j in 0..window_size {
-      @mark[j] == (old self).mark[j] or (j < i and @slot[j] != spare)
-    }
 
     invariant every j in 0..i {
       earlier = readings[j].track
@@ -257,6 +242,7 @@ simd fn Window.plan_notes(edit self, ring_size: trails.RingSize) {
   simd512.enable()
   var needs_note: u64 = 0, needs_checkpoint: u64 = 0
   for group in 0..@groups {
+    // The groups so far are planned, and the others have no bits yet.
     invariant @is_planned(group * lanes, needs_note, needs_checkpoint, ring_size)
 
     at = group * lanes
@@ -265,8 +251,6 @@ simd fn Window.plan_notes(edit self, ring_size: trails.RingSize) {
       invariant every k in 0..lanes {
         has_bit(notes, k) == (k < lane and trails.needs_note(@cursor(at + k)))
       }
-
-      invariant every k in 0..lane { segments[k] == @planned_segment(at + k, ring_size) }
 
       cursor = @cursor(at + lane)
       segment = trails.segment_at(@slot[at + lane], cursor, ring_size)
@@ -284,11 +268,7 @@ simd fn Window.plan_notes(edit self, ring_size: trails.RingSize) {
       checkpoints = with_lane(checkpoints, lane, trails.needs_checkpoint(@cursor(at + lane)))
     }
 
-    for lane in 0..lanes {
-      invariant every i in 0..at + lane { @segment[i] == @planned_segment(i, ring_size) }
-
-      @segment[at + lane] = segments[lane]
-    }
+    for lane in 0..lanes { @segment[at + lane] = segments[lane] }
 
     needs_note = with_group(needs_note, at, notes)
     needs_checkpoint = with_group(needs_checkpoint, at, checkpoints)
@@ -334,7 +314,6 @@ simd fn Window.step(
   simd512.enable()
   var corrected: u64 = 0
   for group in 0..@groups {
-    invariant identical(self, Window { ..old self, state: @state })
     invariant @has_stepped(group * lanes, corrected, states, old states, now, settings)
 
     at = group * lanes
@@ -342,7 +321,6 @@ simd fn Window.step(
     prove every i in at..at + lanes { identical(states[@slot[i]], (old states)[@slot[i]]) }
     before = @get_group(at, states)
     for lane in 0..lanes {
-      invariant identical(self, Window { ..old self, state: @state })
       invariant every i in 0..at + lane { identical(@state[i], (old states)[@slot[i]]) }
 
       @state[at + lane] = states[@slot[at + lane]]
@@ -422,8 +400,6 @@ inline fn Window.prefetch_trails(self, at: GroupStart, segments: [Segment]) {
 
   var left = @needs_checkpoint & (u64(0xff) << at)
   while left != 0 {
-    invariant every i in 0..window_size { not has_bit(left, i) or has_bit(@needs_checkpoint, i) }
-
     segments[@segment[masks.first_set_bit(left)]].prefetch_checkpoint()
     left = masks.clear_first_set_bit(left)
   }

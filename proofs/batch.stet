@@ -92,10 +92,6 @@ proof fn takes_next(
   require after.has_taken(before, replay.readings[i], verdict, replay.now, replay.settings)
 
   claim after.has_reached(replay, i + 1, slot, first) and verdict == replay.verdict(i, first.filter)
-
-  earlier = points_after(replay, i, slot, first.filter)
-  added = snapshot.points_of(after.filter, verdict)
-  after.trail.extensions_join(before.trail, first.trail, earlier, added, replay.settings)
 }
 
 // The same for every slot, in a batch that has no lanes.
@@ -248,9 +244,6 @@ proof fn tracks_join(
   claim after.has_reached(replay, end, slot, first)
 
   replays_join(replay, start, end, end - start, slot, first.filter)
-  earlier = points_after(replay, start, slot, first.filter)
-  added = points_after(piece, end - start, slot, before.filter)
-  after.trail.extensions_join(before.trail, first.trail, earlier, added, replay.settings)
 }
 
 proof fn windows_join(
@@ -286,6 +279,5 @@ proof fn windows_join(
     slot = replay.readings[position].track.slot
     prove before.at(slot).has_reached(replay, start, slot, first.at(slot))
     replays_join(replay, start, end, position - start, slot, first.at(slot).filter)
-    prove verdicts[start..end][position - start] == verdict_on(piece, position - start, before)
   }
 }

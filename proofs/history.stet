@@ -103,9 +103,6 @@ proof fn Stretch.replay_gives_points(
       back = back_of(trail, age + lane, step)
       back < 0 or @stands_for(step, lane, trail, back, settings)
     }
-  } by {
-    unfold trail.point(back_of(trail, age + lane, step), settings)
-    unfold trail.point(back_of(trail, age + lane, step) - 1, settings)
   }
 }
 

@@ -92,23 +92,9 @@ proof fn same_points_same_answers(
 
   claim identical(answers(a, question), answers(b, question))
 
-  prove have_same_points(in_a.trail, in_b.trail, a.settings) by {
-    unfold in_a.trail.extends(first, added, a.settings)
-    unfold in_b.trail.extends(first, added, a.settings)
-  }
-
   same_points_smooth_alike(in_a.trail, in_b.trail, in_a.trail.count(), a.settings)
   same_points_estimate_alike(in_a.trail, in_b.trail, question.time, 0, a.settings)
   prove a.has(question.track) == b.has(question.track)
-  prove if a.history(question.track) is some(xs) and b.history(question.track) is some(ys) {
-    every position in 0..xs.size {
-      identical(xs[position], history.history_point(in_a.trail, xs.size - 1 - position, a.settings))
-        and identical(
-          ys[position],
-          history.history_point(in_b.trail, xs.size - 1 - position, a.settings),
-        )
-    }
-  }
 
   prove identical(a.history(question.track), b.history(question.track))
 }
@@ -154,7 +140,6 @@ proof fn older_points_are_kept(
       )
   }
 
-  unfold trail.extends(earlier, added, settings)
   if count > 0 {
     older_points_are_kept(trail, earlier, added, count - 1, settings)
   }

@@ -70,7 +70,6 @@ pub proof fn Trail.point_is_added(self, earlier: Trail, note: Note, settings: Se
 
   claim @is_sound(settings) and @extends(earlier, [point], settings)
 
-  unfold @extends(earlier, [point], settings)
   if earlier.ring.is_empty() { return }
 
   @count_goes_up(earlier, note, point.is_start)
@@ -136,14 +135,9 @@ proof fn Trail.points_after_note(self, earlier: Trail, note: Note, settings: Set
   claim identical(@point(0, settings), note.point(earlier.point(0, settings).state, settings))
   claim every back in 1..@count() {
     identical(@point(back, settings), earlier.point(back - 1, settings))
-  } by {
-    unfold @point(back, settings)
-    unfold earlier.point(back - 1, settings)
   }
 
   @segment(0).same_points(earlier.segment(0), earlier.newest_size() - 1, settings)
-  unfold @point(0, settings)
-  unfold earlier.point(0, settings)
 }
 
 // There's a new segment, which only has its checkpoint, and the others are each one older.
@@ -161,7 +155,6 @@ proof fn Trail.segment_is_begun(self, earlier: Trail, note: Note, is_start: Bool
   cursor_moves_on(earlier.cursor, earlier.ring.size, is_start)
   unfold @segment(0)
   prove every age in 1..@segment_count() { identical(@segment(age), earlier.segment(age - 1)) } by {
-    unfold @segment(age)
     unfold earlier.segment(age - 1)
   }
 }
@@ -173,12 +166,7 @@ proof fn Trail.points_after_checkpoint(self, earlier: Trail, point: Point, setti
   claim identical(@point(0, settings), point)
   claim every back in 1..@count() {
     identical(@point(back, settings), earlier.point(back - 1, settings))
-  } by {
-    unfold @point(back, settings)
-    unfold earlier.point(back - 1, settings)
   }
-
-  unfold @point(0, settings)
 }
 
 spec fn Segment.begins_like(self, other: Segment, notes: Int) -> Bool {
@@ -209,22 +197,4 @@ proof fn cursor_moves_on(cursor: Cursor, ring_size: RingSize, is_start: Bool) {
   claim ((next & wrapped) != 0) == (wraps or (cursor & wrapped) != 0)
   claim needs_note(next) == (not needs_note(cursor) or note_at(cursor) != 3)
   claim ((next & at_start) != 0) == (is_start and not needs_note(cursor))
-
-  unfold cursor_after(cursor, ring_size, is_start)
-}
-
-pub proof fn Trail.extensions_join(
-  self,
-  middle: Trail,
-  first: Trail,
-  earlier: [Point],
-  later: [Point],
-  settings: Settings,
-) {
-  require middle.extends(first, earlier, settings) and @extends(middle, later, settings)
-  claim @extends(first, earlier + later, settings)
-
-  unfold middle.extends(first, earlier, settings)
-  unfold @extends(middle, later, settings)
-  unfold @extends(first, earlier + later, settings)
 }

@@ -218,14 +218,6 @@ spec fn Window.has_recorded(self, corrected: u64, log: Trails, earlier: Trails) 
 proof fn Window.segments_are_apart(self, corrected: u64, notes: u64, log: Trails) {
   require @has_own_rings(corrected, log) and @has_planned_notes(corrected, notes, log.ring_size)
   claim @has_own_segments(notes, log.segments.size)
-
-  prove every i in 0..window_size {
-    every j in 0..i {
-      if has_bit(notes, i) and has_bit(notes, j) { @segment[i] != @segment[j] }
-    }
-  } by {
-    cases log.ring_size
-  }
 }
 
 spec fn Window.has_planned_notes(
@@ -259,12 +251,6 @@ proof fn Window.passes_combine(
   require @has_written(notes, window_size, :notes, noted, earlier)
   require @has_written(checkpoints, window_size, :checkpoints, segments, noted)
   claim @has_written(notes, window_size, :both, segments, earlier)
-
-  prove every i in 0..window_size {
-    if has_bit(notes, i) and not has_bit(checkpoints, i) {
-      not any j in 0..window_size { has_bit(checkpoints, j) and @segment[j] == @segment[i] }
-    }
-  }
 }
 
 proof fn Window.writes_are_recorded(
@@ -321,9 +307,7 @@ proof fn Window.lane_is_one_step(
   prove identical(
     (after.filters.at(slot), :corrected),
     plain.step(before.filters.at(slot), reading, now, settings),
-  ) by {
-    unfold @outcome(i, @state[i], now, settings)
-  }
+  )
 
   prove cursor_of(after.filters.tags[slot].mark)
     == trails.cursor_after(@cursor(i), ring_size, false)
