@@ -59,6 +59,8 @@ pub type Bank {
   }
 
 pub fn Bank.new(settings: Settings = Settings {}) -> Bank {
+  claim identical(result.settings, settings) and result.size == 0
+
   var log = Trails.new(settings.history_size)
   log.add_slot()  // For the spare.
   Bank { settings, trails: log }
@@ -140,7 +142,11 @@ pub fn Bank.update(edit self, now: Time, readings: [Reading]) -> Report {
 
 // Where the object is as of the last update. It's none if the track has been removed, or hasn't
 // had a valid reading yet.
-pub fn Bank.estimate(self, track: TrackId) -> Estimate? { @forecast(track, 0.0) }
+pub fn Bank.estimate(self, track: TrackId) -> Estimate? {
+  claim identical(result, @forecast(track, 0.0))
+
+  @forecast(track, 0.0)
+}
 
 // Where the object will be this many seconds after the last update, if it keeps its velocity.
 pub fn Bank.forecast(self, track: TrackId, ahead: Seconds) -> Estimate? {
@@ -163,7 +169,14 @@ pub fn Bank.forecast(self, track: TrackId, ahead: Seconds) -> Estimate? {
 }
 
 // The time of the track's last accepted reading, which shows how long it has been coasting.
-pub fn Bank.last_seen(self, track: TrackId) -> F64? { @state_of(track)?.time }
+pub fn Bank.last_seen(self, track: TrackId) -> F64? {
+  claim identical(
+    result,
+    if @filter_of(track) is some(found) and found.is_started { found.state.time } else { none },
+  )
+
+  @state_of(track)?.time
+}
 
 fn Bank.state_of(self, track: TrackId) -> State? {
   if @filters.has_started(track) { @filters.states[track.slot] } else { none }

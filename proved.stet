@@ -51,6 +51,7 @@ pub fn remove_a_neighbor(edit bank: Bank, neighbor: TrackId, track: TrackId, ahe
 }
 
 pub fn add_a_neighbor(edit bank: Bank, question: Question) {
+  claim bank.size == (old bank).size + 1
   claim if (old bank).has(question.track) {
     identical(answers(bank, question), answers(old bank, question))
   }

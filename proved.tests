@@ -63,3 +63,12 @@ test "a restart is marked, and leaves the points before it as they were" {
   expect after.last_items(2).map(point => point.is_start) == [true, false]
   expect after[..after.size - 2] == before.last_items(bank.settings.history_size - 2)
 }
+
+test "a track in the lanes ends up as it would alone, while its neighbors move on" {
+  (start, tracks) = cruising(Settings {})
+  var bank = copy start
+  question = Question { track: tracks[3], ahead: 5.0, time: 39.5 }
+  alone = compare_own_readings(edit bank, 40.0, readings_at(tracks, 40.0), question)
+  expect answers(bank, question) == answers(alone, question) and alone.last_seen(tracks[3]) == 40.0
+  expect bank.last_seen(tracks[4]) == 40.0 and alone.last_seen(tracks[4]) == 39.0
+}

@@ -40,3 +40,30 @@ test "each lane follows its own plain filter, and a masked lane's stays as it wa
     }
   }
 }
+
+// The proofs would still hold if the lanes left every reading, and only the speed would show it.
+test "the lanes leave only an outlier and a track's second reading" {
+  settings = Settings {}
+  var store = Filters {}, log = Trails.new(settings.history_size), window = Window.new()
+  log.add_slot()
+  tracks = List.filled_by(window_size - 1, i => TrackId { slot: store.add_slot(), serial: i + 1 })
+  for track in tracks {
+    log.add_slot()
+    state = State { position_variance: 1.0, residual_variance: 4.0 }
+    store.set(track.slot, Filter { serial: track.serial, is_started: true, state }, trails.empty)
+  }
+
+  for second in 0..3 {
+    var readings = (tracks + [tracks[5]]).map(track => Reading {
+      track,
+      time: F64(second),
+      x: 0.0,
+      y: 0.0,
+      accuracy: 1.0,
+    })
+
+    readings[20].x = 1e4
+    left = window.run_lanes(readings, [], edit store, edit log, 9.0, settings)
+    expect left == (u64(1) << 20) | (u64(1) << 63)
+  }
+}
