@@ -65,19 +65,25 @@ The default settings suit road vehicles, in meters.
 No reading causes a panic. Your own settings and times have ranged types (see inputs.stet), and one that's out of range does, so check a number from outside with `motion.Scale.of` or `motion.Time.of`.
 
 ## What's proved
-- One reading does to its track's filter exactly what it does in the plain filter in plain.stet, and gets the same verdict. A SIMD lane's step corrects just when the plain filter does, to the same state, and otherwise changes nothing.
-- In that filter, a rejected reading leaves the position, velocity and uncertainty as they were. So does any reading outside a started track's gate, unless it's reported as a restart.
-- In that filter, a track restarts exactly when its surprises since the last accepted reading reach the limit, and restarts at that reading's position.
-- Adding or removing an object leaves every other's filter and stored history as they were.
-- A removed id finds nothing, whatever is added, removed or updated later.
+These hold for every input, of the code that callers run, lanes and all. The claims are in motion.stet, report.stet, plain.stet and proved.stet.
+
+- **A batch matches the plain filter.** Every verdict and every track's filter is what the filter in plain.stet gives, one reading at a time, and `estimate` and `forecast` are made from its predictions.
+- **The lists match the verdicts.** `accepted()`, `rejected()` and `restarted()` have just the right positions, in order.
+- **The gate protects the estimate.** A reading outside a started track's gate is rejected, unless it's reported as a restart. A rejected reading leaves every estimate, forecast and history as it would have been without it. It can still count as a surprise, and so bring a later restart nearer.
+- **Restarts come on time.** A track restarts exactly when its surprises since the last accepted reading reach the limit, and restarts at that reading's position.
+- **Tracks are independent.** A track's estimates, forecasts and history are the same to the last bit, whatever other tracks' readings are in a batch, and when another is added or removed.
+- **A history has the right points.** It has one for each of the track's last `history_size` accepted readings, with starts and restarts marked. Each is the filter's state from that time, smoothed by the points after it as far as the next restart, and by none beyond. `smoothed_at` uses the same points.
+- **Ids are kept straight.** A removed id finds nothing, whatever is added, removed or updated later. `tracks()` lists each track once, and `size` counts them.
+- **No filter's variance goes negative,** however extreme the readings.
+- **No reading or call causes a panic,** given settings and times that are in range. `stet add` reports two guards, which are on counts that would take 2^56 tracks to overflow. It proves the others again, which takes about half a minute the first time.
+
+The proofs take the formulas as they're written, assume that memory doesn't run out, and stop at the source code.
 
 ## What's only tested
-- That a whole batch gives the verdicts and filters that the plain filter would, one reading at a time, and so that no track's filter depends on another's readings. The steps are proved, but not the code that hands readings to them and stores their results.
-- That the accepted, rejected and restarted lists match the verdicts.
-- That the formulas, including the gate's, are a Kalman filter and a Rauch-Tung-Striebel smoother. They're compared with textbook matrices, and their stated errors with simulated motion.
-- Estimates, forecasts and histories, which are compared bit for bit with those of the plain bank in plain_bank.stet.
-- That a history ignores rejected readings, other tracks' readings and their removal, and never blends across a restart.
-- That extreme settings and readings cause no panic, and leave the estimates finite. Some indexes inside the package are checked at run time.
+- That the formulas are a Kalman filter and a Rauch-Tung-Striebel smoother. That includes the gate's, and those that turn variances into an estimate's errors. They're compared with textbook matrices, and their stated errors with simulated motion. The smoother is also compared bit for bit with the one in plain_smoother.stet.
+- That extreme settings and readings leave every estimate and history finite, in the lanes and outside them.
+- That real vector instructions give the answers of the plain bank in plain_bank.stet. The scripts in test/ try AVX-512 and AVX2, with large fleets, long histories and extreme settings.
+- That ordinary readings do go through the lanes, which only matters for speed.
 
 ## Speed
 These times are for one core of a shared Xeon with AVX-512. With AVX2, a batch takes 5 to 30% longer.
