@@ -65,7 +65,7 @@ The default settings suit road vehicles, in meters.
 No reading causes a panic. Your own settings and times have ranged types (see inputs.stet), and one that's out of range does, so check a number from outside with `motion.Scale.of` or `motion.Time.of`.
 
 ## What's proved
-These hold for every input, of the code that callers run, lanes and all. The claims are in motion.stet, report.stet, plain.stet and proved.stet.
+These hold for every input, of the code that callers run, lanes and all. The claims are in motion.stet, report.stet, estimate.stet, plain.stet and proved.stet.
 
 - **A batch matches the plain filter.** Every verdict and every track's filter is what the filter in plain.stet gives, one reading at a time, and `estimate` and `forecast` are made from its predictions.
 - **The lists match the verdicts.** `accepted()`, `rejected()` and `restarted()` have just the right positions, in order.
@@ -75,7 +75,7 @@ These hold for every input, of the code that callers run, lanes and all. The cla
 - **A history has the right points.** It has one for each of the track's last `history_size` accepted readings, with starts and restarts marked. Each is the filter's state from that time, smoothed by the points after it as far as the next restart, and by none beyond. `smoothed_at` uses the same points.
 - **Ids are kept straight.** A removed id finds nothing, whatever is added, removed or updated later. `tracks()` lists each track once, and `size` counts them.
 - **No filter's variance goes negative,** however extreme the readings.
-- **No reading or call causes a panic,** given settings and times that are in range. `stet add` reports two guards, which are on counts that would take 2^56 tracks to overflow. It proves the others again, which takes about half a minute the first time.
+- **Every call returns, with no panic,** given settings and times that are in range, until 2^56 tracks have been added. `stet add` reports two guards, which are on those counts of tracks. It proves the others again, which takes about half a minute the first time.
 
 The proofs take the formulas as they're written, assume that memory doesn't run out, and stop at the source code.
 

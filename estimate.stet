@@ -13,7 +13,12 @@ pub data Estimate {
   velocity_error: F64,
 }
 
-pub fn Estimate.distance_to(self, x: F64, y: F64) -> F64 { (@x - x).hypot(@y - y) }
+pub fn Estimate.distance_to(self, x: F64, y: F64) -> F64 {
+  claim never panics
+  claim terminates
+
+  (@x - x).hypot(@y - y)
+}
 
 pub fn of_state(state: State) -> Estimate {
   Estimate {

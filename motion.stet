@@ -60,6 +60,8 @@ pub type Bank {
 
 pub fn Bank.new(settings: Settings = Settings {}) -> Bank {
   claim identical(result.settings, settings) and result.size == 0
+  claim never panics
+  claim terminates
 
   var log = Trails.new(settings.history_size)
   log.add_slot()  // For the spare.
@@ -72,6 +74,7 @@ pub fn Bank.add(edit self) -> TrackId {
   claim @estimate(result) is none and @history(result)?.size == 0
   claim result.serial == @last_serial and @last_serial > old @last_serial
   claim every other: TrackId { other == result or @is_undisturbed(other, old self) }
+  claim terminates
 
   slot = @vacant_slots.pop() else { @add_slot() }
   @last_serial += 1
@@ -94,6 +97,8 @@ pub fn Bank.remove(edit self, track: TrackId) -> Bool {
   claim result == (old self).has(track) and not @has(track)
   claim @size == old @size - Int(result) and @last_serial == old @last_serial
   claim every other: TrackId { other == track or @is_undisturbed(other, old self) }
+  claim never panics
+  claim terminates
 
   if not @has(track) { return false }
   @filters.set(track.slot, Filter {}, trails.empty)
@@ -103,7 +108,12 @@ pub fn Bank.remove(edit self, track: TrackId) -> Bool {
   true
 }
 
-pub fn Bank.has(self, track: TrackId) -> Bool { @filters.has(track) }
+pub fn Bank.has(self, track: TrackId) -> Bool {
+  claim never panics
+  claim terminates
+
+  @filters.has(track)
+}
 
 fn Bank.filter_of(self, track: TrackId) -> Filter? {
   if @has(track) { @filters.get(track.slot) } else { none }
@@ -135,6 +145,8 @@ pub fn Bank.update(edit self, now: Time, readings: [Reading]) -> Report {
 
   claim every track: TrackId { @has(track) == (old self).has(track) }
   claim identical((@now, @settings), (now, old @settings)) and @last_serial == old @last_serial
+  claim never panics
+  claim terminates
 
   @now = now
   Report { verdicts: batch.run(edit @filters, edit @trails, readings, now, @settings) }
@@ -144,6 +156,8 @@ pub fn Bank.update(edit self, now: Time, readings: [Reading]) -> Report {
 // had a valid reading yet.
 pub fn Bank.estimate(self, track: TrackId) -> Estimate? {
   claim identical(result, @forecast(track, 0.0))
+  claim never panics
+  claim terminates
 
   @forecast(track, 0.0)
 }
@@ -161,6 +175,8 @@ pub fn Bank.forecast(self, track: TrackId, ahead: Seconds) -> Estimate? {
       none
     },
   )
+  claim never panics
+  claim terminates
 
   state = try @state_of(track)
 
@@ -174,6 +190,8 @@ pub fn Bank.last_seen(self, track: TrackId) -> F64? {
     result,
     if @filter_of(track) is some(found) and found.is_started { found.state.time } else { none },
   )
+  claim never panics
+  claim terminates
 
   @state_of(track)?.time
 }
@@ -195,6 +213,9 @@ pub fn Bank.history(self, track: TrackId) -> List<HistoryPoint>? {
     }
   }
 
+  claim never panics
+  claim terminates
+
   if @has(track) { history.points(@trail_in(track.slot), @settings) } else { none }
 }
 
@@ -207,6 +228,8 @@ pub fn Bank.smoothed_at(self, track: TrackId, time: Time) -> Estimate? {
     result,
     if @has(track) { history.estimate_at(trail, time, 0, @settings) } else { none },
   )
+  claim never panics
+  claim terminates
 
   if @has(track) { history.smoothed_at(@trail_in(track.slot), time, @settings) } else { none }
 }
@@ -225,6 +248,9 @@ pub fn Bank.tracks(self) -> List<TrackId> {
   claim every i in 0..result.size {
     every j in 0..i { result[j] != result[i] }
   }
+
+  claim never panics
+  claim terminates
 
   var tracks = List<TrackId>()
   for slot, tag in @filters.tags {
@@ -253,6 +279,9 @@ internal spec fn Bank.is_outside_gate(self, reading: Reading) -> Bool {
     and found.is_started
     and plain.is_outside_gate(found.state, reading, @settings)
 }
+
+// Fewer than 2^56 tracks have ever been added.
+internal spec fn Bank.has_ids_left(self) -> Bool { @last_serial < 1 << 56 }
 
 // The id was handed out and then removed.
 internal spec fn Bank.has_retired(self, track: TrackId) -> Bool {

@@ -59,6 +59,14 @@ pub fn add_a_neighbor(edit bank: Bank, question: Question) {
   _ = bank.add()
 }
 
+// Each of the other calls claims this itself, since it needs no condition.
+pub fn add_without_a_panic(edit bank: Bank) -> TrackId {
+  proved require bank.has_ids_left()
+  claim never panics
+
+  bank.add()
+}
+
 // Applies a batch, and compares that with leaving out its last reading.
 pub fn compare_last_reading(
   edit bank: Bank,

@@ -32,6 +32,8 @@ pub fn Report.accepted(self) -> List<Size> {
   }
 
   claim is_ascending(result)
+  claim never panics
+  claim terminates
 
   @positions_where(verdict => comes_before_outlier(verdict))
 }
@@ -42,6 +44,8 @@ pub fn Report.rejected(self) -> List<Size> {
   }
 
   claim is_ascending(result)
+  claim never panics
+  claim terminates
 
   @positions_where(verdict => not comes_before_outlier(verdict))
 }
@@ -53,6 +57,8 @@ pub fn Report.restarted(self) -> List<Size> {
   }
 
   claim is_ascending(result)
+  claim never panics
+  claim terminates
 
   @positions_where(verdict => verdict == :restarted)
 }
