@@ -70,7 +70,8 @@ These hold for every input, of the code that callers run, lanes and all. The cla
 - **A batch matches the plain filter.** Every verdict and every track's filter is what the filter in plain.stet gives, one reading at a time, and `estimate` and `forecast` are made from its predictions.
 - **The lists match the verdicts.** `accepted()`, `rejected()` and `restarted()` have just the right positions, in order.
 - **The gate protects the estimate.** A reading outside a started track's gate is rejected, unless it's reported as a restart. A rejected reading leaves every estimate, forecast and history as it would have been without it. It can still count as a surprise, and so bring a later restart nearer.
-- **Restarts come on time.** A track restarts exactly when its surprises since the last accepted reading reach the limit, and restarts at that reading's position.
+- **A good reading is used.** One that none of the reasons above rejects starts or corrects its track.
+- **Restarts come on time.** A track restarts exactly when its surprises since the last accepted reading reach the limit. `estimate` then has it at that reading's position, at rest.
 - **Tracks are independent.** A track's estimates, forecasts and history are the same to the last bit, whatever other tracks' readings are in a batch, and when another is added or removed.
 - **A history has the right points.** It has one for each of the track's last `history_size` accepted readings, with starts and restarts marked. Each is the filter's state from that time, smoothed by the points after it as far as the next restart, and by none beyond. `smoothed_at` uses the same points.
 - **Ids are kept straight.** A removed id finds nothing, whatever is added, removed or updated later. `tracks()` lists each track once, and `size` counts them.
@@ -80,7 +81,7 @@ These hold for every input, of the code that callers run, lanes and all. The cla
 The proofs take the formulas as they're written, assume that memory doesn't run out, and stop at the source code.
 
 ## What's only tested
-- That the formulas are a Kalman filter and a Rauch-Tung-Striebel smoother. That includes the gate's, and those that turn variances into an estimate's errors. They're compared with textbook matrices, and their stated errors with simulated motion. The smoother is also compared bit for bit with the one in plain_smoother.stet.
+- That the formulas are a Kalman filter and a Rauch-Tung-Striebel smoother. That includes the gate's, and turning a filter's state into an `Estimate`. They're compared with textbook matrices, and their stated errors with simulated motion. The smoother is also compared bit for bit with the one in plain_smoother.stet.
 - That extreme settings and readings leave every estimate and history finite, in the lanes and outside them.
 - That real vector instructions give the answers of the plain bank in plain_bank.stet. The scripts in test/ try AVX-512 and AVX2, with large fleets, long histories and extreme settings.
 - That ordinary readings do go through the lanes, which only matters for speed.

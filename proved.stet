@@ -5,6 +5,7 @@ part proofs/laws
 
 import ./filter { Filter }
 import ./history
+import ./kalman { State }
 import ./motion {
   Bank, Estimate, HistoryPoint, Reading, Report, Seconds, Settings, Time, TrackId, Verdict,
 }
@@ -65,6 +66,35 @@ pub fn add_without_a_panic(edit bank: Bank) -> TrackId {
   claim never panics
 
   bank.add()
+}
+
+pub fn send_one_reading(edit bank: Bank, now: Time, reading: Reading) -> Verdict {
+  // A good reading is never thrown away, and never restarts its track.
+  claim if is_good(old bank, now, reading) { result is :started | :corrected }
+
+  // A track that begins anew is reported at that reading, at rest, wherever it was going before.
+  claim if result is :started | :restarted {
+    bank.estimate(reading.track) is some(found)
+      and (found.x, found.y, found.vx, found.vy) == (reading.x, reading.y, 0.0, 0.0)
+  }
+
+  verdict = bank.update(now, [reading]).verdicts[0]
+
+  proof if verdict is :started | :restarted {
+    state = bank.snapshot().at(reading.track.slot).filter.state
+    rest_stays_put(state, reading, max(now, state.time) + 0.0, bank.settings)
+  }
+
+  verdict
+}
+
+// None of README.md's reasons for rejecting a reading applies.
+spec fn is_good(bank: Bank, now: Time, reading: Reading) -> Bool {
+  bank.has(reading.track)
+    and [reading.time, reading.x, reading.y].all(number => -1e15 <= number <= 1e15)
+    and 1e-15 <= reading.accuracy <= 1e15
+    and (bank.last_seen(reading.track) else reading.time) <= reading.time <= now
+    and not bank.is_outside_gate(reading)
 }
 
 // Applies a batch, and compares that with leaving out its last reading.

@@ -72,3 +72,13 @@ test "a track in the lanes ends up as it would alone, while its neighbors move o
   expect answers(bank, question) == answers(alone, question) and alone.last_seen(tracks[3]) == 40.0
   expect bank.last_seen(tracks[4]) == 40.0 and alone.last_seen(tracks[4]) == 39.0
 }
+
+test "a good reading is used, and a restart leaves a moving track at rest on its reading" {
+  (start, tracks) = cruising(Settings { surprises_to_restart: 1 })
+  var bank = copy start
+  good = readings_at(tracks, 40.0)[0]
+  expect send_one_reading(edit bank, 40.0, good) == :corrected
+  expect send_one_reading(edit bank, 45.0, Reading { ..good, y: 900.0 }) == :restarted
+  expect bank.estimate(good.track) is some(found)
+    and (found.time, found.x, found.y, found.vx, found.vy) == (45.0, 400.0, 900.0, 0.0, 0.0)
+}

@@ -144,3 +144,13 @@ proof fn older_points_are_kept(
     older_points_are_kept(trail, earlier, added, count - 1, settings)
   }
 }
+
+// However long it coasts, a track that's at rest stays where it is.
+proof fn rest_stays_put(state: State, reading: Reading, time: F64, settings: Settings) {
+  spec later = plain.predicted(state, time, settings)
+
+  require identical((state.x, state.y, state.vx, state.vy), (reading.x, reading.y, 0.0, 0.0))
+  require [reading.x, reading.y, state.time, time].all(number => number.abs() <= 1e15)
+
+  claim (later.x, later.y, later.vx, later.vy) == (reading.x, reading.y, 0.0, 0.0)
+}
