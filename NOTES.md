@@ -2,7 +2,7 @@
 
 ## Open questions
 - **Are two dimensions enough?** SPEC.md speaks of a map, so a position is an x and a y on a flat plane, and a reading's error is the same in every direction. There's no altitude, and callers project latitude and longitude themselves.
-- **Must repeated surprises agree with each other?** SPEC.md doesn't say, so they needn't. Three unrelated leaps in a row restart a track at the third, and three good readings bring it back.
+- **Must repeated surprises agree with each other?** SPEC.md doesn't say, so they needn't. Three unrelated leaps in a row restart a track at the third. Three good readings bring it back from far away. From nearby it takes more, since the way back passes for a velocity: at a reading a second, a leap of 300 m takes six, and the estimate overshoots by 200 m.
 - **Should a reading that arrives out of order still be used?** It's rejected as late, since using it would mean rewriting estimates that callers have already seen.
 
 ## Rules that must always hold

@@ -172,3 +172,23 @@ test "a leap leaves the estimate where no reading at all would" (seed: u32) {
   _ = quiet.update(21.0, [])
   expect leaped.estimate(van) == quiet.estimate(van)
 }
+
+test "good readings bring back a track that leaps have restarted, though a near one takes longer" {
+  // A restarted track's gate is wide, so it takes the way back from a near leap for a velocity.
+  (leap, expected) = each(
+    (5000.0, "outlier outlier restarted"),
+    (300.0, "outlier outlier corrected outlier outlier restarted"),
+  )
+
+  (start, van) = cruising()
+  var bank = copy start
+  on_road = List.filled_by(20, i => reading_at(van, F64(21 + i), 10.0 * F64(21 + i)))
+  leaps = List.filled_by(3, i => Reading { ..on_road[i], y: [9e4, -7e4, leap][i] })
+  expect bank.update(23.0, leaps).restarted() == [2]
+
+  verdicts = bank.update(40.0, on_road[3..]).verdicts
+  count = expected.words().count()
+  expect verdicts[..count].map(verdict => verdict.name).join(" ") == expected
+  expect verdicts[count..].all(verdict => verdict == :corrected)
+  expect bank.current(van).distance_to(400.0, 0.0) < 0.1
+}
