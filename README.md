@@ -33,13 +33,13 @@ Positions are on a flat plane, in any one unit, so project latitude and longitud
 
 | Call | What it does |
 |-|-|
-| `add()`, `remove(track)` | Adds an object and returns its `TrackId`, or forgets one. Use an id only with its own bank. |
+| `add()`, `remove(track)` | Adds an object and returns its `TrackId`, or forgets one. Use an id only with its own bank, since in another it may name some other object. |
 | `has(track)`, `tracks()`, `size` | Says which objects there are. |
 | `update(now, readings)` | Applies a batch, as if one reading at a time. An object may have no readings in it, or several. |
 | `estimate(track)`, `forecast(track, seconds)` | Gives position, velocity and their errors, at `now` or that long after. |
 | `last_seen(track)` | Gives the time of the last accepted reading. A silent track coasts until you remove it. |
 | `history(track)` | Gives a backward-smoothed estimate for each of the last accepted readings, and marks restarts. |
-| `smoothed_at(track, time)` | Gives one for any time since that history began, even inside a gap. |
+| `smoothed_at(track, time)` | Gives one for any time since that history began, even inside a gap. Each call smooths all the points after that time. |
 
 `update` returns a report, whose `accepted()`, `rejected()` and `restarted()` list positions in the batch. Its `verdicts` say why:
 
@@ -57,12 +57,14 @@ The default settings suit road vehicles, in meters.
 | Setting | Default | Meaning |
 |-|-|-|
 | `velocity_drift` | 2 | How much velocity typically changes in a second. More follows turns better, and smooths less. |
-| `start_speed` | 30 | How fast a new object might be going. |
+| `start_speed` | 30 | How fast a new object might be going. One that's more than `gate` times as fast keeps restarting. |
 | `gate` | 4 | How many standard deviations a reading may lie from the prediction. |
 | `surprises_to_restart` | 3 | How many readings in a row outside the gate restart a track. |
-| `history_size` | 32 | How many accepted readings a history holds, at about 42 bytes each. Room for the first 32 is taken when a track is added. 0 keeps none. |
+| `history_size` | 32 | How many accepted readings a history holds. Room for the first 32 is taken when a track is added, at 42 bytes each. A longer history grows as it fills, to between 40 and 80 bytes a reading. 0 keeps none. |
 
 No reading causes a panic. Your own settings and times have ranged types (see inputs.stet), and one that's out of range does, so check a number from outside with `motion.Scale.of` or `motion.Time.of`.
+
+An estimate's errors leave out rounding, which is about 1e-16 of the largest position that went into it. After a reading at 1e15 ± 1e15, one at 12.3 ± 0.01 gives 12.25 ± 0.01.
 
 ## What's proved
 These hold for every input, of the code that callers run, lanes and all. The claims are in motion.stet, report.stet, estimate.stet, plain.stet and proved.stet.
@@ -110,3 +112,5 @@ These times are for one core of a shared Xeon with AVX-512. With AVX2, a batch t
 | 10%, shuffled | 0 | 23 | 12 | 16 |
 
 Most of a batch's time goes to writing histories, so set `history_size` to 0 if you don't read them. One of more than 32 readings about doubles a batch's time. A million tracks take about 1.5 GB, and 0.05 s a batch.
+
+Read a long history with `history`. For a day of readings a second apart, that takes 4 ms, while calling `smoothed_at` for each second takes two minutes.

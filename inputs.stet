@@ -24,13 +24,14 @@ pub data Settings {
   gate: Scale = 4.0,
   // The track restarts at this many readings in a row outside the gate.
   surprises_to_restart: Count = 3,
-  // How many accepted readings each track's history holds, at about 42 bytes each. 0 keeps none.
+  // How many accepted readings each track's history holds, at 40 to 80 bytes each. 0 keeps none.
   history_size: Size = 32,
 }
 
 type Serial = Size where it >= 1
 
-// Names one object. Use it only with the bank that it came from.
+// Names one object. Use it only with the bank that it came from, since in another it may name some
+// other object.
 pub type TrackId { internal slot: Size, internal serial: Serial }
 
 pub TrackId is Equal
