@@ -72,7 +72,7 @@ These hold for every input, of the code that callers run, lanes and all. The cla
 - **A batch matches the plain filter.** Every verdict and every track's filter is what the filter in plain.stet gives, one reading at a time, and `estimate` and `forecast` are made from its predictions.
 - **The lists match the verdicts.** `accepted()`, `rejected()` and `restarted()` have just the right positions, in order.
 - **The gate protects the estimate.** A reading outside a started track's gate is rejected, unless it's reported as a restart. A rejected reading leaves every estimate, forecast and history as it would have been without it. It can still count as a surprise, and so bring a later restart nearer.
-- **A good reading is used.** One that none of the reasons above rejects starts or corrects its track.
+- **A good reading is used.** One that's valid and on time starts its track if it's the first, and otherwise corrects it if it's inside the gate.
 - **Restarts come on time.** A track restarts exactly when its surprises since the last accepted reading reach the limit. `estimate` then has it at that reading's position, at rest.
 - **Tracks are independent.** A track's estimates, forecasts and history are the same to the last bit, whatever other tracks' readings are in a batch, and when another is added or removed.
 - **A history has the right points.** It has one for each of the track's last `history_size` accepted readings, with starts and restarts marked. Each is the filter's state from that time, smoothed by the points after it as far as the next restart, and by none beyond. `smoothed_at` uses the same points.

@@ -70,7 +70,9 @@ pub fn add_without_a_panic(edit bank: Bank) -> TrackId {
 
 pub fn send_one_reading(edit bank: Bank, now: Time, reading: Reading) -> Verdict {
   // A good reading is never thrown away, and never restarts its track.
-  claim if is_good(old bank, now, reading) { result is :started | :corrected }
+  claim if is_good(old bank, now, reading) {
+    result == if (old bank).last_seen(reading.track) is none { :started } else { :corrected }
+  }
 
   // A track that begins anew is reported at that reading, at rest, wherever it was going before.
   claim if result is :started | :restarted {
