@@ -1,0 +1,92 @@
+// How a bank counts surprises when sharp readings and vague ones are mixed.
+
+import ./motion { Bank, Estimate, Reading, Settings, TrackId, Verdict }
+
+// A reading on the x axis, for any track.
+data Fix { time: F64, x: F64, accuracy: F64 }
+
+// Tracks that all get the same readings.
+type Crowd { bank: Bank, tracks: List<TrackId>, is_batched: Bool }
+
+// A test that calls this runs for a crowd, whose readings go through the lanes, and for a lone
+// track, whose readings don't. Each gets them in one batch, and one at a time.
+fn Crowd.new(settings: Settings = Settings {}) -> Crowd {
+  var bank = Bank.new(settings)
+  tracks = List.filled_by(each(1, 9), _ => bank.add())
+  Crowd { bank, tracks, is_batched: each(false, true) }
+}
+
+// Returns the names of the verdicts, which have to be the same for every track.
+fn Crowd.send(edit self, now: F64, fixes: [Fix]) -> Text {
+  var names = List<Text>()
+  for batch in fixes.chunks(if @is_batched { fixes.size } else { 1 }) {
+    readings = batch.flat_map(fix => @tracks.map(track => {
+      Reading { track, time: fix.time, x: fix.x, y: 0.0, accuracy: fix.accuracy }
+    }))
+
+    for verdicts in @bank.update(now, readings).verdicts.chunks(@tracks.size) {
+      expect verdicts.all(verdict => verdict == verdicts[0])
+      names.push(verdicts[0].name)
+    }
+  }
+
+  names.join(" ")
+}
+
+// A crowd that has stood at the origin until time 9.
+fn parked(settings: Settings = Settings {}) -> Crowd {
+  var crowd = Crowd.new(settings)
+  _ = crowd.send(9.0, List.filled_by(10, i => Fix { time: F64(i), x: 0.0, accuracy: 4.0 }))
+  crowd
+}
+
+// Sends each x and accuracy, a second apart from time 10.
+fn Crowd.follow(edit self, steps: [(F64, F64)]) -> Text {
+  @send(
+    F64(9 + steps.size),
+    List.filled_by(steps.size, i => {
+      Fix { time: F64(10 + i), x: steps[i].0, accuracy: steps[i].1 }
+    }),
+  )
+}
+
+fn Crowd.estimate(self) -> Estimate { @bank.estimate(@tracks[0]) else panic("no estimate") }
+
+fn at_rest(time: F64, x: F64) -> Estimate {
+  Estimate { time, x, y: 0.0, vx: 0.0, vy: 0.0, position_error: 4.0, velocity_error: 30.0 }
+}
+
+const leap = (1000.0, 4.0)
+
+test "vague readings between the sharp ones don't hide a jump" {
+  var crowd = parked()
+  expect crowd.follow([leap, (1000.0, 500.0), leap, (1000.0, 500.0), leap])
+    == "outlier corrected outlier corrected restarted"
+  expect crowd.estimate() == at_rest(14.0, 1000.0)
+}
+
+test "a reading clears the count if the gate times its accuracy is under the miss" {
+  var crowd = parked()
+  expect crowd.follow([leap, (0.0, 249.0), leap, (0.0, 249.0), leap])
+    == "outlier corrected outlier corrected outlier"
+  expect crowd.estimate().distance_to(0.0, 0.0) == 0.0
+}
+
+test "it doesn't if the two are equal" {
+  var crowd = parked()
+  expect crowd.follow([leap, (0.0, 250.0), leap, (0.0, 250.0), leap])
+    == "outlier corrected outlier corrected restarted"
+}
+
+test "a sharp reading still clears the count after a vague one" {
+  var crowd = parked()
+  expect crowd.follow([leap, leap, (0.0, 500.0), (0.0, 4.0), leap, leap])
+    == "outlier outlier corrected corrected outlier outlier"
+}
+
+test "only the latest surprise's miss matters" {
+  (first, second, verdict) = each((5000.0, 1000.0, "restarted"), (1000.0, 5000.0, "outlier"))
+  var crowd = parked()
+  expect crowd.follow([(first, 4.0), (second, 4.0), (0.0, 500.0), leap])
+    == "outlier outlier corrected {verdict}"
+}
