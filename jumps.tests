@@ -1,6 +1,7 @@
 // How a bank counts surprises when sharp readings and vague ones are mixed.
 
-import ./motion { Bank, Estimate, Reading, Settings, TrackId, Verdict }
+import random
+import ./motion { Bank, Estimate, Reading, Settings, TrackId }
 
 // A reading on the x axis, for any track.
 data Fix { time: F64, x: F64, accuracy: F64 }
@@ -89,4 +90,49 @@ test "only the latest surprise's miss matters" {
   var crowd = parked()
   expect crowd.follow([(first, 4.0), (second, 4.0), (0.0, 500.0), leap])
     == "outlier outlier corrected {verdict}"
+}
+
+// What a caller can work out about a track's surprises, from its forecasts and its verdicts.
+type Watcher { track: TrackId, x: F64 = 0.0, y: F64 = 0.0, surprises: Int = 0, miss: F64 = 0.0 }
+
+// The object sometimes jumps. Its reading has any accuracy, and may be a leap, late, early or
+// broken.
+fn Watcher.any_reading(edit self, edit rng: random.Rng, now: F64) -> Reading {
+  if rng.chance(0.1) {
+    (@x, @y) = (@x + 800.0 * rng.normal(), @y + 800.0 * rng.normal())
+  }
+
+  honest = Reading { track: @track, time: now, x: @x, y: @y, accuracy: 1000.0.pow(rng.float()) }
+  match rng.below(20) {
+    0..=2 => Reading { ..honest, y: @y + 3000.0 * rng.normal() }
+    3 => Reading { ..honest, time: now - 50.0 }
+    4 => Reading { ..honest, time: now + 50.0 }
+    5 => Reading { ..honest, x: F64.nan() }
+    else => honest
+  }
+}
+
+test "enough surprises restart a track, and fewer never do, at any mix of accuracies" (seed: u32) {
+  var rng = random.new(seed)
+  settings = Settings { gate: 2.0 + 3.0 * rng.float(), surprises_to_restart: rng.between(1, 5) }
+  var bank = Bank.new(settings)
+  var watchers = List.filled_by(each(1, 9), _ => Watcher { track: bank.add() })
+  for second in 0..60 {
+    var readings = List<Reading>()
+    for edit watcher in watchers { readings.push(watcher.any_reading(edit rng, F64(second))) }
+
+    predictions = watchers.map(watcher => bank.forecast(watcher.track, 1.0))
+    for i, verdict in bank.update(F64(second), readings).verdicts {
+      edit watcher = watchers[i]
+      reading = readings[i]
+      if verdict is :outlier | :restarted {
+        watcher.surprises += 1
+        watcher.miss = (predictions[i] else panic("no forecast")).distance_to(reading.x, reading.y)
+        expect (verdict == :restarted) == (watcher.surprises == settings.surprises_to_restart)
+      }
+
+      is_refuted = verdict == :corrected and settings.gate * reading.accuracy < watcher.miss
+      if is_refuted or verdict == :restarted { watcher.surprises = 0 }
+    }
+  }
 }

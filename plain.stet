@@ -114,6 +114,14 @@ pub fn is_outside_gate(state: State, reading: Reading, settings: Settings) -> Bo
   not miss_x * miss_x + miss_y * miss_y <= settings.gate * settings.gate * variance
 }
 
+// How far a reading is from the position that was predicted for its time.
+pub fn miss_of(state: State, reading: Reading, settings: Settings) -> F64 {
+  expected = predicted(state, reading.time, settings)
+  miss_x = reading.x - expected.x
+  miss_y = reading.y - expected.y
+  (miss_x * miss_x + miss_y * miss_y).sqrt()
+}
+
 pub fn predicted(state: State, time: F64, settings: Settings) -> State {
   claim if state.has_no_negative_variance() and not time < state.time {
     result.has_no_negative_variance()

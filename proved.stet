@@ -231,6 +231,57 @@ spec fn accepted_count(
   range_list(0, count).count(i => readings[i].track == track and verdicts[i].is_accepted)
 }
 
+// Applies a batch of one track's readings, which begins with a surprise.
+pub fn follow_a_jump(edit bank: Bank, now: Time, readings: [Reading]) -> Report {
+  spec last = readings.size - 1
+  spec first = (old bank).snapshot().at(readings[0].track.slot).filter
+  spec replay = Replay { readings, now, settings: (old bank).settings }
+
+  require readings.size >= 2 and readings.all(reading => reading.track == readings[0].track)
+
+  // However many readings come between the surprises, if none is sharp enough to say that they were
+  // wrong, then the one that reaches the limit restarts the track, and an earlier one doesn't.
+  claim if is_unrefuted(replay, result.verdicts, last, first)
+      and result.verdicts[last] is :outlier | :restarted {
+    surprises = first.surprises + result.verdicts[..last].count(verdict => verdict == :outlier) + 1
+    (result.verdicts[last] == :restarted) == (surprises >= replay.settings.surprises_to_restart)
+  }
+
+  report = bank.update(now, readings)
+
+  proof if is_unrefuted(replay, report.verdicts, last, first) {
+    surprises_add_up(replay, report.verdicts, last, first)
+  }
+
+  report
+}
+
+// The first `count` readings begin with an outlier. Each of the others was rejected too, or was a
+// correction that's too vague to say that the latest outlier was wrong.
+spec fn is_unrefuted(replay: Replay, verdicts: [Verdict], count: Int, first: Filter) -> Bool {
+  require 1 <= count <= replay.readings.size and verdicts.size == replay.readings.size
+
+  verdicts[0] == :outlier and every i in 1..count {
+    reach = replay.settings.gate * replay.readings[i].accuracy
+    not verdicts[i].is_accepted
+      or (verdicts[i] == :corrected and reach >= latest_miss(replay, verdicts, i, first))
+  }
+}
+
+// The miss of the last outlier among the first `count` readings, which begin with one.
+spec fn latest_miss(replay: Replay, verdicts: [Verdict], count: Int, first: Filter) -> F64 {
+  require 1 <= count <= replay.readings.size and verdicts.size == replay.readings.size
+  decreases count
+
+  if count > 1 and verdicts[count - 1] != :outlier {
+    return latest_miss(replay, verdicts, count - 1, first)
+  }
+
+  reading = replay.readings[count - 1]
+  before = replay.filter_after(count - 1, reading.track.slot, first)
+  plain.miss_of(before.state, reading, replay.settings)
+}
+
 pub type Change = add | remove(TrackId) | update(Time, List<Reading>)
 
 // A removed id finds nothing, whatever happens to the bank afterward.

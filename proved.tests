@@ -82,3 +82,12 @@ test "a good reading is used, and a restart leaves a moving track at rest on its
   expect bank.estimate(good.track) is some(found)
     and (found.time, found.x, found.y, found.vx, found.vy) == (45.0, 400.0, 900.0, 0.0, 0.0)
 }
+
+test "a jump restarts its track after any number of vague readings" {
+  (start, tracks) = cruising(Settings {})
+  var bank = copy start
+  leap = Reading { ..readings_at(tracks, 40.0)[0], y: 900.0 }
+  vague = List.filled(each(0, 1, 200), Reading { ..leap, accuracy: 2000.0 })
+  readings = [leap] + vague + [leap] + vague + [leap]
+  expect follow_a_jump(edit bank, 40.0, readings).restarted() == [readings.size - 1]
+}

@@ -145,6 +145,25 @@ proof fn older_points_are_kept(
   }
 }
 
+// Until something refutes them, every outlier stays in the count.
+proof fn surprises_add_up(replay: Replay, verdicts: [Verdict], count: Int, first: Filter) {
+  spec track = replay.readings[0].track
+  spec filter = replay.filter_after(count, track.slot, first)
+
+  require 1 <= count <= replay.readings.size and verdicts.size == replay.readings.size
+  require every i, reading in replay.readings {
+    reading.track == track and verdicts[i] == replay.verdict(i, first)
+  }
+
+  require is_unrefuted(replay, verdicts, count, first)
+  decreases count
+
+  claim filter.surprises
+    == first.surprises + verdicts[..count].count(verdict => verdict == :outlier)
+
+  if count > 1 { surprises_add_up(replay, verdicts, count - 1, first) }
+}
+
 // However long it coasts, a track that's at rest stays where it is.
 proof fn rest_stays_put(state: State, reading: Reading, time: F64, settings: Settings) {
   spec later = plain.predicted(state, time, settings)
