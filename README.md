@@ -52,6 +52,8 @@ Positions are on a flat plane, in any one unit, so project latitude and longitud
 | `invalid` | was rejected for a NaN, a number beyond ±1e15, or an accuracy under 1e-15 |
 | `unknown_track` | was rejected because its track has been removed |
 
+A reading outside the gate is a *surprise*, and its *miss* is its distance from the position that was predicted for its time. A `corrected` reading clears the count of surprises only if `gate` times its accuracy is less than the latest miss. Otherwise it's too vague to say that the surprise was wrong, so it's blended in and the count stays as it was.
+
 The default settings suit road vehicles, in meters.
 
 | Setting | Default | Meaning |
@@ -59,7 +61,7 @@ The default settings suit road vehicles, in meters.
 | `velocity_drift` | 2 | How much velocity typically changes in a second. More follows turns better, and smooths less. |
 | `start_speed` | 30 | How fast a new object might be going. One that's more than `gate` times as fast keeps restarting. |
 | `gate` | 4 | How many standard deviations a reading may lie from the prediction. |
-| `surprises_to_restart` | 3 | How many readings in a row outside the gate restart a track. |
+| `surprises_to_restart` | 3 | How many surprises restart a track, if nothing clears the count between them. |
 | `history_size` | 32 | How many accepted readings a history holds. Room for the first 32 is taken when a track is added, at 42 bytes each. A longer history grows as it fills, to between 40 and 80 bytes a reading. 0 keeps none. |
 
 No reading causes a panic. Your own settings and times have ranged types (see inputs.stet), and one that's out of range does, so check a number from outside with `motion.Scale.of` or `motion.Time.of`.
@@ -71,9 +73,9 @@ These hold for every input, of the code that callers run, lanes and all. The cla
 
 - **A batch matches the plain filter.** Every verdict and every track's filter is what the filter in plain.stet gives, one reading at a time, and `estimate` and `forecast` are made from its predictions.
 - **The lists match the verdicts.** `accepted()`, `rejected()` and `restarted()` have just the right positions, in order.
-- **The gate protects the estimate.** A reading outside a started track's gate is rejected, unless it's reported as a restart. A rejected reading leaves every estimate, forecast and history as it would have been without it. It can still count as a surprise, and so bring a later restart nearer.
+- **The gate protects the estimate.** A reading outside a started track's gate is rejected, unless it's reported as a restart. A rejected reading leaves every estimate, forecast and history as it would have been without it. It can still count as a surprise, and so change when a later restart comes.
 - **A good reading is used.** One that's valid and on time starts its track if it's the first, and otherwise corrects it if it's inside the gate.
-- **Restarts come on time.** A track restarts exactly when its surprises since the last accepted reading reach the limit. `estimate` then has it at that reading's position, at rest.
+- **Restarts come on time.** A track restarts exactly when its count of surprises reaches the limit, however many too-vague readings come between them. Only a start, a restart or a correction that isn't too vague clears the count. After a restart, `estimate` has the track at that reading's position, at rest.
 - **Tracks are independent.** A track's estimates, forecasts and history are the same to the last bit, whatever other tracks' readings are in a batch, and when another is added or removed.
 - **A history has the right points.** It has one for each of the track's last `history_size` accepted readings, with starts and restarts marked. Each is the filter's state from that time, smoothed by the points after it as far as the next restart, and by none beyond. `smoothed_at` uses the same points.
 - **Ids are kept straight.** A removed id finds nothing, whatever is added, removed or updated later. `tracks()` lists each track once, and `size` counts them.
@@ -83,8 +85,9 @@ These hold for every input, of the code that callers run, lanes and all. The cla
 The proofs take the formulas as they're written, assume that memory doesn't run out, and stop at the source code.
 
 ## What's only tested
-- That the formulas are a Kalman filter and a Rauch-Tung-Striebel smoother. That includes the gate's, and turning a filter's state into an `Estimate`. They're compared with textbook matrices, and their stated errors with simulated motion. The smoother is also compared bit for bit with the one in plain_smoother.stet.
+- That the formulas are a Kalman filter and a Rauch-Tung-Striebel smoother. That includes the gate's and the miss's, and turning a filter's state into an `Estimate`. They're compared with textbook matrices, and their stated errors with simulated motion. The smoother is also compared bit for bit with the one in plain_smoother.stet.
 - That extreme settings and readings leave every estimate and history finite, in the lanes and outside them.
+- That a track whose readings all have the same accuracy never finds one of them too vague.
 - That real vector instructions give the answers of the plain bank in plain_bank.stet. The scripts in test/ try AVX-512 and AVX2, with large fleets, long histories and extreme settings.
 - That ordinary readings do go through the lanes, which only matters for speed.
 

@@ -10,8 +10,10 @@ pub data Filter {
   // Matches the serial of the track's id. It's 0, which no id has, where there's no track.
   serial: Size = 0,
   is_started: Bool = false,
-  // Readings outside the gate since the last accepted one.
-  surprises: Int = 0,
+  // Readings outside the gate since the count was last cleared.
+  surprises: Int where it >= 0 = 0,
+  // How far the latest of them was from its prediction. It's 0 while there are none.
+  miss: F64 = 0.0,
   // As of the last accepted reading.
   state: State = State {},
 }
@@ -22,6 +24,11 @@ inline fn is_valid(reading: Reading) -> Bool {
     & (reading.y.abs() <= max_magnitude)
     & (reading.accuracy >= min_scale)
     & (reading.accuracy <= max_magnitude)
+}
+
+// Whether a correction this accurate shows that a surprise with this miss was wrong.
+pub inline fn refutes(accuracy: F64, miss: F64, settings: Settings) -> Bool {
+  settings.gate * accuracy < miss
 }
 
 pub inline fn step(
@@ -40,11 +47,17 @@ pub inline fn step(
     if reading.time < filter.state.time { return (filter, :late) }
     prediction = filter.state.predicted(reading.time, settings)
     if prediction.is_in_gate(reading, settings) {
-      return (Filter { ..filter, surprises: 0, state: prediction.corrected(reading) }, :corrected)
+      state = prediction.corrected(reading)
+      if filter.surprises > 0 and not refutes(reading.accuracy, filter.miss, settings) {
+        return (Filter { ..filter, state }, :corrected)
+      }
+
+      return (Filter { ..filter, surprises: 0, miss: 0.0, state }, :corrected)
     }
 
     if filter.surprises < settings.surprises_to_restart - 1 {
-      return (Filter { ..filter, surprises: filter.surprises + 1 }, :outlier)
+      miss = prediction.miss(reading)
+      return (Filter { ..filter, surprises: filter.surprises + 1, miss }, :outlier)
     }
   }
 
@@ -53,7 +66,7 @@ pub inline fn step(
 }
 
 // The usual case of `step`, for a track that has started. It says whether the reading corrects the
-// state, and otherwise returns the state as it was.
+// state, and otherwise returns the state as it was. The count of surprises is left to the caller.
 //
 // This is the code that runs in each SIMD lane. An early return, an `and` or an `or` could keep it
 // from being vectorized.

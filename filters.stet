@@ -1,7 +1,7 @@
 // Every track's filter, split up so that an ordinary reading touches as little memory as it can.
 
 import ./filter { Filter }
-import ./inputs { TrackId }
+import ./inputs { Count, TrackId }
 import ./kalman { State }
 import ./marks { Mark, surprised }
 import ./trails { Cursor }
@@ -18,13 +18,16 @@ pub data Tag {
   mark: Mark = 0,
 }
 
+// A filter's count of surprises, and the latest one's miss.
+pub data Surprises { count: Count = 1, miss: F64 = 0.0 }
+
 // Each list has an item for each slot.
 pub data Filters {
   // A State fills a cache line exactly. The spare's time makes every reading late.
   states: List<State> = [State { time: F64.infinity(), position_variance: 1.0 }],
   tags: List<Tag> = [Tag {}],
   // Only meaningful where the mark says `surprised`, so that clearing one needn't touch this list.
-  surprises: List<Int> = [0],
+  surprises: List<Surprises> = [Surprises {}],
   // The last window's.
   stamp: Mark = 0,
 } where states.size == tags.size and surprises.size == tags.size
@@ -34,7 +37,7 @@ pub fn Filters.add_slot(edit self) -> Size {
 
   @states.push(State {})
   @tags.push(Tag {})
-  @surprises.push(0)
+  @surprises.push(Surprises {})
   @states.size - 1
 }
 
@@ -53,7 +56,8 @@ pub inline fn Filters.get(self, slot: Size) -> Filter {
   Filter {
     serial: @tags[slot].serial.abs(),
     is_started: @tags[slot].serial > 0,
-    surprises: if (@tags[slot].mark & surprised) == 0 { 0 } else { @surprises[slot] },
+    surprises: if (@tags[slot].mark & surprised) == 0 { 0 } else { @surprises[slot].count },
+    miss: if (@tags[slot].mark & surprised) == 0 { 0.0 } else { @surprises[slot].miss },
     state: @states[slot],
   }
 }
@@ -70,7 +74,9 @@ pub inline fn Filters.set(edit self, slot: Size, value: Filter, cursor: Cursor) 
   @states[slot] = value.state
   @tags[slot].serial = if value.is_started { value.serial } else { -value.serial }
   @tags[slot].mark = Mark(cursor) | if value.surprises == 0 { 0 } else { surprised }
-  if value.surprises != 0 { @surprises[slot] = value.surprises }
+  if value.surprises != 0 {
+    @surprises[slot] = Surprises { count: value.surprises, miss: value.miss }
+  }
 }
 
 // The filter in a slot. The spare and those past the last are vacant.
@@ -80,7 +86,8 @@ pub spec fn Filters.at(self, slot: Int) -> Filter {
   Filter {
     serial: serial.abs(),
     is_started: serial > 0,
-    surprises: if (mark & surprised) == 0 { 0 } else { @surprises[slot] },
+    surprises: if (mark & surprised) == 0 { 0 } else { @surprises[slot].count },
+    miss: if (mark & surprised) == 0 { 0.0 } else { @surprises[slot].miss },
     state: @states[slot],
   }
 }

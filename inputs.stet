@@ -22,7 +22,8 @@ pub data Settings {
   // How many standard deviations a reading may lie from the prediction. At 4, about one honest
   // reading in 3,000 is outside.
   gate: Scale = 4.0,
-  // The track restarts at this many readings in a row outside the gate.
+  // The track restarts at this many readings outside the gate. A correction clears the count, if
+  // `gate` times its accuracy is less than the distance by which the latest of them missed.
   surprises_to_restart: Count = 3,
   // How many accepted readings each track's history holds, at 40 to 80 bytes each. 0 keeps none.
   history_size: Size = 32,

@@ -80,6 +80,13 @@ pub inline fn State.is_in_gate(self, reading: Reading, settings: Settings) -> Bo
   dx * dx + dy * dy <= settings.gate * settings.gate * variance
 }
 
+// How far a reading is from this prediction.
+pub inline fn State.miss(self, reading: Reading) -> F64 {
+  dx = reading.x - @x
+  dy = reading.y - @y
+  (dx * dx + dy * dy).sqrt()
+}
+
 // Blends a reading into this prediction.
 pub inline fn State.corrected(self, reading: Reading) -> State {
   reading_variance = reading.accuracy * reading.accuracy

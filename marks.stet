@@ -32,4 +32,11 @@ pub inline fn stamped(stamp: Mark, cursor: u8) -> Mark {
   stamp | Mark(cursor)
 }
 
+// The same mark, for a track that has some.
+pub inline fn with_surprises(mark: Mark) -> Mark {
+  claim cursor_of(result) == cursor_of(mark) and (result & surprised) != 0
+
+  mark | surprised
+}
+
 pub inline fn has_stamp(mark: Mark, stamp: Mark) -> Bool { (mark ^ stamp) < stamp_step }

@@ -16,10 +16,12 @@ pub fn step(filter: Filter, reading: Reading, now: Time, settings: Settings) -> 
     and is_valid(reading)
     and not (reading.time < filter.state.time or reading.time > now)
     and is_outside_gate(filter.state, reading, settings)
+  spec clears = verdict is :started | :restarted
+    or (verdict == :corrected and settings.gate * reading.accuracy < filter.miss)
 
   // A rejected reading doesn't move the estimate.
   claim if not verdict.is_accepted {
-    identical(next, Filter { ..filter, surprises: next.surprises })
+    identical(next, Filter { ..filter, surprises: next.surprises, miss: next.miss })
   }
 
   // Nor does a reading outside the gate, unless it's reported as a restart.
@@ -27,10 +29,18 @@ pub fn step(filter: Filter, reading: Reading, now: Time, settings: Settings) -> 
     verdict == :restarted or identical(next.state, filter.state)
   }
 
-  // The count is of surprises since the last accepted reading, and the limit's surprise restarts.
-  claim next.surprises == if verdict.is_accepted { 0 } else { filter.surprises + Int(is_surprise) }
+  // The count is of surprises since it was last cleared, and the limit's surprise restarts.
+  claim next.surprises == if clears { 0 } else { filter.surprises + Int(is_surprise) }
   claim (verdict == :restarted)
     == (is_surprise and filter.surprises + 1 >= settings.surprises_to_restart)
+
+  // The miss is the latest surprise's.
+  claim if next.surprises > 0 {
+    identical(
+      next.miss,
+      if is_surprise { miss_of(filter.state, reading, settings) } else { filter.miss },
+    )
+  }
 
   claim if verdict == :restarted {
     identical((next.state.x, next.state.y), (reading.x, reading.y))
@@ -50,11 +60,16 @@ pub fn step(filter: Filter, reading: Reading, now: Time, settings: Settings) -> 
 
   if not is_outside_gate(filter.state, reading, settings) {
     state = corrected(predicted(filter.state, reading.time, settings), reading)
-    return (Filter { ..filter, surprises: 0, state }, :corrected)
+    if filter.surprises == 0 or settings.gate * reading.accuracy < filter.miss {
+      return (Filter { ..filter, surprises: 0, miss: 0.0, state }, :corrected)
+    }
+
+    return (Filter { ..filter, state }, :corrected)
   }
 
   if filter.surprises < settings.surprises_to_restart - 1 {
-    return (Filter { ..filter, surprises: filter.surprises + 1 }, :outlier)
+    miss = miss_of(filter.state, reading, settings)
+    return (Filter { ..filter, surprises: filter.surprises + 1, miss }, :outlier)
   }
 
   (started(filter, reading, settings), :restarted)
@@ -103,7 +118,7 @@ fn started(filter: Filter, reading: Reading, settings: Settings) -> Filter {
     residual_variance: settings.start_speed * settings.start_speed,
   }
 
-  Filter { serial: filter.serial, is_started: true, surprises: 0, state }
+  Filter { serial: filter.serial, is_started: true, surprises: 0, miss: 0.0, state }
 }
 
 pub fn is_outside_gate(state: State, reading: Reading, settings: Settings) -> Bool {

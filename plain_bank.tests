@@ -24,12 +24,14 @@ fn Pair.update(edit self, now: Time, readings: [Reading]) {
 
 fn Pair.compare(self, track: TrackId, time: Time) { expect @model.agrees_with(@bank, track, time) }
 
-// Half of the times are whole seconds, so some are ties. A fifth of the readings leap.
+// Half of the times are whole seconds, so some are ties. A fifth of the readings leap, and as many
+// are vague.
 fn any_reading(edit rng: random.Rng, track: TrackId, now: F64) -> Reading {
   time = if rng.chance(0.5) { now } else { now - rng.float() }
   y = if rng.chance(0.2) { 1e4 * rng.normal() } else { rng.normal() }
   x = if rng.chance(0.02) { F64.nan() } else { 9.0 * time + rng.normal() }
-  Reading { track, time, x, y, accuracy: 1.0 + rng.float() }
+  accuracy = 1.0 + rng.float() * if rng.chance(0.2) { 1e4 } else { 1.0 }
+  Reading { track, time, x, y, accuracy }
 }
 
 test "a changing fleet gets the plain bank's answers" (seed: u32, history_size: u8) {

@@ -127,6 +127,39 @@ fn any_number(edit rng: random.Rng) -> F64 {
   if rng.chance(0.5) { size } else { -size }
 }
 
+test "with one accuracy, a correction clears even the nearest possible surprise" (seed: u32) {
+  var rng = random.new(seed)
+  settings = Settings {
+    velocity_drift: any_scale(edit rng),
+    start_speed: any_scale(edit rng),
+    gate: min(any_scale(edit rng), 1e7),
+    surprises_to_restart: 2,
+  }
+
+  // Readings at one time narrow the gate. It and the accuracy are small enough for some valid
+  // reading to be outside it.
+  var bank = Bank.new(settings), filter = Filter { serial: 1 }
+  tracks = List.filled_by(each(1, 9), _ => bank.add())
+  accuracy = min(any_scale(edit rng), 1e7)
+  still = Reading { track: tracks[0], time: 0.0, x: 0.0, y: 0.0, accuracy }
+  for _ in 0..rng.between(1, 200) {
+    _ = bank.update(0.0, tracks.map(track => Reading { ..still, track }))
+    filter = plain.step(filter, still, 0.0, settings).0
+  }
+
+  var inside = 0.0, outside = 1e15
+  while inside.nextafter(outside) != outside {
+    x = (inside + outside) / 2.0
+    is_outside = plain.is_outside_gate(filter.state, Reading { ..still, x }, settings)
+    if is_outside { outside = x } else { inside = x }
+  }
+
+  for x in [outside, 0.0, outside] {
+    verdicts = bank.update(0.0, tracks.map(track => Reading { ..still, track, x })).verdicts
+    expect verdicts.all(verdict => verdict == if x == 0.0 { :corrected } else { :outlier })
+  }
+}
+
 fn is_sound(estimate: Estimate) -> Bool {
   Estimate { time, x, y, vx, vy, position_error, velocity_error } = estimate
   [time, x, y, vx, vy, position_error, velocity_error].all(number => number.is_finite())

@@ -25,7 +25,8 @@ fn any_number(edit rng: random.Rng) -> F64 {
 fn any_reading(edit rng: random.Rng, track: TrackId, time: F64, is_extreme: Bool) -> Reading {
   if not is_extreme {
     y = rng.normal() + if rng.chance(0.1) { 1e4 } else { 0.0 }
-    return Reading { track, time, x: 9.0 * time + rng.normal(), y, accuracy: 1.0 + rng.float() }
+    accuracy = 1.0 + rng.float() * if rng.chance(0.2) { 1e4 } else { 1.0 }
+    return Reading { track, time, x: 9.0 * time + rng.normal(), y, accuracy }
   }
 
   Reading {

@@ -63,7 +63,11 @@ test "the lanes leave only an outlier and a track's second reading" {
     })
 
     readings[20].x = 1e4
+
+    // A track that has had a surprise keeps its lane, for a vague reading and for a sharp one.
+    if second == 0 { readings[30].x = 1e4 }
+    if second == 1 { readings[30].accuracy = 1e5 }
     left = window.run_lanes(readings, [], edit store, edit log, 9.0, settings)
-    expect left == (u64(1) << 20) | (u64(1) << 63)
+    expect left == (u64(1) << 20) | (u64(Int(second == 0)) << 30) | (u64(1) << 63)
   }
 }

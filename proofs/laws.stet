@@ -75,7 +75,7 @@ proof fn same_points_estimate_alike(a: Trail, b: Trail, time: F64, back: Int, se
   if back < a.count() { same_points_estimate_alike(a, b, time, back + 1, settings) }
 }
 
-// The count of surprises is all that may differ, and no answer shows it.
+// The surprises are all that may differ, and no answer shows them.
 proof fn same_points_same_answers(
   a: Bank,
   b: Bank,
@@ -86,7 +86,12 @@ proof fn same_points_same_answers(
   spec (in_a, in_b) = (a.snapshot().at(question.track.slot), b.snapshot().at(question.track.slot))
 
   require identical((a.settings, a.now), (b.settings, b.now))
-  require identical(in_a.filter, Filter { ..in_b.filter, surprises: in_a.filter.surprises })
+  require identical(in_a.filter, Filter {
+    ..in_b.filter,
+    surprises: in_a.filter.surprises,
+    miss: in_a.filter.miss,
+  })
+
   require in_a.trail.extends(first, added, a.settings)
     and in_b.trail.extends(first, added, a.settings)
 
@@ -160,6 +165,7 @@ proof fn surprises_add_up(replay: Replay, verdicts: [Verdict], count: Int, first
 
   claim filter.surprises
     == first.surprises + verdicts[..count].count(verdict => verdict == :outlier)
+  claim filter.surprises > 0 and identical(filter.miss, latest_miss(replay, verdicts, count, first))
 
   if count > 1 { surprises_add_up(replay, verdicts, count - 1, first) }
 }

@@ -96,6 +96,33 @@ spec fn Window.has_stepped(
     }
 }
 
+// The mask's lanes before `count` have their surprises back if their readings are too vague, and
+// nothing else has changed.
+spec fn Window.has_kept(
+  self,
+  mask: u64,
+  count: Int,
+  tags: [Tag],
+  earlier: [Tag],
+  surprises: [Surprises],
+  settings: Settings,
+) -> Bool {
+  require @has_own_slots(earlier.size) and surprises.size == earlier.size
+
+  tags.size == earlier.size
+    and (every slot, tag in tags { tag.serial == earlier[slot].serial })
+    and (every slot, tag in tags { @has_slot(0, @groups * lanes, slot) or tag == earlier[slot] })
+    and every i in 0..@groups * lanes {
+      slot = @slot[i]
+      keeps = i < count
+        and has_bit(mask, i)
+        and not filter.refutes(@accuracy[i], surprises[slot].miss, settings)
+      slot == spare
+        or tags[slot].mark
+          == if keeps { marks.with_surprises(earlier[slot].mark) } else { earlier[slot].mark }
+    }
+}
+
 spec fn Window.planned_segment(self, i: Lane64, ring_size: trails.RingSize) -> Int {
   if trails.needs_note(@cursor(i)) { trails.segment_at(@slot[i], @cursor(i), ring_size) } else { 0 }
 }
@@ -288,6 +315,9 @@ proof fn Window.lane_is_one_step(
 ) {
   spec slot = @slot[i]
   spec ring_size = before.trails.ring_size
+  spec cleared = marks.stamped(after.filters.stamp, trails.successors[ring_size][@cursor(i)])
+  spec keeps = (@mark[i] & marks.surprised) != 0
+    and not filter.refutes(@accuracy[i], before.filters.surprises[slot].miss, settings)
 
   require before.is_sound(settings) and after.has_same_shape(before)
   require spare < slot < before.filters.tags.size and @has_reading(i, reading)
@@ -296,7 +326,8 @@ proof fn Window.lane_is_one_step(
   require @mark[i] == before.filters.tags[slot].mark
     and identical(@state[i], before.filters.states[slot])
   require after.filters.tags[slot].mark
-    == marks.stamped(after.filters.stamp, trails.successors[ring_size][@cursor(i)])
+    == if keeps { marks.with_surprises(cleared) } else { cleared }
+  require identical(after.filters.surprises, before.filters.surprises)
   require identical((after.filters.states[slot], true), @outcome(i, @state[i], now, settings))
   require ring_size == 0
     or after.trails.has_written(slot, @cursor(i), @state[i], @note(i), before.trails)

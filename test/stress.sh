@@ -9,5 +9,5 @@ trap 'rm -rf "$folder"' EXIT
 for width in "" --no-avx512; do
   stet build stress.stet $width -o "$folder/stress"
   "$folder/stress" > "$folder/seen"
-  printf 'ordinary: 5 verdicts, 182 points\nextreme: 8 verdicts, 172 points\n' | diff - "$folder/seen"
+  printf 'ordinary: 5 verdicts, 196 points\nextreme: 8 verdicts, 172 points\n' | diff - "$folder/seen"
 done
