@@ -48,7 +48,7 @@ Positions are on a flat plane, in any one unit, so project latitude and longitud
 | `corrected` | was inside the gate, and was blended in |
 | `started`, `restarted` | began the track, as its first reading or as one surprise too many |
 | `outlier` | was rejected as outside the gate |
-| `late`, `early` | was rejected as older than the track's last accepted one, or as dated after `now` |
+| `late`, `early` | was rejected as older than the track's last accepted one, or as dated after `now` plus `clock_slack` |
 | `invalid` | was rejected for a NaN, a number beyond ±1e15, or an accuracy under 1e-15 |
 | `unknown_track` | was rejected because its track has been removed |
 
@@ -63,6 +63,9 @@ The default settings suit road vehicles, in meters.
 | `gate` | 4 | How many standard deviations a reading may lie from the prediction. |
 | `surprises_to_restart` | 3 | How many surprises restart a track, if nothing clears the count between them. |
 | `history_size` | 32 | How many accepted readings a history holds. Room for the first 32 is taken when a track is added, at 42 bytes each. A longer history grows as it fills, to between 40 and 80 bytes a reading. 0 keeps none. |
+| `clock_slack` | 0 | How many seconds after `now` a reading may be dated, from 0 to 1e15, for a device whose clock runs ahead of yours. Keep it small, since a reading that's wrongly dated within it can make the track's next ones late for that long. |
+
+While a track's last accepted reading is after `now`, because of the slack or because your clock was set back, its estimate is at that reading's time, and forecasts count from there.
 
 No reading causes a panic. Your own settings and times have ranged types (see inputs.stet), and one that's out of range does, so check a number from outside with `motion.Scale.of` or `motion.Time.of`.
 
@@ -75,6 +78,7 @@ These hold for every input, of the code that callers run, lanes and all. The cla
 - **The lists match the verdicts.** `accepted()`, `rejected()` and `restarted()` have just the right positions, in order.
 - **The gate protects the estimate.** A reading outside a started track's gate is rejected, unless it's reported as a restart. A rejected reading leaves every estimate, forecast and history as it would have been without it. It can still count as a surprise, and so change when a later restart comes.
 - **A good reading is used.** One that's valid and on time starts its track if it's the first, and otherwise corrects it if it's inside the gate.
+- **The slack is kept to.** A reading dated after `now` plus `clock_slack` is rejected, and doesn't count as a surprise. No other is `early`.
 - **Restarts come on time.** A track restarts exactly when its count of surprises reaches the limit, however many too-vague readings come between them. Only a start, a restart or a correction that isn't too vague clears the count. After a restart, `estimate` has the track at that reading's position, at rest.
 - **Tracks are independent.** A track's estimates, forecasts and history are the same to the last bit, whatever other tracks' readings are in a batch, and when another is added or removed.
 - **A history has the right points.** It has one for each of the track's last `history_size` accepted readings, with starts and restarts marked. Each is the filter's state from that time, smoothed by the points after it as far as the next restart, and by none beyond. `smoothed_at` uses the same points.

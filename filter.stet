@@ -41,7 +41,7 @@ pub inline fn step(
 
   if reading.track.serial != filter.serial { return (filter, :unknown_track) }
   if not is_valid(reading) { return (filter, :invalid) }
-  if reading.time > now { return (filter, :early) }
+  if reading.time > now + settings.clock_slack { return (filter, :early) }
 
   if filter.is_started {
     if reading.time < filter.state.time { return (filter, :late) }
@@ -84,7 +84,7 @@ pub inline fn try_to_correct(
 
   prediction = state.predicted(reading.time, settings)
   corrects = is_valid(reading)
-    & (reading.time <= now)
+    & (reading.time <= now + settings.clock_slack)
     & (reading.time >= state.time)
     & prediction.is_in_gate(reading, settings)
   (rows.choose(corrects, prediction.corrected(reading), state), corrects)

@@ -27,6 +27,8 @@ pub data Settings {
   surprises_to_restart: Count = 3,
   // How many accepted readings each track's history holds, at 40 to 80 bytes each. 0 keeps none.
   history_size: Size = 32,
+  // How far after `now` a reading may be dated, for a device whose clock runs ahead of yours.
+  clock_slack: Seconds = 0.0,
 }
 
 type Serial = Size where it >= 1

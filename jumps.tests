@@ -1,4 +1,4 @@
-// How a bank counts surprises when sharp readings and vague ones are mixed.
+// How a bank finds a jump, when some readings are vague or a device's clock is fast.
 
 import random
 import ./motion { Bank, Estimate, Reading, Settings, TrackId }
@@ -90,6 +90,38 @@ test "only the latest surprise's miss matters" {
   var crowd = parked()
   expect crowd.follow([(first, 4.0), (second, 4.0), (0.0, 500.0), leap])
     == "outlier outlier corrected {verdict}"
+}
+
+fn fixes_at(times: [F64], x: F64) -> List<Fix> { times.map(time => Fix { time, x, accuracy: 4.0 }) }
+
+test "a reading within the slack is used, and the estimate is at its time" {
+  var crowd = Crowd.new(Settings { clock_slack: 2.0 })
+  expect crowd.send(10.0, fixes_at([12.0, 12.5, 11.0], 5.0)) == "started early late"
+  expect crowd.estimate() == at_rest(12.0, 5.0)
+  expect crowd.bank.forecast(crowd.tracks[0], 1.0)?.time == 13.0
+}
+
+test "there's no slack by default" {
+  var crowd = Crowd.new()
+  expect crowd.send(10.0, fixes_at([12.0, 12.5, 11.0], 5.0)) == "early early early"
+}
+
+test "a surprise counts within the slack, and not after it" {
+  var crowd = parked(Settings { clock_slack: 2.0 })
+  expect crowd.send(10.0, fixes_at([10.0, 11.0, 12.5, 12.0], 1000.0))
+    == "outlier outlier early restarted"
+}
+
+test "the slack's end is on time, to the last bit" {
+  clock_slack = each(0.0, 0.1, 2.0, 1e15)
+  var crowd = parked(Settings { clock_slack })
+  end = 10.0 + clock_slack
+  if end > 1e15 {
+    // No slack makes a time valid that's out of range.
+    expect crowd.send(10.0, fixes_at([end, 1e15], 0.0)) == "invalid corrected"
+  } else {
+    expect crowd.send(10.0, fixes_at([end.nextafter(2e15), end], 0.0)) == "early corrected"
+  }
 }
 
 // What a caller can work out about a track's surprises, from its forecasts and its verdicts.

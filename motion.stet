@@ -152,8 +152,8 @@ pub fn Bank.update(edit self, now: Time, readings: [Reading]) -> Report {
   Report { verdicts: batch.run(edit @filters, edit @trails, readings, now, @settings) }
 }
 
-// Where the object is as of the last update. It's none if the track has been removed, or hasn't
-// had a valid reading yet.
+// Where the object is as of the last update, or of its last accepted reading if that's later. It's
+// none if the track has been removed, or hasn't had a valid reading yet.
 pub fn Bank.estimate(self, track: TrackId) -> Estimate? {
   claim identical(result, @forecast(track, 0.0))
   claim never panics
@@ -162,7 +162,7 @@ pub fn Bank.estimate(self, track: TrackId) -> Estimate? {
   @forecast(track, 0.0)
 }
 
-// Where the object will be this many seconds after the last update, if it keeps its velocity.
+// Where the object will be this many seconds after its estimate, if it keeps its velocity.
 pub fn Bank.forecast(self, track: TrackId, ahead: Seconds) -> Estimate? {
   // It's the plain filter's prediction.
   claim identical(
@@ -180,7 +180,7 @@ pub fn Bank.forecast(self, track: TrackId, ahead: Seconds) -> Estimate? {
 
   state = try @state_of(track)
 
-  // The state is only ahead of `now` if the caller's clock has been set back.
+  // The state is ahead of `now` if its reading used the slack, or the caller's clock was set back.
   estimate.of_state(state.predicted(max(@now, state.time) + ahead, @settings))
 }
 

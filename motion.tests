@@ -101,7 +101,8 @@ fn compare_with_plain_filters(seed: Int, settings: Settings, steps: Size) -> Set
 }
 
 test "verdicts and states are the plain filter's exactly" (seed: u32, patience: u8) {
-  settings = Settings { gate: 2.5, surprises_to_restart: 1 + patience % 4 }
+  clock_slack = [0.0, 2.0][seed % 2]
+  settings = Settings { gate: 2.5, surprises_to_restart: 1 + patience % 4, clock_slack }
   _ = compare_with_plain_filters(seed, settings, 20)
 }
 

@@ -14,7 +14,7 @@ pub fn step(filter: Filter, reading: Reading, now: Time, settings: Settings) -> 
   spec is_surprise = reading.track.serial == filter.serial
     and filter.is_started
     and is_valid(reading)
-    and not (reading.time < filter.state.time or reading.time > now)
+    and not (reading.time < filter.state.time or reading.time > now + settings.clock_slack)
     and is_outside_gate(filter.state, reading, settings)
   spec clears = verdict is :started | :restarted
     or (verdict == :corrected and settings.gate * reading.accuracy < filter.miss)
@@ -54,7 +54,7 @@ pub fn step(filter: Filter, reading: Reading, now: Time, settings: Settings) -> 
 
   if reading.track.serial != filter.serial { return (filter, :unknown_track) }
   if not is_valid(reading) { return (filter, :invalid) }
-  if reading.time > now { return (filter, :early) }
+  if reading.time > now + settings.clock_slack { return (filter, :early) }
   if not filter.is_started { return (started(filter, reading, settings), :started) }
   if reading.time < filter.state.time { return (filter, :late) }
 

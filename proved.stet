@@ -74,6 +74,9 @@ pub fn send_one_reading(edit bank: Bank, now: Time, reading: Reading) -> Verdict
     result == if (old bank).last_seen(reading.track) is none { :started } else { :corrected }
   }
 
+  // Only a reading that's dated after the slack is early.
+  claim if result == :early { reading.time > now + (old bank).settings.clock_slack }
+
   // A track that begins anew is reported at that reading, at rest, wherever it was going before.
   claim if result is :started | :restarted {
     bank.estimate(reading.track) is some(found)
@@ -95,7 +98,8 @@ spec fn is_good(bank: Bank, now: Time, reading: Reading) -> Bool {
   bank.has(reading.track)
     and [reading.time, reading.x, reading.y].all(number => -1e15 <= number <= 1e15)
     and 1e-15 <= reading.accuracy <= 1e15
-    and (bank.last_seen(reading.track) else reading.time) <= reading.time <= now
+    and (bank.last_seen(reading.track) else reading.time) <= reading.time
+    and reading.time <= now + bank.settings.clock_slack
     and not bank.is_outside_gate(reading)
 }
 
@@ -118,6 +122,13 @@ pub fn compare_last_reading(
   // A rejected reading changes no estimate, forecast or history, of any track.
   claim if result.report.rejected().has(last) {
     identical(answers(bank, question), answers(result.without, question))
+  }
+
+  // One that's dated after the slack is rejected, and doesn't even count as a surprise.
+  claim if readings[last].time > now + (old bank).settings.clock_slack {
+    slot = readings[last].track.slot
+    result.report.verdicts[last] is :early | :invalid | :unknown_track
+      and identical(bank.snapshot().at(slot).filter, result.without.snapshot().at(slot).filter)
   }
 
   // An accepted one ends its track's history, and is marked just if it began the track anew.

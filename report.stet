@@ -14,8 +14,8 @@ pub table Verdict | is_accepted: Bool {
   outlier         | false
   // It's older than its track's last accepted reading.
   late            | false
-  // It's dated after the update's `now`. If it had been accepted, then one wrong timestamp would
-  // make all of the track's later readings late.
+  // It's dated after the update's `now` plus `clock_slack`. If it had been accepted, then one wrong
+  // timestamp would make all of the track's later readings late.
   early           | false
   // It has a number that's NaN or beyond 1e15 either way, or an accuracy under 1e-15.
   invalid         | false

@@ -50,6 +50,7 @@ type Seen { verdicts: Set<Verdict> = Set(), longest_history: Size = 0 }
 fn follow(seed: Int, history_size: Size, is_extreme: Bool, edit seen: Seen) {
   var rng = random.new(seed)
   var settings = Settings { history_size, surprises_to_restart: rng.between(1, 3) }
+  settings.clock_slack = [0.0, 0.5, 2.0, 1e15][seed % 4]
   var times = List.filled_by(batches, second => F64(second))
   if is_extreme {
     settings.velocity_drift = any_scale(edit rng)
@@ -77,8 +78,10 @@ fn follow(seed: Int, history_size: Size, is_extreme: Bool, edit seen: Seen) {
       _ => any_reading(edit rng, ids[rng.below(ids.size)], now, is_extreme),
     )
 
-    verdicts = bank.update(now, readings).verdicts
-    if verdicts != model.update(now, readings) { panic("the verdicts differ {place}") }
+    // An ordinary fleet's devices are ahead of the caller by all of the slack.
+    clock = if is_extreme { now } else { now - settings.clock_slack }
+    verdicts = bank.update(clock, readings).verdicts
+    if verdicts != model.update(clock, readings) { panic("the verdicts differ {place}") }
     seen.verdicts.extend(verdicts)
 
     for _ in 0..8 {

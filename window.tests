@@ -43,7 +43,9 @@ test "each lane follows its own plain filter, and a masked lane's stays as it wa
 
 // The proofs would still hold if the lanes left every reading, and only the speed would show it.
 test "the lanes leave only an outlier and a track's second reading" {
-  settings = Settings {}
+  // The readings are dated before `now`, or within the slack after it.
+  (now, clock_slack) = each((9.0, 0.0), (-0.5, 2.5))
+  settings = Settings { clock_slack }
   var store = Filters {}, log = Trails.new(settings.history_size), window = Window.new()
   log.add_slot()
   tracks = List.filled_by(window_size - 1, i => TrackId { slot: store.add_slot(), serial: i + 1 })
@@ -67,7 +69,7 @@ test "the lanes leave only an outlier and a track's second reading" {
     // A track that has had a surprise keeps its lane, for a vague reading and for a sharp one.
     if second == 0 { readings[30].x = 1e4 }
     if second == 1 { readings[30].accuracy = 1e5 }
-    left = window.run_lanes(readings, [], edit store, edit log, 9.0, settings)
+    left = window.run_lanes(readings, [], edit store, edit log, now, settings)
     expect left == (u64(1) << 20) | (u64(Int(second == 0)) << 30) | (u64(1) << 63)
   }
 }
