@@ -67,6 +67,8 @@ The default settings suit road vehicles, in meters.
 
 While a track's last accepted reading is after `now`, because of the slack or because your clock was set back, its estimate is at that reading's time, and forecasts count from there.
 
+**Take `now` from your own clock, and never from the readings.** The bank trusts it. If a reading is accepted under a `now` that's far in the future, its track freezes until that time, and doesn't recover by itself. Its good readings are all `late`, and its `last_seen` is after your clock's time plus `clock_slack`. To replace it, `remove` it, `add` a new track, and give the object's readings the new id. Its old history is lost.
+
 No reading causes a panic. Your own settings and times have ranged types (see inputs.stet), and one that's out of range does, so check a number from outside with `motion.Scale.of` or `motion.Time.of`.
 
 An estimate's errors leave out rounding, which is about 1e-16 of the largest position that went into it. After a reading at 1e15 ± 1e15, one at 12.3 ± 0.01 gives 12.25 ± 0.01.

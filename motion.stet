@@ -120,7 +120,8 @@ fn Bank.filter_of(self, track: TrackId) -> Filter? {
 }
 
 // Applies a batch of readings, as if one at a time in the order given. A track may have any number
-// of them. `now` should come from your own clock, since it's what shows a timestamp to be wrong.
+// of them. Take `now` from your own clock, and never from the readings, since it's what shows a
+// timestamp to be wrong.
 pub fn Bank.update(edit self, now: Time, readings: [Reading]) -> Report {
   spec replay = Replay { readings, now, settings: old @settings }
 

@@ -164,6 +164,20 @@ test "setting the clock back doesn't run a filter backward" {
   expect bank.estimate(van) == start.estimate(van)
 }
 
+test "a track that a far-future now has frozen can be spotted and replaced" {
+  (start, van) = cruising()
+  var bank = copy start
+  expect bank.update(4e9, [reading_at(van, 4e9, 210.0)]).accepted() == [0]
+  good = List.filled_by(10, i => reading_at(van, F64(21 + i), 10.0 * F64(21 + i)))
+  expect bank.update(30.0, good).verdicts == List.filled(10, Verdict.late)
+  expect bank.last_seen(van) is some(time) and time > 30.0 + bank.settings.clock_slack
+
+  expect bank.remove(van)
+  track = bank.add()
+  expect bank.update(30.0, good.map(reading => Reading { ..reading, track })).rejected().is_empty()
+  expect bank.current(track).distance_to(300.0, 0.0) < 0.1
+}
+
 test "a leap leaves the estimate where no reading at all would" (seed: u32) {
   var rng = random.new(seed)
   (start, van) = cruising()
