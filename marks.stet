@@ -35,6 +35,7 @@ pub inline fn stamped(stamp: Mark, cursor: u8) -> Mark {
 // The same mark, for a track that has some.
 pub inline fn with_surprises(mark: Mark) -> Mark {
   claim cursor_of(result) == cursor_of(mark) and (result & surprised) != 0
+  claim every stamp: Mark { has_stamp(result, stamp) == has_stamp(mark, stamp) }
 
   mark | surprised
 }

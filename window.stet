@@ -9,7 +9,7 @@ part proofs/window
 import masks { Lane64 }
 import cpu/simd512
 import ./filter { Filter }
-import ./filters { Filters, Surprises, Tag, spare }
+import ./filters { Filters, Tag, spare }
 import ./inputs { Reading, Settings, Time }
 import ./kalman { State }
 import ./marks { Mark, cursor_of }
@@ -70,7 +70,7 @@ pub inline fn Window.run_lanes(
   claim every i in readings.size..window_size { not has_bit(result, i) }
   claim has_run_lanes(readings, now, settings, result, Snapshot.of(store, log), before)
 
-  @fill(readings, edit store, trails.successors[log.ring_size])
+  @fill(readings, edit store, trails.successors[log.ring_size], settings)
   prove @has_cursors_in(log.ring_size)
   if log.ring_size > 0 { @plan_notes(log.ring_size) }
   corrected = @step(edit store.states, log.segments, now, settings)
@@ -83,7 +83,6 @@ pub inline fn Window.run_lanes(
   if log.ring_size > 0 { @record(corrected, edit log, upcoming, store.tags) }
   left = others(corrected, readings.size)
   @undo_marks(left, edit store.tags)
-  @keep_surprises(corrected & @surprised_lanes(), edit store.tags, store.surprises, settings)
 
   spec after = Snapshot.of(store, log)
   prove after.has_same_shape(before)
@@ -182,45 +181,6 @@ inline fn Window.undo_marks(self, mask: u64, edit tags: [Tag]) {
   }
 }
 
-// Has a bit for each lane whose track had surprises before its reading.
-simd fn Window.surprised_lanes(self) -> u64 {
-  claim every i in 0..window_size { has_bit(result, i) == ((@mark[i] & marks.surprised) != 0) }
-
-  simd512.enable()
-  masks.bitmask_x64(i => (@mark[i] & marks.surprised) != 0)
-}
-
-// `fill` cleared these lanes' surprises. This gives them back where the reading was too vague.
-inline fn Window.keep_surprises(
-  self,
-  mask: u64,
-  edit tags: [Tag],
-  surprises: [Surprises],
-  settings: Settings,
-) {
-  proved require every i in 0..window_size {
-    if has_bit(mask, i) { i < @groups * lanes }
-  }
-
-  proved require @has_own_slots(tags.size) and surprises.size == tags.size
-  claim @has_kept(mask, window_size, tags, old tags, surprises, settings)
-
-  var left = mask
-  spec var from = 0
-  while left != 0 {
-    invariant is_rest_of(left, mask, from)
-      and @has_kept(mask, from, tags, old tags, surprises, settings)
-
-    i = masks.first_set_bit(left)
-    left = masks.clear_first_set_bit(left)
-    if not filter.refutes(@accuracy[i], surprises[@slot[i]].miss, settings) {
-      tags[@slot[i]].mark = marks.with_surprises(tags[@slot[i]].mark)
-    }
-
-    spec from = i + 1
-  }
-}
-
 // `left` has the bits of `mask` from this one on.
 pub spec fn is_rest_of(left: u64, mask: u64, from: Int) -> Bool {
   0 <= from <= window_size
@@ -228,9 +188,14 @@ pub spec fn is_rest_of(left: u64, mask: u64, from: Int) -> Bool {
 }
 
 // Gives a lane to each reading that's the window's first for a started track, and masks the rest.
-// Such a track gets the mark that it will have if it's corrected and its surprises are cleared,
-// which has to be undone if not.
-fn Window.fill(edit self, readings: [Reading], edit store: Filters, successors: [u8; 256]) {
+// Such a track gets the mark that it will have if it's corrected, which has to be undone if not.
+fn Window.fill(
+  edit self,
+  readings: [Reading],
+  edit store: Filters,
+  successors: [u8; 256],
+  settings: Settings,
+) {
   require readings.size <= window_size
   proved require store.is_sound()
   claim store.is_sound()
@@ -241,7 +206,15 @@ fn Window.fill(edit self, readings: [Reading], edit store: Filters, successors: 
 
   claim @groups == readings.size.ceil_div(lanes) and @has_own_slots(store.tags.size)
   claim every i in readings.size..@groups * lanes { @slot[i] == spare }
-  claim @is_filled(readings.size, readings, store.tags, (old store).tags, store.stamp, successors)
+  claim @is_filled(
+    readings.size,
+    readings,
+    store.tags,
+    old store,
+    store.stamp,
+    successors,
+    settings,
+  )
 
   stamp = marks.next_stamp(store.stamp)
   store.stamp = stamp
@@ -249,7 +222,7 @@ fn Window.fill(edit self, readings: [Reading], edit store: Filters, successors: 
   surprises = store.surprises[..]
   edit tags = store.tags[..]
   for i, reading in readings {
-    invariant @is_filled(i, readings, tags, (old store).tags, stamp, successors)
+    invariant @is_filled(i, readings, tags, old store, stamp, successors, settings)
 
     invariant every j in 0..i {
       earlier = readings[j].track
@@ -262,9 +235,15 @@ fn Window.fill(edit self, readings: [Reading], edit store: Filters, successors: 
     if is_started and not marks.has_stamp(tags[slot].mark, stamp) {
       mark = tags[slot].mark
       tags[slot].mark = marks.stamped(stamp, successors[cursor_of(mark)])
+
+      // Few tracks have surprises, so a branch is faster than looking up every track's miss.
+      if (mark & marks.surprised) != 0
+          and not filter.refutes(reading.accuracy, surprises[slot].miss, settings) {
+        tags[slot].mark = marks.with_surprises(tags[slot].mark)
+      }
+
       @slot[i] = slot
       @mark[i] = mark
-      surprises.prefetch(if (mark & marks.surprised) == 0 { spare } else { slot })
     } else {
       @slot[i] = spare
     }

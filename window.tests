@@ -31,7 +31,7 @@ test "each lane follows its own plain filter, and a masked lane's stays as it wa
     })
 
     before = tracks.map(track => store.get(track.slot))
-    window.fill(readings, edit store, trails.successors[0])
+    window.fill(readings, edit store, trails.successors[0], Settings {})
     corrected = window.step(edit store.states, [], 20.0, Settings {})
     for lane, track in tracks {
       (next, verdict) = plain.step(before[lane], readings[lane], 20.0, Settings {})

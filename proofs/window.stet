@@ -29,12 +29,14 @@ spec fn Window.is_filled(
   count: Int,
   readings: [Reading],
   tags: [Tag],
-  earlier: [Tag],
+  store: Filters,
   stamp: Mark,
   successors: [u8; 256],
+  settings: Settings,
 ) -> Bool {
   require 0 <= count <= readings.size <= window_size
 
+  earlier = store.tags
   tags.size == earlier.size
     and (every slot, tag in tags { tag.serial == earlier[slot].serial })
     and (every slot, tag in tags {
@@ -49,8 +51,26 @@ spec fn Window.is_filled(
             and is_first(readings, i)
             and earlier[slot].serial == readings[i].track.serial
             and @mark[i] == earlier[slot].mark
-            and tags[slot].mark == marks.stamped(stamp, successors[cursor_of(earlier[slot].mark)])))
+            and tags[slot].mark == corrected_mark(store, readings[i], stamp, successors, settings)))
     }
+}
+
+// The mark that the reading's track has if the reading corrects it.
+spec fn corrected_mark(
+  store: Filters,
+  reading: Reading,
+  stamp: Mark,
+  successors: [u8; 256],
+  settings: Settings,
+) -> Mark {
+  require reading.track.slot < store.tags.size
+
+  slot = reading.track.slot
+  mark = store.tags[slot].mark
+  cleared = marks.stamped(stamp, successors[cursor_of(mark)])
+  keeps = (mark & marks.surprised) != 0
+    and not filter.refutes(reading.accuracy, store.surprises[slot].miss, settings)
+  if keeps { marks.with_surprises(cleared) } else { cleared }
 }
 
 // What a lane's reading does to a state, and whether that's a correction.
@@ -93,33 +113,6 @@ spec fn Window.has_stepped(
     and (every i in count..window_size { not has_bit(corrected, i) })
     and every slot in 0..states.size {
       @has_slot(0, count, slot) or identical(states[slot], earlier[slot])
-    }
-}
-
-// The mask's lanes before `count` have their surprises back if their readings are too vague, and
-// nothing else has changed.
-spec fn Window.has_kept(
-  self,
-  mask: u64,
-  count: Int,
-  tags: [Tag],
-  earlier: [Tag],
-  surprises: [Surprises],
-  settings: Settings,
-) -> Bool {
-  require @has_own_slots(earlier.size) and surprises.size == earlier.size
-
-  tags.size == earlier.size
-    and (every slot, tag in tags { tag.serial == earlier[slot].serial })
-    and (every slot, tag in tags { @has_slot(0, @groups * lanes, slot) or tag == earlier[slot] })
-    and every i in 0..@groups * lanes {
-      slot = @slot[i]
-      keeps = i < count
-        and has_bit(mask, i)
-        and not filter.refutes(@accuracy[i], surprises[slot].miss, settings)
-      slot == spare
-        or tags[slot].mark
-          == if keeps { marks.with_surprises(earlier[slot].mark) } else { earlier[slot].mark }
     }
 }
 
@@ -315,9 +308,6 @@ proof fn Window.lane_is_one_step(
 ) {
   spec slot = @slot[i]
   spec ring_size = before.trails.ring_size
-  spec cleared = marks.stamped(after.filters.stamp, trails.successors[ring_size][@cursor(i)])
-  spec keeps = (@mark[i] & marks.surprised) != 0
-    and not filter.refutes(@accuracy[i], before.filters.surprises[slot].miss, settings)
 
   require before.is_sound(settings) and after.has_same_shape(before)
   require spare < slot < before.filters.tags.size and @has_reading(i, reading)
@@ -325,8 +315,14 @@ proof fn Window.lane_is_one_step(
     and after.filters.tags[slot].serial == reading.track.serial
   require @mark[i] == before.filters.tags[slot].mark
     and identical(@state[i], before.filters.states[slot])
-  require after.filters.tags[slot].mark
-    == if keeps { marks.with_surprises(cleared) } else { cleared }
+  require slot == reading.track.slot
+    and after.filters.tags[slot].mark == corrected_mark(
+      before.filters,
+      reading,
+      after.filters.stamp,
+      trails.successors[ring_size],
+      settings,
+    )
   require identical(after.filters.surprises, before.filters.surprises)
   require identical((after.filters.states[slot], true), @outcome(i, @state[i], now, settings))
   require ring_size == 0
