@@ -36,7 +36,7 @@ Positions are on a flat plane, in any one unit, so project latitude and longitud
 | `add()`, `remove(track)` | Adds an object and returns its `TrackId`, or forgets one. Use an id only with its own bank, since in another it may name some other object. |
 | `has(track)`, `tracks()`, `size` | Says which objects there are. |
 | `update(now, readings)` | Applies a batch, as if one reading at a time. An object may have no readings in it, or several. |
-| `estimate(track)`, `forecast(track, seconds)` | Gives position, velocity and their errors, at `now` or that long after. |
+| `estimate(track)`, `forecast(track, seconds)` | Gives position, velocity and their errors, at `now` or that long after. A track can be ahead of `now`, as described below. |
 | `last_seen(track)` | Gives the time of the last accepted reading. A silent track coasts until you remove it. |
 | `history(track)` | Gives a backward-smoothed estimate for each of the last accepted readings, and marks restarts. |
 | `smoothed_at(track, time)` | Gives one for any time since that history began, even inside a gap. Each call smooths all the points after that time. |
@@ -69,7 +69,7 @@ While a track's last accepted reading is after `now`, because of the slack or be
 
 **Take `now` from your own clock, and never from the readings.** The bank trusts it. If a reading is accepted under a `now` that's far in the future, its track freezes until that time, and doesn't recover by itself. Its good readings are all `late`, and its `last_seen` is after your clock's time plus `clock_slack`. To replace it, `remove` it, `add` a new track, and give the object's readings the new id. Its old history is lost.
 
-No reading causes a panic. Your own settings and times have ranged types (see inputs.stet), and one that's out of range does, so check a number from outside with `motion.Scale.of` or `motion.Time.of`.
+No reading causes a panic. Your own settings and times have ranged types (see inputs.stet), and one that's out of range does, so check a number from outside with `motion.Scale.of`, `motion.Seconds.of` or `motion.Time.of`.
 
 An estimate's errors leave out rounding, which is about 1e-16 of the largest position that went into it. After a reading at 1e15 ± 1e15, one at 12.3 ± 0.01 gives 12.25 ± 0.01.
 
@@ -91,8 +91,9 @@ These hold for every input, of the code that callers run, lanes and all. The cla
 The proofs take the formulas as they're written, assume that memory doesn't run out, and stop at the source code.
 
 ## What's only tested
-- That the formulas are a Kalman filter and a Rauch-Tung-Striebel smoother. That includes the gate's and the miss's, and turning a filter's state into an `Estimate`. They're compared with textbook matrices, and their stated errors with simulated motion. The smoother is also compared bit for bit with the one in plain_smoother.stet.
+- That the formulas are a Kalman filter and a Rauch-Tung-Striebel smoother. That includes the gate's, and turning a filter's state into an `Estimate`. They're compared with textbook matrices, and their stated errors with simulated motion. The smoother is also compared bit for bit with the one in plain_smoother.stet.
 - That extreme settings and readings leave every estimate and history finite, in the lanes and outside them.
+- That a surprise's miss is its distance from the forecast for its time.
 - That a track whose readings all have the same accuracy never finds one of them too vague.
 - That real vector instructions give the answers of the plain bank in plain_bank.stet. The scripts in test/ try AVX-512 and AVX2, with large fleets, long histories and extreme settings.
 - That ordinary readings do go through the lanes, which only matters for speed.
@@ -100,7 +101,7 @@ The proofs take the formulas as they're written, assume that memory doesn't run 
 ## Speed
 These times are for one core of a shared Xeon with AVX-512. With AVX2, a batch takes 5 to 30% longer.
 
-`stet build fleet/main.stet -o tmp/fleet && tmp/fleet` follows 20,000 vehicles for an hour, with the default settings. The package's calls take about 5.2 s, and the program peaks at 32 MB.
+`stet build fleet/main.stet -o tmp/fleet && tmp/fleet` follows 20,000 vehicles for an hour, with the default settings. The package's calls take about 5.2 s, and the program peaks at 33 MB.
 
 | Each second of the hour | Takes |
 |-|-:|
