@@ -98,6 +98,27 @@ inline fn two_notes(a: Note, b: Note) -> Row {
   [a.time, a.x, a.y, a.accuracy, b.time, b.x, b.y, b.accuracy]
 }
 
+// The segment that was loaded into a lane.
+fn Stretch.segment(self, lane: Lane) -> Segment {
+  [time, x, y, vx, vy, position_variance, slope, residual_variance] = @loaded[0][lane]
+  [first, second] = [@loaded[1][lane], @loaded[2][lane]]
+  Segment {
+    checkpoint: State { time, x, y, vx, vy, position_variance, slope, residual_variance },
+    notes: [note_from(first, 0), note_from(first, 4), note_from(second, 0), note_from(second, 4)],
+  }
+}
+
+fn note_from(row: Row, at: Int) -> Note {
+  require 0 <= at <= 4
+
+  Note { time: row[at], x: row[at + 1], y: row[at + 2], accuracy: row[at + 3] }
+}
+
+// The time of the point that follows a lane's segment.
+fn Stretch.time_after(self, lane: Lane, end: F64) -> F64 {
+  if lane == 0 { end } else { @segment(lane - 1).checkpoint.time }
+}
+
 // Works out `count` segments, starting with the one that's `age` before the newest. `end` is the
 // time of the point that follows them. Lanes and steps that have no point get numbers that mean
 // nothing.
@@ -241,6 +262,60 @@ inline fn Stretch.finish(edit self, ends: Row, settings: Settings) {
   }
 }
 
+// A replay begins each start at its own reading. This puts right the segments that have a start, in
+// a trail that keeps their states. It takes and returns the count of starts in newer segments.
+fn Stretch.use_kept_starts(
+  edit self,
+  trail: Trail,
+  age: Size,
+  count: Size,
+  newer: Int,
+  end: F64,
+  settings: Settings,
+) -> Int {
+  require count <= lanes
+
+  var starts = newer
+  for lane in 0..count {
+    size = if age + lane == 0 { trail.newest_size() } else { points_per_segment }
+    earlier = starts
+    for step in reverse 0..size { starts += Int(@signs[step][lane] < 0.0) }
+    if starts > earlier { @replay_lane(lane, size, trail, starts, end, settings) }
+  }
+
+  starts
+}
+
+// Works out one lane's `size` points again. `starts` counts those in it and in newer segments.
+fn Stretch.replay_lane(
+  edit self,
+  lane: Lane,
+  size: Int,
+  trail: Trail,
+  starts: Int,
+  end: F64,
+  settings: Settings,
+) {
+  require 0 <= size <= points_per_segment
+
+  notes = @segment(lane).notes
+  var newer = starts, prediction = State {}
+  for step in 0..size {
+    var state = @states[step].get(lane)
+    if @signs[step][lane] < 0.0 {
+      newer -= 1
+      state = trail.kept_start(newer) else state
+    } else if step > 0 {
+      state = prediction.corrected(notes[step - 1].reading())
+    }
+
+    time = if step < notes_per_segment { notes[step].time } else { @time_after(lane, end) }
+    prediction = state.predicted(time, settings)
+    @states[step].set(lane, state)
+    @put_link(step, lane, smoother.link(state, prediction, settings))
+  }
+}
+
 // Where a walk back through a trail stopped.
 data Stop {
   // The filter's state at the point that wasn't visited.
@@ -270,7 +345,7 @@ inline fn walk_back(
   var stretch = Stretch {}, left = trail.size(), size = trail.newest_size()
   var later = State {}, is_linked = false
   segments = 1 + max(left - size, 0).ceil_div(points_per_segment)
-  var age: Size = 0
+  var age: Size = 0, starts = 0
   while age < segments {
     invariant age <= segments and is_before(trail, age, left, size)
 
@@ -281,6 +356,10 @@ inline fn walk_back(
     count = min(lanes, segments - age)
     stretch.replay(trail, age, count, later.time, settings)
     proof stretch.replay_gives_points(trail, age, count, later.time, settings)
+    if trail.keeps_starts() {
+      starts = stretch.use_kept_starts(trail, age, count, starts, later.time, settings)
+    }
+
     for lane in 0..count {
       invariant is_before(trail, age + lane, left, size)
       invariant has_passed(trail, trail.count() - left, until, found, settings)

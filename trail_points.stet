@@ -39,12 +39,45 @@ pub spec fn Trail.count(self) -> Int {
 pub spec fn Trail.point(self, back: Int, settings: Settings) -> Point {
   opaque
 
-  place = back + points_per_segment - @newest_size()
-  step = notes_per_segment - place.floor_mod(points_per_segment)
-  @segment(place.floor_div(points_per_segment)).point(step, settings)
+  decreases @step_of(back)
+  claim result.is_start == @is_start(back)
+
+  if @is_start(back) and @kept_start(@starts_among(back)) is some(state) {
+    return Point { state, is_start: true }
+  }
+
+  (segment, step) = (@segment(@age_of(back)), @step_of(back))
+  if step == 0 { return segment.point(0, settings) }
+  segment.notes[step - 1].point(@point(back + 1, settings).state, settings)
 }
 
-// The point that this many of a segment's notes lead to from its checkpoint.
+// Which segment that point is in, and how many of the segment's notes lead to it.
+pub spec fn Trail.age_of(self, back: Int) -> Int {
+  (back + points_per_segment - @newest_size()).floor_div(points_per_segment)
+}
+
+pub spec fn Trail.step_of(self, back: Int) -> Int {
+  notes_per_segment - (back + points_per_segment - @newest_size()).floor_mod(points_per_segment)
+}
+
+pub spec fn Trail.is_start(self, back: Int) -> Bool {
+  opaque
+
+  (segment, step) = (@segment(@age_of(back)), @step_of(back))
+  (if step == 0 { segment.checkpoint.position_variance } else { segment.notes[step - 1].accuracy })
+    < 0.0
+}
+
+// How many of the newest `count` points are starts.
+pub spec fn Trail.starts_among(self, count: Int) -> Int {
+  decreases count
+  claim 0 <= result <= max(count, 0)
+
+  if count <= 0 { 0 } else { @starts_among(count - 1) + Int(@is_start(count - 1)) }
+}
+
+// The point that this many of a segment's notes lead to from its checkpoint, if none of the
+// starts on the way was kept.
 pub spec fn Segment.point(self, step: Int, settings: Settings) -> Point {
   require 0 <= step <= notes_per_segment
   decreases step
@@ -64,7 +97,7 @@ pub spec fn Segment.point(self, step: Int, settings: Settings) -> Point {
 pub spec fn Note.point(self, before: State, settings: Settings) -> Point {
   opaque
 
-  claim identical(result.state.time, @time)
+  claim identical(result.state.time, @time) and result.is_start == (@accuracy < 0.0)
 
   if @accuracy < 0.0 {
     return Point { state: kalman.start(@reading(), settings), is_start: true }
@@ -80,7 +113,7 @@ pub spec fn note_of(reading: Reading, is_start: Bool) -> Note {
 
 spec fn checkpoint_of(state: State, is_start: Bool) -> State {
   if is_start {
-    State { ..state, position_variance: -state.position_variance }
+    State { ..state, position_variance: marked(state.position_variance) }
   } else {
     state
   }

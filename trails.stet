@@ -6,6 +6,9 @@
 //
 // A checkpoint isn't written until the reading after it, since until then it's the filter's own
 // state. That's what lets a ring of seven segments always cover the last 32 points.
+//
+// A start that's made from several readings can't be worked out from its note, so its state is kept
+// beside the ring. Ordinary readings never touch those states.
 
 part trail_points, proofs/trails
 
@@ -56,6 +59,8 @@ pub type Trails {
   archive_size: Size,
   pub segments: List<Segment> = [],
   archives: List<Deque<Segment>> = [],
+  // The states of each slot's latest starts, newest first. It only grows once a slot has one.
+  starts: List<Deque<State>> = [],
 }
   claim @ring_size == min(segments_needed(@history_size), max_ring_size)
   claim @archive_size == segments_needed(@history_size) - @ring_size
@@ -96,6 +101,7 @@ pub fn Trails.vacate(edit self, slot: Size) {
   claim every other: Size { other == slot or @is_unchanged(other, old self) }
 
   if @has_archives() { @archives[slot] = Deque() }
+  if slot < @starts.size { @starts[slot] = Deque() }
 }
 
 pub inline fn needs_note(cursor: Cursor) -> Bool { (cursor & between_segments) == 0 }
@@ -149,7 +155,14 @@ pub inline fn Segment.prefetch_checkpoint(self) { @notes.prefetch(-1) }
 
 pub inline fn Segment.set_checkpoint(edit self, state: State, cursor: Cursor) {
   @checkpoint = state
-  if (cursor & at_start) != 0 { @checkpoint.position_variance = -state.position_variance }
+  if (cursor & at_start) != 0 {
+    @checkpoint.position_variance = marked(state.position_variance)
+  }
+}
+
+// Only a kept start's variance isn't known to be positive, and its checkpoint is just a mark.
+inline fn marked(variance: F64) -> F64 {
+  if variance > 0.0 { -variance } else { -1.0 }
 }
 
 // Adds the point that an accepted reading led to from the state `before`. Returns the new cursor.
@@ -186,11 +199,28 @@ pub inline fn Trails.record(
   next
 }
 
+// Keeps the state of the start that was just recorded. A start is matched to its state by counting
+// back from the newest, so once a slot has kept one, it has to keep each later one too.
+pub fn Trails.keep_start(edit self, slot: Size, state: State) {
+  require @history_size > 0
+
+  @starts.grow_to(slot + 1, Deque())
+  if @starts[slot].size >= @history_size { _ = @starts[slot].pop_back() }
+  @starts[slot].push_front(state)
+}
+
+pub inline fn Trails.keeps_starts(self, slot: Size) -> Bool { @starts_of(slot) is not none }
+
+inline fn Trails.starts_of(self, slot: Size) -> read Deque<State>? {
+  if slot < @starts.size and not @starts[slot].is_empty() { @starts[slot] } else { none }
+}
+
 // One track's trail, for reading. It borrows nothing of any other track's.
 pub type Trail {
   history_size: Size,
   ring: [Segment],
   archive: read Deque<Segment>?,
+  starts: read Deque<State>?,
   cursor: Cursor,
   // The filter's own state, which is the last point's.
   pub readonly latest: State,
@@ -201,7 +231,14 @@ pub inline fn Trails.of(self, slot: Size, cursor: Cursor, latest: State) -> Trai
   claim identical(result, @at(slot, cursor, latest))
 
   ring = @segments[slot * @ring_size..(slot + 1) * @ring_size]
-  Trail { history_size: @history_size, ring, archive: @archives.get(slot), cursor, latest }
+  Trail {
+    history_size: @history_size,
+    ring,
+    archive: @archives.get(slot),
+    starts: @starts_of(slot),
+    cursor,
+    latest,
+  }
 }
 
 // The same for claims, which may ask about a slot that isn't there.
@@ -210,6 +247,7 @@ pub spec fn Trails.at(self, slot: Size, cursor: Cursor, latest: State) -> Trail 
     history_size: @history_size,
     ring: @ring_of(slot),
     archive: @archives.get(slot),
+    starts: @starts_of(slot),
     cursor,
     latest,
   }
@@ -222,7 +260,7 @@ pub spec fn Trails.ring_of(self, slot: Size) -> [Segment] {
 
 // The trail of a slot that no track can have.
 pub spec fn no_trail() -> Trail {
-  Trail { history_size: 0, ring: [], archive: none, cursor: empty, latest: State {} }
+  Trail { history_size: 0, ring: [], archive: none, starts: none, cursor: empty, latest: State {} }
 }
 
 // How many points the newest segment has.
@@ -246,6 +284,11 @@ pub inline fn Trail.size(self) -> Size {
   partial = if needs_note(@cursor) { @newest_size() } else { 0 }
   min((archived + complete) * points_per_segment + partial, @history_size)
 }
+
+pub inline fn Trail.keeps_starts(self) -> Bool { @starts is not none }
+
+// The state of the start that has this many newer ones, if it was kept.
+pub inline fn Trail.kept_start(self, newer: Int) -> State? { (try @starts).get(newer) }
 
 // Starts to load the whole ring.
 pub inline fn Trail.prefetch(self) {

@@ -2,22 +2,6 @@
 
 part of history
 
-// The segment that was loaded into a lane.
-spec fn Stretch.segment(self, lane: Lane) -> Segment {
-  [time, x, y, vx, vy, position_variance, slope, residual_variance] = @loaded[0][lane]
-  [first, second] = [@loaded[1][lane], @loaded[2][lane]]
-  Segment {
-    checkpoint: State { time, x, y, vx, vy, position_variance, slope, residual_variance },
-    notes: [note_from(first, 0), note_from(first, 4), note_from(second, 0), note_from(second, 4)],
-  }
-}
-
-spec fn note_from(row: Row, at: Int) -> Note {
-  require 0 <= at <= 4
-
-  Note { time: row[at], x: row[at + 1], y: row[at + 2], accuracy: row[at + 3] }
-}
-
 spec fn Stretch.has_point(self, step: Step, lane: Lane, settings: Settings) -> Bool {
   point = @segment(lane).point(step, settings)
   identical(@states[step].get(lane), point.state) and (@signs[step][lane] < 0.0) == point.is_start
@@ -50,11 +34,6 @@ spec fn Stretch.has_links(self, count: Int, settings: Settings) -> Bool {
       @has_link(step, lane, @segment(lane).notes[step].time, settings)
     }
   }
-}
-
-// The time of the point that follows a lane's segment.
-spec fn Stretch.time_after(self, lane: Lane, end: F64) -> F64 {
-  if lane == 0 { end } else { @segment(lane - 1).checkpoint.time }
 }
 
 spec fn Stretch.has_last_links(self, end: F64, settings: Settings) -> Bool {
