@@ -163,6 +163,10 @@ inline fn apply(
   var cursor = store.cursor(slot)
   if log.ring_size > 0 and verdict.is_accepted {
     cursor = log.record(slot, cursor, before.state, reading, verdict != :corrected)
+    is_from_rival = verdict == :restarted and settings.surprises_must_agree
+    if is_from_rival or (verdict != :corrected and log.keeps_starts(slot)) {
+      log.keep_start(slot, next.state)
+    }
   }
 
   store.set(slot, next, cursor)

@@ -1,6 +1,6 @@
 // Decides what one reading does to one track.
 
-import ./inputs { Reading, Settings, Time, max_magnitude, min_scale }
+import ./inputs { Count, Reading, Settings, Time, max_magnitude, min_scale }
 import ./kalman { State }
 import ./plain
 import ./report { Verdict }
@@ -16,6 +16,16 @@ pub data Filter {
   miss: F64 = 0.0,
   // As of the last accepted reading.
   state: State = State {},
+  // There's one just while there are surprises, and only if they must agree.
+  rival: RivalFilter? = none,
+}
+
+// A second filter, which has been given only the latest surprises that agree with each other.
+pub data RivalFilter { state: State, readings: Count }
+
+pub spec fn Filter.has_no_negative_variance(self) -> Bool {
+  @state.has_no_negative_variance()
+    and if @rival is some(rival) { rival.state.has_no_negative_variance() }
 }
 
 inline fn is_valid(reading: Reading) -> Bool {
@@ -52,7 +62,11 @@ pub inline fn step(
         return (Filter { ..filter, state }, :corrected)
       }
 
-      return (Filter { ..filter, surprises: 0, miss: 0.0, state }, :corrected)
+      return (Filter { ..filter, surprises: 0, miss: 0.0, state, rival: none }, :corrected)
+    }
+
+    if settings.surprises_must_agree {
+      return give_to_rival(filter, reading, prediction.miss(reading), settings)
     }
 
     if filter.surprises < settings.surprises_to_restart - 1 {
@@ -63,6 +77,32 @@ pub inline fn step(
 
   fresh = Filter { serial: filter.serial, is_started: true, state: kalman.start(reading, settings) }
   (fresh, if filter.is_started { :restarted } else { :started })
+}
+
+// The rest of `step` for a reading that's outside the track's gate, when surprises must agree.
+inline fn give_to_rival(
+  filter: Filter,
+  reading: Reading,
+  miss: F64,
+  settings: Settings,
+) -> (Filter, Verdict) {
+  // How many earlier surprises this one agrees with, and the state that they all lead to.
+  var agreeing = 0, state = kalman.start(reading, settings)
+  if filter.rival is some(rival) {
+    if reading.time <= rival.state.time { return (filter, :outlier) }
+    prediction = rival.state.predicted(reading.time, settings)
+    if prediction.is_in_gate(reading, settings) {
+      (agreeing, state) = (rival.readings, prediction.corrected(reading))
+    }
+  }
+
+  patience = max(settings.surprises_to_give_up, settings.surprises_to_restart)
+  if agreeing < settings.surprises_to_restart - 1 and filter.surprises < patience - 1 {
+    rival = RivalFilter { state, readings: agreeing + 1 }
+    return (Filter { ..filter, surprises: filter.surprises + 1, miss, rival }, :outlier)
+  }
+
+  (Filter { serial: filter.serial, is_started: true, state }, :restarted)
 }
 
 // The usual case of `step`, for a track that has started. It says whether the reading corrects the

@@ -1,6 +1,6 @@
 // Every track's filter, split up so that an ordinary reading touches as little memory as it can.
 
-import ./filter { Filter }
+import ./filter { Filter, RivalFilter }
 import ./inputs { Count, TrackId }
 import ./kalman { State }
 import ./marks { Mark, surprised }
@@ -21,13 +21,15 @@ pub data Tag {
 // A filter's count of surprises, and the latest one's miss.
 pub data Surprises { count: Count = 1, miss: F64 = 0.0 }
 
-// Each list has an item for each slot.
+// Each list but `rivals` has an item for each slot.
 pub data Filters {
   // A State fills a cache line exactly. The spare's time makes every reading late.
   states: List<State> = [State { time: F64.infinity(), position_variance: 1.0 }],
   tags: List<Tag> = [Tag {}],
   // Only meaningful where the mark says `surprised`, so that clearing one needn't touch this list.
   surprises: List<Surprises> = [Surprises {}],
+  // The same goes for these. The list only grows to take in a slot once that has a rival.
+  rivals: List<RivalFilter?> = [],
   // The last window's.
   stamp: Mark = 0,
 } where states.size == tags.size and surprises.size == tags.size
@@ -59,6 +61,11 @@ pub inline fn Filters.get(self, slot: Size) -> Filter {
     surprises: if (@tags[slot].mark & surprised) == 0 { 0 } else { @surprises[slot].count },
     miss: if (@tags[slot].mark & surprised) == 0 { 0.0 } else { @surprises[slot].miss },
     state: @states[slot],
+    rival: if (@tags[slot].mark & surprised) == 0 or slot >= @rivals.size {
+      none
+    } else {
+      @rivals[slot]
+    },
   }
 }
 
@@ -76,6 +83,8 @@ pub inline fn Filters.set(edit self, slot: Size, value: Filter, cursor: Cursor) 
   @tags[slot].mark = Mark(cursor) | if value.surprises == 0 { 0 } else { surprised }
   if value.surprises != 0 {
     @surprises[slot] = Surprises { count: value.surprises, miss: value.miss }
+    if value.rival is not none { @rivals.grow_to(slot + 1, none) }
+    if slot < @rivals.size { @rivals[slot] = value.rival }
   }
 }
 
@@ -89,6 +98,7 @@ pub spec fn Filters.at(self, slot: Int) -> Filter {
     surprises: if (mark & surprised) == 0 { 0 } else { @surprises[slot].count },
     miss: if (mark & surprised) == 0 { 0.0 } else { @surprises[slot].miss },
     state: @states[slot],
+    rival: if (mark & surprised) == 0 or slot >= @rivals.size { none } else { @rivals[slot] },
   }
 }
 

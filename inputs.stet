@@ -23,12 +23,19 @@ pub data Settings {
   // reading in 3,000 is outside.
   gate: Scale = 4.0,
   // The track restarts at this many readings outside the gate. A correction clears the count, if
-  // `gate` times its accuracy is less than the distance by which the latest of them missed.
+  // `gate` times its accuracy is less than the distance by which the latest of them missed. If they
+  // must agree, it restarts once its rival is made from this many.
   surprises_to_restart: Count = 3,
   // How many accepted readings each track's history holds, at 40 to 80 bytes each. 0 keeps none.
   history_size: Size = 32,
   // How far after `now` a reading may be dated, for a device whose clock runs ahead of yours.
   clock_slack: Seconds = 0.0,
+  // Surprises then build up a rival estimate, which the track becomes when it restarts. Turn it on
+  // if positions leap in bursts, or messages are repeated.
+  surprises_must_agree: Bool = false,
+  // If surprises must agree, this many restart the track even though they don't. If it's less than
+  // `surprises_to_restart`, it acts as that.
+  surprises_to_give_up: Count = 10,
 }
 
 type Serial = Size where it >= 1

@@ -1,7 +1,7 @@
 // How a bank finds a jump, when some readings are vague or a device's clock is fast.
 
 import random
-import ./motion { Bank, Estimate, Reading, Settings, TrackId }
+import ./motion { Bank, Estimate, HistoryPoint, Reading, Settings, TrackId }
 
 // A reading on the x axis, for any track.
 data Fix { time: F64, x: F64, accuracy: F64 }
@@ -122,6 +122,92 @@ test "the slack's end is on time, to the last bit" {
   } else {
     expect crowd.send(10.0, fixes_at([end.nextafter(2e15), end], 0.0)) == "early corrected"
   }
+}
+
+const agreeing = Settings { surprises_must_agree: true }
+
+// Sends each x with an accuracy of 4, a second apart from time 10.
+fn Crowd.leap_to(edit self, xs: [F64]) -> Text { @follow(xs.map(x => (x, 4.0))) }
+
+// The x, the vx and their errors, to three places.
+fn rounded(estimate: Estimate) -> Text {
+  "{estimate.x.to_fixed(3)} ± {estimate.position_error.to_fixed(3)}"
+    + " at {estimate.vx.to_fixed(3)} ± {estimate.velocity_error.to_fixed(3)}"
+}
+
+test "a burst of leaps restarts a track only if they needn't agree" {
+  (surprises_must_agree, ending) = each((true, "outlier corrected"), (false, "restarted outlier"))
+  var crowd = parked(Settings { surprises_must_agree })
+  expect crowd.leap_to([1000.0, -2000.0, 3000.0, 0.0]) == "outlier outlier {ending}"
+}
+
+test "surprises that agree restart a track as a new one that's given them" {
+  var crowd = parked(agreeing), fresh = Crowd.new(agreeing)
+  expect crowd.leap_to([1000.0, 1020.0, 1040.0]) == "outlier outlier restarted"
+  expect rounded(crowd.estimate()) == "1039.831 ± 3.652 at 19.853 ± 3.252"
+  expect fresh.leap_to([1000.0, 1020.0, 1040.0]) == "started corrected corrected"
+  expect crowd.estimate() == fresh.estimate()
+
+  points = crowd.bank.history(crowd.tracks[0]) else []
+  expect points.size == 11 and points[..10].all(point => point.estimate.x == 0.0)
+  expect points[10].is_start and points[10].estimate.time == 12.0
+  expect rounded(points[10].estimate) == rounded(crowd.estimate())
+  expect points[10]
+    == HistoryPoint { ..(fresh.bank.history(fresh.tracks[0]) else [])[2], is_start: true }
+}
+
+test "a leap among surprises that agree makes them begin again" {
+  var crowd = parked(agreeing)
+  expect crowd.leap_to([1000.0, 1000.0, 5000.0, 1000.0, 1000.0, 1000.0])
+    == "outlier outlier outlier outlier outlier restarted"
+  expect rounded(crowd.estimate()).starts_with("1000.000 ± 3.652 ")
+}
+
+fn copies_and_stragglers() -> List<Fix> {
+  fixes_at([10.0, 10.0, 10.0, 12.0], 1000.0) + fixes_at([11.0], 5000.0) + fixes_at([13.0], 1000.0)
+}
+
+test "copies and stragglers count toward neither kind of restart" {
+  var crowd = parked(Settings { ..agreeing, surprises_to_give_up: each(3, 10) })
+  expect crowd.send(13.0, copies_and_stragglers())
+    == "outlier outlier outlier outlier outlier restarted"
+  expect rounded(crowd.estimate()).starts_with("1000.000 ± 3.423 ")
+}
+
+test "a straggler doesn't become the latest miss" {
+  var crowd = parked(agreeing)
+  vague = Fix { time: 12.0, x: 0.0, accuracy: 500.0 }
+  fixes =
+    fixes_at([11.0], 1000.0) + fixes_at([10.0], 5000.0) + [vague] + fixes_at([13.0, 14.0], 1000.0)
+  expect crowd.send(14.0, fixes) == "outlier outlier corrected outlier restarted"
+}
+
+test "vague corrections don't stop surprises from agreeing" {
+  var crowd = parked(agreeing)
+  expect crowd.follow([leap, (500.0, 500.0), leap, (500.0, 500.0), leap])
+    == "outlier corrected outlier corrected restarted"
+  expect crowd.estimate().x == 1000.0 and crowd.estimate().vx == 0.0
+  expect crowd.estimate().position_error.to_fixed(3) == "3.716"
+}
+
+test "a track gives up on surprises that never agree, though not before it could restart" {
+  (surprises_to_give_up, count) = each((agreeing.surprises_to_give_up, 10), (1, 3))
+  var crowd = parked(Settings { ..agreeing, surprises_to_give_up })
+  xs = List.filled_by(count, i => if i % 2 == 0 { 1000.0 } else { -1000.0 })
+  expect crowd.leap_to(xs) == "outlier ".repeat(count - 1) + "restarted"
+  expect crowd.estimate() == at_rest(F64(9 + count), xs[count - 1])
+}
+
+test "a track that gives up becomes its rival too" {
+  var crowd = parked(Settings { ..agreeing, surprises_to_give_up: 4 })
+  expect crowd.leap_to([1000.0, 1000.0, -1000.0, -1000.0]) == "outlier outlier outlier restarted"
+  expect rounded(crowd.estimate()).starts_with("-1000.000 ± 3.966 ")
+}
+
+test "an object that's too fast for a new track restarts only by giving up" {
+  var crowd = parked(agreeing)
+  expect crowd.leap_to(List.filled_by(10, i => 1000.0 + 200.0 * F64(i)))
+    == "outlier ".repeat(9) + "restarted"
 }
 
 // What a caller can work out about a track's surprises, from its forecasts and its verdicts.

@@ -3,7 +3,7 @@
 // Only claims, tests and the benchmark use it. It shares the package's types but none of its
 // functions, so that one slip can't change both.
 
-import ./filter { Filter }
+import ./filter { Filter, RivalFilter }
 import ./inputs { Reading, Settings, Time }
 import ./kalman { State }
 import ./report { Verdict }
@@ -11,17 +11,19 @@ import ./report { Verdict }
 pub fn step(filter: Filter, reading: Reading, now: Time, settings: Settings) -> (Filter, Verdict) {
   spec next = result.0
   spec verdict = result.1
-  spec is_surprise = reading.track.serial == filter.serial
-    and filter.is_started
-    and is_valid(reading)
-    and not (reading.time < filter.state.time or reading.time > now + settings.clock_slack)
-    and is_outside_gate(filter.state, reading, settings)
+  spec is_surprise = counts_as_surprise(filter, reading, now, settings)
+  spec agreeing = agreeing_with(filter, reading, settings)
   spec clears = verdict is :started | :restarted
     or (verdict == :corrected and settings.gate * reading.accuracy < filter.miss)
 
   // A rejected reading doesn't move the estimate.
   claim if not verdict.is_accepted {
-    identical(next, Filter { ..filter, surprises: next.surprises, miss: next.miss })
+    identical(next, Filter {
+      ..filter,
+      surprises: next.surprises,
+      miss: next.miss,
+      rival: next.rival,
+    })
   }
 
   // Nor does a reading outside the gate, unless it's reported as a restart.
@@ -29,10 +31,27 @@ pub fn step(filter: Filter, reading: Reading, now: Time, settings: Settings) -> 
     verdict == :restarted or identical(next.state, filter.state)
   }
 
-  // The count is of surprises since it was last cleared, and the limit's surprise restarts.
+  // The count is of surprises since it was last cleared, and the limit's surprise restarts. If
+  // they must agree, there's one limit for those that do, and another for giving up.
   claim next.surprises == if clears { 0 } else { filter.surprises + Int(is_surprise) }
   claim (verdict == :restarted)
-    == (is_surprise and filter.surprises + 1 >= settings.surprises_to_restart)
+    == (is_surprise
+      and if settings.surprises_must_agree {
+        agreeing + 1 >= settings.surprises_to_restart
+          or filter.surprises + 1
+            >= max(settings.surprises_to_give_up, settings.surprises_to_restart)
+      } else {
+        filter.surprises + 1 >= settings.surprises_to_restart
+      })
+
+  // Only a surprise changes the rival, and it ends with the count.
+  claim if clears or (verdict == :corrected and filter.surprises == 0) {
+    next.rival is none
+  } else if is_surprise and settings.surprises_must_agree {
+    next.rival?.readings == agreeing + 1
+  } else {
+    identical(next.rival, filter.rival)
+  }
 
   // The miss is the latest surprise's.
   claim if next.surprises > 0 {
@@ -42,12 +61,12 @@ pub fn step(filter: Filter, reading: Reading, now: Time, settings: Settings) -> 
     )
   }
 
-  claim if verdict == :restarted {
+  claim if verdict == :restarted and (not settings.surprises_must_agree or agreeing == 0) {
     identical((next.state.x, next.state.y), (reading.x, reading.y))
   }
 
   // However extreme the reading, rounding never makes a variance negative.
-  claim if filter.state.has_no_negative_variance() { next.state.has_no_negative_variance() }
+  claim if filter.has_no_negative_variance() { next.has_no_negative_variance() }
 
   claim next.serial == filter.serial
   claim never panics
@@ -61,11 +80,13 @@ pub fn step(filter: Filter, reading: Reading, now: Time, settings: Settings) -> 
   if not is_outside_gate(filter.state, reading, settings) {
     state = corrected(predicted(filter.state, reading.time, settings), reading)
     if filter.surprises == 0 or settings.gate * reading.accuracy < filter.miss {
-      return (Filter { ..filter, surprises: 0, miss: 0.0, state }, :corrected)
+      return (Filter { ..filter, surprises: 0, miss: 0.0, state, rival: none }, :corrected)
     }
 
     return (Filter { ..filter, state }, :corrected)
   }
+
+  if settings.surprises_must_agree { return challenged(filter, reading, settings) }
 
   if filter.surprises < settings.surprises_to_restart - 1 {
     miss = miss_of(filter.state, reading, settings)
@@ -73,6 +94,54 @@ pub fn step(filter: Filter, reading: Reading, now: Time, settings: Settings) -> 
   }
 
   (started(filter, reading, settings), :restarted)
+}
+
+// What a reading outside the track's gate does, when surprises must agree.
+fn challenged(filter: Filter, reading: Reading, settings: Settings) -> (Filter, Verdict) {
+  if filter.rival is some(last) and reading.time <= last.state.time { return (filter, :outlier) }
+
+  (state, earlier) = match filter.rival {
+    some(last) if not is_outside_gate(last.state, reading, settings) =>
+      (corrected(predicted(last.state, reading.time, settings), reading), Int(last.readings))
+    else => (started(filter, reading, settings).state, 0)
+  }
+
+  is_convinced = earlier >= settings.surprises_to_restart - 1
+  gives_up = filter.surprises >= settings.surprises_to_give_up - 1
+    and filter.surprises >= settings.surprises_to_restart - 1
+  if is_convinced or gives_up {
+    return (Filter { ..filter, surprises: 0, miss: 0.0, state, rival: none }, :restarted)
+  }
+
+  miss = miss_of(filter.state, reading, settings)
+  rival = RivalFilter { state, readings: earlier + 1 }
+  (Filter { ..filter, surprises: filter.surprises + 1, miss, rival }, :outlier)
+}
+
+// The reading is usable but outside its track's gate, and is newer than any rival's last.
+pub spec fn counts_as_surprise(
+  filter: Filter,
+  reading: Reading,
+  now: Time,
+  settings: Settings,
+) -> Bool {
+  reading.track.serial == filter.serial
+    and filter.is_started
+    and is_valid(reading)
+    and not (reading.time < filter.state.time or reading.time > now + settings.clock_slack)
+    and is_outside_gate(filter.state, reading, settings)
+    and not (settings.surprises_must_agree
+      and filter.rival is some(rival)
+      and reading.time <= rival.state.time)
+}
+
+// How many earlier surprises a reading agrees with, which is all of the rival's or none.
+pub spec fn agreeing_with(filter: Filter, reading: Reading, settings: Settings) -> Int {
+  if filter.rival is some(rival) and not is_outside_gate(rival.state, reading, settings) {
+    rival.readings
+  } else {
+    0
+  }
 }
 
 // A batch, as plain filters take it: one reading at a time, in order.

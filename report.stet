@@ -8,9 +8,9 @@ pub table Verdict | is_accepted: Bool {
   corrected       | true
   // It was its track's first reading.
   started         | true
-  // It was one surprise too many, so the track began again from it.
+  // It was one surprise too many, so the track began again from it, or from its rival.
   restarted       | true
-  // It was outside the gate, and only counted as a surprise.
+  // It was outside the gate, and at most counted as a surprise.
   outlier         | false
   // It's older than its track's last accepted reading.
   late            | false
