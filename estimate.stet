@@ -1,5 +1,6 @@
 // What callers learn about an object.
 
+import ./inputs { Count }
 import ./kalman { State }
 
 // Each error is a standard deviation, along either axis.
@@ -12,6 +13,9 @@ pub data Estimate {
   position_error: F64,
   velocity_error: F64,
 }
+
+// Where a track's latest surprises say that its object is, and how many of them agree on that.
+pub data Rival { estimate: Estimate, readings: Count }
 
 pub fn Estimate.distance_to(self, x: F64, y: F64) -> F64 {
   claim never panics

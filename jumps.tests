@@ -1,7 +1,7 @@
 // How a bank finds a jump, when some readings are vague or a device's clock is fast.
 
 import random
-import ./motion { Bank, Estimate, HistoryPoint, Reading, Settings, TrackId }
+import ./motion { Bank, Estimate, HistoryPoint, Reading, Rival, Settings, TrackId }
 
 // A reading on the x axis, for any track.
 data Fix { time: F64, x: F64, accuracy: F64 }
@@ -208,6 +208,99 @@ test "an object that's too fast for a new track restarts only by giving up" {
   var crowd = parked(agreeing)
   expect crowd.leap_to(List.filled_by(10, i => 1000.0 + 200.0 * F64(i)))
     == "outlier ".repeat(9) + "restarted"
+}
+
+// It has to be the same for every track.
+fn Crowd.rival(self) -> Rival? {
+  expect @tracks.all(track => @bank.rival(track) == @bank.rival(@tracks[0]))
+  @bank.rival(@tracks[0])
+}
+
+test "a burst leaves a rival at its last leap, until a good reading ends it" {
+  var crowd = parked(agreeing)
+  expect crowd.rival() is none
+  _ = crowd.leap_to([1000.0, -2000.0, 3000.0])
+  expect crowd.estimate().x == 0.0
+  expect crowd.rival() == Rival { estimate: at_rest(12.0, 3000.0), readings: 1 }
+  expect crowd.send(13.0, fixes_at([13.0], 0.0)) == "corrected" and crowd.rival() is none
+}
+
+test "with agreement off, there's never a rival" {
+  var crowd = parked()
+  _ = crowd.leap_to([1000.0, -2000.0, 3000.0, 0.0].first_items(each(1..=4)))
+  expect crowd.rival() is none
+}
+
+test "a rival learns a velocity, coasts to now, and ends at the restart" {
+  var crowd = parked(agreeing)
+  _ = crowd.leap_to([1000.0, 1020.0])
+  expect crowd.rival() is some(rival)
+    and rival.readings == 2
+    and (rival.estimate.x.to_fixed(3), rival.estimate.vx.to_fixed(3)) == ("1019.657", "19.329")
+
+  _ = crowd.bank.update(12.0, [])
+  expect crowd.rival() is some(rival)
+    and (rival.estimate.time, rival.estimate.x.to_fixed(2)) == (12.0, "1038.99")
+  expect crowd.send(12.0, fixes_at([12.0], 1040.0)) == "restarted" and crowd.rival() is none
+}
+
+test "a rival counts only the latest surprises that agree" {
+  count = each(1..=5)
+  var crowd = parked(agreeing)
+  _ = crowd.leap_to([1000.0, 1000.0, 5000.0, 1000.0, 1000.0].first_items(count))
+  expect crowd.rival()?.readings == [1, 2, 1, 1, 2][count - 1]
+}
+
+test "a rival doesn't count copies or stragglers" {
+  count = each(1..=5)
+  var crowd = parked(Settings { ..agreeing, surprises_to_give_up: each(3, 10) })
+  _ = crowd.send(12.0, copies_and_stragglers().first_items(count))
+  expect crowd.rival()?.readings == [1, 1, 1, 2, 2][count - 1]
+}
+
+test "a sharp correction ends the rival, and the next surprise begins another" {
+  var crowd = parked(agreeing)
+  expect crowd.leap_to([1000.0, 1000.0, 0.0, 1000.0]) == "outlier outlier corrected outlier"
+  expect crowd.rival() == Rival { estimate: at_rest(13.0, 1000.0), readings: 1 }
+}
+
+test "vague, late, early and invalid readings leave the rival as it was" {
+  (fix, verdict) = each(
+    (Fix { time: 11.0, x: 1000.0, accuracy: 500.0 }, "corrected"),
+    (Fix { time: 8.0, x: 1000.0, accuracy: 4.0 }, "late"),
+    (Fix { time: 12.0, x: 1000.0, accuracy: 4.0 }, "early"),
+    (Fix { time: 11.0, x: 1000.0, accuracy: 0.0 }, "invalid"),
+  )
+
+  var crowd = parked(agreeing)
+  _ = crowd.send(11.0, fixes_at([10.0], 1000.0))
+  before = crowd.rival()
+  expect before is not none and crowd.send(11.0, [fix]) == verdict and crowd.rival() == before
+}
+
+test "a surprise agrees just if it's inside the rival's gate" {
+  (x, expected) = each((1122.0, (2, "1119.909")), (1123.0, (1, "1123.000")))
+  var crowd = parked(agreeing)
+  expect crowd.leap_to([1000.0, x]) == "outlier outlier"
+  expect crowd.rival() is some(rival) and (rival.readings, rival.estimate.x.to_fixed(3)) == expected
+}
+
+test "a rival can be ahead of now, and goes with its track" {
+  var crowd = parked(Settings { ..agreeing, clock_slack: 2.0 })
+  expect crowd.send(10.0, fixes_at([12.0], 1000.0)) == "outlier" and crowd.estimate().time == 10.0
+  expect crowd.rival() == Rival { estimate: at_rest(12.0, 1000.0), readings: 1 }
+
+  removed = crowd.tracks
+  for track in removed { expect crowd.bank.remove(track) }
+  crowd.tracks = removed.map(_ => crowd.bank.add())
+  expect crowd.rival() is none and removed.all(track => crowd.bank.rival(track) is none)
+  expect crowd.send(10.0, fixes_at([10.0], 0.0)) == "started" and crowd.rival() is none
+}
+
+test "a rival that's dated ahead holds off a restart until its time has passed" {
+  var crowd = parked(Settings { ..agreeing, clock_slack: 20.0, surprises_to_give_up: 4 })
+  expect crowd.send(10.0, fixes_at([20.0], -5000.0)) == "outlier"
+  expect crowd.leap_to(List.filled(14, 5000.0)) == "outlier ".repeat(13) + "restarted"
 }
 
 // What a caller can work out about a track's surprises, from its forecasts and its verdicts.

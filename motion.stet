@@ -28,6 +28,7 @@ pub type Settings = inputs.Settings
 pub type Time = inputs.Time
 pub type TrackId = inputs.TrackId
 pub type Estimate = estimate.Estimate
+pub type Rival = estimate.Rival
 pub type HistoryPoint = history.HistoryPoint
 pub type Report = report.Report
 pub type Verdict = report.Verdict
@@ -71,7 +72,7 @@ pub fn Bank.new(settings: Settings = Settings {}) -> Bank {
 // Adds a track, which starts at its first valid reading.
 pub fn Bank.add(edit self) -> TrackId {
   claim @has(result) and not (old self).has(result) and @size == old @size + 1
-  claim @estimate(result) is none and @history(result)?.size == 0
+  claim @estimate(result) is none and @history(result)?.size == 0 and @rival(result) is none
   claim result.serial == @last_serial and @last_serial > old @last_serial
   claim every other: TrackId { other == result or @is_undisturbed(other, old self) }
   claim terminates
@@ -179,10 +180,37 @@ pub fn Bank.forecast(self, track: TrackId, ahead: Seconds) -> Estimate? {
   claim never panics
   claim terminates
 
-  state = try @state_of(track)
+  @forecast_from(try @state_of(track), ahead)
+}
 
+inline fn Bank.forecast_from(self, state: State, ahead: Seconds) -> Estimate {
   // The state is ahead of `now` if its reading used the slack, or the caller's clock was set back.
   estimate.of_state(state.predicted(max(@now, state.time) + ahead, @settings))
+}
+
+// The estimate that the track would become if it restarted, which shows that its own is in doubt.
+// It's as of the last update, or of the rival's last reading if that's later. It's none unless
+// surprises must agree, and the track has had one since its count was last cleared.
+pub fn Bank.rival(self, track: TrackId) -> Rival? {
+  // It's the plain filter's rival.
+  claim identical(
+    result,
+    if @settings.surprises_must_agree and @filter_of(track)?.rival is some(found) {
+      time = max(@now, found.state.time) + 0.0
+      Rival {
+        estimate: estimate.of_state(plain.predicted(found.state, time, @settings)),
+        readings: found.readings,
+      }
+    } else {
+      none
+    },
+  )
+  claim never panics
+  claim terminates
+
+  if not @settings.surprises_must_agree { return none }
+  found = try @filter_of(track)?.rival
+  Rival { estimate: @forecast_from(found.state, 0.0), readings: found.readings }
 }
 
 // The time of the track's last accepted reading, which shows how long it has been coasting.
