@@ -1,5 +1,6 @@
 // Times the bank beside plain filters on simulated fleets, and panics if their answers ever
-// differ. It's beside the package's files so that it can import plain_bank.stet.
+// differ. It's beside the package's files so that it can import plain_bank.stet. With --agree,
+// surprises must agree.
 
 import random
 import ./motion { Bank, Reading, Settings, TrackId }
@@ -27,8 +28,8 @@ fn typical(take nanoseconds: List<F64>) -> Text {
   nanoseconds[nanoseconds.size / 2].to_fixed(1).pad_start(9)
 }
 
-fn measure(load: Load, batches: Size) -> Text {
-  settings = Settings { history_size: load.history_size }
+fn measure(load: Load, batches: Size, surprises_must_agree: Bool) -> Text {
+  settings = Settings { history_size: load.history_size, surprises_must_agree }
   var rng = random.new(1), bank = Bank.new(settings)
   tracks = List.filled_by(load.tracks, _ => bank.add())
   var model = PlainBank.new(settings)
@@ -59,6 +60,7 @@ fn measure(load: Load, batches: Size) -> Text {
 
 fn main() {
   is_quick = Env.args().any(arg => arg == "--quick")
+  must_agree = Env.args().any(arg => arg == "--agree")
   Console.print("Nanoseconds a reading")
   Console.print("  tracks reporting    order history    plain     bank")
   for tracks in [2_000, 10_000, 100_000] {
@@ -71,7 +73,8 @@ fn main() {
           + cells[2].pad_start(9)
           + cells[3].pad_start(8)
         batches = if is_quick { 40 } else if tracks > 10_000 { 100 } else { 800 }
-        Console.print(label + measure(Load { tracks, share, is_shuffled, history_size }, batches))
+        load = Load { tracks, share, is_shuffled, history_size }
+        Console.print(label + measure(load, batches, must_agree))
       }
     }
   }

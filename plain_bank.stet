@@ -4,7 +4,7 @@
 
 import ./filter { Filter }
 import ./kalman { State }
-import ./motion { Bank, Estimate, HistoryPoint, Reading, Settings, Time, TrackId, Verdict }
+import ./motion { Bank, Estimate, HistoryPoint, Reading, Rival, Settings, Time, TrackId, Verdict }
 import ./plain
 import ./plain_smoother
 
@@ -55,6 +55,13 @@ fn PlainBank.forecast(self, track: TrackId, ahead: F64) -> Estimate? {
   estimate_of(plain.predicted(filter.state, max(@now, filter.state.time) + ahead, @settings))
 }
 
+fn PlainBank.rival(self, track: TrackId) -> Rival? {
+  if not @has(track) { return none }
+  found = try @tracks[track.slot].filter.rival
+  state = plain.predicted(found.state, max(@now, found.state.time) + 0.0, @settings)
+  Rival { estimate: estimate_of(state), readings: found.readings }
+}
+
 // Improves each entry with the ones after it, as far as the next restart.
 fn smooth(edit entries: [Entry], settings: Settings) {
   for i in reverse 1..entries.size {
@@ -98,6 +105,8 @@ pub fn PlainBank.agrees_with(self, bank: Bank, track: TrackId, time: Time) -> Bo
   bank.has(track) == @has(track)
     and bits_of(bank.estimate(track)) == bits_of(@forecast(track, 0.0))
     and bits_of(bank.forecast(track, time.abs())) == bits_of(@forecast(track, time.abs()))
+    and bits_of(bank.rival(track)?.estimate) == bits_of(@rival(track)?.estimate)
+    and bank.rival(track)?.readings == @rival(track)?.readings
     and bits_of_history(bank.history(track)) == bits_of_history(@history(track))
     and bits_of(bank.smoothed_at(track, time)) == bits_of(@smoothed_at(track, time))
 }

@@ -36,8 +36,12 @@ fn any_reading(edit rng: random.Rng, track: TrackId, now: F64) -> Reading {
 
 test "a changing fleet gets the plain bank's answers" (seed: u32, history_size: u8) {
   var rng = random.new(seed)
-  var pair =
-    Pair.new(Settings { history_size: history_size % 50, surprises_to_restart: rng.between(1, 3) })
+  var pair = Pair.new(Settings {
+    history_size: history_size % 50,
+    surprises_to_restart: rng.between(1, 3),
+    surprises_must_agree: each(false, true),
+    surprises_to_give_up: 1 + seed % 5,
+  })
 
   for _ in 0..rng.between(1, 24) { pair.add() }
   for second in 0..25 {
@@ -69,6 +73,35 @@ test "a history of any size is the plain bank's after every reading" {
   }
 }
 
+test "a history with many restarts from rivals is the plain bank's after every reading" {
+  crowd = each(1, 9)
+  history_size = each(1, 2, 3, 7, 32, 33, 41, 1 << 56)
+  var rng = random.new(history_size), y = 0.0
+  var pair =
+    Pair.new(Settings { history_size, surprises_to_restart: 2, surprises_must_agree: true })
+  for _ in 0..crowd { pair.add() }
+  for second in 0..260 {
+    // At first, every accepted reading is a restart.
+    if (second < 90 and second % 2 == 1) or (second >= 90 and rng.chance(0.15)) { y += 1e4 }
+    time = F64(second)
+    pair.update(time, pair.ids.map(track => Reading {
+      track,
+      time,
+      x: 9.0 * time + rng.normal(),
+      y,
+      accuracy: 1.0,
+    }))
+
+    pair.compare(pair.ids[0], time - 40.0 * rng.float())
+  }
+
+  // The slot's next track has none of those states.
+  pair.remove(pair.ids[0])
+  pair.add()
+  pair.update(260.0, [any_reading(edit rng, pair.ids[crowd], 260.0)])
+  pair.compare(pair.ids[crowd], 260.0)
+}
+
 fn any_scale(edit rng: random.Rng) -> F64 {
   [1e-15, 1e15, 1.0, 10.0.pow(29.0 * rng.float() - 14.5)][rng.below(4)]
 }
@@ -84,12 +117,14 @@ fn any_number(edit rng: random.Rng) -> F64 {
 }
 
 test "extreme settings and readings get the plain bank's answers" (seed: u32) {
+  surprises_must_agree = each(false, true)
   var rng = random.new(seed)
   for _ in 0..5 {
     var pair = Pair.new(Settings {
       velocity_drift: any_scale(edit rng),
       start_speed: any_scale(edit rng),
       gate: any_scale(edit rng),
+      surprises_must_agree,
     })
 
     pair.add()

@@ -170,12 +170,14 @@ fn is_sound(estimate: Estimate) -> Bool {
 test "estimates stay finite under the most extreme settings and readings" (seed: u32) {
   // A crowd's readings go through the lanes, and a lone track's don't.
   (crowd, rounds) = each((1, 10), (9, 2))
+  surprises_must_agree = each(false, true)
   var rng = random.new(seed)
   for _ in 0..rounds {
     var bank = Bank.new(Settings {
       velocity_drift: any_scale(edit rng),
       start_speed: any_scale(edit rng),
       gate: any_scale(edit rng),
+      surprises_must_agree,
     })
 
     tracks = List.filled_by(crowd, _ => bank.add())
@@ -190,6 +192,7 @@ test "estimates stay finite under the most extreme settings and readings" (seed:
       }))
 
       for track in tracks {
+        if bank.rival(track) is some(rival) { expect is_sound(rival.estimate) }
         for ahead in [0.0, 1e15] {
           if bank.forecast(track, ahead) is some(estimate) { expect is_sound(estimate) }
         }
@@ -243,4 +246,42 @@ test "filtering beats the readings, smoothing beats filtering, and the errors ar
 
   expect live.typical_miss() < 4.0 and smoothed.typical_miss() < 2.2
   for tally in [live, smoothed, forecast] { expect 0.9 < tally.squared_miss / tally.variance < 1.1 }
+}
+
+// `far_off` counts the estimates that were over 100 m from the truth.
+type Outcome { bursts: Int = 0, restarts: Int = 0, far_off: Int = 0 }
+
+// Follows vans whose positions leap in bursts of three to five.
+fn follow_through_bursts(settings: Settings) -> Outcome {
+  var rng = random.new(1), bank = Bank.new(settings), outcome = Outcome {}
+  for _ in 0..10 {
+    track = bank.add()
+    var truth = Truth { vx: 10.0 }, leaps_left = 0
+    for second in 0..600 {
+      truth.advance_one_second(edit rng, 1.0)
+      var reading = truth.reading(edit rng, track, F64(second), 4.0)
+      if second > 10 and leaps_left == 0 and rng.chance(0.01) {
+        leaps_left = rng.between(3, 5)
+        outcome.bursts += 1
+      }
+
+      if leaps_left > 0 {
+        leaps_left -= 1
+        reading.x += 1000.0 * rng.normal()
+        reading.y += 1000.0 * rng.normal()
+      }
+
+      outcome.restarts += bank.update(F64(second), [reading]).restarted().size
+      found = bank.estimate(track) else panic("no estimate")
+      outcome.far_off += Int(found.distance_to(truth.x, truth.y) > 100.0)
+    }
+  }
+
+  outcome
+}
+
+test "agreement keeps bursts of leaps from restarting a track" {
+  Outcome { bursts, restarts, far_off } = follow_through_bursts(Settings {})
+  expect 0 < bursts <= min(restarts, far_off)
+  expect follow_through_bursts(Settings { surprises_must_agree: true }) == Outcome { bursts }
 }

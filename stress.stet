@@ -44,13 +44,15 @@ fn is_finite(estimate: Estimate?) -> Bool {
 }
 
 // What the fleets have met, which shows that they tried what they were meant to.
-type Seen { verdicts: Set<Verdict> = Set(), longest_history: Size = 0 }
+type Seen { verdicts: Set<Verdict> = Set(), longest_history: Size = 0, largest_rival: Int = 0 }
 
 // Follows one fleet, whose tracks come and go.
-fn follow(seed: Int, history_size: Size, is_extreme: Bool, edit seen: Seen) {
+fn follow(seed: Int, history_size: Size, is_extreme: Bool, must_agree: Bool, edit seen: Seen) {
   var rng = random.new(seed)
   var settings = Settings { history_size, surprises_to_restart: rng.between(1, 3) }
   settings.clock_slack = [0.0, 0.5, 2.0, 1e15][seed % 4]
+  settings.surprises_must_agree = must_agree
+  settings.surprises_to_give_up = [1, 4, 10][seed % 3]
   var times = List.filled_by(batches, second => F64(second))
   if is_extreme {
     settings.velocity_drift = any_scale(edit rng)
@@ -90,7 +92,14 @@ fn follow(seed: Int, history_size: Size, is_extreme: Bool, edit seen: Seen) {
 
       history = bank.history(track) else []
       seen.longest_history = max(seen.longest_history, history.size)
-      estimates = [bank.estimate(track), bank.forecast(track, 1e15), bank.smoothed_at(track, time)]
+      rival = bank.rival(track)
+      seen.largest_rival = max(seen.largest_rival, rival?.readings else 0)
+      estimates = [
+        bank.estimate(track),
+        bank.forecast(track, 1e15),
+        bank.smoothed_at(track, time),
+        rival?.estimate,
+      ]
       if not (estimates.all(is_finite) and history.all(point => is_finite(point.estimate))) {
         panic("an estimate isn't finite {place}")
       }
@@ -99,13 +108,14 @@ fn follow(seed: Int, history_size: Size, is_extreme: Bool, edit seen: Seen) {
 }
 
 fn main() {
-  for is_extreme in [false, true] {
+  for (is_extreme, must_agree) in [(false, false), (true, false), (false, true), (true, true)] {
     var seen = Seen {}
     for seed in 0..20 * history_sizes.size {
-      follow(seed, history_sizes[seed % history_sizes.size], is_extreme, edit seen)
+      follow(seed, history_sizes[seed % history_sizes.size], is_extreme, must_agree, edit seen)
     }
 
     kind = if is_extreme { "extreme" } else { "ordinary" }
-    Console.print("{kind}: {seen.verdicts.size} verdicts, {seen.longest_history} points")
+    counts = "{seen.verdicts.size} verdicts, {seen.longest_history} points"
+    Console.print("{kind}: {counts}, rivals of {seen.largest_rival}")
   }
 }

@@ -7,6 +7,8 @@ trap 'rm -rf "$folder"' EXIT
 
 for width in "" --no-avx512; do
   stet build bench.stet $width -o "$folder/bench"
-  "$folder/bench" --quick > "$folder/times"
-  test "$(wc -l < "$folder/times")" -eq 20
+  for agreement in "" --agree; do
+    "$folder/bench" --quick $agreement > "$folder/times"
+    test "$(wc -l < "$folder/times")" -eq 20
+  done
 done
