@@ -80,8 +80,9 @@ pub inline fn Window.run_lanes(
     }
   }
 
-  if log.ring_size > 0 { @record(corrected, edit log, upcoming, store.tags) }
   left = others(corrected, readings.size)
+  if settings.surprises_must_agree { @prefetch_rivals(left, store) }
+  if log.ring_size > 0 { @record(corrected, edit log, upcoming, store.tags) }
   @undo_marks(left, edit store.tags)
 
   spec after = Snapshot.of(store, log)
@@ -145,6 +146,17 @@ pub spec fn is_first(readings: [Reading], i: Int) -> Bool {
   require 0 <= i < readings.size
 
   every j in 0..i { readings[j].track != readings[i].track }
+}
+
+// Most of the readings that lanes leave are surprises, which will each write a rival.
+inline fn Window.prefetch_rivals(self, mask: u64, store: Filters) {
+  var left = mask
+  while left != 0 {
+    slot = @slot[masks.first_set_bit(left)]
+    left = masks.clear_first_set_bit(left)
+    store.surprises.prefetch(slot)
+    store.rivals.prefetch(slot)
+  }
 }
 
 // Gives these lanes' tracks the marks that they had before `fill`.
