@@ -102,12 +102,16 @@ pub spec fn Filters.at(self, slot: Int) -> Filter {
   }
 }
 
-// The spare is vacant and takes no reading, and a stamp leaves a mark's other bits alone.
+// The spare is vacant and takes no reading, a stamp leaves a mark's other bits alone, and any rival
+// is fit to become its track.
 pub spec fn Filters.is_sound(self) -> Bool {
   @tags.size > spare
     and @tags[spare].serial == 0
     and @states[spare].time == F64.infinity()
     and marks.is_stamp(@stamp)
+    and every kept in @rivals {
+      if kept is some(rival) { rival.state.has_no_negative_variance() }
+    }
 }
 
 // Each slot has the track that it had, if any.

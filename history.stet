@@ -262,6 +262,11 @@ inline fn Stretch.finish(edit self, ends: Row, settings: Settings) {
   }
 }
 
+// How many points the segment has that's this many before the newest.
+inline fn size_of(trail: Trail, age: Int) -> Int {
+  if age == 0 { trail.newest_size() } else { points_per_segment }
+}
+
 // A replay begins each start at its own reading. This puts right the segments that have a start, in
 // a trail that keeps their states. It takes and returns the count of starts in newer segments.
 fn Stretch.use_kept_starts(
@@ -274,33 +279,71 @@ fn Stretch.use_kept_starts(
   settings: Settings,
 ) -> Int {
   require count <= lanes
+  proved require newer == trail.starts_among(back_of(trail, age, points_per_segment - 1))
+  proved require every lane in 0..count { @has_replayed(lane, trail, age + lane, end, settings) }
+  claim result == trail.starts_among(back_of(trail, age + count, points_per_segment - 1))
+  claim every lane in 0..count { @stands_for_segment(lane, trail, age + lane, settings) }
 
   var starts = newer
   for lane in 0..count {
-    size = if age + lane == 0 { trail.newest_size() } else { points_per_segment }
+    invariant starts == trail.starts_among(back_of(trail, age + lane, points_per_segment - 1))
+    invariant every k in 0..lane { @stands_for_segment(k, trail, age + k, settings) }
+    invariant every k in lane..count { @has_replayed(k, trail, age + k, end, settings) }
+
+    size = size_of(trail, age + lane)
     earlier = starts
-    for step in reverse 0..size { starts += Int(@signs[step][lane] < 0.0) }
-    if starts > earlier { @replay_lane(lane, size, trail, starts, end, settings) }
+    for step in reverse 0..size {
+      invariant starts == trail.starts_among(back_of(trail, age + lane, step - 1))
+      invariant starts > earlier
+        or (starts == earlier and every later in step..size { not @signs[later][lane] < 0.0 })
+
+      proof point_is_in_segment(trail, age + lane, step, settings)
+      starts += Int(@signs[step][lane] < 0.0)
+    }
+
+    proof if starts == earlier {
+      @replay_gives_segment(lane, trail, age + lane, end, settings)
+    }
+
+    if starts > earlier { @replay_lane(lane, trail, age + lane, starts, end, settings) }
   }
 
   starts
 }
 
-// Works out one lane's `size` points again. `starts` counts those in it and in newer segments.
+// Works out one lane's segment again. `starts` counts those in it and in newer segments.
 fn Stretch.replay_lane(
   edit self,
   lane: Lane,
-  size: Int,
   trail: Trail,
+  age: Int,
   starts: Int,
   end: F64,
   settings: Settings,
 ) {
-  require 0 <= size <= points_per_segment
+  proved require age >= 0 and @has_replayed(lane, trail, age, end, settings)
+  proved require starts == trail.starts_among(back_of(trail, age, -1))
+  claim @stands_for_segment(lane, trail, age, settings)
+  claim identical((@loaded, @signs), (old @loaded, old @signs))
+  claim every other in 0..lanes { other == lane or @has_same_lane(other, old self) }
 
   notes = @segment(lane).notes
   var newer = starts, prediction = State {}
-  for step in 0..size {
+  for step in 0..size_of(trail, age) {
+    invariant newer == trail.starts_among(back_of(trail, age, step - 1))
+    invariant every other in 0..lanes { other == lane or @has_same_lane(other, old self) }
+    invariant every earlier in 0..step {
+      @stands_for(earlier, lane, trail, back_of(trail, age, earlier), settings)
+    }
+
+    invariant every later in step..points_per_segment { @has_point(later, lane, settings) }
+    invariant if 0 < step <= notes_per_segment {
+      before = trail.point(back_of(trail, age, step - 1), settings).state
+      identical(prediction, before.predicted(notes[step - 1].time, settings))
+    }
+
+    proof point_is_in_segment(trail, age, step, settings)
+    proof if step < notes_per_segment { point_is_in_segment(trail, age, step + 1, settings) }
     var state = @states[step].get(lane)
     if @signs[step][lane] < 0.0 {
       newer -= 1
@@ -348,6 +391,9 @@ inline fn walk_back(
   var age: Size = 0, starts = 0
   while age < segments {
     invariant age <= segments and is_before(trail, age, left, size)
+    invariant if trail.keeps_starts() {
+      starts == trail.starts_among(back_of(trail, age, points_per_segment - 1))
+    }
 
     // The newer points are done, and `later` is the last of them.
     invariant has_passed(trail, trail.count() - left, until, found, settings)
@@ -355,7 +401,19 @@ inline fn walk_back(
 
     count = min(lanes, segments - age)
     stretch.replay(trail, age, count, later.time, settings)
-    proof stretch.replay_gives_points(trail, age, count, later.time, settings)
+    proof stretch.lanes_are_replayed(trail, age, count, later.time, settings)
+    prove if not trail.keeps_starts() {
+      every lane in 0..count {
+        stretch.stands_for_segment(lane, trail, age + lane, settings)
+      }
+    } by {
+      prove every lane in 0..count {
+        stretch.stands_for_segment(lane, trail, age + lane, settings)
+      } by {
+        stretch.replay_gives_segment(lane, trail, age + lane, later.time, settings)
+      }
+    }
+
     if trail.keeps_starts() {
       starts = stretch.use_kept_starts(trail, age, count, starts, later.time, settings)
     }

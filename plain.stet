@@ -98,6 +98,8 @@ pub fn step(filter: Filter, reading: Reading, now: Time, settings: Settings) -> 
 
 // What a reading outside the track's gate does, when surprises must agree.
 fn challenged(filter: Filter, reading: Reading, settings: Settings) -> (Filter, Verdict) {
+  claim if filter.has_no_negative_variance() { result.0.has_no_negative_variance() }
+
   if filter.rival is some(last) and reading.time <= last.state.time { return (filter, :outlier) }
 
   (state, earlier) = match filter.rival {

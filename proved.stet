@@ -69,6 +69,8 @@ pub fn add_without_a_panic(edit bank: Bank) -> TrackId {
 }
 
 pub fn send_one_reading(edit bank: Bank, now: Time, reading: Reading) -> Verdict {
+  spec must_agree = (old bank).settings.surprises_must_agree
+
   // A good reading is never thrown away, and never restarts its track.
   claim if is_good(old bank, now, reading) {
     result == if (old bank).last_seen(reading.track) is none { :started } else { :corrected }
@@ -78,14 +80,15 @@ pub fn send_one_reading(edit bank: Bank, now: Time, reading: Reading) -> Verdict
   claim if result == :early { reading.time > now + (old bank).settings.clock_slack }
 
   // A track that begins anew is reported at that reading, at rest, wherever it was going before.
-  claim if result is :started | :restarted {
+  // If surprises must agree, a restart is from the rival instead.
+  claim if result == :started or (result == :restarted and not must_agree) {
     bank.estimate(reading.track) is some(found)
       and (found.x, found.y, found.vx, found.vy) == (reading.x, reading.y, 0.0, 0.0)
   }
 
   verdict = bank.update(now, [reading]).verdicts[0]
 
-  proof if verdict is :started | :restarted {
+  proof if verdict == :started or (verdict == :restarted and not must_agree) {
     state = bank.snapshot().at(reading.track.slot).filter.state
     rest_stays_put(state, reading, max(now, state.time) + 0.0, bank.settings)
   }
@@ -252,10 +255,19 @@ pub fn follow_a_jump(edit bank: Bank, now: Time, readings: [Reading]) -> Report 
 
   // However many readings come between the surprises, if none is sharp enough to say that they were
   // wrong, then the one that reaches the limit restarts the track, and an earlier one doesn't.
+  // If they must agree, there's one limit for those that do, and another for them all.
   claim if is_unrefuted(replay, result.verdicts, last, first)
-      and result.verdicts[last] is :outlier | :restarted {
-    surprises = first.surprises + result.verdicts[..last].count(verdict => verdict == :outlier) + 1
-    (result.verdicts[last] == :restarted) == (surprises >= replay.settings.surprises_to_restart)
+      and counts(replay, result.verdicts, last, first) {
+    settings = replay.settings
+    surprises = first.surprises + surprises_among(replay, result.verdicts, last, first) + 1
+    before = replay.filter_after(last, readings[0].track.slot, first)
+    (result.verdicts[last] == :restarted)
+      == if settings.surprises_must_agree {
+        plain.agreeing_with(before, readings[last], settings) + 1 >= settings.surprises_to_restart
+          or surprises >= max(settings.surprises_to_give_up, settings.surprises_to_restart)
+      } else {
+        surprises >= settings.surprises_to_restart
+      }
   }
 
   report = bank.update(now, readings)
@@ -267,24 +279,41 @@ pub fn follow_a_jump(edit bank: Bank, now: Time, readings: [Reading]) -> Report 
   report
 }
 
-// The first `count` readings begin with an outlier. Each of the others was rejected too, or was a
-// correction that's too vague to say that the latest outlier was wrong.
+// The reading was reported as outside the gate, and was dated after the last of any rival's.
+spec fn counts(replay: Replay, verdicts: [Verdict], i: Int, first: Filter) -> Bool {
+  require 0 <= i < replay.readings.size and verdicts.size == replay.readings.size
+
+  reading = replay.readings[i]
+  verdicts[i] is :outlier | :restarted
+    and not (replay.settings.surprises_must_agree
+      and replay.filter_after(i, reading.track.slot, first).rival is some(rival)
+      and reading.time <= rival.state.time)
+}
+
+spec fn surprises_among(replay: Replay, verdicts: [Verdict], count: Int, first: Filter) -> Int {
+  require 0 <= count <= replay.readings.size and verdicts.size == replay.readings.size
+
+  range_list(0, count).count(i => counts(replay, verdicts, i, first))
+}
+
+// The first `count` readings begin with a surprise. Each of the others was rejected too, or was a
+// correction that's too vague to say that the latest surprise was wrong.
 spec fn is_unrefuted(replay: Replay, verdicts: [Verdict], count: Int, first: Filter) -> Bool {
   require 1 <= count <= replay.readings.size and verdicts.size == replay.readings.size
 
-  verdicts[0] == :outlier and every i in 1..count {
+  verdicts[0] == :outlier and counts(replay, verdicts, 0, first) and every i in 1..count {
     reach = replay.settings.gate * replay.readings[i].accuracy
     not verdicts[i].is_accepted
       or (verdicts[i] == :corrected and reach >= latest_miss(replay, verdicts, i, first))
   }
 }
 
-// The miss of the last outlier among the first `count` readings, which begin with one.
+// The miss of the last surprise among the first `count` readings, which begin with one.
 spec fn latest_miss(replay: Replay, verdicts: [Verdict], count: Int, first: Filter) -> F64 {
   require 1 <= count <= replay.readings.size and verdicts.size == replay.readings.size
   decreases count
 
-  if count > 1 and verdicts[count - 1] != :outlier {
+  if count > 1 and not counts(replay, verdicts, count - 1, first) {
     return latest_miss(replay, verdicts, count - 1, first)
   }
 

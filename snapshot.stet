@@ -86,6 +86,7 @@ pub spec fn points_of(filter: Filter, verdict: Verdict) -> [Point] {
 }
 
 // Replaying an accepted reading's note gives just the state that the filter got from the reading.
+// A restart from a rival is the exception, and its state is kept.
 pub proof fn Track.reading_is_recorded(
   self,
   before: Track,
@@ -95,23 +96,26 @@ pub proof fn Track.reading_is_recorded(
   settings: Settings,
 ) {
   spec is_start = verdict != :corrected
+  spec is_from_rival = verdict == :restarted and settings.surprises_must_agree
   spec note = trails.note_of(reading, is_start)
 
   require identical((@filter, verdict), plain.step(before.filter, reading, now, settings))
     and verdict.is_accepted
   require identical((@trail.latest, before.trail.latest), (@filter.state, before.filter.state))
   require before.trail.is_sound(settings) and @trail.has_recorded(before.trail, note, is_start)
+  require before.filter.has_no_negative_variance()
+  require if is_from_rival { @trail.keeps_starts() or @trail.has_no_history() }
 
   claim @trail.is_sound(settings) and @has_taken(before, reading, verdict, now, settings)
 
   prove reading.accuracy > 0.0 and (note.accuracy < 0.0) == is_start
   sign_is_squared_away(reading.accuracy)
-  prove identical(note.point(before.filter.state, settings), Point {
+  prove is_from_rival or identical(note.point(before.filter.state, settings), Point {
     state: @filter.state,
     is_start,
   })
 
-  prove not is_start or @filter.state.position_variance > 0.0
+  prove is_from_rival or not is_start or @filter.state.position_variance > 0.0
   @trail.point_is_added(before.trail, note, settings)
 }
 

@@ -142,6 +142,7 @@ pub fn Trails.make_room(edit self, slot: Size, cursor: Cursor) {
   require @has_archives()
   proved require @has_ring(slot) and is_in_ring(cursor, @ring_size) and needs_checkpoint(cursor)
   claim @has_same_shape(old self) and identical(@segments, old @segments)
+  claim @has_same_starts(old self)
   claim @has_made_room(slot, cursor, old self)
   claim every other: Size { other == slot or @has_same_archive(other, old self) }
 
@@ -175,7 +176,7 @@ pub inline fn Trails.record(
   is_start: Bool,
 ) -> Cursor {
   proved require @has_ring(slot) and is_in_ring(cursor, @ring_size)
-  claim @has_same_shape(old self)
+  claim @has_same_shape(old self) and @has_same_starts(old self)
   claim result == cursor_after(cursor, @ring_size, is_start)
   claim @has_written(slot, cursor, before, note_of(reading, is_start), old self)
   claim every other: Size { other == slot or @is_unchanged(other, old self) }
@@ -203,6 +204,9 @@ pub inline fn Trails.record(
 // back from the newest, so once a slot has kept one, it has to keep each later one too.
 pub fn Trails.keep_start(edit self, slot: Size, state: State) {
   require @history_size > 0
+  claim identical(self, Trails { ..old self, starts: @starts })
+  claim @at(slot, empty, State {}).has_kept((old self).at(slot, empty, State {}), state)
+  claim every other: Size { other == slot or @is_unchanged(other, old self) }
 
   @starts.grow_to(slot + 1, Deque())
   if @starts[slot].size >= @history_size { _ = @starts[slot].pop_back() }
@@ -318,10 +322,15 @@ pub spec fn Trails.has_slots(self, count: Int) -> Bool {
   @segments.size == count * @ring_size and @archives.size == if @has_archives() { count } else { 0 }
 }
 
-// The slot's ring and archive are as they were.
+// The slot's ring, archive and kept starts are as they were.
 pub spec fn Trails.is_unchanged(self, slot: Size, earlier: Trails) -> Bool {
   identical((@history_size, @ring_of(slot)), (earlier.history_size, earlier.ring_of(slot)))
     and @has_same_archive(slot, earlier)
+    and identical(@starts_of(slot), earlier.starts_of(slot))
+}
+
+pub spec fn Trails.has_same_starts(self, earlier: Trails) -> Bool {
+  identical(@starts, earlier.starts)
 }
 
 pub spec fn Trails.has_same_archive(self, slot: Size, earlier: Trails) -> Bool {

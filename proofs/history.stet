@@ -47,7 +47,8 @@ spec fn back_of(trail: Trail, age: Int, step: Int) -> Int {
   points_per_segment * age + trail.newest_size() - 1 - step
 }
 
-// This step of a lane has one of the trail's points, and its link to the next if there is one.
+// This step of a lane has one of the trail's points, and its link to the next, unless there's none
+// or it's a start.
 spec fn Stretch.stands_for(
   self,
   step: Step,
@@ -61,10 +62,53 @@ spec fn Stretch.stands_for(
   identical(@states[step].get(lane), point.state)
     and (@signs[step][lane] < 0.0) == point.is_start
     and (back == 0
+      or trail.is_start(back - 1)
       or identical(@link(step, lane), smoother.link(point.state, prediction, settings)))
 }
 
-proof fn Stretch.replay_gives_points(
+// A lane has all the points of the segment that's `age` before the newest.
+spec fn Stretch.stands_for_segment(
+  self,
+  lane: Lane,
+  trail: Trail,
+  age: Int,
+  settings: Settings,
+) -> Bool {
+  every step in 0..size_of(trail, age) {
+    @stands_for(step, lane, trail, back_of(trail, age, step), settings)
+  }
+}
+
+// A lane has been replayed as if none of the segment's starts was kept.
+spec fn Stretch.has_replayed(
+  self,
+  lane: Lane,
+  trail: Trail,
+  age: Int,
+  end: F64,
+  settings: Settings,
+) -> Bool {
+  next = back_of(trail, age, points_per_segment)
+  identical(@segment(lane), trail.segment(age))
+    and (every step in 0..points_per_segment { @has_point(step, lane, settings) })
+    and (every step in 0..notes_per_segment {
+      @has_link(step, lane, @segment(lane).notes[step].time, settings)
+    })
+    and @has_link(notes_per_segment, lane, @time_after(lane, end), settings)
+    and (next < 0
+      or trail.is_start(next)
+      or identical(@time_after(lane, end), trail.point(next, settings).state.time))
+}
+
+// A lane's points and links are as they were.
+spec fn Stretch.has_same_lane(self, lane: Lane, earlier: Stretch) -> Bool {
+  every step in 0..points_per_segment {
+    identical(@states[step].get(lane), earlier.states[step].get(lane))
+      and identical(@link(step, lane), earlier.link(step, lane))
+  }
+}
+
+proof fn Stretch.lanes_are_replayed(
   self,
   trail: Trail,
   age: Size,
@@ -77,18 +121,71 @@ proof fn Stretch.replay_gives_points(
   require @has_points(points_per_segment, settings) and @has_links(notes_per_segment, settings)
   require @has_last_links(end, settings)
   require age == 0 or identical(end, trail.point(back_of(trail, age - 1, 0), settings).state.time)
-  claim every lane in 0..count {
-    every step in 0..points_per_segment {
-      back = back_of(trail, age + lane, step)
-      back < 0 or @stands_for(step, lane, trail, back, settings)
-    }
+  claim every lane in 0..count { @has_replayed(lane, trail, age + lane, end, settings) }
+
+  prove every lane in 0..count { @has_replayed(lane, trail, age + lane, end, settings) } by {
+    point_is_in_segment(trail, age + lane - 1, 0, settings)
   }
+}
+
+// One of a trail's points, in terms of its segment.
+proof fn point_is_in_segment(trail: Trail, age: Int, step: Step, settings: Settings) {
+  spec back = back_of(trail, age, step)
+  spec (point, replayed) = (trail.point(back, settings), trail.segment(age).point(step, settings))
+
+  claim trail.is_start(back) == replayed.is_start
+  claim identical(
+    point.state,
+    if replayed.is_start {
+      trail.kept_start(trail.starts_among(back)) else replayed.state
+    } else if step == 0 {
+      replayed.state
+    } else {
+      note = trail.segment(age).notes[step - 1]
+      trail.point(back + 1, settings).state.predicted(note.time, settings).corrected(note.reading())
+    },
+  )
+
+  prove trail.age_of(back) == age and trail.step_of(back) == step
+  unfold trail.is_start(back)
+  unfold trail.point(back, settings)
+}
+
+// A replay is right as it stands, as far as this step, if the segment has no start that was kept.
+proof fn replay_gives_points(trail: Trail, age: Int, step: Step, settings: Settings) {
+  require not trail.keeps_starts()
+    or every earlier in 0..=step { not trail.segment(age).point(earlier, settings).is_start }
+  decreases step
+  claim every earlier in 0..=step {
+    identical(
+      trail.point(back_of(trail, age, earlier), settings),
+      trail.segment(age).point(earlier, settings),
+    )
+  }
+
+  if step > 0 { replay_gives_points(trail, age, step - 1, settings) }
+  point_is_in_segment(trail, age, step, settings)
+}
+
+proof fn Stretch.replay_gives_segment(
+  self,
+  lane: Lane,
+  trail: Trail,
+  age: Int,
+  end: F64,
+  settings: Settings,
+) {
+  require age >= 0 and @has_replayed(lane, trail, age, end, settings)
+  require not trail.keeps_starts()
+    or every step in 0..size_of(trail, age) { not @signs[step][lane] < 0.0 }
+  claim @stands_for_segment(lane, trail, age, settings)
+
+  replay_gives_points(trail, age, size_of(trail, age) - 1, settings)
 }
 
 // The walk is about to enter this segment, which has `size` points, and has `left` to go in all.
 spec fn is_before(trail: Trail, age: Int, left: Int, size: Int) -> Bool {
-  size == (if age == 0 { trail.newest_size() } else { points_per_segment })
-    and left == max(0, trail.count() - back_of(trail, age, size - 1))
+  size == size_of(trail, age) and left == max(0, trail.count() - back_of(trail, age, size - 1))
 }
 
 // The newest `count` points are all after `until`, or else are in their places in `found`.

@@ -75,7 +75,7 @@ proof fn same_points_estimate_alike(a: Trail, b: Trail, time: F64, back: Int, se
   if back < a.count() { same_points_estimate_alike(a, b, time, back + 1, settings) }
 }
 
-// The surprises are all that may differ, and no answer shows them.
+// The surprises and their rival are all that may differ, and no answer shows them.
 proof fn same_points_same_answers(
   a: Bank,
   b: Bank,
@@ -90,6 +90,7 @@ proof fn same_points_same_answers(
     ..in_b.filter,
     surprises: in_a.filter.surprises,
     miss: in_a.filter.miss,
+    rival: in_a.filter.rival,
   })
 
   require in_a.trail.extends(first, added, a.settings)
@@ -150,7 +151,7 @@ proof fn older_points_are_kept(
   }
 }
 
-// Until something refutes them, every outlier stays in the count.
+// Until something refutes them, every surprise stays in the count.
 proof fn surprises_add_up(replay: Replay, verdicts: [Verdict], count: Int, first: Filter) {
   spec track = replay.readings[0].track
   spec filter = replay.filter_after(count, track.slot, first)
@@ -163,8 +164,7 @@ proof fn surprises_add_up(replay: Replay, verdicts: [Verdict], count: Int, first
   require is_unrefuted(replay, verdicts, count, first)
   decreases count
 
-  claim filter.surprises
-    == first.surprises + verdicts[..count].count(verdict => verdict == :outlier)
+  claim filter.surprises == first.surprises + surprises_among(replay, verdicts, count, first)
   claim filter.surprises > 0 and identical(filter.miss, latest_miss(replay, verdicts, count, first))
 
   if count > 1 { surprises_add_up(replay, verdicts, count - 1, first) }

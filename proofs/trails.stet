@@ -52,21 +52,46 @@ spec fn Trail.has_written(self, earlier: Trail, note: Note) -> Bool {
     and identical(@archived(), earlier.archived_after())
 }
 
-// The trail has had those writes, and its cursor has moved on.
+// The trail has kept one more state, and as many of the earlier ones as a history can need.
+pub spec fn Trail.has_kept(self, earlier: Trail, state: State) -> Bool {
+  identical(@kept_start(0), some(state)) and every newer in 1..@history_size {
+    identical(@kept_start(newer), earlier.kept_start(newer - 1))
+  }
+}
+
+// The trail has had those writes, and its cursor has moved on. If it keeps its starts' states, it
+// has one for each new start.
 pub spec fn Trail.has_recorded(self, earlier: Trail, note: Note, is_start: Bool) -> Bool {
   earlier.ring.size <= max_ring_size
     and @has_written(earlier, note)
     and (earlier.ring.is_empty()
-      or @cursor == cursor_after(earlier.cursor, earlier.ring.size, is_start))
+      or (@cursor == cursor_after(earlier.cursor, earlier.ring.size, is_start)
+        and @has_starts_of(earlier, is_start)))
 }
 
-// That adds the note's point.
+spec fn Trail.has_starts_of(self, earlier: Trail, is_start: Bool) -> Bool {
+  if is_start and @keeps_starts() {
+    @has_kept(earlier, @latest)
+  } else {
+    identical(@starts, earlier.starts)
+  }
+}
+
+pub spec fn Trail.has_no_history(self) -> Bool { @history_size == 0 }
+
+// The trail's latest state is where the note leads, unless it's a start's and has been kept.
+pub spec fn Trail.is_explained_by(self, earlier: Trail, note: Note, settings: Settings) -> Bool {
+  point = note.point(earlier.latest, settings)
+  (point.is_start and (@keeps_starts() or @has_no_history()))
+    or (identical(@latest, point.state) and (not point.is_start or @latest.position_variance > 0.0))
+}
+
+// That adds a point with the latest state.
 pub proof fn Trail.point_is_added(self, earlier: Trail, note: Note, settings: Settings) {
-  spec point = note.point(earlier.latest, settings)
+  spec point = Point { state: @latest, is_start: note.accuracy < 0.0 }
 
   require earlier.is_sound(settings) and @has_recorded(earlier, note, point.is_start)
-  require identical(@latest, point.state) and @latest.has_no_negative_variance()
-  require not point.is_start or @latest.position_variance > 0.0
+  require @is_explained_by(earlier, note, settings) and @latest.has_no_negative_variance()
 
   claim @is_sound(settings) and @extends(earlier, [point], settings)
 
@@ -75,10 +100,21 @@ pub proof fn Trail.point_is_added(self, earlier: Trail, note: Note, settings: Se
   @count_goes_up(earlier, note, point.is_start)
   if needs_note(earlier.cursor) {
     @note_is_added(earlier, note, point.is_start)
-    @points_after_note(earlier, note, settings)
+    @points_after_note(earlier, note)
   } else {
     @segment_is_begun(earlier, note, point.is_start)
-    @points_after_checkpoint(earlier, point, settings)
+    @points_after_checkpoint(earlier, point.is_start)
+  }
+
+  prove every back in 1..@count() {
+    identical(@point(back, settings), earlier.point(back - 1, settings))
+  } by {
+    @point_moves_back(earlier, back, settings)
+  }
+
+  prove identical(@point(0, settings), point) by {
+    if needs_note(earlier.cursor) and not point.is_start { @point_moves_back(earlier, 1, settings) }
+    unfold @point(0, settings)
   }
 }
 
@@ -130,14 +166,9 @@ proof fn Trail.note_is_added(self, earlier: Trail, note: Note, is_start: Bool) {
   }
 }
 
-proof fn Trail.points_after_note(self, earlier: Trail, note: Note, settings: Settings) {
+proof fn Trail.points_after_note(self, earlier: Trail, note: Note) {
   require @has_added_note(earlier, note)
-  claim identical(@point(0, settings), note.point(earlier.point(0, settings).state, settings))
-  claim every back in 1..@count() {
-    identical(@point(back, settings), earlier.point(back - 1, settings))
-  }
-
-  @segment(0).same_points(earlier.segment(0), earlier.newest_size() - 1, settings)
+  claim @has_moved_back(earlier) and @is_start(0) == (note.accuracy < 0.0)
 }
 
 // There's a new segment, which only has its checkpoint, and the others are each one older.
@@ -159,14 +190,44 @@ proof fn Trail.segment_is_begun(self, earlier: Trail, note: Note, is_start: Bool
   }
 }
 
-proof fn Trail.points_after_checkpoint(self, earlier: Trail, point: Point, settings: Settings) {
-  require @has_begun_segment(earlier, point.is_start) and identical(@latest, point.state)
-  require @latest.has_no_negative_variance()
-    and (not point.is_start or @latest.position_variance > 0.0)
-  claim identical(@point(0, settings), point)
-  claim every back in 1..@count() {
-    identical(@point(back, settings), earlier.point(back - 1, settings))
+proof fn Trail.points_after_checkpoint(self, earlier: Trail, is_start: Bool) {
+  require @has_begun_segment(earlier, is_start) and @latest.has_no_negative_variance()
+  claim @has_moved_back(earlier) and @is_start(0) == is_start
+}
+
+// How many points the segments have, which may be more than a history shows.
+spec fn Trail.stored(self) -> Int { points_per_segment * (@segment_count() - 1) + @newest_size() }
+
+// Each checkpoint and note that was there before is now one point further back.
+spec fn Trail.has_moved_back(self, earlier: Trail) -> Bool {
+  every back in 1..@stored() {
+    (segment, step) = (@segment(@age_of(back)), @step_of(back))
+    @is_start(back) == earlier.is_start(back - 1)
+      and step == earlier.step_of(back - 1)
+      and segment.begins_like(earlier.segment(earlier.age_of(back - 1)), step)
   }
+}
+
+proof fn Trail.starts_move_back(self, earlier: Trail, count: Int) {
+  require @has_moved_back(earlier) and 1 <= count <= @stored()
+  decreases count
+  claim @starts_among(count) == earlier.starts_among(count - 1) + Int(@is_start(0))
+
+  if count > 1 { @starts_move_back(earlier, count - 1) }
+}
+
+// A point rests on no start but the last one before it, so a history of any size needs no more
+// states than it has points.
+proof fn Trail.point_moves_back(self, earlier: Trail, back: Int, settings: Settings) {
+  require @has_moved_back(earlier) and @has_starts_of(earlier, @is_start(0))
+  require 1 <= back < @stored() and @starts_among(back) < @history_size
+  decreases @step_of(back)
+  claim identical(@point(back, settings), earlier.point(back - 1, settings))
+
+  @starts_move_back(earlier, back)
+  unfold @point(back, settings)
+  unfold earlier.point(back - 1, settings)
+  if @step_of(back) > 0 and not @is_start(back) { @point_moves_back(earlier, back + 1, settings) }
 }
 
 spec fn Segment.begins_like(self, other: Segment, notes: Int) -> Bool {
@@ -174,16 +235,6 @@ spec fn Segment.begins_like(self, other: Segment, notes: Int) -> Bool {
 
   identical(@checkpoint, other.checkpoint)
     and every i in 0..notes { identical(@notes[i], other.notes[i]) }
-}
-
-proof fn Segment.same_points(self, other: Segment, notes: Int, settings: Settings) {
-  require 0 <= notes <= notes_per_segment and @begins_like(other, notes)
-  decreases notes
-  claim every step in 0..=notes {
-    identical(@point(step, settings), other.point(step, settings))
-  }
-
-  if notes > 0 { @same_points(other, notes - 1, settings) }
 }
 
 proof fn cursor_moves_on(cursor: Cursor, ring_size: RingSize, is_start: Bool) {

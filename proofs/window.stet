@@ -177,6 +177,7 @@ spec fn Window.has_made_room(self, mask: u64, count: Int, log: Trails, earlier: 
   require 0 <= count <= window_size
 
   log.has_same_shape(earlier)
+    and log.has_same_starts(earlier)
     and identical(log.segments, earlier.segments)
     and (every i in 0..count {
       if has_bit(mask, i) { log.has_made_room(@slot[i], @cursor(i), earlier) }
@@ -223,11 +224,12 @@ spec fn Window.with_part(self, i: Lane64, written: Part, earlier: Segment) -> Se
 
 // Each corrected lane's trail has had the writes for its reading, and no other trail has changed.
 spec fn Window.has_recorded(self, corrected: u64, log: Trails, earlier: Trails) -> Bool {
-  (every i in 0..window_size {
-    if has_bit(corrected, i) {
-      log.has_written(@slot[i], @cursor(i), @state[i], @note(i), earlier)
-    }
-  })
+  log.has_same_starts(earlier)
+    and (every i in 0..window_size {
+      if has_bit(corrected, i) {
+        log.has_written(@slot[i], @cursor(i), @state[i], @note(i), earlier)
+      }
+    })
     and every slot: Size {
       (any i in 0..window_size { has_bit(corrected, i) and @slot[i] == slot })
         or log.is_unchanged(slot, earlier)
@@ -283,6 +285,7 @@ proof fn Window.writes_are_recorded(
   require @has_own_rings(corrected, earlier)
     and @has_planned_notes(corrected, notes, earlier.ring_size)
   require log.has_same_shape(earlier)
+    and log.has_same_starts(earlier)
     and @has_written(notes, window_size, :both, log.segments, earlier.segments)
   require every i in 0..window_size {
     if has_bit(corrected, i) { log.has_made_room(@slot[i], @cursor(i), earlier) }
@@ -324,6 +327,8 @@ proof fn Window.lane_is_one_step(
       settings,
     )
   require identical(after.filters.surprises, before.filters.surprises)
+    and identical(after.filters.rivals, before.filters.rivals)
+    and after.trails.has_same_starts(before.trails)
   require identical((after.filters.states[slot], true), @outcome(i, @state[i], now, settings))
   require ring_size == 0
     or after.trails.has_written(slot, @cursor(i), @state[i], @note(i), before.trails)
