@@ -1,3 +1,5 @@
+import random
+
 test "removing any neighbor leaves a history alone, in the ring or in an archive" {
   var bank = Bank.new(motion.Settings { history_size: each(4, 32, 45) })
   tracks = List.filled_by(3, _ => bank.add())
@@ -90,4 +92,29 @@ test "a jump restarts its track after any number of vague readings" {
   vague = List.filled(each(0, 1, 200), Reading { ..leap, accuracy: 2000.0 })
   readings = [leap] + vague + [leap] + vague + [leap]
   expect follow_a_jump(edit bank, 40.0, readings).restarted() == [readings.size - 1]
+}
+
+test "a rival is always the twin that's given its readings, and so is a restarted track" (
+  seed: u32,
+) {
+  var rng = random.new(seed), y = 0.0
+  settings = Settings {
+    surprises_must_agree: true,
+    surprises_to_restart: rng.between(1, 4),
+    surprises_to_give_up: rng.between(1, 6),
+  }
+
+  var bank = Bank.new(settings), twin = Twin.new(settings)
+  track = bank.add()
+  for second in 0..60 {
+    if rng.chance(0.3) { y = 3000.0 * rng.normal() }
+    time = F64(second - rng.below(3))
+    accuracy = if rng.chance(0.2) { 5000.0 } else { 4.0 }
+    reading = Reading { track, time, x: 20.0 * time + rng.normal(), y, accuracy }
+    if keep_a_twin(edit bank, F64(second), reading, edit twin) == :restarted {
+      expect bank.estimate(track) == twin.bank.estimate(twin.track)
+    }
+
+    if bank.rival(track) is some(rival) { expect rival.readings == twin.readings }
+  }
 }

@@ -179,3 +179,33 @@ proof fn rest_stays_put(state: State, reading: Reading, time: F64, settings: Set
 
   claim (later.x, later.y, later.vx, later.vy) == (reading.x, reading.y, 0.0, 0.0)
 }
+
+// The state that a surprise has just led to: the rival's, or the track's own after a restart.
+spec fn challenger(filter: Filter) -> State { filter.rival?.state else filter.state }
+
+// A surprise does to the rival just what it would do to another track, `own`, that had the rival's
+// state. If that track wouldn't accept it, it does what it would do to a new one.
+proof fn rival_is_a_track(
+  filter: Filter,
+  reading: Reading,
+  other: Filter,
+  own: TrackId,
+  now: Time,
+  settings: Settings,
+) {
+  spec state = challenger(plain.step(filter, reading, now, settings).0)
+  spec expected = Filter { serial: own.serial, is_started: true, state }
+  spec taken = plain.step(other, Reading { ..reading, track: own }, now, settings)
+  spec agrees = plain.agreeing_with(filter, reading, settings) > 0
+
+  require settings.surprises_must_agree and plain.counts_as_surprise(filter, reading, now, settings)
+
+  claim if filter.rival is some(rival)
+      and identical(other, Filter { ..expected, state: rival.state }) {
+    (taken.1 == :corrected) == agrees and (not agrees or identical(taken.0, expected))
+  }
+
+  claim if not agrees and other.serial == own.serial and not other.is_started {
+    identical(taken.0, expected)
+  }
+}
