@@ -205,6 +205,47 @@ pub fn compare_own_readings(
   alone
 }
 
+// Applies a batch, and compares that with just its accepted readings, which begin no rival.
+pub fn compare_accepted_readings(
+  edit bank: Bank,
+  now: Time,
+  readings: [Reading],
+  question: Question,
+) -> Comparison {
+  // Until a track's restart is reported, its surprises and their rival make no difference to it.
+  claim if every i, reading in readings {
+    reading.track != question.track or result.report.verdicts[i] != :restarted
+  } {
+    identical(answers(bank, question), answers(result.without, question))
+  }
+
+  spec first = bank.snapshot().at(question.track.slot)
+  spec replay = Replay { readings, now, settings: bank.settings }
+  var without = copy bank, accepted = List<Reading>()
+  report = bank.update(now, readings)
+  for i, reading in readings {
+    invariant identical(accepted[..], accepted_among(readings, report.verdicts, i))
+
+    if report.verdicts[i].is_accepted { accepted.push(reading) }
+  }
+
+  _ = without.update(now, accepted)
+
+  proof if not (old bank).has(question.track) {
+    prove not bank.has(question.track) and not without.has(question.track)
+  } else if every i, reading in readings {
+    reading.track != question.track or report.verdicts[i] != :restarted
+  } {
+    only_accepted_readings_count(
+      replay, report.verdicts, readings.size, question.track, first.filter,
+    )
+    added = points_after(replay, readings.size, question.track.slot, first.filter)
+    same_points_same_answers(bank, without, first.trail, added, question)
+  }
+
+  Comparison { report, without }
+}
+
 // Applies a batch whose first reading may restart its track.
 pub fn carry_on_after_a_restart(edit bank: Bank, now: Time, readings: [Reading]) -> Report {
   spec track = readings[0].track

@@ -118,3 +118,17 @@ test "a rival is always the twin that's given its readings, and so is a restarte
     if bank.rival(track) is some(rival) { expect rival.readings == twin.readings }
   }
 }
+
+test "a rival changes no answer until its track restarts" {
+  (start, tracks) = cruising(Settings { surprises_must_agree: true })
+  var bank = copy start
+  count = each(1, 2, 3)
+  readings = List.filled_by(count, i => readings_at(tracks, F64(40 + i))).flat_map(batch => {
+    batch.map(reading => Reading { ..reading, y: 900.0 })
+      + batch.map(reading => Reading { ..reading, accuracy: 2000.0 })
+  })
+
+  question = Question { track: tracks[4], ahead: 5.0, time: 39.5 }
+  without = compare_accepted_readings(edit bank, 43.0, readings, question).without
+  expect (answers(bank, question) == answers(without, question)) == (count < 3)
+}

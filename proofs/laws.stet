@@ -47,6 +47,55 @@ proof fn only_own_readings_count(replay: Replay, count: Int, track: TrackId, fir
   later_readings_wait(own, fewer, fewer.readings.size, track.slot, first)
 }
 
+// Those of the first `count` readings that were accepted.
+spec fn accepted_among(readings: [Reading], verdicts: [Verdict], count: Int) -> [Reading] {
+  require 0 <= count <= min(readings.size, verdicts.size)
+  decreases count
+  claim result.size <= count
+
+  if count == 0 { return [] }
+  before = accepted_among(readings, verdicts, count - 1)
+  if verdicts[count - 1].is_accepted { before + [readings[count - 1]] } else { before }
+}
+
+spec fn differ_only_in_surprises(a: Filter, b: Filter) -> Bool {
+  identical((a.serial, a.is_started, a.state), (b.serial, b.is_started, b.state))
+}
+
+proof fn only_accepted_readings_count(
+  replay: Replay,
+  verdicts: [Verdict],
+  count: Int,
+  track: TrackId,
+  first: Filter,
+) {
+  require 0 <= count <= replay.readings.size and verdicts.size == replay.readings.size
+
+  spec kept = Replay { ..replay, readings: accepted_among(replay.readings, verdicts, count) }
+
+  require first.serial == track.serial
+  require every i, reading in replay.readings {
+    (reading.track.slot != track.slot or verdicts[i] == replay.verdict(i, first))
+      and (reading.track != track or verdicts[i] != :restarted)
+  }
+
+  decreases count
+
+  claim differ_only_in_surprises(
+    replay.filter_after(count, track.slot, first),
+    kept.filter_after(kept.readings.size, track.slot, first),
+  )
+  claim identical(
+    points_after(replay, count, track.slot, first),
+    points_after(kept, kept.readings.size, track.slot, first),
+  )
+
+  if count == 0 { return }
+  only_accepted_readings_count(replay, verdicts, count - 1, track, first)
+  fewer = Replay { ..replay, readings: accepted_among(replay.readings, verdicts, count - 1) }
+  later_readings_wait(kept, fewer, fewer.readings.size, track.slot, first)
+}
+
 // Two trails stand for the same points, though their rings may be laid out differently.
 spec fn have_same_points(a: Trail, b: Trail, settings: Settings) -> Bool {
   a.count() == b.count()
@@ -86,13 +135,7 @@ proof fn same_points_same_answers(
   spec (in_a, in_b) = (a.snapshot().at(question.track.slot), b.snapshot().at(question.track.slot))
 
   require identical((a.settings, a.now), (b.settings, b.now))
-  require identical(in_a.filter, Filter {
-    ..in_b.filter,
-    surprises: in_a.filter.surprises,
-    miss: in_a.filter.miss,
-    rival: in_a.filter.rival,
-  })
-
+  require differ_only_in_surprises(in_a.filter, in_b.filter)
   require in_a.trail.extends(first, added, a.settings)
     and in_b.trail.extends(first, added, a.settings)
 
