@@ -224,9 +224,7 @@ inline fn Stretch.advance(edit self, step: Step, notes: [[Row; lanes]; 2], setti
     prove identical(
       trails.Point { state: next, is_start: reading.accuracy < 0.0 },
       @segment(lane).point(step + 1, settings),
-    ) by {
-      unfold note_in(notes, step, lane).point(state, settings)
-    }
+    )
 
     @states[step + 1].set(lane, next)
     @put_link(step, lane, smoother.link(state, prediction, settings))
@@ -331,12 +329,10 @@ fn Stretch.replay_lane(
   var newer = starts, prediction = State {}
   for step in 0..size_of(trail, age) {
     invariant newer == trail.starts_among(back_of(trail, age, step - 1))
-    invariant every other in 0..lanes { other == lane or @has_same_lane(other, old self) }
     invariant every earlier in 0..step {
       @stands_for(earlier, lane, trail, back_of(trail, age, earlier), settings)
     }
 
-    invariant every later in step..points_per_segment { @has_point(later, lane, settings) }
     invariant if 0 < step <= notes_per_segment {
       before = trail.point(back_of(trail, age, step - 1), settings).state
       identical(prediction, before.predicted(notes[step - 1].time, settings))
@@ -391,6 +387,8 @@ inline fn walk_back(
   var age: Size = 0, starts = 0
   while age < segments {
     invariant age <= segments and is_before(trail, age, left, size)
+
+    // `starts` counts those in newer segments, which says where to find the next one's state.
     invariant if trail.keeps_starts() {
       starts == trail.starts_among(back_of(trail, age, points_per_segment - 1))
     }
@@ -430,7 +428,6 @@ inline fn walk_back(
         spec back = trail.count() - left
         prove stretch.stands_for(step, lane, trail, back, settings)
         if until is some(time) and stretch.states[step].get(lane).time <= time {
-          prove stops_at(trail, back, until, settings)
           return Stop {
             state: stretch.states[step].get(lane),
             later: if is_linked { later } else { none },

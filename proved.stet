@@ -231,9 +231,7 @@ pub fn compare_accepted_readings(
 
   _ = without.update(now, accepted)
 
-  proof if not (old bank).has(question.track) {
-    prove not bank.has(question.track) and not without.has(question.track)
-  } else if every i, reading in readings {
+  proof if (old bank).has(question.track) and every i, reading in readings {
     reading.track != question.track or report.verdicts[i] != :restarted
   } {
     only_accepted_readings_count(

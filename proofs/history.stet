@@ -145,10 +145,6 @@ proof fn point_is_in_segment(trail: Trail, age: Int, step: Step, settings: Setti
       trail.point(back + 1, settings).state.predicted(note.time, settings).corrected(note.reading())
     },
   )
-
-  prove trail.age_of(back) == age and trail.step_of(back) == step
-  unfold trail.is_start(back)
-  unfold trail.point(back, settings)
 }
 
 // A replay is right as it stands, as far as this step, if the segment has no start that was kept.
@@ -164,7 +160,6 @@ proof fn replay_gives_points(trail: Trail, age: Int, step: Step, settings: Setti
   }
 
   if step > 0 { replay_gives_points(trail, age, step - 1, settings) }
-  point_is_in_segment(trail, age, step, settings)
 }
 
 proof fn Stretch.replay_gives_segment(

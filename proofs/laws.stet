@@ -34,16 +34,11 @@ proof fn only_own_readings_count(replay: Replay, count: Int, track: TrackId, fir
 
   if count == 0 { return }
   only_own_readings_count(replay, count - 1, track, first)
-  reading = replay.readings[count - 1]
   fewer = Replay {
     ..replay,
     readings: replay.readings[..count - 1].filter(each => each.track == track),
   }
 
-  prove identical(
-    own.readings,
-    if reading.track == track { fewer.readings + [reading] } else { fewer.readings },
-  )
   later_readings_wait(own, fewer, fewer.readings.size, track.slot, first)
 }
 

@@ -112,10 +112,7 @@ pub proof fn Trail.point_is_added(self, earlier: Trail, note: Note, settings: Se
     @point_moves_back(earlier, back, settings)
   }
 
-  prove identical(@point(0, settings), point) by {
-    if needs_note(earlier.cursor) and not point.is_start { @point_moves_back(earlier, 1, settings) }
-    unfold @point(0, settings)
-  }
+  prove identical(@point(0, settings), point)
 }
 
 spec fn Trail.follows(self, earlier: Trail, note: Note, is_start: Bool) -> Bool {
@@ -184,7 +181,6 @@ proof fn Trail.segment_is_begun(self, earlier: Trail, note: Note, is_start: Bool
   claim @has_begun_segment(earlier, is_start)
 
   cursor_moves_on(earlier.cursor, earlier.ring.size, is_start)
-  unfold @segment(0)
   prove every age in 1..@segment_count() { identical(@segment(age), earlier.segment(age - 1)) } by {
     unfold earlier.segment(age - 1)
   }
