@@ -38,6 +38,7 @@ Positions are on a flat plane, in any one unit, so project latitude and longitud
 | `update(now, readings)` | Applies a batch, as if one reading at a time. An object may have no readings in it, or several. |
 | `estimate(track)`, `forecast(track, seconds)` | Gives position, velocity and their errors, at `now` or that long after. A track can be ahead of `now`, as described below. |
 | `last_seen(track)` | Gives the time of the last accepted reading. A silent track coasts until you remove it. |
+| `rival(track)` | Gives a `Rival`, with an `estimate` and a count of `readings`, while the track's position is in doubt. See Agreement, below. |
 | `history(track)` | Gives a backward-smoothed estimate for each of the last accepted readings, and marks restarts. |
 | `smoothed_at(track, time)` | Gives one for any time since that history began, even inside a gap. Each call smooths all the points after that time. |
 
@@ -61,7 +62,9 @@ The default settings suit road vehicles, in meters.
 | `velocity_drift` | 2 | How much velocity typically changes in a second. More follows turns better, and smooths less. |
 | `start_speed` | 30 | How fast a new object might be going. One that's more than `gate` times as fast keeps restarting. |
 | `gate` | 4 | How many standard deviations a reading may lie from the prediction. |
-| `surprises_to_restart` | 3 | How many surprises restart a track, if nothing clears the count between them. |
+| `surprises_to_restart` | 3 | How many surprises restart a track, if nothing clears the count between them. With agreement on, they have to agree. |
+| `surprises_must_agree` | false | Turns agreement on. |
+| `surprises_to_give_up` | 10 | With agreement on, how many surprises restart a track even though they don't agree. If it's less than `surprises_to_restart`, it acts as that. |
 | `history_size` | 32 | How many accepted readings a history holds. Room for the first 32 is taken when a track is added, at 42 bytes each. A longer history grows as it fills, to between 40 and 80 bytes a reading. 0 keeps none. |
 | `clock_slack` | 0 | How many seconds after `now` a reading may be dated, from 0 to 1e15, for a device whose clock runs ahead of yours. Keep it small, since a reading that's wrongly dated within it can make the track's next ones late for that long. |
 
@@ -73,29 +76,49 @@ No reading causes a panic. Your own settings and times have ranged types (see in
 
 An estimate's errors leave out rounding, which is about 1e-16 of the largest position that went into it. After a reading at 1e15 ± 1e15, one at 12.3 ± 0.01 gives 12.25 ± 0.01.
 
+## Agreement
+By default, any three surprises restart a track, at rest on the last of them. Turn on `surprises_must_agree` if positions leap in bursts, as they do among tall buildings, if your link repeats messages, or if a restarted track should know its velocity at once.
+
+- The first surprise begins a *rival*, a second estimate that starts as a new track would. A later surprise *agrees* if it's inside the rival's gate, and then corrects it. One that doesn't begins a new rival in its place. Both kinds add to the count.
+- A reading outside the track's gate that's dated no later than the rival's last, such as a repeated message, is an `outlier` that changes nothing.
+- The track restarts when its rival is made from `surprises_to_restart` readings, or when the count reaches `surprises_to_give_up`. It then becomes the rival, with its position, velocity and errors, and the history gains one point. The earlier surprises are reported as `outlier`.
+- A reading inside the track's own gate never goes to the rival. Whatever clears the count ends the rival.
+
+`rival(track)` gives the rival's estimate at `now`, or at its last reading if that's later, and how many readings it's made from. It's none if there's no rival, the id has been removed or agreement is off.
+
+Agreement has its limits:
+- Wrong readings that agree still restart a track.
+- An object that's too fast for `start_speed` restarts only by giving up.
+- It helps little when readings are far apart, since the gate is then wide.
+- Surprises count only while their times advance. If a device's clock sticks, or one surprise is dated far ahead, the track can't restart until a reading is dated after that, or a correction ends the rival.
+
 ## What's proved
 These hold for every input, of the code that callers run, lanes and all. The claims are in motion.stet, report.stet, estimate.stet, plain.stet and proved.stet.
 
-- **A batch matches the plain filter.** Every verdict and every track's filter is what the filter in plain.stet gives, one reading at a time, and `estimate` and `forecast` are made from its predictions.
+- **A batch matches the plain filter.** Every verdict and every track's filter is what the filter in plain.stet gives, one reading at a time, and `estimate`, `forecast` and `rival` are made from its predictions.
 - **The lists match the verdicts.** `accepted()`, `rejected()` and `restarted()` have just the right positions, in order.
-- **The gate protects the estimate.** A reading outside a started track's gate is rejected, unless it's reported as a restart. A rejected reading leaves every estimate, forecast and history as it would have been without it. It can still count as a surprise, and so change when a later restart comes.
+- **The gate protects the estimate.** A reading outside a started track's gate is rejected, unless it's reported as a restart. A rejected reading leaves every estimate, forecast and history as it would have been without it. It can still count as a surprise, and so change the rival and a later restart.
 - **A good reading is used.** One that's valid and on time starts its track if it's the first, and otherwise corrects it if it's inside the gate.
 - **The slack is kept to.** A reading dated after `now` plus `clock_slack` is rejected, and doesn't count as a surprise. No other is `early`.
-- **Restarts come on time.** A track restarts exactly when its count of surprises reaches the limit, however many too-vague readings come between them. Only a start, a restart or a correction that isn't too vague clears the count. After a restart, `estimate` has the track at that reading's position, at rest.
-- **Tracks are independent.** A track's estimates, forecasts and history are the same to the last bit, whatever other tracks' readings are in a batch, and when another is added or removed.
+- **Restarts come on time.** With agreement off, a track restarts exactly when its count of surprises reaches the limit, and `estimate` then has it at that reading's position, at rest. With it on, a track restarts exactly when enough surprises agree or it gives up, and copies and stragglers don't count. Both hold however many too-vague readings come between the surprises. Only a start, a restart or a correction that isn't too vague clears the count.
+- **A rival is a new track.** It's, to the last bit, what a new track would be if given only its readings, and so is a track that restarts from it.
+- **A rival waits for its restart.** Until a track's restart is reported, its estimates, forecasts and history are what a batch's accepted readings alone would give.
+- **Tracks are independent.** A track's estimates, forecasts, history and rival are the same to the last bit, whatever other tracks' readings are in a batch, and when another is added or removed.
 - **A history has the right points.** It has one for each of the track's last `history_size` accepted readings, with starts and restarts marked. Each is the filter's state from that time, smoothed by the points after it as far as the next restart, and by none beyond. `smoothed_at` uses the same points.
 - **Ids are kept straight.** A removed id finds nothing, whatever is added, removed or updated later. `tracks()` lists each track once, and `size` counts them.
-- **No filter's variance goes negative,** however extreme the readings.
+- **No filter's variance goes negative,** nor any rival's, however extreme the readings.
 - **Every call returns, with no panic,** given settings and times that are in range, until 2^56 tracks have been added. `stet add` reports two guards, which are on those counts of tracks. It proves the others again, which takes about half a minute the first time.
 
 The proofs take the formulas as they're written, assume that memory doesn't run out, and stop at the source code.
 
 ## What's only tested
 - That the formulas are a Kalman filter and a Rauch-Tung-Striebel smoother. That includes the gate's, and turning a filter's state into an `Estimate`. They're compared with textbook matrices, and their stated errors with simulated motion. The smoother is also compared bit for bit with the one in plain_smoother.stet.
-- That extreme settings and readings leave every estimate and history finite, in the lanes and outside them.
+- That extreme settings and readings leave every estimate, rival and history finite, in the lanes and outside them.
+- That with agreement off, the answers are those from before there was such a setting. test/fleet.sh compares a summary of them.
+- That agreement keeps simulated bursts of leaps from restarting a track.
 - That a surprise's miss is its distance from the forecast for its time.
 - That a track whose readings all have the same accuracy never finds one of them too vague.
-- That real vector instructions give the answers of the plain bank in plain_bank.stet. The scripts in test/ try AVX-512 and AVX2, with large fleets, long histories and extreme settings.
+- That real vector instructions give the answers of the plain bank in plain_bank.stet. The scripts in test/ try AVX-512 and AVX2, with large fleets, long histories and extreme settings, and with agreement on and off.
 - That ordinary readings do go through the lanes, which only matters for speed.
 
 ## Speed
@@ -122,5 +145,7 @@ These times are for one core of a shared Xeon with AVX-512. With AVX2, a batch t
 | 10%, shuffled | 0 | 23 | 12 | 16 |
 
 Most of a batch's time goes to writing histories, so set `history_size` to 0 if you don't read them. One of more than 32 readings about doubles a batch's time. A million tracks take about 1.5 GB, and 0.05 s a batch.
+
+Agreement costs nothing for a reading that's inside the gate. With 2% outliers, it makes a batch up to 8% slower, and `tmp/bench --agree` times it. Once there are rivals, a track takes 80 bytes more. It also keeps the state of each of its last `history_size` restarts, which with the default takes from 0.3 KB for the first to 2.4 KB for them all.
 
 Read a long history with `history`. For a day of readings a second apart, that takes 4 ms, while calling `smoothed_at` for each second takes two minutes.
