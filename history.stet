@@ -319,6 +319,7 @@ fn Stretch.replay_lane(
   end: F64,
   settings: Settings,
 ) {
+  require starts > 0
   proved require age >= 0 and @has_replayed(lane, trail, age, end, settings)
   proved require starts == trail.starts_among(back_of(trail, age, -1))
   claim @stands_for_segment(lane, trail, age, settings)
