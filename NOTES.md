@@ -1,7 +1,7 @@
 # Notes
 
 ## Open questions
-- Should a surprise that's dated no later than the rival's last reading ever count toward giving up? As the ticket asks, it doesn't. So if a device's clock sticks, or one surprise is dated far ahead (under a wrong `now`, or a large `clock_slack`), no later surprise counts until that time has passed or a correction ends the rival. A real jump isn't restarted meanwhile.
+- Should `closest_pass` join the two sides of a restart? Its ticket draws a line from each point to the next, and doesn't mention restarts. It doesn't join them, because rule 7 outranks that: the line could say that a van passed a door that it was never near. Both points still count. So a pass that really happened between them, while the readings were being rejected, is missed.
 
 ## Rules that must always hold
 1. The bank accepts and rejects exactly the readings that a plain filter would, given them one at a time.
@@ -10,12 +10,13 @@
 4. A removed object's id never finds or moves the object that takes its place.
 5. An object that really has jumped is found again: however many too-vague readings come between them, enough surprises restart its track, and fewer never do. With agreement off, that's `surprises_to_restart` of them. With it on, it's that many that agree, or `surprises_to_give_up` that needn't, if that's no fewer.
 6. No reading, however broken, turns an estimate into NaN or infinity.
-7. A smoothed history never blends the two sides of a restart.
+7. A smoothed history never blends the two sides of a restart, and nor does a closest pass.
 8. A track whose readings all have the same accuracy has its count of surprises cleared by every accepted one.
 9. No reading dated after `now` plus `clock_slack` is accepted, or counts as a surprise.
 10. With agreement on, a restarted track is, to the last bit, what a new track would be if given only its rival's readings.
 11. Until a restart is reported, a rival changes no track's estimate, forecast or history.
 12. With agreement off, there's never a rival, and `surprises_to_give_up` changes no answer.
+13. No point of a track's history is nearer to a place than its closest pass is.
 
 ## Other rules
 - Restarting keeps nothing of the old estimate: with agreement off the track begins at that reading, at rest, as a new one does, and with it on the track becomes its rival.
@@ -27,4 +28,5 @@
 - Two readings with the same time both count, as if from two sensors, unless agreement is on and both are outside the gate. A caller whose link repeats messages has to drop the copies.
 - The caller's clock is trusted, so late readings never free a track that's ahead of `now`, however many there are.
 - A history keeps its points from before a restart, and has none for the surprises that led to it, even those that its rival was made from.
+- Two moments are equally near a place if their distances come out as the same F64. There's no tolerance, so rounding can decide between two passes along one slanting line.
 - Each reading gets a lane, and an object with no reading gets none. Lanes are masked for readings that they can't use, and at the end of a batch. That meets what SPEC.md says of masking.
