@@ -13,8 +13,9 @@ import ./estimate
 import ./filter { Filter }
 import ./filters { Filters, spare }
 import ./history
-import ./inputs
+import ./inputs { max_magnitude }
 import ./kalman { State }
+import ./passes
 import ./plain { Replay }
 import ./report
 import ./snapshot { Snapshot }
@@ -30,6 +31,7 @@ pub type TrackId = inputs.TrackId
 pub type Estimate = estimate.Estimate
 pub type Rival = estimate.Rival
 pub type HistoryPoint = history.HistoryPoint
+pub type Pass = passes.Pass
 pub type Report = report.Report
 pub type Verdict = report.Verdict
 
@@ -262,6 +264,17 @@ pub fn Bank.smoothed_at(self, track: TrackId, time: Time) -> Estimate? {
   claim terminates
 
   if @has(track) { history.smoothed_at(@trail_in(track.slot), time, @settings) } else { none }
+}
+
+// When the track's history came nearest to a place, or the earliest such time if there are several.
+// The object is taken to move straight and steadily from each point to the next, unless that's a
+// restart. It's none if there are no points, or a number is NaN or beyond ±1e15.
+pub fn Bank.closest_pass(self, track: TrackId, x: F64, y: F64) -> Pass? {
+  claim never panics
+  claim terminates
+
+  if not (x.abs() <= max_magnitude and y.abs() <= max_magnitude) { return none }
+  passes.closest(try @history(track), x, y)
 }
 
 inline fn Bank.trail_in(self, slot: Size) -> Trail {

@@ -1,0 +1,138 @@
+import ./motion { Bank, Reading, Settings, TrackId }
+
+// A time, and an x and y.
+type Fix = (F64, F64, F64)
+
+// A bank with one track.
+type Trip { bank: Bank, track: TrackId }
+
+fn Trip.new(fixes: [Fix], settings: Settings = Settings {}) -> Trip {
+  var bank = Bank.new(settings)
+  track = bank.add()
+  var trip = Trip { bank, track }
+  trip.drive(fixes)
+  trip
+}
+
+fn Trip.drive(edit self, fixes: [Fix]) {
+  for (time, x, y) in fixes {
+    _ = @bank.update(time, [Reading { track: @track, time, x, y, accuracy: 4.0 }])
+  }
+}
+
+fn Trip.history(self) -> List<HistoryPoint> { @bank.history(@track) else panic("no track") }
+
+fn Trip.pass(self, x: F64, y: F64) -> Pass {
+  @bank.closest_pass(@track, x, y) else panic("no pass")
+}
+
+// The time, x, y and distance, to three places.
+fn Trip.rounded(self, x: F64, y: F64) -> (F64, F64, F64, F64) {
+  pass = @pass(x, y)
+  (pass.time.round_to(3), pass.x.round_to(3), pass.y.round_to(3), pass.distance.round_to(3))
+}
+
+const road: List<Fix> = [
+  (0.0, 0.0, 0.0),
+  (10.0, 100.0, 0.0),
+  (20.0, 200.0, 0.0),
+  (30.0, 300.0, 0.0),
+]
+
+fn parked(x: F64, y: F64) -> List<Fix> { List.filled_by(10, i => (F64(i), x, y)) }
+
+test "a pass can be between two readings" {
+  expect Trip(road).rounded(150.0, 20.0) == (15.001, 150.0, 0.0, 20.0)
+}
+
+test "a pass is never beyond the history's ends" {
+  var trip = Trip(road)
+  _ = trip.bank.update(40.0, [])
+  expect trip.rounded(400.0, 0.0) == (30.0, 299.999, 0.0, 100.001)
+  expect trip.rounded(-30.0, 40.0) == (0.0, 0.022, 0.0, 50.013)
+}
+
+test "a corner is passed on a leg from inside, and at its point from outside" {
+  trip = Trip([(0.0, 0.0, 0.0), (10.0, 100.0, 0.0), (20.0, 100.0, 100.0)])
+  expect trip.rounded(90.0, 40.0) == (13.935, 99.508, 39.828, 9.51)
+  expect trip.rounded(130.0, -40.0) == (10.0, 98.811, 1.164, 51.645)
+}
+
+test "the nearer of the way out and the way back is found" {
+  trip = Trip([(0.0, 0.0, 0.0), (10.0, 100.0, 0.0), (20.0, 100.0, 30.0), (30.0, 0.0, 30.0)])
+  expect trip.rounded(40.0, 10.0) == (3.999, 40.089, 0.133, 9.867)
+  expect trip.rounded(40.0, 20.0) == (26.001, 40.089, 29.867, 9.867)
+}
+
+test "a parked object is nearest at its history's first point" {
+  fixes = parked(0.0, 0.0)
+  expect Trip(fixes).rounded(3.0, 4.0) == (0.0, 0.0, 0.0, 5.0)
+  expect Trip(fixes, Settings { history_size: 4 }).rounded(3.0, 4.0) == (6.0, 0.0, 0.0, 5.0)
+  expect Trip(fixes[7..8]).rounded(3.0, 4.0) == (7.0, 0.0, 0.0, 5.0)
+  expect Trip(parked(123.4, -56.7)).pass(0.1, 0.2).time == 0.0
+}
+
+test "a long gap is crossed in a straight line, after a repeated message" {
+  trip = Trip([(0.0, 0.0, 0.0), (10.0, 100.0, 0.0), (10.0, 100.0, 0.0), (310.0, 3100.0, 0.0)])
+  expect trip.rounded(1600.0, -25.0) == (160.0, 1600.0, 0.0, 25.0)
+}
+
+test "a rejected leap is no pass" {
+  settings = Settings { surprises_must_agree: each(false, true) }
+  trip = Trip(road[..2] + [(15.0, 150.0, 3000.0)] + road[2..], settings)
+  expect trip.rounded(150.0, 3000.0) == (15.001, 150.0, 0.0, 3000.0)
+}
+
+test "there's no pass without a history" {
+  for trip in [Trip([]), Trip(road, Settings { history_size: 0 })] {
+    expect trip.bank.closest_pass(trip.track, 150.0, 20.0) is none
+  }
+
+  var trip = Trip(road)
+  removed = trip.track
+  expect trip.bank.remove(removed)
+  trip.track = trip.bank.add()
+  trip.drive(road)
+  expect trip.bank.closest_pass(removed, 150.0, 20.0) is none
+  expect trip.rounded(150.0, 20.0) == (15.001, 150.0, 0.0, 20.0)
+}
+
+test "there's no pass of a place that's NaN or out of range" {
+  trip = Trip(road)
+  for bad in [F64.nan(), 2e15, -2e15, F64.infinity()] {
+    expect trip.bank.closest_pass(trip.track, bad, 0.0) is none
+    expect trip.bank.closest_pass(trip.track, 0.0, bad) is none
+  }
+
+  expect trip.rounded(1e15, 0.0).0 == 30.0 and trip.rounded(-1e15, 0.0).0 == 0.0
+  expect trip.pass(0.0, 1e15).distance == 1e15 and trip.pass(0.0, -1e15).distance == 1e15
+}
+
+test "a shuttle's first pass wins its tie with the later ones" {
+  (is_upright, offset) = (each(false, true), each(0.0, 0.3, -25.0))
+  stops = [0.0, 100.0, 200.0, 110.0, 10.0, 90.0, 190.0]
+  trip = Trip(List.filled_by(stops.size, i => {
+    if is_upright { (10.0 * F64(i), 7.1, stops[i]) } else { (10.0 * F64(i), stops[i], 7.1) }
+  }))
+
+  expect trip.history().count(point => point.is_start) == 1
+  for step in 0..200 {
+    (along, across) = (20.0 + 0.77 * F64(step), 7.1 + offset)
+    pass = if is_upright { trip.pass(across, along) } else { trip.pass(along, across) }
+    expect pass.time < 20.0 and pass.distance == (across - 7.1).abs()
+  }
+}
+
+test "no leg crosses a restart, but the points and legs on both sides count" {
+  var trip = Trip(parked(0.0, 0.0), Settings { surprises_must_agree: each(false, true) })
+  trip.drive(List.filled_by(6, i => (F64(10 + i), 5000.0, 10.0 * F64(i))))
+  points = trip.history()
+  expect points.find_last_where(point => point.is_start) == 10
+  restart = points[10].estimate
+
+  expect trip.rounded(2000.0, 0.0) == (0.0, 0.0, 0.0, 2000.0)
+  expect trip.pass(3000.0, 0.0)
+    == Pass { time: 12.0, x: 5000.0, y: restart.y, distance: restart.distance_to(3000.0, 0.0) }
+  after = trip.pass(5003.0, 25.0)
+  expect 12.0 < after.time < 13.0 and after.distance == 3.0
+}
