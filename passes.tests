@@ -1,3 +1,4 @@
+import random
 import ./motion { Bank, Reading, Settings, TrackId }
 
 // A time, and an x and y.
@@ -135,4 +136,50 @@ test "no leg crosses a restart, but the points and legs on both sides count" {
     == Pass { time: 12.0, x: 5000.0, y: restart.y, distance: restart.distance_to(3000.0, 0.0) }
   after = trip.pass(5003.0, 25.0)
   expect 12.0 < after.time < 13.0 and after.distance == 3.0
+}
+
+test "a pass is on the route, and no moment of the route is nearer" (seed: u32) {
+  // A van wanders far from the origin, with gaps, repeated times and jumps.
+  var rng = random.new(seed), time = 0.0, x = 5e5, y = -4e6, heading = 0.0
+  var trip = Trip([], Settings { surprises_must_agree: each(false, true) })
+  for _ in 0..rng.between(1, 50) {
+    seconds = [0.0, 1.0, 10.0, 10.0, 60.0][rng.below(5)]
+    heading += rng.normal()
+    time += seconds
+    x += 10.0 * seconds * heading.cos() + if rng.chance(0.05) { 1e5 } else { 0.0 }
+    y += 10.0 * seconds * heading.sin()
+    trip.drive([(time, x + 4.0 * rng.normal(), y + 4.0 * rng.normal())])
+  }
+
+  points = trip.history()
+  near = points[rng.below(points.size)].estimate
+  spread = [0.0, 30.0, 1e5][rng.below(3)]
+  (door_x, door_y) = (near.x + spread * rng.normal(), near.y + spread * rng.normal())
+  pass = trip.pass(door_x, door_y)
+  expect pass.distance == (pass.x - door_x).hypot(pass.y - door_y)
+  expect points.all(point => pass.distance <= point.estimate.distance_to(door_x, door_y))
+
+  var is_on_route = points.any(point => {
+    (point.estimate.time, point.estimate.x, point.estimate.y) == (pass.time, pass.x, pass.y)
+  })
+
+  for i in 1..points.size {
+    if points[i].is_start { continue }
+    (from, to) = (points[i - 1].estimate, points[i].estimate)
+    for step in 0..20 {
+      expect pass.distance <= miss(from, to, F64(step) / 20.0, door_x, door_y) + 1e-6
+    }
+
+    fraction = (pass.time - from.time) / (to.time - from.time)
+    if 0.0 <= fraction <= 1.0 and miss(from, to, fraction, pass.x, pass.y) < 1e-6 {
+      is_on_route = true
+    }
+  }
+
+  expect is_on_route
+}
+
+// How far an object is from a place, when it's this far through a leg.
+fn miss(from: Estimate, to: Estimate, fraction: F64, x: F64, y: F64) -> F64 {
+  (from.x + fraction * (to.x - from.x) - x).hypot(from.y + fraction * (to.y - from.y) - y)
 }

@@ -4,7 +4,9 @@
 
 import ./filter { Filter }
 import ./kalman { State }
-import ./motion { Bank, Estimate, HistoryPoint, Reading, Rival, Settings, Time, TrackId, Verdict }
+import ./motion {
+  Bank, Estimate, HistoryPoint, Pass, Reading, Rival, Settings, Time, TrackId, Verdict,
+}
 import ./plain
 import ./plain_smoother
 
@@ -89,6 +91,50 @@ fn PlainBank.smoothed_at(self, track: TrackId, time: F64) -> Estimate? {
   entries[last_before].state = plain.predicted(entries[last_before].state, time, @settings)
   smooth(edit entries[last_before..], @settings)
   estimate_of(entries[last_before].state)
+}
+
+// Where the history has the object at a moment, which is this far from one point to another.
+fn moment_between(from: Estimate, to: Estimate, fraction: F64, x: F64, y: F64) -> Pass {
+  at_x = from.x + fraction * (to.x - from.x)
+  at_y = from.y + fraction * (to.y - from.y)
+  time = from.time + fraction * (to.time - from.time)
+  Pass { time, x: at_x, y: at_y, distance: (at_x - x).hypot(at_y - y) }
+}
+
+// Each point of a history, and the nearest moment on the way to each that isn't a restart.
+fn near_moments(points: [HistoryPoint], x: F64, y: F64) -> List<Pass> {
+  var moments = List<Pass>()
+  for i, point in points {
+    to = point.estimate
+    if i > 0 and not point.is_start {
+      from = points[i - 1].estimate
+      (dx, dy) = (to.x - from.x, to.y - from.y)
+      fraction = ((x - from.x) * dx + (y - from.y) * dy) / (dx * dx + dy * dy)
+      if 0.0 < fraction < 1.0 { moments.push(moment_between(from, to, fraction, x, y)) }
+    }
+
+    moments.push(moment_between(to, to, 0.0, x, y))
+  }
+
+  moments
+}
+
+// Whether the bank's closest pass is one of those moments, and none is nearer. The two round
+// differently, so lengths may differ by 1e-14 of the largest coordinate, and times likewise.
+pub fn PlainBank.agrees_on_pass(self, bank: Bank, track: TrackId, x: F64, y: F64) -> Bool {
+  is_place = x.abs() <= 1e15 and y.abs() <= 1e15
+  moments = if is_place { near_moments(@history(track) else [], x, y) } else { [] }
+  pass = bank.closest_pass(track, x, y) else return moments.is_empty()
+
+  var largest = max(x.abs(), y.abs())
+  for moment in moments { largest = max(largest, max(moment.x.abs(), moment.y.abs())) }
+  rounding = 1e-14 * largest + F64.smallest_normal()
+  moments.all(moment => pass.distance <= moment.distance + rounding) and moments.any(moment => {
+    moment.time.is_near(pass.time, 1e-14 * moment.time.abs())
+      and moment.x.is_near(pass.x, rounding)
+      and moment.y.is_near(pass.y, rounding)
+      and moment.distance.is_near(pass.distance, rounding)
+  })
 }
 
 fn bits_of(estimate: Estimate?) -> List<u64>? {

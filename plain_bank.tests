@@ -24,6 +24,10 @@ fn Pair.update(edit self, now: Time, readings: [Reading]) {
 
 fn Pair.compare(self, track: TrackId, time: Time) { expect @model.agrees_with(@bank, track, time) }
 
+fn Pair.compare_pass(self, track: TrackId, x: F64, y: F64) {
+  expect @model.agrees_on_pass(@bank, track, x, y)
+}
+
 // Half of the times are whole seconds, so some are ties. A fifth of the readings leap, and as many
 // are vague.
 fn any_reading(edit rng: random.Rng, track: TrackId, now: F64) -> Reading {
@@ -57,7 +61,10 @@ test "a changing fleet gets the plain bank's answers" (seed: u32, history_size: 
     pair.compare(pair.ids[rng.below(pair.ids.size)], now + 1.0 - 20.0 * rng.float())
   }
 
-  for track in pair.ids { pair.compare(track, 20.0) }
+  for track in pair.ids {
+    pair.compare(track, 20.0)
+    pair.compare_pass(track, 250.0 * rng.float(), [3.0, 1e4][rng.below(2)] * rng.normal())
+  }
 }
 
 test "a history of any size is the plain bank's after every reading" {
@@ -140,5 +147,6 @@ test "extreme settings and readings get the plain bank's answers" (seed: u32) {
     }))
 
     for _ in 0..3 { pair.compare(track, any_number(edit rng)) }
+    pair.compare_pass(track, any_number(edit rng), any_number(edit rng))
   }
 }

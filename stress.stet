@@ -48,7 +48,7 @@ type Seen { verdicts: Set<Verdict> = Set(), longest_history: Size = 0, largest_r
 
 // Follows one fleet, whose tracks come and go.
 fn follow(seed: Int, history_size: Size, is_extreme: Bool, must_agree: Bool, edit seen: Seen) {
-  var rng = random.new(seed)
+  var rng = random.new(seed), places = random.new(-seed - 1)
   var settings = Settings { history_size, surprises_to_restart: rng.between(1, 3) }
   settings.clock_slack = [0.0, 0.5, 2.0, 1e15][seed % 4]
   settings.surprises_must_agree = must_agree
@@ -102,6 +102,14 @@ fn follow(seed: Int, history_size: Size, is_extreme: Bool, must_agree: Bool, edi
       ]
       if not (estimates.all(is_finite) and history.all(point => is_finite(point.estimate))) {
         panic("an estimate isn't finite {place}")
+      }
+
+      // A pass that isn't finite is near none of the plain bank's moments.
+      Reading { x, y, .. } = any_reading(edit places, track, time, is_extreme)
+      if not model.agrees_on_pass(bank, track, x, y) { panic("a pass differs {place}") }
+      if bank.closest_pass(track, x, y) is some(pass)
+          and not history[0].estimate.time <= pass.time <= history[history.size - 1].estimate.time {
+        panic("a pass is outside its history {place}")
       }
     }
   }
