@@ -1,10 +1,12 @@
 // Times the bank beside plain filters on simulated fleets, and panics if their answers ever
 // differ. It's beside the package's files so that it can import plain_bank.stet. With --agree,
-// surprises must agree.
+// surprises must agree. With --passes, it times `closest_pass` beside `history` instead.
 
 import random
 import ./motion { Bank, Reading, Settings, TrackId }
 import ./plain_bank { PlainBank }
+
+const day = 86_400
 
 // `share` is the chance that a track has a reading in a batch.
 data Load { tracks: Size, share: F64, is_shuffled: Bool, history_size: Size }
@@ -58,7 +60,67 @@ fn measure(load: Load, batches: Size, surprises_must_agree: Bool) -> Text {
   typical(plain_times) + typical(bank_times)
 }
 
+// Follows a van that circles or is parked, with a reading a second, and asks about places near it.
+fn measure_passes(history_size: Size, speed: F64) -> Text {
+  settings = Settings { history_size }
+  var rng = random.new(1), bank = Bank.new(settings), model = PlainBank.new(settings)
+  track = bank.add()
+  model.add(track)
+  radius = 100.0 * speed
+  readings = List.filled_by(day + 1000, second => {
+    time = F64(second)
+    x = radius * (time / 100.0).cos() + 4.0 * rng.normal()
+    y = radius * (time / 100.0).sin() + 4.0 * rng.normal()
+    Reading { track, time, x, y, accuracy: 4.0 }
+  })
+
+  now = F64(readings.size)
+  if bank.update(now, readings).verdicts != model.update(now, readings) {
+    panic("the verdicts differ")
+  }
+
+  // A short history is read many times over, so that it outlasts a tick of the clock.
+  calls = day / history_size
+  var history_times = List<F64>(), pass_times = List<F64>()
+  for _ in 0..25 {
+    Reading { x, y, .. } = readings[readings.size - 1 - rng.below(history_size)]
+    var points = 0, passes = 0
+    start = Clock.monotonic()
+    for _ in 0..calls { points += bank.history(track)?.size else 0 }
+    middle = Clock.monotonic()
+    for call in 0..calls {
+      passes += Int(
+        bank.closest_pass(track, x + F64(call % 9), y) is some(pass) and pass.time > 0.0
+      )
+    }
+
+    end = Clock.monotonic()
+    if points != day or passes != calls { panic("a history or a pass is missing") }
+    if not model.agrees_on_pass(bank, track, x, y) { panic("a pass differs") }
+    history_times.push((middle - start).float_seconds() * 1e9 / F64(day))
+    pass_times.push((end - middle).float_seconds() * 1e9 / F64(day))
+  }
+
+  typical(history_times) + typical(pass_times)
+}
+
+fn print_passes() {
+  Console.print("Nanoseconds a point")
+  Console.print("  points   speed  history     pass")
+  for history_size in [32, day] {
+    for speed in [0.0, 10.0] {
+      label = history_size.text().pad_start(8) + "{speed}".pad_start(8)
+      Console.print(label + measure_passes(history_size, speed))
+    }
+  }
+}
+
 fn main() {
+  if Env.args().any(arg => arg == "--passes") {
+    print_passes()
+    return
+  }
+
   is_quick = Env.args().any(arg => arg == "--quick")
   must_agree = Env.args().any(arg => arg == "--agree")
   Console.print("Nanoseconds a reading")
