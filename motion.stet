@@ -270,6 +270,17 @@ pub fn Bank.smoothed_at(self, track: TrackId, time: Time) -> Estimate? {
 // The object is taken to move straight and steadily from each point to the next, unless that's a
 // restart. It's none if there are no points, or a number is NaN or beyond ±1e15.
 pub fn Bank.closest_pass(self, track: TrackId, x: F64, y: F64) -> Pass? {
+  spec points = @history(track) else []
+
+  claim (result is not none) == (points.size > 0 and -1e15 <= x <= 1e15 and -1e15 <= y <= 1e15)
+  claim if result is some(pass) { passes.is_closest(pass, points, x, y) }
+
+  // The distance is that of the position it gives, and no point of the history is nearer.
+  claim if result is some(pass) {
+    identical(pass.distance, (pass.x - x).hypot(pass.y - y))
+      and every point in points { not point.estimate.distance_to(x, y) < pass.distance }
+  }
+
   claim never panics
   claim terminates
 

@@ -8,17 +8,31 @@ pub data Pass { time: F64, x: F64, y: F64, distance: F64 }
 
 // The earliest of the nearest moments, at these points or on the legs between them.
 pub fn closest(points: [HistoryPoint], x: F64, y: F64) -> Pass? {
+  claim (result is none) == points.is_empty()
+  claim if result is some(pass) { is_closest(pass, points, x, y) }
+  claim if result is some(pass) {
+    identical(pass.distance, (pass.x - x).hypot(pass.y - y))
+      and every point in points { not point.estimate.distance_to(x, y) < pass.distance }
+  }
+
   var best = at_point((try points.first()).estimate, x, y)
+  spec var found = 1
   for i in 1..points.size {
+    invariant 0 <= found < 2 * i and is_first_nearest(best, found, 2 * i, points, x, y)
+
     // Nobody knows how the object got to a restart, so no leg leads there.
     if not points[i].is_start
         and within_leg(points[i - 1].estimate, points[i].estimate, x, y) is some(pass)
         and pass.distance < best.distance {
       best = pass
+      spec found = 2 * i
     }
 
     arrival = at_point(points[i].estimate, x, y)
-    if arrival.distance < best.distance { best = arrival }
+    if arrival.distance < best.distance {
+      best = arrival
+      spec found = 2 * i + 1
+    }
   }
 
   best
@@ -50,4 +64,38 @@ inline fn within_leg(from: Estimate, to: Estimate, x: F64, y: F64) -> Pass? {
     y: near_y,
     distance: (near_x - x).hypot(near_y - y),
   }
+}
+
+// The moments that can be nearest, in order. Number 2i is on the way to point i, and 2i + 1 is at
+// it.
+spec fn candidate(number: Int, points: [HistoryPoint], x: F64, y: F64) -> Pass? {
+  i = number / 2
+  if not 0 < number < 2 * points.size { return none }
+  to = points[i].estimate
+  if number % 2 == 1 {
+    return Pass { time: to.time, x: to.x, y: to.y, distance: to.distance_to(x, y) }
+  }
+
+  if points[i].is_start { none } else { within_leg(points[i - 1].estimate, to, x, y) }
+}
+
+// The pass is the candidate numbered `found`. Of the first `count`, none is nearer, and none before
+// it is as near.
+spec fn is_first_nearest(
+  pass: Pass,
+  found: Int,
+  count: Int,
+  points: [HistoryPoint],
+  x: F64,
+  y: F64,
+) -> Bool {
+  identical(candidate(found, points, x, y), some(pass)) and every number in 0..count {
+    if candidate(number, points, x, y) is some(other) {
+      not other.distance < pass.distance and (number >= found or other.distance != pass.distance)
+    }
+  }
+}
+
+pub spec fn is_closest(pass: Pass, points: [HistoryPoint], x: F64, y: F64) -> Bool {
+  any found in 0..2 * points.size { is_first_nearest(pass, found, 2 * points.size, points, x, y) }
 }
