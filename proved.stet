@@ -7,7 +7,7 @@ import ./filter { Filter }
 import ./history
 import ./kalman { State }
 import ./motion {
-  Bank, Estimate, HistoryPoint, Reading, Report, Seconds, Settings, Time, TrackId, Verdict,
+  Bank, Estimate, HistoryPoint, Pass, Reading, Report, Seconds, Settings, Time, TrackId, Verdict,
 }
 import ./plain { Replay }
 import ./snapshot { points_after }
@@ -15,7 +15,7 @@ import ./trails { Point, Trail }
 
 // A caller's questions about one track, which may be any, and all that a bank answers of the
 // track itself. Its rival isn't part of that.
-pub data Question { track: TrackId, ahead: Seconds, time: Time }
+pub data Question { track: TrackId, ahead: Seconds, time: Time, x: F64, y: F64 }
 
 pub data Answers {
   estimate: Estimate?,
@@ -23,16 +23,18 @@ pub data Answers {
   last_seen: F64?,
   history: List<HistoryPoint>?,
   smoothed: Estimate?,
+  pass: Pass?,
 }
 
 pub fn answers(bank: Bank, question: Question) -> Answers {
-  Question { track, ahead, time } = question
+  Question { track, ahead, time, x, y } = question
   Answers {
     estimate: bank.estimate(track),
     forecast: bank.forecast(track, ahead),
     last_seen: bank.last_seen(track),
     history: bank.history(track),
     smoothed: bank.smoothed_at(track, time),
+    pass: bank.closest_pass(track, x, y),
   }
 }
 
@@ -48,6 +50,12 @@ pub fn remove_a_neighbor(edit bank: Bank, neighbor: TrackId, track: TrackId, ahe
   claim identical(bank.rival(track), (old bank).rival(track))
   claim every time: Time {
     identical(bank.smoothed_at(track, time), (old bank).smoothed_at(track, time))
+  }
+
+  claim every x: F64 {
+    every y: F64 {
+      identical(bank.closest_pass(track, x, y), (old bank).closest_pass(track, x, y))
+    }
   }
 
   _ = bank.remove(neighbor)

@@ -45,7 +45,7 @@ test "a batch's last reading changes the answers just when it's accepted" {
   (start, tracks) = cruising(Settings { surprises_to_restart })
   var bank = copy start, readings = readings_at(tracks, 40.0)
   readings[8].y = y
-  question = Question { track: tracks[8], ahead: 5.0, time: 39.5 }
+  question = Question { track: tracks[8], ahead: 5.0, time: 39.5, x: 395.0, y: 3.0 }
   Comparison { report, without } = compare_last_reading(edit bank, 40.0, readings, question)
   expect report.verdicts[8] == verdict
   expect (answers(bank, question) != answers(without, question)) == verdict.is_accepted
@@ -69,7 +69,7 @@ test "a restart is marked, and leaves the points before it as they were" {
 test "a track in the lanes ends up as it would alone, while its neighbors move on" {
   (start, tracks) = cruising(Settings {})
   var bank = copy start
-  question = Question { track: tracks[3], ahead: 5.0, time: 39.5 }
+  question = Question { track: tracks[3], ahead: 5.0, time: 39.5, x: 395.0, y: 3.0 }
   alone = compare_own_readings(edit bank, 40.0, readings_at(tracks, 40.0), question)
   expect answers(bank, question) == answers(alone, question) and alone.last_seen(tracks[3]) == 40.0
   expect bank.last_seen(tracks[4]) == 40.0 and alone.last_seen(tracks[4]) == 39.0
@@ -128,7 +128,7 @@ test "a rival changes no answer until its track restarts" {
       + batch.map(reading => Reading { ..reading, accuracy: 2000.0 })
   })
 
-  question = Question { track: tracks[4], ahead: 5.0, time: 39.5 }
+  question = Question { track: tracks[4], ahead: 5.0, time: 39.5, x: 395.0, y: 3.0 }
   without = compare_accepted_readings(edit bank, 43.0, readings, question).without
   expect (answers(bank, question) == answers(without, question)) == (count < 3)
 }
