@@ -41,6 +41,7 @@ Positions are on a flat plane, in any one unit, so project latitude and longitud
 | `rival(track)` | Gives a `Rival`, with an `estimate` and a count of `readings`, while the track's position is in doubt. See Agreement, below. |
 | `history(track)` | Gives a backward-smoothed estimate for each of the last accepted readings, and marks restarts. |
 | `smoothed_at(track, time)` | Gives one for any time since that history began, even inside a gap. Each call smooths all the points after that time. |
+| `closest_pass(track, x, y)` | Gives a `Pass`, with the `time` when the object was nearest to a place, its `x` and `y` then, and the `distance`. See Closest pass, below. |
 
 `update` returns a report, whose `accepted()`, `rejected()` and `restarted()` list positions in the batch. Its `verdicts` say why:
 
@@ -92,19 +93,27 @@ Agreement has its limits:
 - It helps little when readings are far apart, since the gate is then wide.
 - Surprises count only while their times advance. If a device's clock sticks, or one surprise is dated far ahead, the track can't restart until a reading is dated after that, or a correction ends the rival.
 
+## Closest pass
+`closest_pass(track, x, y)` says how near an object got to a place, and when. It goes by the smoothed history, as `history` gives it now, and takes the object to have moved from each point to the next in a straight line at a steady speed, however long the gap. If several moments are equally near, it gives the earliest. It's none if the id has been removed, the history is empty, or `x` or `y` is NaN or beyond ±1e15.
+
+- **It sees only the last `history_size` readings.** At a reading every ten seconds, the default is about five minutes, so raise it to ask about a whole day. It looks no further back than the first point, and makes no forecast past the last.
+- **A straight line cuts corners when readings are far apart.** The object may then have been nearer than it says, or never where it says.
+- **It draws no line across a restart,** since nobody knows how the object got there. The points on both sides count, but a pass between them is missed.
+
 ## What's proved
-These hold for every input, of the code that callers run, lanes and all. The claims are in motion.stet, report.stet, estimate.stet, plain.stet and proved.stet.
+These hold for every input, of the code that callers run, lanes and all. The claims are in motion.stet, report.stet, estimate.stet, passes.stet, plain.stet and proved.stet.
 
 - **A batch matches the plain filter.** Every verdict and every track's filter is what the filter in plain.stet gives, one reading at a time, and `estimate`, `forecast` and `rival` are made from its predictions.
 - **The lists match the verdicts.** `accepted()`, `rejected()` and `restarted()` have just the right positions, in order.
-- **The gate protects the estimate.** A reading outside a started track's gate is rejected, unless it's reported as a restart. A rejected reading leaves every estimate, forecast and history as it would have been without it. It can still count as a surprise, and so change the rival and a later restart.
+- **The gate protects the estimate.** A reading outside a started track's gate is rejected, unless it's reported as a restart. A rejected reading leaves every estimate, forecast, history and closest pass as it would have been without it. It can still count as a surprise, and so change the rival and a later restart.
 - **A good reading is used.** One that's valid and on time starts its track if it's the first, and otherwise corrects it if it's inside the gate.
 - **The slack is kept to.** A reading dated after `now` plus `clock_slack` is rejected, and doesn't count as a surprise. No other is `early`.
 - **Restarts come on time.** With agreement off, a track restarts exactly when its count of surprises reaches the limit, and `estimate` then has it at that reading's position, at rest. With it on, a track restarts exactly when enough surprises agree or it gives up, and copies and stragglers don't count. Both hold however many too-vague readings come between the surprises. Only a start, a restart or a correction that isn't too vague clears the count.
 - **A rival is a new track.** It's, to the last bit, what a new track would be if given only its readings, and so is a track that restarts from it.
-- **A rival waits for its restart.** Until a track's restart is reported, its estimates, forecasts and history are what a batch's accepted readings alone would give.
-- **Tracks are independent.** A track's estimates, forecasts, history and rival are the same to the last bit, whatever other tracks' readings are in a batch, and when another is added or removed.
+- **A rival waits for its restart.** Until a track's restart is reported, its estimates, forecasts, history and closest passes are what a batch's accepted readings alone would give.
+- **Tracks are independent.** A track's estimates, forecasts, history, closest passes and rival are the same to the last bit, whatever other tracks' readings are in a batch, and when another is added or removed.
 - **A history has the right points.** It has one for each of the track's last `history_size` accepted readings, with starts and restarts marked. Each is the filter's state from that time, smoothed by the points after it as far as the next restart, and by none beyond. `smoothed_at` uses the same points.
+- **No point of a history is nearer than its closest pass,** as `distance_to` measures it. The pass is one of the points, or the moment that's worked out for the line between two, which never leads to a restart. It's the earliest of the nearest of those, and its `distance` is that of its position. There's an answer just when the history has a point and the place is in range. Finding a line's nearest moment is only tested.
 - **Ids are kept straight.** A removed id finds nothing, whatever is added, removed or updated later. `tracks()` lists each track once, and `size` counts them.
 - **No filter's variance goes negative,** nor any rival's, however extreme the readings.
 - **Every call returns, with no panic,** given settings and times that are in range, until 2^56 tracks have been added. `stet add` reports two guards, which are on those counts of tracks. It proves the others again, which takes most of a minute the first time.
@@ -113,7 +122,8 @@ The proofs take the formulas as they're written, assume that memory doesn't run 
 
 ## What's only tested
 - That the formulas are a Kalman filter and a Rauch-Tung-Striebel smoother. That includes the gate's, and turning a filter's state into an `Estimate`. They're compared with textbook matrices, and their stated errors with simulated motion. The smoother is also compared bit for bit with the one in plain_smoother.stet.
-- That extreme settings and readings leave every estimate, rival and history finite, in the lanes and outside them.
+- That the moment which `closest_pass` works out between two points is on their line, and is its nearest, to within rounding. It's compared with the plain bank's, and with samples along simulated routes.
+- That extreme settings and readings leave every estimate, rival, history and closest pass finite, in the lanes and outside them.
 - That with agreement off, the answers are those from before there was such a setting. test/fleet.sh compares a summary of them.
 - That agreement keeps simulated bursts of leaps from restarting a track.
 - That a surprise's miss is its distance from the forecast for its time.
@@ -148,4 +158,4 @@ Most of a batch's time goes to writing histories, so set `history_size` to 0 if 
 
 Agreement costs nothing for a reading that's inside the gate. With 2% outliers, it makes a batch up to 8% slower, and `tmp/bench --agree` times it. Once there are rivals, a track takes 80 bytes more. It also keeps the state of each of its last `history_size` restarts, which with the default takes from 0.3 KB for the first to 2.4 KB for them all.
 
-Read a long history with `history`. For a day of readings a second apart, that takes 4 ms, while calling `smoothed_at` for each second takes two minutes.
+Read a long history with `history`. For a day of readings a second apart, that takes 4 ms, while calling `smoothed_at` for each second takes two minutes. `closest_pass` takes about one and a half times as long as `history`, which is 6 ms for that day, and `tmp/bench --passes` times the two.
