@@ -424,6 +424,8 @@ inline fn walk_back(
 
       for step in reverse max(size - left, 0)..size {
         invariant left >= 0 and trail.count() - left == back_of(trail, age + lane, step - 1)
+
+        // Each step smooths its point with `later`, which is the one that the step before left.
         invariant carries(trail, trail.count() - left, later, is_linked, settings)
 
         spec back = trail.count() - left
