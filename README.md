@@ -99,26 +99,30 @@ Agreement has its limits:
 - **It sees only the last `history_size` readings.** At a reading every ten seconds, the default is about five minutes, so raise it to ask about a whole day. It looks no further back than the first point, and makes no forecast past the last.
 - **A straight line cuts corners when readings are far apart.** The object may then have been nearer than it says, or never where it says.
 - **It draws no line across a restart,** since nobody knows how the object got there. The points on both sides count, but a pass between them is missed.
+- **Rounding can break a tie.** If an object goes out and back along exactly the same slanting line, it may give the time of the way back.
 
 ## What's proved
 These hold for every input, of the code that callers run, lanes and all. The claims are in motion.stet, report.stet, estimate.stet, passes.stet, plain.stet and proved.stet.
 
+The proofs take the formulas as they're written. That those are the right formulas, and that their answers are never NaN or infinite, is only tested.
+
 - **A batch matches the plain filter.** Every verdict and every track's filter is what the filter in plain.stet gives, one reading at a time, and `estimate`, `forecast` and `rival` are made from its predictions.
 - **The lists match the verdicts.** `accepted()`, `rejected()` and `restarted()` have just the right positions, in order.
-- **The gate protects the estimate.** A reading outside a started track's gate is rejected, unless it's reported as a restart. A rejected reading leaves every estimate, forecast, history and closest pass as it would have been without it. It can still count as a surprise, and so change the rival and a later restart.
-- **A good reading is used.** One that's valid and on time starts its track if it's the first, and otherwise corrects it if it's inside the gate.
+- **The gate protects the estimate.** A reading outside a started track's gate is rejected, unless it's reported as a restart. A rejected reading leaves every estimate, forecast, history and closest pass as it would have been without it. It can still count toward a later restart, and with agreement on, the restarted track may be made partly from it.
+- **A good reading is used.** One that's valid, and neither late nor early, starts its track if it's the first, and otherwise corrects it if it's inside the gate.
 - **The slack is kept to.** A reading dated after `now` plus `clock_slack` is rejected, and doesn't count as a surprise. No other is `early`.
-- **Restarts come on time.** With agreement off, a track restarts exactly when its count of surprises reaches the limit, and `estimate` then has it at that reading's position, at rest. With it on, a track restarts exactly when enough surprises agree or it gives up, and copies and stragglers don't count. Both hold however many too-vague readings come between the surprises. Only a start, a restart or a correction that isn't too vague clears the count.
-- **A rival is a new track.** It's, to the last bit, what a new track would be if given only its readings, and so is a track that restarts from it.
+- **Restarts come on time.** With agreement off, a track restarts exactly when its count of surprises reaches the limit, and `estimate` then has it at that reading's position, at rest. With it on, a track restarts exactly when enough surprises agree or it gives up, and a reading that's dated no later than the rival's last doesn't count. Both hold however many too-vague readings come between the surprises. Only a start, a restart or a correction that isn't too vague clears the count.
+- **A rival is a new track.** To the last bit, it's what a new track would be if given only the rival's readings. So is a track that restarts from it.
 - **A rival waits for its restart.** Until a track's restart is reported, its estimates, forecasts, history and closest passes are what a batch's accepted readings alone would give.
 - **Tracks are independent.** A track's estimates, forecasts, history, closest passes and rival are the same to the last bit, whatever other tracks' readings are in a batch, and when another is added or removed.
 - **A history has the right points.** It has one for each of the track's last `history_size` accepted readings, with starts and restarts marked. Each is the filter's state from that time, smoothed by the points after it as far as the next restart, and by none beyond. `smoothed_at` uses the same points.
-- **No point of a history is nearer than its closest pass,** as `distance_to` measures it. The pass is one of the points, or the moment that's worked out for the line between two, which never leads to a restart. It's the earliest of the nearest of those, and its `distance` is that of its position. There's an answer just when the history has a point and the place is in range. Finding a line's nearest moment is only tested.
+- **No point of a history is nearer to a place than the closest pass is.** There's a pass whenever the history has a point and the place is in range, and never otherwise. Its `distance` is from its `x` and `y` to the place.
+- **A closest pass is the nearest of the moments that were tried.** Those are the history's points, and the nearest moment on each line between two, except across a restart. Finding that moment is only tested. The earliest wins a tie, but only if the distances come out equal to the last bit.
 - **Ids are kept straight.** A removed id finds nothing, whatever is added, removed or updated later. `tracks()` lists each track once, and `size` counts them.
 - **No filter's variance goes negative,** nor any rival's, however extreme the readings.
 - **Every call returns, with no panic,** given settings and times that are in range, until 2^56 tracks have been added. `stet add` reports two guards, which are on those counts of tracks. It proves the others again, which takes most of a minute the first time.
 
-The proofs take the formulas as they're written, assume that memory doesn't run out, and stop at the source code.
+The proofs assume that memory doesn't run out, and don't cover the compiler or the processor.
 
 ## What's only tested
 - That the formulas are a Kalman filter and a Rauch-Tung-Striebel smoother. That includes the gate's, and turning a filter's state into an `Estimate`. They're compared with textbook matrices, and their stated errors with simulated motion. The smoother is also compared bit for bit with the one in plain_smoother.stet.
