@@ -14,10 +14,14 @@ stet add "$package" fleet/motion > ../added
 # The two that are left are on the bank's counts of tracks.
 grep -q 'has 2 unproved guards' ../added
 
-# Releases the program that's on standard input.
+# Releases the program that's on standard input. It claims nothing, so it shouldn't have to prove
+# any of the package's claims again, as it would for a `proved require` on a `pub` function.
 release() {
   cat > src/main.stet
-  stet release
+  if ! stet release > ../log 2>&1 || grep -q '^Proved .* claim' ../log; then
+    cat ../log
+    exit 1
+  fi
 }
 
 from_readme() { sed -n "/^\`\`\`$1\$/,/^\`\`\`\$/p" "$package/README.md" | grep -v '^```'; }
