@@ -16,7 +16,7 @@ import ./snapshot { Snapshot, Track, points_after }
 import ./trails { Trails }
 import ./window { Window, is_first, is_rest_of, window_size }
 
-pub fn run(
+internal fn run(
   edit store: Filters,
   edit log: Trails,
   readings: [Reading],

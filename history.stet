@@ -460,7 +460,7 @@ inline fn walk_back(
   none
 }
 
-pub simd fn points(trail: Trail, settings: Settings) -> List<HistoryPoint> {
+internal simd fn points(trail: Trail, settings: Settings) -> List<HistoryPoint> {
   proved require trail.is_well_formed()
   claim result.size == trail.count()
   claim every back in 0..result.size {
@@ -478,7 +478,7 @@ pub simd fn points(trail: Trail, settings: Settings) -> List<HistoryPoint> {
   found
 }
 
-pub simd fn smoothed_at(trail: Trail, time: F64, settings: Settings) -> Estimate? {
+internal simd fn smoothed_at(trail: Trail, time: F64, settings: Settings) -> Estimate? {
   proved require trail.is_well_formed()
   claim identical(result, estimate_at(trail, time, 0, settings))
 

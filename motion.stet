@@ -74,7 +74,6 @@ pub fn Bank.new(settings: Settings = Settings {}) -> Bank {
 // Adds a track, which starts at its first valid reading.
 pub fn Bank.add(edit self) -> TrackId {
   claim @has(result) and not (old self).has(result) and @size == old @size + 1
-  claim @estimate(result) is none and @history(result)?.size == 0 and @rival(result) is none
   claim result.serial == @last_serial and @last_serial > old @last_serial
   claim every other: TrackId { other == result or @is_undisturbed(other, old self) }
   claim terminates

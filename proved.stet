@@ -61,6 +61,14 @@ pub fn remove_a_neighbor(edit bank: Bank, neighbor: TrackId, track: TrackId, ahe
   _ = bank.remove(neighbor)
 }
 
+// This isn't claimed by `add`, since it couldn't be proved in a program that reads no history.
+pub fn add_a_blank_track(edit bank: Bank) -> TrackId {
+  claim bank.estimate(result) is none and bank.rival(result) is none
+  claim bank.history(result)?.size == 0
+
+  bank.add()
+}
+
 pub fn add_a_neighbor(edit bank: Bank, question: Question) {
   claim bank.size == (old bank).size + 1
   claim if (old bank).has(question.track) {

@@ -95,7 +95,7 @@ pub fn Trails.add_slot(edit self) {
 }
 
 // The ring needn't be cleared, since the next track's cursor will say that it's empty.
-pub fn Trails.vacate(edit self, slot: Size) {
+internal fn Trails.vacate(edit self, slot: Size) {
   proved require @has_ring(slot)
   claim @has_same_shape(old self) and @is_vacant(slot)
   claim every other: Size { other == slot or @is_unchanged(other, old self) }
@@ -138,7 +138,7 @@ pub fn successor(cursor: Cursor, ring_size: RingSize) -> Cursor {
 }
 
 // Saves the segment that a checkpoint and its notes are about to overwrite.
-pub fn Trails.make_room(edit self, slot: Size, cursor: Cursor) {
+internal fn Trails.make_room(edit self, slot: Size, cursor: Cursor) {
   require @has_archives()
   proved require @has_ring(slot) and is_in_ring(cursor, @ring_size) and needs_checkpoint(cursor)
   claim @has_same_shape(old self) and identical(@segments, old @segments)
@@ -167,7 +167,7 @@ inline fn marked(variance: F64) -> F64 {
 }
 
 // Adds the point that an accepted reading led to from the state `before`. Returns the new cursor.
-pub inline fn Trails.record(
+internal inline fn Trails.record(
   edit self,
   slot: Size,
   cursor: Cursor,
@@ -230,7 +230,7 @@ pub type Trail {
   pub readonly latest: State,
 }
 
-pub inline fn Trails.of(self, slot: Size, cursor: Cursor, latest: State) -> Trail {
+internal inline fn Trails.of(self, slot: Size, cursor: Cursor, latest: State) -> Trail {
   proved require @has_ring(slot)
   claim identical(result, @at(slot, cursor, latest))
 
@@ -273,7 +273,7 @@ pub inline fn Trail.newest_size(self) -> Int {
 }
 
 // How many points the history has.
-pub inline fn Trail.size(self) -> Size {
+internal inline fn Trail.size(self) -> Size {
   proved require @is_well_formed()
   claim result == @count()
 
@@ -300,7 +300,7 @@ pub inline fn Trail.prefetch(self) {
 }
 
 // Lends the segment that's this many before the newest. Notes past the last point mean nothing.
-pub inline fn Trail.with_segment(self, age: Size, visit: fn(Segment)) {
+internal inline fn Trail.with_segment(self, age: Size, visit: fn(Segment)) {
   proved require @is_well_formed() and @count() > 0 and age < @segment_count()
 
   back = age - Int(needs_checkpoint(@cursor))
@@ -319,7 +319,8 @@ pub inline fn Trail.with_segment(self, age: Size, visit: fn(Segment)) {
 
 // There's a ring for each of this many slots, and an archive if the history needs one.
 pub spec fn Trails.has_slots(self, count: Int) -> Bool {
-  @segments.size == count * @ring_size and @archives.size == if @has_archives() { count } else { 0 }
+  @segments.size == count * @ring_size
+    and @archives.size == if @archive_size > 0 { count } else { 0 }
 }
 
 // The slot's ring, archive and kept starts are as they were.
@@ -338,7 +339,7 @@ pub spec fn Trails.has_same_archive(self, slot: Size, earlier: Trails) -> Bool {
 }
 
 pub spec fn Trails.has_ring(self, slot: Size) -> Bool {
-  (slot + 1) * @ring_size <= @segments.size and (slot < @archives.size) == @has_archives()
+  (slot + 1) * @ring_size <= @segments.size and (slot < @archives.size) == (@archive_size > 0)
 }
 
 pub spec fn Trails.has_same_shape(self, earlier: Trails) -> Bool {

@@ -52,7 +52,7 @@ pub inline fn Window.new() -> Window {
 
 // Applies the readings that lanes can deal with, and returns a bit for each one that's left.
 // `upcoming` is only for prefetching.
-pub inline fn Window.run_lanes(
+internal inline fn Window.run_lanes(
   edit self,
   readings: [Reading],
   upcoming: [Reading],

@@ -42,6 +42,11 @@ spec fn Stretch.has_last_links(self, end: F64, settings: Settings) -> Bool {
   }
 }
 
+// What `size_of` gives. A caller's release can't prove that the ordinary function's result fits.
+spec fn points_in(trail: Trail, age: Int) -> Int {
+  if age == 0 { trail.newest_size() } else { points_per_segment }
+}
+
 // How many points before the newest this step of a segment is.
 spec fn back_of(trail: Trail, age: Int, step: Int) -> Int {
   points_per_segment * age + trail.newest_size() - 1 - step
@@ -74,7 +79,7 @@ spec fn Stretch.stands_for_segment(
   age: Int,
   settings: Settings,
 ) -> Bool {
-  every step in 0..size_of(trail, age) {
+  every step in 0..points_in(trail, age) {
     @stands_for(step, lane, trail, back_of(trail, age, step), settings)
   }
 }
@@ -172,15 +177,15 @@ proof fn Stretch.replay_gives_segment(
 ) {
   require age >= 0 and @has_replayed(lane, trail, age, end, settings)
   require not trail.keeps_starts()
-    or every step in 0..size_of(trail, age) { not @signs[step][lane] < 0.0 }
+    or every step in 0..points_in(trail, age) { not @signs[step][lane] < 0.0 }
   claim @stands_for_segment(lane, trail, age, settings)
 
-  replay_gives_points(trail, age, size_of(trail, age) - 1, settings)
+  replay_gives_points(trail, age, points_in(trail, age) - 1, settings)
 }
 
 // The walk is about to enter this segment, which has `size` points, and has `left` to go in all.
 spec fn is_before(trail: Trail, age: Int, left: Int, size: Int) -> Bool {
-  size == size_of(trail, age) and left == max(0, trail.count() - back_of(trail, age, size - 1))
+  size == points_in(trail, age) and left == max(0, trail.count() - back_of(trail, age, size - 1))
 }
 
 // The newest `count` points are all after `until`, or else are in their places in `found`.
