@@ -6,11 +6,11 @@ import ./motion { Bank, Estimate, HistoryPoint, Reading, Settings, TrackId }
 // A bank with one track, whose readings are these times and values of x.
 type Run { bank: Bank, track: TrackId }
 
-fn run(points: [(F64, F64)], settings: Settings = Settings {}) -> Run {
+fn run(points: [(F64, F64)], settings: Settings = Settings {}, accuracy: F64 = 1.0) -> Run {
   var bank = Bank.new(settings)
   track = bank.add()
   for (time, x) in points {
-    _ = bank.update(time, [Reading { track, time, x, y: 0.0, accuracy: 1.0 }])
+    _ = bank.update(time, [Reading { track, time, x, y: 0.0, accuracy }])
   }
 
   Run { bank, track }
@@ -56,6 +56,31 @@ test "the two sides of a restart are smoothed as if they were separate tracks" {
   trip = run(before + drive(8, 2, offset: 1e5) + after)
   expect trip.history() == run(before).history() + run(after).history()
   expect trip.at(9.9) == run(before).at(9.9) and trip.at(10.0) == run(after).at(10.0)
+}
+
+// The smoothed x, y and error, to three places.
+fn Run.rounded(self, time: F64) -> (F64, F64, F64) {
+  found = @at(time)
+  (found.x.round_to(3), found.y.round_to(3), found.position_error.round_to(3))
+}
+
+// The object is at 0 until time 9, and at 5000 from then on.
+const jump: List<(F64, F64)> = List.filled_by(20, i => (F64(i), if i < 10 { 0.0 } else { 5000.0 }))
+
+test "nothing is known between a restart and the point before it" {
+  settings = Settings { surprises_must_agree: each(false, true) }
+  trip = run(jump, settings, accuracy: 4.0)
+  for time in [9.5, 10.0, 11.0, 11.9] { expect trip.bank.smoothed_at(trip.track, time) is none }
+  expect trip.rounded(9.0) == (0.0, 0.0, 3.181)
+  expect (trip.at(12.0).x, trip.at(12.0).y) == (5000.0, 0.0)
+
+  // Until the restart comes, it's a forecast.
+  expect run(jump[..12], settings, accuracy: 4.0).rounded(11.0) == (0.0, 0.0, 8.097)
+}
+
+test "a restart at the same time as the point before it hides nothing" {
+  trip = run(jump[..10] + List.filled(3, (9.0, 5000.0)), accuracy: 4.0)
+  expect trip.rounded(8.5) == (0.0, 0.0, 2.569) and trip.rounded(9.0) == (5000.0, 0.0, 4.0)
 }
 
 test "a gap is bridged from both ends" {

@@ -138,6 +138,16 @@ test "no leg crosses a restart, but the points and legs on both sides count" {
   expect 12.0 < after.time < 13.0 and after.distance == 3.0
 }
 
+// A van goes east until time 20, and then north. The reading at 23 restarts its track.
+const sharp_turn: List<Fix> =
+  List.filled_by(31, i => { (F64(i), 20.0 * F64(min(i, 20)), 20.0 * F64(max(i - 20, 0))) })
+
+test "a van isn't carried straight on past a sharp turn" {
+  trip = Trip(sharp_turn)
+  expect trip.history().last_where(point => point.is_start)?.estimate.time == 23.0
+  expect trip.bank.smoothed_at(trip.track, 21.0) is none
+}
+
 test "a pass is on the route, and no moment of the route is nearer" (seed: u32) {
   // A van wanders far from the origin, with gaps, repeated times and jumps.
   var rng = random.new(seed), time = 0.0, x = 5e5, y = -4e6, heading = 0.0
