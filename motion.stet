@@ -49,6 +49,7 @@ pub type Bank {
   last_serial: Size = 0,
 }
   claim @snapshot().is_sound(@settings)
+  claim every slot: Size { @snapshot().at(slot).is_in_order(@settings) }
   claim every tag in @filters.tags { tag.serial.abs() <= @last_serial }
   claim @size == @filters.track_count()
   // No slot is handed out while a track is in it.
@@ -152,7 +153,12 @@ pub fn Bank.update(edit self, now: Time, readings: [Reading]) -> Report {
   claim terminates
 
   @now = now
-  Report { verdicts: batch.run(edit @filters, edit @trails, readings, now, @settings) }
+  verdicts = batch.run(edit @filters, edit @trails, readings, now, @settings)
+  prove every slot: Size { @snapshot().at(slot).is_in_order(@settings) } by {
+    @snapshot().at(slot).stays_in_order(replay, slot, (old self).snapshot().at(slot))
+  }
+
+  Report { verdicts }
 }
 
 // Where the object is as of the last update, or of its last accepted reading if that's later. It's

@@ -85,6 +85,43 @@ pub spec fn points_of(filter: Filter, verdict: Verdict) -> [Point] {
   }
 }
 
+// A track has no points until it starts, and none is dated after a newer one, or after its filter.
+pub spec fn Track.is_in_order(self, settings: Settings) -> Bool {
+  if not @filter.is_started { return @filter.serial == 0 or @trail.count() == 0 }
+  not @filter.state.time.is_nan() and every back in 0..@trail.count() {
+    time = @trail.point(back, settings).state.time
+    time <= @filter.state.time
+      and every newer in 0..back { time <= @trail.point(newer, settings).state.time }
+  }
+}
+
+pub proof fn Track.stays_in_order(self, replay: Replay, slot: Int, first: Track) {
+  require first.is_in_order(replay.settings)
+  require @has_reached(replay, replay.readings.size, slot, first)
+  claim @is_in_order(replay.settings)
+
+  late_readings_add_nothing(replay, replay.readings.size, slot, first.filter)
+}
+
+proof fn late_readings_add_nothing(replay: Replay, count: Int, slot: Int, first: Filter) {
+  spec points = points_after(replay, count, slot, first)
+  spec last = replay.filter_after(count, slot, first)
+
+  require 0 <= count <= replay.readings.size
+    and not (first.is_started and first.state.time.is_nan())
+  decreases count
+
+  claim last.is_started == (first.is_started or not points.is_empty())
+  claim if first.is_started { first.state.time <= last.state.time }
+  claim every i, point in points {
+    (not first.is_started or first.state.time <= point.state.time)
+      and point.state.time <= last.state.time
+      and every j in 0..i { points[j].state.time <= point.state.time }
+  }
+
+  if count > 0 { late_readings_add_nothing(replay, count - 1, slot, first) }
+}
+
 // Replaying an accepted reading's note gives just the state that the filter got from the reading.
 // A restart from a rival is the exception, and its state is kept.
 pub proof fn Track.reading_is_recorded(
