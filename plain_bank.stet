@@ -85,6 +85,12 @@ fn PlainBank.history(self, track: TrackId) -> List<HistoryPoint>? {
 fn PlainBank.smoothed_at(self, track: TrackId, time: F64) -> Estimate? {
   if not @has(track) { return none }
   var entries = @tracks[track.slot].past.map(entry => entry)
+  for i in 1..entries.size {
+    if entries[i].is_start and entries[i - 1].state.time < time < entries[i].state.time {
+      return none
+    }
+  }
+
   last_before = try entries.find_last_where(entry => entry.state.time <= time)
 
   // Treat that time as one more entry, which had no reading.

@@ -10,7 +10,7 @@ import ./motion {
   Bank, Estimate, HistoryPoint, Pass, Reading, Report, Seconds, Settings, Time, TrackId, Verdict,
 }
 import ./plain { Replay }
-import ./snapshot { points_after }
+import ./snapshot { Track, points_after }
 import ./trails { Point, Trail }
 
 // A caller's questions about one track, which may be any, and all that a bank answers of the
@@ -290,6 +290,27 @@ pub fn carry_on_after_a_restart(edit bank: Bank, now: Time, readings: [Reading])
   }
 
   report
+}
+
+pub fn ask_about_the_past(bank: Bank, track: TrackId, time: Time) -> Estimate? {
+  spec points = bank.history(track) else []
+
+  // There's an answer for any time since the history began, except when nobody can know it.
+  claim (result is not none)
+    == (points.size > 0 and points[0].estimate.time <= time and not is_in_a_break(points, time))
+
+  proof if bank.has(track) {
+    only_breaks_are_unknown(bank.snapshot().at(track.slot), points, time, 0, bank.settings)
+  }
+
+  bank.smoothed_at(track, time)
+}
+
+// The time is strictly between a restart and the point before it.
+spec fn is_in_a_break(points: [HistoryPoint], time: F64) -> Bool {
+  any i in 1..points.size {
+    points[i].is_start and points[i - 1].estimate.time < time < points[i].estimate.time
+  }
 }
 
 // How many of a batch's first `count` readings were the track's, and were accepted.

@@ -189,6 +189,34 @@ proof fn older_points_are_kept(
   }
 }
 
+// The points are in order, so the first that a walk back finds at or before a time is the only one
+// whose successor can be after it.
+proof fn only_breaks_are_unknown(
+  track: Track,
+  points: [HistoryPoint],
+  time: Time,
+  back: Int,
+  settings: Settings,
+) {
+  spec trail = track.trail
+
+  require track.is_in_order(settings) and track.filter.serial != 0
+  require 0 <= back <= points.size and points.size == trail.count()
+  require every i, point in points {
+    identical(point, history.history_point(trail, points.size - 1 - i, settings))
+  }
+
+  require every newer in 0..back { time < trail.point(newer, settings).state.time }
+  decreases points.size - back
+
+  claim (history.estimate_at(trail, time, back, settings) is not none)
+    == (points.size > 0 and points[0].estimate.time <= time and not is_in_a_break(points, time))
+
+  if back < points.size and not points[points.size - 1 - back].estimate.time <= time {
+    only_breaks_are_unknown(track, points, time, back + 1, settings)
+  }
+}
+
 // Until something refutes them, every surprise stays in the count.
 proof fn surprises_add_up(replay: Replay, verdicts: [Verdict], count: Int, first: Filter) {
   spec track = replay.readings[0].track
