@@ -18,6 +18,7 @@
 12. With agreement off, there's never a rival, and `surprises_to_give_up` changes no answer.
 13. No point of a track's history is nearer to a place than its closest pass is.
 14. A program that uses the package can be released, whichever of its calls it makes.
+15. No smoothed estimate or closest pass is for a time strictly between a restart and the point before it.
 
 ## Other rules
 - Restarting keeps nothing of the old estimate: with agreement off the track begins at that reading, at rest, as a new one does, and with it on the track becomes its rival.

@@ -40,7 +40,7 @@ Positions are on a flat plane, in any one unit, so project latitude and longitud
 | `last_seen(track)` | Gives the time of the last accepted reading. A silent track coasts until you remove it. |
 | `rival(track)` | Gives a `Rival`, with an `estimate` and a count of `readings`, while the track's position is in doubt. See Agreement, below. |
 | `history(track)` | Gives a backward-smoothed estimate for each of the last accepted readings, and marks restarts. |
-| `smoothed_at(track, time)` | Gives one for any time since that history began, even inside a gap. Each call smooths all the points after that time. |
+| `smoothed_at(track, time)` | Gives one for any time since that history began, even inside a gap. It's none strictly between a restart and the point before it, since nobody knows where the object was then. Each call smooths all the points after that time. |
 | `closest_pass(track, x, y)` | Gives a `Pass`, with the `time` when the object was nearest to a place, its `x` and `y` then, and the `distance`. See Closest pass, below. |
 
 `update` returns a report, whose `accepted()`, `rejected()` and `restarted()` list positions in the batch. Its `verdicts` say why:
@@ -116,6 +116,7 @@ The proofs take the formulas as they're written. That those are the right formul
 - **A rival waits for its restart.** Until a track's restart is reported, its estimates, forecasts, history and closest passes are what a batch's accepted readings alone would give.
 - **Tracks are independent.** A track's estimates, forecasts, history, closest passes and rival are the same to the last bit, whatever other tracks' readings are in a batch, and when another is added or removed.
 - **A history has the right points.** It has one for each of the track's last `history_size` accepted readings, with starts and restarts marked. Each is the filter's state from that time, smoothed by the points after it as far as the next restart, and by none beyond. `smoothed_at` uses the same points.
+- **`smoothed_at` makes no guess across a restart.** It gives nothing for a time that's strictly between a restart and the point before it, and gives an estimate for every other time since the history began. A history's points are in order of time.
 - **No point of a history is nearer to a place than the closest pass is.** There's a pass whenever the history has a point and the place is in range, and never otherwise. Its `distance` is from its `x` and `y` to the place.
 - **A closest pass is the nearest of the moments that were tried.** Those are the history's points, and the nearest moment on each line between two, except across a restart. Finding that moment is only tested. The earliest wins a tie, but only if the distances come out equal to the last bit.
 - **Ids are kept straight.** A removed id finds nothing, whatever is added, removed or updated later. `tracks()` lists each track once, and `size` counts them.
@@ -128,7 +129,7 @@ The proofs assume that memory doesn't run out, and don't cover the compiler or t
 - That the formulas are a Kalman filter and a Rauch-Tung-Striebel smoother. That includes the gate's, and turning a filter's state into an `Estimate`. They're compared with textbook matrices, and their stated errors with simulated motion. The smoother is also compared bit for bit with the one in plain_smoother.stet.
 - That the moment which `closest_pass` works out between two points is on their line, and is its nearest, to within rounding. It's compared with the plain bank's, and with samples along simulated routes.
 - That extreme settings and readings leave every estimate, rival, history and closest pass finite, in the lanes and outside them.
-- That with agreement off, the answers are those from before there was such a setting. test/fleet.sh compares a summary of them.
+- That with agreement off, the answers are those from before there was such a setting, apart from `smoothed_at` just before a restart. test/fleet.sh compares a summary of them.
 - That agreement keeps simulated bursts of leaps from restarting a track.
 - That a surprise's miss is its distance from the forecast for its time.
 - That a track whose readings all have the same accuracy never finds one of them too vague.

@@ -38,13 +38,18 @@ pub spec fn history_point(trail: Trail, back: Int, settings: Settings) -> Histor
 }
 
 // The estimate for a time, from the newest point that isn't after it, looking from `back` on. If
-// the next point is a start, or there's none, it's just a forecast.
+// there's no next point, it's just a forecast. If the next is a start, there's none but at the
+// point's own time.
 pub spec fn estimate_at(trail: Trail, time: F64, back: Int, settings: Settings) -> Estimate? {
   decreases trail.count() - back
 
   if back >= trail.count() { return none }
   point = trail.point(back, settings)
   if not point.state.time <= time { return estimate_at(trail, time, back + 1, settings) }
+
+  if back > 0 and trail.point(back - 1, settings).is_start and point.state.time < time {
+    return none
+  }
 
   state = point.state.predicted(time, settings)
   if back <= 0 or trail.point(back - 1, settings).is_start { return estimate.of_state(state) }
@@ -362,6 +367,7 @@ data Stop {
   state: State,
   // The next point's smoothed state, unless there's none or it's a start.
   later: State?,
+  is_before_restart: Bool,
 }
 
 // Smooths each point that's after `until`, from the newest back. With no `until`, it smooths them
@@ -434,6 +440,7 @@ inline fn walk_back(
           return Stop {
             state: stretch.states[step].get(lane),
             later: if is_linked { later } else { none },
+            is_before_restart: not is_linked and left < trail.size(),
           }
         }
 
@@ -487,6 +494,9 @@ internal simd fn smoothed_at(trail: Trail, time: F64, settings: Settings) -> Est
   trail.prefetch()
   var unused: [HistoryPoint; 0] = []
   stop = try walk_back(trail, time, settings, edit unused)
+
+  // Nobody knows how the object got to a restart.
+  if stop.is_before_restart and stop.state.time < time { return none }
 
   // Treat that time as one more point, which had no reading.
   state = stop.state.predicted(time, settings)

@@ -55,7 +55,8 @@ test "the two sides of a restart are smoothed as if they were separate tracks" {
   after = drive(10, 8, offset: 1e5)
   trip = run(before + drive(8, 2, offset: 1e5) + after)
   expect trip.history() == run(before).history() + run(after).history()
-  expect trip.at(9.9) == run(before).at(9.9) and trip.at(10.0) == run(after).at(10.0)
+  expect trip.at(7.0) == run(before).at(7.0) and trip.at(10.0) == run(after).at(10.0)
+  expect trip.bank.smoothed_at(trip.track, 9.9) is none
 }
 
 // The smoothed x, y and error, to three places.

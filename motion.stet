@@ -256,8 +256,8 @@ pub fn Bank.history(self, track: TrackId) -> List<HistoryPoint>? {
 }
 
 // The same for any time since the history's first point, such as the middle of a gap. Past the last
-// point, or the last one before a restart, it's a forecast from that point. Each call smooths all
-// the points after `time`, so use `history` to go through a long one.
+// point it's a forecast, and strictly between a restart and the point before it, it's none. Each
+// call smooths all the points after `time`, so use `history` to go through a long one.
 pub fn Bank.smoothed_at(self, track: TrackId, time: Time) -> Estimate? {
   spec trail = @snapshot().at(track.slot).trail
 

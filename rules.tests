@@ -200,10 +200,14 @@ test "estimates stay finite under the most extreme settings and readings" (seed:
     }
 
     for track in tracks {
-      for point in bank.history(track) else [] {
+      points = bank.history(track) else []
+      for point in points {
         expect is_sound(point.estimate)
         later = min(point.estimate.time + any_scale(edit rng), 1e15)
-        expect bank.smoothed_at(track, later) is some(estimate) and is_sound(estimate)
+        is_in_a_break = points.first_where(next => next.estimate.time > later)?.is_start == true
+          and points.all(other => other.estimate.time != later)
+        expect bank.smoothed_at(track, later).map(is_sound)
+          == if is_in_a_break { none } else { true }
       }
     }
   }

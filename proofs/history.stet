@@ -242,5 +242,6 @@ spec fn stop_at(trail: Trail, back: Int, settings: Settings) -> Stop {
   Stop {
     state: trail.point(back, settings).state,
     later: if is_linked { smoothed(trail, back - 1, settings) } else { none },
+    is_before_restart: back > 0 and not is_linked,
   }
 }
