@@ -148,6 +148,22 @@ test "a van isn't carried straight on past a sharp turn" {
   expect trip.bank.smoothed_at(trip.track, 21.0) is none
 }
 
+test "a van that passed a door during a break isn't reported like one that never came" {
+  stayed_away = Trip(sharp_turn[..21])
+  expect stayed_away.rounded(400.0, 30.0) == Trip(sharp_turn).rounded(400.0, 30.0)
+  expect stayed_away.pass(400.0, 30.0) != Trip(sharp_turn).pass(400.0, 30.0)
+}
+
+// A van goes east at 10 meters a second, and reports every ten seconds.
+fn eastward(count: Size) -> List<Fix> {
+  List.filled_by(count, i => (10.0 * F64(i), 100.0 * F64(i), 0.0))
+}
+
+test "a pass from the end of a trip isn't reported like one from all of it" {
+  whole = Trip(eastward(60), Settings { history_size: 100 })
+  expect Trip(eastward(60)).pass(4050.0, 20.0) != whole.pass(4050.0, 20.0)
+}
+
 test "a pass is on the route, and no moment of the route is nearer" (seed: u32) {
   // A van wanders far from the origin, with gaps, repeated times and jumps.
   var rng = random.new(seed), time = 0.0, x = 5e5, y = -4e6, heading = 0.0
