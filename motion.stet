@@ -286,6 +286,13 @@ pub fn Bank.closest_pass(self, track: TrackId, x: F64, y: F64) -> Pass? {
       and every point in points { not point.estimate.distance_to(x, y) < pass.distance }
   }
 
+  // It says what was searched.
+  claim if result is some(pass) {
+    identical(pass.since, points[0].estimate.time)
+      and identical(pass.until, points[points.size - 1].estimate.time)
+      and pass.restarts == points[1..].count(point => point.is_start)
+  }
+
   claim never panics
   claim terminates
 

@@ -33,6 +33,12 @@ fn Trip.rounded(self, x: F64, y: F64) -> (F64, F64, F64, F64) {
   (pass.time.round_to(3), pass.x.round_to(3), pass.y.round_to(3), pass.distance.round_to(3))
 }
 
+// The time and distance, to three places, and then `since`, `until` and `restarts`.
+fn Trip.searched(self, x: F64, y: F64) -> (F64, F64, F64, F64, Int) {
+  pass = @pass(x, y)
+  (pass.time.round_to(3), pass.distance.round_to(3), pass.since, pass.until, pass.restarts)
+}
+
 const road: List<Fix> = [
   (0.0, 0.0, 0.0),
   (10.0, 100.0, 0.0),
@@ -132,8 +138,16 @@ test "no leg crosses a restart, but the points and legs on both sides count" {
   restart = points[10].estimate
 
   expect trip.rounded(2000.0, 0.0) == (0.0, 0.0, 0.0, 2000.0)
-  expect trip.pass(3000.0, 0.0)
-    == Pass { time: 12.0, x: 5000.0, y: restart.y, distance: restart.distance_to(3000.0, 0.0) }
+  expect trip.pass(3000.0, 0.0) == Pass {
+    time: 12.0,
+    x: 5000.0,
+    y: restart.y,
+    distance: restart.distance_to(3000.0, 0.0),
+    since: 0.0,
+    until: 15.0,
+    restarts: 1,
+  }
+
   after = trip.pass(5003.0, 25.0)
   expect 12.0 < after.time < 13.0 and after.distance == 3.0
 }
@@ -162,6 +176,45 @@ fn eastward(count: Size) -> List<Fix> {
 test "a pass from the end of a trip isn't reported like one from all of it" {
   whole = Trip(eastward(60), Settings { history_size: 100 })
   expect Trip(eastward(60)).pass(4050.0, 20.0) != whole.pass(4050.0, 20.0)
+}
+
+test "a restart counts unless it's the history's first point" {
+  (history_size, expected) = each(
+    (32, (20.0, 30.0, 0.0, 30.0, 1)),
+    (9, (20.0, 30.0, 20.0, 30.0, 1)),
+    (8, (23.0, 30.107, 23.0, 30.0, 0)),
+  )
+
+  expect Trip(sharp_turn, Settings { history_size }).searched(400.0, 30.0) == expected
+}
+
+test "a history of one point begins and ends there" {
+  pass = Trip(sharp_turn, Settings { history_size: 1 }).pass(400.0, 30.0)
+  expect (pass.since, pass.until, pass.restarts) == (30.0, 30.0, 0)
+}
+
+test "a restart counts even with no time before it" {
+  trip = Trip(parked(0.0, 0.0) + List.filled(3, (9.0, 5000.0, 0.0)))
+  expect trip.searched(0.0, 0.0) == (0.0, 0.0, 0.0, 9.0, 1)
+}
+
+test "a burst of leaps makes two breaks" {
+  (surprises_must_agree, distance) = each((false, 298.511), (true, 300.0))
+  var fixes = eastward(16)
+  for i in 5..=7 { fixes[i].2 = 3000.0 }
+  pass = Trip(fixes, Settings { surprises_must_agree }).pass(700.0, 0.0)
+  expect (pass.distance.round_to(3), pass.since, pass.until, pass.restarts) == (distance, 0.0, 150.0, 2)
+}
+
+test "a pass says when its history begins and ends, whatever the time is now" {
+  (history_size, expected) = each(
+    (32, (280.0, 1800.0, 280.0, 590.0, 0)),
+    (100, (100.0, 0.0, 0.0, 590.0, 0)),
+  )
+
+  var trip = Trip(eastward(60), Settings { history_size })
+  _ = trip.bank.update(700.0, [])
+  expect trip.searched(1000.0, 0.0) == expected
 }
 
 test "a pass is on the route, and no moment of the route is nearer" (seed: u32) {

@@ -5,7 +5,7 @@
 import ./filter { Filter }
 import ./kalman { State }
 import ./motion {
-  Bank, Estimate, HistoryPoint, Pass, Reading, Rival, Settings, Time, TrackId, Verdict,
+  Bank, Estimate, HistoryPoint, Reading, Rival, Settings, Time, TrackId, Verdict,
 }
 import ./plain
 import ./plain_smoother
@@ -99,17 +99,19 @@ fn PlainBank.smoothed_at(self, track: TrackId, time: F64) -> Estimate? {
   estimate_of(entries[last_before].state)
 }
 
+data Spot { time: F64, x: F64, y: F64, distance: F64 }
+
 // Where the history has the object at a moment, which is this far from one point to another.
-fn moment_between(from: Estimate, to: Estimate, fraction: F64, x: F64, y: F64) -> Pass {
+fn moment_between(from: Estimate, to: Estimate, fraction: F64, x: F64, y: F64) -> Spot {
   at_x = from.x + fraction * (to.x - from.x)
   at_y = from.y + fraction * (to.y - from.y)
   time = from.time + fraction * (to.time - from.time)
-  Pass { time, x: at_x, y: at_y, distance: (at_x - x).hypot(at_y - y) }
+  Spot { time, x: at_x, y: at_y, distance: (at_x - x).hypot(at_y - y) }
 }
 
 // Each point of a history, and the nearest moment on the way to each that isn't a restart.
-fn near_moments(points: [HistoryPoint], x: F64, y: F64) -> List<Pass> {
-  var moments = List<Pass>()
+fn near_moments(points: [HistoryPoint], x: F64, y: F64) -> List<Spot> {
+  var moments = List<Spot>()
   for i, point in points {
     to = point.estimate
     if i > 0 and not point.is_start {
@@ -131,6 +133,11 @@ pub fn PlainBank.agrees_on_pass(self, bank: Bank, track: TrackId, x: F64, y: F64
   is_place = x.abs() <= 1e15 and y.abs() <= 1e15
   moments = if is_place { near_moments(@history(track) else [], x, y) } else { [] }
   pass = bank.closest_pass(track, x, y) else return moments.is_empty()
+
+  past = @tracks[track.slot].past
+  breaks = past.count(entry => entry.is_start) - Int(past[0].is_start)
+  searched = (past[0].state.time, past[past.size - 1].state.time, breaks)
+  if (pass.since, pass.until, pass.restarts) != searched { return false }
 
   var largest = max(x.abs(), y.abs())
   for moment in moments { largest = max(largest, max(moment.x.abs(), moment.y.abs())) }
