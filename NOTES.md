@@ -1,7 +1,7 @@
 # Notes
 
 ## Open questions
-- Should `closest_pass` join the two sides of a restart? Its ticket draws a line from each point to the next, and doesn't mention restarts. It doesn't join them, because rule 7 outranks that: the line could say that a van passed a door that it was never near. Both points still count. So a pass that really happened between them, while the readings were being rejected, is missed.
+None.
 
 ## Rules that must always hold
 1. The bank accepts and rejects exactly the readings that a plain filter would, given them one at a time.

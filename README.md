@@ -41,7 +41,7 @@ Positions are on a flat plane, in any one unit, so project latitude and longitud
 | `rival(track)` | Gives a `Rival`, with an `estimate` and a count of `readings`, while the track's position is in doubt. See Agreement, below. |
 | `history(track)` | Gives a backward-smoothed estimate for each of the last accepted readings, and marks restarts. |
 | `smoothed_at(track, time)` | Gives one for any time since that history began, even inside a gap. It's none strictly between a restart and the point before it, since nobody knows where the object was then. Each call smooths all the points after that time. |
-| `closest_pass(track, x, y)` | Gives a `Pass`, with the `time` when the object was nearest to a place, its `x` and `y` then, and the `distance`. See Closest pass, below. |
+| `closest_pass(track, x, y)` | Gives a `Pass`, with the `time` when the object was nearest to a place, its `x` and `y` then, and the `distance`. Its `since`, `until` and `restarts` say what was searched. See Closest pass, below. |
 
 `update` returns a report, whose `accepted()`, `rejected()` and `restarted()` list positions in the batch. Its `verdicts` say why:
 
@@ -96,9 +96,18 @@ Agreement has its limits:
 ## Closest pass
 `closest_pass(track, x, y)` says how near an object got to a place, and when. It goes by the smoothed history, as `history` gives it now, and takes the object to have moved from each point to the next in a straight line at a steady speed, however long the gap. If several moments are equally near, it gives the earliest. It's none if the id has been removed, the history is empty, or `x` or `y` is NaN or beyond ±1e15.
 
+A `Pass` also says what was searched. `since` and `until` are the times of the history's first and last points, and `restarts` is the number of breaks in it. Every restart counts, wherever it is, unless it's the history's first point. A track's first start never counts. So when the `distance` is too far for a visit:
+
+| The answer means | If |
+|-|-|
+| It never came | all the time that you care about is from `since` to `until`, and `restarts` is 0 |
+| I can't say | that time begins before `since` or ends after `until`, or `restarts` is more than 0 |
+
+`history` shows when each break was, so you can rule out those at other times. Even "it never came" goes by straight lines, as below.
+
 - **It sees only the last `history_size` readings.** At a reading every ten seconds, the default is about five minutes, so raise it to ask about a whole day. It looks no further back than the first point, and makes no forecast past the last.
 - **A straight line cuts corners when readings are far apart.** The object may then have been nearer than it says, or never where it says.
-- **It draws no line across a restart,** since nobody knows how the object got there. The points on both sides count, but a pass between them is missed.
+- **It draws no line across a restart,** since nobody knows how the object got there. The points on both sides count, but a pass between them is missed, and only `restarts` warns of that.
 - **Rounding can break a tie.** If an object goes out and back along exactly the same slanting line, it may give the time of the way back.
 
 ## What's proved
@@ -119,6 +128,7 @@ The proofs take the formulas as they're written. That those are the right formul
 - **`smoothed_at` makes no guess across a restart.** It gives nothing for a time that's strictly between a restart and the point before it, and gives an estimate for every other time since the history began. A history's points are in order of time.
 - **No point of a history is nearer to a place than the closest pass is.** There's a pass whenever the history has a point and the place is in range, and never otherwise. Its `distance` is from its `x` and `y` to the place.
 - **A closest pass is the nearest of the moments that were tried.** Those are the history's points, and the nearest moment on each line between two, except across a restart. Finding that moment is only tested. The earliest wins a tie, but only if the distances come out equal to the last bit.
+- **A closest pass says what was searched.** Its `since` and `until` are the times of the history's first and last points, and `restarts` counts the restarts after the first point.
 - **Ids are kept straight.** A removed id finds nothing, whatever is added, removed or updated later. `tracks()` lists each track once, and `size` counts them.
 - **No filter's variance goes negative,** nor any rival's, however extreme the readings.
 - **Every call returns, with no panic,** given settings and times that are in range, until 2^56 tracks have been added. `stet add` reports two guards, which are on those counts of tracks. It proves the others again, which takes most of a minute the first time.

@@ -4,7 +4,20 @@ import ./estimate { Estimate }
 import ./history { HistoryPoint }
 
 // When an object passed a place, where it was then, and how far that is from the place.
-pub data Pass { time: F64, x: F64, y: F64, distance: F64 }
+pub data Pass {
+  time: F64,
+  x: F64,
+  y: F64,
+  distance: F64,
+  // The times of the history's first and last points. Nothing outside them was searched.
+  since: F64,
+  until: F64,
+  // How many breaks the history has. The route that led to each restart wasn't searched either.
+  restarts: Size,
+}
+
+// A moment that may be the closest pass.
+data Candidate { time: F64, x: F64, y: F64, distance: F64 }
 
 // The earliest of the nearest moments, at these points or on the legs between them.
 pub fn closest(points: [HistoryPoint], x: F64, y: F64) -> Pass? {
@@ -15,14 +28,15 @@ pub fn closest(points: [HistoryPoint], x: F64, y: F64) -> Pass? {
       and every point in points { not point.estimate.distance_to(x, y) < pass.distance }
   }
 
-  var best = at_point((try points.first()).estimate, x, y)
+  var best = at_point((try points.first()).estimate, x, y), restarts = 0
   spec var found = 1
   for i in 1..points.size {
     invariant 0 <= found < 2 * i and is_first_nearest(best, found, 2 * i, points, x, y)
 
     // Nobody knows how the object got to a restart, so no leg leads there.
-    if not points[i].is_start
-        and within_leg(points[i - 1].estimate, points[i].estimate, x, y) is some(pass)
+    if points[i].is_start {
+      restarts += 1
+    } else if within_leg(points[i - 1].estimate, points[i].estimate, x, y) is some(pass)
         and pass.distance < best.distance {
       best = pass
       spec found = 2 * i
@@ -35,15 +49,16 @@ pub fn closest(points: [HistoryPoint], x: F64, y: F64) -> Pass? {
     }
   }
 
-  best
+  (since, until) = (points[0].estimate.time, points[points.size - 1].estimate.time)
+  Pass { time: best.time, x: best.x, y: best.y, distance: best.distance, since, until, restarts }
 }
 
-inline fn at_point(point: Estimate, x: F64, y: F64) -> Pass {
-  Pass { time: point.time, x: point.x, y: point.y, distance: point.distance_to(x, y) }
+inline fn at_point(point: Estimate, x: F64, y: F64) -> Candidate {
+  Candidate { time: point.time, x: point.x, y: point.y, distance: point.distance_to(x, y) }
 }
 
 // The nearest moment of a straight, steady move. It's none if that's at either end.
-inline fn within_leg(from: Estimate, to: Estimate, x: F64, y: F64) -> Pass? {
+inline fn within_leg(from: Estimate, to: Estimate, x: F64, y: F64) -> Candidate? {
   (dx, dy) = (to.x - from.x, to.y - from.y)
   progress = (x - from.x) * dx + (y - from.y) * dy
   whole = dx * dx + dy * dy
@@ -58,7 +73,7 @@ inline fn within_leg(from: Estimate, to: Estimate, x: F64, y: F64) -> Pass? {
   across = (ux * from.y - uy * from.x) / norm
   (near_x, near_y) = (along * ux - across * uy, along * uy + across * ux)
 
-  Pass {
+  Candidate {
     time: from.time + progress / whole * (to.time - from.time),
     x: near_x,
     y: near_y,
@@ -68,12 +83,12 @@ inline fn within_leg(from: Estimate, to: Estimate, x: F64, y: F64) -> Pass? {
 
 // The moments that can be nearest, in order. Number 2i is on the way to point i, and 2i + 1 is at
 // it.
-spec fn candidate(number: Int, points: [HistoryPoint], x: F64, y: F64) -> Pass? {
+spec fn candidate(number: Int, points: [HistoryPoint], x: F64, y: F64) -> Candidate? {
   i = number / 2
   if not 0 < number < 2 * points.size { return none }
   to = points[i].estimate
   if number % 2 == 1 {
-    return Pass { time: to.time, x: to.x, y: to.y, distance: to.distance_to(x, y) }
+    return Candidate { time: to.time, x: to.x, y: to.y, distance: to.distance_to(x, y) }
   }
 
   if points[i].is_start { none } else { within_leg(points[i - 1].estimate, to, x, y) }
@@ -82,7 +97,7 @@ spec fn candidate(number: Int, points: [HistoryPoint], x: F64, y: F64) -> Pass? 
 // The pass is the candidate numbered `found`. Of the first `count`, none is nearer, and none before
 // it is as near.
 spec fn is_first_nearest(
-  pass: Pass,
+  pass: Candidate,
   found: Int,
   count: Int,
   points: [HistoryPoint],
@@ -97,5 +112,8 @@ spec fn is_first_nearest(
 }
 
 pub spec fn is_closest(pass: Pass, points: [HistoryPoint], x: F64, y: F64) -> Bool {
-  any found in 0..2 * points.size { is_first_nearest(pass, found, 2 * points.size, points, x, y) }
+  chosen = Candidate { time: pass.time, x: pass.x, y: pass.y, distance: pass.distance }
+  any found in 0..2 * points.size {
+    is_first_nearest(chosen, found, 2 * points.size, points, x, y)
+  }
 }

@@ -203,14 +203,13 @@ test "a burst of leaps makes two breaks" {
   var fixes = eastward(16)
   for i in 5..=7 { fixes[i].2 = 3000.0 }
   pass = Trip(fixes, Settings { surprises_must_agree }).pass(700.0, 0.0)
-  expect (pass.distance.round_to(3), pass.since, pass.until, pass.restarts) == (distance, 0.0, 150.0, 2)
+  expect (pass.distance.round_to(3), pass.since, pass.until, pass.restarts)
+    == (distance, 0.0, 150.0, 2)
 }
 
 test "a pass says when its history begins and ends, whatever the time is now" {
-  (history_size, expected) = each(
-    (32, (280.0, 1800.0, 280.0, 590.0, 0)),
-    (100, (100.0, 0.0, 0.0, 590.0, 0)),
-  )
+  (history_size, expected) =
+    each((32, (280.0, 1800.0, 280.0, 590.0, 0)), (100, (100.0, 0.0, 0.0, 590.0, 0)))
 
   var trip = Trip(eastward(60), Settings { history_size })
   _ = trip.bank.update(700.0, [])

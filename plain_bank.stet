@@ -4,9 +4,7 @@
 
 import ./filter { Filter }
 import ./kalman { State }
-import ./motion {
-  Bank, Estimate, HistoryPoint, Reading, Rival, Settings, Time, TrackId, Verdict,
-}
+import ./motion { Bank, Estimate, HistoryPoint, Reading, Rival, Settings, Time, TrackId, Verdict }
 import ./plain
 import ./plain_smoother
 
