@@ -130,6 +130,30 @@ test "a shuttle's first pass wins its tie with the later ones" {
   }
 }
 
+// A van goes out and back along a slanting road that begins at (x, y).
+fn out_and_back(x: F64, y: F64) -> List<Fix> {
+  List.filled_by(7, i => {
+    stop = F64(min(i, 6 - i))
+    (10.0 * F64(i), x + 80.0 * stop, y + 60.0 * stop)
+  })
+}
+
+test "the way out wins its tie on a slanting road, wherever that is" {
+  (x, y) = each((0.0, 0.0), (500_000.0, 5_000_000.0), (-40.0, -30.0))
+  trip = Trip(out_and_back(x, y))
+  expect trip.searched(x + 40.0, y + 30.0) == (5.018, 0.0, 0.0, 60.0, 0)
+  expect trip.searched(x + 34.0, y + 38.0) == (5.018, 10.0, 0.0, 60.0, 0)
+  for j in 1..=57 {
+    expect trip.pass(x + F64(4 * j - 6), y + F64(3 * j + 8)).time < 30.0
+  }
+}
+
+test "a way back that's 5 mm nearer is no tie" {
+  var fixes = out_and_back(500_000.0, 5_000_000.0)
+  for edit fix in fixes[4..] { fix = (fix.0, fix.1 - 0.003, fix.2 + 0.004) }
+  expect Trip(fixes).searched(500_034.0, 5_000_038.0) == (54.983, 9.995, 0.0, 60.0, 0)
+}
+
 test "no leg crosses a restart, but the points and legs on both sides count" {
   var trip = Trip(parked(0.0, 0.0), Settings { surprises_must_agree: each(false, true) })
   trip.drive(List.filled_by(6, i => (F64(10 + i), 5000.0, 10.0 * F64(i))))
