@@ -111,9 +111,29 @@ spec fn is_first_nearest(
   }
 }
 
+// No point is nearer than this candidate, and no other candidate is by more than 1e-6. A point
+// doesn't count if the object gets nearer as it leaves, since that's all one pass.
+spec fn is_as_near_as_any(number: Int, points: [HistoryPoint], x: F64, y: F64) -> Bool {
+  own = candidate(number, points, x, y) else return false
+  (every point in points { not point.estimate.distance_to(x, y) < own.distance })
+    and every other in 0..2 * points.size {
+      if candidate(other, points, x, y) is some(rival) {
+        not rival.distance + 1e-6 < own.distance
+          and not (number % 2 == 1 and other == number + 1 and rival.distance < own.distance)
+      }
+    }
+}
+
+// The pass is the first such candidate. That no distance is NaN is only tested.
 pub spec fn is_closest(pass: Pass, points: [HistoryPoint], x: F64, y: F64) -> Bool {
   chosen = Candidate { time: pass.time, x: pass.x, y: pass.y, distance: pass.distance }
   any found in 0..2 * points.size {
-    is_first_nearest(chosen, found, 2 * points.size, points, x, y)
+    identical(candidate(found, points, x, y), some(chosen))
+      and is_as_near_as_any(found, points, x, y)
+      and every earlier in 0..found {
+        if candidate(earlier, points, x, y) is some(other) {
+          other.distance.is_nan() or not is_as_near_as_any(earlier, points, x, y)
+        }
+      }
   }
 }

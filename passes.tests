@@ -148,6 +148,47 @@ test "the way out wins its tie on a slanting road, wherever that is" {
   }
 }
 
+test "the way out wins its tie on any road, unless a point is nearer" (seed: u32) {
+  var rng = random.new(seed)
+  reach = [0.0, 100.0, 2e7][rng.below(3)]
+  (x, y) = (reach * (2.0 * rng.float() - 1.0), reach * (2.0 * rng.float() - 1.0))
+  heading = 7.0 * rng.float()
+  (east, north) = (heading.cos(), heading.sin())
+  trip = Trip(List.filled_by(13, i => {
+    along = 100.0 * F64(3 - (i % 6 - 3).abs())
+    (10.0 * F64(i), x + along * east, y + along * north)
+  }))
+
+  points = trip.history()
+  for _ in 0..20 {
+    (along, across) = (20.0 + 250.0 * rng.float(), [0.0, 10.0, 1000.0][rng.below(3)] * rng.normal())
+    (door_x, door_y) = (x + along * east - across * north, y + along * north + across * east)
+    pass = trip.pass(door_x, door_y)
+    expect pass.distance.is_near(across.abs(), 1e-6)
+    expect pass.time < 30.0
+      or points.any(point => point.estimate.distance_to(door_x, door_y) < across.abs() + 1e-7)
+  }
+
+  // A place that's exactly at a point is passed at no distance, whichever way that is.
+  for point in points {
+    expect trip.pass(point.estimate.x, point.estimate.y).distance == 0.0
+  }
+}
+
+test "passes tie if their distances differ by less than a millionth" {
+  (shift, time) = each((0.9e-6, 5.018), (1.1e-6, 54.983))
+  var fixes = out_and_back(0.0, 0.0)
+  for edit fix in fixes[4..] { fix = (fix.0, fix.1 - 0.6 * shift, fix.2 + 0.8 * shift) }
+  expect Trip(fixes).rounded(34.0, 38.0).0 == time
+}
+
+test "a point just before a pass doesn't tie with it" {
+  trip = Trip(road)
+  point = trip.history()[1].estimate
+  expect point.distance_to(point.x + 0.04, 1000.0) < 1000.0 + 1e-6
+  expect trip.pass(point.x + 0.04, 1000.0).x == point.x + 0.04
+}
+
 test "a way back that's 5 mm nearer is no tie" {
   var fixes = out_and_back(500_000.0, 5_000_000.0)
   for edit fix in fixes[4..] { fix = (fix.0, fix.1 - 0.003, fix.2 + 0.004) }

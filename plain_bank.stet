@@ -125,11 +125,13 @@ fn near_moments(points: [HistoryPoint], x: F64, y: F64) -> List<Spot> {
   moments
 }
 
-// Whether the bank's closest pass is one of those moments, and none is nearer. The two round
-// differently, so lengths may differ by 1e-14 of the largest coordinate, and times likewise.
+// Whether the bank's closest pass is the first of those moments that's within 1e-6 of the nearest,
+// and no farther than any point. The two round differently, so lengths may differ by 1e-14 of the
+// largest coordinate, and times likewise.
 pub fn PlainBank.agrees_on_pass(self, bank: Bank, track: TrackId, x: F64, y: F64) -> Bool {
   is_place = x.abs() <= 1e15 and y.abs() <= 1e15
-  moments = if is_place { near_moments(@history(track) else [], x, y) } else { [] }
+  points = @history(track) else []
+  moments = if is_place { near_moments(points, x, y) } else { [] }
   pass = bank.closest_pass(track, x, y) else return moments.is_empty()
 
   past = @tracks[track.slot].past
@@ -140,7 +142,18 @@ pub fn PlainBank.agrees_on_pass(self, bank: Bank, track: TrackId, x: F64, y: F64
   var largest = max(x.abs(), y.abs())
   for moment in moments { largest = max(largest, max(moment.x.abs(), moment.y.abs())) }
   rounding = 1e-14 * largest + F64.smallest_normal()
-  moments.all(moment => pass.distance <= moment.distance + rounding) and moments.any(moment => {
+
+  var limit = F64.infinity()
+  for point in points {
+    limit = min(limit, (point.estimate.x - x).hypot(point.estimate.y - y))
+  }
+
+  if pass.distance > limit { return false }
+  for moment in moments { limit = min(limit, moment.distance + 1e-6) }
+
+  // The pass can't come after a moment that's surely near enough.
+  last = moments.find_where(moment => moment.distance < limit - rounding) else { moments.size - 1 }
+  pass.distance <= limit + rounding and moments[..=last].any(moment => {
     moment.time.is_near(pass.time, 1e-14 * moment.time.abs())
       and moment.x.is_near(pass.x, rounding)
       and moment.y.is_near(pass.y, rounding)

@@ -109,6 +109,22 @@ test "a history with many restarts from rivals is the plain bank's after every r
   pair.compare(pair.ids[crowd], 260.0)
 }
 
+test "a shuttle's passes are the plain bank's, however nearly they tie" (seed: u32) {
+  var rng = random.new(seed), pair = Pair.new(Settings {})
+  pair.add()
+  track = pair.ids[0]
+  wobble = [0.0, 1e-7, 1e-6, 1e-5][rng.below(4)]
+  pair.update(300.0, List.filled_by(30, i => {
+    stop = F64((i % 6 - 3).abs())
+    y = 60.0 * stop + wobble * rng.normal()
+    Reading { track, time: 10.0 * F64(i), x: 80.0 * stop, y, accuracy: 4.0 }
+  }))
+
+  for _ in 0..10 {
+    pair.compare_pass(track, 240.0 * rng.float(), 180.0 * rng.float())
+  }
+}
+
 fn any_scale(edit rng: random.Rng) -> F64 {
   [1e-15, 1e15, 1.0, 10.0.pow(29.0 * rng.float() - 14.5)][rng.below(4)]
 }
