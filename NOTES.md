@@ -30,5 +30,5 @@ None.
 - Two readings with the same time both count, as if from two sensors, unless agreement is on and both are outside the gate. A caller whose link repeats messages has to drop the copies.
 - The caller's clock is trusted, so late readings never free a track that's ahead of `now`, however many there are.
 - A history keeps its points from before a restart, and has none for the surprises that led to it, even those that its rival was made from.
-- Two moments are equally near a place if their distances come out as the same F64. There's no tolerance, so rounding can decide between two passes along one slanting line.
+- Two passes tie if their distances differ by exactly the margin, as an F64 rounds that sum. A point and a nearer moment on the line that leaves it are one pass, so they never tie.
 - Each reading gets a lane, and an object with no reading gets none. Lanes are masked for readings that they can't use, and at the end of a batch. That meets what SPEC.md says of masking.

@@ -94,7 +94,7 @@ Agreement has its limits:
 - Surprises count only while their times advance. If a device's clock sticks, or one surprise is dated far ahead, the track can't restart until a reading is dated after that, or a correction ends the rival.
 
 ## Closest pass
-`closest_pass(track, x, y)` says how near an object got to a place, and when. It goes by the smoothed history, as `history` gives it now, and takes the object to have moved from each point to the next in a straight line at a steady speed, however long the gap. If several moments are equally near, it gives the earliest. It's none if the id has been removed, the history is empty, or `x` or `y` is NaN or beyond ±1e15.
+`closest_pass(track, x, y)` says how near an object got to a place, and when. It goes by the smoothed history, as `history` gives it now, and takes the object to have moved from each point to the next in a straight line at a steady speed, however long the gap. If several passes are equally near, it gives the earliest. It's none if the id has been removed, the history is empty, or `x` or `y` is NaN or beyond ±1e15.
 
 A `Pass` also says what was searched. `since` and `until` are the times of the history's first and last points, and `restarts` is the number of breaks in it. Every restart counts, wherever it is, unless it's the history's first point. A track's first start never counts. So when the `distance` is too far for a visit:
 
@@ -108,7 +108,11 @@ A `Pass` also says what was searched. `since` and `until` are the times of the h
 - **It sees only the last `history_size` readings.** At a reading every ten seconds, the default is about five minutes, so raise it to ask about a whole day. It looks no further back than the first point, and makes no forecast past the last.
 - **A straight line cuts corners when readings are far apart.** The object may then have been nearer than it says, or never where it says.
 - **It draws no line across a restart,** since nobody knows how the object got there. The points on both sides count, but a pass between them is missed, and only `restarts` warns of that.
-- **Rounding can break a tie.** If an object goes out and back along exactly the same slanting line, it may give the time of the way back.
+
+Two passes are equally near if their distances differ by no more than **0.000001** of your unit, which in meters is a thousandth of a millimeter. So an object that goes out and back along one line gets the way out. The margin has its limits:
+- It's the same for any unit and any place. It covers rounding at coordinates of up to about 100 million, and beyond that rounding can still decide. In kilometers it's a millimeter, so choose a unit in which it's too small to matter.
+- It's measured from the nearest pass, so the `distance` can be that much more than the least.
+- A tie never makes the answer farther away than a point of the history. So if the way back has a point just where it passes the place, rounding can still give the way back.
 
 ## What's proved
 These hold for every input, of the code that callers run, lanes and all. The claims are in motion.stet, report.stet, estimate.stet, passes.stet, plain.stet and proved.stet.
@@ -127,7 +131,7 @@ The proofs take the formulas as they're written. That those are the right formul
 - **A history has the right points.** It has one for each of the track's last `history_size` accepted readings, with starts and restarts marked. Each is the filter's state from that time, smoothed by the points after it as far as the next restart, and by none beyond. `smoothed_at` uses the same points.
 - **`smoothed_at` makes no guess across a restart.** It gives nothing for a time that's strictly between a restart and the point before it, and gives an estimate for every other time since the history began. A history's points are in order of time.
 - **No point of a history is nearer to a place than the closest pass is.** There's a pass whenever the history has a point and the place is in range, and never otherwise. Its `distance` is from its `x` and `y` to the place.
-- **A closest pass is the nearest of the moments that were tried.** Those are the history's points, and the nearest moment on each line between two, except across a restart. Finding that moment is only tested. The earliest wins a tie, but only if the distances come out equal to the last bit.
+- **A closest pass is within 0.000001 of the nearest of the moments that were tried.** Those are the history's points, and the nearest moment on each line between two, except across a restart. Finding that moment is only tested. It's the earliest of them that's within the margin and no farther than any point, leaving out a point if the line from it comes nearer.
 - **A closest pass says what was searched.** Its `since` and `until` are the times of the history's first and last points, and `restarts` counts the restarts after the first point.
 - **Ids are kept straight.** A removed id finds nothing, whatever is added, removed or updated later. `tracks()` lists each track once, and `size` counts them.
 - **No filter's variance goes negative,** nor any rival's, however extreme the readings.
@@ -138,6 +142,8 @@ The proofs assume that memory doesn't run out, and don't cover the compiler or t
 ## What's only tested
 - That the formulas are a Kalman filter and a Rauch-Tung-Striebel smoother. That includes the gate's, and turning a filter's state into an `Estimate`. They're compared with textbook matrices, and their stated errors with simulated motion. The smoother is also compared bit for bit with the one in plain_smoother.stet.
 - That the moment which `closest_pass` works out between two points is on their line, and is its nearest, to within rounding. It's compared with the plain bank's, and with samples along simulated routes.
+- That a closest pass's time is between those of its two points, and so is never inside a break.
+- That the margin covers rounding, on roads of any heading at coordinates of up to 100 million.
 - That extreme settings and readings leave every estimate, rival, history and closest pass finite, in the lanes and outside them.
 - That with agreement off, the answers are those from before there was such a setting, apart from `smoothed_at` just before a restart. test/fleet.sh compares a summary of them.
 - That agreement keeps simulated bursts of leaps from restarting a track.

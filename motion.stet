@@ -271,9 +271,10 @@ pub fn Bank.smoothed_at(self, track: TrackId, time: Time) -> Estimate? {
   if @has(track) { history.smoothed_at(@trail_in(track.slot), time, @settings) } else { none }
 }
 
-// When the track's history came nearest to a place, or the earliest such time if there are several.
-// The object is taken to move straight and steadily from each point to the next, unless that's a
-// restart. It's none if there are no points, or a number is NaN or beyond ±1e15.
+// When the track's history came nearest to a place. Passes that are within 1e-6 of the nearest tie,
+// and the earliest wins, unless it's farther than a point of the history. The object is taken to
+// move straight and steadily from each point to the next, unless that's a restart. It's none if
+// there are no points, or a number is NaN or beyond ±1e15.
 pub fn Bank.closest_pass(self, track: TrackId, x: F64, y: F64) -> Pass? {
   spec points = @history(track) else []
 

@@ -1,5 +1,8 @@
 // Finds when a track's history came closest to a place.
 
+part proofs/passes
+
+import hint
 import ./estimate { Estimate }
 import ./history { HistoryPoint }
 
@@ -16,10 +19,15 @@ pub data Pass {
   restarts: Size,
 }
 
+// Two passes are equally near if their distances differ by no more than this. It's about a thousand
+// times the rounding at coordinates in the millions.
+const tie_margin = 1e-6
+
 // A moment that may be the closest pass.
 data Candidate { time: F64, x: F64, y: F64, distance: F64 }
 
-// The earliest of the nearest moments, at these points or on the legs between them.
+// The earliest of the nearest passes, at these points or on the legs between them. It finds the
+// nearest moment, and then looks back for a tie that's no farther than any point.
 pub fn closest(points: [HistoryPoint], x: F64, y: F64) -> Pass? {
   claim (result is none) == points.is_empty()
   claim if result is some(pass) { is_closest(pass, points, x, y) }
@@ -29,28 +37,105 @@ pub fn closest(points: [HistoryPoint], x: F64, y: F64) -> Pass? {
   }
 
   var best = at_point((try points.first()).estimate, x, y), restarts = 0
+  var nearest_point = best.distance, first_tie: Size = 0
   spec var found = 1
+  spec var point_found = 0
   for i in 1..points.size {
     invariant 0 <= found < 2 * i and is_first_nearest(best, found, 2 * i, points, x, y)
+    invariant 0 <= point_found < i
+      and identical(nearest_point, points[point_found].estimate.distance_to(x, y))
+      and every point in points[..i] { not point.estimate.distance_to(x, y) < nearest_point }
+    invariant if best.distance.is_nan() {
+      found == 1 and nearest_point.is_nan()
+    } else {
+      best.distance <= nearest_point
+    }
 
-    // Nobody knows how the object got to a restart, so no leg leads there.
+    // Nothing before the leg to `first_tie` can tie with the best, or with anything nearer.
+    invariant 2 * first_tie <= found and every number in 0..2 * first_tie {
+      if candidate(number, points, x, y) is some(other) {
+        other.distance.is_nan()
+          or best.distance + tie_margin < other.distance
+          or nearest_point < other.distance
+      }
+    }
+
     if points[i].is_start {
       restarts += 1
-    } else if within_leg(points[i - 1].estimate, points[i].estimate, x, y) is some(pass)
-        and pass.distance < best.distance {
+    } else if on_the_way_to(i, points, x, y) is some(pass) and pass.distance < best.distance {
+      if pass.distance + tie_margin < best.distance { first_tie = i }
       best = pass
       spec found = 2 * i
     }
 
     arrival = at_point(points[i].estimate, x, y)
+    if not arrival.distance < nearest_point { continue }
+    nearest_point = arrival.distance
+    spec point_found = i
     if arrival.distance < best.distance {
       best = arrival
+      first_tie = i
       spec found = 2 * i + 1
     }
   }
 
-  (since, until) = (points[0].estimate.time, points[points.size - 1].estimate.time)
-  Pass { time: best.time, x: best.x, y: best.y, distance: best.distance, since, until, restarts }
+  limit = min(best.distance + tie_margin, nearest_point)
+  proof limit_finds_ties(limit, best, found, point_found, points, x, y)
+  chosen = first_within(limit, first_tie, points, x, y) else best
+  Pass {
+    time: chosen.time,
+    x: chosen.x,
+    y: chosen.y,
+    distance: chosen.distance,
+    since: points[0].estimate.time,
+    until: points[points.size - 1].estimate.time,
+    restarts,
+  }
+}
+
+// The first pass that's no farther than the limit, looking from the leg to point `from` on.
+inline fn first_within(
+  limit: F64,
+  from: Size,
+  points: [HistoryPoint],
+  x: F64,
+  y: F64,
+) -> Candidate? {
+  claim if result is some(pass) {
+    any found in 2 * from..2 * points.size {
+      identical(candidate(found, points, x, y), some(pass))
+        and is_within(limit, found, points, x, y)
+        and every earlier in 2 * from..found { not is_within(limit, earlier, points, x, y) }
+    }
+  } else {
+    every number in 2 * from..2 * points.size { not is_within(limit, number, points, x, y) }
+  }
+
+  for i in from..points.size {
+    invariant every number in 2 * from..2 * i { not is_within(limit, number, points, x, y) }
+
+    prove identical(on_the_way_to(i, points, x, y), candidate(2 * i, points, x, y))
+    prove identical(some(at_point(points[i].estimate, x, y)), candidate(2 * i + 1, points, x, y))
+    prove identical(on_the_way_to(i + 1, points, x, y), candidate(2 * i + 2, points, x, y))
+    if on_the_way_to(i, points, x, y) is some(pass) and pass.distance <= limit { return pass }
+    arrival = at_point(points[i].estimate, x, y)
+    if not arrival.distance <= limit { continue }
+
+    // If the object gets nearer as it leaves, the pass is still to come.
+    if on_the_way_to(i + 1, points, x, y) is some(pass) and pass.distance < arrival.distance {
+      continue
+    }
+
+    return arrival
+  }
+
+  none
+}
+
+// Nobody knows how the object got to a restart, so no leg leads there.
+inline fn on_the_way_to(i: Int, points: [HistoryPoint], x: F64, y: F64) -> Candidate? {
+  if not 0 < i < points.size or points[i].is_start { return none }
+  within_leg(points[i - 1].estimate, points[i].estimate, x, y)
 }
 
 inline fn at_point(point: Estimate, x: F64, y: F64) -> Candidate {
@@ -63,6 +148,9 @@ inline fn within_leg(from: Estimate, to: Estimate, x: F64, y: F64) -> Candidate?
   progress = (x - from.x) * dx + (y - from.y) * dy
   whole = dx * dx + dy * dy
   if not 0.0 < progress < whole { return none }
+
+  // Few legs get this far, and without the hint the rest is worked out for all of them.
+  hint.cold_path()
 
   // The position comes from the leg's line, and not from how far along the leg it is. Then two
   // passes along a line that's parallel to an axis round alike, and the earlier wins their tie.
@@ -92,23 +180,6 @@ spec fn candidate(number: Int, points: [HistoryPoint], x: F64, y: F64) -> Candid
   }
 
   if points[i].is_start { none } else { within_leg(points[i - 1].estimate, to, x, y) }
-}
-
-// The pass is the candidate numbered `found`. Of the first `count`, none is nearer, and none before
-// it is as near.
-spec fn is_first_nearest(
-  pass: Candidate,
-  found: Int,
-  count: Int,
-  points: [HistoryPoint],
-  x: F64,
-  y: F64,
-) -> Bool {
-  identical(candidate(found, points, x, y), some(pass)) and every number in 0..count {
-    if candidate(number, points, x, y) is some(other) {
-      not other.distance < pass.distance and (number >= found or other.distance != pass.distance)
-    }
-  }
 }
 
 // No point is nearer than this candidate, and no other candidate is by more than 1e-6. A point

@@ -150,7 +150,7 @@ test "the way out wins its tie on a slanting road, wherever that is" {
 
 test "the way out wins its tie on any road, unless a point is nearer" (seed: u32) {
   var rng = random.new(seed)
-  reach = [0.0, 100.0, 2e7][rng.below(3)]
+  reach = [0.0, 100.0, 1e7, 1e8][rng.below(4)]
   (x, y) = (reach * (2.0 * rng.float() - 1.0), reach * (2.0 * rng.float() - 1.0))
   heading = 7.0 * rng.float()
   (east, north) = (heading.cos(), heading.sin())
@@ -301,6 +301,10 @@ test "a pass is on the route, and no moment of the route is nearer" (seed: u32) 
   pass = trip.pass(door_x, door_y)
   expect pass.distance == (pass.x - door_x).hypot(pass.y - door_y)
   expect points.all(point => pass.distance <= point.estimate.distance_to(door_x, door_y))
+
+  expect not (any i in 1..points.size {
+    points[i].is_start and points[i - 1].estimate.time < pass.time < points[i].estimate.time
+  })
 
   var is_on_route = points.any(point => {
     (point.estimate.time, point.estimate.x, point.estimate.y) == (pass.time, pass.x, pass.y)
