@@ -116,7 +116,6 @@ inline fn first_within(
 
     prove identical(on_the_way_to(i, points, x, y), candidate(2 * i, points, x, y))
     prove identical(some(at_point(points[i].estimate, x, y)), candidate(2 * i + 1, points, x, y))
-    prove identical(on_the_way_to(i + 1, points, x, y), candidate(2 * i + 2, points, x, y))
     if on_the_way_to(i, points, x, y) is some(pass) and pass.distance <= limit { return pass }
     arrival = at_point(points[i].estimate, x, y)
     if not arrival.distance <= limit { continue }

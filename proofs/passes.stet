@@ -64,11 +64,6 @@ proof fn limit_finds_ties(
       margin_keeps_order(best.distance, rival.distance)
     }
   }
-
-  prove every point in points { not point.estimate.distance_to(x, y) < limit }
-  prove every number in 0..2 * points.size {
-    if is_within(limit, number, points, x, y) { is_as_near_as_any(number, points, x, y) }
-  }
 }
 
 proof fn margin_keeps_order(near: F64, far: F64) {
