@@ -2,7 +2,6 @@
 
 part proofs/passes
 
-import hint
 import ./estimate { Estimate }
 import ./history { HistoryPoint }
 
@@ -36,12 +35,14 @@ pub fn closest(points: [HistoryPoint], x: F64, y: F64) -> Pass? {
       and every point in points { not point.estimate.distance_to(x, y) < pass.distance }
   }
 
-  var best = at_point((try points.first()).estimate, x, y), restarts = 0
-  var nearest_point = best.distance, first_tie: Size = 0
+  first = at_point((try points.first()).estimate, x, y)
+  var least = first.distance, nearest_point = first.distance, first_tie: Size = 0, restarts = 0
+  spec var best = first
   spec var found = 1
   spec var point_found = 0
   for i in 1..points.size {
     invariant 0 <= found < 2 * i and is_first_nearest(best, found, 2 * i, points, x, y)
+    invariant identical(least, best.distance)
     invariant 0 <= point_found < i
       and identical(nearest_point, points[point_found].estimate.distance_to(x, y))
       and every point in points[..i] { not point.estimate.distance_to(x, y) < nearest_point }
@@ -62,26 +63,34 @@ pub fn closest(points: [HistoryPoint], x: F64, y: F64) -> Pass? {
 
     if points[i].is_start {
       restarts += 1
-    } else if on_the_way_to(i, points, x, y) is some(pass) and pass.distance < best.distance {
-      if pass.distance + tie_margin < best.distance { first_tie = i }
-      best = pass
+    } else if on_the_way_to(i, points, x, y) is some(pass) and pass.distance < least {
+      // A nearer pass leaves the earlier ones just as far outside the margin.
+      proof margin_keeps_order(pass.distance, least)
+      if pass.distance + tie_margin < least { first_tie = i }
+      least = pass.distance
+      spec best = pass
       spec found = 2 * i
     }
 
     arrival = at_point(points[i].estimate, x, y)
-    if not arrival.distance < nearest_point { continue }
-    nearest_point = arrival.distance
-    spec point_found = i
-    if arrival.distance < best.distance {
-      best = arrival
+    if arrival.distance < nearest_point {
+      nearest_point = arrival.distance
+      spec point_found = i
+    }
+
+    if arrival.distance < least {
+      least = arrival.distance
       first_tie = i
+      spec best = arrival
       spec found = 2 * i + 1
     }
   }
 
-  limit = min(best.distance + tie_margin, nearest_point)
+  limit = min(least + tie_margin, nearest_point)
   proof limit_finds_ties(limit, best, found, point_found, points, x, y)
-  chosen = first_within(limit, first_tie, points, x, y) else best
+
+  // The nearest moment is within the limit, unless the first point's distance is NaN.
+  chosen = first_within(limit, first_tie, points, x, y) else first
   Pass {
     time: chosen.time,
     x: chosen.x,
@@ -147,9 +156,6 @@ inline fn within_leg(from: Estimate, to: Estimate, x: F64, y: F64) -> Candidate?
   progress = (x - from.x) * dx + (y - from.y) * dy
   whole = dx * dx + dy * dy
   if not 0.0 < progress < whole { return none }
-
-  // Few legs get this far, and without the hint the rest is worked out for all of them.
-  hint.cold_path()
 
   // The position comes from the leg's line, and not from how far along the leg it is. Then two
   // passes along a line that's parallel to an axis round alike, and the earlier wins their tie.
