@@ -150,7 +150,7 @@ The proofs assume that memory doesn't run out, and don't cover the compiler or t
 - That a surprise's miss is its distance from the forecast for its time.
 - That a track whose readings all have the same accuracy never finds one of them too vague.
 - That real vector instructions give the answers of the plain bank in plain_bank.stet. The scripts in test/ try AVX-512 and AVX2, with large fleets, long histories and extreme settings, and with agreement on and off.
-- That a program which uses the package can be released. test/release.sh and slow/callers.sh try each call. A release only proves the package's claims again if the program's own proofs need them.
+- That a program which uses the package can be released. test/release.sh and slow/callers.sh try each call. A release only proves the package's claims again if the program's own proofs need them. A program that says `must not panic` is still refused if it calls `add` or `update`, since that line doesn't accept their guards.
 - That ordinary readings do go through the lanes, which only matters for speed.
 
 ## Speed
