@@ -115,11 +115,11 @@ Two passes are equally near if their distances differ by no more than **0.000001
 - A tie never makes the answer farther away than a point of the history. So if the way back has a point just where it passes the place, rounding can still give the way back.
 
 ## What's proved
-These hold for every input, of the code that callers run, lanes and all. The claims are in motion.stet, report.stet, estimate.stet, passes.stet, plain.stet and proved.stet.
+These hold for every input, of the code that callers run, lanes and all. The claims are in motion.stet, report.stet, estimate.stet, passes.stet, models/plain.stet and proved.stet.
 
 The proofs take the formulas as they're written. That those are the right formulas, and that their answers are never NaN or infinite, is only tested.
 
-- **A batch matches the plain filter.** Every verdict and every track's filter is what the filter in plain.stet gives, one reading at a time, and `estimate`, `forecast` and `rival` are made from its predictions.
+- **A batch matches the plain filter.** Every verdict and every track's filter is what the filter in models/plain.stet gives, one reading at a time, and `estimate`, `forecast` and `rival` are made from its predictions.
 - **The lists match the verdicts.** `accepted()`, `rejected()` and `restarted()` have just the right positions, in order.
 - **The gate protects the estimate.** A reading outside a started track's gate is rejected, unless it's reported as a restart. A rejected reading leaves every estimate, forecast, history and closest pass as it would have been without it. It can still count toward a later restart, and with agreement on, the restarted track may be made partly from it.
 - **A good reading is used.** One that's valid, and neither late nor early, starts its track if it's the first, and otherwise corrects it if it's inside the gate.
@@ -140,7 +140,7 @@ The proofs take the formulas as they're written. That those are the right formul
 The proofs assume that memory doesn't run out, and don't cover the compiler or the processor.
 
 ## What's only tested
-- That the formulas are a Kalman filter and a Rauch-Tung-Striebel smoother. That includes the gate's, and turning a filter's state into an `Estimate`. They're compared with textbook matrices, and their stated errors with simulated motion. The smoother is also compared bit for bit with the one in plain_smoother.stet.
+- That the formulas are a Kalman filter and a Rauch-Tung-Striebel smoother. That includes the gate's, and turning a filter's state into an `Estimate`. They're compared with textbook matrices, and their stated errors with simulated motion. The smoother is also compared bit for bit with the one in models/plain_smoother.stet.
 - That the moment which `closest_pass` works out between two points is on their line, and is its nearest, to within rounding. It's compared with the plain bank's, and with samples along simulated routes.
 - That a closest pass's time is between those of its two points, and so is never inside a break.
 - That the margin covers rounding, on roads of any heading at coordinates of up to 100 million.
@@ -149,7 +149,7 @@ The proofs assume that memory doesn't run out, and don't cover the compiler or t
 - That agreement keeps simulated bursts of leaps from restarting a track.
 - That a surprise's miss is its distance from the forecast for its time.
 - That a track whose readings all have the same accuracy never finds one of them too vague.
-- That real vector instructions give the answers of the plain bank in plain_bank.stet. The scripts in test/ try AVX-512 and AVX2, with large fleets, long histories and extreme settings, and with agreement on and off.
+- That real vector instructions give the answers of the plain bank in models/plain_bank.stet. The scripts in test/ try AVX-512 and AVX2, with large fleets, long histories and extreme settings, and with agreement on and off.
 - That a program which uses the package can be released. test/release.sh and slow/callers.sh try each call. A release only proves the package's claims again if the program's own proofs need them. A program that says `must not panic` is still refused if it calls `add` or `update`, since that line doesn't accept their guards.
 - That ordinary readings do go through the lanes, which only matters for speed.
 

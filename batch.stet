@@ -9,7 +9,7 @@ import masks
 import ./filter { Filter }
 import ./filters { Filters }
 import ./inputs { Reading, Settings, Time }
-import ./plain { Replay }
+import ./models/plain { Replay }
 import ./report { Verdict }
 import ./rows { lanes }
 import ./snapshot { Snapshot, Track, points_after }

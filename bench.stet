@@ -1,10 +1,10 @@
 // Times the bank beside plain filters on simulated fleets, and panics if their answers ever
-// differ. It's beside the package's files so that it can import plain_bank.stet. With --agree,
-// surprises must agree. With --passes, it times `closest_pass` beside `history` instead.
+// differ. With --agree, surprises must agree. With --passes, it times `closest_pass` beside
+// `history` instead.
 
 import random
 import ./motion { Bank, Reading, Settings, TrackId }
-import ./plain_bank { PlainBank }
+import ./models/plain_bank { PlainBank }
 
 const day = 86_400
 

@@ -2,7 +2,7 @@
 
 import ./inputs { Count, Reading, Settings, Time, max_magnitude, min_scale }
 import ./kalman { State }
-import ./plain
+import ./models/plain
 import ./report { Verdict }
 import ./rows
 

@@ -1,5 +1,5 @@
 import random
-import ./plain_smoother
+import ./models/plain_smoother
 import ./trails { Point, Trails }
 import ./motion { Bank, Estimate, HistoryPoint, Reading, Settings, TrackId }
 

@@ -1,7 +1,7 @@
 // The arithmetic of one Kalman filter, for an object whose velocity drifts at random.
 //
-// plain.stet rounds in the same order, so that the two agree even on the edge of the gate. If you
-// regroup a formula here, regroup it there.
+// models/plain.stet rounds in the same order, so that the two agree even on the edge of the gate.
+// If you regroup a formula here, regroup it there.
 
 import ./inputs { Reading, Settings }
 

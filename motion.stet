@@ -16,7 +16,7 @@ import ./history
 import ./inputs { max_magnitude }
 import ./kalman { State }
 import ./passes
-import ./plain { Replay }
+import ./models/plain { Replay }
 import ./report
 import ./snapshot { Snapshot }
 import ./trails { Trail, Trails }

@@ -1,5 +1,5 @@
 import random
-import ./plain
+import ./models/plain
 
 fn reading_at(track: TrackId, time: F64, x: F64) -> Reading {
   Reading { track, time, x, y: 0.0, accuracy: 1.0 }

@@ -9,7 +9,7 @@ import ./kalman { State }
 import ./motion {
   Bank, Estimate, HistoryPoint, Pass, Reading, Report, Seconds, Settings, Time, TrackId, Verdict,
 }
-import ./plain { Replay }
+import ./models/plain { Replay }
 import ./snapshot { Track, points_after }
 import ./trails { Point, Trail }
 

@@ -3,7 +3,8 @@
 // A step has two halves. A Link depends only on what the filter knew, so eight can be worked out at
 // once. Following it needs the later state to be smoothed already, so that has to go in order.
 //
-// plain_smoother.stet rounds in the same order. If you regroup a formula here, regroup it there.
+// models/plain_smoother.stet rounds in the same order. If you regroup a formula here, regroup it
+// there.
 
 import ./inputs { Settings }
 import ./kalman { State }

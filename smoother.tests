@@ -1,6 +1,6 @@
 import random
 import ./inputs { Reading, TrackId }
-import ./textbook
+import ./models/textbook
 
 fn reading_at(time: F64, x: F64, y: F64) -> Reading {
   Reading { track: TrackId { slot: 0, serial: 1 }, time, x, y, accuracy: 1.5 }

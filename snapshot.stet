@@ -5,7 +5,7 @@ import ./filter { Filter }
 import ./filters { Filters, spare }
 import ./inputs { Reading, Settings, Time }
 import ./marks
-import ./plain { Replay }
+import ./models/plain { Replay }
 import ./report { Verdict }
 import ./trails { Point, Trail, Trails }
 

@@ -4,7 +4,7 @@
 
 import random
 import ./motion { Bank, Estimate, Reading, Settings, TrackId, Verdict }
-import ./plain_bank { PlainBank }
+import ./models/plain_bank { PlainBank }
 
 // These are on both sides of where the ring grows, an archive begins and a replay needs more lanes.
 const history_sizes: List<Size> = [0, 1, 3, 8, 32, 33, 37, 38, 41, 90, 1 << 56]

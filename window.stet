@@ -13,7 +13,7 @@ import ./filters { Filters, Tag, spare }
 import ./inputs { Reading, Settings, Time }
 import ./kalman { State }
 import ./marks { Mark, cursor_of }
-import ./plain
+import ./models/plain
 import ./rows { Lane, StateRows, lanes }
 import ./snapshot { Snapshot }
 import ./trails { Cursor, Note, Segment, Trails, note_at }

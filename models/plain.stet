@@ -3,10 +3,10 @@
 // Only claims, tests and the benchmark use it. It shares the package's types but none of its
 // functions, so that one slip can't change both.
 
-import ./filter { Filter, RivalFilter }
-import ./inputs { Reading, Settings, Time }
-import ./kalman { State }
-import ./report { Verdict }
+import ../filter { Filter, RivalFilter }
+import ../inputs { Reading, Settings, Time }
+import ../kalman { State }
+import ../report { Verdict }
 
 pub fn step(filter: Filter, reading: Reading, now: Time, settings: Settings) -> (Filter, Verdict) {
   spec next = result.0

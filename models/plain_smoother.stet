@@ -2,8 +2,8 @@
 //
 // Only tests and the benchmark use it. Like plain.stet, it shares none of the package's functions.
 
-import ./inputs { Settings }
-import ./kalman { State }
+import ../inputs { Settings }
+import ../kalman { State }
 import ./plain
 
 // A vector over one axis's position and velocity.

@@ -1,7 +1,7 @@
 // How a bank finds a jump, when some readings are vague or a device's clock is fast.
 
 import random
-import ./motion { Bank, Estimate, HistoryPoint, Reading, Rival, Settings, TrackId }
+import ../motion { Bank, Estimate, HistoryPoint, Reading, Rival, Settings, TrackId }
 
 // A reading on the x axis, for any track.
 data Fix { time: F64, x: F64, accuracy: F64 }

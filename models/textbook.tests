@@ -1,7 +1,7 @@
 // A Kalman filter as textbooks write it, with full matrices over (x, y, vx, vy). It shares no
 // algebra with the package, and so rounds differently.
 
-import ./inputs { Reading, Settings }
+import ../inputs { Reading, Settings }
 
 pub data Matrix { rows: List<List<F64>> }
 

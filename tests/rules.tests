@@ -1,10 +1,10 @@
 // The rules in NOTES.md, tried on a whole bank.
 
 import random
-import ./motion { Bank, Estimate, Reading, Settings, TrackId, Verdict }
-import ./filter { Filter }
-import ./plain
-import ./textbook
+import ../motion { Bank, Estimate, Reading, Settings, TrackId, Verdict }
+import ../filter { Filter }
+import ../models/plain
+import ../models/textbook
 
 // An object that moves just as the filter assumes.
 data Truth { x: F64 = 0.0, y: F64 = 0.0, vx: F64 = 0.0, vy: F64 = 0.0 }

@@ -2,9 +2,9 @@
 //
 // Only tests and the benchmark use it, to see that the real bank gives the very same answers.
 
-import ./filter { Filter }
-import ./kalman { State }
-import ./motion { Bank, Estimate, HistoryPoint, Reading, Rival, Settings, Time, TrackId, Verdict }
+import ../filter { Filter }
+import ../kalman { State }
+import ../motion { Bank, Estimate, HistoryPoint, Reading, Rival, Settings, Time, TrackId, Verdict }
 import ./plain
 import ./plain_smoother
 
