@@ -1,43 +1,26 @@
 import random
 import ./models/plain_smoother
 import ./trails { Point, Trails }
-import ./motion { Bank, Estimate, HistoryPoint, Reading, Settings, TrackId }
-
-// A bank with one track, whose readings are these times and values of x.
-type Run { bank: Bank, track: TrackId }
-
-fn run(points: [(F64, F64)], settings: Settings = Settings {}, accuracy: F64 = 1.0) -> Run {
-  var bank = Bank.new(settings)
-  track = bank.add()
-  for (time, x) in points {
-    _ = bank.update(time, [Reading { track, time, x, y: 0.0, accuracy }])
-  }
-
-  Run { bank, track }
-}
-
-fn Run.history(self) -> List<HistoryPoint> { @bank.history(@track) else panic("no track") }
-
-fn Run.at(self, time: F64) -> Estimate { @bank.smoothed_at(@track, time) else panic("too old") }
+import ./tests/helpers { Fix, Trip }
 
 // Moves at 10 a second with a little jitter, and has a reading each second.
-fn drive(from: Int, count: Size, offset: F64 = 0.0) -> List<(F64, F64)> {
-  List.filled_by(
-    count,
-    i => (F64(from + i), offset + 10.0 * F64(from + i) + F64(i * i % 3 - 1) / 2.0),
-  )
+fn drive(from: Int, count: Size, offset: F64 = 0.0) -> List<Fix> {
+  List.filled_by(count, i => {
+    time = F64(from + i)
+    Fix(time, offset + 10.0 * time + F64(i * i % 3 - 1) / 2.0, accuracy: 1.0)
+  })
 }
 
 test "a short history is the end of a long one" {
   size = each(0, 1, 2, 5)
   count = each(0..12)
-  whole = run(drive(0, count), Settings { history_size: 1 << 40 }).history()
+  whole = Trip(drive(0, count), Settings { history_size: 1 << 40 }).history()
   expect whole.size == count
-  expect run(drive(0, count), Settings { history_size: size }).history() == whole.last_items(size)
+  expect Trip(drive(0, count), Settings { history_size: size }).history() == whole.last_items(size)
 }
 
 test "a history ends at the current estimate, and its start has learned the velocity" {
-  trip = run(drive(0, 10))
+  trip = Trip(drive(0, 10))
   points = trip.history()
   expect points.map(point => point.is_start) == List.filled_by(10, i => i == 0)
   expect points[9].estimate.distance_to(trip.at(9.0).x, 0.0) < 1e-9
@@ -46,47 +29,47 @@ test "a history ends at the current estimate, and its start has learned the velo
 }
 
 test "a rejected reading leaves no mark on the history" {
-  with_leap = drive(0, 5) + [(4.5, 1e6)] + drive(5, 5)
-  expect run(with_leap).history() == run(drive(0, 5) + drive(5, 5)).history()
+  with_leap = drive(0, 5) + [Fix(4.5, 1e6, accuracy: 1.0)] + drive(5, 5)
+  expect Trip(with_leap).history() == Trip(drive(0, 5) + drive(5, 5)).history()
 }
 
 test "the two sides of a restart are smoothed as if they were separate tracks" {
   before = drive(0, 8)
   after = drive(10, 8, offset: 1e5)
-  trip = run(before + drive(8, 2, offset: 1e5) + after)
-  expect trip.history() == run(before).history() + run(after).history()
-  expect trip.at(7.0) == run(before).at(7.0) and trip.at(10.0) == run(after).at(10.0)
+  trip = Trip(before + drive(8, 2, offset: 1e5) + after)
+  expect trip.history() == Trip(before).history() + Trip(after).history()
+  expect trip.at(7.0) == Trip(before).at(7.0) and trip.at(10.0) == Trip(after).at(10.0)
   expect trip.bank.smoothed_at(trip.track, 9.9) is none
 }
 
 // The smoothed x, y and error, to three places.
-fn Run.rounded(self, time: F64) -> (F64, F64, F64) {
+fn Trip.rounded(self, time: F64) -> (F64, F64, F64) {
   found = @at(time)
   (found.x.round_to(3), found.y.round_to(3), found.position_error.round_to(3))
 }
 
 // The object is at 0 until time 9, and at 5000 from then on.
-const jump: List<(F64, F64)> = List.filled_by(20, i => (F64(i), if i < 10 { 0.0 } else { 5000.0 }))
+const jump: List<Fix> = List.filled_by(20, i => Fix(F64(i), if i < 10 { 0.0 } else { 5000.0 }))
 
 test "nothing is known between a restart and the point before it" {
   settings = Settings { surprises_must_agree: each(false, true) }
-  trip = run(jump, settings, accuracy: 4.0)
+  trip = Trip(jump, settings)
   for time in [9.5, 10.0, 11.0, 11.9] { expect trip.bank.smoothed_at(trip.track, time) is none }
   expect trip.rounded(9.0) == (0.0, 0.0, 3.181)
   expect (trip.at(12.0).x, trip.at(12.0).y) == (5000.0, 0.0)
 
   // Until the restart comes, it's a forecast.
-  expect run(jump[..12], settings, accuracy: 4.0).rounded(11.0) == (0.0, 0.0, 8.097)
+  expect Trip(jump[..12], settings).rounded(11.0) == (0.0, 0.0, 8.097)
 }
 
 test "a restart at the same time as the point before it hides nothing" {
-  trip = run(jump[..10] + List.filled(3, (9.0, 5000.0)), accuracy: 4.0)
+  trip = Trip(jump[..10] + List.filled(3, Fix(9.0, 5000.0)))
   expect trip.rounded(8.5) == (0.0, 0.0, 2.569) and trip.rounded(9.0) == (5000.0, 0.0, 4.0)
 }
 
 test "a gap is bridged from both ends" {
   // The object stops during the gap, so coasting alone would overshoot to 190.
-  trip = run(drive(0, 10) + List.filled_by(10, i => (F64(20 + i), 145.0)))
+  trip = Trip(drive(0, 10) + List.filled_by(10, i => Fix(F64(20 + i), 145.0, accuracy: 1.0)))
   expect trip.history().count(point => point.is_start) == 1
   expect (trip.at(19.0).x - 145.0).abs() < 2.0
   expect trip.at(14.5).position_error > 3.0 * trip.at(5.0).position_error
@@ -100,12 +83,12 @@ test "a gap is bridged from both ends" {
 }
 
 test "nothing is known from before the history's first point" {
-  trip = run(drive(0, 10), Settings { history_size: 4 })
+  trip = Trip(drive(0, 10), Settings { history_size: 4 })
   expect trip.bank.smoothed_at(trip.track, 5.9) is none and trip.at(6.0).time == 6.0
 }
 
 test "a new track doesn't inherit the history of a removed one" {
-  var trip = run(drive(0, 10))
+  var trip = Trip(drive(0, 10))
   expect trip.bank.remove(trip.track)
   newcomer = trip.bank.add()
   expect trip.bank.history(trip.track) is none and trip.bank.smoothed_at(trip.track, 5.0) is none

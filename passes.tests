@@ -1,31 +1,6 @@
 import random
-import ./motion { Bank, Reading, Settings, TrackId }
-
-// A time, and an x and y.
-type Fix = (F64, F64, F64)
-
-// A bank with one track.
-type Trip { bank: Bank, track: TrackId }
-
-fn Trip.new(fixes: [Fix], settings: Settings = Settings {}) -> Trip {
-  var bank = Bank.new(settings)
-  track = bank.add()
-  var trip = Trip { bank, track }
-  trip.drive(fixes)
-  trip
-}
-
-fn Trip.drive(edit self, fixes: [Fix]) {
-  for (time, x, y) in fixes {
-    _ = @bank.update(time, [Reading { track: @track, time, x, y, accuracy: 4.0 }])
-  }
-}
-
-fn Trip.history(self) -> List<HistoryPoint> { @bank.history(@track) else panic("no track") }
-
-fn Trip.pass(self, x: F64, y: F64) -> Pass {
-  @bank.closest_pass(@track, x, y) else panic("no pass")
-}
+import ./motion { Settings }
+import ./tests/helpers { Fix, Trip, parked }
 
 // The time, x, y and distance, to three places.
 fn Trip.rounded(self, x: F64, y: F64) -> (F64, F64, F64, F64) {
@@ -40,13 +15,11 @@ fn Trip.searched(self, x: F64, y: F64) -> (F64, F64, F64, F64, Int) {
 }
 
 const road: List<Fix> = [
-  (0.0, 0.0, 0.0),
-  (10.0, 100.0, 0.0),
-  (20.0, 200.0, 0.0),
-  (30.0, 300.0, 0.0),
+  Fix(0.0, 0.0, 0.0),
+  Fix(10.0, 100.0, 0.0),
+  Fix(20.0, 200.0, 0.0),
+  Fix(30.0, 300.0, 0.0),
 ]
-
-fn parked(x: F64, y: F64) -> List<Fix> { List.filled_by(10, i => (F64(i), x, y)) }
 
 test "a pass can be between two readings" {
   expect Trip(road).rounded(150.0, 20.0) == (15.001, 150.0, 0.0, 20.0)
@@ -60,19 +33,20 @@ test "a pass is never beyond the history's ends" {
 }
 
 test "a corner is passed on a leg from inside, and at its point from outside" {
-  trip = Trip([(0.0, 0.0, 0.0), (10.0, 100.0, 0.0), (20.0, 100.0, 100.0)])
+  trip = Trip([Fix(0.0, 0.0, 0.0), Fix(10.0, 100.0, 0.0), Fix(20.0, 100.0, 100.0)])
   expect trip.rounded(90.0, 40.0) == (13.935, 99.508, 39.828, 9.51)
   expect trip.rounded(130.0, -40.0) == (10.0, 98.811, 1.164, 51.645)
 }
 
 test "the nearer of the way out and the way back is found" {
-  trip = Trip([(0.0, 0.0, 0.0), (10.0, 100.0, 0.0), (20.0, 100.0, 30.0), (30.0, 0.0, 30.0)])
+  trip =
+    Trip([Fix(0.0, 0.0, 0.0), Fix(10.0, 100.0, 0.0), Fix(20.0, 100.0, 30.0), Fix(30.0, 0.0, 30.0)])
   expect trip.rounded(40.0, 10.0) == (3.999, 40.089, 0.133, 9.867)
   expect trip.rounded(40.0, 20.0) == (26.001, 40.089, 29.867, 9.867)
 }
 
 test "a parked object is nearest at its history's first point" {
-  fixes = parked(0.0, 0.0)
+  fixes = parked()
   expect Trip(fixes).rounded(3.0, 4.0) == (0.0, 0.0, 0.0, 5.0)
   expect Trip(fixes, Settings { history_size: 4 }).rounded(3.0, 4.0) == (6.0, 0.0, 0.0, 5.0)
   expect Trip(fixes[7..8]).rounded(3.0, 4.0) == (7.0, 0.0, 0.0, 5.0)
@@ -80,13 +54,18 @@ test "a parked object is nearest at its history's first point" {
 }
 
 test "a long gap is crossed in a straight line, after a repeated message" {
-  trip = Trip([(0.0, 0.0, 0.0), (10.0, 100.0, 0.0), (10.0, 100.0, 0.0), (310.0, 3100.0, 0.0)])
+  trip = Trip([
+    Fix(0.0, 0.0, 0.0),
+    Fix(10.0, 100.0, 0.0),
+    Fix(10.0, 100.0, 0.0),
+    Fix(310.0, 3100.0, 0.0),
+  ])
   expect trip.rounded(1600.0, -25.0) == (160.0, 1600.0, 0.0, 25.0)
 }
 
 test "a rejected leap is no pass" {
   settings = Settings { surprises_must_agree: each(false, true) }
-  trip = Trip(road[..2] + [(15.0, 150.0, 3000.0)] + road[2..], settings)
+  trip = Trip(road[..2] + [Fix(15.0, 150.0, 3000.0)] + road[2..], settings)
   expect trip.rounded(150.0, 3000.0) == (15.001, 150.0, 0.0, 3000.0)
 }
 
@@ -119,7 +98,7 @@ test "a shuttle's first pass wins its tie with the later ones" {
   (is_upright, offset) = (each(false, true), each(0.0, 0.3, -25.0))
   stops = [0.0, 100.0, 200.0, 110.0, 10.0, 90.0, 190.0]
   trip = Trip(List.filled_by(stops.size, i => {
-    if is_upright { (10.0 * F64(i), 7.1, stops[i]) } else { (10.0 * F64(i), stops[i], 7.1) }
+    if is_upright { Fix(10.0 * F64(i), 7.1, stops[i]) } else { Fix(10.0 * F64(i), stops[i], 7.1) }
   }))
 
   expect trip.history().count(point => point.is_start) == 1
@@ -134,7 +113,7 @@ test "a shuttle's first pass wins its tie with the later ones" {
 fn out_and_back(x: F64, y: F64) -> List<Fix> {
   List.filled_by(7, i => {
     stop = F64(min(i, 6 - i))
-    (10.0 * F64(i), x + 80.0 * stop, y + 60.0 * stop)
+    Fix(10.0 * F64(i), x + 80.0 * stop, y + 60.0 * stop)
   })
 }
 
@@ -156,7 +135,7 @@ test "the way out wins its tie on any road, unless a point is nearer" (seed: u32
   (east, north) = (heading.cos(), heading.sin())
   trip = Trip(List.filled_by(13, i => {
     along = 100.0 * F64(3 - (i % 6 - 3).abs())
-    (10.0 * F64(i), x + along * east, y + along * north)
+    Fix(10.0 * F64(i), x + along * east, y + along * north)
   }))
 
   points = trip.history()
@@ -178,7 +157,10 @@ test "the way out wins its tie on any road, unless a point is nearer" (seed: u32
 test "passes tie if their distances differ by less than a millionth" {
   (shift, time) = each((0.9e-6, 5.018), (1.1e-6, 54.983))
   var fixes = out_and_back(0.0, 0.0)
-  for edit fix in fixes[4..] { fix = (fix.0, fix.1 - 0.6 * shift, fix.2 + 0.8 * shift) }
+  for edit fix in fixes[4..] {
+    fix = Fix(fix.time, fix.x - 0.6 * shift, fix.y + 0.8 * shift)
+  }
+
   expect Trip(fixes).rounded(34.0, 38.0).0 == time
 }
 
@@ -191,13 +173,13 @@ test "a point just before a pass doesn't tie with it" {
 
 test "a way back that's 5 mm nearer is no tie" {
   var fixes = out_and_back(500_000.0, 5_000_000.0)
-  for edit fix in fixes[4..] { fix = (fix.0, fix.1 - 0.003, fix.2 + 0.004) }
+  for edit fix in fixes[4..] { fix = Fix(fix.time, fix.x - 0.003, fix.y + 0.004) }
   expect Trip(fixes).searched(500_034.0, 5_000_038.0) == (54.983, 9.995, 0.0, 60.0, 0)
 }
 
 test "no leg crosses a restart, but the points and legs on both sides count" {
-  var trip = Trip(parked(0.0, 0.0), Settings { surprises_must_agree: each(false, true) })
-  trip.drive(List.filled_by(6, i => (F64(10 + i), 5000.0, 10.0 * F64(i))))
+  var trip = Trip(parked(), Settings { surprises_must_agree: each(false, true) })
+  trip.drive(List.filled_by(6, i => Fix(F64(10 + i), 5000.0, 10.0 * F64(i))))
   points = trip.history()
   expect points.find_last_where(point => point.is_start) == 10
   restart = points[10].estimate
@@ -219,7 +201,7 @@ test "no leg crosses a restart, but the points and legs on both sides count" {
 
 // A van goes east until time 20, and then north. The reading at 23 restarts its track.
 const sharp_turn: List<Fix> =
-  List.filled_by(31, i => { (F64(i), 20.0 * F64(min(i, 20)), 20.0 * F64(max(i - 20, 0))) })
+  List.filled_by(31, i => Fix(F64(i), 20.0 * F64(min(i, 20)), 20.0 * F64(max(i - 20, 0))))
 
 test "a van isn't carried straight on past a sharp turn" {
   trip = Trip(sharp_turn)
@@ -235,7 +217,7 @@ test "a van that passed a door during a break isn't reported like one that never
 
 // A van goes east at 10 meters a second, and reports every ten seconds.
 fn eastward(count: Size) -> List<Fix> {
-  List.filled_by(count, i => (10.0 * F64(i), 100.0 * F64(i), 0.0))
+  List.filled_by(count, i => Fix(10.0 * F64(i), 100.0 * F64(i), 0.0))
 }
 
 test "a pass from the end of a trip isn't reported like one from all of it" {
@@ -259,14 +241,14 @@ test "a history of one point begins and ends there" {
 }
 
 test "a restart counts even with no time before it" {
-  trip = Trip(parked(0.0, 0.0) + List.filled(3, (9.0, 5000.0, 0.0)))
+  trip = Trip(parked() + List.filled(3, Fix(9.0, 5000.0, 0.0)))
   expect trip.searched(0.0, 0.0) == (0.0, 0.0, 0.0, 9.0, 1)
 }
 
 test "a burst of leaps makes two breaks" {
   (surprises_must_agree, distance) = each((false, 298.511), (true, 300.0))
   var fixes = eastward(16)
-  for i in 5..=7 { fixes[i].2 = 3000.0 }
+  for i in 5..=7 { fixes[i].y = 3000.0 }
   pass = Trip(fixes, Settings { surprises_must_agree }).pass(700.0, 0.0)
   expect (pass.distance.round_to(3), pass.since, pass.until, pass.restarts)
     == (distance, 0.0, 150.0, 2)
@@ -291,7 +273,7 @@ test "a pass is on the route, and no moment of the route is nearer" (seed: u32) 
     time += seconds
     x += 10.0 * seconds * heading.cos() + if rng.chance(0.05) { 1e5 } else { 0.0 }
     y += 10.0 * seconds * heading.sin()
-    trip.drive([(time, x + 4.0 * rng.normal(), y + 4.0 * rng.normal())])
+    trip.drive([Fix(time, x + 4.0 * rng.normal(), y + 4.0 * rng.normal())])
   }
 
   points = trip.history()

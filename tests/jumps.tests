@@ -2,56 +2,7 @@
 
 import random
 import ../motion { Bank, Estimate, HistoryPoint, Reading, Rival, Settings, TrackId }
-
-// A reading on the x axis, for any track.
-data Fix { time: F64, x: F64, accuracy: F64 }
-
-// Tracks that all get the same readings.
-type Crowd { bank: Bank, tracks: List<TrackId>, is_batched: Bool }
-
-// A test that calls this runs for a crowd, whose readings go through the lanes, and for a lone
-// track, whose readings don't. Each gets them in one batch, and one at a time.
-fn Crowd.new(settings: Settings = Settings {}) -> Crowd {
-  var bank = Bank.new(settings)
-  tracks = List.filled_by(each(1, 9), _ => bank.add())
-  Crowd { bank, tracks, is_batched: each(false, true) }
-}
-
-// Returns the names of the verdicts, which have to be the same for every track.
-fn Crowd.send(edit self, now: F64, fixes: [Fix]) -> Text {
-  var names = List<Text>()
-  for batch in fixes.chunks(if @is_batched { fixes.size } else { 1 }) {
-    readings = batch.flat_map(fix => @tracks.map(track => {
-      Reading { track, time: fix.time, x: fix.x, y: 0.0, accuracy: fix.accuracy }
-    }))
-
-    for verdicts in @bank.update(now, readings).verdicts.chunks(@tracks.size) {
-      expect verdicts.all(verdict => verdict == verdicts[0])
-      names.push(verdicts[0].name)
-    }
-  }
-
-  names.join(" ")
-}
-
-// A crowd that has stood at the origin until time 9.
-fn parked(settings: Settings = Settings {}) -> Crowd {
-  var crowd = Crowd.new(settings)
-  _ = crowd.send(9.0, List.filled_by(10, i => Fix { time: F64(i), x: 0.0, accuracy: 4.0 }))
-  crowd
-}
-
-// Sends each x and accuracy, a second apart from time 10.
-fn Crowd.follow(edit self, steps: [(F64, F64)]) -> Text {
-  @send(
-    F64(9 + steps.size),
-    List.filled_by(steps.size, i => {
-      Fix { time: F64(10 + i), x: steps[i].0, accuracy: steps[i].1 }
-    }),
-  )
-}
-
-fn Crowd.estimate(self) -> Estimate { @bank.estimate(@tracks[0]) else panic("no estimate") }
+import ./helpers { Crowd, Fix, parked }
 
 fn at_rest(time: F64, x: F64) -> Estimate {
   Estimate { time, x, y: 0.0, vx: 0.0, vy: 0.0, position_error: 4.0, velocity_error: 30.0 }
@@ -60,61 +11,61 @@ fn at_rest(time: F64, x: F64) -> Estimate {
 const leap = (1000.0, 4.0)
 
 test "vague readings between the sharp ones don't hide a jump" {
-  var crowd = parked()
+  var crowd = Crowd(parked())
   expect crowd.follow([leap, (1000.0, 500.0), leap, (1000.0, 500.0), leap])
     == "outlier corrected outlier corrected restarted"
   expect crowd.estimate() == at_rest(14.0, 1000.0)
 }
 
 test "a reading clears the count if the gate times its accuracy is under the miss" {
-  var crowd = parked()
+  var crowd = Crowd(parked())
   expect crowd.follow([leap, (0.0, 249.0), leap, (0.0, 249.0), leap])
     == "outlier corrected outlier corrected outlier"
   expect crowd.estimate().distance_to(0.0, 0.0) == 0.0
 }
 
 test "it doesn't if the two are equal" {
-  var crowd = parked()
+  var crowd = Crowd(parked())
   expect crowd.follow([leap, (0.0, 250.0), leap, (0.0, 250.0), leap])
     == "outlier corrected outlier corrected restarted"
 }
 
 test "a sharp reading still clears the count after a vague one" {
-  var crowd = parked()
+  var crowd = Crowd(parked())
   expect crowd.follow([leap, leap, (0.0, 500.0), (0.0, 4.0), leap, leap])
     == "outlier outlier corrected corrected outlier outlier"
 }
 
 test "only the latest surprise's miss matters" {
   (first, second, verdict) = each((5000.0, 1000.0, "restarted"), (1000.0, 5000.0, "outlier"))
-  var crowd = parked()
+  var crowd = Crowd(parked())
   expect crowd.follow([(first, 4.0), (second, 4.0), (0.0, 500.0), leap])
     == "outlier outlier corrected {verdict}"
 }
 
-fn fixes_at(times: [F64], x: F64) -> List<Fix> { times.map(time => Fix { time, x, accuracy: 4.0 }) }
+fn fixes_at(times: [F64], x: F64) -> List<Fix> { times.map(time => Fix(time, x)) }
 
 test "a reading within the slack is used, and the estimate is at its time" {
-  var crowd = Crowd.new(Settings { clock_slack: 2.0 })
+  var crowd = Crowd([], Settings { clock_slack: 2.0 })
   expect crowd.send(10.0, fixes_at([12.0, 12.5, 11.0], 5.0)) == "started early late"
   expect crowd.estimate() == at_rest(12.0, 5.0)
   expect crowd.bank.forecast(crowd.tracks[0], 1.0)?.time == 13.0
 }
 
 test "there's no slack by default" {
-  var crowd = Crowd.new()
+  var crowd = Crowd([])
   expect crowd.send(10.0, fixes_at([12.0, 12.5, 11.0], 5.0)) == "early early early"
 }
 
 test "a surprise counts within the slack, and not after it" {
-  var crowd = parked(Settings { clock_slack: 2.0 })
+  var crowd = Crowd(parked(), Settings { clock_slack: 2.0 })
   expect crowd.send(10.0, fixes_at([10.0, 11.0, 12.5, 12.0], 1000.0))
     == "outlier outlier early restarted"
 }
 
 test "the slack's end is on time, to the last bit" {
   clock_slack = each(0.0, 0.1, 2.0, 1e15)
-  var crowd = parked(Settings { clock_slack })
+  var crowd = Crowd(parked(), Settings { clock_slack })
   end = 10.0 + clock_slack
   if end > 1e15 {
     // No slack makes a time valid that's out of range.
@@ -137,12 +88,12 @@ fn rounded(estimate: Estimate) -> Text {
 
 test "a burst of leaps restarts a track only if they needn't agree" {
   (surprises_must_agree, ending) = each((true, "outlier corrected"), (false, "restarted outlier"))
-  var crowd = parked(Settings { surprises_must_agree })
+  var crowd = Crowd(parked(), Settings { surprises_must_agree })
   expect crowd.leap_to([1000.0, -2000.0, 3000.0, 0.0]) == "outlier outlier {ending}"
 }
 
 test "surprises that agree restart a track as a new one that's given them" {
-  var crowd = parked(agreeing), fresh = Crowd.new(agreeing)
+  var crowd = Crowd(parked(), agreeing), fresh = Crowd([], agreeing)
   expect crowd.leap_to([1000.0, 1020.0, 1040.0]) == "outlier outlier restarted"
   expect rounded(crowd.estimate()) == "1039.831 ± 3.652 at 19.853 ± 3.252"
   expect fresh.leap_to([1000.0, 1020.0, 1040.0]) == "started corrected corrected"
@@ -157,7 +108,7 @@ test "surprises that agree restart a track as a new one that's given them" {
 }
 
 test "a leap among surprises that agree makes them begin again" {
-  var crowd = parked(agreeing)
+  var crowd = Crowd(parked(), agreeing)
   expect crowd.leap_to([1000.0, 1000.0, 5000.0, 1000.0, 1000.0, 1000.0])
     == "outlier outlier outlier outlier outlier restarted"
   expect rounded(crowd.estimate()).starts_with("1000.000 ± 3.652 ")
@@ -168,22 +119,22 @@ fn copies_and_stragglers() -> List<Fix> {
 }
 
 test "copies and stragglers count toward neither kind of restart" {
-  var crowd = parked(Settings { ..agreeing, surprises_to_give_up: each(3, 10) })
+  var crowd = Crowd(parked(), Settings { ..agreeing, surprises_to_give_up: each(3, 10) })
   expect crowd.send(13.0, copies_and_stragglers())
     == "outlier outlier outlier outlier outlier restarted"
   expect rounded(crowd.estimate()).starts_with("1000.000 ± 3.423 ")
 }
 
 test "a straggler doesn't become the latest miss" {
-  var crowd = parked(agreeing)
-  vague = Fix { time: 12.0, x: 0.0, accuracy: 500.0 }
+  var crowd = Crowd(parked(), agreeing)
+  vague = Fix(12.0, 0.0, accuracy: 500.0)
   fixes =
     fixes_at([11.0], 1000.0) + fixes_at([10.0], 5000.0) + [vague] + fixes_at([13.0, 14.0], 1000.0)
   expect crowd.send(14.0, fixes) == "outlier outlier corrected outlier restarted"
 }
 
 test "vague corrections don't stop surprises from agreeing" {
-  var crowd = parked(agreeing)
+  var crowd = Crowd(parked(), agreeing)
   expect crowd.follow([leap, (500.0, 500.0), leap, (500.0, 500.0), leap])
     == "outlier corrected outlier corrected restarted"
   expect crowd.estimate().x == 1000.0 and crowd.estimate().vx == 0.0
@@ -192,32 +143,26 @@ test "vague corrections don't stop surprises from agreeing" {
 
 test "a track gives up on surprises that never agree, though not before it could restart" {
   (surprises_to_give_up, count) = each((agreeing.surprises_to_give_up, 10), (1, 3))
-  var crowd = parked(Settings { ..agreeing, surprises_to_give_up })
+  var crowd = Crowd(parked(), Settings { ..agreeing, surprises_to_give_up })
   xs = List.filled_by(count, i => if i % 2 == 0 { 1000.0 } else { -1000.0 })
   expect crowd.leap_to(xs) == "outlier ".repeat(count - 1) + "restarted"
   expect crowd.estimate() == at_rest(F64(9 + count), xs[count - 1])
 }
 
 test "a track that gives up becomes its rival too" {
-  var crowd = parked(Settings { ..agreeing, surprises_to_give_up: 4 })
+  var crowd = Crowd(parked(), Settings { ..agreeing, surprises_to_give_up: 4 })
   expect crowd.leap_to([1000.0, 1000.0, -1000.0, -1000.0]) == "outlier outlier outlier restarted"
   expect rounded(crowd.estimate()).starts_with("-1000.000 ± 3.966 ")
 }
 
 test "an object that's too fast for a new track restarts only by giving up" {
-  var crowd = parked(agreeing)
+  var crowd = Crowd(parked(), agreeing)
   expect crowd.leap_to(List.filled_by(10, i => 1000.0 + 200.0 * F64(i)))
     == "outlier ".repeat(9) + "restarted"
 }
 
-// It has to be the same for every track.
-fn Crowd.rival(self) -> Rival? {
-  expect @tracks.all(track => @bank.rival(track) == @bank.rival(@tracks[0]))
-  @bank.rival(@tracks[0])
-}
-
 test "a burst leaves a rival at its last leap, until a good reading ends it" {
-  var crowd = parked(agreeing)
+  var crowd = Crowd(parked(), agreeing)
   expect crowd.rival() is none
   _ = crowd.leap_to([1000.0, -2000.0, 3000.0])
   expect crowd.estimate().x == 0.0
@@ -226,13 +171,13 @@ test "a burst leaves a rival at its last leap, until a good reading ends it" {
 }
 
 test "with agreement off, there's never a rival" {
-  var crowd = parked()
+  var crowd = Crowd(parked())
   _ = crowd.leap_to([1000.0, -2000.0, 3000.0, 0.0].first_items(each(1..=4)))
   expect crowd.rival() is none
 }
 
 test "a rival learns a velocity, coasts to now, and ends at the restart" {
-  var crowd = parked(agreeing)
+  var crowd = Crowd(parked(), agreeing)
   _ = crowd.leap_to([1000.0, 1020.0])
   expect crowd.rival() is some(rival)
     and rival.readings == 2
@@ -246,33 +191,33 @@ test "a rival learns a velocity, coasts to now, and ends at the restart" {
 
 test "a rival counts only the latest surprises that agree" {
   count = each(1..=5)
-  var crowd = parked(agreeing)
+  var crowd = Crowd(parked(), agreeing)
   _ = crowd.leap_to([1000.0, 1000.0, 5000.0, 1000.0, 1000.0].first_items(count))
   expect crowd.rival()?.readings == [1, 2, 1, 1, 2][count - 1]
 }
 
 test "a rival doesn't count copies or stragglers" {
   count = each(1..=5)
-  var crowd = parked(Settings { ..agreeing, surprises_to_give_up: each(3, 10) })
+  var crowd = Crowd(parked(), Settings { ..agreeing, surprises_to_give_up: each(3, 10) })
   _ = crowd.send(12.0, copies_and_stragglers().first_items(count))
   expect crowd.rival()?.readings == [1, 1, 1, 2, 2][count - 1]
 }
 
 test "a sharp correction ends the rival, and the next surprise begins another" {
-  var crowd = parked(agreeing)
+  var crowd = Crowd(parked(), agreeing)
   expect crowd.leap_to([1000.0, 1000.0, 0.0, 1000.0]) == "outlier outlier corrected outlier"
   expect crowd.rival() == Rival { estimate: at_rest(13.0, 1000.0), readings: 1 }
 }
 
 test "vague, late, early and invalid readings leave the rival as it was" {
   (fix, verdict) = each(
-    (Fix { time: 11.0, x: 1000.0, accuracy: 500.0 }, "corrected"),
-    (Fix { time: 8.0, x: 1000.0, accuracy: 4.0 }, "late"),
-    (Fix { time: 12.0, x: 1000.0, accuracy: 4.0 }, "early"),
-    (Fix { time: 11.0, x: 1000.0, accuracy: 0.0 }, "invalid"),
+    (Fix(11.0, 1000.0, accuracy: 500.0), "corrected"),
+    (Fix(8.0, 1000.0), "late"),
+    (Fix(12.0, 1000.0), "early"),
+    (Fix(11.0, 1000.0, accuracy: 0.0), "invalid"),
   )
 
-  var crowd = parked(agreeing)
+  var crowd = Crowd(parked(), agreeing)
   _ = crowd.send(11.0, fixes_at([10.0], 1000.0))
   before = crowd.rival()
   expect before is not none and crowd.send(11.0, [fix]) == verdict and crowd.rival() == before
@@ -280,13 +225,13 @@ test "vague, late, early and invalid readings leave the rival as it was" {
 
 test "a surprise agrees just if it's inside the rival's gate" {
   (x, expected) = each((1122.0, (2, "1119.909")), (1123.0, (1, "1123.000")))
-  var crowd = parked(agreeing)
+  var crowd = Crowd(parked(), agreeing)
   expect crowd.leap_to([1000.0, x]) == "outlier outlier"
   expect crowd.rival() is some(rival) and (rival.readings, rival.estimate.x.to_fixed(3)) == expected
 }
 
 test "a rival can be ahead of now, and goes with its track" {
-  var crowd = parked(Settings { ..agreeing, clock_slack: 2.0 })
+  var crowd = Crowd(parked(), Settings { ..agreeing, clock_slack: 2.0 })
   expect crowd.send(10.0, fixes_at([12.0], 1000.0)) == "outlier" and crowd.estimate().time == 10.0
   expect crowd.rival() == Rival { estimate: at_rest(12.0, 1000.0), readings: 1 }
 
@@ -298,7 +243,7 @@ test "a rival can be ahead of now, and goes with its track" {
 }
 
 test "a rival that's dated ahead holds off a restart until its time has passed" {
-  var crowd = parked(Settings { ..agreeing, clock_slack: 20.0, surprises_to_give_up: 4 })
+  var crowd = Crowd(parked(), Settings { ..agreeing, clock_slack: 20.0, surprises_to_give_up: 4 })
   expect crowd.send(10.0, fixes_at([20.0], -5000.0)) == "outlier"
   expect crowd.leap_to(List.filled(14, 5000.0)) == "outlier ".repeat(13) + "restarted"
 }

@@ -1,0 +1,86 @@
+// What the tests share: short ways to write readings, and banks to send them to.
+
+import ../motion { Bank, Estimate, HistoryPoint, Pass, Reading, Rival, Settings, TrackId }
+
+// A reading for whichever tracks a Trip or a Crowd has.
+pub data Fix { time: F64, x: F64, y: F64, accuracy: F64 }
+
+pub fn Fix.new(time: F64, x: F64, y: F64 = 0.0, accuracy: F64 = 4.0) -> Fix {
+  Fix { time, x, y, accuracy }
+}
+
+fn Fix.reading(self, track: TrackId) -> Reading {
+  Reading { track, time: @time, x: @x, y: @y, accuracy: @accuracy }
+}
+
+// An object stands still, and reports each second from time 0 to 9.
+pub fn parked(x: F64 = 0.0, y: F64 = 0.0) -> List<Fix> {
+  List.filled_by(10, i => Fix(F64(i), x, y))
+}
+
+// A bank with one track.
+pub data Trip { bank: Bank, track: TrackId }
+
+pub fn Trip.new(fixes: [Fix], settings: Settings = Settings {}) -> Trip {
+  var bank = Bank.new(settings)
+  track = bank.add()
+  var trip = Trip { bank, track }
+  trip.drive(fixes)
+  trip
+}
+
+// Sends each fix by itself, at its own time.
+pub fn Trip.drive(edit self, fixes: [Fix]) {
+  for fix in fixes { _ = @bank.update(fix.time, [fix.reading(@track)]) }
+}
+
+pub fn Trip.history(self) -> List<HistoryPoint> { @bank.history(@track) else panic("no track") }
+
+pub fn Trip.at(self, time: F64) -> Estimate {
+  @bank.smoothed_at(@track, time) else panic("no smoothed estimate")
+}
+
+pub fn Trip.pass(self, x: F64, y: F64) -> Pass {
+  @bank.closest_pass(@track, x, y) else panic("no pass")
+}
+
+// Tracks that all get the same readings.
+pub data Crowd { bank: Bank, tracks: List<TrackId>, is_batched: Bool }
+
+// A test that calls this runs for a crowd, whose readings go through the lanes, and for a lone
+// track, whose readings don't. Each gets them in one batch, and one at a time.
+pub fn Crowd.new(fixes: [Fix], settings: Settings = Settings {}) -> Crowd {
+  var bank = Bank.new(settings)
+  tracks = List.filled_by(each(1, 9), _ => bank.add())
+  var crowd = Crowd { bank, tracks, is_batched: each(false, true) }
+  if fixes.last() is some(last) { _ = crowd.send(last.time, fixes) }
+  crowd
+}
+
+// Returns the names of the verdicts, which have to be the same for every track.
+pub fn Crowd.send(edit self, now: F64, fixes: [Fix]) -> Text {
+  var names = List<Text>()
+  for batch in fixes.chunks(if @is_batched { fixes.size } else { 1 }) {
+    readings = batch.flat_map(fix => @tracks.map(track => fix.reading(track)))
+    for verdicts in @bank.update(now, readings).verdicts.chunks(@tracks.size) {
+      expect verdicts.all(verdict => verdict == verdicts[0])
+      names.push(verdicts[0].name)
+    }
+  }
+
+  names.join(" ")
+}
+
+// Sends each x and accuracy, a second apart from time 10.
+pub fn Crowd.follow(edit self, steps: [(F64, F64)]) -> Text {
+  fixes = List.filled_by(steps.size, i => Fix(F64(10 + i), steps[i].0, accuracy: steps[i].1))
+  @send(F64(9 + steps.size), fixes)
+}
+
+pub fn Crowd.estimate(self) -> Estimate { @bank.estimate(@tracks[0]) else panic("no estimate") }
+
+// It has to be the same for every track.
+pub fn Crowd.rival(self) -> Rival? {
+  expect @tracks.all(track => @bank.rival(track) == @bank.rival(@tracks[0]))
+  @bank.rival(@tracks[0])
+}
