@@ -1,8 +1,5 @@
 import ./inputs { TrackId }
-
-fn reading_at(time: F64, x: F64) -> Reading {
-  Reading { track: TrackId { slot: 0, serial: 1 }, time, x, y: 0.0, accuracy: 1.0 }
-}
+import ./tests/helpers { lone, reading_at }
 
 fn judge(filter: Filter, reading: Reading, settings: Settings = Settings {}) -> (Filter, Verdict) {
   step(filter, reading, 100.0, settings)
@@ -17,13 +14,13 @@ fn Filter.offer(edit self, reading: Reading, settings: Settings = Settings {}) -
 // A filter that has seen its object stand at 0 until time 9.
 fn settled() -> Filter {
   var filter = Filter { serial: 1 }
-  for time in 0..10 { _ = filter.offer(reading_at(F64(time), 0.0)) }
+  for time in 0..10 { _ = filter.offer(reading_at(lone, F64(time), 0.0)) }
   filter
 }
 
 test "the first reading starts a track, wherever and whenever it is" {
   var filter = Filter { serial: 1 }
-  expect filter.offer(reading_at(-50.0, 7e6)) == :started
+  expect filter.offer(reading_at(lone, -50.0, 7e6)) == :started
   expect filter.state.x == 7e6 and filter.state.vx == 0.0 and filter.state.time == -50.0
 }
 
@@ -32,30 +29,30 @@ test "surprises leave the estimate alone, until one too many restarts the track"
   settings = Settings { surprises_to_restart: limit }
   var filter = settled()
   for i in 1..limit {
-    expect filter.offer(reading_at(F64(9 + i), 5000.0), settings) == :outlier
+    expect filter.offer(reading_at(lone, F64(9 + i), 5000.0), settings) == :outlier
     expect filter.state == settled().state
   }
 
-  expect filter.offer(reading_at(20.0, 5000.0), settings) == :restarted
+  expect filter.offer(reading_at(lone, 20.0, 5000.0), settings) == :restarted
   expect filter.state.x == 5000.0 and filter.state.vx == 0.0 and filter.surprises == 0
-  expect filter.offer(reading_at(21.0, 5010.0), settings) == :corrected
+  expect filter.offer(reading_at(lone, 21.0, 5010.0), settings) == :corrected
 }
 
 test "a good reading clears the count of surprises" {
   var filter = settled()
   for i in 0..12 {
     (x, verdict) = if i % 3 == 2 { (0.0, Verdict.corrected) } else { (5000.0, Verdict.outlier) }
-    expect filter.offer(reading_at(F64(10 + i), x)) == verdict
+    expect filter.offer(reading_at(lone, F64(10 + i), x)) == verdict
   }
 }
 
 test "the gate widens during a gap" {
-  expect judge(settled(), reading_at(10.0, 200.0)).1 == :outlier
-  expect judge(settled(), reading_at(40.0, 200.0)).1 == :corrected
+  expect judge(settled(), reading_at(lone, 10.0, 200.0)).1 == :outlier
+  expect judge(settled(), reading_at(lone, 40.0, 200.0)).1 == :corrected
 }
 
 test "an unusable reading changes nothing, even the count of surprises" {
-  good = reading_at(10.0, 0.0)
+  good = reading_at(lone, 10.0, 0.0)
   bad = each(F64.nan(), F64.infinity(), -F64.infinity(), 2e15, -2e15)
   (reading, verdict) = each(
     (Reading { ..good, time: bad }, Verdict.invalid),
@@ -74,5 +71,5 @@ test "an unusable reading changes nothing, even the count of surprises" {
 }
 
 test "a reading may be as old as the last one, and as new as now" {
-  expect judge(settled(), reading_at(each(9.0, 100.0), 0.0)).1 == :corrected
+  expect judge(settled(), reading_at(lone, each(9.0, 100.0), 0.0)).1 == :corrected
 }

@@ -1,9 +1,6 @@
 import random
 import ./models/plain
-
-fn reading_at(track: TrackId, time: F64, x: F64) -> Reading {
-  Reading { track, time, x, y: 0.0, accuracy: 1.0 }
-}
+import ./tests/helpers { reading_at }
 
 test "a report lists the accepted, rejected and restarting readings" {
   var bank = Bank.new(Settings { surprises_to_restart: 2 })

@@ -1,20 +1,19 @@
 import random
-import ./inputs { Reading, TrackId }
 import ./models/textbook
+import ./tests/helpers { lone, reading_at }
 
-fn reading_at(time: F64, x: F64, y: F64) -> Reading {
-  Reading { track: TrackId { slot: 0, serial: 1 }, time, x, y, accuracy: 1.5 }
-}
+const accuracy = 1.5
 
 test "it agrees with the textbook's smoother" (seed: u32) {
   var rng = random.new(seed)
   settings = Settings { velocity_drift: 0.2 + 3.0 * rng.float(), start_speed: 10.0 }
-  first = reading_at(0.0, rng.normal(), rng.normal())
+  first = reading_at(lone, 0.0, rng.normal(), rng.normal(), accuracy)
   var states: List<State> = [kalman.start(first, settings)]
   var beliefs: List<textbook.Belief> = [textbook.first_belief(first, settings)]
   for i in 0..8 {
     time = states[i].time + if rng.chance(0.2) { 0.0 } else { 4.0 * rng.float() }
-    reading = reading_at(time, 9.0 * time + 2.0 * rng.normal(), 2.0 * rng.normal() - time)
+    reading =
+      reading_at(lone, time, 9.0 * time + 2.0 * rng.normal(), 2.0 * rng.normal() - time, accuracy)
     states.push(states[i].predicted(time, settings).corrected(reading))
     beliefs.push(beliefs[i].predicted(time, settings).corrected(reading))
   }
@@ -29,13 +28,13 @@ test "it agrees with the textbook's smoother" (seed: u32) {
 
 test "the first state gets the velocity that the second reading revealed" {
   settings = Settings { velocity_drift: 1e-6, start_speed: 1e6 }
-  first = kalman.start(reading_at(0.0, 0.0, 0.0), settings)
-  second = first.predicted(10.0, settings).corrected(reading_at(10.0, 50.0, -20.0))
+  first = kalman.start(reading_at(lone, 0.0, 0.0, 0.0, accuracy), settings)
+  second = first.predicted(10.0, settings).corrected(reading_at(lone, 10.0, 50.0, -20.0, accuracy))
   state = smoothed(first, second, settings)
   expect (state.vx - 5.0).abs() < 1e-9 and (state.vy + 2.0).abs() < 1e-9
 
   // That's the variance of a slope through two points.
-  expect (state.velocity_variance() - 2.0 * 1.5 * 1.5 / 100.0).abs() < 1e-9
+  expect (state.velocity_variance() - 2.0 * accuracy * accuracy / 100.0).abs() < 1e-9
 }
 
 test "a third is rounded just as a division would round it" (seed: u32) {

@@ -5,21 +5,12 @@
 import random
 import ./motion { Bank, Estimate, Reading, Settings, TrackId, Verdict }
 import ./models/plain_bank { PlainBank }
+import ./tests/extremes { any_number, any_scale }
 
 // These are on both sides of where the ring grows, an archive begins and a replay needs more lanes.
 const history_sizes: List<Size> = [0, 1, 3, 8, 32, 33, 37, 38, 41, 90, 1 << 56]
 
 const batches = 150
-
-fn any_scale(edit rng: random.Rng) -> F64 {
-  [1e-15, 1e15, 1.0, 10.0.pow(29.0 * rng.float() - 14.5)][rng.below(4)]
-}
-
-fn any_number(edit rng: random.Rng) -> F64 {
-  odd = [0.0, 5e-324, 1e-200, 1e300, F64.infinity(), F64.nan()]
-  size = if rng.chance(0.2) { odd[rng.below(odd.size)] } else { any_scale(edit rng) }
-  if rng.chance(0.5) { size } else { -size }
-}
 
 // An extreme reading is usually at the origin, since few others would be inside the gate.
 fn any_reading(edit rng: random.Rng, track: TrackId, time: F64, is_extreme: Bool) -> Reading {

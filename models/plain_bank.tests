@@ -1,4 +1,5 @@
 import random
+import ../tests/extremes { any_scale, any_valid_number }
 
 // A real bank and a plain one that are given the same calls. `ids` includes the removed ones.
 type Pair { bank: Bank, model: PlainBank, ids: List<TrackId> = [] }
@@ -125,20 +126,6 @@ test "a shuttle's passes are the plain bank's, however nearly they tie" (seed: u
   }
 }
 
-fn any_scale(edit rng: random.Rng) -> F64 {
-  [1e-15, 1e15, 1.0, 10.0.pow(29.0 * rng.float() - 14.5)][rng.below(4)]
-}
-
-fn any_number(edit rng: random.Rng) -> F64 {
-  size = if rng.chance(0.3) {
-    [0.0, 0.0, 5e-324, 1e-200][rng.below(4)]
-  } else {
-    any_scale(edit rng)
-  }
-
-  if rng.chance(0.5) { size } else { -size }
-}
-
 test "extreme settings and readings get the plain bank's answers" (seed: u32) {
   surprises_must_agree = each(false, true)
   var rng = random.new(seed)
@@ -152,17 +139,17 @@ test "extreme settings and readings get the plain bank's answers" (seed: u32) {
 
     pair.add()
     track = pair.ids[0]
-    var times = List.filled_by(rng.below(50), _ => any_number(edit rng))
+    var times = List.filled_by(rng.below(50), _ => any_valid_number(edit rng))
     times.sort_by(time => time)
     pair.update(1e15, times.map(time => Reading {
       track,
       time,
-      x: if rng.chance(0.5) { 0.0 } else { any_number(edit rng) },
+      x: if rng.chance(0.5) { 0.0 } else { any_valid_number(edit rng) },
       y: if rng.chance(0.5) { 0.0 } else { -0.0 },
       accuracy: any_scale(edit rng),
     }))
 
-    for _ in 0..3 { pair.compare(track, any_number(edit rng)) }
-    pair.compare_pass(track, any_number(edit rng), any_number(edit rng))
+    for _ in 0..3 { pair.compare(track, any_valid_number(edit rng)) }
+    pair.compare_pass(track, any_valid_number(edit rng), any_valid_number(edit rng))
   }
 }

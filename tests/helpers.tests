@@ -1,17 +1,26 @@
 // What the tests share: short ways to write readings, and banks to send them to.
 
+import ../filter { Filter }
+import ../filters { Filters }
 import ../motion { Bank, Estimate, HistoryPoint, Pass, Reading, Rival, Settings, TrackId }
+import ../trails { Trails }
 
-// A reading for whichever tracks a Trip or a Crowd has.
+// The track of a filter that's in no bank.
+pub const lone = TrackId { slot: 0, serial: 1 }
+
+pub fn reading_at(track: TrackId, time: F64, x: F64, y: F64 = 0.0, accuracy: F64 = 1.0) -> Reading {
+  Reading { track, time, x, y, accuracy }
+}
+
+// A reading for whichever tracks a Trip or a Crowd has. Unlike one from `reading_at`, it's ± 4
+// unless it says otherwise.
 pub data Fix { time: F64, x: F64, y: F64, accuracy: F64 }
 
 pub fn Fix.new(time: F64, x: F64, y: F64 = 0.0, accuracy: F64 = 4.0) -> Fix {
   Fix { time, x, y, accuracy }
 }
 
-fn Fix.reading(self, track: TrackId) -> Reading {
-  Reading { track, time: @time, x: @x, y: @y, accuracy: @accuracy }
-}
+fn Fix.reading(self, track: TrackId) -> Reading { reading_at(track, @time, @x, @y, @accuracy) }
 
 // An object stands still, and reports each second from time 0 to 9.
 pub fn parked(x: F64 = 0.0, y: F64 = 0.0) -> List<Fix> {
@@ -83,4 +92,26 @@ pub fn Crowd.estimate(self) -> Estimate { @bank.estimate(@tracks[0]) else panic(
 pub fn Crowd.rival(self) -> Rival? {
   expect @tracks.all(track => @bank.rival(track) == @bank.rival(@tracks[0]))
   @bank.rival(@tracks[0])
+}
+
+// What a bank holds, for tests of the code below it.
+pub data Parts { filters: Filters, trails: Trails, tracks: List<TrackId> }
+
+// Each track begins as `first`, but with a serial of its own.
+pub fn Parts.new(count: Size, first: Filter) -> Parts {
+  var parts = Parts {
+    filters: Filters {},
+    trails: Trails.new(Settings {}.history_size),
+    tracks: [],
+  }
+
+  parts.trails.add_slot()  // For the spare.
+  for serial in 1..=count {
+    parts.trails.add_slot()
+    slot = parts.filters.add_slot()
+    parts.filters.set(slot, Filter { ..first, serial }, trails.empty)
+    parts.tracks.push(TrackId { slot, serial })
+  }
+
+  parts
 }

@@ -5,6 +5,7 @@ import ../motion { Bank, Estimate, Reading, Settings, TrackId, Verdict }
 import ../filter { Filter }
 import ../models/plain
 import ../models/textbook
+import ./extremes { any_number, any_scale }
 
 // An object that moves just as the filter assumes.
 data Truth { x: F64 = 0.0, y: F64 = 0.0, vx: F64 = 0.0, vy: F64 = 0.0 }
@@ -115,16 +116,6 @@ test "a track among neighbors that come, go and misbehave is the same as one alo
     expect crowd.estimate(in_crowd) == alone.estimate(by_itself)
     expect crowd.history(in_crowd) == alone.history(by_itself)
   }
-}
-
-fn any_scale(edit rng: random.Rng) -> F64 {
-  [1e-15, 1e15, 1.0, 10.0.pow(29.0 * rng.float() - 14.5)][rng.below(4)]
-}
-
-fn any_number(edit rng: random.Rng) -> F64 {
-  odd = [0.0, 5e-324, 1e-200, 1e300, F64.infinity(), F64.nan()]
-  size = if rng.chance(0.2) { odd[rng.below(odd.size)] } else { any_scale(edit rng) }
-  if rng.chance(0.5) { size } else { -size }
 }
 
 test "with one accuracy, a correction clears even the nearest possible surprise" (seed: u32) {
