@@ -1,7 +1,7 @@
 import random
 import ./models/plain_smoother
 import ./trails { Point, Trails }
-import ./tests/helpers { Fix, Trip }
+import ./tests/helpers { Fix, Trip, sharp_turn }
 
 // Moves at 10 a second with a little jitter, and has a reading each second.
 fn drive(from: Int, count: Size, offset: F64 = 0.0) -> List<Fix> {
@@ -60,6 +60,12 @@ test "nothing is known between a restart and the point before it" {
 
   // Until the restart comes, it's a forecast.
   expect Trip(jump[..12], settings).rounded(11.0) == (0.0, 0.0, 8.097)
+}
+
+test "a van isn't carried straight on past a sharp turn" {
+  trip = Trip(sharp_turn)
+  expect trip.history().last_where(point => point.is_start)?.estimate.time == 23.0
+  expect trip.bank.smoothed_at(trip.track, 21.0) is none
 }
 
 test "a restart at the same time as the point before it hides nothing" {

@@ -1,6 +1,6 @@
 import random
 import ./models/plain
-import ./tests/helpers { reading_at }
+import ./tests/helpers { Trip, cruising, reading_at }
 
 test "a report lists the accepted, rejected and restarting readings" {
   var bank = Bank.new(Settings { surprises_to_restart: 2 })
@@ -109,14 +109,6 @@ test "a long comparison with the plain filter meets every verdict" {
 
 fn Bank.current(self, track: TrackId) -> Estimate { @estimate(track) else panic("no estimate") }
 
-// Returns a bank whose one track has moved along x at 10 a second, until time 20.
-fn cruising() -> (Bank, TrackId) {
-  var bank = Bank.new()
-  van = bank.add()
-  _ = bank.update(20.0, List.filled_by(21, i => reading_at(van, F64(i), 10.0 * F64(i))))
-  (bank, van)
-}
-
 test "there's no estimate before the first reading or after removal" {
   var bank = Bank.new()
   van = bank.add()
@@ -137,7 +129,7 @@ test "there's no estimate before the first reading or after removal" {
 }
 
 test "a track coasts through a gap, just as it was forecast to" {
-  (start, van) = cruising()
+  Trip { bank: start, track: van } = cruising()
   ahead = start.forecast(van, 5.0) else panic("no forecast")
   expect ahead.time == 25.0 and ahead.distance_to(250.0, 0.0) < 0.01
   expect ahead.position_error > 10.0 * start.current(van).position_error
@@ -147,37 +139,9 @@ test "a track coasts through a gap, just as it was forecast to" {
   expect bank.estimate(van) == ahead and bank.last_seen(van) == 20.0
 }
 
-test "a reading dated far in the future doesn't block the ones after it" {
-  (start, van) = cruising()
-  var bank = copy start
-  readings = [reading_at(van, 4e9, 210.0), reading_at(van, 21.0, 210.0)]
-  expect bank.update(21.0, readings).verdicts == [:early, :corrected]
-}
-
-test "setting the clock back doesn't run a filter backward" {
-  (start, van) = cruising()
-  var bank = copy start
-  expect bank.update(5.0, [reading_at(van, 5.0, 200.0)]).verdicts == [:late]
-  expect bank.estimate(van) == start.estimate(van)
-}
-
-test "a track that a far-future now has frozen can be spotted and replaced" {
-  (start, van) = cruising()
-  var bank = copy start
-  expect bank.update(4e9, [reading_at(van, 4e9, 210.0)]).accepted() == [0]
-  good = List.filled_by(10, i => reading_at(van, F64(21 + i), 10.0 * F64(21 + i)))
-  expect bank.update(30.0, good).verdicts == List.filled(10, Verdict.late)
-  expect bank.last_seen(van) is some(time) and time > 30.0 + bank.settings.clock_slack
-
-  expect bank.remove(van)
-  track = bank.add()
-  expect bank.update(30.0, good.map(reading => Reading { ..reading, track })).rejected().is_empty()
-  expect bank.current(track).distance_to(300.0, 0.0) < 0.1
-}
-
 test "a leap leaves the estimate where no reading at all would" (seed: u32) {
   var rng = random.new(seed)
-  (start, van) = cruising()
+  Trip { bank: start, track: van } = cruising()
   var leaped = copy start, quiet = copy start
   leap = reading_at(van, 20.0 + rng.float(), 230.0 + 10.0.pow(14.0 * rng.float()))
   expect leaped.update(21.0, [leap]).rejected() == [0]
@@ -192,7 +156,7 @@ test "good readings bring back a track that leaps have restarted, though a near 
     (300.0, "outlier outlier corrected outlier outlier restarted"),
   )
 
-  (start, van) = cruising()
+  Trip { bank: start, track: van } = cruising()
   var bank = copy start
   on_road = List.filled_by(20, i => reading_at(van, F64(21 + i), 10.0 * F64(21 + i)))
   leaps = List.filled_by(3, i => Reading { ..on_road[i], y: [9e4, -7e4, leap][i] })

@@ -1,6 +1,6 @@
 import random
 import ./motion { Settings }
-import ./tests/helpers { Fix, Trip, parked }
+import ./tests/helpers { Fix, Trip, parked, sharp_turn }
 
 // The time, x, y and distance, to three places.
 fn Trip.rounded(self, x: F64, y: F64) -> (F64, F64, F64, F64) {
@@ -197,16 +197,6 @@ test "no leg crosses a restart, but the points and legs on both sides count" {
 
   after = trip.pass(5003.0, 25.0)
   expect 12.0 < after.time < 13.0 and after.distance == 3.0
-}
-
-// A van goes east until time 20, and then north. The reading at 23 restarts its track.
-const sharp_turn: List<Fix> =
-  List.filled_by(31, i => Fix(F64(i), 20.0 * F64(min(i, 20)), 20.0 * F64(max(i - 20, 0))))
-
-test "a van isn't carried straight on past a sharp turn" {
-  trip = Trip(sharp_turn)
-  expect trip.history().last_where(point => point.is_start)?.estimate.time == 23.0
-  expect trip.bank.smoothed_at(trip.track, 21.0) is none
 }
 
 test "a van that passed a door during a break isn't reported like one that never came" {

@@ -22,9 +22,20 @@ pub fn Fix.new(time: F64, x: F64, y: F64 = 0.0, accuracy: F64 = 4.0) -> Fix {
 
 fn Fix.reading(self, track: TrackId) -> Reading { reading_at(track, @time, @x, @y, @accuracy) }
 
+pub fn fixes_at(times: [F64], x: F64) -> List<Fix> { times.map(time => Fix(time, x)) }
+
 // An object stands still, and reports each second from time 0 to 9.
 pub fn parked(x: F64 = 0.0, y: F64 = 0.0) -> List<Fix> {
   List.filled_by(10, i => Fix(F64(i), x, y))
+}
+
+// A van goes east until time 20, and then north. The reading at 23 restarts its track.
+pub const sharp_turn: List<Fix> =
+  List.filled_by(31, i => Fix(F64(i), 20.0 * F64(min(i, 20)), 20.0 * F64(max(i - 20, 0))))
+
+// The estimate of a track that has just started at a Fix.
+pub fn at_rest(time: F64, x: F64) -> Estimate {
+  Estimate { time, x, y: 0.0, vx: 0.0, vy: 0.0, position_error: 4.0, velocity_error: 30.0 }
 }
 
 // A bank with one track.
@@ -53,6 +64,14 @@ pub fn Trip.pass(self, x: F64, y: F64) -> Pass {
   @bank.closest_pass(@track, x, y) else panic("no pass")
 }
 
+// The track has moved along x at 10 a second, until time 20.
+pub fn cruising() -> Trip {
+  var trip = Trip([])
+  readings = List.filled_by(21, i => reading_at(trip.track, F64(i), 10.0 * F64(i)))
+  _ = trip.bank.update(20.0, readings)
+  trip
+}
+
 // Tracks that all get the same readings.
 pub data Crowd { bank: Bank, tracks: List<TrackId>, is_batched: Bool }
 
@@ -79,6 +98,9 @@ pub fn Crowd.send(edit self, now: F64, fixes: [Fix]) -> Text {
 
   names.join(" ")
 }
+
+// A step that's far outside a parked track's gate.
+pub const leap = (1000.0, 4.0)
 
 // Sends each x and accuracy, a second apart from time 10.
 pub fn Crowd.follow(edit self, steps: [(F64, F64)]) -> Text {
