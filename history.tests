@@ -1,7 +1,7 @@
 import random
 import ./models/plain_smoother
 import ./trails { Point, Trails }
-import ./tests/helpers { Fix, Trip, sharp_turn }
+import ./tests/helpers { Fix, Trip, parked, sharp_turn, x_and_error }
 
 // Moves at 10 a second with a little jitter, and has a reading each second.
 fn drive(from: Int, count: Size, offset: F64 = 0.0) -> List<Fix> {
@@ -71,6 +71,33 @@ test "a van isn't carried straight on past a sharp turn" {
 test "a restart at the same time as the point before it hides nothing" {
   trip = Trip(jump[..10] + List.filled(3, Fix(9.0, 5000.0)))
   expect trip.rounded(8.5) == (0.0, 0.0, 2.569) and trip.rounded(9.0) == (5000.0, 0.0, 4.0)
+}
+
+// With agreement on, the track restarts from one rival at time 12, and from another at 15.
+fn restarted_twice(history_size: Size) -> Trip {
+  east = List.filled_by(3, i => Fix(F64(10 + i), 1000.0 + 20.0 * F64(i)))
+  west = List.filled_by(5, i => Fix(F64(13 + i), -1000.0 - 10.0 * F64(i)))
+  Trip(parked() + east + west, Settings { history_size, surprises_must_agree: true })
+}
+
+test "two restarts in a row each have their own rival's state" {
+  trip = restarted_twice(32)
+  expect trip.times_of(:restarted) == [12.0, 15.0]
+  for time in [11.0, 13.5] { expect trip.bank.smoothed_at(trip.track, time) is none }
+  expect x_and_error(trip.at(12.0)) == (1039.831, 3.652)
+  expect x_and_error(trip.at(15.0)) == (-1019.983, 2.094)
+  expect x_and_error(trip.at(20.0)) == (-1069.986, 11.595)
+  expect trip.bank.forecast(trip.track, 3.0) == trip.at(20.0)
+}
+
+test "a short history loses the first of two restarts, and so does its closest pass" {
+  (history_size, expected) =
+    each((32, (12.0, 39.831, 0.0, 2)), (4, (12.0, 39.831, 12.0, 1)), (3, (15.0, 2019.983, 15.0, 0)))
+
+  trip = restarted_twice(history_size)
+  pass = trip.pass(1000.0, 0.0)
+  expect (pass.time, pass.distance.round_to(3), pass.since, pass.restarts) == expected
+  expect (trip.bank.smoothed_at(trip.track, 12.0) is none) == (history_size == 3)
 }
 
 test "a gap is bridged from both ends" {

@@ -1,6 +1,6 @@
 import random
 import ./models/plain
-import ./tests/helpers { Trip, cruising, reading_at }
+import ./tests/helpers { Fix, Trip, cruising, reading_at, x_and_error }
 
 test "a report lists the accepted, rejected and restarting readings" {
   var bank = Bank.new(Settings { surprises_to_restart: 2 })
@@ -129,7 +129,7 @@ test "there's no estimate before the first reading or after removal" {
 }
 
 test "a track coasts through a gap, just as it was forecast to" {
-  Trip { bank: start, track: van } = cruising()
+  Trip { bank: start, track: van, .. } = cruising()
   ahead = start.forecast(van, 5.0) else panic("no forecast")
   expect ahead.time == 25.0 and ahead.distance_to(250.0, 0.0) < 0.01
   expect ahead.position_error > 10.0 * start.current(van).position_error
@@ -139,9 +139,21 @@ test "a track coasts through a gap, just as it was forecast to" {
   expect bank.estimate(van) == ahead and bank.last_seen(van) == 20.0
 }
 
+test "every copy of a repeated message counts, if it's inside the gate" {
+  (copies, expected, since) = each((1, (105.058, 3.18), 0.0), (100, (107.954, 0.399), 10.0))
+  fixes =
+    List.filled_by(10, i => Fix(F64(i), 10.0 * F64(i))) + List.filled(copies, Fix(10.0, 108.0))
+  trip = Trip(fixes, Settings { surprises_must_agree: each(false, true) })
+  expect trip.times_of(:corrected).count(time => time == 10.0) == copies
+  expect x_and_error(trip.estimate()) == expected
+
+  pass = trip.pass(0.0, 0.0)
+  expect (pass.since, pass.until) == (since, 10.0)
+}
+
 test "a leap leaves the estimate where no reading at all would" (seed: u32) {
   var rng = random.new(seed)
-  Trip { bank: start, track: van } = cruising()
+  Trip { bank: start, track: van, .. } = cruising()
   var leaped = copy start, quiet = copy start
   leap = reading_at(van, 20.0 + rng.float(), 230.0 + 10.0.pow(14.0 * rng.float()))
   expect leaped.update(21.0, [leap]).rejected() == [0]
@@ -156,7 +168,7 @@ test "good readings bring back a track that leaps have restarted, though a near 
     (300.0, "outlier outlier corrected outlier outlier restarted"),
   )
 
-  Trip { bank: start, track: van } = cruising()
+  Trip { bank: start, track: van, .. } = cruising()
   var bank = copy start
   on_road = List.filled_by(20, i => reading_at(van, F64(21 + i), 10.0 * F64(21 + i)))
   leaps = List.filled_by(3, i => Reading { ..on_road[i], y: [9e4, -7e4, leap][i] })

@@ -1,6 +1,6 @@
 import random
 import ./motion { Settings }
-import ./tests/helpers { Fix, Trip, parked, sharp_turn }
+import ./tests/helpers { Fix, Trip, parked, sharp_turn, x_and_error }
 
 // The time, x, y and distance, to three places.
 fn Trip.rounded(self, x: F64, y: F64) -> (F64, F64, F64, F64) {
@@ -199,10 +199,11 @@ test "no leg crosses a restart, but the points and legs on both sides count" {
   expect 12.0 < after.time < 13.0 and after.distance == 3.0
 }
 
-test "a van that passed a door during a break isn't reported like one that never came" {
-  stayed_away = Trip(sharp_turn[..21])
-  expect stayed_away.rounded(400.0, 30.0) == Trip(sharp_turn).rounded(400.0, 30.0)
-  expect stayed_away.pass(400.0, 30.0) != Trip(sharp_turn).pass(400.0, 30.0)
+test "only what was searched tells a door passed during a break from one that was never reached" {
+  (turned, stayed_away) = (Trip(sharp_turn), Trip(sharp_turn[..21]))
+  expect turned.rounded(400.0, 30.0) == stayed_away.rounded(400.0, 30.0)
+  expect turned.searched(400.0, 30.0) == (20.0, 30.0, 0.0, 30.0, 1)
+  expect stayed_away.searched(400.0, 30.0) == (20.0, 30.0, 0.0, 20.0, 0)
 }
 
 // A van goes east at 10 meters a second, and reports every ten seconds.
@@ -210,9 +211,10 @@ fn eastward(count: Size) -> List<Fix> {
   List.filled_by(count, i => Fix(10.0 * F64(i), 100.0 * F64(i), 0.0))
 }
 
-test "a pass from the end of a trip isn't reported like one from all of it" {
-  whole = Trip(eastward(60), Settings { history_size: 100 })
-  expect Trip(eastward(60)).pass(4050.0, 20.0) != whole.pass(4050.0, 20.0)
+test "a pass says whether it's from the end of a trip or from all of it" {
+  (history_size, since) = each((32, 280.0), (100, 0.0))
+  trip = Trip(eastward(60), Settings { history_size })
+  expect trip.searched(4050.0, 20.0) == (405.0, 20.0, since, 590.0, 0)
 }
 
 test "a restart counts unless it's the history's first point" {
@@ -251,6 +253,27 @@ test "a pass says when its history begins and ends, whatever the time is now" {
   var trip = Trip(eastward(60), Settings { history_size })
   _ = trip.bank.update(700.0, [])
   expect trip.searched(1000.0, 0.0) == expected
+}
+
+test "a leap between readings that are far apart becomes part of the route" {
+  var fixes = List.filled_by(12, i => Fix(60.0 * F64(i), 600.0 * F64(i)))
+  fixes[5].y = 2000.0
+  trip = Trip(fixes, Settings { surprises_must_agree: each(false, true) })
+  expect trip.times_of(:outlier) == [360.0]
+  expect trip.rounded(3000.0, 0.0).3 == 574.762 and trip.pass(3000.0, 0.0).restarts == 0
+  expect trip.searched(3000.0, 2000.0) == (300.0, 0.236, 0.0, 660.0, 0)
+}
+
+test "a pass's time needn't be the arrival of a van that stops" {
+  onward = eastward(10).map(fix => Fix(28_890.0 + fix.time, 900.0 + fix.x))
+  pass = Trip(eastward(10) + onward).pass(900.0, 10.0)
+  expect (pass.time.round(), pass.distance.round_to(3)) == (14_490.0, 10.0)
+}
+
+test "a pass looks exact when little is known, and smoothed_at has its error" {
+  trip = Trip(eastward(10).map(fix => Fix { ..fix, y: 500.0, accuracy: 1000.0 }))
+  expect trip.rounded(450.0, 500.0) == (45.712, 450.0, 500.0, 0.0)
+  expect x_and_error(trip.at(45.0)) == (443.353, 333.189)
 }
 
 test "a pass is on the route, and no moment of the route is nearer" (seed: u32) {

@@ -2,7 +2,7 @@
 
 import ../filter { Filter }
 import ../filters { Filters }
-import ../motion { Bank, Estimate, HistoryPoint, Pass, Reading, Rival, Settings, TrackId }
+import ../motion { Bank, Estimate, HistoryPoint, Pass, Reading, Rival, Settings, TrackId, Verdict }
 import ../trails { Trails }
 
 // The track of a filter that's in no bank.
@@ -38,8 +38,13 @@ pub fn at_rest(time: F64, x: F64) -> Estimate {
   Estimate { time, x, y: 0.0, vx: 0.0, vy: 0.0, position_error: 4.0, velocity_error: 30.0 }
 }
 
-// A bank with one track.
-pub data Trip { bank: Bank, track: TrackId }
+// To three places.
+pub fn x_and_error(estimate: Estimate) -> (F64, F64) {
+  (estimate.x.round_to(3), estimate.position_error.round_to(3))
+}
+
+// A bank with one track, and the time and verdict of each fix that it was sent.
+pub data Trip { bank: Bank, track: TrackId, verdicts: List<(F64, Verdict)> = [] }
 
 pub fn Trip.new(fixes: [Fix], settings: Settings = Settings {}) -> Trip {
   var bank = Bank.new(settings)
@@ -51,8 +56,17 @@ pub fn Trip.new(fixes: [Fix], settings: Settings = Settings {}) -> Trip {
 
 // Sends each fix by itself, at its own time.
 pub fn Trip.drive(edit self, fixes: [Fix]) {
-  for fix in fixes { _ = @bank.update(fix.time, [fix.reading(@track)]) }
+  for fix in fixes {
+    report = @bank.update(fix.time, [fix.reading(@track)])
+    @verdicts.push((fix.time, report.verdicts[0]))
+  }
 }
+
+pub fn Trip.times_of(self, wanted: Verdict) -> List<F64> {
+  @verdicts.filter_map(((time, verdict)) => if verdict == wanted { time } else { none })
+}
+
+pub fn Trip.estimate(self) -> Estimate { @bank.estimate(@track) else panic("no estimate") }
 
 pub fn Trip.history(self) -> List<HistoryPoint> { @bank.history(@track) else panic("no track") }
 

@@ -2,7 +2,7 @@
 
 import random
 import ../motion { Bank, Reading, Settings, TrackId }
-import ./helpers { Crowd, at_rest, leap, parked }
+import ./helpers { Crowd, Fix, Trip, at_rest, leap, parked, x_and_error }
 
 test "vague readings between the sharp ones don't hide a jump" {
   var crowd = Crowd(parked())
@@ -35,6 +35,34 @@ test "only the latest surprise's miss matters" {
   var crowd = Crowd(parked())
   expect crowd.follow([(first, 4.0), (second, 4.0), (0.0, 500.0), leap])
     == "outlier outlier corrected {verdict}"
+}
+
+test "vague readings can pull a track through a jump with no restart, and it overshoots" {
+  fixes = List.filled_by(19, i => {
+    time = 5.0 * F64(i)
+    accuracy = if i is 11 | 13 | 15 | 17 { 240.0 } else { 4.0 }
+    Fix(time, if time < 50.0 { 0.0 } else { 850.0 }, 0.0, accuracy)
+  })
+
+  trip = Trip(fixes, Settings { surprises_must_agree: each(false, true) })
+  expect trip.times_of(:outlier) == [50.0, 60.0, 80.0, 90.0]
+    and trip.times_of(:restarted).is_empty()
+  expect x_and_error(trip.estimate()) == (1614.606, 134.152)
+}
+
+test "surprises don't expire while readings are vague" {
+  (surprises_must_agree, x, vx) = each((false, -1000.0, 0.0), (true, -999.975, -30.491))
+  fixes = List.filled_by(301, i => match i {
+    100 | 300 => Fix(F64(i), -1000.0)
+    200 => Fix(F64(i), 1000.0)
+    0..=9 => Fix(F64(i), 0.0)
+    else => Fix(F64(i), 0.0, accuracy: 300.0)
+  })
+
+  trip = Trip(fixes, Settings { surprises_must_agree })
+  expect trip.times_of(:outlier) == [100.0, 200.0] and trip.times_of(:restarted) == [300.0]
+  found = trip.estimate()
+  expect (found.x.round_to(3), found.vx.round_to(3), found.vy) == (x, vx, 0.0)
 }
 
 // What a caller can work out about a track's surprises, from its forecasts and its verdicts.
