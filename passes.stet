@@ -25,8 +25,8 @@ const tie_margin = 1e-6
 // A moment that may be the closest pass.
 data Candidate { time: F64, x: F64, y: F64, distance: F64 }
 
-// The earliest of the nearest passes, at these points or on the legs between them. It finds the
-// nearest moment, and then looks back for a tie that's no farther than any point.
+// The earliest of the nearest passes, at these points or on the legs between them. One search finds
+// how near a pass has to be, and a second finds the first that is.
 pub fn closest(points: [HistoryPoint], x: F64, y: F64) -> Pass? {
   claim (result is none) == points.is_empty()
   claim if result is some(pass) { is_closest(pass, points, x, y) }
@@ -35,8 +35,31 @@ pub fn closest(points: [HistoryPoint], x: F64, y: F64) -> Pass? {
       and every point in points { not point.estimate.distance_to(x, y) < pass.distance }
   }
 
-  first = at_point((try points.first()).estimate, x, y)
-  var least = first.distance, nearest_point = first.distance, first_tie: Size = 0, restarts = 0
+  first = (try points.first()).estimate
+  Bounds { limit, search_from } = bounds_of(points, x, y)
+
+  // The nearest moment is within the limit, unless the first point's distance is NaN.
+  chosen = first_within(limit, search_from, points, x, y) else at_point(first, x, y)
+  Pass {
+    time: chosen.time,
+    x: chosen.x,
+    y: chosen.y,
+    distance: chosen.distance,
+    since: first.time,
+    until: points[points.size - 1].estimate.time,
+    restarts: points[1..].count(point => point.is_start),
+  }
+}
+
+// The closest pass is no farther than `limit`, and no earlier than the leg to point `search_from`.
+data Bounds { limit: F64, search_from: Size }
+
+// The limit takes in whatever ties with the nearest moment, and is no farther than any point.
+inline fn bounds_of(points: [HistoryPoint], x: F64, y: F64) -> Bounds {
+  require not points.is_empty()
+
+  first = at_point(points[0].estimate, x, y)
+  var least = first.distance, nearest_point = first.distance, search_from: Size = 0
   spec var best = first
   spec var found = 1
   spec var point_found = 0
@@ -52,8 +75,8 @@ pub fn closest(points: [HistoryPoint], x: F64, y: F64) -> Pass? {
       best.distance <= nearest_point
     }
 
-    // Nothing before the leg to `first_tie` can tie with the best, or with anything nearer.
-    invariant 2 * first_tie <= found and every number in 0..2 * first_tie {
+    // Nothing before the leg to `search_from` can tie with the best, or with anything nearer.
+    invariant 2 * search_from <= found and every number in 0..2 * search_from {
       if candidate(number, points, x, y) is some(other) {
         other.distance.is_nan()
           or best.distance + tie_margin < other.distance
@@ -61,12 +84,10 @@ pub fn closest(points: [HistoryPoint], x: F64, y: F64) -> Pass? {
       }
     }
 
-    if points[i].is_start {
-      restarts += 1
-    } else if on_the_way_to(i, points, x, y) is some(pass) and pass.distance < least {
+    if on_the_way_to(i, points, x, y) is some(pass) and pass.distance < least {
       // A nearer pass leaves the earlier ones just as far outside the margin.
       proof margin_keeps_order(pass.distance, least)
-      if pass.distance + tie_margin < least { first_tie = i }
+      if pass.distance + tie_margin < least { search_from = i }
       least = pass.distance
       spec best = pass
       spec found = 2 * i
@@ -80,7 +101,7 @@ pub fn closest(points: [HistoryPoint], x: F64, y: F64) -> Pass? {
 
     if arrival.distance < least {
       least = arrival.distance
-      first_tie = i
+      search_from = i
       spec best = arrival
       spec found = 2 * i + 1
     }
@@ -88,18 +109,7 @@ pub fn closest(points: [HistoryPoint], x: F64, y: F64) -> Pass? {
 
   limit = min(least + tie_margin, nearest_point)
   proof limit_finds_ties(limit, best, found, point_found, points, x, y)
-
-  // The nearest moment is within the limit, unless the first point's distance is NaN.
-  chosen = first_within(limit, first_tie, points, x, y) else first
-  Pass {
-    time: chosen.time,
-    x: chosen.x,
-    y: chosen.y,
-    distance: chosen.distance,
-    since: points[0].estimate.time,
-    until: points[points.size - 1].estimate.time,
-    restarts,
-  }
+  Bounds { limit, search_from }
 }
 
 // The first pass that's no farther than the limit, looking from the leg to point `from` on.
@@ -157,8 +167,10 @@ inline fn within_leg(from: Estimate, to: Estimate, x: F64, y: F64) -> Candidate?
   whole = dx * dx + dy * dy
   if not 0.0 < progress < whole { return none }
 
-  // The position comes from the leg's line, and not from how far along the leg it is. Then two
-  // passes along a line that's parallel to an axis round alike, and the earlier wins their tie.
+  // The position comes from the leg's line, and not from how far along the leg it is. So on a leg
+  // that's parallel to an axis, it's exactly opposite the place, and the distance is exactly the
+  // place's offset, even at coordinates too large for the margin to cover rounding. A shorter
+  // formula would change the last bits of callers' answers.
   extent = max(dx.abs(), dy.abs())
   (ux, uy) = (dx / extent, dy / extent)
   norm = ux * ux + uy * uy
@@ -193,9 +205,9 @@ spec fn is_as_near_as_any(number: Int, points: [HistoryPoint], x: F64, y: F64) -
   own = candidate(number, points, x, y) else return false
   (every point in points { not point.estimate.distance_to(x, y) < own.distance })
     and every other in 0..2 * points.size {
-      if candidate(other, points, x, y) is some(rival) {
-        not rival.distance + 1e-6 < own.distance
-          and not (number % 2 == 1 and other == number + 1 and rival.distance < own.distance)
+      if candidate(other, points, x, y) is some(moment) {
+        not moment.distance + 1e-6 < own.distance
+          and not (number % 2 == 1 and other == number + 1 and moment.distance < own.distance)
       }
     }
 }

@@ -58,10 +58,10 @@ proof fn limit_finds_ties(
   if not best.distance <= nearest_point { return }
   prove limit <= best.distance + tie_margin and limit <= nearest_point and best.distance <= limit
   prove every other in 0..2 * points.size {
-    if candidate(other, points, x, y) is some(rival) { not rival.distance + 1e-6 < limit }
+    if candidate(other, points, x, y) is some(moment) { not moment.distance + 1e-6 < limit }
   } by {
-    if candidate(other, points, x, y) is some(rival) {
-      margin_keeps_order(best.distance, rival.distance)
+    if candidate(other, points, x, y) is some(moment) {
+      margin_keeps_order(best.distance, moment.distance)
     }
   }
 }
