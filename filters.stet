@@ -1,10 +1,10 @@
 // Every track's filter, split up so that an ordinary reading touches as little memory as it can.
 
+import ./cursors { Cursor }
 import ./filter { Filter, RivalFilter }
 import ./inputs { Count, TrackId }
 import ./kalman { State }
 import ./marks { Mark, surprised }
-import ./trails { Cursor }
 
 // This slot never has a track. A masked lane reads and writes it in place of a real one.
 pub const spare = 0

@@ -6,12 +6,13 @@
 part proofs/history
 
 import cpu/simd512
+import ./cursors { notes_per_segment, points_per_segment }
 import ./estimate { Estimate }
 import ./inputs { Settings }
 import ./kalman { State }
 import ./rows { Lane, Row, StateRows, lanes }
 import ./smoother { Link }
-import ./trails { Note, Segment, Trail, notes_per_segment, points_per_segment }
+import ./trails { Note, Segment, Trail }
 
 pub data HistoryPoint {
   estimate: Estimate,

@@ -133,7 +133,7 @@ test "a start whose state is kept has that state, wherever it falls in the trail
   history_size = [1, 2, 7, 32, 33, 90][rng.below(6)]
   chance_of_start = [0.05, 0.3, 1.0][rng.below(3)]
   settings = Settings { history_size }
-  var log = Trails.new(history_size), cursor = trails.empty, state = State {}
+  var log = Trails.new(history_size), cursor = cursors.empty, state = State {}
   var expected = List<Point>()
   log.add_slot()
   for second in 0..rng.between(1, 120) {

@@ -1,7 +1,7 @@
 // The few bits about a track that change with every reading. They share one small number, so that
 // a single write updates them all, and a whole fleet's stay in the cache.
 
-import ./trails { Cursor }
+import ./cursors { Cursor }
 
 // From the low bits up: the cursor of the track's trail, the `surprised` flag, and a stamp.
 pub type Mark = u32

@@ -9,6 +9,7 @@ pub module
 must only panic explicitly
 
 import ./batch
+import ./cursors
 import ./estimate
 import ./filter { Filter }
 import ./filters { Filters, spare }
@@ -81,7 +82,7 @@ pub fn Bank.add(edit self) -> TrackId {
 
   slot = @vacant_slots.pop() else { @add_slot() }
   @last_serial += 1
-  @filters.set(slot, Filter { serial: @last_serial }, trails.empty)
+  @filters.set(slot, Filter { serial: @last_serial }, cursors.empty)
   @size += 1
   TrackId { slot, serial: @last_serial }
 }
@@ -104,7 +105,7 @@ pub fn Bank.remove(edit self, track: TrackId) -> Bool {
   claim terminates
 
   if not @has(track) { return false }
-  @filters.set(track.slot, Filter {}, trails.empty)
+  @filters.set(track.slot, Filter {}, cursors.empty)
   @trails.vacate(track.slot)
   @vacant_slots.push(track.slot)
   @size -= 1

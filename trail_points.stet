@@ -143,7 +143,7 @@ pub spec fn Trail.segment_count(self) -> Int {
 }
 
 // How many of the ring's segments have been written since the cursor was last at its start.
-spec fn Trail.turns_begun(self) -> Int { ((@cursor & note_bits) + 3) / notes_per_segment }
+spec fn Trail.turns_begun(self) -> Int { (@cursor & note_bits).ceil_div(notes_per_segment) }
 
 spec fn Trail.archived(self) -> [Segment] {
   if @archive is some(archive) { archive.items() } else { [] }
@@ -164,9 +164,4 @@ pub spec fn Trail.is_well_formed(self) -> Bool {
     and @archived().size <= needed - @ring.size
     and ((@cursor & wrapped) != 0 or @archived().is_empty())
     and (@ring.is_empty() or is_in_ring(@cursor, @ring.size))
-}
-
-pub spec fn is_in_ring(cursor: Cursor, ring_size: Int) -> Bool {
-  (cursor & note_bits) < ring_size * notes_per_segment
-    and (needs_note(cursor) or note_at(cursor) == 0)
 }

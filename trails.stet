@@ -12,16 +12,13 @@
 
 part trail_points, proofs/trails
 
+import ./cursors {
+  Cursor, RingSize, at_start, empty, has_wrapped, is_in_ring, max_ring_size, needs_checkpoint,
+  needs_note, note_at, note_bits, notes_per_segment, points_per_segment, segment_at, successor,
+  successors, turn_at, wrapped,
+}
 import ./inputs { Reading, Settings, TrackId }
 import ./kalman { State }
-
-pub const notes_per_segment = 4
-pub const points_per_segment = notes_per_segment + 1
-
-// A longer history keeps its older segments in an archive, which only grows as they come.
-const max_ring_size = 7
-
-pub type RingSize = Int where 0 <= it <= max_ring_size
 
 // An accuracy is always positive, so a negative one here marks a start.
 pub data Note { time: F64 = 0.0, x: F64 = 0.0, y: F64 = 0.0, accuracy: F64 = 0.0 }
@@ -32,23 +29,10 @@ pub inline fn Note.reading(self) -> Reading {
 }
 
 // In the same way, a checkpoint's position_variance is negated to mark a start.
-pub data Segment { checkpoint: State = State {}, notes: [Note; notes_per_segment] = [Note {}; 4] }
-
-// A track's place in its ring. The low bits say where its next note goes, and the rest are flags.
-pub type Cursor = Int where 0 <= it < 256
-
-const note_bits = 31
-
-// The segment is complete, so the next reading leads to a checkpoint, and needs no note.
-const between_segments = 32
-
-// The ring has been filled at least once.
-const wrapped = 64
-
-// The checkpoint that's still to be written is a start.
-const at_start = 128
-
-pub const empty: Cursor = between_segments
+pub data Segment {
+  checkpoint: State = State {},
+  notes: [Note; notes_per_segment] = [Note {}; notes_per_segment],
+}
 
 // All the rings are in one big list, which the runtime can then put in huge pages.
 pub type Trails {
@@ -104,39 +88,6 @@ internal fn Trails.vacate(edit self, slot: Size) {
   if slot < @starts.size { @starts[slot] = Deque() }
 }
 
-pub inline fn needs_note(cursor: Cursor) -> Bool { (cursor & between_segments) == 0 }
-
-pub inline fn needs_checkpoint(cursor: Cursor) -> Bool { (cursor & (between_segments | 3)) == 0 }
-
-// Which of the `segments` a slot's next note goes in.
-pub inline fn segment_at(slot: Size, cursor: Cursor, ring_size: RingSize) -> Int {
-  slot * ring_size + (cursor & note_bits) / notes_per_segment
-}
-
-// Which of that segment's notes it is.
-pub inline fn note_at(cursor: Cursor) -> Int { cursor & (notes_per_segment - 1) }
-
-// The build checks this, and the proofs rely on it.
-type Successors = List<[u8; 256]>
-  where it.size == max_ring_size + 1 and every ring_size in 0..=max_ring_size {
-    every cursor in 0..256 { it[ring_size][cursor] == successor(cursor, ring_size) }
-  }
-
-// For each size of ring, the cursor that comes after each one, when the point isn't a start.
-pub const successors: Successors = List.filled_by(max_ring_size + 1, ring_size => {
-  var row = [u8(0); 256]
-  for cursor in 0..256 { row[cursor] = u8(successor(cursor, ring_size)) }
-  row
-})
-
-pub fn successor(cursor: Cursor, ring_size: RingSize) -> Cursor {
-  kept = cursor & (note_bits | wrapped)
-  if not needs_note(cursor) { return kept }
-  note = (cursor & note_bits) + 1
-  moved = if note >= ring_size * notes_per_segment { wrapped } else { kept + 1 }
-  if note % notes_per_segment == 0 { moved | between_segments } else { moved }
-}
-
 // Saves the segment that a checkpoint and its notes are about to overwrite.
 internal fn Trails.make_room(edit self, slot: Size, cursor: Cursor) {
   require @has_archives()
@@ -146,7 +97,7 @@ internal fn Trails.make_room(edit self, slot: Size, cursor: Cursor) {
   claim @has_made_room(slot, cursor, old self)
   claim every other: Size { other == slot or @has_same_archive(other, old self) }
 
-  if (cursor & wrapped) == 0 { return }
+  if not has_wrapped(cursor) { return }
   if @archives[slot].size == @archive_size { _ = @archives[slot].pop_front() }
   @archives[slot].push_back(@segments[segment_at(slot, cursor, @ring_size)])
 }
@@ -269,7 +220,7 @@ pub spec fn no_trail() -> Trail {
 
 // How many points the newest segment has.
 pub inline fn Trail.newest_size(self) -> Int {
-  if needs_note(@cursor) { 1 + (@cursor & 3) } else { points_per_segment }
+  if needs_note(@cursor) { 1 + note_at(@cursor) } else { points_per_segment }
 }
 
 // How many points the history has.
@@ -279,10 +230,10 @@ internal inline fn Trail.size(self) -> Size {
 
   if @history_size == 0 { return 0 }
   archived = @archive?.size else 0
-  complete = if (@cursor & wrapped) == 0 {
-    (@cursor & note_bits) / notes_per_segment
+  complete = if has_wrapped(@cursor) {
+    @ring.size - Int(note_at(@cursor) != 0)
   } else {
-    @ring.size - Int((@cursor & 3) != 0)
+    turn_at(@cursor)
   }
 
   partial = if needs_note(@cursor) { @newest_size() } else { 0 }
@@ -309,7 +260,8 @@ internal inline fn Trail.with_segment(self, age: Size, visit: fn(Segment)) {
     unwritten.set_checkpoint(@latest, @cursor)
     visit(unwritten)
   } else if back < @ring.size {
-    turn = ((@cursor & note_bits) + 3) / notes_per_segment - 1 - back
+    last_written = turn_at(@cursor) - Int(note_at(@cursor) == 0)
+    turn = last_written - back
     visit(@ring[if turn < 0 { turn + @ring.size } else { turn }])
   } else {
     archive = @archive else never

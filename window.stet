@@ -8,6 +8,7 @@ part proofs/window
 
 import masks { Lane64 }
 import cpu/simd512
+import ./cursors { Cursor, note_at }
 import ./filter { Filter }
 import ./filters { Filters, Tag, spare }
 import ./inputs { Reading, Settings, Time }
@@ -16,7 +17,7 @@ import ./marks { Mark, cursor_of }
 import ./models/plain
 import ./rows { Lane, StateRows, lanes }
 import ./snapshot { Snapshot }
-import ./trails { Cursor, Note, Segment, Trails, note_at }
+import ./trails { Note, Segment, Trails }
 
 // One u64 has a bit for each reading of a window.
 pub const window_size = 64
@@ -45,7 +46,7 @@ pub type Window {
 }
 
 pub inline fn Window.new() -> Window {
-  claim every ring_size: trails.RingSize { result.has_cursors_in(ring_size) }
+  claim every ring_size: cursors.RingSize { result.has_cursors_in(ring_size) }
 
   Window {}
 }
@@ -70,7 +71,7 @@ internal inline fn Window.run_lanes(
   claim every i in readings.size..window_size { not has_bit(result, i) }
   claim has_run_lanes(readings, now, settings, result, Snapshot.of(store, log), before)
 
-  @fill(readings, edit store, trails.successors[log.ring_size], settings)
+  @fill(readings, edit store, cursors.successors[log.ring_size], settings)
   prove @has_cursors_in(log.ring_size)
   if log.ring_size > 0 { @plan_notes(log.ring_size) }
   corrected = @step(edit store.states, log.segments, now, settings)
@@ -270,7 +271,7 @@ fn Window.fill(
   @slot[readings.size..@groups * lanes].fill(spare)
 }
 
-simd fn Window.plan_notes(edit self, ring_size: trails.RingSize) {
+simd fn Window.plan_notes(edit self, ring_size: cursors.RingSize) {
   claim @is_planned(@groups * lanes, @needs_note, @needs_checkpoint, ring_size)
 
   simd512.enable()
@@ -283,23 +284,23 @@ simd fn Window.plan_notes(edit self, ring_size: trails.RingSize) {
     var segments = [0; lanes], notes: u8 = 0, checkpoints: u8 = 0
     for lane in 0..lanes {
       invariant every k in 0..lanes {
-        has_bit(notes, k) == (k < lane and trails.needs_note(@cursor(at + k)))
+        has_bit(notes, k) == (k < lane and cursors.needs_note(@cursor(at + k)))
       }
 
       cursor = @cursor(at + lane)
-      segment = trails.segment_at(@slot[at + lane], cursor, ring_size)
+      segment = cursors.segment_at(@slot[at + lane], cursor, ring_size)
 
       // The others all prefetch the same segment, which then stays in the cache.
-      segments[lane] = if trails.needs_note(cursor) { segment } else { 0 }
-      notes = with_lane(notes, lane, trails.needs_note(cursor))
+      segments[lane] = if cursors.needs_note(cursor) { segment } else { 0 }
+      notes = with_lane(notes, lane, cursors.needs_note(cursor))
     }
 
     for lane in 0..lanes {
       invariant every k in 0..lanes {
-        has_bit(checkpoints, k) == (k < lane and trails.needs_checkpoint(@cursor(at + k)))
+        has_bit(checkpoints, k) == (k < lane and cursors.needs_checkpoint(@cursor(at + k)))
       }
 
-      checkpoints = with_lane(checkpoints, lane, trails.needs_checkpoint(@cursor(at + lane)))
+      checkpoints = with_lane(checkpoints, lane, cursors.needs_checkpoint(@cursor(at + lane)))
     }
 
     for lane in 0..lanes { @segment[at + lane] = segments[lane] }
@@ -458,8 +459,9 @@ simd fn Window.record(self, corrected: u64, edit log: Trails, upcoming: [Reading
   notes = corrected & @needs_note
   checkpoints = corrected & @needs_checkpoint
   prove every i in 0..window_size {
-    has_bit(notes, i) == (has_bit(corrected, i) and trails.needs_note(@cursor(i)))
-      and has_bit(checkpoints, i) == (has_bit(corrected, i) and trails.needs_checkpoint(@cursor(i)))
+    has_bit(notes, i) == (has_bit(corrected, i) and cursors.needs_note(@cursor(i)))
+      and has_bit(checkpoints, i)
+        == (has_bit(corrected, i) and cursors.needs_checkpoint(@cursor(i)))
   }
 
   proof @segments_are_apart(corrected, notes, log)
@@ -475,7 +477,7 @@ inline fn Window.make_room(self, mask: u64, edit log: Trails) {
   require log.has_archives()
   proved require @has_own_rings(mask, log)
   proved require every i in 0..window_size {
-    if has_bit(mask, i) { trails.needs_checkpoint(@cursor(i)) }
+    if has_bit(mask, i) { cursors.needs_checkpoint(@cursor(i)) }
   }
 
   claim @has_made_room(mask, window_size, log, old log)

@@ -28,7 +28,7 @@ test "each lane follows its own plain filter, and a masked lane's stays as it wa
     })
 
     before = tracks.map(track => parts.filters.get(track.slot))
-    window.fill(readings, edit parts.filters, trails.successors[0], Settings {})
+    window.fill(readings, edit parts.filters, cursors.successors[0], Settings {})
     corrected = window.step(edit parts.filters.states, [], 20.0, Settings {})
     for lane, track in tracks {
       (next, verdict) = plain.step(before[lane], readings[lane], 20.0, Settings {})

@@ -242,6 +242,6 @@ proof fn cursor_moves_on(cursor: Cursor, ring_size: RingSize, is_start: Bool) {
 
   claim (next & note_bits) == if wraps { 0 } else { note }
   claim ((next & wrapped) != 0) == (wraps or (cursor & wrapped) != 0)
-  claim needs_note(next) == (not needs_note(cursor) or note_at(cursor) != 3)
+  claim needs_note(next) == (not needs_note(cursor) or note_at(cursor) != notes_per_segment - 1)
   claim ((next & at_start) != 0) == (is_start and not needs_note(cursor))
 }

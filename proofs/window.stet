@@ -116,8 +116,12 @@ spec fn Window.has_stepped(
     }
 }
 
-spec fn Window.planned_segment(self, i: Lane64, ring_size: trails.RingSize) -> Int {
-  if trails.needs_note(@cursor(i)) { trails.segment_at(@slot[i], @cursor(i), ring_size) } else { 0 }
+spec fn Window.planned_segment(self, i: Lane64, ring_size: cursors.RingSize) -> Int {
+  if cursors.needs_note(@cursor(i)) {
+    cursors.segment_at(@slot[i], @cursor(i), ring_size)
+  } else {
+    0
+  }
 }
 
 // The first `count` lanes have their segments, and their bits in the two masks.
@@ -126,21 +130,21 @@ spec fn Window.is_planned(
   count: Int,
   notes: u64,
   checkpoints: u64,
-  ring_size: trails.RingSize,
+  ring_size: cursors.RingSize,
 ) -> Bool {
   require 0 <= count <= window_size
 
   (every i in 0..count { @segment[i] == @planned_segment(i, ring_size) })
     and every i in 0..window_size {
-      has_bit(notes, i) == (i < count and trails.needs_note(@cursor(i)))
-        and has_bit(checkpoints, i) == (i < count and trails.needs_checkpoint(@cursor(i)))
+      has_bit(notes, i) == (i < count and cursors.needs_note(@cursor(i)))
+        and has_bit(checkpoints, i) == (i < count and cursors.needs_checkpoint(@cursor(i)))
     }
 }
 
 // A masked lane keeps the mark from an earlier window, which has to be one that it can prefetch
 // for.
-pub spec fn Window.has_cursors_in(self, ring_size: trails.RingSize) -> Bool {
-  ring_size == 0 or every i in 0..window_size { trails.is_in_ring(@cursor(i), ring_size) }
+pub spec fn Window.has_cursors_in(self, ring_size: cursors.RingSize) -> Bool {
+  ring_size == 0 or every i in 0..window_size { cursors.is_in_ring(@cursor(i), ring_size) }
 }
 
 // Every lane that's in use has one of this many segments.
@@ -155,7 +159,7 @@ spec fn Window.has_own_rings(self, mask: u64, log: Trails) -> Bool {
     if has_bit(mask, i) {
       i < @groups * lanes
         and log.has_ring(@slot[i])
-        and trails.is_in_ring(@cursor(i), log.ring_size)
+        and cursors.is_in_ring(@cursor(i), log.ring_size)
         and every j in 0..i { not has_bit(mask, j) or @slot[j] != @slot[i] }
     }
   }
@@ -246,12 +250,12 @@ spec fn Window.has_planned_notes(
   self,
   corrected: u64,
   notes: u64,
-  ring_size: trails.RingSize,
+  ring_size: cursors.RingSize,
 ) -> Bool {
   every i in 0..window_size {
-    has_bit(notes, i) == (has_bit(corrected, i) and trails.needs_note(@cursor(i)))
+    has_bit(notes, i) == (has_bit(corrected, i) and cursors.needs_note(@cursor(i)))
       and (not has_bit(notes, i)
-        or @segment[i] == trails.segment_at(@slot[i], @cursor(i), ring_size))
+        or @segment[i] == cursors.segment_at(@slot[i], @cursor(i), ring_size))
   }
 }
 
@@ -266,8 +270,8 @@ proof fn Window.passes_combine(
 ) {
   require @has_own_segments(notes, earlier.size)
   require every i in 0..window_size {
-    has_bit(checkpoints, i) == (has_bit(notes, i) and trails.needs_checkpoint(@cursor(i)))
-      and (not has_bit(notes, i) or trails.needs_note(@cursor(i)))
+    has_bit(checkpoints, i) == (has_bit(notes, i) and cursors.needs_checkpoint(@cursor(i)))
+      and (not has_bit(notes, i) or cursors.needs_note(@cursor(i)))
   }
 
   require @has_written(notes, window_size, :notes, noted, earlier)
@@ -323,7 +327,7 @@ proof fn Window.lane_is_one_step(
       before.filters,
       reading,
       after.filters.stamp,
-      trails.successors[ring_size],
+      cursors.successors[ring_size],
       settings,
     )
   require identical(after.filters.surprises, before.filters.surprises)

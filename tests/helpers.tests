@@ -1,5 +1,6 @@
 // What the tests share: short ways to write readings, and banks to send them to.
 
+import ../cursors
 import ../filter { Filter }
 import ../filters { Filters }
 import ../motion { Bank, Estimate, HistoryPoint, Pass, Reading, Rival, Settings, TrackId, Verdict }
@@ -145,7 +146,7 @@ pub fn Parts.new(count: Size, first: Filter) -> Parts {
   for serial in 1..=count {
     parts.trails.add_slot()
     slot = parts.filters.add_slot()
-    parts.filters.set(slot, Filter { ..first, serial }, trails.empty)
+    parts.filters.set(slot, Filter { ..first, serial }, cursors.empty)
     parts.tracks.push(TrackId { slot, serial })
   }
 
