@@ -17,66 +17,66 @@ import ./trails { Trails }
 import ./window { Window, is_first, is_rest_of, window_size }
 
 internal fn run(
-  edit store: Filters,
-  edit log: Trails,
+  edit filters: Filters,
+  edit trails: Trails,
   readings: [Reading],
   now: Time,
   settings: Settings,
 ) -> List<Verdict> {
   spec replay = Replay { readings, now, settings }
-  spec first = Snapshot.of(old store, old log)
+  spec first = Snapshot.of(old filters, old trails)
 
   proved require first.is_sound(settings)
   claim result.size == readings.size
-    and has_applied(replay, readings.size, result, Snapshot.of(store, log), first)
+    and has_applied(replay, readings.size, result, Snapshot.of(filters, trails), first)
 
   // So few readings aren't worth setting up a window for.
   if readings.size < lanes {
     var verdicts = List<Verdict>()
     for done, reading in readings {
       invariant verdicts.size == done
-        and has_applied(replay, done, verdicts, Snapshot.of(store, log), first)
+        and has_applied(replay, done, verdicts, Snapshot.of(filters, trails), first)
 
-      spec before = Snapshot.of(store, log)
-      verdicts.push(apply(edit store, edit log, reading, now, settings))
-      proof apply_next(replay, done, verdicts[done], Snapshot.of(store, log), before, first)
+      spec before = Snapshot.of(filters, trails)
+      verdicts.push(apply(edit filters, edit trails, reading, now, settings))
+      proof apply_next(replay, done, verdicts[done], Snapshot.of(filters, trails), before, first)
     }
 
     return verdicts
   }
 
-  run_in_windows(edit store, edit log, readings, now, settings)
+  run_in_windows(edit filters, edit trails, readings, now, settings)
 }
 
 fn run_in_windows(
-  edit store: Filters,
-  edit log: Trails,
+  edit filters: Filters,
+  edit trails: Trails,
   readings: [Reading],
   now: Time,
   settings: Settings,
 ) -> List<Verdict> {
   spec replay = Replay { readings, now, settings }
-  spec first = Snapshot.of(old store, old log)
+  spec first = Snapshot.of(old filters, old trails)
 
   proved require first.is_sound(settings)
   claim result.size == readings.size
-    and has_applied(replay, readings.size, result, Snapshot.of(store, log), first)
+    and has_applied(replay, readings.size, result, Snapshot.of(filters, trails), first)
 
   var verdicts = List.filled(readings.size, Verdict.corrected), window = Window.new()
   var start: Size = 0
   while start < readings.size {
-    invariant has_applied(replay, start, verdicts, Snapshot.of(store, log), first)
+    invariant has_applied(replay, start, verdicts, Snapshot.of(filters, trails), first)
     invariant every position in start..readings.size { verdicts[position] == :corrected }
 
     end = min(start + window_size, readings.size)
-    spec (before, earlier) = (Snapshot.of(store, log), verdicts)
+    spec (before, earlier) = (Snapshot.of(filters, trails), verdicts)
     run_window(
       edit window,
       readings[start..end],
       readings[end..],
       edit verdicts[start..end],
-      edit store,
-      edit log,
+      edit filters,
+      edit trails,
       now,
       settings,
     )
@@ -88,7 +88,7 @@ fn run_in_windows(
       verdicts,
       first,
       before,
-      Snapshot.of(store, log),
+      Snapshot.of(filters, trails),
     )
     start = end
   }
@@ -102,76 +102,77 @@ inline fn run_window(
   readings: [Reading],
   upcoming: [Reading],
   edit verdicts: [Verdict],
-  edit store: Filters,
-  edit log: Trails,
+  edit filters: Filters,
+  edit trails: Trails,
   now: Time,
   settings: Settings,
 ) {
   spec replay = Replay { readings, now, settings }
-  spec first = Snapshot.of(old store, old log)
+  spec first = Snapshot.of(old filters, old trails)
 
   require 1 <= readings.size <= window_size and verdicts.size == readings.size
   proved require first.is_sound(settings) and every verdict in verdicts { verdict == :corrected }
-  proved require window.has_cursors_in(log.ring_size)
-  claim window.has_cursors_in(log.ring_size)
-  claim has_applied(replay, readings.size, verdicts, Snapshot.of(store, log), first)
+  proved require window.has_cursors_in(trails.ring_size)
+  claim window.has_cursors_in(trails.ring_size)
+  claim has_applied(replay, readings.size, verdicts, Snapshot.of(filters, trails), first)
 
-  var left = window.run_lanes(readings, upcoming, edit store, edit log, now, settings)
+  var left = window.run_lanes(readings, upcoming, edit filters, edit trails, now, settings)
   spec singles = left
   spec var from = 0
-  proof lanes_go_first(replay, singles, Snapshot.of(store, log), first)
+  proof lanes_go_first(replay, singles, Snapshot.of(filters, trails), first)
   while left != 0 {
     invariant 0 <= from <= readings.size and is_rest_of(left, singles, from)
-    invariant Snapshot.of(store, log).is_sound(settings) and store.has_same_tracks(old store)
+    invariant Snapshot.of(filters, trails).is_sound(settings)
+      and filters.has_same_tracks(old filters)
 
     // Each slot has taken the readings before `from`, and its lane's if that comes later.
-    invariant is_under_way(replay, singles, from, Snapshot.of(store, log), first)
+    invariant is_under_way(replay, singles, from, Snapshot.of(filters, trails), first)
     invariant every i, verdict in verdicts {
       verdict == if has_bit(left, i) { :corrected } else { verdict_on(replay, i, first) }
     }
 
     i = masks.first_set_bit(left)
     left = masks.clear_first_set_bit(left)
-    proof skip_lanes(replay, singles, from, i, Snapshot.of(store, log), first)
-    spec before = Snapshot.of(store, log)
-    verdicts[i] = apply(edit store, edit log, readings[i], now, settings)
-    proof apply_single(replay, singles, i, verdicts[i], Snapshot.of(store, log), before, first)
+    proof skip_lanes(replay, singles, from, i, Snapshot.of(filters, trails), first)
+    spec before = Snapshot.of(filters, trails)
+    verdicts[i] = apply(edit filters, edit trails, readings[i], now, settings)
+    proof apply_single(replay, singles, i, verdicts[i], Snapshot.of(filters, trails), before, first)
     spec from = i + 1
   }
 
-  proof skip_lanes(replay, singles, from, readings.size, Snapshot.of(store, log), first)
+  proof skip_lanes(replay, singles, from, readings.size, Snapshot.of(filters, trails), first)
 }
 
 // Applies any one reading.
 inline fn apply(
-  edit store: Filters,
-  edit log: Trails,
+  edit filters: Filters,
+  edit trails: Trails,
   reading: Reading,
   now: Time,
   settings: Settings,
 ) -> Verdict {
-  spec earlier = Snapshot.of(old store, old log)
+  spec earlier = Snapshot.of(old filters, old trails)
 
   proved require earlier.is_sound(settings)
-  claim Snapshot.of(store, log).is_sound(settings) and store.has_same_tracks(old store)
-  claim is_one_step(reading, now, settings, result, Snapshot.of(store, log), earlier)
+  claim Snapshot.of(filters, trails).is_sound(settings) and filters.has_same_tracks(old filters)
+  claim is_one_step(reading, now, settings, result, Snapshot.of(filters, trails), earlier)
 
-  if not store.has(reading.track) { return :unknown_track }
+  if not filters.has(reading.track) { return :unknown_track }
   slot = reading.track.slot
-  before = store.get(slot)
+  before = filters.get(slot)
   (next, verdict) = filter.step(before, reading, now, settings)
-  var cursor = store.cursor(slot)
-  if log.ring_size > 0 and verdict.is_accepted {
-    cursor = log.record(slot, cursor, before.state, reading, verdict != :corrected)
+  var cursor = filters.cursor(slot)
+  if trails.ring_size > 0 and verdict.is_accepted {
+    cursor = trails.record(slot, cursor, before.state, reading, verdict != :corrected)
     is_from_rival = verdict == :restarted and settings.surprises_must_agree
-    if is_from_rival or (verdict != :corrected and log.keeps_starts(slot)) {
-      log.keep_start(slot, next.state)
+    if is_from_rival or (verdict != :corrected and trails.keeps_starts(slot)) {
+      trails.keep_start(slot, next.state)
     }
   }
 
-  store.set(slot, next, cursor)
-  spec after = Snapshot.of(store, log)
-  prove identical(store.at(slot), next)
+  filters.set(slot, next, cursor)
+  spec after = Snapshot.of(filters, trails)
+  prove identical(filters.at(slot), next)
   prove every other: Size {
     other == slot or identical(after.at(other), earlier.at(other))
   }

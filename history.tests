@@ -133,13 +133,13 @@ test "a start whose state is kept has that state, wherever it falls in the trail
   history_size = [1, 2, 7, 32, 33, 90][rng.below(6)]
   chance_of_start = [0.05, 0.3, 1.0][rng.below(3)]
   settings = Settings { history_size }
-  var log = Trails.new(history_size), cursor = cursors.empty, state = State {}
+  var trails = Trails.new(history_size), cursor = cursors.empty, state = State {}
   var expected = List<Point>()
-  log.add_slot()
+  trails.add_slot()
   for second in 0..rng.between(1, 120) {
     reading = Note { time: F64(second), x: rng.normal(), y: rng.normal(), accuracy: 1.0 }.reading()
     is_start = second == 0 or rng.chance(chance_of_start)
-    cursor = log.record(0, cursor, state, reading, is_start)
+    cursor = trails.record(0, cursor, state, reading, is_start)
     state = if is_start {
       kalman.start(reading, settings)
     } else {
@@ -149,7 +149,7 @@ test "a start whose state is kept has that state, wherever it falls in the trail
     // The first few starts are at their readings, and the others have a velocity of their own.
     if is_start and second >= 4 {
       state = State { ..state, vx: rng.normal(), slope: rng.float() }
-      log.keep_start(0, state)
+      trails.keep_start(0, state)
     }
 
     expected.push(Point { state, is_start })
@@ -161,7 +161,7 @@ test "a start whose state is kept has that state, wherever it falls in the trail
       plain_smoother.smoothed(expected[i - 1].state, expected[i].state, settings)
   }
 
-  expect points(log.of(0, cursor, state), settings)
+  expect points(trails.of(0, cursor, state), settings)
     == expected.last_items(history_size).map(point => {
       HistoryPoint { estimate: estimate.of_state(point.state), is_start: point.is_start }
     })

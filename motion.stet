@@ -68,9 +68,9 @@ pub fn Bank.new(settings: Settings = Settings {}) -> Bank {
   claim never panics
   claim terminates
 
-  var log = Trails.new(settings.history_size)
-  log.add_slot()  // For the spare.
-  Bank { settings, trails: log }
+  var trails = Trails.new(settings.history_size)
+  trails.add_slot()  // For the spare.
+  Bank { settings, trails }
 }
 
 // Adds a track, which starts at its first valid reading.

@@ -57,24 +57,24 @@ internal inline fn Window.run_lanes(
   edit self,
   readings: [Reading],
   upcoming: [Reading],
-  edit store: Filters,
-  edit log: Trails,
+  edit filters: Filters,
+  edit trails: Trails,
   now: Time,
   settings: Settings,
 ) -> u64 {
-  spec before = Snapshot.of(old store, old log)
+  spec before = Snapshot.of(old filters, old trails)
 
   require 1 <= readings.size <= window_size
-  proved require before.is_sound(settings) and @has_cursors_in(log.ring_size)
-  claim @has_cursors_in(log.ring_size)
-  claim Snapshot.of(store, log).is_sound(settings) and store.has_same_tracks(old store)
+  proved require before.is_sound(settings) and @has_cursors_in(trails.ring_size)
+  claim @has_cursors_in(trails.ring_size)
+  claim Snapshot.of(filters, trails).is_sound(settings) and filters.has_same_tracks(old filters)
   claim every i in readings.size..window_size { not has_bit(result, i) }
-  claim has_run_lanes(readings, now, settings, result, Snapshot.of(store, log), before)
+  claim has_run_lanes(readings, now, settings, result, Snapshot.of(filters, trails), before)
 
-  @fill(readings, edit store, cursors.successors[log.ring_size], settings)
-  prove @has_cursors_in(log.ring_size)
-  if log.ring_size > 0 { @plan_notes(log.ring_size) }
-  corrected = @step(edit store.states, log.segments, now, settings)
+  @fill(readings, edit filters, cursors.successors[trails.ring_size], settings)
+  prove @has_cursors_in(trails.ring_size)
+  if trails.ring_size > 0 { @plan_notes(trails.ring_size) }
+  corrected = @step(edit filters.states, trails.segments, now, settings)
   prove every i in 0..window_size {
     if has_bit(corrected, i) {
       i < readings.size and @slot[i] != spare and before.at(@slot[i]).trail.is_sound(settings)
@@ -82,11 +82,11 @@ internal inline fn Window.run_lanes(
   }
 
   left = others(corrected, readings.size)
-  if settings.surprises_must_agree { @prefetch_rivals(left, store) }
-  if log.ring_size > 0 { @record(corrected, edit log, upcoming, store.tags) }
-  @undo_marks(left, edit store.tags)
+  if settings.surprises_must_agree { @prefetch_rivals(left, filters) }
+  if trails.ring_size > 0 { @record(corrected, edit trails, upcoming, filters.tags) }
+  @undo_marks(left, edit filters.tags)
 
-  spec after = Snapshot.of(store, log)
+  spec after = Snapshot.of(filters, trails)
   prove after.has_same_shape(before)
   prove every i, reading in readings {
     if has_bit(corrected, i) {
@@ -102,8 +102,8 @@ internal inline fn Window.run_lanes(
       identical(after.at(slot), before.at(slot))
     }
   } by {
-    if spare < slot < store.tags.size {
-      prove identical(store.states[slot], (old store).states[slot])
+    if spare < slot < filters.tags.size {
+      prove identical(filters.states[slot], (old filters).states[slot])
     }
   }
 
@@ -150,13 +150,13 @@ pub spec fn is_first(readings: [Reading], i: Int) -> Bool {
 }
 
 // Most of the readings that lanes leave are surprises, which will each write a rival.
-inline fn Window.prefetch_rivals(self, mask: u64, store: Filters) {
+inline fn Window.prefetch_rivals(self, mask: u64, filters: Filters) {
   var left = mask
   while left != 0 {
     slot = @slot[masks.first_set_bit(left)]
     left = masks.clear_first_set_bit(left)
-    store.surprises.prefetch(slot)
-    store.rivals.prefetch(slot)
+    filters.surprises.prefetch(slot)
+    filters.rivals.prefetch(slot)
   }
 }
 
@@ -205,41 +205,41 @@ pub spec fn is_rest_of(left: u64, mask: u64, from: Int) -> Bool {
 fn Window.fill(
   edit self,
   readings: [Reading],
-  edit store: Filters,
+  edit filters: Filters,
   successors: [u8; 256],
   settings: Settings,
 ) {
   require readings.size <= window_size
-  proved require store.is_sound()
-  claim store.is_sound()
-    and identical(store, Filters { ..old store, tags: store.tags, stamp: store.stamp })
+  proved require filters.is_sound()
+  claim filters.is_sound()
+    and identical(filters, Filters { ..old filters, tags: filters.tags, stamp: filters.stamp })
   claim every i in 0..window_size {
     @mark[i] == (old self).mark[i] or (i < readings.size and @slot[i] != spare)
   }
 
-  claim @groups == readings.size.ceil_div(lanes) and @has_own_slots(store.tags.size)
+  claim @groups == readings.size.ceil_div(lanes) and @has_own_slots(filters.tags.size)
   claim every i in readings.size..@groups * lanes { @slot[i] == spare }
   claim @is_filled(
     readings.size,
     readings,
-    store.tags,
-    old store,
-    store.stamp,
+    filters.tags,
+    old filters,
+    filters.stamp,
     successors,
     settings,
   )
 
-  stamp = marks.next_stamp(store.stamp)
-  store.stamp = stamp
-  states = store.states[..]
-  surprises = store.surprises[..]
-  edit tags = store.tags[..]
+  stamp = marks.next_stamp(filters.stamp)
+  filters.stamp = stamp
+  states = filters.states[..]
+  surprises = filters.surprises[..]
+  edit tags = filters.tags[..]
   for i, reading in readings {
-    invariant @is_filled(i, readings, tags, old store, stamp, successors, settings)
+    invariant @is_filled(i, readings, tags, old filters, stamp, successors, settings)
 
     invariant every j in 0..i {
       earlier = readings[j].track
-      if (old store).has_started(earlier) { marks.has_stamp(tags[earlier.slot].mark, stamp) }
+      if (old filters).has_started(earlier) { marks.has_stamp(tags[earlier.slot].mark, stamp) }
     }
 
     slot = reading.track.slot
@@ -450,10 +450,10 @@ inline fn Window.note(self, i: Lane64) -> Note {
 inline fn Window.cursor(self, i: Lane64) -> Cursor { cursor_of(@mark[i]) }
 
 // Adds the corrected readings to their trails. `upcoming` and `tags` are only for prefetching.
-simd fn Window.record(self, corrected: u64, edit log: Trails, upcoming: [Reading], tags: [Tag]) {
-  proved require @is_planned(@groups * lanes, @needs_note, @needs_checkpoint, log.ring_size)
-  proved require @has_own_rings(corrected, log)
-  claim log.has_same_shape(old log) and @has_recorded(corrected, log, old log)
+simd fn Window.record(self, corrected: u64, edit trails: Trails, upcoming: [Reading], tags: [Tag]) {
+  proved require @is_planned(@groups * lanes, @needs_note, @needs_checkpoint, trails.ring_size)
+  proved require @has_own_rings(corrected, trails)
+  claim trails.has_same_shape(old trails) and @has_recorded(corrected, trails, old trails)
 
   simd512.enable()
   notes = corrected & @needs_note
@@ -464,33 +464,33 @@ simd fn Window.record(self, corrected: u64, edit log: Trails, upcoming: [Reading
         == (has_bit(corrected, i) and cursors.needs_checkpoint(@cursor(i)))
   }
 
-  proof @segments_are_apart(corrected, notes, log)
-  if log.has_archives() { @make_room(checkpoints, edit log) }
-  @write_notes(notes, edit log.segments, upcoming, tags)
-  spec noted = log.segments
-  @write_checkpoints(checkpoints, edit log.segments)
-  proof @passes_combine(notes, checkpoints, log.segments, noted, (old log).segments)
-  proof @writes_are_recorded(corrected, notes, log, old log)
+  proof @segments_are_apart(corrected, notes, trails)
+  if trails.has_archives() { @make_room(checkpoints, edit trails) }
+  @write_notes(notes, edit trails.segments, upcoming, tags)
+  spec noted = trails.segments
+  @write_checkpoints(checkpoints, edit trails.segments)
+  proof @passes_combine(notes, checkpoints, trails.segments, noted, (old trails).segments)
+  proof @writes_are_recorded(corrected, notes, trails, old trails)
 }
 
-inline fn Window.make_room(self, mask: u64, edit log: Trails) {
-  require log.has_archives()
-  proved require @has_own_rings(mask, log)
+inline fn Window.make_room(self, mask: u64, edit trails: Trails) {
+  require trails.has_archives()
+  proved require @has_own_rings(mask, trails)
   proved require every i in 0..window_size {
     if has_bit(mask, i) { cursors.needs_checkpoint(@cursor(i)) }
   }
 
-  claim @has_made_room(mask, window_size, log, old log)
+  claim @has_made_room(mask, window_size, trails, old trails)
 
   var left = mask
   spec var from = 0
   while left != 0 {
-    invariant is_rest_of(left, mask, from) and @has_made_room(mask, from, log, old log)
+    invariant is_rest_of(left, mask, from) and @has_made_room(mask, from, trails, old trails)
 
     i = masks.first_set_bit(left)
     left = masks.clear_first_set_bit(left)
-    prove log.has_same_archive(@slot[i], old log)
-    log.make_room(@slot[i], @cursor(i))
+    prove trails.has_same_archive(@slot[i], old trails)
+    trails.make_room(@slot[i], @cursor(i))
     spec from = i + 1
   }
 }

@@ -29,14 +29,14 @@ spec fn Window.is_filled(
   count: Int,
   readings: [Reading],
   tags: [Tag],
-  store: Filters,
+  filters: Filters,
   stamp: Mark,
   successors: [u8; 256],
   settings: Settings,
 ) -> Bool {
   require 0 <= count <= readings.size <= window_size
 
-  earlier = store.tags
+  earlier = filters.tags
   tags.size == earlier.size
     and (every slot, tag in tags { tag.serial == earlier[slot].serial })
     and (every slot, tag in tags {
@@ -51,25 +51,26 @@ spec fn Window.is_filled(
             and is_first(readings, i)
             and earlier[slot].serial == readings[i].track.serial
             and @mark[i] == earlier[slot].mark
-            and tags[slot].mark == corrected_mark(store, readings[i], stamp, successors, settings)))
+            and tags[slot].mark
+              == corrected_mark(filters, readings[i], stamp, successors, settings)))
     }
 }
 
 // The mark that the reading's track has if the reading corrects it.
 spec fn corrected_mark(
-  store: Filters,
+  filters: Filters,
   reading: Reading,
   stamp: Mark,
   successors: [u8; 256],
   settings: Settings,
 ) -> Mark {
-  require reading.track.slot < store.tags.size
+  require reading.track.slot < filters.tags.size
 
   slot = reading.track.slot
-  mark = store.tags[slot].mark
+  mark = filters.tags[slot].mark
   cleared = marks.stamped(stamp, successors[cursor_of(mark)])
   keeps = (mark & marks.surprised) != 0
-    and not filter.refutes(reading.accuracy, store.surprises[slot].miss, settings)
+    and not filter.refutes(reading.accuracy, filters.surprises[slot].miss, settings)
   if keeps { marks.with_surprises(cleared) } else { cleared }
 }
 
@@ -154,12 +155,12 @@ spec fn Window.can_prefetch(self, segments: Int) -> Bool {
 }
 
 // Each lane in the mask has its cursor in a ring that no other has.
-spec fn Window.has_own_rings(self, mask: u64, log: Trails) -> Bool {
+spec fn Window.has_own_rings(self, mask: u64, trails: Trails) -> Bool {
   every i in 0..window_size {
     if has_bit(mask, i) {
       i < @groups * lanes
-        and log.has_ring(@slot[i])
-        and cursors.is_in_ring(@cursor(i), log.ring_size)
+        and trails.has_ring(@slot[i])
+        and cursors.is_in_ring(@cursor(i), trails.ring_size)
         and every j in 0..i { not has_bit(mask, j) or @slot[j] != @slot[i] }
     }
   }
@@ -177,18 +178,18 @@ spec fn Window.has_own_segments(self, mask: u64, segments: Int) -> Bool {
 
 // The mask's lanes before `count` have archived what they'll overwrite, and nothing else has
 // changed.
-spec fn Window.has_made_room(self, mask: u64, count: Int, log: Trails, earlier: Trails) -> Bool {
+spec fn Window.has_made_room(self, mask: u64, count: Int, trails: Trails, earlier: Trails) -> Bool {
   require 0 <= count <= window_size
 
-  log.has_same_shape(earlier)
-    and log.has_same_starts(earlier)
-    and identical(log.segments, earlier.segments)
+  trails.has_same_shape(earlier)
+    and trails.has_same_starts(earlier)
+    and identical(trails.segments, earlier.segments)
     and (every i in 0..count {
-      if has_bit(mask, i) { log.has_made_room(@slot[i], @cursor(i), earlier) }
+      if has_bit(mask, i) { trails.has_made_room(@slot[i], @cursor(i), earlier) }
     })
     and every slot: Size {
       (any i in 0..count { has_bit(mask, i) and @slot[i] == slot })
-        or log.has_same_archive(slot, earlier)
+        or trails.has_same_archive(slot, earlier)
     }
 }
 
@@ -227,23 +228,24 @@ spec fn Window.with_part(self, i: Lane64, written: Part, earlier: Segment) -> Se
 }
 
 // Each corrected lane's trail has had the writes for its reading, and no other trail has changed.
-spec fn Window.has_recorded(self, corrected: u64, log: Trails, earlier: Trails) -> Bool {
-  log.has_same_starts(earlier)
+spec fn Window.has_recorded(self, corrected: u64, trails: Trails, earlier: Trails) -> Bool {
+  trails.has_same_starts(earlier)
     and (every i in 0..window_size {
       if has_bit(corrected, i) {
-        log.has_written(@slot[i], @cursor(i), @state[i], @note(i), earlier)
+        trails.has_written(@slot[i], @cursor(i), @state[i], @note(i), earlier)
       }
     })
     and every slot: Size {
       (any i in 0..window_size { has_bit(corrected, i) and @slot[i] == slot })
-        or log.is_unchanged(slot, earlier)
+        or trails.is_unchanged(slot, earlier)
     }
 }
 
 // A lane's segment is in its own slot's ring, and so in no other's.
-proof fn Window.segments_are_apart(self, corrected: u64, notes: u64, log: Trails) {
-  require @has_own_rings(corrected, log) and @has_planned_notes(corrected, notes, log.ring_size)
-  claim @has_own_segments(notes, log.segments.size)
+proof fn Window.segments_are_apart(self, corrected: u64, notes: u64, trails: Trails) {
+  require @has_own_rings(corrected, trails)
+    and @has_planned_notes(corrected, notes, trails.ring_size)
+  claim @has_own_segments(notes, trails.segments.size)
 }
 
 spec fn Window.has_planned_notes(
@@ -283,24 +285,24 @@ proof fn Window.writes_are_recorded(
   self,
   corrected: u64,
   notes: u64,
-  log: Trails,
+  trails: Trails,
   earlier: Trails,
 ) {
   require @has_own_rings(corrected, earlier)
     and @has_planned_notes(corrected, notes, earlier.ring_size)
-  require log.has_same_shape(earlier)
-    and log.has_same_starts(earlier)
-    and @has_written(notes, window_size, :both, log.segments, earlier.segments)
+  require trails.has_same_shape(earlier)
+    and trails.has_same_starts(earlier)
+    and @has_written(notes, window_size, :both, trails.segments, earlier.segments)
   require every i in 0..window_size {
-    if has_bit(corrected, i) { log.has_made_room(@slot[i], @cursor(i), earlier) }
+    if has_bit(corrected, i) { trails.has_made_room(@slot[i], @cursor(i), earlier) }
   }
 
   require every slot: Size {
     (any i in 0..window_size { has_bit(corrected, i) and @slot[i] == slot })
-      or log.has_same_archive(slot, earlier)
+      or trails.has_same_archive(slot, earlier)
   }
 
-  claim @has_recorded(corrected, log, earlier)
+  claim @has_recorded(corrected, trails, earlier)
 }
 
 // What the stages do to a corrected lane's state, mark and trail adds up to one plain step.
