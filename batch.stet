@@ -13,7 +13,7 @@ import ./models/plain { Replay }
 import ./report { Verdict }
 import ./rows { lanes }
 import ./snapshot { Snapshot, Track, points_after }
-import ./trails { Trails }
+import ./trails { Origin, Trails }
 import ./window { Window, is_first, is_rest_of, window_size }
 
 internal fn run(
@@ -163,11 +163,8 @@ inline fn apply(
   (next, verdict) = filter.step(before, reading, now, settings)
   var cursor = filters.cursor(slot)
   if trails.ring_size > 0 and verdict.is_accepted {
-    cursor = trails.record(slot, cursor, before.state, reading, verdict != :corrected)
-    is_from_rival = verdict == :restarted and settings.surprises_must_agree
-    if is_from_rival or (verdict != :corrected and trails.keeps_starts(slot)) {
-      trails.keep_start(slot, next.state)
-    }
+    origin = origin_of(verdict, settings)
+    cursor = trails.record(slot, cursor, before.state, reading, next.state, origin)
   }
 
   filters.set(slot, next, cursor)
@@ -183,6 +180,12 @@ inline fn apply(
   }
 
   verdict
+}
+
+// For a reading that was accepted.
+inline fn origin_of(verdict: Verdict, settings: Settings) -> Origin {
+  if verdict == :corrected { return :correction }
+  if verdict == :restarted and settings.surprises_must_agree { :rival } else { :reading }
 }
 
 // The first `count` readings have got the plain filter's verdicts, and every slot has the filter

@@ -1,6 +1,6 @@
 import random
 import ./models/plain_smoother
-import ./trails { Point, Trails }
+import ./trails { Origin, Point, Trails }
 import ./tests/helpers { Fix, Trip, parked, sharp_turn, x_and_error }
 
 // Moves at 10 a second with a little jitter, and has a reading each second.
@@ -132,6 +132,7 @@ test "a start whose state is kept has that state, wherever it falls in the trail
   var rng = random.new(seed)
   history_size = [1, 2, 7, 32, 33, 90][rng.below(6)]
   chance_of_start = [0.05, 0.3, 1.0][rng.below(3)]
+  rivals_every = each(1, 3)
   settings = Settings { history_size }
   var trails = Trails.new(history_size), cursor = cursors.empty, state = State {}
   var expected = List<Point>()
@@ -139,19 +140,22 @@ test "a start whose state is kept has that state, wherever it falls in the trail
   for second in 0..rng.between(1, 120) {
     reading = Note { time: F64(second), x: rng.normal(), y: rng.normal(), accuracy: 1.0 }.reading()
     is_start = second == 0 or rng.chance(chance_of_start)
-    cursor = trails.record(0, cursor, state, reading, is_start)
+    var origin = if is_start { Origin.reading } else { Origin.correction }
+    before = state
     state = if is_start {
       kalman.start(reading, settings)
     } else {
       state.predicted(reading.time, settings).corrected(reading)
     }
 
-    // The first few starts are at their readings, and the others have a velocity of their own.
-    if is_start and second >= 4 {
+    // The first few starts are at their readings. Some or all of the others are from rivals, and
+    // have a velocity of their own.
+    if is_start and second >= 4 and second % rivals_every == 0 {
       state = State { ..state, vx: rng.normal(), slope: rng.float() }
-      trails.keep_start(0, state)
+      origin = :rival
     }
 
+    cursor = trails.record(0, cursor, before, reading, state, origin)
     expected.push(Point { state, is_start })
   }
 

@@ -113,7 +113,7 @@ pub spec fn note_of(reading: Reading, is_start: Bool) -> Note {
 
 spec fn checkpoint_of(state: State, is_start: Bool) -> State {
   if is_start {
-    State { ..state, position_variance: marked(state.position_variance) }
+    State { ..state, position_variance: marked_variance(state.position_variance) }
   } else {
     state
   }

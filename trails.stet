@@ -6,11 +6,8 @@
 //
 // A checkpoint isn't written until the reading after it, since until then it's the filter's own
 // state. That's what lets a ring of seven segments always cover the last 32 points.
-//
-// A start that's made from several readings can't be worked out from its note, so its state is kept
-// beside the ring. Ordinary readings never touch those states.
 
-part trail_points, proofs/trails
+part trail_points, trail_starts, proofs/trails
 
 import ./cursors {
   Cursor, RingSize, at_start, empty, has_wrapped, is_in_ring, max_ring_size, needs_checkpoint,
@@ -20,15 +17,16 @@ import ./cursors {
 import ./inputs { Reading, Settings, TrackId }
 import ./kalman { State }
 
-// An accuracy is always positive, so a negative one here marks a start.
+// A reading's numbers. The accuracy's sign may mark a start, as trail_starts.stet describes.
 pub data Note { time: F64 = 0.0, x: F64 = 0.0, y: F64 = 0.0, accuracy: F64 = 0.0 }
 
-// The arithmetic takes a Reading, but doesn't look at its track.
+// The arithmetic takes a Reading, but doesn't look at its track, and squares its accuracy's sign
+// away.
 pub inline fn Note.reading(self) -> Reading {
   Reading { track: TrackId { slot: 0, serial: 1 }, time: @time, x: @x, y: @y, accuracy: @accuracy }
 }
 
-// In the same way, a checkpoint's position_variance is negated to mark a start.
+// A checkpoint may be marked too, so use `set_checkpoint` and `read_checkpoint`.
 pub data Segment {
   checkpoint: State = State {},
   notes: [Note; notes_per_segment] = [Note {}; notes_per_segment],
@@ -105,20 +103,25 @@ internal fn Trails.make_room(edit self, slot: Size, cursor: Cursor) {
 // The checkpoint is just before the notes. Loading the whole segment instead is slower.
 pub inline fn Segment.prefetch_checkpoint(self) { @notes.prefetch(-1) }
 
-pub inline fn Segment.set_checkpoint(edit self, state: State, cursor: Cursor) {
-  @checkpoint = state
-  if (cursor & at_start) != 0 {
-    @checkpoint.position_variance = marked(state.position_variance)
-  }
-}
-
-// Only a kept start's variance isn't known to be positive, and its checkpoint is just a mark.
-inline fn marked(variance: F64) -> F64 {
-  if variance > 0.0 { -variance } else { -1.0 }
-}
-
-// Adds the point that an accepted reading led to from the state `before`. Returns the new cursor.
+// Adds a point for an accepted reading, which took its filter from `before` to `after`. Returns the
+// new cursor.
 internal inline fn Trails.record(
+  edit self,
+  slot: Size,
+  cursor: Cursor,
+  before: State,
+  reading: Reading,
+  after: State,
+  origin: Origin,
+) -> Cursor {
+  proved require @has_ring(slot) and is_in_ring(cursor, @ring_size)
+
+  next = @write_to_ring(slot, cursor, before, reading, origin.is_start)
+  if @must_keep(slot, origin) { @keep_start(slot, after) }
+  next
+}
+
+inline fn Trails.write_to_ring(
   edit self,
   slot: Size,
   cursor: Cursor,
@@ -133,41 +136,13 @@ internal inline fn Trails.record(
   claim every other: Size { other == slot or @is_unchanged(other, old self) }
 
   next = Int(successors[@ring_size][cursor])
-  if not needs_note(cursor) {
-    return if is_start { next | at_start } else { next }
-  }
+  if not needs_note(cursor) { return marked_cursor(next, is_start) }
 
   if needs_checkpoint(cursor) and @has_archives() { @make_room(slot, cursor) }
   edit segment = @segments[segment_at(slot, cursor, @ring_size)]
   if needs_checkpoint(cursor) { segment.set_checkpoint(before, cursor) }
-  Reading { time, x, y, accuracy, .. } = reading
-  segment.notes[note_at(cursor)] = Note {
-    time,
-    x,
-    y,
-    accuracy: if is_start { -accuracy } else { accuracy },
-  }
-
+  segment.notes[note_at(cursor)] = Note(reading, is_start)
   next
-}
-
-// Keeps the state of the start that was just recorded. A start is matched to its state by counting
-// back from the newest, so once a slot has kept one, it has to keep each later one too.
-pub fn Trails.keep_start(edit self, slot: Size, state: State) {
-  require @history_size > 0
-  claim identical(self, Trails { ..old self, starts: @starts })
-  claim @at(slot, empty, State {}).has_kept((old self).at(slot, empty, State {}), state)
-  claim every other: Size { other == slot or @is_unchanged(other, old self) }
-
-  @starts.grow_to(slot + 1, Deque())
-  if @starts[slot].size >= @history_size { _ = @starts[slot].pop_back() }
-  @starts[slot].push_front(state)
-}
-
-pub inline fn Trails.keeps_starts(self, slot: Size) -> Bool { @starts_of(slot) is not none }
-
-inline fn Trails.starts_of(self, slot: Size) -> read Deque<State>? {
-  if slot < @starts.size and not @starts[slot].is_empty() { @starts[slot] } else { none }
 }
 
 // One track's trail, for reading. It borrows nothing of any other track's.
@@ -239,11 +214,6 @@ internal inline fn Trail.size(self) -> Size {
   partial = if needs_note(@cursor) { @newest_size() } else { 0 }
   min((archived + complete) * points_per_segment + partial, @history_size)
 }
-
-pub inline fn Trail.keeps_starts(self) -> Bool { @starts is not none }
-
-// The state of the start that has this many newer ones, if it was kept.
-pub inline fn Trail.kept_start(self, newer: Int) -> State? { (try @starts).get(newer) }
 
 // Starts to load the whole ring.
 pub inline fn Trail.prefetch(self) {

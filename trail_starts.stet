@@ -1,0 +1,86 @@
+// How a trail records that its track started or restarted at a point.
+//
+// A segment has no room for flags, so each start has one mark, in whatever stands for its point:
+//
+//   The point is                               Its mark is
+//   a note                                     a negative accuracy
+//   a checkpoint that's still to be written    the cursor's `at_start` bit
+//   a checkpoint that has been written         a negative position_variance
+//
+// That's enough for a start at a reading, whose state is in its checkpoint or follows from its
+// note. A start from a rival is made from several readings, so as well as being marked, it has its
+// state kept beside the ring. A kept state is always used in place of what the ring would give.
+
+part of trails
+
+// Where a point's state came from: the point before it, its reading alone, or a rival.
+pub table Origin | is_start: Bool {
+  correction     | false
+  reading        | true
+  rival          | true
+}
+
+inline fn Note.new(reading: Reading, is_start: Bool) -> Note {
+  Reading { time, x, y, accuracy, .. } = reading
+  Note { time, x, y, accuracy: if is_start { -accuracy } else { accuracy } }
+}
+
+pub inline fn Note.is_start(self) -> Bool { @accuracy < 0.0 }
+
+// For a cursor that has just reached a checkpoint.
+inline fn marked_cursor(cursor: Cursor, is_start: Bool) -> Cursor {
+  if is_start { cursor | at_start } else { cursor }
+}
+
+// This passes the cursor's mark on to the checkpoint.
+pub inline fn Segment.set_checkpoint(edit self, state: State, cursor: Cursor) {
+  @checkpoint = state
+  if (cursor & at_start) != 0 {
+    @checkpoint.position_variance = marked_variance(state.position_variance)
+  }
+}
+
+// Only a kept start's variance isn't known to be positive, and its checkpoint is just a mark.
+inline fn marked_variance(variance: F64) -> F64 {
+  if variance > 0.0 { -variance } else { -1.0 }
+}
+
+// Takes a checkpoint apart into its state and its mark.
+pub inline fn read_checkpoint(checkpoint: State) -> Point {
+  variance = checkpoint.position_variance
+  Point {
+    state: State { ..checkpoint, position_variance: variance.abs() },
+    is_start: variance < 0.0,
+  }
+}
+
+// A start is matched to its state by counting back from the newest, so once a slot has kept one, it
+// has to keep each later one too.
+inline fn Trails.must_keep(self, slot: Size, origin: Origin) -> Bool {
+  match origin {
+    :correction => false
+    :reading => @starts_of(slot) is not none
+    :rival => true
+  }
+}
+
+// Keeps the state of the start that was just recorded.
+fn Trails.keep_start(edit self, slot: Size, state: State) {
+  require @history_size > 0
+  claim identical(self, Trails { ..old self, starts: @starts })
+  claim @at(slot, empty, State {}).has_kept((old self).at(slot, empty, State {}), state)
+  claim every other: Size { other == slot or @is_unchanged(other, old self) }
+
+  @starts.grow_to(slot + 1, Deque())
+  if @starts[slot].size >= @history_size { _ = @starts[slot].pop_back() }
+  @starts[slot].push_front(state)
+}
+
+inline fn Trails.starts_of(self, slot: Size) -> read Deque<State>? {
+  if slot < @starts.size and not @starts[slot].is_empty() { @starts[slot] } else { none }
+}
+
+pub inline fn Trail.keeps_starts(self) -> Bool { @starts is not none }
+
+// The state of the start that has this many newer ones, if it was kept.
+pub inline fn Trail.kept_start(self, newer: Int) -> State? { (try @starts).get(newer) }
