@@ -10,9 +10,9 @@ import ./cursors { notes_per_segment, points_per_segment }
 import ./estimate { Estimate }
 import ./inputs { Settings }
 import ./kalman { State }
-import ./rows { Lane, Row, StateRows, lanes }
+import ./rows { Lane, Row, StateRows, has_lane, lanes, with_lane }
 import ./smoother { Link }
-import ./trails { Note, Segment, Trail }
+import ./trails { Note, Point, Segment, Trail }
 
 pub data HistoryPoint {
   estimate: Estimate,
@@ -64,8 +64,9 @@ type Stretch {
   states: [StateRows; points_per_segment] = [StateRows.new(); points_per_segment],
   // Each point's link to the next.
   links: [[Row; 8]; points_per_segment] = [[[0.0; lanes]; 8]; points_per_segment],
-  // A number is negative for a point that's a start.
-  signs: [Row; points_per_segment] = [[0.0; lanes]; points_per_segment],
+  // For each step, a bit for each lane whose point is a start, and for each whose state was kept.
+  start_masks: [u8; points_per_segment] = [0; points_per_segment],
+  kept_masks: [u8; points_per_segment] = [0; points_per_segment],
 }
 
 type Step = Int where 0 <= it < points_per_segment
@@ -125,6 +126,71 @@ fn Stretch.time_after(self, lane: Lane, end: F64) -> F64 {
   if lane == 0 { end } else { @segment(lane - 1).checkpoint.time }
 }
 
+// Gets ready for a replay of the same segments, by putting in the states that it can't work out.
+// `starts` counts those in newer segments, and these are added to it. Returns whether it put in
+// any.
+fn Stretch.place_kept_starts(
+  edit self,
+  trail: Trail,
+  age: Size,
+  count: Size,
+  edit starts: Int,
+) -> Bool {
+  require count <= lanes
+  proved require trail.keeps_starts() and has_segments(trail, age + count)
+  proved require counts_starts(trail, age, starts)
+  claim counts_starts(trail, age + count, starts)
+  claim every lane in 0..count { @has_kept_starts(lane, trail, age + lane) }
+  claim result or every lane in 0..count { has_none_kept(trail, age + lane) }
+
+  @kept_masks = [0; points_per_segment]
+  for lane in 0..count {
+    invariant counts_starts(trail, age + lane, starts)
+    invariant every k in 0..lane { @has_kept_starts(k, trail, age + k) }
+    invariant every k in lane..lanes { @keeps_none(points_per_segment, k) }
+
+    trail.with_segment(age + lane, segment => {
+      prove identical(segment, trail.segment(age + lane))
+      @place_in_lane(lane, segment, trail, age + lane, edit starts)
+    })
+  }
+
+  @kept_masks.any(mask => mask != 0)
+}
+
+inline fn Stretch.place_in_lane(
+  edit self,
+  lane: Lane,
+  segment: Segment,
+  trail: Trail,
+  age: Int,
+  edit starts: Int,
+) {
+  proved require age >= 0 and identical(segment, trail.segment(age)) and trail.keeps_starts()
+  proved require counts_starts(trail, age, starts) and @keeps_none(points_per_segment, lane)
+  claim counts_starts(trail, age + 1, starts) and @has_kept_starts(lane, trail, age)
+  claim every other in 0..lanes { other == lane or @keeps_the_same(other, old self) }
+
+  size = size_of(trail, age)
+  for step in reverse 0..size {
+    invariant starts == trail.starts_among(back_of(trail, age, step - 1))
+      and @keeps_none(step, lane)
+    invariant every later in step..size {
+      identical(@kept(later, lane), kept_at(trail, back_of(trail, age, later)))
+    }
+
+    invariant every other in 0..lanes { other == lane or @keeps_the_same(other, old self) }
+
+    if not segment.is_start(step) { continue }
+    if trail.kept_start(starts) is some(state) {
+      @states[step].set(lane, state)
+      @kept_masks[step] = with_lane(@kept_masks[step], lane, true)
+    }
+
+    starts += 1
+  }
+}
+
 // Works out `count` segments, starting with the one that's `age` before the newest. `end` is the
 // time of the point that follows them. Lanes and steps that have no point get numbers that mean
 // nothing.
@@ -133,17 +199,24 @@ simd fn Stretch.replay(
   trail: Trail,
   age: Size,
   count: Size,
+  has_kept: Bool,
   end: F64,
   settings: Settings,
 ) {
   require count <= lanes
-  proved require trail.is_well_formed()
-    and trail.count() > 0
-    and age + count <= trail.segment_count()
-  claim every lane in 0..count { identical(@segment(lane), trail.segment(age + lane)) }
-  claim @has_points(points_per_segment, settings)
-    and @has_links(notes_per_segment, settings)
-    and @has_last_links(end, settings)
+  proved require has_segments(trail, age + count)
+  proved require every lane in 0..count {
+    if has_kept {
+      @has_kept_starts(lane, trail, age + lane)
+    } else {
+      has_none_kept(trail, age + lane)
+    }
+  }
+
+  claim @has_replayed(end, settings) and every lane in 0..count {
+    identical(@segment(lane), trail.segment(age + lane))
+      and @has_kept_starts(lane, trail, age + lane)
+  }
 
   simd512.enable()
   for lane in 0..count {
@@ -153,9 +226,26 @@ simd fn Stretch.replay(
     })
   }
 
+  // Few stretches have a kept start. The rest get a faster copy of the code, that looks for none.
+  if has_kept {
+    @work_out(end, settings)
+  } else {
+    @kept_masks = [0; points_per_segment]
+    @work_out(end, settings)
+  }
+}
+
+inline fn Stretch.work_out(edit self, end: F64, settings: Settings) {
+  claim @has_replayed(end, settings) and @has_same_kept_starts(old self)
+
   ends = @begin(end)
   notes = [rows.transposed(@loaded[1]), rows.transposed(@loaded[2])]
-  for step in 0..notes_per_segment { @advance(step, notes, settings) }
+  for step in 0..notes_per_segment {
+    invariant @has_points(step + 1, settings) and @has_links(step, settings)
+    invariant @has_same_kept_starts(old self)
+
+    @advance(step, notes, settings)
+  }
 
   @finish(ends, settings)
 }
@@ -170,22 +260,39 @@ inline fn Stretch.load(edit self, lane: Lane, segment: Segment) {
   @loaded[2][lane] = two_notes(segment.notes[2], segment.notes[3])
 }
 
+// Sets a point's state, unless it has one that was kept.
+inline fn Stretch.put_state(edit self, step: Step, lane: Lane, state: State) {
+  claim @has_same_kept_starts(old self)
+  claim every s in 0..points_per_segment {
+    every k in 0..lanes {
+      identical(
+        @states[s].get(k),
+        if (s, k) == (step, lane) { @kept(s, k) else state } else { (old self).states[s].get(k) },
+      )
+    }
+  }
+
+  is_kept = has_lane(@kept_masks[step], lane)
+  @states[step].set(lane, rows.choose(is_kept, @states[step].get(lane), state))
+}
+
 // Sets each lane's first point, and returns the time of the point that follows its last.
 inline fn Stretch.begin(edit self, end: F64) -> Row {
   claim every lane in 0..lanes { @has_checkpoint(lane) }
+  claim @has_same_kept_starts(old self)
   claim every lane in 0..lanes { identical(result[lane], @time_after(lane, end)) }
 
   checkpoints = StateRows { fields: rows.transposed(@loaded[0]) }
+  var starts: u8 = 0
   for lane in 0..lanes {
-    invariant every k in 0..lane { @has_checkpoint(k) }
+    invariant @has_worked_out(0, lane, starts, Settings {}) and @has_same_kept_starts(old self)
 
-    checkpoint = checkpoints.get(lane)
-    @signs[0][lane] = checkpoint.position_variance
-    @states[0].set(lane, State {
-      ..checkpoint,
-      position_variance: checkpoint.position_variance.abs(),
-    })
+    point = trails.read_checkpoint(checkpoints.get(lane))
+    @put_state(0, lane, point.state)
+    starts = with_lane(starts, lane, point.is_start)
   }
+
+  @start_masks[0] = starts
 
   // A segment's last point is followed by the checkpoint in the lane before.
   var ends = [0.0; lanes]
@@ -214,28 +321,30 @@ inline fn Stretch.advance(edit self, step: Step, notes: [[Row; lanes]; 2], setti
 
   proved require @has_points(step + 1, settings) and @has_links(step, settings)
   claim @has_points(step + 2, settings) and @has_links(step + 1, settings)
+  claim @has_same_kept_starts(old self)
 
+  var starts: u8 = 0
   for lane in 0..lanes {
     invariant @has_points(step + 1, settings) and @has_links(step, settings)
-    invariant every k in 0..lane {
-      @has_point(step + 1, k, settings)
-        and @has_link(step, k, @segment(k).notes[step].time, settings)
-    }
+    invariant @has_worked_out(step + 1, lane, starts, settings) and @has_same_kept_starts(old self)
+    invariant every k in 0..lane { @has_link(step, k, @segment(k).notes[step].time, settings) }
 
-    reading = note_in(notes, step, lane).reading()
+    note = note_in(notes, step, lane)
     state = @states[step].get(lane)
-    prediction = state.predicted(reading.time, settings)
-    fresh = kalman.start(reading, settings)
-    next = rows.choose(reading.accuracy < 0.0, fresh, prediction.corrected(reading))
+    prediction = state.predicted(note.time, settings)
+    fresh = kalman.start(note.reading(), settings)
+    next = rows.choose(note.is_start(), fresh, prediction.corrected(note.reading()))
     prove identical(
-      trails.Point { state: next, is_start: reading.accuracy < 0.0 },
-      @segment(lane).point(step + 1, settings),
+      Point { state: next, is_start: note.is_start() },
+      @ring_point(step + 1, lane, settings),
     )
 
-    @states[step + 1].set(lane, next)
+    @put_state(step + 1, lane, next)
+    starts = with_lane(starts, lane, note.is_start())
     @put_link(step, lane, smoother.link(state, prediction, settings))
-    @signs[step + 1][lane] = reading.accuracy
   }
+
+  @start_masks[step + 1] = starts
 }
 
 // `notes` has a row for each field of each note.
@@ -269,97 +378,6 @@ inline fn Stretch.finish(edit self, ends: Row, settings: Settings) {
 // How many points the segment has that's this many before the newest.
 inline fn size_of(trail: Trail, age: Int) -> Int {
   if age == 0 { trail.newest_size() } else { points_per_segment }
-}
-
-// A replay begins each start at its own reading. This puts right the segments that have a start, in
-// a trail that keeps their states. It takes and returns the count of starts in newer segments.
-fn Stretch.use_kept_starts(
-  edit self,
-  trail: Trail,
-  age: Size,
-  count: Size,
-  newer: Int,
-  end: F64,
-  settings: Settings,
-) -> Int {
-  require count <= lanes
-  proved require newer == trail.starts_among(back_of(trail, age, points_per_segment - 1))
-  proved require every lane in 0..count { @has_replayed(lane, trail, age + lane, end, settings) }
-  claim result == trail.starts_among(back_of(trail, age + count, points_per_segment - 1))
-  claim every lane in 0..count { @stands_for_segment(lane, trail, age + lane, settings) }
-
-  var starts = newer
-  for lane in 0..count {
-    invariant starts == trail.starts_among(back_of(trail, age + lane, points_per_segment - 1))
-    invariant every k in 0..lane { @stands_for_segment(k, trail, age + k, settings) }
-    invariant every k in lane..count { @has_replayed(k, trail, age + k, end, settings) }
-
-    size = size_of(trail, age + lane)
-    earlier = starts
-    for step in reverse 0..size {
-      invariant starts == trail.starts_among(back_of(trail, age + lane, step - 1))
-      invariant starts > earlier
-        or (starts == earlier and every later in step..size { not @signs[later][lane] < 0.0 })
-
-      proof point_is_in_segment(trail, age + lane, step, settings)
-      starts += Int(@signs[step][lane] < 0.0)
-    }
-
-    proof if starts == earlier {
-      @replay_gives_segment(lane, trail, age + lane, end, settings)
-    }
-
-    if starts > earlier { @replay_lane(lane, trail, age + lane, starts, end, settings) }
-  }
-
-  starts
-}
-
-// Works out one lane's segment again. `starts` counts those in it and in newer segments.
-fn Stretch.replay_lane(
-  edit self,
-  lane: Lane,
-  trail: Trail,
-  age: Int,
-  starts: Int,
-  end: F64,
-  settings: Settings,
-) {
-  require starts > 0
-  proved require age >= 0 and @has_replayed(lane, trail, age, end, settings)
-  proved require starts == trail.starts_among(back_of(trail, age, -1))
-  claim @stands_for_segment(lane, trail, age, settings)
-  claim identical((@loaded, @signs), (old @loaded, old @signs))
-  claim every other in 0..lanes { other == lane or @has_same_lane(other, old self) }
-
-  notes = @segment(lane).notes
-  var newer = starts, prediction = State {}
-  for step in 0..size_of(trail, age) {
-    invariant newer == trail.starts_among(back_of(trail, age, step - 1))
-    invariant every earlier in 0..step {
-      @stands_for(earlier, lane, trail, back_of(trail, age, earlier), settings)
-    }
-
-    invariant if 0 < step <= notes_per_segment {
-      before = trail.point(back_of(trail, age, step - 1), settings).state
-      identical(prediction, before.predicted(notes[step - 1].time, settings))
-    }
-
-    proof point_is_in_segment(trail, age, step, settings)
-    proof if step < notes_per_segment { point_is_in_segment(trail, age, step + 1, settings) }
-    var state = @states[step].get(lane)
-    if @signs[step][lane] < 0.0 {
-      newer -= 1
-      state = trail.kept_start(newer) else state
-    } else if step > 0 {
-      state = prediction.corrected(notes[step - 1].reading())
-    }
-
-    time = if step < notes_per_segment { notes[step].time } else { @time_after(lane, end) }
-    prediction = state.predicted(time, settings)
-    @states[step].set(lane, state)
-    @put_link(step, lane, smoother.link(state, prediction, settings))
-  }
 }
 
 // Where a walk back through a trail stopped.
@@ -397,31 +415,20 @@ inline fn walk_back(
     invariant age <= segments and is_before(trail, age, left, size)
 
     // `starts` counts those in newer segments, which says where to find the next one's state.
-    invariant if trail.keeps_starts() {
-      starts == trail.starts_among(back_of(trail, age, points_per_segment - 1))
-    }
+    invariant counts_starts(trail, age, starts)
 
     // The newer points are done, and `later` is the last of them.
     invariant has_passed(trail, trail.count() - left, until, found, settings)
     invariant carries(trail, trail.count() - left, later, is_linked, settings)
 
     count = min(lanes, segments - age)
-    stretch.replay(trail, age, count, later.time, settings)
-    proof stretch.lanes_are_replayed(trail, age, count, later.time, settings)
-    prove if not trail.keeps_starts() {
-      every lane in 0..count {
-        stretch.stands_for_segment(lane, trail, age + lane, settings)
-      }
+    has_kept = trail.keeps_starts() and stretch.place_kept_starts(trail, age, count, edit starts)
+    stretch.replay(trail, age, count, has_kept, later.time, settings)
+    prove every lane in 0..count {
+      stretch.stands_for_segment(lane, trail, age + lane, settings)
     } by {
-      prove every lane in 0..count {
-        stretch.stands_for_segment(lane, trail, age + lane, settings)
-      } by {
-        stretch.replay_gives_segment(lane, trail, age + lane, later.time, settings)
-      }
-    }
-
-    if trail.keeps_starts() {
-      starts = stretch.use_kept_starts(trail, age, count, starts, later.time, settings)
+      point_is_in_segment(trail, age + lane - 1, 0, settings)
+      stretch.replay_gives_segment(lane, trail, age + lane, later.time, settings)
     }
 
     for lane in 0..count {
@@ -452,7 +459,7 @@ inline fn walk_back(
         }
 
         prove identical(later, smoothed(trail, back, settings))
-        is_linked = not stretch.signs[step][lane] < 0.0
+        is_linked = not has_lane(stretch.start_masks[step], lane)
         left -= 1
         if until is none {
           found[left] = HistoryPoint { estimate: estimate.of_state(later), is_start: not is_linked }

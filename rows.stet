@@ -88,3 +88,18 @@ pub inline fn choose(condition: Bool, yes: State, no: State) -> State {
     residual_variance: if condition { yes.residual_variance } else { no.residual_variance },
   }
 }
+
+// Sets a lane's bit in a mask, if the condition holds.
+pub inline fn with_lane(mask: u8, lane: Lane, condition: Bool) -> u8 {
+  claim every k in 0..lanes {
+    has_bit(result, k) == (has_bit(mask, k) or (condition and k == lane))
+  }
+
+  mask | if condition { u8(1) << lane } else { 0 }
+}
+
+pub inline fn has_lane(mask: u8, lane: Lane) -> Bool {
+  claim result == has_bit(mask, lane)
+
+  (mask & (u8(1) << lane)) != 0
+}

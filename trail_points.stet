@@ -47,7 +47,7 @@ pub spec fn Trail.point(self, back: Int, settings: Settings) -> Point {
   }
 
   (segment, step) = (@segment(@age_of(back)), @step_of(back))
-  if step == 0 { return segment.point(0, settings) }
+  if step == 0 { return segment.first_point() }
   segment.notes[step - 1].point(@point(back + 1, settings).state, settings)
 }
 
@@ -76,16 +76,8 @@ pub spec fn Trail.starts_among(self, count: Int) -> Int {
   if count <= 0 { 0 } else { @starts_among(count - 1) + Int(@is_start(count - 1)) }
 }
 
-// The point that this many of a segment's notes lead to from its checkpoint, if none of the
-// starts on the way was kept.
-pub spec fn Segment.point(self, step: Int, settings: Settings) -> Point {
-  require 0 <= step <= notes_per_segment
-  decreases step
-
-  if step > 0 {
-    return @notes[step - 1].point(@point(step - 1, settings).state, settings)
-  }
-
+// The point that a segment's checkpoint stands for, if it isn't a start that was kept.
+pub spec fn Segment.first_point(self) -> Point {
   variance = @checkpoint.position_variance
   Point {
     state: State { ..@checkpoint, position_variance: variance.abs() },

@@ -54,6 +54,13 @@ pub inline fn read_checkpoint(checkpoint: State) -> Point {
   }
 }
 
+// Whether the point that this many of the segment's notes lead to is a start.
+pub inline fn Segment.is_start(self, step: Int) -> Bool {
+  require 0 <= step < points_per_segment
+
+  if step == 0 { read_checkpoint(@checkpoint).is_start } else { @notes[step - 1].is_start() }
+}
+
 // A start is matched to its state by counting back from the newest, so once a slot has kept one, it
 // has to keep each later one too.
 inline fn Trails.must_keep(self, slot: Size, origin: Origin) -> Bool {

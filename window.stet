@@ -15,7 +15,7 @@ import ./inputs { Reading, Settings, Time }
 import ./kalman { State }
 import ./marks { Mark, cursor_of }
 import ./models/plain
-import ./rows { Lane, StateRows, lanes }
+import ./rows { Lane, StateRows, lanes, with_lane }
 import ./snapshot { Snapshot }
 import ./trails { Note, Segment, Trails }
 
@@ -311,15 +311,6 @@ simd fn Window.plan_notes(edit self, ring_size: cursors.RingSize) {
 
   @needs_note = needs_note
   @needs_checkpoint = needs_checkpoint
-}
-
-// Sets a lane's bit in its group's mask, if the condition holds.
-inline fn with_lane(mask: u8, lane: Lane, condition: Bool) -> u8 {
-  claim every k in 0..lanes {
-    has_bit(result, k) == (has_bit(mask, k) or (condition and k == lane))
-  }
-
-  mask | if condition { u8(1) << lane } else { 0 }
 }
 
 // Sets a group's bits in the window's mask.

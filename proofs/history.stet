@@ -2,9 +2,78 @@
 
 part of history
 
+spec fn has_segments(trail: Trail, count: Int) -> Bool {
+  trail.is_well_formed() and trail.count() > 0 and count <= trail.segment_count()
+}
+
+// If the trail keeps its starts, this is how many its newest `segments` have.
+spec fn counts_starts(trail: Trail, segments: Int, starts: Int) -> Bool {
+  if trail.keeps_starts() {
+    starts == trail.starts_among(back_of(trail, segments, points_per_segment - 1))
+  }
+}
+
+// The state that a trail has kept for one of its points.
+spec fn kept_at(trail: Trail, back: Int) -> State? {
+  if trail.is_start(back) { trail.kept_start(trail.starts_among(back)) } else { none }
+}
+
+// It has kept none for the segment that's `age` before the newest.
+spec fn has_none_kept(trail: Trail, age: Int) -> Bool {
+  every step in 0..points_in(trail, age) { kept_at(trail, back_of(trail, age, step)) is none }
+}
+
+spec fn Stretch.kept(self, step: Step, lane: Lane) -> State? {
+  if has_bit(@kept_masks[step], lane) { @states[step].get(lane) } else { none }
+}
+
+// A lane has the kept states of the segment that's `age` before the newest.
+spec fn Stretch.has_kept_starts(self, lane: Lane, trail: Trail, age: Int) -> Bool {
+  every step in 0..points_in(trail, age) {
+    identical(@kept(step, lane), kept_at(trail, back_of(trail, age, step)))
+  }
+}
+
+// It has none among its first `count` points.
+spec fn Stretch.keeps_none(self, count: Int, lane: Lane) -> Bool {
+  require count <= points_per_segment
+
+  every step in 0..count { @kept(step, lane) is none }
+}
+
+spec fn Stretch.keeps_the_same(self, lane: Lane, earlier: Stretch) -> Bool {
+  every step in 0..points_per_segment { identical(@kept(step, lane), earlier.kept(step, lane)) }
+}
+
+spec fn Stretch.has_same_kept_starts(self, earlier: Stretch) -> Bool {
+  every lane in 0..lanes { @keeps_the_same(lane, earlier) }
+}
+
+// What a point's checkpoint makes it, or its note and the point before it.
+spec fn Stretch.ring_point(self, step: Step, lane: Lane, settings: Settings) -> Point {
+  if step == 0 { return @segment(lane).first_point() }
+  @segment(lane).notes[step - 1].point(@states[step - 1].get(lane), settings)
+}
+
+// A step's first `count` lanes have their states, and their bits in `starts`.
+spec fn Stretch.has_worked_out(
+  self,
+  step: Step,
+  count: Int,
+  starts: u8,
+  settings: Settings,
+) -> Bool {
+  every lane in 0..lanes {
+    point = @ring_point(step, lane, settings)
+    has_bit(starts, lane) == (lane < count and point.is_start)
+      and (lane >= count or identical(@states[step].get(lane), @kept(step, lane) else point.state))
+  }
+}
+
 spec fn Stretch.has_point(self, step: Step, lane: Lane, settings: Settings) -> Bool {
-  point = @segment(lane).point(step, settings)
-  identical(@states[step].get(lane), point.state) and (@signs[step][lane] < 0.0) == point.is_start
+  point = @ring_point(step, lane, settings)
+  identical(@states[step].get(lane), @kept(step, lane) else point.state)
+    and has_bit(@start_masks[step], lane) == point.is_start
 }
 
 // Every lane has its first `count` points.
@@ -21,7 +90,7 @@ spec fn Stretch.has_checkpoint(self, lane: Lane) -> Bool { @has_point(0, lane, S
 
 // The point is linked to one at a later time.
 spec fn Stretch.has_link(self, step: Step, lane: Lane, later: F64, settings: Settings) -> Bool {
-  state = @segment(lane).point(step, settings).state
+  state = @states[step].get(lane)
   identical(@link(step, lane), smoother.link(state, state.predicted(later, settings), settings))
 }
 
@@ -36,10 +105,13 @@ spec fn Stretch.has_links(self, count: Int, settings: Settings) -> Bool {
   }
 }
 
-spec fn Stretch.has_last_links(self, end: F64, settings: Settings) -> Bool {
-  every lane in 0..lanes {
-    @has_link(notes_per_segment, lane, @time_after(lane, end), settings)
-  }
+// Every lane has all its points and links.
+spec fn Stretch.has_replayed(self, end: F64, settings: Settings) -> Bool {
+  @has_points(points_per_segment, settings)
+    and @has_links(notes_per_segment, settings)
+    and every lane in 0..lanes {
+      @has_link(notes_per_segment, lane, @time_after(lane, end), settings)
+    }
 }
 
 // What `size_of` gives. A caller's release can't prove that the ordinary function's result fits.
@@ -65,7 +137,7 @@ spec fn Stretch.stands_for(
   point = trail.point(back, settings)
   prediction = point.state.predicted(trail.point(back - 1, settings).state.time, settings)
   identical(@states[step].get(lane), point.state)
-    and (@signs[step][lane] < 0.0) == point.is_start
+    and has_bit(@start_masks[step], lane) == point.is_start
     and (back == 0
       or trail.is_start(back - 1)
       or identical(@link(step, lane), smoother.link(point.state, prediction, settings)))
@@ -84,87 +156,39 @@ spec fn Stretch.stands_for_segment(
   }
 }
 
-// A lane has been replayed as if none of the segment's starts was kept.
-spec fn Stretch.has_replayed(
-  self,
-  lane: Lane,
-  trail: Trail,
-  age: Int,
-  end: F64,
-  settings: Settings,
-) -> Bool {
-  next = back_of(trail, age, points_per_segment)
-  identical(@segment(lane), trail.segment(age))
-    and (every step in 0..points_per_segment { @has_point(step, lane, settings) })
-    and (every step in 0..notes_per_segment {
-      @has_link(step, lane, @segment(lane).notes[step].time, settings)
-    })
-    and @has_link(notes_per_segment, lane, @time_after(lane, end), settings)
-    and (next < 0
-      or trail.is_start(next)
-      or identical(@time_after(lane, end), trail.point(next, settings).state.time))
-}
-
-// A lane's points and links are as they were.
-spec fn Stretch.has_same_lane(self, lane: Lane, earlier: Stretch) -> Bool {
-  every step in 0..points_per_segment {
-    identical(@states[step].get(lane), earlier.states[step].get(lane))
-      and identical(@link(step, lane), earlier.link(step, lane))
-  }
-}
-
-proof fn Stretch.lanes_are_replayed(
-  self,
-  trail: Trail,
-  age: Size,
-  count: Size,
-  end: F64,
-  settings: Settings,
-) {
-  require count <= lanes
-    and every lane in 0..count { identical(@segment(lane), trail.segment(age + lane)) }
-  require @has_points(points_per_segment, settings) and @has_links(notes_per_segment, settings)
-  require @has_last_links(end, settings)
-  require age == 0 or identical(end, trail.point(back_of(trail, age - 1, 0), settings).state.time)
-  claim every lane in 0..count { @has_replayed(lane, trail, age + lane, end, settings) }
-
-  prove every lane in 0..count { @has_replayed(lane, trail, age + lane, end, settings) } by {
-    point_is_in_segment(trail, age + lane - 1, 0, settings)
-  }
-}
-
 // One of a trail's points, in terms of its segment.
 proof fn point_is_in_segment(trail: Trail, age: Int, step: Step, settings: Settings) {
   spec back = back_of(trail, age, step)
-  spec (point, replayed) = (trail.point(back, settings), trail.segment(age).point(step, settings))
-
-  claim trail.is_start(back) == replayed.is_start
-  claim identical(
-    point.state,
-    if replayed.is_start {
-      trail.kept_start(trail.starts_among(back)) else replayed.state
-    } else if step == 0 {
-      replayed.state
-    } else {
-      note = trail.segment(age).notes[step - 1]
-      trail.point(back + 1, settings).state.predicted(note.time, settings).corrected(note.reading())
-    },
-  )
-}
-
-// A replay is right as it stands, as far as this step, if the segment has no start that was kept.
-proof fn replay_gives_points(trail: Trail, age: Int, step: Step, settings: Settings) {
-  require not trail.keeps_starts()
-    or every earlier in 0..=step { not trail.segment(age).point(earlier, settings).is_start }
-  decreases step
-  claim every earlier in 0..=step {
-    identical(
-      trail.point(back_of(trail, age, earlier), settings),
-      trail.segment(age).point(earlier, settings),
-    )
+  spec in_ring = if step == 0 {
+    trail.segment(age).first_point()
+  } else {
+    trail.segment(age).notes[step - 1].point(trail.point(back + 1, settings).state, settings)
   }
 
-  if step > 0 { replay_gives_points(trail, age, step - 1, settings) }
+  claim trail.is_start(back) == in_ring.is_start
+  claim identical(trail.point(back, settings).state, kept_at(trail, back) else in_ring.state)
+}
+
+// With its kept starts in place, a replay gives a segment's points, as far as this step.
+proof fn Stretch.replay_gives_points(
+  self,
+  step: Step,
+  lane: Lane,
+  trail: Trail,
+  age: Int,
+  settings: Settings,
+) {
+  require step < points_in(trail, age) and identical(@segment(lane), trail.segment(age))
+  require @has_kept_starts(lane, trail, age) and @has_points(points_per_segment, settings)
+  decreases step
+  claim every s in 0..=step {
+    point = trail.point(back_of(trail, age, s), settings)
+    identical(@states[s].get(lane), point.state)
+      and has_bit(@start_masks[s], lane) == point.is_start
+  }
+
+  point_is_in_segment(trail, age, step, settings)
+  if step > 0 { @replay_gives_points(step - 1, lane, trail, age, settings) }
 }
 
 proof fn Stretch.replay_gives_segment(
@@ -175,12 +199,17 @@ proof fn Stretch.replay_gives_segment(
   end: F64,
   settings: Settings,
 ) {
-  require age >= 0 and @has_replayed(lane, trail, age, end, settings)
-  require not trail.keeps_starts()
-    or every step in 0..points_in(trail, age) { not @signs[step][lane] < 0.0 }
+  spec next = back_of(trail, age, points_per_segment)
+
+  require age >= 0 and identical(@segment(lane), trail.segment(age))
+  require @has_kept_starts(lane, trail, age) and @has_replayed(end, settings)
+  require next < 0
+    or trail.is_start(next)
+    or identical(@time_after(lane, end), trail.point(next, settings).state.time)
+
   claim @stands_for_segment(lane, trail, age, settings)
 
-  replay_gives_points(trail, age, points_in(trail, age) - 1, settings)
+  @replay_gives_points(points_in(trail, age) - 1, lane, trail, age, settings)
 }
 
 // The walk is about to enter this segment, which has `size` points, and has `left` to go in all.
