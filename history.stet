@@ -3,7 +3,7 @@
 // Running the filter again from a checkpoint gives exactly the states that it had. Each SIMD lane
 // does that for one segment, and the smoother then walks back through the results.
 
-part proofs/history
+part rewind, proofs/history
 
 import cpu/simd512
 import ./cursors { notes_per_segment, points_per_segment }
@@ -71,6 +71,12 @@ type Stretch {
 
 type Step = Int where 0 <= it < points_per_segment
 
+inline fn Stretch.state(self, step: Step, lane: Lane) -> State { @states[step].get(lane) }
+
+inline fn Stretch.is_start(self, step: Step, lane: Lane) -> Bool {
+  has_lane(@start_masks[step], lane)
+}
+
 inline fn Stretch.link(self, step: Step, lane: Lane) -> Link {
   Link {
     position_by_position: @links[step][0][lane],
@@ -126,7 +132,34 @@ fn Stretch.time_after(self, lane: Lane, end: F64) -> F64 {
   if lane == 0 { end } else { @segment(lane - 1).checkpoint.time }
 }
 
-// Gets ready for a replay of the same segments, by putting in the states that it can't work out.
+// Works out up to eight segments, starting with the one that's `age` before the newest. Unless
+// that's 0, the stretch has to hold the eight newer ones. `starts` carries on from one call to the
+// next.
+inline fn Stretch.replay(edit self, trail: Trail, age: Size, edit starts: Int, settings: Settings) {
+  proved require trail.is_well_formed()
+    and back_of(trail, age, points_in(trail, age) - 1) < trail.count()
+  proved require if age == 0 {
+    starts == 0
+  } else {
+    age >= lanes and @is_replay_of(trail, age - lanes, starts, settings)
+  }
+
+  claim @is_replay_of(trail, age, starts, settings)
+
+  segments = 1 + max(trail.size() - trail.newest_size(), 0).ceil_div(points_per_segment)
+  count = min(lanes, segments - age)
+  end = @state(0, lanes - 1).time
+  prove count == lanes_from(trail, age)
+  prove age == 0 or @stands_for(0, lanes - 1, trail, back_of(trail, age - 1, 0), settings)
+  has_kept = trail.keeps_starts() and @place_kept_starts(trail, age, count, edit starts)
+  @run_lanes(trail, age, count, has_kept, end, settings)
+  prove every lane in 0..count { @stands_for_segment(lane, trail, age + lane, settings) } by {
+    point_is_in_segment(trail, age + lane - 1, 0, settings)
+    @replay_gives_segment(lane, trail, age + lane, end, settings)
+  }
+}
+
+// Puts in the states that the lanes can't work out for these segments.
 // `starts` counts those in newer segments, and these are added to it. Returns whether it put in
 // any.
 fn Stretch.place_kept_starts(
@@ -194,7 +227,7 @@ inline fn Stretch.place_in_lane(
 // Works out `count` segments, starting with the one that's `age` before the newest. `end` is the
 // time of the point that follows them. Lanes and steps that have no point get numbers that mean
 // nothing.
-simd fn Stretch.replay(
+simd fn Stretch.run_lanes(
   edit self,
   trail: Trail,
   age: Size,
@@ -380,99 +413,20 @@ inline fn size_of(trail: Trail, age: Int) -> Int {
   if age == 0 { trail.newest_size() } else { points_per_segment }
 }
 
-// Where a walk back through a trail stopped.
-data Stop {
-  // The filter's state at the point that wasn't visited.
-  state: State,
-  // The next point's smoothed state, unless there's none or it's a start.
-  later: State?,
-  is_before_restart: Bool,
-}
+// What comes after a point: nothing, a restart, or a point that it's linked to. That point's
+// smoothed state is passed beside this as `later`, since holding it in here makes smoothing a tenth
+// slower.
+type Next = nothing | restart | linked
 
-// Smooths each point that's after `until`, from the newest back. With no `until`, it smooths them
-// all, and puts each in its place in `found`.
-inline fn walk_back(
-  trail: Trail,
-  until: F64?,
-  settings: Settings,
-  edit found: [HistoryPoint],
-) -> Stop? {
-  proved require trail.is_well_formed() and (until is not none or found.size == trail.count())
-  claim if result is some(stop) {
-    any back in 0..trail.count() {
-      stops_at(trail, back, until, settings) and identical(stop, stop_at(trail, back, settings))
-    }
+// Smooths a point, which then becomes `next` and `later` for the one before it.
+inline fn smooth(rewind: Rewind, back: Int, edit next: Next, edit later: State) {
+  if next == :linked {
+    later = rewind.link_to_next(back).follow(rewind.state(back), later)
   } else {
-    has_passed(trail, trail.count(), until, found, settings)
+    later = rewind.state(back)
   }
 
-  if trail.size() == 0 { return none }
-  var stretch = Stretch {}, left = trail.size(), size = trail.newest_size()
-  var later = State {}, is_linked = false
-  segments = 1 + max(left - size, 0).ceil_div(points_per_segment)
-  var age: Size = 0, starts = 0
-  while age < segments {
-    invariant age <= segments and is_before(trail, age, left, size)
-
-    // `starts` counts those in newer segments, which says where to find the next one's state.
-    invariant counts_starts(trail, age, starts)
-
-    // The newer points are done, and `later` is the last of them.
-    invariant has_passed(trail, trail.count() - left, until, found, settings)
-    invariant carries(trail, trail.count() - left, later, is_linked, settings)
-
-    count = min(lanes, segments - age)
-    has_kept = trail.keeps_starts() and stretch.place_kept_starts(trail, age, count, edit starts)
-    stretch.replay(trail, age, count, has_kept, later.time, settings)
-    prove every lane in 0..count {
-      stretch.stands_for_segment(lane, trail, age + lane, settings)
-    } by {
-      point_is_in_segment(trail, age + lane - 1, 0, settings)
-      stretch.replay_gives_segment(lane, trail, age + lane, later.time, settings)
-    }
-
-    for lane in 0..count {
-      invariant is_before(trail, age + lane, left, size)
-      invariant has_passed(trail, trail.count() - left, until, found, settings)
-      invariant carries(trail, trail.count() - left, later, is_linked, settings)
-
-      for step in reverse max(size - left, 0)..size {
-        invariant left >= 0 and trail.count() - left == back_of(trail, age + lane, step - 1)
-
-        // Each step smooths its point with `later`, which is the one that the step before left.
-        invariant carries(trail, trail.count() - left, later, is_linked, settings)
-
-        spec back = trail.count() - left
-        prove stretch.stands_for(step, lane, trail, back, settings)
-        if until is some(time) and stretch.states[step].get(lane).time <= time {
-          return Stop {
-            state: stretch.states[step].get(lane),
-            later: if is_linked { later } else { none },
-            is_before_restart: not is_linked and left < trail.size(),
-          }
-        }
-
-        if is_linked {
-          later = stretch.link(step, lane).follow(stretch.states[step].get(lane), later)
-        } else {
-          later = stretch.states[step].get(lane)
-        }
-
-        prove identical(later, smoothed(trail, back, settings))
-        is_linked = not has_lane(stretch.start_masks[step], lane)
-        left -= 1
-        if until is none {
-          found[left] = HistoryPoint { estimate: estimate.of_state(later), is_start: not is_linked }
-        }
-      }
-
-      size = points_per_segment
-    }
-
-    age += count
-  }
-
-  none
+  next = if rewind.is_start(back) { :restart } else { :linked }
 }
 
 internal simd fn points(trail: Trail, settings: Settings) -> List<HistoryPoint> {
@@ -484,12 +438,30 @@ internal simd fn points(trail: Trail, settings: Settings) -> List<HistoryPoint> 
 
   simd512.enable()
   trail.prefetch()
-  var found = List.filled(trail.size(), HistoryPoint {
-    estimate: estimate.of_state(State {}),
-    is_start: false,
-  })
+  size = trail.size()
+  var found =
+    List.filled(size, HistoryPoint { estimate: estimate.of_state(State {}), is_start: false })
 
-  _ = walk_back(trail, none, settings, edit found)
+  var rewind = Rewind {}, next = Next.nothing, later = State {}
+  while rewind.to < size {
+    invariant rewind.is_in(trail, settings) and is_next(next, later, trail, rewind.to, settings)
+    invariant has_newest(found, rewind.to, trail, settings)
+
+    rewind.replay_older(trail, settings)
+    for back in rewind.from..rewind.to {
+      invariant is_next(next, later, trail, back, settings)
+        and has_newest(found, back, trail, settings)
+
+      proof rewind.has_point(back, trail, settings)
+      smooth(rewind, back, edit next, edit later)
+      prove identical(later, smoothed(trail, back, settings))
+      found[size - 1 - back] = HistoryPoint {
+        estimate: estimate.of_state(later),
+        is_start: rewind.is_start(back),
+      }
+    }
+  }
+
   found
 }
 
@@ -497,18 +469,46 @@ internal simd fn smoothed_at(trail: Trail, time: F64, settings: Settings) -> Est
   proved require trail.is_well_formed()
   claim identical(result, estimate_at(trail, time, 0, settings))
 
-  proof estimate_is_at_stop(trail, time, 0, settings)
+  spec answer = estimate_at(trail, time, 0, settings)
   simd512.enable()
   trail.prefetch()
-  var unused: [HistoryPoint; 0] = []
-  stop = try walk_back(trail, time, settings, edit unused)
+  size = trail.size()
+  var rewind = Rewind {}, next = Next.nothing, later = State {}
+  while rewind.to < size {
+    invariant rewind.is_in(trail, settings) and is_next(next, later, trail, rewind.to, settings)
+    invariant identical(estimate_at(trail, time, rewind.to, settings), answer)
 
-  // Nobody knows how the object got to a restart.
-  if stop.is_before_restart and stop.state.time < time { return none }
+    rewind.replay_older(trail, settings)
+    for back in rewind.from..rewind.to {
+      invariant is_next(next, later, trail, back, settings)
+      invariant identical(estimate_at(trail, time, back, settings), answer)
 
-  // Treat that time as one more point, which had no reading.
-  state = stop.state.predicted(time, settings)
-  estimate.of_state(
-    if stop.later is some(later) { smoother.smoothed(state, later, settings) } else { state }
-  )
+      proof rewind.has_point(back, trail, settings)
+      if rewind.state(back).time <= time {
+        return estimate_after(rewind.state(back), next, later, time, settings)
+      }
+
+      smooth(rewind, back, edit next, edit later)
+    }
+  }
+
+  none
+}
+
+// The estimate for a time from a point's own until the next's. It treats that time as one more
+// point, which had no reading.
+inline fn estimate_after(
+  point: State,
+  next: Next,
+  later: State,
+  time: F64,
+  settings: Settings,
+) -> Estimate? {
+  state = point.predicted(time, settings)
+  match next {
+    :linked => estimate.of_state(smoother.smoothed(state, later, settings))
+    // Nobody knows how the object got to a restart.
+    :restart if point.time < time => none
+    :restart | :nothing => estimate.of_state(state)
+  }
 }

@@ -156,6 +156,24 @@ spec fn Stretch.stands_for_segment(
   }
 }
 
+// How many lanes have a segment of the history, in a stretch that begins `age` before the newest.
+spec fn lanes_from(trail: Trail, age: Int) -> Int {
+  min(lanes, trail.age_of(trail.count() - 1) + 1 - age)
+}
+
+// The stretch has all of those segments, and `starts` has been counted through them.
+spec fn Stretch.is_replay_of(
+  self,
+  trail: Trail,
+  age: Int,
+  starts: Int,
+  settings: Settings,
+) -> Bool {
+  count = lanes_from(trail, age)
+  counts_starts(trail, age + count, starts)
+    and every lane in 0..count { @stands_for_segment(lane, trail, age + lane, settings) }
+}
+
 // One of a trail's points, in terms of its segment.
 proof fn point_is_in_segment(trail: Trail, age: Int, step: Step, settings: Settings) {
   spec back = back_of(trail, age, step)
@@ -212,65 +230,20 @@ proof fn Stretch.replay_gives_segment(
   @replay_gives_points(points_in(trail, age) - 1, lane, trail, age, settings)
 }
 
-// The walk is about to enter this segment, which has `size` points, and has `left` to go in all.
-spec fn is_before(trail: Trail, age: Int, left: Int, size: Int) -> Bool {
-  size == points_in(trail, age) and left == max(0, trail.count() - back_of(trail, age, size - 1))
+// It's what comes after the point that's this many before the newest.
+spec fn is_next(next: Next, later: State, trail: Trail, back: Int, settings: Settings) -> Bool {
+  match next {
+    :nothing => back == 0
+    :restart => back > 0 and trail.is_start(back - 1)
+    :linked => back > 0
+      and not trail.is_start(back - 1)
+      and identical(later, smoothed(trail, back - 1, settings))
+  }
 }
 
-// The newest `count` points are all after `until`, or else are in their places in `found`.
-spec fn has_passed(
-  trail: Trail,
-  count: Int,
-  until: F64?,
-  found: [HistoryPoint],
-  settings: Settings,
-) -> Bool {
-  if until is some(time) {
-    return every back in 0..count { not trail.point(back, settings).state.time <= time }
-  }
-
+// The newest `count` points are in their places.
+spec fn has_newest(found: [HistoryPoint], count: Int, trail: Trail, settings: Settings) -> Bool {
   count <= found.size and every back in 0..count {
     identical(found[found.size - 1 - back], history_point(trail, back, settings))
-  }
-}
-
-// What the walk knows of the last of those points.
-spec fn carries(
-  trail: Trail,
-  count: Int,
-  later: State,
-  is_linked: Bool,
-  settings: Settings,
-) -> Bool {
-  if count == 0 { return not is_linked }
-  identical(later, smoothed(trail, count - 1, settings))
-    and is_linked == not trail.point(count - 1, settings).is_start
-}
-
-// This is the newest point that isn't after `until`.
-spec fn stops_at(trail: Trail, back: Int, until: F64?, settings: Settings) -> Bool {
-  until is some(time)
-    and trail.point(back, settings).state.time <= time
-    and every newer in 0..back { not trail.point(newer, settings).state.time <= time }
-}
-
-proof fn estimate_is_at_stop(trail: Trail, time: F64, from: Int, settings: Settings) {
-  require 0 <= from <= trail.count()
-  decreases trail.count() - from
-  claim every back in from..=trail.count() {
-    if every newer in from..back { not trail.point(newer, settings).state.time <= time } {
-      identical(estimate_at(trail, time, from, settings), estimate_at(trail, time, back, settings))
-    }
-  }
-
-  if from < trail.count() { estimate_is_at_stop(trail, time, from + 1, settings) }
-}
-
-spec fn stop_at(trail: Trail, back: Int, settings: Settings) -> Stop {
-  is_linked = back > 0 and not trail.point(back - 1, settings).is_start
-  Stop {
-    state: trail.point(back, settings).state,
-    later: if is_linked { smoothed(trail, back - 1, settings) } else { none },
-    is_before_restart: back > 0 and not is_linked,
   }
 }

@@ -1,0 +1,85 @@
+// Replays a trail's points from the newest back, a stretch at a time.
+
+part of history
+
+// Give every call the same trail and settings.
+type Rewind {
+  stretch: Stretch = Stretch {},
+  // The stretch has the points that are `from..to` before the newest.
+  from: Int = 0,
+  to: Int = 0,
+  // Where lane 0's last point would be. That's before `from` if its segment isn't complete.
+  origin: Int = 0,
+  // How many segments have been gone through, and if the trail keeps its starts, how many of those.
+  segments: Size = 0,
+  starts: Int = 0,
+}
+
+// Moves on to the next stretch, which there has to be.
+inline fn Rewind.replay_older(edit self, trail: Trail, settings: Settings) {
+  proved require @is_in(trail, settings) and @to < trail.count()
+  claim @is_in(trail, settings) and @from == old @to and @from < @to
+
+  @stretch.replay(trail, @segments, edit @starts, settings)
+  @origin = (@segments - 1) * points_per_segment + trail.newest_size()
+  @from = @to
+  @to = min(@origin + lanes * points_per_segment, trail.size())
+  @segments += lanes
+}
+
+// Where the stretch has the point that's this many before the newest.
+inline fn Rewind.place(self, back: Int) -> (Step, Lane) {
+  require 0 <= back - @origin < lanes * points_per_segment
+
+  offset = u8(back - @origin)
+  (notes_per_segment - offset % points_per_segment, offset / points_per_segment)
+}
+
+// The filter's state at that point.
+inline fn Rewind.state(self, back: Int) -> State {
+  (step, lane) = @place(back)
+  @stretch.state(step, lane)
+}
+
+inline fn Rewind.is_start(self, back: Int) -> Bool {
+  (step, lane) = @place(back)
+  @stretch.is_start(step, lane)
+}
+
+// It means nothing if there's no next point, or that's a start.
+inline fn Rewind.link_to_next(self, back: Int) -> Link {
+  (step, lane) = @place(back)
+  @stretch.link(step, lane)
+}
+
+// It has replayed nothing yet, or its stretch is the trail's from `from` to `to`.
+spec fn Rewind.is_in(self, trail: Trail, settings: Settings) -> Bool {
+  trail.is_well_formed()
+    and if @segments < lanes {
+      (@segments, @to, @starts) == (0, 0, 0)
+    } else {
+      @origin == back_of(trail, @segments - lanes, notes_per_segment)
+        and @from == max(@origin, 0)
+        and @to == min(@origin + lanes * points_per_segment, trail.count())
+        and @stretch.is_replay_of(trail, @segments - lanes, @starts, settings)
+    }
+}
+
+// So each of those points reads as the trail's.
+proof fn Rewind.has_point(self, back: Int, trail: Trail, settings: Settings) {
+  spec point = trail.point(back, settings)
+  spec prediction = point.state.predicted(trail.point(back - 1, settings).state.time, settings)
+
+  require @is_in(trail, settings) and 0 <= @from <= back < @to
+
+  claim identical(@state(back), point.state) and @is_start(back) == point.is_start
+  claim back == 0
+    or trail.is_start(back - 1)
+    or identical(@link_to_next(back), smoother.link(point.state, prediction, settings))
+
+  (step, lane) = @place(back)
+  age = @segments - lanes + lane
+  prove back == back_of(trail, age, step) and step < points_in(trail, age)
+  prove lane < lanes_from(trail, @segments - lanes)
+  prove @stretch.stands_for(step, lane, trail, back, settings)
+}
