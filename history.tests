@@ -1,6 +1,7 @@
 import random
+import ./cursors
 import ./models/plain_smoother
-import ./trails { Origin, Point, Trails }
+import ./trails { Note, Origin, Point, Trails }
 import ./tests/helpers { Fix, Trip, parked, sharp_turn, x_and_error }
 
 // Moves at 10 a second with a little jitter, and has a reading each second.

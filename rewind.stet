@@ -1,22 +1,33 @@
 // Replays a trail's points from the newest back, a stretch at a time.
 
-part of history
+part stretch, proofs/stretch
+
+import cpu/simd512
+import ./cursors { notes_per_segment, points_per_segment }
+import ./inputs { Settings }
+import ./kalman { State }
+import ./rows { Lane, Row, StateRows, has_lane, lanes, with_lane }
+import ./smoother { Link }
+import ./trails { Note, Point, Segment, Trail }
 
 // Give every call the same trail and settings.
-type Rewind {
+pub type Rewind {
   stretch: Stretch = Stretch {},
   // The stretch has the points that are `from..to` before the newest.
-  from: Int = 0,
-  to: Int = 0,
+  pub readonly from: Int = 0,
+  pub readonly to: Int = 0,
   // Where lane 0's last point would be. That's before `from` if its segment isn't complete.
   origin: Int = 0,
-  // How many segments have been gone through, and if the trail keeps its starts, how many of those.
+  // How many segments are newer than the next stretch.
   segments: Size = 0,
+  // How many starts those have. They're only counted if the trail keeps their states.
   starts: Int = 0,
 }
 
+pub inline fn Rewind.new() -> Rewind { Rewind {} }
+
 // Moves on to the next stretch, which there has to be.
-inline fn Rewind.replay_older(edit self, trail: Trail, settings: Settings) {
+internal fn Rewind.replay_older(edit self, trail: Trail, settings: Settings) {
   proved require @is_in(trail, settings) and @to < trail.count()
   claim @is_in(trail, settings) and @from == old @to and @from < @to
 
@@ -29,31 +40,41 @@ inline fn Rewind.replay_older(edit self, trail: Trail, settings: Settings) {
 
 // Where the stretch has the point that's this many before the newest.
 inline fn Rewind.place(self, back: Int) -> (Step, Lane) {
-  require 0 <= back - @origin < lanes * points_per_segment
+  proved require @holds(back)
 
   offset = u8(back - @origin)
   (notes_per_segment - offset % points_per_segment, offset / points_per_segment)
 }
 
 // The filter's state at that point.
-inline fn Rewind.state(self, back: Int) -> State {
+internal inline fn Rewind.state(self, back: Int) -> State {
+  proved require @holds(back)
+
   (step, lane) = @place(back)
   @stretch.state(step, lane)
 }
 
-inline fn Rewind.is_start(self, back: Int) -> Bool {
+internal inline fn Rewind.is_start(self, back: Int) -> Bool {
+  proved require @holds(back)
+
   (step, lane) = @place(back)
   @stretch.is_start(step, lane)
 }
 
 // It means nothing if there's no next point, or that's a start.
-inline fn Rewind.link_to_next(self, back: Int) -> Link {
+internal inline fn Rewind.link_to_next(self, back: Int) -> Link {
+  proved require @holds(back)
+
   (step, lane) = @place(back)
   @stretch.link(step, lane)
 }
 
+pub spec fn Rewind.holds(self, back: Int) -> Bool {
+  0 <= back - @origin < lanes * points_per_segment
+}
+
 // It has replayed nothing yet, or its stretch is the trail's from `from` to `to`.
-spec fn Rewind.is_in(self, trail: Trail, settings: Settings) -> Bool {
+pub spec fn Rewind.is_in(self, trail: Trail, settings: Settings) -> Bool {
   trail.is_well_formed()
     and if @segments < lanes {
       (@segments, @to, @starts) == (0, 0, 0)
@@ -66,7 +87,7 @@ spec fn Rewind.is_in(self, trail: Trail, settings: Settings) -> Bool {
 }
 
 // So each of those points reads as the trail's.
-proof fn Rewind.has_point(self, back: Int, trail: Trail, settings: Settings) {
+internal proof fn Rewind.has_point(self, back: Int, trail: Trail, settings: Settings) {
   spec point = trail.point(back, settings)
   spec prediction = point.state.predicted(trail.point(back - 1, settings).state.time, settings)
 
