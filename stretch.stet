@@ -10,7 +10,8 @@ part of rewind
 type Stretch {
   // The segments as they were stored: the checkpoints, and then the notes in pairs.
   loaded: [[Row; lanes]; 3] = [[[0.0; 8]; lanes]; 3],
-  states: [StateRows; points_per_segment] = [StateRows.new(); points_per_segment],
+  states: [StateRows; points_per_segment] =
+    [StateRows { fields: [[0.0; lanes]; 8] }; points_per_segment],
   // Each point's link to the next.
   links: [[Row; 8]; points_per_segment] = [[[0.0; lanes]; 8]; points_per_segment],
   // For each step, a bit for each lane whose point is a start, and for each whose state was kept.

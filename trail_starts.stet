@@ -13,12 +13,9 @@
 
 part of trails
 
-// Where a point's state came from: the point before it, its reading alone, or a rival.
-pub table Origin | is_start: Bool {
-  correction     | false
-  reading        | true
-  rival          | true
-}
+// Where a point's state came from: the point before it, its reading alone, or a rival. The last two
+// make it a start.
+pub type Origin = correction | reading | rival
 
 inline fn Note.new(reading: Reading, is_start: Bool) -> Note {
   Reading { time, x, y, accuracy, .. } = reading
@@ -61,14 +58,10 @@ pub inline fn Segment.is_start(self, step: Int) -> Bool {
   if step == 0 { read_checkpoint(@checkpoint).is_start } else { @notes[step - 1].is_start() }
 }
 
-// A start is matched to its state by counting back from the newest, so once a slot has kept one, it
-// has to keep each later one too.
+// Whether a start's state has to be kept. A start is matched to its state by counting back from the
+// newest, so once a slot has kept one, it has to keep each later one too.
 inline fn Trails.must_keep(self, slot: Size, origin: Origin) -> Bool {
-  match origin {
-    :correction => false
-    :reading => @starts_of(slot) is not none
-    :rival => true
-  }
+  origin == :rival or @starts_of(slot) is not none
 }
 
 // Keeps the state of the start that was just recorded.

@@ -116,7 +116,9 @@ internal inline fn Trails.record(
 ) -> Cursor {
   proved require @has_ring(slot) and is_in_ring(cursor, @ring_size)
 
-  next = @write_to_ring(slot, cursor, before, reading, origin.is_start)
+  if origin == :correction { return @write_to_ring(slot, cursor, before, reading, false) }
+
+  next = @write_to_ring(slot, cursor, before, reading, true)
   if @must_keep(slot, origin) { @keep_start(slot, after) }
   next
 }
