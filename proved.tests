@@ -15,7 +15,8 @@ test "removing any neighbor leaves a history alone, in the ring or in an archive
   }
 
   before = bank.history(tracks[1])
-  remove_a_neighbor(edit bank, tracks[each(0, 2)], tracks[1], 5.0)
+  question = Question { track: tracks[1], ahead: 5.0, time: 48.5, x: 95.0, y: 3.0 }
+  remove_a_neighbor(edit bank, tracks[each(0, 2)], question)
   expect bank.history(tracks[1]) == before
 }
 

@@ -2,22 +2,11 @@
 
 part of proved
 
-pub fn remove_a_neighbor(edit bank: Bank, neighbor: TrackId, track: TrackId, ahead: Seconds) {
-  require neighbor != track
+pub fn remove_a_neighbor(edit bank: Bank, neighbor: TrackId, question: Question) {
+  require neighbor != question.track
   claim not bank.has(neighbor)
-  claim identical(bank.estimate(track), (old bank).estimate(track))
-  claim identical(bank.forecast(track, ahead), (old bank).forecast(track, ahead))
-  claim identical(bank.history(track), (old bank).history(track))
-  claim identical(bank.rival(track), (old bank).rival(track))
-  claim every time: Time {
-    identical(bank.smoothed_at(track, time), (old bank).smoothed_at(track, time))
-  }
-
-  claim every x: F64 {
-    every y: F64 {
-      identical(bank.closest_pass(track, x, y), (old bank).closest_pass(track, x, y))
-    }
-  }
+  claim identical(answers(bank, question), answers(old bank, question))
+  claim identical(bank.rival(question.track), (old bank).rival(question.track))
 
   _ = bank.remove(neighbor)
 }
