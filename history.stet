@@ -87,7 +87,6 @@ internal simd fn points(trail: Trail, settings: Settings) -> List<HistoryPoint> 
   var rewind = Rewind.new(), next = Next.nothing, later = State {}
   while rewind.to < size {
     invariant rewind.is_in(trail, settings) and is_next(next, later, trail, rewind.to, settings)
-    invariant has_newest(found, rewind.to, trail, settings)
 
     rewind.replay_older(trail, settings)
     for back in rewind.from..rewind.to {

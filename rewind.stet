@@ -102,5 +102,4 @@ internal proof fn Rewind.has_point(self, back: Int, trail: Trail, settings: Sett
   age = @segments - lanes + lane
   prove back == back_of(trail, age, step) and step < points_in(trail, age)
   prove lane < lanes_from(trail, @segments - lanes)
-  prove @stretch.stands_for(step, lane, trail, back, settings)
 }

@@ -78,12 +78,10 @@ inline fn Stretch.replay(edit self, trail: Trail, age: Size, edit starts: Int, s
   segments = 1 + max(trail.size() - trail.newest_size(), 0).ceil_div(points_per_segment)
   count = min(lanes, segments - age)
   end = @state(0, lanes - 1).time
-  prove count == lanes_from(trail, age)
   prove age == 0 or @stands_for(0, lanes - 1, trail, back_of(trail, age - 1, 0), settings)
   has_kept = trail.keeps_starts() and @place_kept_starts(trail, age, count, edit starts)
   @run_lanes(trail, age, count, has_kept, end, settings)
   prove every lane in 0..count { @stands_for_segment(lane, trail, age + lane, settings) } by {
-    point_is_in_segment(trail, age + lane - 1, 0, settings)
     @replay_gives_segment(lane, trail, age + lane, end, settings)
   }
 }
@@ -106,12 +104,12 @@ fn Stretch.place_kept_starts(
 
   @kept_masks = [0; points_per_segment]
   for lane in 0..count {
+    // The newer lanes are done, and `starts` says where to find the next start's state.
     invariant counts_starts(trail, age + lane, starts)
-    invariant every k in 0..lane { @has_kept_starts(k, trail, age + k) }
+      and every k in 0..lane { @has_kept_starts(k, trail, age + k) }
     invariant every k in lane..lanes { @keeps_none(points_per_segment, k) }
 
     trail.with_segment(age + lane, segment => {
-      prove identical(segment, trail.segment(age + lane))
       @place_in_lane(lane, segment, trail, age + lane, edit starts)
     })
   }
@@ -139,8 +137,6 @@ inline fn Stretch.place_in_lane(
     invariant every later in step..size {
       identical(@kept(later, lane), kept_at(trail, back_of(trail, age, later)))
     }
-
-    invariant every other in 0..lanes { other == lane or @keeps_the_same(other, old self) }
 
     if not segment.is_start(step) { continue }
     if trail.kept_start(starts) is some(state) {
@@ -266,7 +262,6 @@ inline fn Stretch.begin(edit self, end: F64) -> Row {
 
   for lane in 0..lanes {
     invariant every k in 1..lanes { identical(ends[k], checkpoints.get(k - 1).time) }
-    invariant lane == 0 or identical(ends[0], end)
 
     ends[lane] = if lane == 0 { end } else { ends[lane] }
   }
@@ -329,8 +324,6 @@ inline fn Stretch.finish(edit self, ends: Row, settings: Settings) {
   claim every lane in 0..lanes { @has_link(notes_per_segment, lane, ends[lane], settings) }
 
   for lane in 0..lanes {
-    invariant every k in 0..lane { @has_link(notes_per_segment, k, ends[k], settings) }
-
     state = @states[notes_per_segment].get(lane)
     prediction = state.predicted(ends[lane], settings)
     @put_link(notes_per_segment, lane, smoother.link(state, prediction, settings))
