@@ -8,7 +8,7 @@ import cpu/simd512
 import ./estimate { Estimate }
 import ./inputs { Settings }
 import ./kalman { State }
-import ./rewind { Rewind }
+import ./rewind { Rewind, stretches_in }
 import ./smoother
 import ./trails { Trail }
 
@@ -85,8 +85,9 @@ internal simd fn points(trail: Trail, settings: Settings) -> List<HistoryPoint> 
     List.filled(size, HistoryPoint { estimate: estimate.of_state(State {}), is_start: false })
 
   var rewind = Rewind.new(), next = Next.nothing, later = State {}
-  while rewind.to < size {
-    invariant rewind.is_in(trail, settings) and is_next(next, later, trail, rewind.to, settings)
+  for done in 0..stretches_in(trail) {
+    invariant rewind.is_in(trail, settings) and rewind.replayed() == done
+    invariant is_next(next, later, trail, rewind.to, settings)
 
     rewind.replay_older(trail, settings)
     for back in rewind.from..rewind.to {
@@ -113,10 +114,10 @@ internal simd fn smoothed_at(trail: Trail, time: F64, settings: Settings) -> Est
   spec answer = estimate_at(trail, time, 0, settings)
   simd512.enable()
   trail.prefetch()
-  size = trail.size()
   var rewind = Rewind.new(), next = Next.nothing, later = State {}
-  while rewind.to < size {
-    invariant rewind.is_in(trail, settings) and is_next(next, later, trail, rewind.to, settings)
+  for done in 0..stretches_in(trail) {
+    invariant rewind.is_in(trail, settings) and rewind.replayed() == done
+    invariant is_next(next, later, trail, rewind.to, settings)
     invariant identical(estimate_at(trail, time, rewind.to, settings), answer)
 
     rewind.replay_older(trail, settings)

@@ -26,10 +26,24 @@ pub type Rewind {
 
 pub inline fn Rewind.new() -> Rewind { Rewind {} }
 
+// How many stretches a trail's history takes.
+internal inline fn stretches_in(trail: Trail) -> Int {
+  proved require trail.is_well_formed()
+
+  if trail.size() == 0 { 0 } else { oldest_age(trail) / lanes + 1 }
+}
+
+// How many segments before the newest the history's first point is.
+inline fn oldest_age(trail: Trail) -> Int {
+  proved require trail.is_well_formed()
+
+  max(trail.size() - trail.newest_size(), 0).ceil_div(points_per_segment)
+}
+
 // Moves on to the next stretch, which there has to be.
 internal fn Rewind.replay_older(edit self, trail: Trail, settings: Settings) {
   proved require @is_in(trail, settings) and @to < trail.count()
-  claim @is_in(trail, settings) and @from == old @to and @from < @to
+  claim @is_in(trail, settings) and @from == old @to and @replayed() == (old self).replayed() + 1
 
   @stretch.replay(trail, @segments, edit @starts, settings)
   @origin = (@segments - 1) * points_per_segment + trail.newest_size()
@@ -69,6 +83,9 @@ internal inline fn Rewind.link_to_next(self, back: Int) -> Link {
   @stretch.link(step, lane)
 }
 
+// How many stretches it has been through.
+pub spec fn Rewind.replayed(self) -> Int { @segments / lanes }
+
 pub spec fn Rewind.holds(self, back: Int) -> Bool {
   0 <= back - @origin < lanes * points_per_segment
 }
@@ -76,6 +93,7 @@ pub spec fn Rewind.holds(self, back: Int) -> Bool {
 // It has replayed nothing yet, or its stretch is the trail's from `from` to `to`.
 pub spec fn Rewind.is_in(self, trail: Trail, settings: Settings) -> Bool {
   trail.is_well_formed()
+    and @segments % lanes == 0
     and if @segments < lanes {
       (@segments, @to, @starts) == (0, 0, 0)
     } else {

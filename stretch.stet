@@ -75,8 +75,7 @@ inline fn Stretch.replay(edit self, trail: Trail, age: Size, edit starts: Int, s
 
   claim @is_replay_of(trail, age, starts, settings)
 
-  segments = 1 + max(trail.size() - trail.newest_size(), 0).ceil_div(points_per_segment)
-  count = min(lanes, segments - age)
+  count = min(lanes, oldest_age(trail) + 1 - age)
   end = @state(0, lanes - 1).time
   prove age == 0 or @stands_for(0, lanes - 1, trail, back_of(trail, age - 1, 0), settings)
   has_kept = trail.keeps_starts() and @place_kept_starts(trail, age, count, edit starts)
@@ -109,28 +108,19 @@ fn Stretch.place_kept_starts(
       and every k in 0..lane { @has_kept_starts(k, trail, age + k) }
     invariant every k in lane..lanes { @keeps_none(points_per_segment, k) }
 
-    trail.with_segment(age + lane, segment => {
-      @place_in_lane(lane, segment, trail, age + lane, edit starts)
-    })
+    @place_in_lane(lane, trail, age + lane, edit starts)
   }
 
   @kept_masks.any(mask => mask != 0)
 }
 
-inline fn Stretch.place_in_lane(
-  edit self,
-  lane: Lane,
-  segment: Segment,
-  trail: Trail,
-  age: Int,
-  edit starts: Int,
-) {
-  proved require age >= 0 and identical(segment, trail.segment(age)) and trail.keeps_starts()
+inline fn Stretch.place_in_lane(edit self, lane: Lane, trail: Trail, age: Size, edit starts: Int) {
+  proved require trail.keeps_starts() and has_segments(trail, age + 1)
   proved require counts_starts(trail, age, starts) and @keeps_none(points_per_segment, lane)
   claim counts_starts(trail, age + 1, starts) and @has_kept_starts(lane, trail, age)
   claim every other in 0..lanes { other == lane or @keeps_the_same(other, old self) }
 
-  size = size_of(trail, age)
+  (size, is_start) = (size_of(trail, age), trail.starts_in(age))
   for step in reverse 0..size {
     invariant starts == trail.starts_among(back_of(trail, age, step - 1))
       and @keeps_none(step, lane)
@@ -138,13 +128,12 @@ inline fn Stretch.place_in_lane(
       identical(@kept(later, lane), kept_at(trail, back_of(trail, age, later)))
     }
 
-    if not segment.is_start(step) { continue }
-    if trail.kept_start(starts) is some(state) {
+    if is_start[step] and trail.kept_start(starts) is some(state) {
       @states[step].set(lane, state)
       @kept_masks[step] = with_lane(@kept_masks[step], lane, true)
     }
 
-    starts += 1
+    starts += Int(is_start[step])
   }
 }
 

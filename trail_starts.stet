@@ -51,11 +51,23 @@ pub inline fn read_checkpoint(checkpoint: State) -> Point {
   }
 }
 
-// Whether the point that this many of the segment's notes lead to is a start.
-pub inline fn Segment.is_start(self, step: Int) -> Bool {
-  require 0 <= step < points_per_segment
+// Which points are starts, in the segment that's this many before the newest. If this is `inline`,
+// a caller's `stet add` can't prove the guards in `with_segment`.
+internal fn Trail.starts_in(self, age: Size) -> [Bool; points_per_segment] {
+  spec stored = @segment(age)
 
-  if step == 0 { read_checkpoint(@checkpoint).is_start } else { @notes[step - 1].is_start() }
+  proved require @is_well_formed() and @count() > 0 and age < @segment_count()
+  claim result[0] == stored.first_point().is_start
+  claim every i, note in stored.notes { result[i + 1] == (note.accuracy < 0.0) }
+
+  var is_start = [false; points_per_segment]
+  @with_segment(age, segment => {
+    prove identical(segment, stored)
+    is_start[0] = read_checkpoint(segment.checkpoint).is_start
+    for i in 0..notes_per_segment { is_start[i + 1] = segment.notes[i].is_start() }
+  })
+
+  is_start
 }
 
 // Whether a start's state has to be kept. A start is matched to its state by counting back from the

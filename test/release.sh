@@ -11,8 +11,8 @@ stet new caller tool empty
 cd caller
 stet add "$package" fleet/motion > ../added
 
-# The two that are left are on the bank's counts of tracks.
-grep -q 'has 2 unproved guards' ../added
+# The two that are left are on the bank's counts of tracks. No loop is left unproved.
+grep -q 'has 2 unproved guards that could panic\.' ../added
 
 # Releases the program that's on standard input. It claims nothing, so it shouldn't have to prove
 # any of the package's claims again, as it would for a `proved require` on a `pub` function.
