@@ -41,7 +41,7 @@ inline fn oldest_age(trail: Trail) -> Int {
 }
 
 // Moves on to the next stretch, which there has to be.
-internal fn Rewind.replay_older(edit self, trail: Trail, settings: Settings) {
+internal inline fn Rewind.replay_older(edit self, trail: Trail, settings: Settings) {
   proved require @is_in(trail, settings) and @to < trail.count()
   claim @is_in(trail, settings) and @from == old @to and @replayed() == (old self).replayed() + 1
 
