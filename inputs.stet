@@ -26,12 +26,13 @@ pub data Settings {
   // `gate` times its accuracy is less than the distance by which the latest of them missed. If they
   // must agree, it restarts once its rival is made from this many.
   surprises_to_restart: Count = 3,
-  // How many accepted readings each track's history holds, at 40 to 80 bytes each. 0 keeps none.
+  // How many accepted readings each track's history holds, at 40 to 90 bytes each. 0 keeps none.
   history_size: Size = 32,
   // How far after `now` a reading may be dated, for a device whose clock runs ahead of yours.
   clock_slack: Seconds = 0.0,
   // Surprises then build up a rival estimate, which the track becomes when it restarts. Turn it on
-  // if positions leap in bursts, or messages are repeated.
+  // if positions leap in bursts. It ignores copies of a surprise, but copies inside the gate still
+  // count, so drop repeated messages yourself.
   surprises_must_agree: Bool = false,
   // If surprises must agree, this many restart the track even though they don't. If it's less than
   // `surprises_to_restart`, it acts as that.

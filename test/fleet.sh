@@ -1,7 +1,7 @@
 #!/bin/sh
-# Runs four minutes of the full fleet on real vector instructions, at each width. The expected
-# summary is what the package printed before it was tuned, less its smoothed estimates for times
-# between a restart and the point before it.
+# Runs four minutes of the full fleet on real vector instructions, at each width. The summary adds
+# up its verdicts, estimates and histories, so a mismatch means that some answer has changed. If only
+# one width differs, suspect the vector code. Change the numbers only when answers are meant to change.
 set -e
 folder=$(mktemp -d)
 trap 'rm -rf "$folder"' EXIT
