@@ -14,11 +14,14 @@
 
 ## Other rules
 - A start or a restart clears the count of surprises. Gaps, and readings that are late, early or invalid, neither add to it nor clear it.
-- A good reading that clears the count ends the rival even if it's dated before the rival's last.
+- A good reading that clears the count ends the rival even if it's dated before the rival's last. A reading inside the track's own gate never goes to the rival.
+- A rival's estimate is at `now`, or at its last reading if that's later.
 - After leaps have restarted a track with agreement off, three good readings bring it back from far away. From nearby it takes more, since the way back passes for a velocity: at a reading a second, a leap of 300 m takes six, and the estimate overshoots by 200 m.
 - A reading exactly on the gate is inside it.
 - A reading dated exactly `now + clock_slack`, as an F64 rounds that sum, is on time.
-- Two readings with the same time both count, as if from two sensors, unless agreement is on and both are outside the gate. A caller whose link repeats messages has to drop the copies.
+- Two readings with the same time both count, as if from two sensors, unless agreement is on and both are outside the gate.
 - A history has no points for the surprises that led to a restart, even those that its rival was made from.
+- Past a history's last point, `smoothed_at` gives a forecast.
+- There's no closest pass if the history is empty, or the place is NaN or beyond ±1e15. A restart that's the history's first point isn't counted in `restarts`.
 - Two passes tie if their distances differ by exactly the margin, as an F64 rounds that sum. A point and a nearer moment on the line that leaves it are one pass, so they never tie.
 - Each reading gets a lane, and an object with no reading gets none, so it costs a batch nothing. The masking that SPEC.md describes is for readings that a lane can't use, and for the end of a batch.
