@@ -132,7 +132,7 @@ These hold for every input, of the code that you run. The proofs take the formul
 - **A history has the right points,** in order of time, and none is smoothed across a break. `smoothed_at` answers for every time since the history began, except inside a break. (motion.stet, laws/past.stet)
 - **No point of a history is nearer than its closest pass.** The pass is within 0.000001 of the nearest of the moments that were tried, and its `since`, `until` and `restarts` are right. (motion.stet, passes.stet)
 - **No filter's variance goes negative,** however extreme the readings. (models/plain.stet)
-- **Every call returns without a panic,** whatever the readings, until 2^56 tracks have been added. The two guards that `stet add` reports are on those counts. (motion.stet, laws/ids.stet)
+- **Every call returns without a panic,** whatever the readings, given settings and times that are in range, until 2^56 tracks have been added. The two guards that `stet add` reports are on those counts. (motion.stet, laws/ids.stet)
 
 ## What's only tested
 - The formulas are compared with a textbook's Kalman filter and Rauch-Tung-Striebel smoother, and their stated errors with simulated motion. That includes the gate, and the distance by which a surprise missed.
