@@ -10,6 +10,7 @@ part of rewind
 type Stretch {
   // The segments as they were stored: the checkpoints, and then the notes in pairs.
   loaded: [[Row; lanes]; 3] = [[[0.0; 8]; lanes]; 3],
+  // With `StateRows.new()`, these zeros would be copied from a constant, which is slower.
   states: [StateRows; points_per_segment] =
     [StateRows { fields: [[0.0; lanes]; 8] }; points_per_segment],
   // Each point's link to the next.

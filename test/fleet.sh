@@ -1,7 +1,8 @@
 #!/bin/sh
 # Runs four minutes of the full fleet on real vector instructions, at each width. The summary adds
-# up its verdicts, estimates and histories, so a mismatch means that some answer has changed. If only
-# one width differs, suspect the vector code. Change the numbers only when answers are meant to change.
+# up its verdicts, estimates and histories, so a mismatch means that some answer has changed. If
+# only one width differs, suspect the vector code. Change the numbers only when answers are meant to
+# change.
 set -e
 folder=$(mktemp -d)
 trap 'rm -rf "$folder"' EXIT
